@@ -1,0 +1,66 @@
+// A service that tracks transfers between a city's appropriations. NOTES.md lists what must always
+// hold, and rules.stet enforces it on every change to the data in state.stet.
+
+import codec
+import cores
+import keys
+import settings
+import system
+import server/auth
+import server/config
+import server/http
+import server/saved_state
+import ./people
+import ./state { admin_role, database }
+
+fn add_routes(edit router: http.Router<Text>) {
+  people.add_routes(edit router)
+  router.health("/healthz", () => true)
+}
+
+fn read_admin_token() -> keys.Key {
+  token = Keys.get("ADMIN_TOKEN") else fail settings.invalid("ADMIN_TOKEN", "is required")
+  if not keys.has_min_size(token, 16) {
+    fail settings.invalid("ADMIN_TOKEN", "needs at least 16 bytes")
+  }
+
+  token
+}
+
+// The administrator's id is in capitals, so no person can have it. A person's role is looked up in
+// each change, and isn't part of their sign-in.
+fn sign_in(admin_token: keys.Key, request: http.SignInRequest) -> auth.SignIn<Text> {
+  admin = auth.verify_key("ADMIN", request.bearer(), admin_token) catch e {
+    return auth.key_unavailable(e)
+  }
+
+  if admin is not none { return auth.by_proof(admin, admin_role) }
+  auth.by_hash(request.bearer(), hash => {
+    (id, _) = database.state().people.find(it => it.token, codec.hex(hash)) else return :unknown
+    :found(id, 0)
+  })
+}
+
+fn main() {
+  system.private_file_modes()  // so that this machine's other users can't read what it saves
+  host = settings.host("HOST") else "127.0.0.1"
+  port = settings.port("PORT") else 8080
+  admin_token = read_admin_token()
+  http_config = http.Config { max_body: 65_536, staff_role: admin_role, logged_params: ["id"] }
+
+  // Check the settings first, since opening the data may upgrade it, and that can't be undone.
+  http_config.validate(host)
+  with saved_state.Store = database.open() {
+    cores.each(config.core_count(port), _ => {
+      http.serve(
+        host,
+        port,
+        http_config,
+        request => sign_in(admin_token, request),
+        http.coded_errors,
+        add_routes,
+        store: database.upkeep(),
+      )
+    })
+  }
+}

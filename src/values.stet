@@ -1,0 +1,9 @@
+// The small values that the rest of the program is made of. Each is checked as it's read.
+
+// What a caller chooses to identify something by. It's used in paths, and has only one spelling.
+pub type Code = Text
+  where 1 <= it.size <= 64 and it.bytes.all(byte => byte is 'a'..='z' | '0'..='9' | '-' | '_'),
+    "must be 1 to 64 lower-case letters, digits, hyphens or underscores"
+
+pub type Name = Text
+  where not it.is_blank() and it.char_count() <= 200, "must have 1 to 200 characters"
