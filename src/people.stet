@@ -3,17 +3,31 @@ import codec
 import error
 import json { Json }
 import server/auth
-import server/http { Request, Response, Staff }
+import server/http { Request, Response, SignedIn, Staff }
 import server/verbs { Verbs }
+import ./paging { Page, Wanted }
 import ./state { database, Person, Role }
 import ./values { Code, Name }
 
-pub fn add_routes(edit router: http.Router<Text>) { router.write("POST /people", add) }
+pub fn add_routes(edit router: http.Router<Text>) {
+  router.read("GET /people", list)
+  router.write("POST /people", add)
+  router.write("POST /people/:id/token", replace_token)
+  router.write("DELETE /people/:id", revoke)
+}
 
 data PersonView is Json { id: Text, name: Text, role: Role, is_active: Bool }
 
 fn view(id: Str, person: Person) -> PersonView {
   PersonView { id, name: person.name, role: person.role, is_active: person.token_hash is not none }
+}
+
+fn list(_: SignedIn<Text>, request: Request, wanted: Wanted) -> Page<PersonView> {
+  database.read(request, state => {
+    page =
+      state.people.all().page(wanted.from, wanted.limit, (id, person) => some(view(id, person)))
+    Page { items: page.items, next: page.next }
+  })
 }
 
 data NewPerson is Json { id: Code, name: Name, role: Role }
@@ -28,4 +42,27 @@ fn add(admin: Staff<Text>, request: Request, new: NewPerson) -> Response {
   })
 
   response.with_token("token", token)
+}
+
+// The old token stops working. This also lets back in someone who had left.
+fn replace_token(admin: Staff<Text>, request: Request, id: Str) -> Response {
+  token = auth.new_token()
+  hash = codec.hex(token.hash)
+  response = database.write(request, admin, (state, _) => {
+    var person = error.found(state.people.get(id))
+    person.token_hash = hash
+    state.people.put(id, person)
+    http.json_of(200, view(id, person))
+  })
+
+  response.with_token("token", token)
+}
+
+// The person's row stays, so that their id in old records always means them.
+fn revoke(admin: Staff<Text>, request: Request, id: Str) -> Response {
+  database.write(request, admin, (state, tx) => {
+    if not state.people.update(id, person => person.token_hash = none) { fail error.not_found() }
+    tx.allow_when_full()
+    http.empty(204)
+  })
 }

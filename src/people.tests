@@ -1,5 +1,5 @@
 import server/scenarios { anonymous, count_writes_containing, kill, start }
-import ./city { add_person, appoint, refusal, with_server, with_token }
+import ./city { add_person, admin, appoint, refusal, with_server, with_token }
 
 with scenarios
 
@@ -29,5 +29,34 @@ test "a token is never written to the disk" {
     token = add_person("cleo", "clerk").text_at("token")
     expect count_writes_containing("cleo") > 0
     expect count_writes_containing(token) == 0
+  })
+}
+
+test "a replaced or revoked token stops working" {
+  with_server(() => {
+    first = appoint("cleo", "clerk")
+    expect first.post("/people/cleo/token", "").status() == 403
+    expect first.delete("/people/cleo").status() == 403
+
+    second = with_token("cleo", admin().post("/people/cleo/token", "").text_at("token"))
+    expect first.get("/people").status() == 401
+    expect second.get("/people").status() == 200
+
+    expect admin().delete("/people/cleo").status() == 204
+    expect second.get("/people").status() == 401
+    expect admin().get("/people").json_at("items.0")
+      == `{"id":"cleo","name":"cleo","role":"clerk","is_active":false}`
+    expect refusal(add_person("cleo", "clerk")) == "409 id_taken"
+  })
+}
+
+test "people are listed a page at a time" {
+  with_server(() => {
+    for id in ["c", "a", "b"] { _ = add_person(id, "council_member") }
+    first = admin().get("/people?limit=2")
+    expect first.int_at("items.size") == 2 and first.text_at("items.0.id") == "a"
+
+    second = admin().get("/people?limit=2&from={first.text_at("next")}")
+    expect second.text_at("items.0.id") == "c" and second.json_at("next") == "null"
   })
 }

@@ -4,7 +4,30 @@
 // They don't call the routes' helpers on purpose, since a slip in one would then be in both.
 part of state
 
-fn people_rules(before: State, after: State, edit tx: Tx) {
-  by_admin = after.people.all_changes(before.people, (_, _, _) => tx.role == admin_role)
-  tx.guard_rule("only the administrator changes who may sign in", by_admin)
+pub State is saved_state.Stored {
+  fn rules(before: State, after: State, edit tx: Tx) {
+    // A new table won't compile until it's listed here. Give it a rule.
+    State { people } = after
+
+    by_admin = people.all_changes(before.people, (_, _, _) => tx.role == admin_role)
+    tx.guard_rule("only the administrator changes who may sign in", by_admin)
+
+    kept_people =
+      tx.keeps_rule("an id always means the same person and role", keeps_people(before, after))
+    proved require kept_people
+  }
+
+  // A token may be revoked after its request has signed in, and before that request's change.
+  fn check_caller(self, user: saved_state.AppUser, _now: Moment) {
+    hash = user.key_hash else return
+    if @people.get(user.id)?.token_hash != hash { fail error.new(401, code: "token_revoked") }
+  }
+}
+
+// Records name people by id, so this also keeps anyone from approving their own request.
+fn keeps_people(before: State, after: State) -> Bool {
+  after.people.all_changes(before.people, (_, was, now) => {
+    earlier = was else return true
+    now is some(later) and later == Person { ..earlier, token_hash: later.token_hash }
+  })
 }

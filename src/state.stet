@@ -33,18 +33,3 @@ pub type State {
 pub State is store.Tables
 
 pub const database = saved_state.Database<State>.new()
-
-pub State is saved_state.Stored {
-  fn rules(before: State, after: State, edit tx: Tx) {
-    // A new table won't compile until it's listed here. Give it a rule in rules.stet.
-    State { people: _ } = after
-
-    people_rules(before, after, edit tx)
-  }
-
-  // A token may be revoked after its request has signed in, and before that request's change.
-  fn check_caller(self, user: saved_state.AppUser, _now: Moment) {
-    hash = user.key_hash else return
-    if @people.get(user.id)?.token_hash != hash { fail error.new(401, code: "token_revoked") }
-  }
-}
