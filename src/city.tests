@@ -19,6 +19,11 @@ pub fn add_person(id: Str, role: Str) -> Reply {
   admin().post("/people", json.object().put("id", id).put("name", id).put("role", role).finish())
 }
 
+pub fn add_head(id: Str, department: Str) -> Reply {
+  person = json.object().put("id", id).put("name", id).put("role", "department_head")
+  admin().post("/people", person.put("department", department).finish())
+}
+
 pub fn appoint(id: Str, role: Str) -> TestClient {
   with_token(id, add_person(id, role).text_at("token"))
 }

@@ -10,11 +10,13 @@ import server/auth
 import server/config
 import server/http
 import server/saved_state
+import ./organization
 import ./people
 import ./state { admin_role, database }
 
 fn add_routes(edit router: http.Router<Text>) {
   people.add_routes(edit router)
+  organization.add_routes(edit router)
   router.health("/healthz", () => true)
 }
 

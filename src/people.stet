@@ -16,10 +16,16 @@ pub fn add_routes(edit router: http.Router<Text>) {
   router.write("DELETE /people/:id", revoke)
 }
 
-data PersonView is Json { id: Text, name: Text, role: Role, is_active: Bool }
+data PersonView is Json { id: Text, name: Text, role: Role, department: Text?, is_active: Bool }
 
 fn view(id: Str, person: Person) -> PersonView {
-  PersonView { id, name: person.name, role: person.role, is_active: person.token_hash is not none }
+  PersonView {
+    id,
+    name: person.name,
+    role: person.role,
+    department: person.department,
+    is_active: person.token_hash is not none,
+  }
 }
 
 fn list(_: SignedIn<Text>, request: Request, wanted: Wanted) -> Page<PersonView> {
@@ -30,13 +36,28 @@ fn list(_: SignedIn<Text>, request: Request, wanted: Wanted) -> Page<PersonView>
   })
 }
 
-data NewPerson is Json { id: Code, name: Name, role: Role }
+data NewPerson is Json { id: Code, name: Name, role: Role, department: Code? }
 
 fn add(admin: Staff<Text>, request: Request, new: NewPerson) -> Response {
+  error.check(
+    (new.role is :department_head) == (new.department is not none),
+    "a department_head needs a department, and nobody else has one",
+  )
+
   token = auth.new_token()
-  person = Person { name: new.name, role: new.role, token_hash: codec.hex(token.hash) }
+  person = Person {
+    name: new.name,
+    role: new.role,
+    department: new.department,
+    token_hash: codec.hex(token.hash),
+  }
+
   response = database.write(request, admin, (state, _) => {
     if state.people.has(new.id) { fail error.conflict("that id is taken", code: "id_taken") }
+    if new.department is some(code) and not state.departments.has(code) {
+      fail error.new(422, "there's no such department", code: "unknown_department")
+    }
+
     state.people.insert(new.id, person)
     http.json_of(201, view(new.id, person))
   })

@@ -7,7 +7,7 @@ part of state
 pub State is saved_state.Stored {
   fn rules(before: State, after: State, edit tx: Tx) {
     // A new table won't compile until it's listed here. Give it a rule.
-    State { people } = after
+    State { people, funds, departments } = after
 
     by_admin = people.all_changes(before.people, (_, _, _) => tx.role == admin_role)
     tx.guard_rule("only the administrator changes who may sign in", by_admin)
@@ -15,6 +15,13 @@ pub State is saved_state.Stored {
     kept_people =
       tx.keeps_rule("an id always means the same person and role", keeps_people(before, after))
     proved require kept_people
+
+    is_finance = before.role_of(tx.user_id) == :finance_officer
+    by_finance = funds.all_changes(before.funds, (_, _, now) => is_finance and now is not none)
+      and departments.all_changes(before.departments, (_, _, now) => is_finance and now is not none)
+    kept_by_finance =
+      tx.keeps_rule("only finance names a fund or a department, and none is removed", by_finance)
+    proved require kept_by_finance
   }
 
   // A token may be revoked after its request has signed in, and before that request's change.

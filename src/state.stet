@@ -5,17 +5,18 @@ part rules
 import error
 import server/saved_state { Tx }
 import server/store
-import ./values { Name }
+import ./values { Code, Name }
 
 // The role that sign-in gives the administrator, who isn't one of the stored people.
 pub const admin_role = 1
 
-pub type Role = finance_officer | council_member | clerk
+pub type Role = department_head | finance_officer | council_member | clerk
 
 pub data Person {
   name: Name,
   role: Role,
-  token_hash: Text?,  // This is none once they've left.
+  department: Code? = none,  // Only a head has one.
+  token_hash: Text?,         // This is none once they've left.
 }
 
 pub data PersonIndexes { token: store.Index<Text> }
@@ -26,10 +27,30 @@ pub PersonIndexes is store.Indexes<Text, Person> {
   }
 }
 
+pub data Fund { name: Name }
+
+// A department may have accounts in several funds.
+pub data Department { name: Name }
+
 pub type State {
   pub people: store.Table<Text, Person, store.InMemory, PersonIndexes> = store.Table(),
+  pub funds: store.Table<Text, Fund> = store.Table(),
+  pub departments: store.Table<Text, Department> = store.Table(),
 }
 
 pub State is store.Tables
 
 pub const database = saved_state.Database<State>.new()
+
+// Returns none for the administrator, a stranger, or someone who has left.
+pub fn State.role_of(self, id: Str) -> Role? {
+  // The rules and the routes both call this, so only this claim would notice a mistake in it.
+  claim if @people.row(id) is some(person) and person.token_hash is not none {
+    result == person.role
+  } else {
+    result is none
+  }
+
+  person = try @people.get(id)
+  if person.token_hash is none { none } else { person.role }
+}

@@ -7,6 +7,11 @@ fn small_city() -> State {
   var state = State {}
   state.people.insert("fay", person(:finance_officer, "1"))
   state.people.insert("cleo", person(:clerk, "2"))
+  state.funds.insert("general", Fund { name: "General" })
+  for code in ["parks", "police"] {
+    state.departments.insert(code, Department { name: "A name" })
+  }
+
   state
 }
 
@@ -30,4 +35,11 @@ test "an id always means the same person and role" {
   (city, rule) = (small_city(), "an id always means the same person and role")
   expect broken_rule(city, "ADMIN", state => state.people.remove("cleo")) == rule
   expect broken_rule(city, "ADMIN", state => state.people.put("fay", person(:clerk, "1"))) == rule
+}
+
+test "only finance names a fund or a department, and none is removed" {
+  (city, rule) = (small_city(), "only finance names a fund or a department, and none is removed")
+  expect broken_rule(city, "fay", state => state.funds.put("gas", Fund { name: "Gas" })) == ""
+  expect broken_rule(city, "cleo", state => state.funds.put("gas", Fund { name: "Gas" })) == rule
+  expect broken_rule(city, "fay", state => state.departments.remove("parks")) == rule
 }
