@@ -30,3 +30,9 @@ pub fn appoint(id: Str, role: Str) -> TestClient {
 
 // A refusal's status and code, as in "409 id_taken".
 pub fn refusal(reply: Reply) -> Text { "{reply.status()} {reply.text_at("error")}" }
+
+// A simple majority, with a quorum of three.
+pub fn policy_json(threshold: Str) -> Text {
+  majority = `{"comparison":"more_than","numerator":1,"denominator":2}`
+  "\{\"threshold\":{threshold},\"majority\":{majority},\"quorum\":3}"
+}

@@ -13,10 +13,12 @@ import server/saved_state
 import ./organization
 import ./people
 import ./state { admin_role, database }
+import ./years
 
 fn add_routes(edit router: http.Router<Text>) {
   people.add_routes(edit router)
   organization.add_routes(edit router)
+  years.add_routes(edit router)
   router.health("/healthz", () => true)
 }
 

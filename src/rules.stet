@@ -7,10 +7,11 @@ part of state
 pub State is saved_state.Stored {
   fn rules(before: State, after: State, edit tx: Tx) {
     // A new table won't compile until it's listed here. Give it a rule.
-    State { people, funds, departments } = after
+    State { people, funds, departments, years } = after
 
     by_admin = people.all_changes(before.people, (_, _, _) => tx.role == admin_role)
-    tx.guard_rule("only the administrator changes who may sign in", by_admin)
+      and years.all_changes(before.years, (_, _, _) => tx.role == admin_role)
+    tx.guard_rule("only the administrator changes people and years", by_admin)
 
     kept_people =
       tx.keeps_rule("an id always means the same person and role", keeps_people(before, after))
@@ -22,6 +23,12 @@ pub State is saved_state.Stored {
     kept_by_finance =
       tx.keeps_rule("only finance names a fund or a department, and none is removed", by_finance)
     proved require kept_by_finance
+
+    kept_years = tx.keeps_rule(
+      "an adopted year keeps its policy, and never goes back",
+      keeps_years(before, after),
+    )
+    proved require kept_years
   }
 
   // A token may be revoked after its request has signed in, and before that request's change.
@@ -36,5 +43,17 @@ fn keeps_people(before: State, after: State) -> Bool {
   after.people.all_changes(before.people, (_, was, now) => {
     earlier = was else return true
     now is some(later) and later == Person { ..earlier, token_hash: later.token_hash }
+  })
+}
+
+fn keeps_years(before: State, after: State) -> Bool {
+  after.years.all_changes(before.years, (_, was, now) => {
+    later = now else return false
+    earlier = was else return later.phase is :draft
+    match earlier.phase {
+      :draft => true
+      :open => later.phase is not :draft and later.policy == earlier.policy
+      :closed => later == earlier
+    }
   })
 }

@@ -5,6 +5,7 @@ part rules
 import error
 import server/saved_state { Tx }
 import server/store
+import ./policy { Policy }
 import ./values { Code, Name }
 
 // The role that sign-in gives the administrator, who isn't one of the stored people.
@@ -32,10 +33,17 @@ pub data Fund { name: Name }
 // A department may have accounts in several funds.
 pub data Department { name: Name }
 
+// A draft's budget is still being entered. In an open year, only transfers change appropriations.
+// In a closed one, nothing changes.
+pub type Phase = draft | open | closed
+
+pub data Year { phase: Phase, policy: Policy }
+
 pub type State {
   pub people: store.Table<Text, Person, store.InMemory, PersonIndexes> = store.Table(),
   pub funds: store.Table<Text, Fund> = store.Table(),
   pub departments: store.Table<Text, Department> = store.Table(),
+  pub years: store.Table<Int, Year> = store.Table(),
 }
 
 pub State is store.Tables

@@ -3,6 +3,11 @@
 
 fn person(role: Role, token: Str) -> Person { Person { name: "Someone", role, token_hash: token } }
 
+fn year_in(phase: Phase, threshold: values.Amount = 100) -> Year {
+  majority = policy.Majority { comparison: :more_than, numerator: 1, denominator: 2 }
+  Year { phase, policy: Policy { threshold, majority, quorum: 3 } }
+}
+
 fn small_city() -> State {
   var state = State {}
   state.people.insert("fay", person(:finance_officer, "1"))
@@ -12,6 +17,9 @@ fn small_city() -> State {
     state.departments.insert(code, Department { name: "A name" })
   }
 
+  state.years.insert(2026, year_in(:closed))
+  state.years.insert(2027, year_in(:open))
+  state.years.insert(2028, year_in(:draft))
   state
 }
 
@@ -24,11 +32,13 @@ fn broken_rule(before: State, user_id: Str, make_edit: fn(edit State)) -> Text {
   tx.broken_rule.map(rule => "{rule.text()}") else ""
 }
 
-test "only the administrator changes who may sign in" {
+test "only the administrator changes people and years" {
   city = small_city()
   expect broken_rule(city, "ADMIN", state => state.people.put("cleo", person(:clerk, "9"))) == ""
   expect broken_rule(city, "fay", state => state.people.put("cleo", person(:clerk, "9")))
-    == "only the administrator changes who may sign in"
+    == "only the administrator changes people and years"
+  expect broken_rule(city, "fay", state => state.years.put(2028, year_in(:open)))
+    == "only the administrator changes people and years"
 }
 
 test "an id always means the same person and role" {
@@ -42,4 +52,13 @@ test "only finance names a fund or a department, and none is removed" {
   expect broken_rule(city, "fay", state => state.funds.put("gas", Fund { name: "Gas" })) == ""
   expect broken_rule(city, "cleo", state => state.funds.put("gas", Fund { name: "Gas" })) == rule
   expect broken_rule(city, "fay", state => state.departments.remove("parks")) == rule
+}
+
+test "an adopted year keeps its policy, and never goes back" {
+  (city, rule) = (small_city(), "an adopted year keeps its policy, and never goes back")
+  expect broken_rule(city, "ADMIN", state => state.years.put(2028, year_in(:draft, 5))) == ""
+  expect broken_rule(city, "ADMIN", state => state.years.put(2027, year_in(:open, 5))) == rule
+  expect broken_rule(city, "ADMIN", state => state.years.put(2027, year_in(:draft))) == rule
+  expect broken_rule(city, "ADMIN", state => state.years.put(2026, year_in(:open))) == rule
+  expect broken_rule(city, "ADMIN", state => state.years.remove(2027)) == rule
 }

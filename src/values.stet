@@ -7,3 +7,10 @@ pub type Code = Text
 
 pub type Name = Text
   where not it.is_blank() and it.char_count() <= 200, "must have 1 to 200 characters"
+
+pub type FiscalYear = Int where 1900 <= it <= 9999
+
+pub type Dollars = Decimal(2)
+
+// Any one figure that a caller sends. The limit keeps the largest budget's total in range.
+pub type Amount = Dollars where 0 <= it <= 100_000_000_000

@@ -1,0 +1,72 @@
+// The routes for fiscal years. The administrator enters the city's policy, opens the year once its
+// budget is adopted, and closes it at the end.
+import error
+import json { Json }
+import server/http { Request, Response, SignedIn, Staff }
+import server/verbs { Verbs }
+import ./paging { Page, Wanted }
+import ./policy { Policy }
+import ./state { database, Phase, State, Year }
+import ./values { FiscalYear }
+
+pub fn add_routes(edit router: http.Router<Text>) {
+  router.read("GET /years", list)
+  router.read("GET /years/:year", show)
+  router.write("PUT /years/:year", set_policy)
+  router.write("POST /years/:year/open", open)
+  router.write("POST /years/:year/close", close)
+}
+
+// Returns the year's row, and fails unless it's in this phase.
+pub fn in_phase(state: State, year: FiscalYear, phase: Phase) -> Year {
+  found = error.found(state.years.get(year))
+  if found.phase != phase {
+    fail error.conflict(
+      "that needs the year to be {phase}, and it's {found.phase}",
+      code: "wrong_phase",
+    )
+  }
+
+  found
+}
+
+data YearView is Json { year: Int, phase: Phase, policy: Policy }
+
+fn view(year: Int, row: Year) -> YearView {
+  YearView { year, phase: row.phase, policy: row.policy }
+}
+
+fn list(_: SignedIn<Text>, request: Request, wanted: Wanted) -> Page<YearView> {
+  database.read(request, state => {
+    page = state.years.all().page(wanted.from, wanted.limit, (year, row) => some(view(year, row)))
+    Page { items: page.items, next: page.next }
+  })
+}
+
+fn show(_: SignedIn<Text>, request: Request, year: FiscalYear) -> YearView {
+  database.read(request, state => view(year, error.found(state.years.get(year))))
+}
+
+fn set_policy(admin: Staff<Text>, request: Request, year: FiscalYear, policy: Policy) -> Response {
+  database.write(request, admin, (state, _) => {
+    is_new = not state.years.has(year)
+    if not is_new { _ = in_phase(state, year, :draft) }
+    row = Year { phase: :draft, policy }
+    state.years.put(year, row)
+    http.json_of(if is_new { 201 } else { 200 }, view(year, row))
+  })
+}
+
+fn open(admin: Staff<Text>, request: Request, year: FiscalYear) -> Response {
+  database.write(request, admin, (state, _) => advance(edit state, year, :draft, :open))
+}
+
+fn close(admin: Staff<Text>, request: Request, year: FiscalYear) -> Response {
+  database.write(request, admin, (state, _) => advance(edit state, year, :open, :closed))
+}
+
+fn advance(edit state: State, year: FiscalYear, from: Phase, to: Phase) -> Response {
+  row = Year { ..in_phase(state, year, from), phase: to }
+  state.years.put(year, row)
+  http.json_of(200, view(year, row))
+}
