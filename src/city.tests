@@ -36,3 +36,43 @@ pub fn policy_json(threshold: Str) -> Text {
   majority = `{"comparison":"more_than","numerator":1,"denominator":2}`
   "\{\"threshold\":{threshold},\"majority\":{majority},\"quorum\":3}"
 }
+
+pub fn account_json(fund: Str, department: Str, appropriation: Str) -> Text {
+  place = "\"fund\":\"{fund}\",\"department\":\"{department}\""
+  "\{\"name\":\"An account\",{place},\"appropriation\":{appropriation}}"
+}
+
+// `police` and `parks` are those departments' heads.
+pub data City { finance: TestClient, police: TestClient, parks: TestClient, clerk: TestClient }
+
+// The year is 2027, its threshold is $100, and each of its four accounts has $1,000.
+pub fn drafted_city() -> City {
+  finance = appoint("fay", "finance_officer")
+  expect admin().put("/years/2027", policy_json("100")).status() == 201
+  for path in ["/funds/general", "/funds/grants", "/departments/police", "/departments/parks"] {
+    expect finance.put(path, `{"name":"A name"}`).status() == 201
+  }
+
+  for (code, fund, department) in [
+    ("overtime", "general", "police"),
+    ("fleet", "general", "police"),
+    ("training", "grants", "police"),
+    ("trails", "general", "parks"),
+  ] {
+    account = account_json(fund, department, "1000")
+    expect finance.put("/years/2027/accounts/{code}", account).status() == 201
+  }
+
+  City {
+    finance,
+    police: with_token("pol", add_head("pol", "police").text_at("token")),
+    parks: with_token("pat", add_head("pat", "parks").text_at("token")),
+    clerk: appoint("cleo", "clerk"),
+  }
+}
+
+pub fn open_city() -> City {
+  city = drafted_city()
+  expect admin().post("/years/2027/open", "").status() == 200
+  city
+}

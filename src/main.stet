@@ -10,6 +10,7 @@ import server/auth
 import server/config
 import server/http
 import server/saved_state
+import ./accounts
 import ./organization
 import ./people
 import ./state { admin_role, database }
@@ -19,6 +20,7 @@ fn add_routes(edit router: http.Router<Text>) {
   people.add_routes(edit router)
   organization.add_routes(edit router)
   years.add_routes(edit router)
+  accounts.add_routes(edit router)
   router.health("/healthz", () => true)
 }
 

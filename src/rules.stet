@@ -7,7 +7,7 @@ part of state
 pub State is saved_state.Stored {
   fn rules(before: State, after: State, edit tx: Tx) {
     // A new table won't compile until it's listed here. Give it a rule.
-    State { people, funds, departments, years } = after
+    State { people, funds, departments, years, accounts: _ } = after
 
     by_admin = people.all_changes(before.people, (_, _, _) => tx.role == admin_role)
       and years.all_changes(before.years, (_, _, _) => tx.role == admin_role)
@@ -29,6 +29,12 @@ pub State is saved_state.Stored {
       keeps_years(before, after),
     )
     proved require kept_years
+
+    kept_adopted = tx.keeps_rule(
+      "only finance enters the budget, and it is fixed once adopted",
+      keeps_adopted_budget(before, after, is_finance),
+    )
+    proved require kept_adopted
   }
 
   // A token may be revoked after its request has signed in, and before that request's change.
@@ -54,6 +60,19 @@ fn keeps_years(before: State, after: State) -> Bool {
       :draft => true
       :open => later.phase is not :draft and later.policy == earlier.policy
       :closed => later == earlier
+    }
+  })
+}
+
+fn keeps_adopted_budget(before: State, after: State, is_finance: Bool) -> Bool {
+  after.accounts.all_changes(before.accounts, ((year, _), was, now) => {
+    match (before.years.get(year)?.phase, was, now) {
+      (some(:draft), _, _) => is_finance
+      (some(:open), none, some(added)) => is_finance and added.adopted == 0
+      (some(:open), some(earlier), some(later)) => later.adopted == earlier.adopted
+        and later.fund == earlier.fund
+        and later.department == earlier.department
+      else => false
     }
   })
 }

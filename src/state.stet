@@ -5,6 +5,7 @@ part rules
 import error
 import server/saved_state { Tx }
 import server/store
+import ./account { Account }
 import ./policy { Policy }
 import ./values { Code, Name }
 
@@ -44,6 +45,7 @@ pub type State {
   pub funds: store.Table<Text, Fund> = store.Table(),
   pub departments: store.Table<Text, Department> = store.Table(),
   pub years: store.Table<Int, Year> = store.Table(),
+  pub accounts: store.Table<(Int, Text), Account> = store.Table(),  // by year and code
 }
 
 pub State is store.Tables

@@ -8,6 +8,10 @@ fn year_in(phase: Phase, threshold: values.Amount = 100) -> Year {
   Year { phase, policy: Policy { threshold, majority, quorum: 3 } }
 }
 
+fn account_of(department: Str, adopted: values.Amount) -> Account {
+  Account { name: "An account", fund: "general", department, adopted }
+}
+
 fn small_city() -> State {
   var state = State {}
   state.people.insert("fay", person(:finance_officer, "1"))
@@ -20,6 +24,11 @@ fn small_city() -> State {
   state.years.insert(2026, year_in(:closed))
   state.years.insert(2027, year_in(:open))
   state.years.insert(2028, year_in(:draft))
+  for year in 2026..=2028 {
+    state.accounts.insert((year, "fleet"), account_of("police", 1000))
+    state.accounts.insert((year, "trails"), account_of("parks", 1000))
+  }
+
   state
 }
 
@@ -61,4 +70,17 @@ test "an adopted year keeps its policy, and never goes back" {
   expect broken_rule(city, "ADMIN", state => state.years.put(2027, year_in(:draft))) == rule
   expect broken_rule(city, "ADMIN", state => state.years.put(2026, year_in(:open))) == rule
   expect broken_rule(city, "ADMIN", state => state.years.remove(2027)) == rule
+}
+
+test "only finance enters the budget, and it is fixed once adopted" {
+  (city, rule) = (small_city(), "only finance enters the budget, and it is fixed once adopted")
+  (larger, moved) = (account_of("police", 2000), account_of("parks", 1000))
+  expect broken_rule(city, "fay", state => state.accounts.put((2028, "fleet"), larger)) == ""
+  expect broken_rule(city, "cleo", state => state.accounts.put((2028, "fleet"), larger)) == rule
+
+  year = each(2026, 2027)
+  expect broken_rule(city, "fay", state => state.accounts.put((year, "fleet"), larger)) == rule
+  expect broken_rule(city, "fay", state => state.accounts.put((year, "fleet"), moved)) == rule
+  expect broken_rule(city, "fay", state => state.accounts.put((year, "new"), larger)) == rule
+  expect broken_rule(city, "fay", state => state.accounts.remove((year, "fleet"))) == rule
 }

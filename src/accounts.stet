@@ -1,0 +1,82 @@
+// The routes for entering and reading accounts.
+import error
+import json { Json }
+import server/http { Request, Response, SignedIn }
+import server/verbs { Verbs }
+import ./access
+import ./account { Account }
+import ./state { database }
+import ./values { Amount, Code, Dollars, FiscalYear, Name }
+import ./years
+
+// A year's budget is sent whole, so its size has a limit.
+const max_accounts_per_year = 20_000
+
+pub fn add_routes(edit router: http.Router<Text>) {
+  router.read("GET /years/:year/accounts/:code", show)
+  router.write("PUT /years/:year/accounts/:code", put)
+  router.write("DELETE /years/:year/accounts/:code", remove)
+}
+
+// The figures of one account, or the sums for several.
+pub data Balance is Json { adopted: Dollars = 0, appropriation: Dollars = 0 }
+
+pub fn Balance.of(account: Account) -> Balance {
+  Balance { adopted: account.adopted, appropriation: account.appropriation() }
+}
+
+data AccountView is Json { code: Text, name: Text, fund: Text, department: Text, balance: Balance }
+
+fn view(code: Str, account: Account) -> AccountView {
+  Account { name, fund, department, .. } = account
+  AccountView { code, name, fund, department, balance: Balance.of(account) }
+}
+
+fn show(_: SignedIn<Text>, request: Request, year: FiscalYear, code: Code) -> AccountView {
+  database.read(request, state => view(code, error.found(state.accounts.get((year, code)))))
+}
+
+data NewAccount is Json { name: Name, fund: Code, department: Code, appropriation: Amount }
+
+// In a draft, this adds or replaces an account. In an open year it can only add an empty one, for a
+// transfer to fill.
+fn put(
+  caller: SignedIn<Text>,
+  request: Request,
+  year: FiscalYear,
+  code: Code,
+  new: NewAccount,
+) -> Response {
+  database.write(request, caller, (state, tx) => {
+    access.permit(state, tx, :finance_officer)
+    is_new = not state.accounts.has((year, code))
+    is_added_empty = is_new and new.appropriation == 0 and state.years.get(year)?.phase == :open
+    if not is_added_empty { _ = years.in_phase(state, year, :draft) }
+    if not state.funds.has(new.fund) {
+      fail error.new(422, "there's no such fund", code: "unknown_fund")
+    }
+
+    if not state.departments.has(new.department) {
+      fail error.new(422, "there's no such department", code: "unknown_department")
+    }
+
+    if is_new and state.accounts.count_under(year) >= max_accounts_per_year {
+      fail error.conflict("a year has at most {max_accounts_per_year} accounts", code: "too_many")
+    }
+
+    NewAccount { name, fund, department, appropriation } = new
+    account = Account { name, fund, department, adopted: appropriation }
+    state.accounts.put((year, code), account)
+    http.json_of(if is_new { 201 } else { 200 }, view(code, account))
+  })
+}
+
+fn remove(caller: SignedIn<Text>, request: Request, year: FiscalYear, code: Code) -> Response {
+  database.write(request, caller, (state, tx) => {
+    access.permit(state, tx, :finance_officer)
+    _ = years.in_phase(state, year, :draft)
+    _ = error.found(state.accounts.get((year, code)))
+    state.accounts.remove((year, code))
+    http.empty(204)
+  })
+}

@@ -1,0 +1,48 @@
+import server/scenarios
+import ./city { account_json, admin, drafted_city, open_city, refusal, with_server }
+
+with scenarios
+
+const overtime = "/years/2027/accounts/overtime"
+
+test "a draft's accounts can be corrected and removed" {
+  with_server(() => {
+    finance = drafted_city().finance
+    expect finance.put(overtime, account_json("general", "police", "12.34")).status() == 200
+    expect finance.get(overtime).json_at("balance.appropriation") == "12.34"
+    expect finance.delete(overtime).status() == 204
+    expect finance.get(overtime).status() == 404
+  })
+}
+
+test "only finance enters an account, in a fund, a department and a year that exist" {
+  with_server(() => {
+    city = drafted_city()
+    good = account_json("general", "police", "1")
+    expect refusal(city.police.put(overtime, good)) == "403 wrong_role"
+    expect refusal(city.police.delete(overtime)) == "403 wrong_role"
+    expect city.finance.put("/years/2030/accounts/overtime", good).status() == 404
+    expect refusal(city.finance.put(overtime, account_json("x", "police", "1")))
+      == "422 unknown_fund"
+    expect refusal(city.finance.put(overtime, account_json("general", "x", "1")))
+      == "422 unknown_department"
+
+    amount = each("-1", "0.005", "100000000000.01")
+    expect city.finance.put(overtime, account_json("general", "police", amount)).status() == 400
+  })
+}
+
+test "once a year is open, finance can only add an empty account" {
+  with_server(() => {
+    (finance, drones) = (open_city().finance, "/years/2027/accounts/drones")
+    empty = account_json("general", "police", "0")
+    expect refusal(finance.put(overtime, empty)) == "409 wrong_phase"
+    expect refusal(finance.delete(overtime)) == "409 wrong_phase"
+    expect refusal(finance.put(drones, account_json("general", "police", "0.01")))
+      == "409 wrong_phase"
+    expect finance.put(drones, empty).status() == 201
+
+    _ = admin().post("/years/2027/close", "")
+    expect refusal(finance.put("/years/2027/accounts/horses", empty)) == "409 wrong_phase"
+  })
+}
