@@ -19,10 +19,14 @@ pub fn add_routes(edit router: http.Router<Text>) {
 }
 
 // The figures of one account, or the sums for several.
-pub data Balance is Json { adopted: Dollars = 0, appropriation: Dollars = 0 }
+pub data Balance is Json { adopted: Dollars, appropriation: Dollars }
 
 pub fn Balance.of(account: Account) -> Balance {
   Balance { adopted: account.adopted, appropriation: account.appropriation() }
+}
+
+pub fn Balance.sum(parts: [Balance]) -> Balance {
+  Balance { adopted: parts.sum(it => it.adopted), appropriation: parts.sum(it => it.appropriation) }
 }
 
 data AccountView is Json { code: Text, name: Text, fund: Text, department: Text, balance: Balance }

@@ -11,6 +11,7 @@ import server/config
 import server/http
 import server/saved_state
 import ./accounts
+import ./budget
 import ./organization
 import ./people
 import ./state { admin_role, database }
@@ -21,6 +22,7 @@ fn add_routes(edit router: http.Router<Text>) {
   organization.add_routes(edit router)
   years.add_routes(edit router)
   accounts.add_routes(edit router)
+  budget.add_routes(edit router)
   router.health("/healthz", () => true)
 }
 
