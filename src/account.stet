@@ -1,7 +1,38 @@
-// One account in one fiscal year.
-import ./values { Amount, Code, Dollars, Name }
+// One account in one fiscal year, and the holds that tie up its money.
+import ./values { Amount, Code, Description, Dollars, Name, PositiveAmount, Stamp, Total }
 
-pub data Account { name: Name, fund: Code, department: Code, adopted: Amount }
+// The account's fiscal year and its code.
+pub type AccountKey = (Int, Text)
+
+// `committed` and `restricted` are what remains of the account's holds of each kind.
+pub data Account {
+  name: Name,
+  fund: Code,
+  department: Code,
+  adopted: Amount,
+  committed: Total = 0,
+  restricted: Total = 0,
+}
 
 // What the account is allowed to spend.
 pub fn Account.appropriation(self) -> Dollars { @adopted }
+
+// What's free to transfer, commit or spend. A law can restrict money that's already committed, so
+// the claims on an account can add up to more than it has. Then nothing is free.
+pub fn Account.available(self) -> Dollars { max(@uncommitted() - @restricted, 0) }
+
+// What's free, or restricted and not yet used.
+pub fn Account.uncommitted(self) -> Dollars { @appropriation() - @committed }
+
+// A commitment may be made from a restriction, whose id it keeps. If it's released, its money goes
+// back there, and doesn't become free.
+pub type HoldKind = commitment(Text?) | restriction
+
+pub data Hold {
+  account: AccountKey,
+  kind: HoldKind,
+  description: Description,  // The contract, or the purpose that the law gives.
+  amount: PositiveAmount,
+  remaining: Amount,
+  recorded: Stamp,
+}

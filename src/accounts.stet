@@ -18,15 +18,45 @@ pub fn add_routes(edit router: http.Router<Text>) {
   router.write("DELETE /years/:year/accounts/:code", remove)
 }
 
+pub fn check_covers(usable: Dollars, amount: Dollars) {
+  if amount > usable {
+    fail error.conflict("only {usable} can be used for that", code: "not_enough_money")
+  }
+}
+
+// An account is only replaced or removed in a draft, where nothing can have happened to it yet.
+fn check_unused(account: Account) {
+  Account { name, fund, department, adopted, .. } = account
+  if account != Account { name, fund, department, adopted } { panic("a draft's account is in use") }
+}
+
 // The figures of one account, or the sums for several.
-pub data Balance is Json { adopted: Dollars, appropriation: Dollars }
+pub data Balance is Json {
+  adopted: Dollars,
+  appropriation: Dollars,
+  committed: Dollars,
+  restricted: Dollars,
+  available: Dollars,
+}
 
 pub fn Balance.of(account: Account) -> Balance {
-  Balance { adopted: account.adopted, appropriation: account.appropriation() }
+  Balance {
+    adopted: account.adopted,
+    appropriation: account.appropriation(),
+    committed: account.committed,
+    restricted: account.restricted,
+    available: account.available(),
+  }
 }
 
 pub fn Balance.sum(parts: [Balance]) -> Balance {
-  Balance { adopted: parts.sum(it => it.adopted), appropriation: parts.sum(it => it.appropriation) }
+  Balance {
+    adopted: parts.sum(it => it.adopted),
+    appropriation: parts.sum(it => it.appropriation),
+    committed: parts.sum(it => it.committed),
+    restricted: parts.sum(it => it.restricted),
+    available: parts.sum(it => it.available),
+  }
 }
 
 data AccountView is Json { code: Text, name: Text, fund: Text, department: Text, balance: Balance }
@@ -68,6 +98,7 @@ fn put(
       fail error.conflict("a year has at most {max_accounts_per_year} accounts", code: "too_many")
     }
 
+    if state.accounts.get((year, code)) is some(replaced) { check_unused(replaced) }
     NewAccount { name, fund, department, appropriation } = new
     account = Account { name, fund, department, adopted: appropriation }
     state.accounts.put((year, code), account)
@@ -79,7 +110,7 @@ fn remove(caller: SignedIn<Text>, request: Request, year: FiscalYear, code: Code
   database.write(request, caller, (state, tx) => {
     access.permit(state, tx, :finance_officer)
     _ = years.in_phase(state, year, :draft)
-    _ = error.found(state.accounts.get((year, code)))
+    check_unused(error.found(state.accounts.get((year, code))))
     state.accounts.remove((year, code))
     http.empty(204)
   })

@@ -76,3 +76,28 @@ pub fn open_city() -> City {
   expect admin().post("/years/2027/open", "").status() == 200
   city
 }
+
+// One of an account's figures in 2027, such as "available".
+pub fn figure(account: Str, name: Str) -> Text {
+  admin().get("/years/2027/accounts/{account}").json_at("balance.{name}")
+}
+
+// A body with this amount, exactly as it's written, and each of these fields that isn't empty.
+pub fn with_amount(amount: Str, fields: [(Str, Str)]) -> Text {
+  var body = "\{\"amount\":{amount}"
+  for (name, text) in fields {
+    if text != "" { body.add(",{json.quote(name)}:{json.quote(text)}") }
+  }
+
+  body + "}"
+}
+
+pub fn City.commit(self, account: Str, amount: Str, restriction: Str = "") -> Reply {
+  body = with_amount(amount, [("contract", "A contract"), ("restriction", restriction)])
+  @finance.post("/years/2027/accounts/{account}/commitments", body)
+}
+
+pub fn City.restrict(self, account: Str, amount: Str) -> Reply {
+  body = with_amount(amount, [("purpose", "A purpose")])
+  @finance.post("/years/2027/accounts/{account}/restrictions", body)
+}

@@ -12,6 +12,7 @@ import server/http
 import server/saved_state
 import ./accounts
 import ./budget
+import ./holds
 import ./organization
 import ./people
 import ./state { admin_role, database }
@@ -23,6 +24,7 @@ fn add_routes(edit router: http.Router<Text>) {
   years.add_routes(edit router)
   accounts.add_routes(edit router)
   budget.add_routes(edit router)
+  holds.add_routes(edit router)
   router.health("/healthz", () => true)
 }
 

@@ -7,7 +7,7 @@ part of state
 pub State is saved_state.Stored {
   fn rules(before: State, after: State, edit tx: Tx) {
     // A new table won't compile until it's listed here. Give it a rule.
-    State { people, funds, departments, years, accounts: _ } = after
+    State { people, funds, departments, years, accounts: _, holds: _ } = after
 
     by_admin = people.all_changes(before.people, (_, _, _) => tx.role == admin_role)
       and years.all_changes(before.years, (_, _, _) => tx.role == admin_role)
@@ -35,6 +35,16 @@ pub State is saved_state.Stored {
       keeps_adopted_budget(before, after, is_finance),
     )
     proved require kept_adopted
+
+    kept_books = tx.keeps_rule(
+      "only finance keeps the books, and no record is lost",
+      keeps_books(before, after, tx),
+    )
+    proved require kept_books
+
+    kept_holds =
+      tx.keeps_rule("an account's figures add up its records", books_add_up(before, after))
+    proved require kept_holds
   }
 
   // A token may be revoked after its request has signed in, and before that request's change.
@@ -75,4 +85,42 @@ fn keeps_adopted_budget(before: State, after: State, is_finance: Bool) -> Bool {
       else => false
     }
   })
+}
+
+fn keeps_books(before: State, after: State, tx: Tx) -> Bool {
+  after.holds.all_changes(before.holds, (_, was, now) => {
+    later = now else return false
+    is_true_record = match was {
+      some(earlier) => later == Hold { ..earlier, remaining: later.remaining }
+      none => later.recorded.by == tx.user_id
+    }
+
+    is_true_record and may_keep_books(before, tx, later.account)
+  })
+}
+
+fn may_keep_books(before: State, tx: Tx, account: AccountKey) -> Bool {
+  before.role_of(tx.user_id) == :finance_officer and before.years.get(account.0)?.phase == :open
+}
+
+fn books_add_up(before: State, after: State) -> Bool {
+  committed = after.holds.totals_match(
+    before.holds,
+    key: hold => hold.account,
+    amount: hold => if hold.kind is :commitment(_) { hold.remaining.units } else { 0 },
+    totals: after.accounts,
+    totals_before: before.accounts,
+    total: account => account.committed.units,
+  )
+
+  restricted = after.holds.totals_match(
+    before.holds,
+    key: hold => hold.account,
+    amount: hold => if hold.kind is :restriction { hold.remaining.units } else { 0 },
+    totals: after.accounts,
+    totals_before: before.accounts,
+    total: account => account.restricted.units,
+  )
+
+  committed and restricted
 }

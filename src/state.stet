@@ -5,7 +5,7 @@ part rules
 import error
 import server/saved_state { Tx }
 import server/store
-import ./account { Account }
+import ./account { Account, AccountKey, Hold }
 import ./policy { Policy }
 import ./values { Code, Name }
 
@@ -40,12 +40,19 @@ pub type Phase = draft | open | closed
 
 pub data Year { phase: Phase, policy: Policy }
 
+pub data HoldIndexes { account: store.Index<AccountKey> }
+
+pub HoldIndexes is store.Indexes<Text, Hold> {
+  fn add_keys(edit self, _id: Text, hold: Hold) { @account.add(hold.account) }
+}
+
 pub type State {
   pub people: store.Table<Text, Person, store.InMemory, PersonIndexes> = store.Table(),
   pub funds: store.Table<Text, Fund> = store.Table(),
   pub departments: store.Table<Text, Department> = store.Table(),
   pub years: store.Table<Int, Year> = store.Table(),
-  pub accounts: store.Table<(Int, Text), Account> = store.Table(),  // by year and code
+  pub accounts: store.Table<AccountKey, Account> = store.Table(),
+  pub holds: store.Table<Text, Hold, store.InMemory, HoldIndexes> = store.Table(),
 }
 
 pub State is store.Tables
@@ -63,4 +70,9 @@ pub fn State.role_of(self, id: Str) -> Role? {
 
   person = try @people.get(id)
   if person.token_hash is none { none } else { person.role }
+}
+
+// For a key that a stored row gives, or that this change has already looked up.
+pub fn State.account(self, key: AccountKey) -> Account {
+  @accounts.get(key) else panic("an account that's in use is never removed")
 }

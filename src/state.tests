@@ -84,3 +84,43 @@ test "only finance enters the budget, and it is fixed once adopted" {
   expect broken_rule(city, "fay", state => state.accounts.put((year, "new"), larger)) == rule
   expect broken_rule(city, "fay", state => state.accounts.remove((year, "fleet"))) == rule
 }
+
+const fleet: AccountKey = (2027, "fleet")
+
+fn stamp(by: Str) -> values.Stamp { values.Stamp { by, at: Moment.epoch() } }
+
+// Records a hold on the fleet account, and doesn't touch the account.
+fn add_hold(edit state: State, kind: account.HoldKind, amount: values.PositiveAmount, by: Str) {
+  hold = Hold {
+    account: fleet,
+    kind,
+    description: "Why",
+    amount,
+    remaining: amount,
+    recorded: stamp(by),
+  }
+
+  state.holds.insert("hold", hold)
+}
+
+fn commit(edit state: State, amount: values.PositiveAmount, by: Str = "fay") {
+  add_hold(edit state, :commitment(none), amount, by)
+  _ = state.accounts.update(fleet, account => account.committed += amount)
+}
+
+test "only finance keeps the books, and no record is lost" {
+  rule = "only finance keeps the books, and no record is lost"
+  var city = small_city()
+  expect broken_rule(city, "fay", state => commit(edit state, 5)) == ""
+  expect broken_rule(city, "cleo", state => commit(edit state, 5, "cleo")) == rule
+  expect broken_rule(city, "fay", state => commit(edit state, 5, "cleo")) == rule
+
+  commit(edit city, 5)
+  expect broken_rule(city, "fay", state => state.holds.remove("hold")) == rule
+}
+
+test "an account's figures add up its records" {
+  kind: account.HoldKind = each(:commitment(none), :restriction)
+  expect broken_rule(small_city(), "fay", state => add_hold(edit state, kind, 5, "fay"))
+    == "an account's figures add up its records"
+}

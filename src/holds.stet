@@ -1,0 +1,150 @@
+// The routes by which finance officers record commitments and restrictions.
+import error
+import json { Json }
+import server/http { Request, Response, SignedIn }
+import server/saved_state { Tx }
+import server/verbs { Verbs }
+import ./access
+import ./account { Account, AccountKey, Hold, HoldKind }
+import ./accounts
+import ./paging { Page, Wanted }
+import ./state { database, State }
+import ./values { Code, Description, Dollars, FiscalYear, PositiveAmount, Stamp }
+import ./years
+
+pub fn add_routes(edit router: http.Router<Text>) {
+  router.read("GET /years/:year/accounts/:code/holds", list)
+  router.write("POST /years/:year/accounts/:code/commitments", commit)
+  router.write("POST /years/:year/accounts/:code/restrictions", restrict)
+}
+
+// Returns the account, and fails unless the caller may keep its books now.
+pub fn account_to_keep(state: State, tx: Tx, key: AccountKey) -> Account {
+  access.permit(state, tx, :finance_officer)
+  _ = years.in_phase(state, key.0, :open)
+  error.found(state.accounts.get(key))
+}
+
+// Changes what remains of a hold, and keeps its account's total in step.
+pub fn adjust(edit state: State, id: Str, change: Dollars) {
+  var hold = state.holds.get(id) else panic("holds are never removed")
+  var account = state.account(hold.account)
+  hold.remaining += change
+  match hold.kind {
+    :commitment(_) => account.committed += change
+    :restriction => account.restricted += change
+  }
+
+  state.accounts.put(hold.account, account)
+  state.holds.put(id, hold)
+}
+
+// Returns one of this account's holds, which a request's body named.
+pub fn named_hold(state: State, key: AccountKey, id: Str) -> Hold {
+  if state.holds.get(id) is some(hold) and hold.account == key { return hold }
+  fail error.new(422, "this account has no such hold", code: "unknown_hold")
+}
+
+// Takes money out of a restriction, to be used for its purpose.
+pub fn draw_restricted(edit state: State, key: AccountKey, id: Str, amount: PositiveAmount) {
+  hold = named_hold(state, key, id)
+  if hold.kind is not :restriction {
+    fail error.new(422, "that hold isn't a restriction", code: "unknown_hold")
+  }
+
+  accounts.check_covers(min(Dollars(hold.remaining), state.account(key).uncommitted()), amount)
+  adjust(edit state, id, -amount)
+}
+
+fn add(
+  edit state: State,
+  edit tx: Tx,
+  account: AccountKey,
+  kind: HoldKind,
+  description: Description,
+  amount: PositiveAmount,
+) -> Response {
+  id = tx.new_id()
+  hold = Hold { account, kind, description, amount, remaining: 0, recorded: access.stamp(tx) }
+  state.holds.insert(id, hold)
+  adjust(edit state, id, amount)
+  http.json_of(201, view(id, Hold { ..hold, remaining: amount }))
+}
+
+data NewCommitment is Json { amount: PositiveAmount, contract: Description, restriction: Text? }
+
+fn commit(
+  caller: SignedIn<Text>,
+  request: Request,
+  year: FiscalYear,
+  code: Code,
+  new: NewCommitment,
+) -> Response {
+  database.write(request, caller, (state, tx) => {
+    key: AccountKey = (year, code)
+    account = account_to_keep(state, tx, key)
+    match new.restriction {
+      some(id) => draw_restricted(edit state, key, id, new.amount)
+      none => accounts.check_covers(account.available(), new.amount)
+    }
+
+    add(edit state, edit tx, key, :commitment(new.restriction), new.contract, new.amount)
+  })
+}
+
+data NewRestriction is Json { amount: PositiveAmount, purpose: Description }
+
+// A restriction may cover money that's committed, so that it stays put if the contract falls
+// through.
+fn restrict(
+  caller: SignedIn<Text>,
+  request: Request,
+  year: FiscalYear,
+  code: Code,
+  new: NewRestriction,
+) -> Response {
+  database.write(request, caller, (state, tx) => {
+    key: AccountKey = (year, code)
+    account = account_to_keep(state, tx, key)
+    unrestricted = account.uncommitted() + account.committed - account.restricted
+    accounts.check_covers(max(unrestricted, 0), new.amount)
+    add(edit state, edit tx, key, :restriction, new.purpose, new.amount)
+  })
+}
+
+type Kind = commitment | restriction
+
+data HoldView is Json {
+  id: Text,
+  kind: Kind,
+  description: Text,
+  amount: Dollars,
+  remaining: Dollars,
+  restriction: Text?,
+  recorded: Stamp,
+}
+
+fn view(id: Str, hold: Hold) -> HoldView {
+  Hold { description, amount, remaining, recorded, .. } = hold
+  (kind, restriction): (Kind, Text?) = match hold.kind {
+    :commitment(source) => (:commitment, source)
+    :restriction => (:restriction, none)
+  }
+
+  HoldView { id, kind, description, amount, remaining, restriction, recorded }
+}
+
+fn list(
+  _: SignedIn<Text>,
+  request: Request,
+  year: FiscalYear,
+  code: Code,
+  wanted: Wanted,
+) -> Page<HoldView> {
+  database.read(request, state => {
+    if not state.accounts.has((year, code)) { fail error.not_found() }
+    rows = state.holds.all_with_key(it => it.account, (year, code))
+    page = rows.page(wanted.from, wanted.limit, (id, hold) => some(view(id, hold)))
+    Page { items: page.items, next: page.next }
+  })
+}
