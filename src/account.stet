@@ -1,4 +1,4 @@
-// One account in one fiscal year, and the holds that tie up its money.
+// One account in one fiscal year, the holds that tie up its money, and its history.
 import ./values { Amount, Code, Description, Dollars, Name, PositiveAmount, Stamp, Total }
 
 // The account's fiscal year and its code.
@@ -10,6 +10,7 @@ pub data Account {
   fund: Code,
   department: Code,
   adopted: Amount,
+  spent: Total = 0,
   committed: Total = 0,
   restricted: Total = 0,
 }
@@ -22,7 +23,7 @@ pub fn Account.appropriation(self) -> Dollars { @adopted }
 pub fn Account.available(self) -> Dollars { max(@uncommitted() - @restricted, 0) }
 
 // What's free, or restricted and not yet used.
-pub fn Account.uncommitted(self) -> Dollars { @appropriation() - @committed }
+pub fn Account.uncommitted(self) -> Dollars { @appropriation() - @spent - @committed }
 
 // A commitment may be made from a restriction, whose id it keeps. If it's released, its money goes
 // back there, and doesn't become free.
@@ -34,5 +35,16 @@ pub data Hold {
   description: Description,  // The contract, or the purpose that the law gives.
   amount: PositiveAmount,
   remaining: Amount,
+  recorded: Stamp,
+}
+
+pub type EntryKind = expenditure | release
+
+pub data Entry {
+  account: AccountKey,
+  kind: EntryKind,
+  hold: Text?,  // The id of the hold that was paid from or released.
+  amount: PositiveAmount,
+  description: Description,
   recorded: Stamp,
 }

@@ -34,6 +34,7 @@ fn check_unused(account: Account) {
 pub data Balance is Json {
   adopted: Dollars,
   appropriation: Dollars,
+  spent: Dollars,
   committed: Dollars,
   restricted: Dollars,
   available: Dollars,
@@ -43,6 +44,7 @@ pub fn Balance.of(account: Account) -> Balance {
   Balance {
     adopted: account.adopted,
     appropriation: account.appropriation(),
+    spent: account.spent,
     committed: account.committed,
     restricted: account.restricted,
     available: account.available(),
@@ -53,6 +55,7 @@ pub fn Balance.sum(parts: [Balance]) -> Balance {
   Balance {
     adopted: parts.sum(it => it.adopted),
     appropriation: parts.sum(it => it.appropriation),
+    spent: parts.sum(it => it.spent),
     committed: parts.sum(it => it.committed),
     restricted: parts.sum(it => it.restricted),
     available: parts.sum(it => it.available),

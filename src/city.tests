@@ -101,3 +101,13 @@ pub fn City.restrict(self, account: Str, amount: Str) -> Reply {
   body = with_amount(amount, [("purpose", "A purpose")])
   @finance.post("/years/2027/accounts/{account}/restrictions", body)
 }
+
+pub fn City.spend(self, account: Str, amount: Str, hold: Str = "") -> Reply {
+  body = with_amount(amount, [("description", "An invoice"), ("hold", hold)])
+  @finance.post("/years/2027/accounts/{account}/expenditures", body)
+}
+
+pub fn City.release(self, account: Str, amount: Str, hold: Str) -> Reply {
+  body = with_amount(amount, [("description", "No longer needed"), ("hold", hold)])
+  @finance.post("/years/2027/accounts/{account}/releases", body)
+}

@@ -106,7 +106,7 @@ fn restrict(
   database.write(request, caller, (state, tx) => {
     key: AccountKey = (year, code)
     account = account_to_keep(state, tx, key)
-    unrestricted = account.uncommitted() + account.committed - account.restricted
+    unrestricted = account.appropriation() - account.spent - account.restricted
     accounts.check_covers(max(unrestricted, 0), new.amount)
     add(edit state, edit tx, key, :restriction, new.purpose, new.amount)
   })

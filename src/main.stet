@@ -12,6 +12,7 @@ import server/http
 import server/saved_state
 import ./accounts
 import ./budget
+import ./entries
 import ./holds
 import ./organization
 import ./people
@@ -25,6 +26,7 @@ fn add_routes(edit router: http.Router<Text>) {
   accounts.add_routes(edit router)
   budget.add_routes(edit router)
   holds.add_routes(edit router)
+  entries.add_routes(edit router)
   router.health("/healthz", () => true)
 }
 

@@ -7,7 +7,7 @@ part of state
 pub State is saved_state.Stored {
   fn rules(before: State, after: State, edit tx: Tx) {
     // A new table won't compile until it's listed here. Give it a rule.
-    State { people, funds, departments, years, accounts: _, holds: _ } = after
+    State { people, funds, departments, years, accounts: _, holds: _, entries: _ } = after
 
     by_admin = people.all_changes(before.people, (_, _, _) => tx.role == admin_role)
       and years.all_changes(before.years, (_, _, _) => tx.role == admin_role)
@@ -45,6 +45,12 @@ pub State is saved_state.Stored {
     kept_holds =
       tx.keeps_rule("an account's figures add up its records", books_add_up(before, after))
     proved require kept_holds
+
+    kept_cover = tx.keeps_rule(
+      "only free money is newly spent or committed",
+      uses_only_free_money(before, after),
+    )
+    proved require kept_cover
   }
 
   // A token may be revoked after its request has signed in, and before that request's change.
@@ -88,7 +94,7 @@ fn keeps_adopted_budget(before: State, after: State, is_finance: Bool) -> Bool {
 }
 
 fn keeps_books(before: State, after: State, tx: Tx) -> Bool {
-  after.holds.all_changes(before.holds, (_, was, now) => {
+  holds = after.holds.all_changes(before.holds, (_, was, now) => {
     later = now else return false
     is_true_record = match was {
       some(earlier) => later == Hold { ..earlier, remaining: later.remaining }
@@ -97,6 +103,13 @@ fn keeps_books(before: State, after: State, tx: Tx) -> Bool {
 
     is_true_record and may_keep_books(before, tx, later.account)
   })
+
+  entries = after.entries.all_changes(before.entries, (_, was, now) => {
+    added = now else return false
+    was is none and added.recorded.by == tx.user_id and may_keep_books(before, tx, added.account)
+  })
+
+  holds and entries
 }
 
 fn may_keep_books(before: State, tx: Tx, account: AccountKey) -> Bool {
@@ -122,5 +135,26 @@ fn books_add_up(before: State, after: State) -> Bool {
     total: account => account.restricted.units,
   )
 
-  committed and restricted
+  spent = after.entries.totals_match(
+    before.entries,
+    key: entry => entry.account,
+    amount: entry => if entry.kind is :expenditure { entry.amount.units } else { 0 },
+    totals: after.accounts,
+    totals_before: before.accounts,
+    total: account => account.spent.units,
+  )
+
+  committed and restricted and spent
+}
+
+fn tied_up(account: Account) -> Dollars { account.spent + account.committed + account.restricted }
+
+// Paying a commitment or using a restriction leaves as much tied up as before.
+fn uses_only_free_money(before: State, after: State) -> Bool {
+  after.accounts.all_changes(before.accounts, (_, was, now) => {
+    (some(earlier), some(later)) = (was, now) else return true
+    used = later.spent + later.committed
+    if used <= earlier.spent + earlier.committed { return true }
+    used <= later.appropriation() and tied_up(later) <= max(tied_up(earlier), later.appropriation())
+  })
 }

@@ -5,9 +5,9 @@ part rules
 import error
 import server/saved_state { Tx }
 import server/store
-import ./account { Account, AccountKey, Hold }
+import ./account { Account, AccountKey, Entry, Hold }
 import ./policy { Policy }
-import ./values { Code, Name }
+import ./values { Code, Dollars, Name }
 
 // The role that sign-in gives the administrator, who isn't one of the stored people.
 pub const admin_role = 1
@@ -46,6 +46,12 @@ pub HoldIndexes is store.Indexes<Text, Hold> {
   fn add_keys(edit self, _id: Text, hold: Hold) { @account.add(hold.account) }
 }
 
+pub data EntryIndexes { account: store.Index<AccountKey> }
+
+pub EntryIndexes is store.Indexes<Text, Entry> {
+  fn add_keys(edit self, _id: Text, entry: Entry) { @account.add(entry.account) }
+}
+
 pub type State {
   pub people: store.Table<Text, Person, store.InMemory, PersonIndexes> = store.Table(),
   pub funds: store.Table<Text, Fund> = store.Table(),
@@ -53,6 +59,7 @@ pub type State {
   pub years: store.Table<Int, Year> = store.Table(),
   pub accounts: store.Table<AccountKey, Account> = store.Table(),
   pub holds: store.Table<Text, Hold, store.InMemory, HoldIndexes> = store.Table(),
+  pub entries: store.Table<Text, Entry, store.InMemory, EntryIndexes> = store.Table(),
 }
 
 pub State is store.Tables

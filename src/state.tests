@@ -124,3 +124,37 @@ test "an account's figures add up its records" {
   expect broken_rule(small_city(), "fay", state => add_hold(edit state, kind, 5, "fay"))
     == "an account's figures add up its records"
 }
+
+fn spend(edit state: State, amount: values.PositiveAmount) {
+  entry = Entry {
+    account: fleet,
+    kind: :expenditure,
+    hold: none,
+    amount,
+    description: "Why",
+    recorded: stamp("fay"),
+  }
+
+  state.entries.insert("entry", entry)
+  _ = state.accounts.update(fleet, account => account.spent += amount)
+}
+
+test "spending can't be taken back" {
+  var city = small_city()
+  spend(edit city, 5)
+  expect broken_rule(city, "fay", state => state.entries.remove("entry"))
+    == "only finance keeps the books, and no record is lost"
+  expect broken_rule(city, "fay", state => state.accounts.put(fleet, account_of("police", 1000)))
+    == "an account's figures add up its records"
+}
+
+test "only free money is newly spent or committed" {
+  rule = "only free money is newly spent or committed"
+  var city = small_city()
+  expect broken_rule(city, "fay", state => commit(edit state, 1000.01)) == rule
+
+  add_hold(edit city, :restriction, 900, "fay")
+  _ = city.accounts.update(fleet, account => account.restricted = 900)
+  expect broken_rule(city, "fay", state => spend(edit state, 100)) == ""
+  expect broken_rule(city, "fay", state => spend(edit state, 100.01)) == rule
+}
