@@ -60,7 +60,7 @@ fn pay_from_hold(edit state: State, key: AccountKey, id: Str, amount: PositiveAm
     :restriction => holds.draw_restricted(edit state, key, id, amount)
     :commitment(_) => {
       accounts.check_covers(hold.remaining, amount)
-      holds.adjust(edit state, id, -amount)
+      holds.adjust(edit state, key, id, -amount)
     }
   }
 }
@@ -81,9 +81,9 @@ fn release(
     _ = holds.account_to_keep(state, tx, key)
     released = holds.named_hold(state, key, hold)
     accounts.check_covers(released.remaining, amount)
-    holds.adjust(edit state, hold, -amount)
+    holds.adjust(edit state, key, hold, -amount)
     if released.kind is :commitment(some(restriction)) {
-      holds.adjust(edit state, restriction, amount)
+      holds.adjust(edit state, key, restriction, amount)
     }
 
     recorded = access.stamp(tx)

@@ -26,16 +26,17 @@ pub fn account_to_keep(state: State, tx: Tx, key: AccountKey) -> Account {
 }
 
 // Changes what remains of a hold, and keeps its account's total in step.
-pub fn adjust(edit state: State, id: Str, change: Dollars) {
+pub fn adjust(edit state: State, key: AccountKey, id: Str, change: Dollars) {
   var hold = state.holds.get(id) else panic("holds are never removed")
-  var account = state.account(hold.account)
+  if hold.account != key { panic("a commitment and its restriction are in one account") }
+  var account = state.account(key)
   hold.remaining += change
   match hold.kind {
     :commitment(_) => account.committed += change
     :restriction => account.restricted += change
   }
 
-  state.accounts.put(hold.account, account)
+  state.accounts.put(key, account)
   state.holds.put(id, hold)
 }
 
@@ -53,7 +54,7 @@ pub fn draw_restricted(edit state: State, key: AccountKey, id: Str, amount: Posi
   }
 
   accounts.check_covers(min(Dollars(hold.remaining), state.account(key).uncommitted()), amount)
-  adjust(edit state, id, -amount)
+  adjust(edit state, key, id, -amount)
 }
 
 fn add(
@@ -67,7 +68,7 @@ fn add(
   id = tx.new_id()
   hold = Hold { account, kind, description, amount, remaining: 0, recorded: access.stamp(tx) }
   state.holds.insert(id, hold)
-  adjust(edit state, id, amount)
+  adjust(edit state, account, id, amount)
   http.json_of(201, view(id, Hold { ..hold, remaining: amount }))
 }
 
