@@ -11,4 +11,11 @@ pub fn permit(state: State, tx: Tx, role: Role) {
   }
 }
 
+pub fn permit_head_of(state: State, tx: Tx, department: Str) {
+  permit(state, tx, :department_head)
+  if state.people.get(tx.user_id)?.department != department {
+    fail error.forbidden("that money is another department's", code: "wrong_department")
+  }
+}
+
 pub fn stamp(tx: Tx) -> Stamp { Stamp { by: tx.user_id, at: tx.now } }

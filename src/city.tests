@@ -111,3 +111,17 @@ pub fn City.release(self, account: Str, amount: Str, hold: Str) -> Reply {
   body = with_amount(amount, [("description", "No longer needed"), ("hold", hold)])
   @finance.post("/years/2027/accounts/{account}/releases", body)
 }
+
+pub fn request(head: TestClient, from: Str, to: Str, amount: Str) -> Reply {
+  body = with_amount(amount, [("from", from), ("to", to), ("reason", "A reason")])
+  head.post("/years/2027/transfers", body)
+}
+
+// Makes a request that has to be accepted, and returns its id.
+pub fn ask(head: TestClient, from: Str, to: Str, amount: Str) -> Text {
+  request(head, from, to, amount).text_at("id")
+}
+
+pub fn act(client: TestClient, transfer: Str, action: Str) -> Reply {
+  client.post("/transfers/{transfer}/{action}", "")
+}

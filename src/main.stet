@@ -17,6 +17,8 @@ import ./holds
 import ./organization
 import ./people
 import ./state { admin_role, database }
+import ./transfer_views
+import ./transfers
 import ./years
 
 fn add_routes(edit router: http.Router<Text>) {
@@ -27,6 +29,8 @@ fn add_routes(edit router: http.Router<Text>) {
   budget.add_routes(edit router)
   holds.add_routes(edit router)
   entries.add_routes(edit router)
+  transfers.add_routes(edit router)
+  transfer_views.add_routes(edit router)
   router.health("/healthz", () => true)
 }
 

@@ -7,7 +7,8 @@ part of state
 pub State is saved_state.Stored {
   fn rules(before: State, after: State, edit tx: Tx) {
     // A new table won't compile until it's listed here. Give it a rule.
-    State { people, funds, departments, years, accounts: _, holds: _, entries: _ } = after
+    State { people, funds, departments, years, accounts: _, holds: _, entries: _, transfers: _ } =
+      after
 
     by_admin = people.all_changes(before.people, (_, _, _) => tx.role == admin_role)
       and years.all_changes(before.years, (_, _, _) => tx.role == admin_role)
@@ -51,6 +52,24 @@ pub State is saved_state.Stored {
       uses_only_free_money(before, after),
     )
     proved require kept_cover
+
+    kept_requests = tx.keeps_rule(
+      "only a department's head asks to move its money",
+      heads_request(before, after, tx),
+    )
+    proved require kept_requests
+
+    kept_records = tx.keeps_rule(
+      "a transfer's terms are fixed, and it's decided once",
+      keeps_transfers(before, after),
+    )
+    proved require kept_records
+
+    kept_deciders = tx.keeps_rule(
+      "a decision names who made it, and it was theirs to make",
+      right_people_decide(before, after, tx),
+    )
+    proved require kept_deciders
   }
 
   // A token may be revoked after its request has signed in, and before that request's change.
@@ -156,5 +175,42 @@ fn uses_only_free_money(before: State, after: State) -> Bool {
     used = later.spent + later.committed
     if used <= earlier.spent + earlier.committed { return true }
     used <= later.appropriation() and tied_up(later) <= max(tied_up(earlier), later.appropriation())
+  })
+}
+
+fn is_head_of(before: State, id: Str, department: Str) -> Bool {
+  before.role_of(id) == :department_head and before.people.get(id)?.department == department
+}
+
+fn heads_request(before: State, after: State, tx: Tx) -> Bool {
+  after.transfers.all_changes(before.transfers, (_, was, now) => {
+    (none, some(added)) = (was, now) else return true
+    added.status is :pending
+      and added.requested.by == tx.user_id
+      and is_head_of(before, tx.user_id, added.department)
+      and before.accounts.get((added.year, added.from))?.department == added.department
+  })
+}
+
+fn keeps_transfers(before: State, after: State) -> Bool {
+  after.transfers.all_changes(before.transfers, (_, was, now) => {
+    later = now else return false
+    if before.years.get(later.year)?.phase != :open { return false }
+    earlier = was else return true
+    earlier.status is :pending
+      and later == Transfer { ..earlier, status: later.status, decided: later.decided }
+  })
+}
+
+fn right_people_decide(before: State, after: State, tx: Tx) -> Bool {
+  after.transfers.all_changes(before.transfers, (_, _, now) => {
+    transfer = now else return true
+    may_decide = match transfer.status {
+      :pending => return true
+      :withdrawn => is_head_of(before, tx.user_id, transfer.department)
+      :rejected => before.role_of(tx.user_id) == :finance_officer
+    }
+
+    may_decide and transfer.decided?.by == tx.user_id
   })
 }

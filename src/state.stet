@@ -7,6 +7,7 @@ import server/saved_state { Tx }
 import server/store
 import ./account { Account, AccountKey, Entry, Hold }
 import ./policy { Policy }
+import ./transfer { Transfer }
 import ./values { Code, Dollars, Name }
 
 // The role that sign-in gives the administrator, who isn't one of the stored people.
@@ -52,6 +53,15 @@ pub EntryIndexes is store.Indexes<Text, Entry> {
   fn add_keys(edit self, _id: Text, entry: Entry) { @account.add(entry.account) }
 }
 
+pub data TransferIndexes { year: store.Index<Int>, status: store.Index<(Int, Text)> }
+
+pub TransferIndexes is store.Indexes<Text, Transfer> {
+  fn add_keys(edit self, _id: Text, transfer: Transfer) {
+    @year.add(transfer.year)
+    @status.add((transfer.year, transfer.status.name))
+  }
+}
+
 pub type State {
   pub people: store.Table<Text, Person, store.InMemory, PersonIndexes> = store.Table(),
   pub funds: store.Table<Text, Fund> = store.Table(),
@@ -60,6 +70,7 @@ pub type State {
   pub accounts: store.Table<AccountKey, Account> = store.Table(),
   pub holds: store.Table<Text, Hold, store.InMemory, HoldIndexes> = store.Table(),
   pub entries: store.Table<Text, Entry, store.InMemory, EntryIndexes> = store.Table(),
+  pub transfers: store.Table<Text, Transfer, store.InMemory, TransferIndexes> = store.Table(),
 }
 
 pub State is store.Tables

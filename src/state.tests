@@ -16,6 +16,8 @@ fn small_city() -> State {
   var state = State {}
   state.people.insert("fay", person(:finance_officer, "1"))
   state.people.insert("cleo", person(:clerk, "2"))
+  state.people.insert("pol", Person { ..person(:department_head, "3"), department: "police" })
+  state.people.insert("pat", Person { ..person(:department_head, "4"), department: "parks" })
   state.funds.insert("general", Fund { name: "General" })
   for code in ["parks", "police"] {
     state.departments.insert(code, Department { name: "A name" })
@@ -157,4 +159,59 @@ test "only free money is newly spent or committed" {
   _ = city.accounts.update(fleet, account => account.restricted = 900)
   expect broken_rule(city, "fay", state => spend(edit state, 100)) == ""
   expect broken_rule(city, "fay", state => spend(edit state, 100.01)) == rule
+}
+
+fn request_for(amount: values.PositiveAmount, by: Str = "pol") -> Transfer {
+  Transfer {
+    year: 2027,
+    department: "police",
+    from: "fleet",
+    to: "trails",
+    amount,
+    reason: "Why",
+    requested: stamp(by),
+  }
+}
+
+// A city where the transfer "t" is pending.
+fn city_asked_for(amount: values.PositiveAmount) -> State {
+  var city = small_city()
+  city.transfers.insert("t", request_for(amount))
+  city
+}
+
+fn decide(edit state: State, status: transfer.Status, by: Str) {
+  _ = state.transfers.update("t", row => {
+    row.status = status
+    row.decided = stamp(by)
+  })
+}
+
+test "only a department's head asks to move its money" {
+  (city, rule) = (small_city(), "only a department's head asks to move its money")
+  expect broken_rule(city, "pol", state => state.transfers.put("t", request_for(5))) == ""
+  expect broken_rule(city, "pol", state => state.transfers.put("t", request_for(5, "pat"))) == rule
+  expect broken_rule(city, "pat", state => state.transfers.put("t", request_for(5, "pat"))) == rule
+
+  disguised = Transfer { ..request_for(5, "pat"), department: "parks" }
+  expect broken_rule(city, "pat", state => state.transfers.put("t", disguised)) == rule
+}
+
+test "a transfer's terms are fixed, and it's decided once" {
+  rule = "a transfer's terms are fixed, and it's decided once"
+  var city = city_asked_for(5)
+  expect broken_rule(city, "pol", state => state.transfers.put("t", request_for(6))) == rule
+  expect broken_rule(city, "pol", state => state.transfers.remove("t")) == rule
+
+  decide(edit city, :rejected, "fay")
+  expect broken_rule(city, "pol", state => decide(edit state, :withdrawn, "pol")) == rule
+  expect broken_rule(city, "pol", state => state.transfers.put("t", request_for(5))) == rule
+}
+
+test "a decision names who made it, and it was theirs to make" {
+  (city, rule) = (city_asked_for(5), "a decision names who made it, and it was theirs to make")
+  expect broken_rule(city, "fay", state => decide(edit state, :rejected, "fay")) == ""
+  expect broken_rule(city, "fay", state => decide(edit state, :rejected, "cleo")) == rule
+  expect broken_rule(city, "cleo", state => decide(edit state, :rejected, "cleo")) == rule
+  expect broken_rule(city, "pat", state => decide(edit state, :withdrawn, "pat")) == rule
 }

@@ -18,7 +18,7 @@ pub fn add_routes(edit router: http.Router<Text>) {
 }
 
 // Returns the year's row, and fails unless it's in this phase.
-pub fn in_phase(state: State, year: FiscalYear, phase: Phase) -> Year {
+pub fn in_phase(state: State, year: Int, phase: Phase) -> Year {
   found = error.found(state.years.get(year))
   if found.phase != phase {
     fail error.conflict(

@@ -1,0 +1,56 @@
+// How a transfer is shown, and the routes that read transfers.
+import error
+import json { Json }
+import server/http { Request, SignedIn }
+import server/verbs { Verbs }
+import ./paging { Page, PageSize }
+import ./state { database }
+import ./transfer { Status, Transfer }
+import ./values { Dollars, FiscalYear, Stamp }
+
+pub fn add_routes(edit router: http.Router<Text>) {
+  router.read("GET /years/:year/transfers", list)
+  router.read("GET /transfers/:id", show)
+}
+
+pub data TransferView is Json {
+  id: Text,
+  year: Int,
+  department: Text,
+  from: Text,
+  to: Text,
+  amount: Dollars,
+  reason: Text,
+  requested: Stamp,
+  status: Status,
+  decided: Stamp?,
+}
+
+pub fn view(id: Str, transfer: Transfer) -> TransferView {
+  Transfer { year, department, from, to, amount, reason, requested, status, decided } = transfer
+  TransferView { id, year, department, from, to, amount, reason, requested, status, decided }
+}
+
+fn show(_: SignedIn<Text>, request: Request, id: Str) -> TransferView {
+  database.read(request, state => view(id, error.found(state.transfers.get(id))))
+}
+
+data Wanted is http.Query { status: Status?, from: Text = "", limit: PageSize = 50 }
+
+fn list(
+  _: SignedIn<Text>,
+  request: Request,
+  year: FiscalYear,
+  wanted: Wanted,
+) -> Page<TransferView> {
+  database.read(request, state => {
+    if not state.years.has(year) { fail error.not_found() }
+    rows = match wanted.status {
+      some(status) => state.transfers.all_with_key(it => it.status, (year, status.name))
+      none => state.transfers.all_with_key(it => it.year, year)
+    }
+
+    page = rows.page(wanted.from, wanted.limit, (id, transfer) => some(view(id, transfer)))
+    Page { items: page.items, next: page.next }
+  })
+}

@@ -1,0 +1,89 @@
+// The routes by which heads request transfers, and finance officers decide the routine ones.
+import error
+import json { Json }
+import server/http { Request, Response, SignedIn }
+import server/saved_state { Tx }
+import server/verbs { Verbs }
+import ./access
+import ./accounts
+import ./state { database, State }
+import ./transfer { Status, Transfer }
+import ./transfer_views { view }
+import ./values { Code, Description, FiscalYear, PositiveAmount }
+import ./years
+
+pub fn add_routes(edit router: http.Router<Text>) {
+  router.write("POST /years/:year/transfers", request_transfer)
+  router.write("POST /transfers/:id/withdraw", withdraw)
+  router.write("POST /transfers/:id/reject", reject)
+}
+
+// Returns the transfer, and fails unless it can still be decided.
+pub fn pending(state: State, id: Str) -> Transfer {
+  transfer = error.found(state.transfers.get(id))
+  if transfer.status is not :pending {
+    fail error.conflict("that transfer is already {transfer.status}", code: "already_decided")
+  }
+
+  _ = years.in_phase(state, transfer.year, :open)
+  transfer
+}
+
+// Gives a pending transfer its final status.
+pub fn decide(edit state: State, tx: Tx, id: Str, transfer: Transfer, status: Status) -> Response {
+  decided = Transfer { ..transfer, status, decided: access.stamp(tx) }
+  state.transfers.put(id, decided)
+  http.json_of(200, view(id, decided))
+}
+
+data NewTransfer is Json { from: Code, to: Code, amount: PositiveAmount, reason: Description }
+
+fn request_transfer(
+  caller: SignedIn<Text>,
+  request: Request,
+  year: FiscalYear,
+  new: NewTransfer,
+) -> Response {
+  database.write(request, caller, (state, tx) => add(edit state, edit tx, year, new))
+}
+
+// A request reserves nothing. Its money is checked here to tell the head early, and again when it's
+// decided.
+fn add(edit state: State, edit tx: Tx, year: Int, new: NewTransfer) -> Response {
+  NewTransfer { from, to, amount, reason } = new
+  access.permit(state, tx, :department_head)
+  _ = years.in_phase(state, year, :open)
+  if from == to {
+    fail error.new(422, "a transfer needs two accounts", code: "same_account")
+  }
+
+  if not state.accounts.has((year, from)) or not state.accounts.has((year, to)) {
+    fail error.new(422, "this year has no such account", code: "unknown_account")
+  }
+
+  source = state.account((year, from))
+  department = source.department
+  access.permit_head_of(state, tx, department)
+  accounts.check_covers(source.available(), amount)
+
+  id = tx.new_id()
+  transfer = Transfer { year, department, from, to, amount, reason, requested: access.stamp(tx) }
+  state.transfers.insert(id, transfer)
+  http.json_of(201, view(id, transfer))
+}
+
+fn withdraw(caller: SignedIn<Text>, request: Request, id: Str) -> Response {
+  database.write(request, caller, (state, tx) => {
+    access.permit(state, tx, :department_head)
+    transfer = pending(state, id)
+    access.permit_head_of(state, tx, transfer.department)
+    decide(edit state, tx, id, transfer, :withdrawn)
+  })
+}
+
+fn reject(caller: SignedIn<Text>, request: Request, id: Str) -> Response {
+  database.write(request, caller, (state, tx) => {
+    access.permit(state, tx, :finance_officer)
+    decide(edit state, tx, id, pending(state, id), :rejected)
+  })
+}
