@@ -10,13 +10,20 @@ pub data Account {
   fund: Code,
   department: Code,
   adopted: Amount,
+  transferred_in: Total = 0,
+  transferred_out: Total = 0,
   spent: Total = 0,
   committed: Total = 0,
   restricted: Total = 0,
 }
 
 // What the account is allowed to spend.
-pub fn Account.appropriation(self) -> Dollars { @adopted }
+pub fn Account.appropriation(self) -> Dollars {
+  // The rules and the routes both call this, so only this claim would notice a mistake in it.
+  claim result + @transferred_out == @adopted + @transferred_in
+
+  @adopted + @transferred_in - @transferred_out
+}
 
 // What's free to transfer, commit or spend. A law can restrict money that's already committed, so
 // the claims on an account can add up to more than it has. Then nothing is free.

@@ -70,6 +70,22 @@ pub State is saved_state.Stored {
       right_people_decide(before, after, tx),
     )
     proved require kept_deciders
+
+    kept_protected = tx.keeps_rule(
+      "spent, committed and restricted money never moves",
+      protects_money(before, after),
+    )
+    proved require kept_protected
+
+    kept_moves = tx.keeps_rule(
+      "money moves by exactly the transfers that are applied",
+      transfers_add_up(before, after),
+    )
+    proved require kept_moves
+
+    kept_total =
+      tx.keeps_rule("transfers leave the budget's total unchanged", keeps_total(before, after))
+    proved require kept_total
   }
 
   // A token may be revoked after its request has signed in, and before that request's change.
@@ -208,9 +224,49 @@ fn right_people_decide(before: State, after: State, tx: Tx) -> Bool {
     may_decide = match transfer.status {
       :pending => return true
       :withdrawn => is_head_of(before, tx.user_id, transfer.department)
-      :rejected => before.role_of(tx.user_id) == :finance_officer
+      :applied | :rejected => before.role_of(tx.user_id) == :finance_officer
     }
 
     may_decide and transfer.decided?.by == tx.user_id
   })
+}
+
+// What's tied up counts both as it was and as it is, so a change can't free money and move it too.
+fn protects_money(before: State, after: State) -> Bool {
+  after.accounts.all_changes(before.accounts, (_, was, now) => {
+    (some(earlier), some(later)) = (was, now) else return true
+    later.appropriation() >= min(earlier.appropriation(), max(tied_up(earlier), tied_up(later)))
+  })
+}
+
+fn cents_moved(transfer: Transfer) -> Int {
+  if transfer.status is :applied { transfer.amount.units } else { 0 }
+}
+
+fn transfers_add_up(before: State, after: State) -> Bool {
+  taken = after.transfers.totals_match(
+    before.transfers,
+    key: transfer => (transfer.year, transfer.from),
+    amount: cents_moved,
+    totals: after.accounts,
+    totals_before: before.accounts,
+    total: account => account.transferred_out.units,
+  )
+
+  given = after.transfers.totals_match(
+    before.transfers,
+    key: transfer => (transfer.year, transfer.to),
+    amount: cents_moved,
+    totals: after.accounts,
+    totals_before: before.accounts,
+    total: account => account.transferred_in.units,
+  )
+
+  taken and given
+}
+
+// An appropriation is what was adopted, plus what came in, less what went out.
+fn keeps_total(before: State, after: State) -> Bool {
+  after.accounts.total_change(before.accounts, account => account.transferred_in.units)
+    == after.accounts.total_change(before.accounts, account => account.transferred_out.units)
 }

@@ -215,3 +215,49 @@ test "a decision names who made it, and it was theirs to make" {
   expect broken_rule(city, "cleo", state => decide(edit state, :rejected, "cleo")) == rule
   expect broken_rule(city, "pat", state => decide(edit state, :withdrawn, "pat")) == rule
 }
+
+fn move_money(edit state: State, taken: values.Total, given: values.Total) {
+  _ = state.accounts.update(fleet, account => account.transferred_out += taken)
+  _ = state.accounts.update((2027, "trails"), account => account.transferred_in += given)
+}
+
+// Applies the transfer "t", without checking anything.
+fn apply(edit state: State, by: Str = "fay") {
+  row = state.transfers.get("t") else panic("it has been requested")
+  move_money(edit state, row.amount, row.amount)
+  decide(edit state, :applied, by)
+}
+
+test "spent, committed and restricted money never moves" {
+  var city = city_asked_for(50)
+  _ = city.accounts.update(fleet, account => {
+    account.spent = 300
+    account.committed = 300
+    account.restricted = 350
+  })
+
+  expect broken_rule(city, "fay", state => apply(edit state)) == ""
+  _ = city.accounts.update(fleet, account => account.restricted = 350.01)
+  expect broken_rule(city, "fay", state => apply(edit state))
+    == "spent, committed and restricted money never moves"
+}
+
+test "money moves by exactly the transfers that are applied" {
+  (city, rule) = (city_asked_for(5), "money moves by exactly the transfers that are applied")
+  expect broken_rule(city, "fay", state => move_money(edit state, 5, 5)) == rule
+  expect broken_rule(city, "fay", state => decide(edit state, :applied, "fay")) == rule
+  expect broken_rule(city, "fay", state => {
+    apply(edit state)
+    move_money(edit state, 0, 1)
+  }) == rule
+}
+
+// The rule above refuses this change first, so this one is asked by itself.
+test "transfers leave the budget's total unchanged" {
+  before = small_city()
+  var after = copy before
+  move_money(edit after, 5, 5)
+  expect keeps_total(before, after)
+  move_money(edit after, 0, 1)
+  expect not keeps_total(before, after)
+}

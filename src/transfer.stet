@@ -3,7 +3,7 @@ import ./account { AccountKey }
 import ./values { Code, Description, PositiveAmount, Stamp }
 
 // Every status but `pending` is final.
-pub type Status = pending | rejected | withdrawn
+pub type Status = pending | applied | rejected | withdrawn
 
 pub data Transfer {
   year: Int,

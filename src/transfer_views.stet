@@ -13,6 +13,10 @@ pub fn add_routes(edit router: http.Router<Text>) {
   router.read("GET /transfers/:id", show)
 }
 
+type Body = finance
+
+data Authorization { body: Body, people: List<Text> }
+
 pub data TransferView is Json {
   id: Text,
   year: Int,
@@ -24,11 +28,30 @@ pub data TransferView is Json {
   requested: Stamp,
   status: Status,
   decided: Stamp?,
+  authorized_by: Authorization?,
 }
 
 pub fn view(id: Str, transfer: Transfer) -> TransferView {
   Transfer { year, department, from, to, amount, reason, requested, status, decided } = transfer
-  TransferView { id, year, department, from, to, amount, reason, requested, status, decided }
+  TransferView {
+    id,
+    year,
+    department,
+    from,
+    to,
+    amount,
+    reason,
+    requested,
+    status,
+    decided,
+    authorized_by: authorization(transfer),
+  }
+}
+
+fn authorization(transfer: Transfer) -> Authorization? {
+  if transfer.status is not :applied { return none }
+  decided = transfer.decided else panic("an applied transfer has been decided")
+  Authorization { body: :finance, people: [decided.by] }
 }
 
 fn show(_: SignedIn<Text>, request: Request, id: Str) -> TransferView {

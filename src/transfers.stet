@@ -15,6 +15,7 @@ import ./years
 pub fn add_routes(edit router: http.Router<Text>) {
   router.write("POST /years/:year/transfers", request_transfer)
   router.write("POST /transfers/:id/withdraw", withdraw)
+  router.write("POST /transfers/:id/approve", approve)
   router.write("POST /transfers/:id/reject", reject)
 }
 
@@ -34,6 +35,17 @@ pub fn decide(edit state: State, tx: Tx, id: Str, transfer: Transfer, status: St
   decided = Transfer { ..transfer, status, decided: access.stamp(tx) }
   state.transfers.put(id, decided)
   http.json_of(200, view(id, decided))
+}
+
+// Makes a pending transfer take effect, if its money is still free. Nothing else moves money.
+pub fn apply(edit state: State, tx: Tx, id: Str, transfer: Transfer) -> Response {
+  var source = state.account(transfer.source()), destination = state.account(transfer.destination())
+  accounts.check_covers(source.available(), transfer.amount)
+  source.transferred_out += transfer.amount
+  destination.transferred_in += transfer.amount
+  state.accounts.put(transfer.source(), source)
+  state.accounts.put(transfer.destination(), destination)
+  decide(edit state, tx, id, transfer, :applied)
 }
 
 data NewTransfer is Json { from: Code, to: Code, amount: PositiveAmount, reason: Description }
@@ -78,6 +90,13 @@ fn withdraw(caller: SignedIn<Text>, request: Request, id: Str) -> Response {
     transfer = pending(state, id)
     access.permit_head_of(state, tx, transfer.department)
     decide(edit state, tx, id, transfer, :withdrawn)
+  })
+}
+
+fn approve(caller: SignedIn<Text>, request: Request, id: Str) -> Response {
+  database.write(request, caller, (state, tx) => {
+    access.permit(state, tx, :finance_officer)
+    apply(edit state, tx, id, pending(state, id))
   })
 }
 

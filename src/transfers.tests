@@ -1,3 +1,4 @@
+import tasks
 import server/scenarios
 import ./city { act, admin, ask, figure, open_city, refusal, request, with_server }
 
@@ -49,5 +50,95 @@ test "a request is withdrawn by its department or rejected by finance, once" {
     _ = admin().post("/years/2027/close", "")
     expect refusal(act(city.finance, third, "reject")) == "409 wrong_phase"
     expect refusal(request(city.police, "fleet", "trails", "1")) == "409 wrong_phase"
+  })
+}
+
+test "an approved transfer moves its money once, and shows who authorized it" {
+  with_server(() => {
+    city = open_city()
+    id = ask(city.police, "training", "trails", "25.50")
+    for other in [city.police, city.clerk, admin()] {
+      expect refusal(act(other, id, "approve")) == "403 wrong_role"
+    }
+
+    expect act(city.finance, id, "approve").text_at("status") == "applied"
+    expect refusal(act(city.finance, id, "approve")) == "409 already_decided"
+    expect refusal(act(city.police, id, "withdraw")) == "409 already_decided"
+
+    expect city.parks.get("/transfers/{id}").json_at("authorized_by")
+      == `{"body":"finance","people":["fay"]}`
+    expect figure("training", "appropriation") == "974.50"
+    expect figure("trails", "appropriation") == "1025.50"
+    expect city.parks.get("/years/2027/budget").json_at("balance.appropriation") == "4000.00"
+  })
+}
+
+test "money that's tied up while a request is pending doesn't move" {
+  with_server(() => {
+    city = open_city()
+    (larger, smaller) =
+      (ask(city.police, "fleet", "trails", "50.01"), ask(city.police, "fleet", "trails", "50"))
+    tied_up = match each(0..3) {
+      0 => city.spend("fleet", "950")
+      1 => city.commit("fleet", "950")
+      else => city.restrict("fleet", "950")
+    }
+
+    expect tied_up.status() == 201
+    expect refusal(act(city.finance, larger, "approve")) == "409 not_enough_money"
+    expect city.police.get("/transfers/{larger}").text_at("status") == "pending"
+    expect act(city.finance, smaller, "approve").status() == 200
+    expect figure("fleet", "appropriation") == "950.00"
+  })
+}
+
+test "when a commitment and an approval want the same money, only one gets it" {
+  with_server(() => {
+    city = open_city()
+    id = ask(city.police, "fleet", "trails", "50")
+    (approved, committed) = simulate(
+      only: [],
+      () => tasks.all(
+        () => act(city.finance, id, "approve").status(),
+        () => city.commit("fleet", "960").status(),
+      ),
+    )
+
+    expect (approved, committed) is (200, 409) | (409, 201)
+  })
+}
+
+test "when two approvals and a withdrawal arrive together, only one counts" {
+  with_server(() => {
+    city = open_city()
+    id = ask(city.police, "fleet", "trails", "5")
+    calls = [(city.finance, "approve"), (city.finance, "approve"), (city.police, "withdraw")]
+    statuses = simulate(only: [], () => {
+      tasks.map_index(3, i => act(calls[i].0, id, calls[i].1).status())
+    })
+
+    expect statuses.sorted() == [200, 409, 409]
+    expect figure("fleet", "appropriation") == if statuses[2] == 200 { "1000.00" } else { "995.00" }
+  })
+}
+
+// This runs many times, each with a different crash, power loss, full disk or lost reply.
+test "whatever fails, a retried request and approval move the money once" {
+  with_server(() => {
+    city = open_city()
+    head = city.police.with_header("idempotency-key", "one-request")
+    approved = simulate(() => {
+      asked = request(head, "fleet", "trails", "5")
+      asked.end is :status(201)
+        and act(city.finance, asked.text_at("id"), "approve").end is :status(200)
+    })
+
+    expect city.clerk.get("/years/2027/budget").json_at("balance.appropriation") == "4000.00"
+    if approved { expect figure("trails", "appropriation") == "1005.00" }
+
+    _ = act(city.finance, ask(head, "fleet", "trails", "5"), "approve")
+    expect city.clerk.get("/years/2027/transfers").int_at("items.size") == 1
+    expect figure("fleet", "appropriation") == "995.00"
+    expect figure("trails", "appropriation") == "1005.00"
   })
 }
