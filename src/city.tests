@@ -125,3 +125,8 @@ pub fn ask(head: TestClient, from: Str, to: Str, amount: Str) -> Text {
 pub fn act(client: TestClient, transfer: Str, action: Str) -> Reply {
   client.post("/transfers/{transfer}/{action}", "")
 }
+
+// A department's yearly total in 2027.
+pub fn transferred(department: Str) -> Text {
+  admin().get("/years/2027/departments/{department}").json_at("transferred")
+}

@@ -17,6 +17,7 @@ import ./holds
 import ./organization
 import ./people
 import ./state { admin_role, database }
+import ./threshold
 import ./transfer_views
 import ./transfers
 import ./years
@@ -31,6 +32,7 @@ fn add_routes(edit router: http.Router<Text>) {
   entries.add_routes(edit router)
   transfers.add_routes(edit router)
   transfer_views.add_routes(edit router)
+  threshold.add_routes(edit router)
   router.health("/healthz", () => true)
 }
 

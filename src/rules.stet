@@ -7,8 +7,17 @@ part of state
 pub State is saved_state.Stored {
   fn rules(before: State, after: State, edit tx: Tx) {
     // A new table won't compile until it's listed here. Give it a rule.
-    State { people, funds, departments, years, accounts: _, holds: _, entries: _, transfers: _ } =
-      after
+    State {
+      people,
+      funds,
+      departments,
+      years,
+      accounts: _,
+      holds: _,
+      entries: _,
+      transfers: _,
+      yearly_totals: _,
+    } = after
 
     by_admin = people.all_changes(before.people, (_, _, _) => tx.role == admin_role)
       and years.all_changes(before.years, (_, _, _) => tx.role == admin_role)
@@ -86,6 +95,18 @@ pub State is saved_state.Stored {
     kept_total =
       tx.keeps_rule("transfers leave the budget's total unchanged", keeps_total(before, after))
     proved require kept_total
+
+    kept_yearly = tx.keeps_rule(
+      "a department's yearly total adds up its transfers",
+      yearly_totals_add_up(before, after),
+    )
+    proved require kept_yearly
+
+    kept_threshold = tx.keeps_rule(
+      "only the council takes a department past the threshold",
+      keeps_threshold(before, after),
+    )
+    proved require kept_threshold
   }
 
   // A token may be revoked after its request has signed in, and before that request's change.
@@ -269,4 +290,25 @@ fn transfers_add_up(before: State, after: State) -> Bool {
 fn keeps_total(before: State, after: State) -> Bool {
   after.accounts.total_change(before.accounts, account => account.transferred_in.units)
     == after.accounts.total_change(before.accounts, account => account.transferred_out.units)
+}
+
+fn yearly_totals_add_up(before: State, after: State) -> Bool {
+  after.transfers.totals_match(
+    before.transfers,
+    key: transfer => (transfer.year, transfer.department),
+    amount: cents_moved,
+    totals: after.yearly_totals,
+    totals_before: before.yearly_totals,
+    total: total => total.units,
+  )
+}
+
+fn keeps_threshold(before: State, after: State) -> Bool {
+  after.transfers.all_changes(before.transfers, (_, _, now) => {
+    transfer = now else return true
+    if transfer.status is not :applied { return true }
+    before.years.get(transfer.year) is some(year)
+      and after.yearly_totals.get((transfer.year, transfer.department)) is some(total)
+      and total <= year.policy.threshold
+  })
 }

@@ -8,7 +8,7 @@ import server/store
 import ./account { Account, AccountKey, Entry, Hold }
 import ./policy { Policy }
 import ./transfer { Transfer }
-import ./values { Code, Dollars, Name }
+import ./values { Code, Dollars, Name, Total }
 
 // The role that sign-in gives the administrator, who isn't one of the stored people.
 pub const admin_role = 1
@@ -71,6 +71,7 @@ pub type State {
   pub holds: store.Table<Text, Hold, store.InMemory, HoldIndexes> = store.Table(),
   pub entries: store.Table<Text, Entry, store.InMemory, EntryIndexes> = store.Table(),
   pub transfers: store.Table<Text, Transfer, store.InMemory, TransferIndexes> = store.Table(),
+  pub yearly_totals: store.Table<(Int, Text), Total> = store.Table(),  // by year and department
 }
 
 pub State is store.Tables
@@ -93,4 +94,9 @@ pub fn State.role_of(self, id: Str) -> Role? {
 // For a key that a stored row gives, or that this change has already looked up.
 pub fn State.account(self, key: AccountKey) -> Account {
   @accounts.get(key) else panic("an account that's in use is never removed")
+}
+
+// For a year that a stored row gives.
+pub fn State.year(self, year: Int) -> Year {
+  @years.get(year) else panic("years are never removed")
 }

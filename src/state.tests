@@ -225,6 +225,8 @@ fn move_money(edit state: State, taken: values.Total, given: values.Total) {
 fn apply(edit state: State, by: Str = "fay") {
   row = state.transfers.get("t") else panic("it has been requested")
   move_money(edit state, row.amount, row.amount)
+  total = (state.yearly_totals.get((2027, "police")) else 0) + row.amount
+  state.yearly_totals.put((2027, "police"), total)
   decide(edit state, :applied, by)
 }
 
@@ -260,4 +262,20 @@ test "transfers leave the budget's total unchanged" {
   expect keeps_total(before, after)
   move_money(edit after, 0, 1)
   expect not keeps_total(before, after)
+}
+
+test "a department's yearly total adds up its transfers" {
+  var city = city_asked_for(5)
+  apply(edit city)
+  expect broken_rule(city, "fay", state => state.yearly_totals.remove((2027, "police")))
+    == "a department's yearly total adds up its transfers"
+}
+
+test "only the council takes a department past the threshold" {
+  var city = city_asked_for(5)
+  city.yearly_totals.put((2027, "police"), 95)
+  expect broken_rule(city, "fay", state => apply(edit state)) == ""
+  city.yearly_totals.put((2027, "police"), 95.01)
+  expect broken_rule(city, "fay", state => apply(edit state))
+    == "only the council takes a department past the threshold"
 }

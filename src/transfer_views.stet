@@ -4,7 +4,8 @@ import json { Json }
 import server/http { Request, SignedIn }
 import server/verbs { Verbs }
 import ./paging { Page, PageSize }
-import ./state { database }
+import ./state { database, State }
+import ./threshold
 import ./transfer { Status, Transfer }
 import ./values { Dollars, FiscalYear, Stamp }
 
@@ -13,7 +14,7 @@ pub fn add_routes(edit router: http.Router<Text>) {
   router.read("GET /transfers/:id", show)
 }
 
-type Body = finance
+type Body = finance | council
 
 data Authorization { body: Body, people: List<Text> }
 
@@ -27,11 +28,12 @@ pub data TransferView is Json {
   reason: Text,
   requested: Stamp,
   status: Status,
+  awaiting: Body?,
   decided: Stamp?,
   authorized_by: Authorization?,
 }
 
-pub fn view(id: Str, transfer: Transfer) -> TransferView {
+pub fn view(state: State, id: Str, transfer: Transfer) -> TransferView {
   Transfer { year, department, from, to, amount, reason, requested, status, decided } = transfer
   TransferView {
     id,
@@ -43,9 +45,16 @@ pub fn view(id: Str, transfer: Transfer) -> TransferView {
     reason,
     requested,
     status,
+    awaiting: awaiting(state, transfer),
     decided,
     authorized_by: authorization(transfer),
   }
+}
+
+// Who can decide the transfer now, if anyone can.
+fn awaiting(state: State, transfer: Transfer) -> Body? {
+  if transfer.status is not :pending or state.year(transfer.year).phase is not :open { return none }
+  if threshold.needs_council(state, transfer) { :council } else { :finance }
 }
 
 fn authorization(transfer: Transfer) -> Authorization? {
@@ -55,7 +64,7 @@ fn authorization(transfer: Transfer) -> Authorization? {
 }
 
 fn show(_: SignedIn<Text>, request: Request, id: Str) -> TransferView {
-  database.read(request, state => view(id, error.found(state.transfers.get(id))))
+  database.read(request, state => view(state, id, error.found(state.transfers.get(id))))
 }
 
 data Wanted is http.Query { status: Status?, from: Text = "", limit: PageSize = 50 }
@@ -73,7 +82,7 @@ fn list(
       none => state.transfers.all_with_key(it => it.year, year)
     }
 
-    page = rows.page(wanted.from, wanted.limit, (id, transfer) => some(view(id, transfer)))
+    page = rows.page(wanted.from, wanted.limit, (id, transfer) => some(view(state, id, transfer)))
     Page { items: page.items, next: page.next }
   })
 }

@@ -7,6 +7,7 @@ import server/verbs { Verbs }
 import ./access
 import ./accounts
 import ./state { database, State }
+import ./threshold
 import ./transfer { Status, Transfer }
 import ./transfer_views { view }
 import ./values { Code, Description, FiscalYear, PositiveAmount }
@@ -34,7 +35,7 @@ pub fn pending(state: State, id: Str) -> Transfer {
 pub fn decide(edit state: State, tx: Tx, id: Str, transfer: Transfer, status: Status) -> Response {
   decided = Transfer { ..transfer, status, decided: access.stamp(tx) }
   state.transfers.put(id, decided)
-  http.json_of(200, view(id, decided))
+  http.json_of(200, view(state, id, decided))
 }
 
 // Makes a pending transfer take effect, if its money is still free. Nothing else moves money.
@@ -45,6 +46,9 @@ pub fn apply(edit state: State, tx: Tx, id: Str, transfer: Transfer) -> Response
   destination.transferred_in += transfer.amount
   state.accounts.put(transfer.source(), source)
   state.accounts.put(transfer.destination(), destination)
+
+  total = threshold.yearly_total(state, transfer.year, transfer.department) + transfer.amount
+  state.yearly_totals.put((transfer.year, transfer.department), total)
   decide(edit state, tx, id, transfer, :applied)
 }
 
@@ -81,7 +85,7 @@ fn add(edit state: State, edit tx: Tx, year: Int, new: NewTransfer) -> Response 
   id = tx.new_id()
   transfer = Transfer { year, department, from, to, amount, reason, requested: access.stamp(tx) }
   state.transfers.insert(id, transfer)
-  http.json_of(201, view(id, transfer))
+  http.json_of(201, view(state, id, transfer))
 }
 
 fn withdraw(caller: SignedIn<Text>, request: Request, id: Str) -> Response {
@@ -96,13 +100,17 @@ fn withdraw(caller: SignedIn<Text>, request: Request, id: Str) -> Response {
 fn approve(caller: SignedIn<Text>, request: Request, id: Str) -> Response {
   database.write(request, caller, (state, tx) => {
     access.permit(state, tx, :finance_officer)
-    apply(edit state, tx, id, pending(state, id))
+    transfer = pending(state, id)
+    threshold.check_routine(state, transfer)
+    apply(edit state, tx, id, transfer)
   })
 }
 
 fn reject(caller: SignedIn<Text>, request: Request, id: Str) -> Response {
   database.write(request, caller, (state, tx) => {
     access.permit(state, tx, :finance_officer)
-    decide(edit state, tx, id, pending(state, id), :rejected)
+    transfer = pending(state, id)
+    threshold.check_routine(state, transfer)
+    decide(edit state, tx, id, transfer, :rejected)
   })
 }
