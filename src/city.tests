@@ -130,3 +130,16 @@ pub fn act(client: TestClient, transfer: Str, action: Str) -> Reply {
 pub fn transferred(department: Str) -> Text {
   admin().get("/years/2027/departments/{department}").json_at("transferred")
 }
+
+// Appoints five members, whose ids are m0 to m4.
+pub fn seat_council() -> List<TestClient> {
+  List.filled_by(5, i => appoint("m{i}", "council_member"))
+}
+
+pub fn City.record_present(self, transfer: Str, members: [Text]) -> Reply {
+  @clerk.put("/transfers/{transfer}/attendance", json.object().put("present", members).finish())
+}
+
+pub fn vote(member: TestClient, transfer: Str, choice: Str) -> Reply {
+  member.put("/transfers/{transfer}/ballot", json.object().put("choice", choice).finish())
+}

@@ -12,6 +12,7 @@ import server/http
 import server/saved_state
 import ./accounts
 import ./budget
+import ./council
 import ./entries
 import ./holds
 import ./organization
@@ -33,6 +34,7 @@ fn add_routes(edit router: http.Router<Text>) {
   transfers.add_routes(edit router)
   transfer_views.add_routes(edit router)
   threshold.add_routes(edit router)
+  council.add_routes(edit router)
   router.health("/healthz", () => true)
 }
 
@@ -64,7 +66,7 @@ fn main() {
   host = settings.host("HOST") else "127.0.0.1"
   port = settings.port("PORT") else 8080
   admin_token = read_admin_token()
-  http_config = http.Config { max_body: 65_536, staff_role: admin_role, logged_params: ["id"] }
+  http_config = http.Config { max_body: 128 << 10, staff_role: admin_role, logged_params: ["id"] }
 
   // Check the settings first, since opening the data may upgrade it, and that can't be undone.
   http_config.validate(host)

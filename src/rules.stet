@@ -107,6 +107,12 @@ pub State is saved_state.Stored {
       keeps_threshold(before, after),
     )
     proved require kept_threshold
+
+    kept_ballots = tx.keeps_rule(
+      "the clerk records attendance, and members cast their own ballots",
+      keeps_ballots(before, after, tx),
+    )
+    proved require kept_ballots
   }
 
   // A token may be revoked after its request has signed in, and before that request's change.
@@ -223,6 +229,7 @@ fn heads_request(before: State, after: State, tx: Tx) -> Bool {
   after.transfers.all_changes(before.transfers, (_, was, now) => {
     (none, some(added)) = (was, now) else return true
     added.status is :pending
+      and added.vote is none
       and added.requested.by == tx.user_id
       and is_head_of(before, tx.user_id, added.department)
       and before.accounts.get((added.year, added.from))?.department == added.department
@@ -235,7 +242,8 @@ fn keeps_transfers(before: State, after: State) -> Bool {
     if before.years.get(later.year)?.phase != :open { return false }
     earlier = was else return true
     earlier.status is :pending
-      and later == Transfer { ..earlier, status: later.status, decided: later.decided }
+      and later
+        == Transfer { ..earlier, status: later.status, decided: later.decided, vote: later.vote }
   })
 }
 
@@ -310,5 +318,19 @@ fn keeps_threshold(before: State, after: State) -> Bool {
     before.years.get(transfer.year) is some(year)
       and after.yearly_totals.get((transfer.year, transfer.department)) is some(total)
       and total <= year.policy.threshold
+  })
+}
+
+fn keeps_ballots(before: State, after: State, tx: Tx) -> Bool {
+  role = before.role_of(tx.user_id)
+  after.transfers.all_changes(before.transfers, (_, was, now) => {
+    earlier = was?.vote else Vote {}
+    later = now?.vote else return was?.vote is none
+    may_vote = role == :council_member and earlier.present.has(tx.user_id)
+    (later.present == earlier.present or role == :clerk)
+      and earlier.ballots.all((member, _) => later.ballots.has(member))
+      and later.ballots.all((member, choice) => {
+        earlier.ballots.get(member) == choice or (may_vote and member == tx.user_id)
+      })
   })
 }

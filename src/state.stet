@@ -7,7 +7,7 @@ import server/saved_state { Tx }
 import server/store
 import ./account { Account, AccountKey, Entry, Hold }
 import ./policy { Policy }
-import ./transfer { Transfer }
+import ./transfer { Transfer, Vote }
 import ./values { Code, Dollars, Name, Total }
 
 // The role that sign-in gives the administrator, who isn't one of the stored people.

@@ -18,6 +18,7 @@ fn small_city() -> State {
   state.people.insert("cleo", person(:clerk, "2"))
   state.people.insert("pol", Person { ..person(:department_head, "3"), department: "police" })
   state.people.insert("pat", Person { ..person(:department_head, "4"), department: "parks" })
+  for id in ["m0", "m1", "m2", "m3"] { state.people.insert(id, person(:council_member, id)) }
   state.funds.insert("general", Fund { name: "General" })
   for code in ["parks", "police"] {
     state.departments.insert(code, Department { name: "A name" })
@@ -278,4 +279,25 @@ test "only the council takes a department past the threshold" {
   city.yearly_totals.put((2027, "police"), 95.01)
   expect broken_rule(city, "fay", state => apply(edit state))
     == "only the council takes a department past the threshold"
+}
+
+fn set_vote(edit state: State, present: [Text], in_favor: [Text]) {
+  ballots = Map.of(in_favor, member => (member, transfer.Choice.yes))
+  _ = state.transfers.update("t", row => row.vote = Vote { present: Set.of(present), ballots })
+}
+
+test "the clerk records attendance, and members cast their own ballots" {
+  rule = "the clerk records attendance, and members cast their own ballots"
+  var city = city_asked_for(500)
+  expect broken_rule(city, "cleo", state => set_vote(edit state, ["m0"], [])) == ""
+  expect broken_rule(city, "m0", state => set_vote(edit state, ["m0"], [])) == rule
+
+  present: List<Text> = ["m0", "m1"]
+  set_vote(edit city, present, ["m1"])
+  expect broken_rule(city, "m0", state => set_vote(edit state, present, ["m0", "m1"])) == ""
+  expect broken_rule(city, "cleo", state => set_vote(edit state, present, ["m0", "m1"])) == rule
+  expect broken_rule(city, "m1", state => set_vote(edit state, present, ["m0", "m1"])) == rule
+  expect broken_rule(city, "m2", state => set_vote(edit state, present, ["m1", "m2"])) == rule
+  expect broken_rule(city, "cleo", state => set_vote(edit state, present, [])) == rule
+  expect broken_rule(city, "cleo", state => state.transfers.put("t", request_for(500))) == rule
 }

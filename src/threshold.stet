@@ -19,7 +19,7 @@ pub fn yearly_total(state: State, year: Int, department: Str) -> Dollars {
 // total never falls and a threshold is fixed, so once it's true it stays true.
 pub fn needs_council(state: State, transfer: Transfer) -> Bool {
   total = yearly_total(state, transfer.year, transfer.department)
-  total + transfer.amount > state.year(transfer.year).policy.threshold
+  transfer.vote is not none or total + transfer.amount > state.year(transfer.year).policy.threshold
 }
 
 pub fn check_routine(state: State, transfer: Transfer) {

@@ -5,6 +5,11 @@ import ./values { Code, Description, PositiveAmount, Stamp }
 // Every status but `pending` is final.
 pub type Status = pending | applied | rejected | withdrawn
 
+pub type Choice = yes | no | abstain
+
+// The ballot of a member who has left stays in the record, but only counts if they come back.
+pub data Vote { present: Set<Text> = Set(), ballots: Map<Text, Choice> = Map() }
+
 pub data Transfer {
   year: Int,
   department: Code,  // The one that owns `from`.
@@ -15,6 +20,7 @@ pub data Transfer {
   requested: Stamp,
   status: Status = :pending,
   decided: Stamp? = none,
+  vote: Vote? = none,  // This is none unless the council has taken it up.
 } where from != to
 
 pub fn Transfer.source(self) -> AccountKey { (@year, @from) }

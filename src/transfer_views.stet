@@ -6,7 +6,7 @@ import server/verbs { Verbs }
 import ./paging { Page, PageSize }
 import ./state { database, State }
 import ./threshold
-import ./transfer { Status, Transfer }
+import ./transfer { Choice, Status, Transfer }
 import ./values { Dollars, FiscalYear, Stamp }
 
 pub fn add_routes(edit router: http.Router<Text>) {
@@ -17,6 +17,8 @@ pub fn add_routes(edit router: http.Router<Text>) {
 type Body = finance | council
 
 data Authorization { body: Body, people: List<Text> }
+
+data VoteView { present: List<Text>, ballots: Map<Text, Choice> }
 
 pub data TransferView is Json {
   id: Text,
@@ -29,12 +31,13 @@ pub data TransferView is Json {
   requested: Stamp,
   status: Status,
   awaiting: Body?,
+  vote: VoteView?,
   decided: Stamp?,
   authorized_by: Authorization?,
 }
 
 pub fn view(state: State, id: Str, transfer: Transfer) -> TransferView {
-  Transfer { year, department, from, to, amount, reason, requested, status, decided } = transfer
+  Transfer { year, department, from, to, amount, reason, requested, status, decided, .. } = transfer
   TransferView {
     id,
     year,
@@ -46,6 +49,10 @@ pub fn view(state: State, id: Str, transfer: Transfer) -> TransferView {
     requested,
     status,
     awaiting: awaiting(state, transfer),
+    vote: transfer.vote.map(vote => VoteView {
+      present: vote.present.keys().sorted(),
+      ballots: vote.ballots,
+    }),
     decided,
     authorized_by: authorization(transfer),
   }

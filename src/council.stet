@@ -1,0 +1,74 @@
+// The routes for a council vote on a transfer. The clerk records who is present, and those members
+// cast their ballots.
+import error
+import json { Json }
+import server/http { Request, Response, SignedIn }
+import server/verbs { Verbs }
+import ./access
+import ./policy { max_council_size }
+import ./state { database, State }
+import ./threshold
+import ./transfer { Choice, Transfer, Vote }
+import ./transfer_views { view }
+import ./transfers
+import ./values { Code }
+
+pub fn add_routes(edit router: http.Router<Text>) {
+  router.write("PUT /transfers/:id/attendance", record_attendance)
+  router.write("PUT /transfers/:id/ballot", cast_ballot)
+}
+
+fn before_council(state: State, id: Str) -> Transfer {
+  transfer = transfers.pending(state, id)
+  if not threshold.needs_council(state, transfer) {
+    fail error.conflict("that transfer is routine, so finance decides it", code: "routine")
+  }
+
+  transfer
+}
+
+fn save_vote(edit state: State, id: Str, transfer: Transfer, take vote: Vote) -> Response {
+  changed = Transfer { ..transfer, vote }
+  state.transfers.put(id, changed)
+  http.json_of(200, view(state, id, changed))
+}
+
+type Members = List<Code> where it.size <= max_council_size
+data Attendance is Json { present: Members }
+
+// The first call opens the vote, and later ones replace the list as members come and go.
+fn record_attendance(
+  caller: SignedIn<Text>,
+  request: Request,
+  id: Str,
+  attendance: Attendance,
+) -> Response {
+  database.write(request, caller, (state, tx) => {
+    access.permit(state, tx, :clerk)
+    transfer = before_council(state, id)
+    if attendance.present.any(member => state.role_of(member) != :council_member) {
+      fail error.new(422, "only council members can be present", code: "not_a_member")
+    }
+
+    var vote = transfer.vote else Vote {}
+    vote.present = Set.of(attendance.present.map(member => Text(member)))
+    save_vote(edit state, id, transfer, vote)
+  })
+}
+
+data Ballot is Json { choice: Choice }
+
+// A member may change their ballot until the vote closes.
+fn cast_ballot(caller: SignedIn<Text>, request: Request, id: Str, ballot: Ballot) -> Response {
+  database.write(request, caller, (state, tx) => {
+    access.permit(state, tx, :council_member)
+    transfer = before_council(state, id)
+    var vote = transfer.vote else Vote {}
+    if not vote.present.has(tx.user_id) {
+      fail error.conflict("the clerk hasn't recorded you as present", code: "not_present")
+    }
+
+    vote.ballots[tx.user_id] = ballot.choice
+    save_vote(edit state, id, transfer, vote)
+  })
+}
