@@ -1,5 +1,5 @@
-// The routes for a council vote on a transfer. The clerk records who is present, and those members
-// cast their ballots.
+// The routes for a council vote on a transfer. The clerk records who is present, those members cast
+// their ballots, and the clerk closes the vote.
 import error
 import json { Json }
 import server/http { Request, Response, SignedIn }
@@ -16,6 +16,7 @@ import ./values { Code }
 pub fn add_routes(edit router: http.Router<Text>) {
   router.write("PUT /transfers/:id/attendance", record_attendance)
   router.write("PUT /transfers/:id/ballot", cast_ballot)
+  router.write("POST /transfers/:id/close", close_vote)
 }
 
 fn before_council(state: State, id: Str) -> Transfer {
@@ -70,5 +71,34 @@ fn cast_ballot(caller: SignedIn<Text>, request: Request, id: Str, ballot: Ballot
 
     vote.ballots[tx.user_id] = ballot.choice
     save_vote(edit state, id, transfer, vote)
+  })
+}
+
+// Without a quorum there's no decision, so the vote stays open.
+fn close_vote(caller: SignedIn<Text>, request: Request, id: Str) -> Response {
+  database.write(request, caller, (state, tx) => {
+    access.permit(state, tx, :clerk)
+    open = before_council(state, id)
+    policy = state.year(open.year).policy
+
+    // Someone may have left the council since attendance was taken.
+    var vote = copy open.vote else Vote {}
+    vote.present.retain(member => state.role_of(member) == :council_member)
+    present = vote.present.size
+    if present < policy.quorum {
+      fail error.conflict(
+        "{present} are present, and a quorum is {policy.quorum}",
+        code: "no_quorum",
+      )
+    }
+
+    transfer = Transfer { ..open, vote }
+    if not policy.majority.is_reached(vote.in_favor().size, present) {
+      transfers.decide(edit state, tx, id, transfer, :defeated)
+    } else if transfer.amount > state.account(transfer.source()).available() {
+      transfers.decide(edit state, tx, id, transfer, :unfunded)
+    } else {
+      transfers.apply(edit state, tx, id, transfer)
+    }
   })
 }

@@ -1,5 +1,7 @@
-import server/scenarios
-import ./city { admin, ask, open_city, refusal, seat_council, vote, with_server }
+import tasks
+import server/scenarios { TestClient, kill, start }
+import ./city { City, act, admin, ask, figure, open_city, refusal, seat_council, transferred }
+import ./city { vote, with_server }
 
 with scenarios
 
@@ -36,5 +38,100 @@ test "only a member who is present votes, and a second ballot replaces their fir
     _ = vote(council[0], id, "yes")
     expect vote(council[0], id, "no").json_at("vote.ballots") == `{"m0":"no"}`
     expect city.record_present(id, ["m1"]).json_at("vote.ballots") == `{"m0":"no"}`
+  })
+}
+
+// Asks for $500, and has one member present for each choice. One whose choice is "" doesn't vote.
+fn put_to_vote(city: City, council: [TestClient], choices: [Str]) -> Text {
+  id = ask(city.police, "fleet", "trails", "500")
+  _ = city.record_present(id, List.filled_by(choices.size, i => "m{i}"))
+  for i, choice in choices {
+    if choice != "" { expect vote(council[i], id, choice).status() == 200 }
+  }
+
+  id
+}
+
+test "a transfer that the council passes takes effect once, and shows who voted for it" {
+  with_server(() => {
+    (city, council) = (open_city(), seat_council())
+    id = put_to_vote(city, council, ["yes", "no", "yes"])
+    kill()
+    start([])
+
+    expect refusal(act(city.finance, id, "approve")) == "409 needs_council"
+    expect refusal(act(council[0], id, "close")) == "403 wrong_role"
+    closed = act(city.clerk, id, "close")
+    expect closed.json_at("authorized_by") == `{"body":"council","people":["m0","m2"]}`
+    expect closed.text_at("decided.by") == "cleo"
+
+    expect refusal(act(city.clerk, id, "close")) == "409 already_decided"
+    expect refusal(vote(council[0], id, "no")) == "409 already_decided"
+    expect refusal(city.record_present(id, [])) == "409 already_decided"
+    expect figure("trails", "appropriation") == "1500.00" and transferred("police") == "500.00"
+  })
+}
+
+test "a tie is defeated, and so is a vote where too many abstain or stay silent" {
+  with_server(() => {
+    (city, council) = (open_city(), seat_council())
+    rest = each("no", "abstain", "")
+    id = put_to_vote(city, council, ["yes", "yes", rest, rest])
+    closed = act(city.clerk, id, "close")
+    expect closed.text_at("status") == "defeated" and not closed.contains("authorized_by")
+    expect figure("trails", "appropriation") == "1000.00" and transferred("police") == "0.00"
+  })
+}
+
+test "a vote can't close without a quorum, however it was lost" {
+  with_server(() => {
+    (city, council) = (open_city(), seat_council())
+    expect refusal(act(city.clerk, ask(city.police, "fleet", "trails", "500"), "close"))
+      == "409 no_quorum"
+
+    id = put_to_vote(city, council, ["yes", "yes", "yes"])
+    _ = if each(true, false) {
+      city.record_present(id, ["m0", "m1", "m1"])
+    } else {
+      admin().delete("/people/m2")
+    }
+
+    expect refusal(act(city.clerk, id, "close")) == "409 no_quorum"
+
+    // m2's ballot no longer counts, so this is two of four.
+    _ = city.record_present(id, ["m0", "m1", "m3", "m4"])
+    expect act(city.clerk, id, "close").text_at("status") == "defeated"
+  })
+}
+
+test "not even the council moves money that was tied up during the vote" {
+  with_server(() => {
+    (city, council) = (open_city(), seat_council())
+    id = put_to_vote(city, council, ["yes", "yes", "yes"])
+    _ = if each(true, false) {
+      city.restrict("fleet", "500.01")
+    } else {
+      city.commit("fleet", "500.01")
+    }
+
+    expect act(city.clerk, id, "close").text_at("status") == "unfunded"
+    expect figure("fleet", "appropriation") == "1000.00" and transferred("police") == "0.00"
+  })
+}
+
+test "a ballot that arrives with the close is either counted or refused" {
+  with_server(() => {
+    (city, council) = (open_city(), seat_council())
+    id = put_to_vote(city, council, ["yes", "no", ""])
+    (ballot, closed) = simulate(
+      only: [],
+      () => tasks.all(
+        () => vote(council[2], id, "yes").status(),
+        () => act(city.clerk, id, "close").text_at("status"),
+      ),
+    )
+
+    expect closed == if ballot == 200 { "applied" } else { "defeated" }
+    expect ballot is 200 | 409
   })
 }

@@ -20,4 +20,16 @@ fn is_majority(comparison: Comparison, numerator: Count, denominator: Count) -> 
   }
 }
 
+pub fn Majority.is_reached(self, in_favor: Size, present: Size) -> Bool {
+  // Whatever share the city chose, a tie or a minority never wins, and a unanimous vote always
+  // does.
+  claim if result and present > 0 { 2 * in_favor > present }
+  claim if in_favor == present and present > 0 { result }
+
+  match @comparison {
+    :more_than => in_favor * @denominator > present * @numerator
+    :at_least => in_favor * @denominator >= present * @numerator
+  }
+}
+
 pub data Policy is Json { threshold: Amount, majority: Majority, quorum: Count }

@@ -113,6 +113,12 @@ pub State is saved_state.Stored {
       keeps_ballots(before, after, tx),
     )
     proved require kept_ballots
+
+    kept_votes = tx.keeps_rule(
+      "a vote needs a quorum, and the city's majority decides it",
+      follows_votes(before, after),
+    )
+    proved require kept_votes
   }
 
   // A token may be revoked after its request has signed in, and before that request's change.
@@ -248,12 +254,15 @@ fn keeps_transfers(before: State, after: State) -> Bool {
 }
 
 fn right_people_decide(before: State, after: State, tx: Tx) -> Bool {
+  role = before.role_of(tx.user_id)
   after.transfers.all_changes(before.transfers, (_, _, now) => {
     transfer = now else return true
     may_decide = match transfer.status {
       :pending => return true
       :withdrawn => is_head_of(before, tx.user_id, transfer.department)
-      :applied | :rejected => before.role_of(tx.user_id) == :finance_officer
+      :applied if transfer.vote is none => role == :finance_officer
+      :rejected => role == :finance_officer and transfer.vote is none
+      :applied | :defeated | :unfunded => role == :clerk and transfer.vote is not none
     }
 
     may_decide and transfer.decided?.by == tx.user_id
@@ -314,7 +323,7 @@ fn yearly_totals_add_up(before: State, after: State) -> Bool {
 fn keeps_threshold(before: State, after: State) -> Bool {
   after.transfers.all_changes(before.transfers, (_, _, now) => {
     transfer = now else return true
-    if transfer.status is not :applied { return true }
+    if transfer.status is not :applied or transfer.vote is not none { return true }
     before.years.get(transfer.year) is some(year)
       and after.yearly_totals.get((transfer.year, transfer.department)) is some(total)
       and total <= year.policy.threshold
@@ -332,5 +341,20 @@ fn keeps_ballots(before: State, after: State, tx: Tx) -> Bool {
       and later.ballots.all((member, choice) => {
         earlier.ballots.get(member) == choice or (may_vote and member == tx.user_id)
       })
+  })
+}
+
+fn follows_votes(before: State, after: State) -> Bool {
+  after.transfers.all_changes(before.transfers, (_, _, now) => {
+    transfer = now else return true
+    vote = transfer.vote else return true
+    if transfer.status is :pending | :withdrawn { return true }
+    Policy { majority, quorum, .. } = before.years.get(transfer.year)?.policy else return false
+    in_favor = vote.present.count(member => vote.ballots.get(member) == :yes)
+    margin = in_favor * majority.denominator - vote.present.size * majority.numerator
+    has_passed = margin > 0 or (margin == 0 and majority.comparison is :at_least)
+    vote.present.all(member => before.role_of(member) == :council_member)
+      and vote.present.size >= quorum
+      and has_passed == (transfer.status is :applied | :unfunded)
   })
 }

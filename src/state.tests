@@ -301,3 +301,18 @@ test "the clerk records attendance, and members cast their own ballots" {
   expect broken_rule(city, "cleo", state => set_vote(edit state, present, [])) == rule
   expect broken_rule(city, "cleo", state => state.transfers.put("t", request_for(500))) == rule
 }
+
+test "a vote needs a quorum, and the city's majority decides it" {
+  rule = "a vote needs a quorum, and the city's majority decides it"
+  var city = city_asked_for(500)
+  set_vote(edit city, ["m0", "m1", "m2"], ["m0", "m1"])
+  expect broken_rule(city, "cleo", state => apply(edit state, "cleo")) == ""
+  expect broken_rule(city, "cleo", state => decide(edit state, :defeated, "cleo")) == rule
+  expect broken_rule(city, "fay", state => apply(edit state, "fay"))
+    == "a decision names who made it, and it was theirs to make"
+
+  present: List<Text> =
+    each(["m0", "m1"], ["m0", "m1", "fay"], ["m0", "m1", "m2", "m3"], ["m1", "m2", "m3"])
+  set_vote(edit city, present, ["m0", "m1"])
+  expect broken_rule(city, "cleo", state => apply(edit state, "cleo")) == rule
+}

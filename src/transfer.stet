@@ -2,13 +2,18 @@
 import ./account { AccountKey }
 import ./values { Code, Description, PositiveAmount, Stamp }
 
-// Every status but `pending` is final.
-pub type Status = pending | applied | rejected | withdrawn
+// Every status but `pending` is final. Finance rejects, and the council defeats. A transfer is
+// `unfunded` if the council passed it when its money was no longer free.
+pub type Status = pending | applied | rejected | withdrawn | defeated | unfunded
 
 pub type Choice = yes | no | abstain
 
 // The ballot of a member who has left stays in the record, but only counts if they come back.
 pub data Vote { present: Set<Text> = Set(), ballots: Map<Text, Choice> = Map() }
+
+pub fn Vote.in_favor(self) -> List<Text> {
+  @present.keys().filter(member => @ballots.get(member) == :yes)
+}
 
 pub data Transfer {
   year: Int,

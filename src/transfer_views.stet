@@ -66,6 +66,10 @@ fn awaiting(state: State, transfer: Transfer) -> Body? {
 
 fn authorization(transfer: Transfer) -> Authorization? {
   if transfer.status is not :applied { return none }
+  if transfer.vote is some(vote) {
+    return Authorization { body: :council, people: vote.in_favor().sorted() }
+  }
+
   decided = transfer.decided else panic("an applied transfer has been decided")
   Authorization { body: :finance, people: [decided.by] }
 }
