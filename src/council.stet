@@ -84,6 +84,7 @@ fn close_vote(caller: SignedIn<Text>, request: Request, id: Str) -> Response {
     // Someone may have left the council since attendance was taken.
     var vote = copy open.vote else Vote {}
     vote.present.retain(member => state.role_of(member) == :council_member)
+    prove vote.present.all(member => state.role_of(member) == :council_member)
     present = vote.present.size
     if present < policy.quorum {
       fail error.conflict(

@@ -12,6 +12,11 @@ pub type Choice = yes | no | abstain
 pub data Vote { present: Set<Text> = Set(), ballots: Map<Text, Choice> = Map() }
 
 pub fn Vote.in_favor(self) -> List<Text> {
+  claim result.size == @present.count(member => @ballots.get(member) == :yes)
+  claim every member: Text {
+    result.has(member) == (@present.has(member) and @ballots.get(member) == :yes)
+  }
+
   @present.keys().filter(member => @ballots.get(member) == :yes)
 }
 
