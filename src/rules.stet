@@ -119,6 +119,10 @@ pub State is saved_state.Stored {
       follows_votes(before, after),
     )
     proved require kept_votes
+
+    kept_reversals =
+      tx.keeps_rule("a reversal mirrors an applied transfer", reversals_mirror(before, after))
+    proved require kept_reversals
   }
 
   // A token may be revoked after its request has signed in, and before that request's change.
@@ -356,5 +360,17 @@ fn follows_votes(before: State, after: State) -> Bool {
     vote.present.all(member => before.role_of(member) == :council_member)
       and vote.present.size >= quorum
       and has_passed == (transfer.status is :applied | :unfunded)
+  })
+}
+
+fn reversals_mirror(before: State, after: State) -> Bool {
+  after.transfers.all_changes(before.transfers, (_, was, now) => {
+    (none, some(added)) = (was, now) else return true
+    id = added.reverses else return true
+    before.transfers.get(id) is some(original)
+      and original.status is :applied
+      and (added.year, added.amount) == (original.year, original.amount)
+      and added.from == original.to
+      and added.to == original.from
   })
 }

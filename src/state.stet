@@ -53,12 +53,21 @@ pub EntryIndexes is store.Indexes<Text, Entry> {
   fn add_keys(edit self, _id: Text, entry: Entry) { @account.add(entry.account) }
 }
 
-pub data TransferIndexes { year: store.Index<Int>, status: store.Index<(Int, Text)> }
+pub data TransferIndexes {
+  year: store.Index<Int>,
+  status: store.Index<(Int, Text)>,
+  reverses: store.Index<Text>,
+}
 
 pub TransferIndexes is store.Indexes<Text, Transfer> {
   fn add_keys(edit self, _id: Text, transfer: Transfer) {
     @year.add(transfer.year)
     @status.add((transfer.year, transfer.status.name))
+
+    // This keeps a transfer from being reversed twice. A reversal that fails can be tried again.
+    if transfer.reverses is some(original) and transfer.status is :pending | :applied {
+      @reverses.add_unique(original)
+    }
   }
 }
 
@@ -99,4 +108,10 @@ pub fn State.account(self, key: AccountKey) -> Account {
 // For a year that a stored row gives.
 pub fn State.year(self, year: Int) -> Year {
   @years.get(year) else panic("years are never removed")
+}
+
+// Returns the id of this transfer's pending or applied reversal.
+pub fn State.reversal_of(self, id: Str) -> Text? {
+  (reversal, _) = try @transfers.find(it => it.reverses, id)
+  reversal
 }

@@ -316,3 +316,24 @@ test "a vote needs a quorum, and the city's majority decides it" {
   set_vote(edit city, present, ["m0", "m1"])
   expect broken_rule(city, "cleo", state => apply(edit state, "cleo")) == rule
 }
+
+test "a reversal mirrors an applied transfer" {
+  rule = "a reversal mirrors an applied transfer"
+  back = Transfer {
+    ..request_for(5, "pat"),
+    department: "parks",
+    from: "trails",
+    to: "fleet",
+    reverses: "t",
+  }
+
+  var city = city_asked_for(5)
+  expect broken_rule(city, "pat", state => state.transfers.put("back", back)) == rule
+
+  apply(edit city)
+  expect broken_rule(city, "pat", state => state.transfers.put("back", back)) == ""
+  expect broken_rule(city, "pat", state => state.transfers.put("back", Transfer {
+    ..back,
+    amount: 6,
+  })) == rule
+}

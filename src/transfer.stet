@@ -28,6 +28,7 @@ pub data Transfer {
   amount: PositiveAmount,
   reason: Description,
   requested: Stamp,
+  reverses: Text? = none,  // The id of the transfer that this one undoes.
   status: Status = :pending,
   decided: Stamp? = none,
   vote: Vote? = none,  // This is none unless the council has taken it up.

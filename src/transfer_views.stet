@@ -34,6 +34,8 @@ pub data TransferView is Json {
   vote: VoteView?,
   decided: Stamp?,
   authorized_by: Authorization?,
+  reverses: Text?,
+  reversal: Text?,  // The pending or applied transfer that undoes this one.
 }
 
 pub fn view(state: State, id: Str, transfer: Transfer) -> TransferView {
@@ -55,6 +57,8 @@ pub fn view(state: State, id: Str, transfer: Transfer) -> TransferView {
     }),
     decided,
     authorized_by: authorization(transfer),
+    reverses: transfer.reverses,
+    reversal: state.reversal_of(id),
   }
 }
 

@@ -15,6 +15,7 @@ import ./years
 
 pub fn add_routes(edit router: http.Router<Text>) {
   router.write("POST /years/:year/transfers", request_transfer)
+  router.write("POST /transfers/:id/reversal", request_reversal)
   router.write("POST /transfers/:id/withdraw", withdraw)
   router.write("POST /transfers/:id/approve", approve)
   router.write("POST /transfers/:id/reject", reject)
@@ -63,9 +64,41 @@ fn request_transfer(
   database.write(request, caller, (state, tx) => add(edit state, edit tx, year, new))
 }
 
+data NewReversal is Json { reason: Description }
+
+// A reversal is a new request in the other direction, so every rule about transfers applies to it,
+// and the original's record is left alone.
+fn request_reversal(
+  caller: SignedIn<Text>,
+  request: Request,
+  id: Str,
+  new: NewReversal,
+) -> Response {
+  database.write(request, caller, (state, tx) => {
+    access.permit(state, tx, :department_head)
+    Transfer { year, from, to, amount, status, .. } = error.found(state.transfers.get(id))
+    if status is not :applied {
+      fail error.conflict("only an applied transfer can be reversed", code: "not_applied")
+    }
+
+    if state.reversal_of(id) is not none {
+      fail error.conflict("that transfer already has a reversal", code: "already_reversed")
+    }
+
+    back = NewTransfer { from: to, to: from, amount, reason: new.reason }
+    add(edit state, edit tx, year, back, reverses: id)
+  })
+}
+
 // A request reserves nothing. Its money is checked here to tell the head early, and again when it's
 // decided.
-fn add(edit state: State, edit tx: Tx, year: Int, new: NewTransfer) -> Response {
+fn add(
+  edit state: State,
+  edit tx: Tx,
+  year: Int,
+  new: NewTransfer,
+  reverses: Text? = none,
+) -> Response {
   NewTransfer { from, to, amount, reason } = new
   access.permit(state, tx, :department_head)
   _ = years.in_phase(state, year, :open)
@@ -83,7 +116,17 @@ fn add(edit state: State, edit tx: Tx, year: Int, new: NewTransfer) -> Response 
   accounts.check_covers(source.available(), amount)
 
   id = tx.new_id()
-  transfer = Transfer { year, department, from, to, amount, reason, requested: access.stamp(tx) }
+  transfer = Transfer {
+    year,
+    department,
+    from,
+    to,
+    amount,
+    reason,
+    requested: access.stamp(tx),
+    reverses,
+  }
+
   state.transfers.insert(id, transfer)
   http.json_of(201, view(state, id, transfer))
 }

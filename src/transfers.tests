@@ -1,6 +1,6 @@
 import tasks
-import server/scenarios
-import ./city { act, admin, ask, figure, open_city, refusal, request, with_server }
+import server/scenarios { Reply, TestClient }
+import ./city { act, admin, ask, figure, open_city, refusal, request, transferred, with_server }
 
 with scenarios
 
@@ -140,5 +140,44 @@ test "whatever fails, a retried request and approval move the money once" {
     expect city.clerk.get("/years/2027/transfers").int_at("items.size") == 1
     expect figure("fleet", "appropriation") == "995.00"
     expect figure("trails", "appropriation") == "1005.00"
+  })
+}
+
+fn ask_to_reverse(head: TestClient, id: Str) -> Reply {
+  head.post("/transfers/{id}/reversal", `{"reason":"A mistake"}`)
+}
+
+test "the department that got the money can give it back, once" {
+  with_server(() => {
+    city = open_city()
+    id = ask(city.police, "fleet", "trails", "60")
+    expect refusal(ask_to_reverse(city.parks, id)) == "409 not_applied"
+    _ = act(city.finance, id, "approve")
+    expect refusal(ask_to_reverse(city.police, id)) == "403 wrong_department"
+
+    abandoned = ask_to_reverse(city.parks, id).text_at("id")
+    expect refusal(ask_to_reverse(city.parks, id)) == "409 already_reversed"
+    _ = act(city.parks, abandoned, "withdraw")
+
+    reversal = ask_to_reverse(city.parks, id).text_at("id")
+    expect act(city.finance, reversal, "approve").text_at("reverses") == id
+    expect refusal(ask_to_reverse(city.parks, id)) == "409 already_reversed"
+    expect city.clerk.get("/transfers/{id}").text_at("reversal") == reversal
+    expect figure("fleet", "appropriation") == "1000.00"
+    expect transferred("police") == "60.00" and transferred("parks") == "60.00"
+  })
+}
+
+test "a reversal can't dodge the threshold, or take back money that's been committed" {
+  with_server(() => {
+    city = open_city()
+    (inside, outside) =
+      (ask(city.police, "fleet", "overtime", "60"), ask(city.police, "fleet", "trails", "10"))
+    for id in [inside, outside] { expect act(city.finance, id, "approve").status() == 200 }
+    expect ask_to_reverse(city.police, inside).text_at("awaiting") == "council"
+
+    reversal = ask_to_reverse(city.parks, outside).text_at("id")
+    _ = city.commit("trails", "1000.01")
+    expect refusal(act(city.finance, reversal, "approve")) == "409 not_enough_money"
   })
 }
