@@ -1,0 +1,132 @@
+#!/usr/bin/env python3
+"""Runs the built server on real sockets and files, at the largest sizes that it allows."""
+import http.client
+import json
+import os
+import secrets
+import subprocess
+import threading
+import time
+from concurrent.futures import ThreadPoolExecutor
+
+ADMIN = secrets.token_hex(16)
+ACCOUNTS, MEMBERS, PAGE, AMOUNT = 20_000, 1_000, 200, 100_000_000_000
+NAME, DESCRIPTION = "🏛" * 200, "🏛" * 2_000
+YEAR = "/years/2027"
+connections = threading.local()
+
+
+def start():
+    settings = {**os.environ, "ADMIN_TOKEN": ADMIN}
+    server = subprocess.Popen([os.environ["PROGRAM"]], env=settings, stdout=subprocess.PIPE,
+                              stderr=open("server.log", "ab"))
+    assert server.stdout.readline(), "the server didn't start"
+    return server
+
+
+def send(token, method, path, body=None):
+    if not hasattr(connections, "open"):
+        connections.open = http.client.HTTPConnection("127.0.0.1", int(os.environ["PORT"]))
+    headers = {"authorization": f"Bearer {token}", "content-type": "application/json"}
+    connections.open.request(method, path, body and json.dumps(body), headers)
+    reply = connections.open.getresponse()
+    return reply.status, json.loads(reply.read() or "null")
+
+
+def call(token, method, path, body=None):
+    status, answer = send(token, method, path, body)
+    assert status < 300, (method, path, status, answer)
+    return answer
+
+
+def together(label, work, items):
+    began = time.monotonic()
+    with ThreadPoolExecutor(16) as pool:
+        results = list(pool.map(work, items))
+    print(f"{label}: {time.monotonic() - began:.2f} s")
+    return results
+
+
+def read(path):
+    return together(f"GET {path}", lambda _: call(ADMIN, "GET", path), [0])[0]
+
+
+def read_pages(path):
+    """A page of large rows ends early, so this follows `next`."""
+    items, cursor = [], ""
+    while cursor is not None:
+        page = call(ADMIN, "GET", f"{path}&from={cursor}")
+        items, cursor = items + page["items"], page["next"]
+    return items
+
+
+def code(number):
+    return f"{number:064}"
+
+
+def appoint(id, role, **more):
+    return call(ADMIN, "POST", "/people", {"id": id, "name": NAME, "role": role, **more})["token"]
+
+
+def exercise():
+    finance, clerk = appoint("fay", "finance_officer"), appoint("cleo", "clerk")
+    majority = {"comparison": "at_least", "numerator": 2, "denominator": 3}
+    call(ADMIN, "PUT", YEAR, {"threshold": 100, "majority": majority, "quorum": MEMBERS})
+    for number in range(100):
+        for kind in ["funds", "departments"]:
+            call(finance, "PUT", f"/{kind}/{code(number)}", {"name": NAME})
+
+    def add_account(number):
+        account = {"name": NAME, "fund": code(number // 200 % 100),
+                   "department": code(number % 100), "appropriation": AMOUNT}
+        return send(finance, "PUT", f"{YEAR}/accounts/{code(number)}", account)[0]
+
+    assert together("accounts", add_account, range(ACCOUNTS)) == [201] * ACCOUNTS
+    assert add_account(ACCOUNTS) == 409
+    call(ADMIN, "POST", f"{YEAR}/open")
+    head = appoint("pol", "department_head", department=code(0))
+
+    def ask(source, amount):
+        body = {"from": code(source), "to": code(1), "amount": amount, "reason": DESCRIPTION}
+        return "/transfers/" + call(head, "POST", f"{YEAR}/transfers", body)["id"]
+
+    # Of many $1 requests that arrive together, just $100 gets through without the council.
+    def ask_and_approve(_):
+        return send(finance, "POST", ask(0, 1) + "/approve")[0]
+
+    statuses = together("approvals", ask_and_approve, range(2 * PAGE))
+    refused = 2 * PAGE - 100
+    assert sorted(statuses) == [200] * 100 + [409] * refused
+
+    members = [code(number) for number in range(MEMBERS)]
+    tokens = together("members", lambda id: appoint(id, "council_member"), members)
+    large = ask(100, AMOUNT)
+    call(clerk, "PUT", f"{large}/attendance", {"present": members})
+    together("ballots", lambda it: call(it, "PUT", f"{large}/ballot", {"choice": "yes"}), tokens)
+    assert call(clerk, "POST", f"{large}/close")["authorized_by"]["people"] == members
+
+    def take_up(transfer):
+        call(clerk, "PUT", f"/transfers/{transfer['id']}/attendance", {"present": members})
+
+    pending = f"{YEAR}/transfers?status=pending&limit={PAGE}"
+    together("attendance", take_up, read_pages(pending))
+    assert [len(it["vote"]["present"]) for it in read_pages(pending)] == [MEMBERS] * refused
+
+
+server = start()
+try:
+    exercise()
+    server.kill()
+    server.wait()
+
+    server = start()
+    budget = read(f"{YEAR}/budget")
+    assert budget["balance"]["appropriation"] == ACCOUNTS * AMOUNT
+    parts = [part for fund in budget["funds"] for part in fund["departments"]]
+    assert sum(len(part["accounts"]) for part in parts) == ACCOUNTS
+    assert read(f"{YEAR}/departments/{code(0)}")["transferred"] == AMOUNT + 100
+
+    server.terminate()
+    assert server.wait(30) == 0
+finally:
+    server.kill()
