@@ -1,4 +1,5 @@
-import server/scenarios { anonymous, count_writes_containing, kill, start }
+import tasks
+import server/scenarios { anonymous, count_writes_containing, kill, set_disk_fault, start, wait }
 import ./city { add_person, admin, appoint, refusal, with_server, with_token }
 
 with scenarios
@@ -58,5 +59,40 @@ test "people are listed a page at a time" {
 
     second = admin().get("/people?limit=2&from={first.text_at("next")}")
     expect second.text_at("items.0.id") == "c" and second.json_at("next") == "null"
+  })
+}
+
+test "a request that's under way when its token is replaced saves nothing" {
+  with_server(() => {
+    slow = appoint("fay", "finance_officer").with_slow_body(4s)
+    (reply, _) = tasks.all(
+      () => slow.put("/funds/general", `{"name":"General"}`),
+      () => {
+        wait(2s)
+        admin().post("/people/fay/token", "")
+      },
+    )
+
+    // The library notices after a slow body, and tells the client to try again.
+    expect refusal(reply) == "503 unavailable"
+    expect slow.put("/funds/general", `{"name":"General"}`).status() == 401
+    expect admin().get("/funds").int_at("items.size") == 0
+  })
+}
+
+test "nor does one that signs in while the new token is still being saved" {
+  with_server(() => {
+    finance = appoint("fay", "finance_officer")
+    set_disk_fault(:slow(2s))
+    (_, reply) = tasks.all(
+      () => admin().post("/people/fay/token", ""),
+      () => {
+        wait(1s)
+        finance.put("/funds/general", `{"name":"General"}`)
+      },
+    )
+
+    expect refusal(reply) == "401 token_revoked"
+    expect admin().get("/funds").int_at("items.size") == 0
   })
 }
