@@ -29,3 +29,30 @@ Each has the answer that the program gives today.
 5. Only a department's head asks to move its money, and only a finance officer or the council
    authorizes that.
 6. Every transfer shows who authorized it, and nobody can rewrite that record.
+
+## Other rules
+- A total that lands exactly on the threshold is still routine.
+- Whether a request needs the council is settled when it's decided, so a routine one can come to need
+  a vote while it waits. Finance can then neither approve nor reject it. The council doesn't vote on
+  routine requests.
+- A pending request reserves no money. If that's no longer free, finance's approval is refused and
+  the request stays pending.
+- Any head of the department can withdraw a pending request, even during a vote. A request outlasts
+  the head who made it.
+- Attendance is taken for each vote. Without a quorum the vote can't close, and stays open.
+- A member can change their ballot until the vote closes. If they've left the room or the council by
+  then, it stays in the record but isn't counted.
+- A majority has to be a share that a tie doesn't reach and a unanimous vote does.
+- A reversal is for the whole amount, and is requested by the department that received it. It's
+  decided like any transfer, and counts toward that department's total. No total ever goes down. If a
+  reversal fails, it can be requested again.
+- A restriction can cover money that's committed, but not money that's spent or still held by another
+  restriction. If that contract is then paid, the restriction keeps its full amount until finance
+  releases the part that was used.
+- Releasing a commitment that was made from a restriction returns its money to that restriction.
+- Holds, spending and transfers need an open year, and several years can be open at once. Closing one
+  is final. Its pending requests stay pending, and nothing carries over.
+- A person has one role, for good. Someone who changes jobs gets a new id, and ids are never reused.
+  A new token lets a revoked person back in.
+- One amount is at most $100 billion, a year has at most 20,000 accounts, and at most 1,000 members
+  are present at a vote. A name has up to 200 characters, and a description up to 2,000.

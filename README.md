@@ -1,3 +1,114 @@
 # Appropriation Amendment Tracker
 
-An HTTP service for a city's budget transfers. SPEC.md says what it's for.
+An HTTP service for a city's budget transfers. It keeps each fiscal year's appropriations by fund,
+department and account, protects money that's spent, committed or restricted, and requires a council
+vote once a department's transfers add up past the city's threshold. NOTES.md has the finer rules.
+
+## Running it
+
+    stet build
+    export ADMIN_TOKEN=$(python3 -c 'import secrets; print(secrets.token_hex(16))')
+    tmp/main &
+
+It listens on `HOST` and `PORT` (127.0.0.1:8080), and saves its data in the folder `DATA` (data/).
+`ADMIN_TOKEN` is the administrator's token, of at least 16 bytes. The administrator issues everyone
+else's, so has to be trusted as much as all of them together.
+
+This sets up a small city, and takes one transfer through finance and one through the council:
+
+```sh
+call() { curl -sS -X "$2" "127.0.0.1:8080$3" -H "Authorization: Bearer $1" --json "${4:-}"; echo; }
+field() { python3 -c "import json, sys; print(json.load(sys.stdin)['$1'])"; }
+person() { call "$ADMIN_TOKEN" POST /people "$1" | field token; }
+
+finance=$(person '{"id": "fay", "name": "Fay", "role": "finance_officer"}')
+call "$finance" PUT /funds/general '{"name": "General Fund"}'
+call "$finance" PUT /departments/parks '{"name": "Parks"}'
+head=$(person '{"id": "pat", "name": "Pat", "role": "department_head", "department": "parks"}')
+clerk=$(person '{"id": "cleo", "name": "Cleo", "role": "clerk"}')
+member=$(person '{"id": "max", "name": "Max", "role": "council_member"}')
+
+call "$ADMIN_TOKEN" PUT /years/2027 '{"threshold": 5000, "quorum": 1,
+  "majority": {"comparison": "more_than", "numerator": 1, "denominator": 2}}'
+for code in trails pools; do
+  call "$finance" PUT /years/2027/accounts/$code \
+    '{"name": "Upkeep", "fund": "general", "department": "parks", "appropriation": 50000}'
+done
+call "$ADMIN_TOKEN" POST /years/2027/open
+
+ask='{"from": "trails", "to": "pools", "amount": 3000, "reason": "A new pump"}'
+first=$(call "$head" POST /years/2027/transfers "$ask" | field id)
+second=$(call "$head" POST /years/2027/transfers "$ask" | field id)
+call "$finance" POST /transfers/$first/approve     # applied
+call "$finance" POST /transfers/$second/approve    # needs_council
+
+call "$clerk" PUT /transfers/$second/attendance '{"present": ["max"]}'
+call "$member" PUT /transfers/$second/ballot '{"choice": "yes"}'
+call "$clerk" POST /transfers/$second/close        # applied
+call "$head" GET /years/2027/budget
+```
+
+## Routes
+
+Bodies are JSON, and amounts are dollars with up to two decimal places. An id or a code that you
+choose has lower-case letters, digits, `-` and `_`. A refusal is `{"error": CODE, "message": …}`.
+Send an `Idempotency-Key` header with a write, and a retry within a day won't do it again.
+`ACCOUNT` stands for `/years/:year/accounts/:code`, and `?` marks an optional field.
+
+| Who | Route | Body, or what it does |
+|-|-|-|
+| Administrator | `POST /people` | `id`, `name`, `role`, and a head's `department`. The reply has their `token`, which is shown only once |
+| | `POST /people/:id/token` | Replaces their token |
+| | `DELETE /people/:id` | Revokes it |
+| | `PUT /years/:year` | `threshold`, `quorum` and `majority`, whose `comparison` is `more_than` or `at_least`. The year starts as a draft |
+| | `POST /years/:year/open`, `/close` | Adopts the draft's budget, or ends the year |
+| Finance officer | `PUT /funds/:code`, `/departments/:code` | `name` |
+| | `PUT ACCOUNT`, `DELETE ACCOUNT` | `name`, `fund`, `department`, `appropriation`. For a draft, though an open year can get a new account with 0 |
+| | `POST ACCOUNT/restrictions` | `amount`, `purpose`. Makes a hold |
+| | `POST ACCOUNT/commitments` | `amount`, `contract`, `restriction`?. Makes a hold, from free money or from that restriction |
+| | `POST ACCOUNT/expenditures` | `amount`, `description`, `hold`?. Spends free money, or that hold's |
+| | `POST ACCOUNT/releases` | `amount`, `description`, `hold`. Releases all or part of a hold |
+| | `POST /transfers/:id/approve`, `/reject` | Decides a routine request |
+| Department head | `POST /years/:year/transfers` | `from`, `to`, `amount`, `reason` |
+| | `POST /transfers/:id/withdraw` | Withdraws a pending request |
+| | `POST /transfers/:id/reversal` | `reason`. Requests that the money they received go back |
+| Clerk | `PUT /transfers/:id/attendance` | `present`, the members' ids |
+| | `POST /transfers/:id/close` | Closes the vote, and applies the transfer if it passed |
+| Council member | `PUT /transfers/:id/ballot` | `choice`: `yes`, `no` or `abstain` |
+| Anyone signed in | `GET /years/:year/budget` | Funds, departments and accounts, with their totals |
+| | `GET /years/:year/departments/:code` | The department's yearly total, and the threshold |
+| | `GET /years/:year`, `ACCOUNT`, `/transfers/:id` | One record |
+| | `GET /people`, `/funds`, `/departments`, `/years`, `ACCOUNT/holds`, `ACCOUNT/entries`, `/years/:year/transfers` | A page of `items`. Pass its `next` as `?from=` until that's null. All take `limit`, and transfers take `status` |
+| Anyone | `GET /healthz` | Whether it's up |
+
+A transfer is `pending`, and `awaiting` either `finance` or the `council`, until it's `applied`,
+`rejected` by finance, `withdrawn`, `defeated` in a vote, or `unfunded`, which means that the council
+passed it when its money was no longer free. An applied one has `authorized_by`, with the officer who
+approved it or the members who voted for it.
+
+## What's proved, and what's tested
+
+These are proved of every change that any route saves, trusting the store and sign-in. They're also
+checked on each change as the server runs (src/rules.stet).
+
+- Once a year is open, no account's appropriation is lowered below what's recorded as spent,
+  committed and restricted in it. Those figures add up the account's expenditures and holds.
+- A transfer that's applied without a vote leaves its department's yearly total within the threshold.
+  That total adds up all of the transfers that were applied from the department that year.
+- A vote is decided only if a quorum of current members is recorded as present, and passes exactly
+  when the city's majority of them voted yes. Only the clerk records attendance, and only a member
+  casts their own ballot. A tie or a minority never reaches a majority.
+- A transfer is decided once, and its record never changes afterward. An open year's appropriations
+  change by exactly the transfers that are applied, so their total stays the same.
+- Only a department's head requests a transfer from its accounts. Only a finance officer, or the
+  clerk closing a vote, applies one, and the saved record names them.
+- A reversal is for an applied transfer's amount, between the same accounts in the other direction.
+
+These are only checked as the server runs: that only the administrator changes people and years, and
+that a transfer has at most one pending or applied reversal.
+
+The rest is only tested: that fair requests are accepted, that replies show what's stored (including
+`authorized_by`), that a hold changes by the amount that was sent, that a canceled contract's
+restricted money stays restricted, sign-in, and retries. The tests include callers who act at the
+same time, crashes and disk faults, a plain model of the spec, every route as every role, and the
+built server with 20,000 accounts and 1,000 council members.
