@@ -84,6 +84,8 @@ fn close_vote(caller: SignedIn<Text>, request: Request, id: Str) -> Response {
     // Someone may have left the council since attendance was taken.
     var vote = copy open.vote else Vote {}
     vote.present.retain(member => state.role_of(member) == :council_member)
+
+    // The proof of the rule about votes needs this spelled out.
     prove vote.present.all(member => state.role_of(member) == :council_member)
     present = vote.present.size
     if present < policy.quorum {

@@ -39,7 +39,7 @@ fn set_up(name: Str) -> Customer {
     _ = finance.post("{books}/{kind}", with_amount("1", [("description", "Why"), ("hold", hold)]))
   }
 
-  ids = ["1", "1", "1", "1", "3", "3"].map(amount => {
+  ids = ["1", "1", "1", "1", "3", "3", "3"].map(amount => {
     body = with_amount(amount, [("from", "a"), ("to", "b"), ("reason", "Why")])
     head.post("{year}/transfers", body).text_at("id")
   })
@@ -51,10 +51,14 @@ fn set_up(name: Str) -> Customer {
   for id in ids[4..] {
     present: List<Text> = ["{name}-m", "{name}-n"]
     _ = clerk.put("/transfers/{id}/attendance", json.object().put("present", present).finish())
-    for member in members { _ = vote(member, id, "yes") }
+    for member in members {
+      _ = vote(member, id, if id == ids[4] { "no" } else { "yes" })
+    }
   }
 
-  // The votes stay open. Once one has passed, the department has no more routine transfers.
+  expect act(clerk, ids[4], "close").text_at("status") == "defeated"
+
+  // The other votes stay open. Once one has passed, the department has no more routine transfers.
   expect clerk.get("/transfers/{ids[3]}").text_at("awaiting") == "finance"
 
   writes = "POST PUT PATCH DELETE /*"
@@ -86,5 +90,5 @@ test "each role can make only its own changes" {
 // This sends thousands of generated requests, and fails if one breaks a rule or gets a 500.
 test "no sequence of requests breaks a rule" (seed: request_search.Seed) {
   set_time_limit(120s)
-  request_search.run(with_server, seed, set_up, requests: 300)
+  request_search.run(with_server, seed, set_up)
 }
