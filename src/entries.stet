@@ -83,7 +83,7 @@ fn release(
     accounts.check_covers(released.remaining, amount)
     holds.adjust(edit state, key, hold, -amount)
     if released.kind is :commitment(some(restriction)) {
-      holds.adjust(edit state, key, restriction, amount)
+      holds.return_restricted(edit state, key, restriction, amount)
     }
 
     recorded = access.stamp(tx)

@@ -57,6 +57,12 @@ pub fn draw_restricted(edit state: State, key: AccountKey, id: Str, amount: Posi
   adjust(edit state, key, id, -amount)
 }
 
+// Gives a restriction back the money that was released from a commitment made from it.
+pub fn return_restricted(edit state: State, key: AccountKey, id: Str, amount: PositiveAmount) {
+  if state.holds.get(id)?.kind != :restriction { panic("a commitment's source is a restriction") }
+  adjust(edit state, key, id, amount)
+}
+
 fn add(
   edit state: State,
   edit tx: Tx,

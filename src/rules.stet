@@ -56,6 +56,18 @@ pub State is saved_state.Stored {
       tx.keeps_rule("an account's figures add up its records", books_add_up(before, after))
     proved require kept_holds
 
+    kept_links = tx.keeps_rule(
+      "a record draws only on a hold in its own account",
+      draws_on_own_holds(before, after),
+    )
+    proved require kept_links
+
+    kept_remains = tx.keeps_rule(
+      "what remains of a hold changes by exactly its records",
+      holds_add_up(before, after),
+    )
+    proved require kept_remains
+
     kept_cover = tx.keeps_rule(
       "only free money is newly spent or committed",
       uses_only_free_money(before, after),
@@ -217,6 +229,70 @@ fn books_add_up(before: State, after: State) -> Bool {
   )
 
   committed and restricted and spent
+}
+
+fn draws_on_own_holds(before: State, after: State) -> Bool {
+  commitments = after.holds.all_changes(before.holds, (_, was, now) => {
+    (none, some(added)) = (was, now) else return true
+    :commitment(some(id)) = added.kind else return true
+    after.holds.get(id) is some(source)
+      and source.kind is :restriction
+      and source.account == added.account
+  })
+
+  entries = after.entries.all_changes(before.entries, (_, _, now) => {
+    entry = now else return true
+    id = entry.hold else return entry.kind is :expenditure
+    after.holds.get(id)?.account == entry.account
+  })
+
+  commitments and entries
+}
+
+// The id of the restriction that this hold was made from, if it's that kind of commitment.
+fn restriction_behind(state: State, hold: Text?) -> Text? {
+  :commitment(restriction) = (try state.holds.get(try hold)).kind else return none
+  restriction
+}
+
+// A new record may name a hold that the change left alone, so those holds are checked too.
+fn holds_add_up(before: State, after: State) -> Bool {
+  holds = after.holds.all_changes(before.holds, (id, _, now) => {
+    if not hold_adds_up(before, after, id) { return false }
+    some(:commitment(some(restriction))) = now?.kind else return true
+    hold_adds_up(before, after, restriction)
+  })
+
+  entries = after.entries.all_changes(before.entries, (_, _, now) => {
+    id = now?.hold else return true
+    hold_adds_up(before, after, id)
+  })
+
+  holds and entries
+}
+
+fn cents_gone(state: State, id: Str) -> Int {
+  hold = state.holds.get(id) else return 0
+  hold.amount.units - hold.remaining.units
+}
+
+// A hold loses what's paid from it, released from it or committed from it. A restriction gets back
+// what's released from its commitments.
+fn hold_adds_up(before: State, after: State, id: Str) -> Bool {
+  entered = after.entries.total_change(before.entries, entry => {
+    if entry.hold == id { entry.amount.units } else { 0 }
+  })
+
+  committed = after.holds.total_change(before.holds, hold => {
+    if hold.kind is :commitment(some(source)) and source == id { hold.amount.units } else { 0 }
+  })
+
+  returned = after.entries.total_change(before.entries, entry => {
+    is_returned = entry.kind is :release and restriction_behind(after, entry.hold) == id
+    if is_returned { entry.amount.units } else { 0 }
+  })
+
+  cents_gone(after, id) - cents_gone(before, id) == entered + committed - returned
 }
 
 fn tied_up(account: Account) -> Dollars { account.spent + account.committed + account.restricted }

@@ -1,5 +1,6 @@
 // These tests break each rule in rules.stet on purpose. The routes never do, so nothing else would
 // notice if a rule were weakened or removed.
+import ./holds
 
 fn person(role: Role, token: Str) -> Person { Person { name: "Someone", role, token_hash: token } }
 
@@ -128,18 +129,17 @@ test "an account's figures add up its records" {
     == "an account's figures add up its records"
 }
 
-fn spend(edit state: State, amount: values.PositiveAmount) {
-  entry = Entry {
-    account: fleet,
-    kind: :expenditure,
-    hold: none,
-    amount,
-    description: "Why",
-    recorded: stamp("fay"),
-  }
-
+// Adds an entry to the fleet account, and doesn't touch its hold.
+fn enter(edit state: State, kind: account.EntryKind, hold: Text?, amount: values.PositiveAmount) {
+  entry = Entry { account: fleet, kind, hold, amount, description: "Why", recorded: stamp("fay") }
   state.entries.insert("entry", entry)
-  _ = state.accounts.update(fleet, account => account.spent += amount)
+  if kind is :expenditure {
+    _ = state.accounts.update(fleet, account => account.spent += amount)
+  }
+}
+
+fn spend(edit state: State, amount: values.PositiveAmount) {
+  enter(edit state, :expenditure, none, amount)
 }
 
 test "spending can't be taken back" {
@@ -160,6 +160,99 @@ test "only free money is newly spent or committed" {
   _ = city.accounts.update(fleet, account => account.restricted = 900)
   expect broken_rule(city, "fay", state => spend(edit state, 100)) == ""
   expect broken_rule(city, "fay", state => spend(edit state, 100.01)) == rule
+}
+
+// Changes what remains of a hold on the fleet account, and the account's figure with it.
+fn adjust(edit state: State, id: Str, change: Dollars) {
+  holds.adjust(edit state, fleet, id, change)
+}
+
+fn put_hold(edit state: State, id: Str, kind: account.HoldKind, amount: values.PositiveAmount) {
+  hold = Hold {
+    account: fleet,
+    kind,
+    description: "Why",
+    amount,
+    remaining: 0,
+    recorded: stamp("fay"),
+  }
+
+  state.holds.insert(id, hold)
+  adjust(edit state, id, amount)
+}
+
+// The fleet account has a restriction, "law", and two commitments. "grant" was made from the law.
+fn city_with_holds() -> State {
+  var city = small_city()
+  put_hold(edit city, "contract", :commitment(none), 100)
+  put_hold(edit city, "law", :restriction, 300)
+  put_hold(edit city, "grant", :commitment("law"), 100)
+  adjust(edit city, "law", -100)
+  city
+}
+
+test "a record draws only on a hold in its own account" {
+  rule = "a record draws only on a hold in its own account"
+  var city = city_with_holds()
+  expect broken_rule(city, "fay", state => enter(edit state, :release, none, 5)) == rule
+
+  law = city.holds.get("law") else panic("it was just added")
+  city.holds.insert("theirs", Hold { ..law, account: (2027, "trails") })
+  for id in ["theirs", "missing"] {
+    expect broken_rule(city, "fay", state => enter(edit state, :expenditure, id, 5)) == rule
+  }
+
+  for id in ["theirs", "missing", "contract"] {
+    expect broken_rule(city, "fay", state => put_hold(edit state, "new", :commitment(id), 5))
+      == rule
+  }
+}
+
+const remains_rule = "what remains of a hold changes by exactly its records"
+
+test "a hold doesn't change without a record, even if its account's figures still add up" {
+  (city, id) = (city_with_holds(), each("contract", "law", "grant"))
+  change: Dollars = each(-0.01, 0.01)
+  expect broken_rule(city, "fay", state => adjust(edit state, id, change)) == remains_rule
+
+  // This leaves the account as it was.
+  expect broken_rule(city, "fay", state => {
+    adjust(edit state, "grant", -5)
+    adjust(edit state, "contract", 5)
+  }) == remains_rule
+
+  expect broken_rule(city, "fay", state => {
+    put_hold(edit state, "new", :restriction, 5)
+    adjust(edit state, "new", change)
+  }) == remains_rule
+}
+
+test "an entry takes just its amount from its hold" {
+  (kind, id) = (each(account.EntryKind.all), each("contract", "law"))
+  taken: Dollars = each(0, 4.99, 5, 5.01)
+  expect broken_rule(city_with_holds(), "fay", state => {
+    enter(edit state, kind, id, 5)
+    adjust(edit state, id, -taken)
+  }) == if taken == 5 { "" } else { remains_rule }
+}
+
+test "a commitment takes just its amount from its restriction" {
+  taken: Dollars = each(0, 4.99, 5, 5.01)
+  expect broken_rule(city_with_holds(), "fay", state => {
+    put_hold(edit state, "new", :commitment("law"), 5)
+    adjust(edit state, "law", -taken)
+  }) == if taken == 5 { "" } else { remains_rule }
+}
+
+test "a restriction gets back what's released from its commitment, and not what's paid" {
+  kind = each(account.EntryKind.all)
+  returned: Dollars = each(0, 4.99, 5, 5.01)
+  is_right = returned == if kind is :release { 5 } else { 0 }
+  expect broken_rule(city_with_holds(), "fay", state => {
+    enter(edit state, kind, "grant", 5)
+    adjust(edit state, "grant", -5)
+    adjust(edit state, "law", returned)
+  }) == if is_right { "" } else { remains_rule }
 }
 
 fn request_for(amount: values.PositiveAmount, by: Str = "pol") -> Transfer {
