@@ -68,6 +68,12 @@ pub State is saved_state.Stored {
     )
     proved require kept_remains
 
+    kept_tied = tx.keeps_rule(
+      "only a release frees money, and a canceled contract's restricted money stays restricted",
+      frees_only_released_money(before, after),
+    )
+    proved require kept_tied
+
     kept_cover = tx.keeps_rule(
       "only free money is newly spent or committed",
       uses_only_free_money(before, after),
@@ -296,6 +302,22 @@ fn hold_adds_up(before: State, after: State, id: Str) -> Bool {
 }
 
 fn tied_up(account: Account) -> Dollars { account.spent + account.committed + account.restricted }
+
+// This is the harm that the rules about holds are there to prevent, seen from the account.
+fn frees_only_released_money(before: State, after: State) -> Bool {
+  after.accounts.all_changes(before.accounts, (key, was, now) => {
+    (some(earlier), some(later)) = (was, now) else return true
+    freed = after.entries.total_change(before.entries, entry => {
+      is_freeing = entry.kind is :release
+        and entry.account == key
+        and entry.hold is some(id)
+        and after.holds.get(id)?.kind is some(:restriction | :commitment(none))
+      if is_freeing { entry.amount.units } else { 0 }
+    })
+
+    tied_up(earlier).units - tied_up(later).units <= freed
+  })
+}
 
 // Paying a commitment or using a restriction leaves as much tied up as before.
 fn uses_only_free_money(before: State, after: State) -> Bool {

@@ -255,6 +255,24 @@ test "a restriction gets back what's released from its commitment, and not what'
   }) == if is_right { "" } else { remains_rule }
 }
 
+// The rules above refuse these changes first, so this one is asked by itself.
+test "only a release frees money, and a canceled contract's restricted money stays restricted" {
+  (before, id) = (city_with_holds(), each("contract", "law", "grant"))
+  var after = copy before
+  adjust(edit after, id, -5)
+  expect not frees_only_released_money(before, after)
+
+  enter(edit after, :release, id, 5)
+  expect frees_only_released_money(before, after) == (id != "grant")
+  if id == "grant" {
+    adjust(edit after, "law", 5)
+    expect frees_only_released_money(before, after)
+  }
+
+  adjust(edit after, id, -0.01)
+  expect not frees_only_released_money(before, after)
+}
+
 fn request_for(amount: values.PositiveAmount, by: Str = "pol") -> Transfer {
   Transfer {
     year: 2027,
