@@ -126,6 +126,12 @@ pub State is saved_state.Stored {
     )
     proved require kept_threshold
 
+    kept_bodies = tx.keeps_rule(
+      "finance rejects only routine requests, and the council takes up only the others",
+      goes_to_right_body(before, after),
+    )
+    proved require kept_bodies
+
     kept_ballots = tx.keeps_rule(
       "the clerk records attendance, and members cast their own ballots",
       keeps_ballots(before, after, tx),
@@ -137,6 +143,12 @@ pub State is saved_state.Stored {
       follows_votes(before, after),
     )
     proved require kept_votes
+
+    kept_funded = tx.keeps_rule(
+      "a transfer that the council passes is applied if its money is free",
+      unfunded_lacks_money(before, after),
+    )
+    proved require kept_funded
 
     kept_reversals =
       tx.keeps_rule("a reversal mirrors an applied transfer", reversals_mirror(before, after))
@@ -432,6 +444,18 @@ fn keeps_threshold(before: State, after: State) -> Bool {
   })
 }
 
+// A total never falls, so a request that the council has taken up can't become routine again.
+fn goes_to_right_body(before: State, after: State) -> Bool {
+  after.transfers.all_changes(before.transfers, (_, was, now) => {
+    transfer = now else return true
+    is_taken_up = transfer.vote is not none and was?.vote is none
+    if transfer.status is not :rejected and not is_taken_up { return true }
+    year = before.years.get(transfer.year) else return false
+    total = before.yearly_totals.get((transfer.year, transfer.department)) else 0
+    is_taken_up == (total + transfer.amount > year.policy.threshold)
+  })
+}
+
 fn keeps_ballots(before: State, after: State, tx: Tx) -> Bool {
   role = before.role_of(tx.user_id)
   after.transfers.all_changes(before.transfers, (_, was, now) => {
@@ -458,6 +482,15 @@ fn follows_votes(before: State, after: State) -> Bool {
     vote.present.all(member => before.role_of(member) == :council_member)
       and vote.present.size >= quorum
       and has_passed == (transfer.status is :applied | :unfunded)
+  })
+}
+
+fn unfunded_lacks_money(before: State, after: State) -> Bool {
+  after.transfers.all_changes(before.transfers, (_, _, now) => {
+    transfer = now else return true
+    if transfer.status is not :unfunded { return true }
+    before.accounts.get((transfer.year, transfer.from)) is some(source)
+      and tied_up(source) + transfer.amount > source.appropriation()
   })
 }
 

@@ -397,6 +397,18 @@ fn set_vote(edit state: State, present: [Text], in_favor: [Text]) {
   _ = state.transfers.update("t", row => row.vote = Vote { present: Set.of(present), ballots })
 }
 
+test "finance rejects only routine requests, and the council takes up only the others" {
+  rule = "finance rejects only routine requests, and the council takes up only the others"
+  var city = city_asked_for(5)
+  city.yearly_totals.put((2027, "police"), 95)
+  expect broken_rule(city, "fay", state => decide(edit state, :rejected, "fay")) == ""
+  expect broken_rule(city, "cleo", state => set_vote(edit state, ["m0"], [])) == rule
+
+  city.yearly_totals.put((2027, "police"), 95.01)
+  expect broken_rule(city, "fay", state => decide(edit state, :rejected, "fay")) == rule
+  expect broken_rule(city, "cleo", state => set_vote(edit state, ["m0"], [])) == ""
+}
+
 test "the clerk records attendance, and members cast their own ballots" {
   rule = "the clerk records attendance, and members cast their own ballots"
   var city = city_asked_for(500)
@@ -426,6 +438,19 @@ test "a vote needs a quorum, and the city's majority decides it" {
     each(["m0", "m1"], ["m0", "m1", "fay"], ["m0", "m1", "m2", "m3"], ["m1", "m2", "m3"])
   set_vote(edit city, present, ["m0", "m1"])
   expect broken_rule(city, "cleo", state => apply(edit state, "cleo")) == rule
+}
+
+test "a transfer that the council passes is applied if its money is free" {
+  var city = city_asked_for(500)
+  set_vote(edit city, ["m0", "m1", "m2"], ["m0", "m1"])
+  spend(edit city, 200)
+  commit(edit city, 200)
+  put_hold(edit city, "law", :restriction, 100)
+  expect broken_rule(city, "cleo", state => decide(edit state, :unfunded, "cleo"))
+    == "a transfer that the council passes is applied if its money is free"
+
+  adjust(edit city, "law", 0.01)
+  expect broken_rule(city, "cleo", state => decide(edit state, :unfunded, "cleo")) == ""
 }
 
 test "a reversal mirrors an applied transfer" {
