@@ -104,6 +104,21 @@ test "a vote can't close without a quorum, however it was lost" {
   })
 }
 
+test "a member who has left the council is dropped from the count, and nobody else is" {
+  with_server(() => {
+    (city, council) = (open_city(), seat_council())
+    id = put_to_vote(city, council, ["yes", "yes", "no", "no"])
+    gone = each("m1", "m3")
+    _ = admin().delete("/people/{gone}")
+
+    closed = act(city.clerk, id, "close")
+    expect closed.text_at("status") == if gone == "m3" { "applied" } else { "defeated" }
+    expect closed.json_at("vote.present")
+      == if gone == "m3" { `["m0","m1","m2"]` } else { `["m0","m2","m3"]` }
+    expect closed.json_at("vote.ballots").contains(gone)
+  })
+}
+
 test "not even the council moves money that was tied up during the vote" {
   with_server(() => {
     (city, council) = (open_city(), seat_council())

@@ -144,6 +144,12 @@ pub State is saved_state.Stored {
     )
     proved require kept_votes
 
+    kept_attendance = tx.keeps_rule(
+      "attendance lists members, and closing a vote drops only those who have left the council",
+      keeps_attendance(before, after),
+    )
+    proved require kept_attendance
+
     kept_funded = tx.keeps_rule(
       "a transfer that the council passes is applied if its money is free",
       unfunded_lacks_money(before, after),
@@ -462,7 +468,7 @@ fn keeps_ballots(before: State, after: State, tx: Tx) -> Bool {
     earlier = was?.vote else Vote {}
     later = now?.vote else return was?.vote is none
     may_vote = role == :council_member and earlier.present.has(tx.user_id)
-    (later.present == earlier.present or role == :clerk)
+    (was?.vote?.present == later.present or role == :clerk)
       and earlier.ballots.all((member, _) => later.ballots.has(member))
       and later.ballots.all((member, choice) => {
         earlier.ballots.get(member) == choice or (may_vote and member == tx.user_id)
@@ -482,6 +488,24 @@ fn follows_votes(before: State, after: State) -> Bool {
     vote.present.all(member => before.role_of(member) == :council_member)
       and vote.present.size >= quorum
       and has_passed == (transfer.status is :applied | :unfunded)
+  })
+}
+
+// The rule above counts whoever is present once the vote has closed, so that can't be just anyone.
+fn keeps_attendance(before: State, after: State) -> Bool {
+  after.transfers.all_changes(before.transfers, (_, was, now) => {
+    transfer = now else return true
+    later = transfer.vote else return true
+    earlier = was?.vote else Vote {}
+    if transfer.status is :pending {
+      return later.present.all(member => {
+        earlier.present.has(member) or before.role_of(member) == :council_member
+      })
+    }
+
+    later.present.all(member => earlier.present.has(member)) and earlier.present.all(member => {
+      later.present.has(member) or before.role_of(member) != :council_member
+    })
   })
 }
 

@@ -414,6 +414,7 @@ test "the clerk records attendance, and members cast their own ballots" {
   var city = city_asked_for(500)
   expect broken_rule(city, "cleo", state => set_vote(edit state, ["m0"], [])) == ""
   expect broken_rule(city, "m0", state => set_vote(edit state, ["m0"], [])) == rule
+  expect broken_rule(city, "pol", state => set_vote(edit state, [], [])) == rule
 
   present: List<Text> = ["m0", "m1"]
   set_vote(edit city, present, ["m1"])
@@ -438,6 +439,28 @@ test "a vote needs a quorum, and the city's majority decides it" {
     each(["m0", "m1"], ["m0", "m1", "fay"], ["m0", "m1", "m2", "m3"], ["m1", "m2", "m3"])
   set_vote(edit city, present, ["m0", "m1"])
   expect broken_rule(city, "cleo", state => apply(edit state, "cleo")) == rule
+}
+
+fn pass_with(edit state: State, present: [Text], in_favor: [Text]) {
+  set_vote(edit state, present, in_favor)
+  apply(edit state, "cleo")
+}
+
+test "attendance lists members, and closing a vote drops only those who have left the council" {
+  rule = "attendance lists members, and closing a vote drops only those who have left the council"
+  var city = city_asked_for(500)
+  expect broken_rule(city, "cleo", state => set_vote(edit state, ["m0", "fay"], [])) == rule
+
+  // Three members would pass this, and four would tie.
+  in_favor: List<Text> = ["m0", "m1"]
+  three: List<Text> = ["m0", "m1", "m2"]
+  recorded: List<Text> = each(["m0", "m1"], ["m0", "m1", "m2", "m3"])
+  set_vote(edit city, recorded, in_favor)
+  expect broken_rule(city, "cleo", state => pass_with(edit state, three, in_favor)) == rule
+
+  _ = city.people.update("m3", member => member.token_hash = none)
+  expect broken_rule(city, "cleo", state => pass_with(edit state, three, in_favor))
+    == if recorded.has("m3") { "" } else { rule }
 }
 
 test "a transfer that the council passes is applied if its money is free" {
