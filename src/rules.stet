@@ -201,12 +201,14 @@ fn keeps_adopted_budget(before: State, after: State, is_finance: Bool) -> Bool {
   })
 }
 
+fn is_true_stamp(stamp: Stamp, tx: Tx) -> Bool { stamp.by == tx.user_id and stamp.at == tx.now }
+
 fn keeps_books(before: State, after: State, tx: Tx) -> Bool {
   holds = after.holds.all_changes(before.holds, (_, was, now) => {
     later = now else return false
     is_true_record = match was {
       some(earlier) => later == Hold { ..earlier, remaining: later.remaining }
-      none => later.recorded.by == tx.user_id
+      none => is_true_stamp(later.recorded, tx)
     }
 
     is_true_record and may_keep_books(before, tx, later.account)
@@ -214,7 +216,7 @@ fn keeps_books(before: State, after: State, tx: Tx) -> Bool {
 
   entries = after.entries.all_changes(before.entries, (_, was, now) => {
     added = now else return false
-    was is none and added.recorded.by == tx.user_id and may_keep_books(before, tx, added.account)
+    was is none and is_true_stamp(added.recorded, tx) and may_keep_books(before, tx, added.account)
   })
 
   holds and entries
@@ -356,7 +358,7 @@ fn heads_request(before: State, after: State, tx: Tx) -> Bool {
     (none, some(added)) = (was, now) else return true
     added.status is :pending
       and added.vote is none
-      and added.requested.by == tx.user_id
+      and is_true_stamp(added.requested, tx)
       and is_head_of(before, tx.user_id, added.department)
       and before.accounts.get((added.year, added.from))?.department == added.department
   })
@@ -375,17 +377,17 @@ fn keeps_transfers(before: State, after: State) -> Bool {
 
 fn right_people_decide(before: State, after: State, tx: Tx) -> Bool {
   role = before.role_of(tx.user_id)
-  after.transfers.all_changes(before.transfers, (_, _, now) => {
+  after.transfers.all_changes(before.transfers, (_, was, now) => {
     transfer = now else return true
     may_decide = match transfer.status {
-      :pending => return true
+      :pending => return transfer.decided == was?.decided
       :withdrawn => is_head_of(before, tx.user_id, transfer.department)
       :applied if transfer.vote is none => role == :finance_officer
       :rejected => role == :finance_officer and transfer.vote is none
       :applied | :defeated | :unfunded => role == :clerk and transfer.vote is not none
     }
 
-    may_decide and transfer.decided?.by == tx.user_id
+    may_decide and transfer.decided is some(decided) and is_true_stamp(decided, tx)
   })
 }
 

@@ -8,7 +8,7 @@ import server/store
 import ./account { Account, AccountKey, Entry, Hold }
 import ./policy { Policy }
 import ./transfer { Transfer, Vote }
-import ./values { Code, Dollars, Name, Total }
+import ./values { Code, Dollars, Name, Stamp, Total }
 
 // The role that sign-in gives the administrator, who isn't one of the stored people.
 pub const admin_role = 1

@@ -91,7 +91,7 @@ test "only finance enters the budget, and it is fixed once adopted" {
 
 const fleet: AccountKey = (2027, "fleet")
 
-fn stamp(by: Str) -> values.Stamp { values.Stamp { by, at: Moment.epoch() } }
+fn stamp(by: Str) -> Stamp { Stamp { by, at: Moment.epoch() } }
 
 // Records a hold on the fleet account, and doesn't touch the account.
 fn add_hold(edit state: State, kind: account.HoldKind, amount: values.PositiveAmount, by: Str) {
@@ -326,6 +326,30 @@ test "a decision names who made it, and it was theirs to make" {
   expect broken_rule(city, "fay", state => decide(edit state, :rejected, "cleo")) == rule
   expect broken_rule(city, "cleo", state => decide(edit state, :rejected, "cleo")) == rule
   expect broken_rule(city, "pat", state => decide(edit state, :withdrawn, "pat")) == rule
+  expect broken_rule(city, "fay", state => decide(edit state, :pending, "fay")) == rule
+}
+
+test "no record can be backdated" {
+  (city, yesterday) = (city_asked_for(5), Moment.epoch() - 24h)
+  (by_finance, by_head) = (Stamp { by: "fay", at: yesterday }, Stamp { by: "pol", at: yesterday })
+  expect broken_rule(city, "pol", state => {
+    state.transfers.put("new", Transfer { ..request_for(5), requested: by_head })
+  }) == "only a department's head asks to move its money"
+
+  expect broken_rule(city, "fay", state => {
+    apply(edit state)
+    _ = state.transfers.update("t", row => row.decided = by_finance)
+  }) == "a decision names who made it, and it was theirs to make"
+
+  expect broken_rule(city, "fay", state => {
+    commit(edit state, 5)
+    _ = state.holds.update("hold", row => row.recorded = by_finance)
+  }) == "only finance keeps the books, and no record is lost"
+
+  expect broken_rule(city, "fay", state => {
+    spend(edit state, 5)
+    _ = state.entries.update("entry", row => row.recorded = by_finance)
+  }) == "only finance keeps the books, and no record is lost"
 }
 
 fn move_money(edit state: State, taken: values.Total, given: values.Total) {
