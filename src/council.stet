@@ -29,9 +29,8 @@ fn before_council(state: State, id: Str) -> Transfer {
 }
 
 fn save_vote(edit state: State, id: Str, transfer: Transfer, take vote: Vote) -> Response {
-  changed = Transfer { ..transfer, vote }
-  state.transfers.put(id, changed)
-  http.json_of(200, view(state, id, changed))
+  state.transfers.put(id, Transfer { ..transfer, vote })
+  http.json_of(200, view(state, id))
 }
 
 type Members = List<Code> where it.size <= max_council_size

@@ -20,7 +20,8 @@ data Authorization { body: Body, people: List<Text> }
 
 data VoteView { present: List<Text>, ballots: Map<Text, Choice> }
 
-pub data TransferView is Json {
+// Its fields are private, so that every reply about a transfer has to come from `view`.
+pub type TransferView {
   id: Text,
   year: Int,
   department: Text,
@@ -38,7 +39,34 @@ pub data TransferView is Json {
   reversal: Text?,  // The pending or applied transfer that undoes this one.
 }
 
-pub fn view(state: State, id: Str, transfer: Transfer) -> TransferView {
+pub TransferView is Json
+
+spec fn names_authorizers(shown: Authorization?, transfer: Transfer) -> Bool {
+  if transfer.status is not :applied { return shown is none }
+  Authorization { body, people } = shown else return false
+  vote = transfer.vote
+    else return body is :finance and people.size == 1 and transfer.decided?.by == people[0]
+
+  body is :council
+    and people.size == vote.present.count(member => vote.ballots.get(member) == :yes)
+    and every member: Text {
+      people.has(member) == (vote.present.has(member) and vote.ballots.get(member) == :yes)
+    }
+}
+
+// It reads the transfer itself, so that no route can show one other than as it's stored.
+pub fn view(state: State, id: Str) -> TransferView {
+  // An applied transfer names the officer who approved it, or else each member who was present and
+  // voted yes, once. No other transfer names anyone.
+  claim state.transfers.row(id) is some(stored) and names_authorizers(result.authorized_by, stored)
+
+  // What they authorized is shown as it was recorded.
+  claim state.transfers.row(id) is some(stored)
+    and (result.id == id and result.year == stored.year and result.status == stored.status)
+    and (result.from == stored.from and result.to == stored.to and result.amount == stored.amount)
+    and (result.requested == stored.requested and result.decided == stored.decided)
+
+  transfer = state.transfers.get(id) else panic("transfers are never removed")
   Transfer { year, department, from, to, amount, reason, requested, status, decided, .. } = transfer
   TransferView {
     id,
@@ -79,7 +107,10 @@ fn authorization(transfer: Transfer) -> Authorization? {
 }
 
 fn show(_: SignedIn<Text>, request: Request, id: Str) -> TransferView {
-  database.read(request, state => view(state, id, error.found(state.transfers.get(id))))
+  database.read(request, state => {
+    if not state.transfers.has(id) { fail error.not_found() }
+    view(state, id)
+  })
 }
 
 data Wanted is http.Query { status: Status?, from: Text = "", limit: PageSize = 50 }
@@ -97,7 +128,7 @@ fn list(
       none => state.transfers.all_with_key(it => it.year, year)
     }
 
-    page = rows.page(wanted.from, wanted.limit, (id, transfer) => some(view(state, id, transfer)))
+    page = rows.page(wanted.from, wanted.limit, (id, _) => some(view(state, id)))
     Page { items: page.items, next: page.next }
   })
 }

@@ -34,9 +34,8 @@ pub fn pending(state: State, id: Str) -> Transfer {
 
 // Gives a pending transfer its final status.
 pub fn decide(edit state: State, tx: Tx, id: Str, transfer: Transfer, status: Status) -> Response {
-  decided = Transfer { ..transfer, status, decided: access.stamp(tx) }
-  state.transfers.put(id, decided)
-  http.json_of(200, view(state, id, decided))
+  state.transfers.put(id, Transfer { ..transfer, status, decided: access.stamp(tx) })
+  http.json_of(200, view(state, id))
 }
 
 // Makes a pending transfer take effect, if its money is still free. Nothing else moves money.
@@ -128,7 +127,7 @@ fn add(
   }
 
   state.transfers.insert(id, transfer)
-  http.json_of(201, view(state, id, transfer))
+  http.json_of(201, view(state, id))
 }
 
 fn withdraw(caller: SignedIn<Text>, request: Request, id: Str) -> Response {
