@@ -2,8 +2,15 @@
 // these inside the change, so that they see who holds each role at that moment.
 import error
 import server/saved_state { Tx }
-import ./state { Role, State }
+import ./state { admin_role, Role, State }
 import ./values { Stamp }
+
+// A route that takes `Staff` has already refused everyone else, but a proof can't see that.
+pub fn permit_admin(tx: Tx) {
+  if tx.role != admin_role {
+    fail error.forbidden("only the administrator may do that", code: "wrong_role")
+  }
+}
 
 pub fn permit(state: State, tx: Tx, role: Role) {
   if state.role_of(tx.user_id) != role {

@@ -5,6 +5,7 @@ import json { Json }
 import server/auth
 import server/http { Request, Response, SignedIn, Staff }
 import server/verbs { Verbs }
+import ./access
 import ./paging { Page, Wanted }
 import ./state { database, Person, Role }
 import ./values { Code, Name }
@@ -52,7 +53,8 @@ fn add(admin: Staff<Text>, request: Request, new: NewPerson) -> Response {
     token_hash: codec.hex(token.hash),
   }
 
-  response = database.write(request, admin, (state, _) => {
+  response = database.write(request, admin, (state, tx) => {
+    access.permit_admin(tx)
     if state.people.has(new.id) { fail error.conflict("that id is taken", code: "id_taken") }
     if new.department is some(code) and not state.departments.has(code) {
       fail error.new(422, "there's no such department", code: "unknown_department")
@@ -69,7 +71,8 @@ fn add(admin: Staff<Text>, request: Request, new: NewPerson) -> Response {
 fn replace_token(admin: Staff<Text>, request: Request, id: Str) -> Response {
   token = auth.new_token()
   hash = codec.hex(token.hash)
-  response = database.write(request, admin, (state, _) => {
+  response = database.write(request, admin, (state, tx) => {
+    access.permit_admin(tx)
     var person = error.found(state.people.get(id))
     person.token_hash = hash
     state.people.put(id, person)
@@ -82,6 +85,7 @@ fn replace_token(admin: Staff<Text>, request: Request, id: Str) -> Response {
 // The person's row stays, so that their id in old records always means them.
 fn revoke(admin: Staff<Text>, request: Request, id: Str) -> Response {
   database.write(request, admin, (state, tx) => {
+    access.permit_admin(tx)
     if not state.people.update(id, person => person.token_hash = none) { fail error.not_found() }
     tx.allow_when_full()
     http.empty(204)

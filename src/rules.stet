@@ -21,7 +21,8 @@ pub State is saved_state.Stored {
 
     by_admin = people.all_changes(before.people, (_, _, _) => tx.role == admin_role)
       and years.all_changes(before.years, (_, _, _) => tx.role == admin_role)
-    tx.guard_rule("only the administrator changes people and years", by_admin)
+    kept_by_admin = tx.keeps_rule("only the administrator changes people and years", by_admin)
+    proved require kept_by_admin
 
     kept_people =
       tx.keeps_rule("an id always means the same person and role", keeps_people(before, after))

@@ -4,6 +4,7 @@ import error
 import json { Json }
 import server/http { Request, Response, SignedIn, Staff }
 import server/verbs { Verbs }
+import ./access
 import ./paging { Page, Wanted }
 import ./policy { Policy }
 import ./state { database, Phase, State, Year }
@@ -48,7 +49,8 @@ fn show(_: SignedIn<Text>, request: Request, year: FiscalYear) -> YearView {
 }
 
 fn set_policy(admin: Staff<Text>, request: Request, year: FiscalYear, policy: Policy) -> Response {
-  database.write(request, admin, (state, _) => {
+  database.write(request, admin, (state, tx) => {
+    access.permit_admin(tx)
     is_new = not state.years.has(year)
     if not is_new { _ = in_phase(state, year, :draft) }
     row = Year { phase: :draft, policy }
@@ -58,11 +60,17 @@ fn set_policy(admin: Staff<Text>, request: Request, year: FiscalYear, policy: Po
 }
 
 fn open(admin: Staff<Text>, request: Request, year: FiscalYear) -> Response {
-  database.write(request, admin, (state, _) => advance(edit state, year, :draft, :open))
+  database.write(request, admin, (state, tx) => {
+    access.permit_admin(tx)
+    advance(edit state, year, :draft, :open)
+  })
 }
 
 fn close(admin: Staff<Text>, request: Request, year: FiscalYear) -> Response {
-  database.write(request, admin, (state, _) => advance(edit state, year, :open, :closed))
+  database.write(request, admin, (state, tx) => {
+    access.permit_admin(tx)
+    advance(edit state, year, :open, :closed)
+  })
 }
 
 fn advance(edit state: State, year: FiscalYear, from: Phase, to: Phase) -> Response {
