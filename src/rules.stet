@@ -160,6 +160,11 @@ pub State is saved_state.Stored {
     kept_reversals =
       tx.keeps_rule("a reversal mirrors an applied transfer", reversals_mirror(before, after))
     proved require kept_reversals
+
+    // This one is about rows that a change doesn't touch. A unique index checks it at run time.
+    if not tx.skips_proof {
+      proved require if reversed_at_most_once(before) { reversed_at_most_once(after) }
+    }
   }
 
   // A token may be revoked after its request has signed in, and before that request's change.
@@ -532,3 +537,20 @@ fn reversals_mirror(before: State, after: State) -> Bool {
       and added.to == original.from
   })
 }
+
+// The id of the transfer that this one reverses, unless it has failed.
+spec fn live_reversal_target(state: State, id: Text) -> Text? {
+  transfer = state.transfers.row(id) else return none
+  if transfer.status is :rejected | :withdrawn | :defeated | :unfunded { return none }
+  transfer.reverses
+}
+
+spec fn reversed_at_most_once(state: State) -> Bool {
+  every first: Text, second: Text {
+    if first != second and live_reversal_target(state, first) is some(original) {
+      live_reversal_target(state, second) != original
+    }
+  }
+}
+
+pub proof fn new_state_has_no_double_reversal() { claim reversed_at_most_once(State {}) }

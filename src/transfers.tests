@@ -168,6 +168,18 @@ test "the department that got the money can give it back, once" {
   })
 }
 
+test "of several reversals that are requested together, only one is accepted" {
+  with_server(() => {
+    city = open_city()
+    id = ask(city.police, "fleet", "trails", "60")
+    _ = act(city.finance, id, "approve")
+    statuses =
+      simulate(only: [], () => tasks.map_index(3, _ => ask_to_reverse(city.parks, id).status()))
+    expect statuses.sorted() == [201, 409, 409]
+    expect city.clerk.get("/years/2027/transfers").int_at("items.size") == 2
+  })
+}
+
 test "a reversal can't dodge the threshold, or take back money that's been committed" {
   with_server(() => {
     city = open_city()
