@@ -29,6 +29,12 @@ fn view(id: Str, person: Person) -> PersonView {
   }
 }
 
+// Anyone who's signed in can list people, and learns only whether each has a token.
+pub proof fn view_hides_token(id: Str, person: Person, one: Text, other: Text) {
+  claim view(id, Person { ..person, token_hash: one })
+    == view(id, Person { ..person, token_hash: other })
+}
+
 fn list(_: SignedIn<Text>, request: Request, wanted: Wanted) -> Page<PersonView> {
   database.read(request, state => {
     page =

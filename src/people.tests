@@ -1,6 +1,8 @@
 import tasks
 import server/scenarios { anonymous, count_writes_containing, kill, set_disk_fault, start, wait }
-import ./city { add_person, admin, appoint, refusal, with_server, with_token }
+import server/two_worlds
+import ./city { account_json, act, add_person, admin, appoint, ask, open_city, policy_json }
+import ./city { refusal, with_amount, with_server, with_token }
 
 with scenarios
 
@@ -30,6 +32,46 @@ test "a token is never written to the disk" {
     token = add_person("cleo", "clerk").text_at("token")
     expect count_writes_containing("cleo") > 0
     expect count_writes_containing(token) == 0
+  })
+}
+
+test "a token is shown only once, even to a retry" {
+  with_server(() => {
+    retrying = admin().with_header("idempotency-key", "one-request")
+    token = retrying.post("/people", another_clerk).text_at("token")
+    expect refusal(retrying.post("/people", another_clerk)) == "409 already_done"
+    expect with_token("eve", token).get("/people").int_at("items.size") == 1
+  })
+}
+
+// The member can tell that their token was replaced, since the old one stops working.
+test "nothing that others are sent depends on someone's token" {
+  set_time_limit(120s)
+  two_worlds.run(with_server, worlds => {
+    (city, member) = (open_city(), appoint("max", "council_member"))
+    _ = admin().put("/years/2028", policy_json("1").replace(`"quorum":3`, `"quorum":1`))
+    for code in ["fleet", "trails", "spare"] {
+      _ = city.finance.put("/years/2028/accounts/{code}", account_json("general", "police", "9"))
+    }
+
+    _ = worlds.secretly(
+      owner: member,
+      outsiders: [city.finance, city.police, city.clerk],
+      () => admin().post("/people/max/token", ""),
+    )
+
+    // The test doesn't find working arguments for these routes by itself.
+    expect city.finance.delete("/years/2028/accounts/spare").status() == 204
+    id = ask(city.police, "fleet", "overtime", "5")
+    expect act(city.finance, id, "approve").status() == 200
+    back = city.police.post("/transfers/{id}/reversal", `{"reason":"A mistake"}`).text_at("id")
+    expect act(city.finance, back, "reject").status() == 200
+
+    _ = admin().post("/years/2028/open", "")
+    body = with_amount("2", [("from", "fleet"), ("to", "trails"), ("reason", "A reason")])
+    large = city.police.post("/years/2028/transfers", body).text_at("id")
+    _ = city.record_present(large, ["max"])
+    expect act(city.clerk, large, "close").status() == 200
   })
 }
 
