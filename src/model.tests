@@ -1,9 +1,10 @@
 // Runs generated steps on the server and on a plain model, which is written from the spec and calls
 // none of the server's code. The rules only say what mustn't happen, so this is what shows that a
 // fair request isn't refused, and that the replies have the right figures.
+import json
 import server/scenarios { Reply, TestClient, kill, start }
 import ./city { City, act, admin, open_city, refusal, request, seat_council, transferred, vote }
-import ./city { with_server }
+import ./city { with_server, with_token }
 
 with scenarios
 
@@ -58,14 +59,34 @@ fn Pick.among<T>(self, things: [T], suits: fn(T) -> Bool) -> Int? {
   if found.is_empty() { none } else { found[back % found.size] }
 }
 
+type Member = m0 | m1 | m2 | m3 | m4
 type Seat = absent | silent | yes | no | abstain
+
+// Five seats that are drawn one by one seldom pass anything, so there are two other kinds.
+type Meeting = unanimous | divided([Bool; 5]) | mixed([Seat; 5])
+
+fn Meeting.seat(self, member: Member) -> Seat {
+  match self {
+    :unanimous => :yes
+    :divided(in_favor) => if in_favor[Int(member)] { :yes } else { :no }
+    :mixed(seats) => seats[Int(member)]
+  }
+}
+
+// What happens between the ballots and the close of a vote.
+type Meanwhile = nothing | adjourn | revoke(Member) | restrict(Sum)
 
 type Step =
   | ask(Place, Place, Sum)
   | ask_near_threshold(Place, Place, Sum)
   | approve(Pick)
   | withdraw(Pick)
-  | hold_vote(Pick, [Seat; 5])
+  | reject(Pick)
+  | ask_reversal(Pick)
+  | hold_vote(Pick, Meeting, Meanwhile)
+  | close_vote(Pick)
+  | revoke(Member)
+  | reinstate(Member)
   | spend(Place, Sum)
   | commit(Place, Sum)
   | restrict(Place, Sum)
@@ -76,7 +97,33 @@ type Step =
 
 type Steps = List<Step> where it.size <= 40
 
-data Asked { id: Text, from: Place, to: Place, cents: Int, status: Text = "pending" }
+data Asked {
+  id: Text,
+  from: Place,
+  to: Place,
+  cents: Int,
+  reverses: Text?,
+  status: Text = "pending",
+  present: List<Member> = [],
+  ballots: Map<Member, Seat> = Map(),
+  authorized_by: Text? = none,  // as JSON
+}
+
+// A revoked member keeps their client, whose token no longer works.
+data Council { clients: List<TestClient>, gone: Set<Member> = Set() }
+
+fn Council.revoke(edit self, member: Member) {
+  expect admin().delete("/people/{member.name}").status() == 204
+  @gone.add(member)
+}
+
+fn Council.reinstate(edit self, member: Member) {
+  token = admin().post("/people/{member.name}/token", "").text_at("token")
+  @clients[Int(member)] = with_token(member.name, token)
+  _ = @gone.swap_remove(member)
+}
+
+fn names(members: [Member]) -> List<Text> { members.map(it => Text(it.name)) }
 
 // `source` is the position of the restriction that a commitment was made from.
 type Kind = commitment | restriction
@@ -121,6 +168,10 @@ fn Model.headroom(self, place: Place) -> Int {
 
 fn Model.needs_vote(self, asked: Asked) -> Bool { asked.cents > @headroom(asked.from) }
 
+fn Model.reversal_of(self, id: Str) -> Text? {
+  (try @asked.first_where(it => it.reverses == id and it.status is "pending" | "applied")).id
+}
+
 fn head_of(city: City, place: Place) -> TestClient {
   if place.department == "police" { city.police } else { city.parks }
 }
@@ -138,58 +189,110 @@ const too_much = "409 not_enough_money"
 fn Model.ask(edit self, city: City, from: Place, to: Place, cents: Int) {
   reply = request(head_of(city, from), from.name, to.name, dollars(cents))
   if was_accepted(reply, [("422 same_account", from == to), (too_much, cents > @free(from))]) {
-    @asked.push(Asked { id: reply.text_at("id"), from, to, cents })
+    @asked.push(Asked { id: reply.text_at("id"), from, to, cents, reverses: none })
   }
+}
+
+fn Model.ask_reversal(edit self, city: City, at: Int) {
+  Asked { id, from, to, cents, status, .. } = @asked[at]
+  reply = head_of(city, to).post("/transfers/{id}/reversal", `{"reason":"A mistake"}`)
+  is_accepted = was_accepted(reply, [
+    ("409 not_applied", status != "applied"),
+    ("409 already_reversed", @reversal_of(id) is not none),
+    (too_much, cents > @free(to)),
+  ])
+  if is_accepted {
+    @asked.push(Asked { id: reply.text_at("id"), from: to, to: from, cents, reverses: id })
+  }
+}
+
+// Whether the server accepted a request about a transfer, which has to be still pending.
+fn Model.could_act(self, at: Int, reply: Reply, objections: List<(Str, Bool)>) -> Bool {
+  was_accepted(reply, objections + [("409 already_decided", @asked[at].status != "pending")])
 }
 
 fn Model.approve(edit self, city: City, at: Int) {
   asked = @asked[at]
-  is_accepted = was_accepted(act(city.finance, asked.id, "approve"), [
-    ("409 already_decided", asked.status != "pending"),
+  is_accepted = @could_act(at, act(city.finance, asked.id, "approve"), [
     ("409 needs_council", @needs_vote(asked)),
     (too_much, asked.cents > @free(asked.from)),
   ])
-  if is_accepted { @asked[at].status = "applied" }
+  if is_accepted {
+    @asked[at].status = "applied"
+    @asked[at].authorized_by = `{"body":"finance","people":["fay"]}`
+  }
+}
+
+fn Model.reject(edit self, city: City, at: Int) {
+  reply = act(city.finance, @asked[at].id, "reject")
+  if @could_act(at, reply, [("409 needs_council", @needs_vote(@asked[at]))]) {
+    @asked[at].status = "rejected"
+  }
 }
 
 fn Model.withdraw(edit self, city: City, at: Int) {
   reply = act(head_of(city, @asked[at].from), @asked[at].id, "withdraw")
-  if was_accepted(reply, [("409 already_decided", @asked[at].status != "pending")]) {
-    @asked[at].status = "withdrawn"
+  if @could_act(at, reply, []) { @asked[at].status = "withdrawn" }
+}
+
+// The clerk takes attendance, and then everyone who isn't silent tries to vote, even if absent.
+fn Model.take_ballots(edit self, city: City, council: Council, at: Int, meeting: Meeting) {
+  (id, is_routine) = (@asked[at].id, not @needs_vote(@asked[at]))
+  present = Member.all.filter(it => meeting.seat(it) is not :absent and not council.gone.has(it))
+  reply = city.record_present(id, names(present))
+  if not @could_act(at, reply, [("409 routine", is_routine)]) { return }
+  @asked[at].present = present
+
+  for member in Member.all {
+    seat = meeting.seat(member)
+    if seat is :silent { continue }
+    cast = vote(council.clients[Int(member)], id, if seat is :absent { "yes" } else { seat.name })
+    if council.gone.has(member) {
+      expect cast.status() == 401
+    } else if was_accepted(cast, [("409 not_present", seat is :absent)]) {
+      @asked[at].ballots[member] = seat
+    }
   }
 }
 
-fn Model.hold_vote(edit self, city: City, council: [TestClient], at: Int, seats: [Seat]) {
+fn Model.close_vote(edit self, city: City, council: Council, at: Int) {
   asked = @asked[at]
-  var present = List<Text>()
-  for i, seat in seats {
-    if seat is not :absent { present.push("m{i}") }
-  }
-
-  is_on_agenda = was_accepted(city.record_present(asked.id, present), [
-    ("409 already_decided", asked.status != "pending"),
+  counted = asked.present.filter(it => not council.gone.has(it))
+  is_closed = @could_act(at, act(city.clerk, asked.id, "close"), [
     ("409 routine", not @needs_vote(asked)),
+    ("409 no_quorum", counted.size < 3),
   ])
-  if not is_on_agenda { return }
+  if not is_closed { return }
 
-  // A silent member abstains here if an earlier try at this vote left a ballot of theirs.
-  earlier = city.clerk.get("/transfers/{asked.id}").json_at("vote.ballots")
-  for i, seat in seats {
-    if seat is :silent and not earlier.contains("m{i}") { continue }
-    choice = if seat is :absent { "yes" } else if seat is :silent { "abstain" } else { seat.name }
-    _ = was_accepted(vote(council[i], asked.id, choice), [("409 not_present", seat is :absent)])
-  }
-
-  closed = act(city.clerk, asked.id, "close")
-  if not was_accepted(closed, [("409 no_quorum", present.size < 3)]) { return }
-  in_favor = seats.count(seat => seat is :yes)
-  @asked[at].status = if in_favor <= present.size - in_favor {
-    "defeated"
+  in_favor = counted.filter(it => asked.ballots.get(it) == :yes)
+  if in_favor.size <= counted.size - in_favor.size {
+    @asked[at].status = "defeated"
   } else if asked.cents > @free(asked.from) {
-    "unfunded"
+    @asked[at].status = "unfunded"
   } else {
-    "applied"
+    @asked[at].status = "applied"
+    @asked[at].authorized_by =
+      json.object().put("body", "council").put("people", names(in_favor)).finish()
   }
+}
+
+fn Model.hold_vote(
+  edit self,
+  city: City,
+  edit council: Council,
+  at: Int,
+  meeting: Meeting,
+  meanwhile: Meanwhile,
+) {
+  @take_ballots(city, council, at, meeting)
+  match meanwhile {
+    :nothing => {}
+    :adjourn => return
+    :revoke(member) => council.revoke(member)
+    :restrict(sum) => @hold(city, @asked[at].from, :restriction, sum)
+  }
+
+  @close_vote(city, council, at)
 }
 
 fn Model.spend(edit self, city: City, place: Place, sum: Sum) {
@@ -252,13 +355,24 @@ fn Model.release(edit self, city: City, at: Int, sum: Sum) {
 
 fn Model.pending(self, pick: Pick) -> Int? { pick.among(@asked, it => it.status == "pending") }
 
-fn Model.step(edit self, city: City, council: [TestClient], step: Step) {
+fn Model.step(edit self, city: City, edit council: Council, step: Step) {
   match step {
     :ask(from, to, sum) => @ask(city, from, to, sum.cents(@free(from)))
     :ask_near_threshold(from, to, sum) => @ask(city, from, to, sum.cents(@headroom(from)))
     :approve(pick) => @approve(city, @pending(pick) else return)
     :withdraw(pick) => @withdraw(city, @pending(pick) else return)
-    :hold_vote(pick, seats) => @hold_vote(city, council, @pending(pick) else return, seats)
+    :reject(pick) => @reject(city, @pending(pick) else return)
+    :ask_reversal(pick) => {
+      at = pick.among(@asked, it => it.status == "applied") else return
+      @ask_reversal(city, at)
+    }
+    :hold_vote(pick, meeting, meanwhile) => {
+      at = pick.among(@asked, it => it.status == "pending" and @needs_vote(it)) else return
+      @hold_vote(city, edit council, at, meeting, meanwhile)
+    }
+    :close_vote(pick) => @close_vote(city, council, @pending(pick) else return)
+    :revoke(member) => council.revoke(member)
+    :reinstate(member) => council.reinstate(member)
     :spend(place, sum) => @spend(city, place, sum)
     :commit(place, sum) => @hold(city, place, :commitment, sum)
     :restrict(place, sum) => @hold(city, place, :restriction, sum)
@@ -311,6 +425,21 @@ fn Model.compare_account(self, place: Place) {
   }
 }
 
+fn Model.compare_transfer(self, asked: Asked, shown: json.Node) {
+  expect shown.at("id").text() == asked.id and shown.at("status").text() == asked.status
+  expect shown.at("from").text() == asked.from.name and shown.at("to").text() == asked.to.name
+  expect shown.at("amount").json() == dollars(asked.cents)
+  expect shown.at("reverses").opt_text() == asked.reverses
+  expect shown.at("reversal").opt_text() == @reversal_of(asked.id)
+
+  body = if @needs_vote(asked) { "council" } else { "finance" }
+  expect shown.at("awaiting").opt_text() == if asked.status == "pending" { body } else { none }
+  match asked.authorized_by {
+    some(expected) => expect shown.at("authorized_by").json() == expected
+    none => expect shown.at("authorized_by").at("body").opt_text() is none
+  }
+}
+
 fn Model.compare(self) {
   for place in Place.all {
     @compare_account(place)
@@ -320,16 +449,17 @@ fn Model.compare(self) {
 
   listed = admin().get("/years/2027/transfers")
   expect listed.int_at("items.size") == @asked.size
-  for i, asked in @asked { expect listed.text_at("items.{i}.status") == asked.status }
+  page = json.parse(listed.body)
+  for i, asked in @asked { @compare_transfer(asked, page.at("items").item(i)) }
   expect admin().get("/years/2027/budget").json_at("balance.appropriation") == "4000.00"
 }
 
 test "the server agrees with a plain model" (steps: Steps) {
   set_time_limit(120s)
   with_server(() => {
-    (city, council) = (open_city(), seat_council())
-    var model = Model {}
-    for step in steps { model.step(city, council, step) }
+    city = open_city()
+    var model = Model {}, council = Council { clients: seat_council() }
+    for step in steps { model.step(city, edit council, step) }
     model.compare()
   })
 }
