@@ -42,8 +42,14 @@ pub fn account_json(fund: Str, department: Str, appropriation: Str) -> Text {
   "\{\"name\":\"An account\",{place},\"appropriation\":{appropriation}}"
 }
 
-// `police` and `parks` are those departments' heads.
-pub data City { finance: TestClient, police: TestClient, parks: TestClient, clerk: TestClient }
+// `police` and `parks` are those departments' heads, and `year` is the one whose books are kept.
+pub data City {
+  finance: TestClient,
+  police: TestClient,
+  parks: TestClient,
+  clerk: TestClient,
+  year: Int = 2027,
+}
 
 // The year is 2027, its threshold is $100, and each of its four accounts has $1,000.
 pub fn drafted_city() -> City {
@@ -94,27 +100,27 @@ pub fn with_amount(amount: Str, fields: [(Str, Str)]) -> Text {
 
 pub fn City.commit(self, account: Str, amount: Str, restriction: Str = "") -> Reply {
   body = with_amount(amount, [("contract", "A contract"), ("restriction", restriction)])
-  @finance.post("/years/2027/accounts/{account}/commitments", body)
+  @finance.post("/years/{@year}/accounts/{account}/commitments", body)
 }
 
 pub fn City.restrict(self, account: Str, amount: Str) -> Reply {
   body = with_amount(amount, [("purpose", "A purpose")])
-  @finance.post("/years/2027/accounts/{account}/restrictions", body)
+  @finance.post("/years/{@year}/accounts/{account}/restrictions", body)
 }
 
 pub fn City.spend(self, account: Str, amount: Str, hold: Str = "") -> Reply {
   body = with_amount(amount, [("description", "An invoice"), ("hold", hold)])
-  @finance.post("/years/2027/accounts/{account}/expenditures", body)
+  @finance.post("/years/{@year}/accounts/{account}/expenditures", body)
 }
 
 pub fn City.release(self, account: Str, amount: Str, hold: Str) -> Reply {
   body = with_amount(amount, [("description", "No longer needed"), ("hold", hold)])
-  @finance.post("/years/2027/accounts/{account}/releases", body)
+  @finance.post("/years/{@year}/accounts/{account}/releases", body)
 }
 
-pub fn request(head: TestClient, from: Str, to: Str, amount: Str) -> Reply {
+pub fn request(head: TestClient, from: Str, to: Str, amount: Str, year: Int = 2027) -> Reply {
   body = with_amount(amount, [("from", from), ("to", to), ("reason", "A reason")])
-  head.post("/years/2027/transfers", body)
+  head.post("/years/{year}/transfers", body)
 }
 
 // Makes a request that has to be accepted, and returns its id.
@@ -126,9 +132,9 @@ pub fn act(client: TestClient, transfer: Str, action: Str) -> Reply {
   client.post("/transfers/{transfer}/{action}", "")
 }
 
-// A department's yearly total in 2027.
-pub fn transferred(department: Str) -> Text {
-  admin().get("/years/2027/departments/{department}").json_at("transferred")
+// A department's yearly total.
+pub fn transferred(department: Str, year: Int = 2027) -> Text {
+  admin().get("/years/{year}/departments/{department}").json_at("transferred")
 }
 
 // Appoints five members, whose ids are m0 to m4.

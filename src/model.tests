@@ -3,18 +3,45 @@
 // fair request isn't refused, and that the replies have the right figures.
 import json
 import server/scenarios { Reply, TestClient, kill, start }
-import ./city { City, act, admin, open_city, refusal, request, seat_council, transferred, vote }
-import ./city { with_server, with_token }
+import ./city { City, account_json, act, admin, drafted_city, refusal, request, seat_council }
+import ./city { transferred, vote, with_server, with_token }
 
 with scenarios
 
-table Place | department: Str {
-  fleet     | "police"
-  training  | "police"
-  trails    | "parks"
+table Place | fund: Str | department: Str {
+  fleet     | "general" | "police"
+  training  | "grants"  | "police"
+  trails    | "general" | "parks"
 }
 
-// The threshold is $100 and each account has $1,000, so a few of these reach either one exactly.
+table Threshold | cents: Int {
+  usual         | 10_000
+  odd           | 33_333
+  zero          | 0
+  high          | 150_000
+}
+
+// `needed` is how many have to vote yes, with none to five present. It's worked out by hand.
+table Majority    | comparison: Str | numerator: Int | denominator: Int | needed: [Int; 6] {
+  simple          | "more_than"     | 1              | 2                | [1, 1, 2, 2, 3, 3]
+  three_fifths    | "at_least"      | 3              | 5                | [1, 1, 2, 2, 3, 3]
+  two_thirds      | "at_least"      | 2              | 3                | [1, 1, 2, 2, 3, 4]
+  over_two_thirds | "more_than"     | 2              | 3                | [1, 1, 2, 3, 3, 4]
+  everyone        | "at_least"      | 1              | 1                | [1, 1, 2, 3, 4, 5]
+}
+
+type Quorum = Int where 1 <= it <= 5
+data Policy { threshold: Threshold, majority: Majority, quorum: Quorum }
+
+fn Policy.body(self) -> Text {
+  share = json.object()
+    .put("comparison", @majority.comparison)
+    .put("numerator", @majority.numerator)
+    .put("denominator", @majority.denominator)
+  "\{\"threshold\":{dollars(@threshold.cents)},\"majority\":{share.finish()},\"quorum\":{@quorum}}"
+}
+
+// Each account has $1,000, so a few of these reach that or the usual threshold exactly.
 table Fixed | cents: Int {
   cent      | 1
   tiny      | 100
@@ -85,6 +112,8 @@ type Step =
   | ask_reversal(Pick)
   | hold_vote(Pick, Meeting, Meanwhile)
   | close_vote(Pick)
+  | ask_and_settle(Place, Place, Sum, Meeting)
+  | reverse_and_settle(Pick, Meeting)
   | revoke(Member)
   | reinstate(Member)
   | spend(Place, Sum)
@@ -93,9 +122,8 @@ type Step =
   | commit_from(Pick, Sum)
   | pay_from(Pick, Sum)
   | release(Pick, Sum)
+  | switch_year
   | crash
-
-type Steps = List<Step> where it.size <= 40
 
 data Asked {
   id: Text,
@@ -130,7 +158,15 @@ type Kind = commitment | restriction
 data Held { id: Text, place: Place, kind: Kind, cents: Int, left: Int, source: Int? = none }
 data Entered { place: Place, kind: Text, cents: Int }
 
-data Model { asked: List<Asked> = [], held: List<Held> = [], entered: List<Entered> = [] }
+// One fiscal year.
+data Model {
+  year: Int,
+  policy: Policy,
+  is_closed: Bool = false,
+  asked: List<Asked> = [],
+  held: List<Held> = [],
+  entered: List<Entered> = [],
+}
 
 fn Model.moved(self, counts: fn(Asked) -> Bool) -> Int {
   @asked.sum(it => if it.status == "applied" and counts(it) { it.cents } else { 0 })
@@ -163,7 +199,7 @@ fn Model.usable(self, held: Held) -> Int {
 
 // How much more this account's department can move without the council. It may be negative.
 fn Model.headroom(self, place: Place) -> Int {
-  10_000 - @moved(it => it.from.department == place.department)
+  @policy.threshold.cents - @moved(it => it.from.department == place.department)
 }
 
 fn Model.needs_vote(self, asked: Asked) -> Bool { asked.cents > @headroom(asked.from) }
@@ -178,8 +214,9 @@ fn head_of(city: City, place: Place) -> TestClient {
 
 // Each objection is a refusal, and whether it applies. The server has to give one of those that do,
 // and has to accept the request if none does.
-fn was_accepted(reply: Reply, objections: [(Str, Bool)]) -> Bool {
-  reasons = objections.filter(it => it.1).map(it => Text(it.0))
+fn Model.was_accepted(self, reply: Reply, objections: [(Str, Bool)]) -> Bool {
+  var reasons = objections.filter(it => it.1).map(it => Text(it.0))
+  if @is_closed { reasons.push("409 wrong_phase") }
   expect if reasons.is_empty() { reply.status() is 200 | 201 } else { reasons.has(refusal(reply)) }
   reasons.is_empty()
 }
@@ -187,8 +224,8 @@ fn was_accepted(reply: Reply, objections: [(Str, Bool)]) -> Bool {
 const too_much = "409 not_enough_money"
 
 fn Model.ask(edit self, city: City, from: Place, to: Place, cents: Int) {
-  reply = request(head_of(city, from), from.name, to.name, dollars(cents))
-  if was_accepted(reply, [("422 same_account", from == to), (too_much, cents > @free(from))]) {
+  reply = request(head_of(city, from), from.name, to.name, dollars(cents), @year)
+  if @was_accepted(reply, [("422 same_account", from == to), (too_much, cents > @free(from))]) {
     @asked.push(Asked { id: reply.text_at("id"), from, to, cents, reverses: none })
   }
 }
@@ -196,7 +233,7 @@ fn Model.ask(edit self, city: City, from: Place, to: Place, cents: Int) {
 fn Model.ask_reversal(edit self, city: City, at: Int) {
   Asked { id, from, to, cents, status, .. } = @asked[at]
   reply = head_of(city, to).post("/transfers/{id}/reversal", `{"reason":"A mistake"}`)
-  is_accepted = was_accepted(reply, [
+  is_accepted = @was_accepted(reply, [
     ("409 not_applied", status != "applied"),
     ("409 already_reversed", @reversal_of(id) is not none),
     (too_much, cents > @free(to)),
@@ -208,7 +245,7 @@ fn Model.ask_reversal(edit self, city: City, at: Int) {
 
 // Whether the server accepted a request about a transfer, which has to be still pending.
 fn Model.could_act(self, at: Int, reply: Reply, objections: List<(Str, Bool)>) -> Bool {
-  was_accepted(reply, objections + [("409 already_decided", @asked[at].status != "pending")])
+  @was_accepted(reply, objections + [("409 already_decided", @asked[at].status != "pending")])
 }
 
 fn Model.approve(edit self, city: City, at: Int) {
@@ -249,7 +286,7 @@ fn Model.take_ballots(edit self, city: City, council: Council, at: Int, meeting:
     cast = vote(council.clients[Int(member)], id, if seat is :absent { "yes" } else { seat.name })
     if council.gone.has(member) {
       expect cast.status() == 401
-    } else if was_accepted(cast, [("409 not_present", seat is :absent)]) {
+    } else if @was_accepted(cast, [("409 not_present", seat is :absent)]) {
       @asked[at].ballots[member] = seat
     }
   }
@@ -260,12 +297,12 @@ fn Model.close_vote(edit self, city: City, council: Council, at: Int) {
   counted = asked.present.filter(it => not council.gone.has(it))
   is_closed = @could_act(at, act(city.clerk, asked.id, "close"), [
     ("409 routine", not @needs_vote(asked)),
-    ("409 no_quorum", counted.size < 3),
+    ("409 no_quorum", counted.size < @policy.quorum),
   ])
   if not is_closed { return }
 
   in_favor = counted.filter(it => asked.ballots.get(it) == :yes)
-  if in_favor.size <= counted.size - in_favor.size {
+  if in_favor.size < @policy.majority.needed[counted.size] {
     @asked[at].status = "defeated"
   } else if asked.cents > @free(asked.from) {
     @asked[at].status = "unfunded"
@@ -297,7 +334,7 @@ fn Model.hold_vote(
 
 fn Model.spend(edit self, city: City, place: Place, sum: Sum) {
   cents = sum.cents(@free(place))
-  if was_accepted(city.spend(place.name, dollars(cents)), [(too_much, cents > @free(place))]) {
+  if @was_accepted(city.spend(place.name, dollars(cents)), [(too_much, cents > @free(place))]) {
     @entered.push(Entered { place, kind: "expenditure", cents })
   }
 }
@@ -310,7 +347,7 @@ fn Model.hold(edit self, city: City, place: Place, kind: Kind, sum: Sum) {
     :restriction => city.restrict(place.name, dollars(cents))
   }
 
-  if was_accepted(reply, [(too_much, cents > limit)]) {
+  if @was_accepted(reply, [(too_much, cents > limit)]) {
     @held.push(Held { id: reply.text_at("id"), place, kind, cents, left: cents })
   }
 }
@@ -320,7 +357,7 @@ fn Model.commit_from(edit self, city: City, at: Int, sum: Sum) {
   limit = @usable(@held[at])
   cents = sum.cents(limit)
   reply = city.commit(place.name, dollars(cents), id)
-  if was_accepted(reply, [("422 unknown_hold", kind is :commitment), (too_much, cents > limit)]) {
+  if @was_accepted(reply, [("422 unknown_hold", kind is :commitment), (too_much, cents > limit)]) {
     @held[at].left -= cents
     @held.push(Held {
       id: reply.text_at("id"),
@@ -337,7 +374,7 @@ fn Model.pay_from(edit self, city: City, at: Int, sum: Sum) {
   Held { id, place, .. } = @held[at]
   limit = @usable(@held[at])
   cents = sum.cents(limit)
-  if was_accepted(city.spend(place.name, dollars(cents), id), [(too_much, cents > limit)]) {
+  if @was_accepted(city.spend(place.name, dollars(cents), id), [(too_much, cents > limit)]) {
     @held[at].left -= cents
     @entered.push(Entered { place, kind: "expenditure", cents })
   }
@@ -346,7 +383,7 @@ fn Model.pay_from(edit self, city: City, at: Int, sum: Sum) {
 fn Model.release(edit self, city: City, at: Int, sum: Sum) {
   Held { id, place, left, source, .. } = @held[at]
   cents = sum.cents(left)
-  if was_accepted(city.release(place.name, dollars(cents), id), [(too_much, cents > left)]) {
+  if @was_accepted(city.release(place.name, dollars(cents), id), [(too_much, cents > left)]) {
     @held[at].left -= cents
     if source is some(law) { @held[law].left += cents }
     @entered.push(Entered { place, kind: "release", cents })
@@ -354,6 +391,20 @@ fn Model.release(edit self, city: City, at: Int, sum: Sum) {
 }
 
 fn Model.pending(self, pick: Pick) -> Int? { pick.among(@asked, it => it.status == "pending") }
+fn Model.applied(self, pick: Pick) -> Int? { pick.among(@asked, it => it.status == "applied") }
+
+// Single steps seldom get as far as a failed reversal, so this takes a request straight to whoever
+// decides it. Finance does as the first member would.
+fn Model.settle_newest(edit self, city: City, edit council: Council, meeting: Meeting) {
+  at = @pending(:suitable(0)) else return
+  if @needs_vote(@asked[at]) {
+    @hold_vote(city, edit council, at, meeting, :nothing)
+  } else if meeting.seat(:m0) is :yes {
+    @approve(city, at)
+  } else {
+    @reject(city, at)
+  }
+}
 
 fn Model.step(edit self, city: City, edit council: Council, step: Step) {
   match step {
@@ -362,15 +413,20 @@ fn Model.step(edit self, city: City, edit council: Council, step: Step) {
     :approve(pick) => @approve(city, @pending(pick) else return)
     :withdraw(pick) => @withdraw(city, @pending(pick) else return)
     :reject(pick) => @reject(city, @pending(pick) else return)
-    :ask_reversal(pick) => {
-      at = pick.among(@asked, it => it.status == "applied") else return
-      @ask_reversal(city, at)
-    }
+    :ask_reversal(pick) => @ask_reversal(city, @applied(pick) else return)
     :hold_vote(pick, meeting, meanwhile) => {
       at = pick.among(@asked, it => it.status == "pending" and @needs_vote(it)) else return
       @hold_vote(city, edit council, at, meeting, meanwhile)
     }
     :close_vote(pick) => @close_vote(city, council, @pending(pick) else return)
+    :ask_and_settle(from, to, sum, meeting) => {
+      @ask(city, from, to, sum.cents(@free(from)))
+      @settle_newest(city, edit council, meeting)
+    }
+    :reverse_and_settle(pick, meeting) => {
+      @ask_reversal(city, @applied(pick) else return)
+      @settle_newest(city, edit council, meeting)
+    }
     :revoke(member) => council.revoke(member)
     :reinstate(member) => council.reinstate(member)
     :spend(place, sum) => @spend(city, place, sum)
@@ -385,6 +441,7 @@ fn Model.step(edit self, city: City, edit council: Council, step: Step) {
       at = pick.among(@held, it => it.source is not none) else return
       @release(city, at, sum)
     }
+    :switch_year => {}
     :crash => {
       kill()
       start([])
@@ -393,7 +450,7 @@ fn Model.step(edit self, city: City, edit council: Council, step: Step) {
 }
 
 fn Model.compare_account(self, place: Place) {
-  path = "/years/2027/accounts/{place.name}"
+  path = "/years/{@year}/accounts/{place.name}"
   shown = admin().get(path)
   for (name, cents) in [
     ("appropriation", @appropriation(place)),
@@ -433,7 +490,8 @@ fn Model.compare_transfer(self, asked: Asked, shown: json.Node) {
   expect shown.at("reversal").opt_text() == @reversal_of(asked.id)
 
   body = if @needs_vote(asked) { "council" } else { "finance" }
-  expect shown.at("awaiting").opt_text() == if asked.status == "pending" { body } else { none }
+  is_waiting = asked.status == "pending" and not @is_closed
+  expect shown.at("awaiting").opt_text() == if is_waiting { body } else { none }
   match asked.authorized_by {
     some(expected) => expect shown.at("authorized_by").json() == expected
     none => expect shown.at("authorized_by").at("body").opt_text() is none
@@ -443,23 +501,55 @@ fn Model.compare_transfer(self, asked: Asked, shown: json.Node) {
 fn Model.compare(self) {
   for place in Place.all {
     @compare_account(place)
-    expect transferred(place.department)
+    expect transferred(place.department, @year)
       == dollars(@moved(it => it.from.department == place.department))
   }
 
-  listed = admin().get("/years/2027/transfers")
+  listed = admin().get("/years/{@year}/transfers?limit=200")
   expect listed.int_at("items.size") == @asked.size
   page = json.parse(listed.body)
   for i, asked in @asked { @compare_transfer(asked, page.at("items").item(i)) }
-  expect admin().get("/years/2027/budget").json_at("balance.appropriation") == "4000.00"
+  expect admin().get("/years/{@year}/budget").json_at("balance.appropriation") == "3000.00"
 }
 
-test "the server agrees with a plain model" (steps: Steps) {
+fn open_year(city: City, year: Int, policy: Policy) -> Model {
+  expect admin().put("/years/{year}", policy.body()).status() == 201
+  for place in Place.all {
+    account = account_json(place.fund, place.department, "1000")
+    expect city.finance.put("/years/{year}/accounts/{place.name}", account).status() == 201
+  }
+
+  expect admin().post("/years/{year}/open", "").status() == 200
+  Model { year, policy }
+}
+
+// Two years are open at once, with the same account codes. Steps go to the first in the list.
+fn take_steps(city: City, edit years: List<Model>, edit council: Council, steps: [Step]) {
+  for step in steps {
+    if step is :switch_year { years.reverse() }
+    in_year = City { ..city, year: years[0].year }
+    years[0].step(in_year, edit council, step)
+  }
+
+  for model in years { model.compare() }
+}
+
+// The steps are in arrays, since generated lists are mostly too short to get far.
+// Closing a year is final, so it isn't a step that could come early and waste the rest.
+test "the server agrees with a plain model" (
+  policies: [Policy; 2],
+  steps: [Step; 80],
+  after_closing: [Step; 15],
+) {
   set_time_limit(120s)
   with_server(() => {
-    city = open_city()
-    var model = Model {}, council = Council { clients: seat_council() }
-    for step in steps { model.step(city, edit council, step) }
-    model.compare()
+    city = drafted_city()
+    var council = Council { clients: seat_council() }
+    var years = List.filled_by(2, i => open_year(city, 2030 + i, policies[i]))
+    for round in steps.chunks(20) { take_steps(city, edit years, edit council, round) }
+
+    expect admin().post("/years/{years[0].year}/close", "").status() == 200
+    years[0].is_closed = true
+    take_steps(city, edit years, edit council, after_closing)
   })
 }
