@@ -74,6 +74,7 @@ test "an adopted year keeps its policy, and never goes back" {
   expect broken_rule(city, "ADMIN", state => state.years.put(2027, year_in(:draft))) == rule
   expect broken_rule(city, "ADMIN", state => state.years.put(2026, year_in(:open))) == rule
   expect broken_rule(city, "ADMIN", state => state.years.remove(2027)) == rule
+  expect broken_rule(city, "ADMIN", state => state.years.put(2029, year_in(:open))) == rule
 }
 
 test "only finance enters the budget, and it is fixed once adopted" {
@@ -82,9 +83,15 @@ test "only finance enters the budget, and it is fixed once adopted" {
   expect broken_rule(city, "fay", state => state.accounts.put((2028, "fleet"), larger)) == ""
   expect broken_rule(city, "cleo", state => state.accounts.put((2028, "fleet"), larger)) == rule
 
+  (empty, regrouped) =
+    (account_of("police", 0), Account { ..account_of("police", 1000), fund: "gas" })
+  expect broken_rule(city, "fay", state => state.accounts.put((2027, "new"), empty)) == ""
+  expect broken_rule(city, "cleo", state => state.accounts.put((2027, "new"), empty)) == rule
+
   year = each(2026, 2027)
   expect broken_rule(city, "fay", state => state.accounts.put((year, "fleet"), larger)) == rule
   expect broken_rule(city, "fay", state => state.accounts.put((year, "fleet"), moved)) == rule
+  expect broken_rule(city, "fay", state => state.accounts.put((year, "fleet"), regrouped)) == rule
   expect broken_rule(city, "fay", state => state.accounts.put((year, "new"), larger)) == rule
   expect broken_rule(city, "fay", state => state.accounts.remove((year, "fleet"))) == rule
 }
@@ -121,6 +128,28 @@ test "only finance keeps the books, and no record is lost" {
 
   commit(edit city, 5)
   expect broken_rule(city, "fay", state => state.holds.remove("hold")) == rule
+  expect broken_rule(city, "fay", state => {
+    _ = state.holds.update("hold", hold => hold.description = "Something else")
+  }) == rule
+
+  expect broken_rule(city, "cleo", state => {
+    spend(edit state, 5)
+    _ = state.entries.update("entry", entry => entry.recorded = stamp("cleo"))
+  }) == rule
+
+  spend(edit city, 5)
+  expect broken_rule(city, "fay", state => {
+    _ = state.entries.update("entry", entry => entry.description = "Something else")
+  }) == rule
+}
+
+test "a closed year gets no new records or decisions" {
+  var city = city_asked_for(5)
+  city.years.put(2027, year_in(:closed))
+  expect broken_rule(city, "fay", state => add_hold(edit state, :restriction, 5, "fay"))
+    == "only finance keeps the books, and no record is lost"
+  expect broken_rule(city, "fay", state => decide(edit state, :rejected, "fay"))
+    == "a transfer's terms are fixed, and it's decided once"
 }
 
 test "an account's figures add up its records" {
@@ -160,6 +189,14 @@ test "only free money is newly spent or committed" {
   _ = city.accounts.update(fleet, account => account.restricted = 900)
   expect broken_rule(city, "fay", state => spend(edit state, 100)) == ""
   expect broken_rule(city, "fay", state => spend(edit state, 100.01)) == rule
+
+  // The restriction also covers a commitment, which leaves $400 of it to use.
+  put_hold(edit city, "contract", :commitment(none), 600)
+  amount: values.PositiveAmount = each(400, 400.01)
+  expect broken_rule(city, "fay", state => {
+    enter(edit state, :expenditure, "hold", amount)
+    adjust(edit state, "hold", -amount)
+  }) == if amount == 400 { "" } else { rule }
 }
 
 // Changes what remains of a hold on the fleet account, and the account's figure with it.
@@ -269,6 +306,10 @@ test "only a release frees money, and a canceled contract's restricted money sta
     expect frees_only_released_money(before, after)
   }
 
+  var elsewhere = copy after
+  _ = elsewhere.entries.update("entry", entry => entry.account = (2027, "trails"))
+  if id != "grant" { expect not frees_only_released_money(before, elsewhere) }
+
   adjust(edit after, id, -0.01)
   expect not frees_only_released_money(before, after)
 }
@@ -307,6 +348,16 @@ test "only a department's head asks to move its money" {
 
   disguised = Transfer { ..request_for(5, "pat"), department: "parks" }
   expect broken_rule(city, "pat", state => state.transfers.put("t", disguised)) == rule
+
+  ahead = each(
+    Transfer { ..request_for(5), status: :withdrawn },
+    Transfer { ..request_for(5), vote: Vote {} },
+  )
+  expect broken_rule(city, "pol", state => state.transfers.put("t", ahead)) == rule
+
+  var revoked = copy city
+  _ = revoked.people.update("pol", head => head.token_hash = none)
+  expect broken_rule(revoked, "pol", state => state.transfers.put("t", request_for(5))) == rule
 }
 
 test "a transfer's terms are fixed, and it's decided once" {
@@ -327,6 +378,17 @@ test "a decision names who made it, and it was theirs to make" {
   expect broken_rule(city, "cleo", state => decide(edit state, :rejected, "cleo")) == rule
   expect broken_rule(city, "pat", state => decide(edit state, :withdrawn, "pat")) == rule
   expect broken_rule(city, "fay", state => decide(edit state, :pending, "fay")) == rule
+  for other in ["pol", "cleo", "m0", "ADMIN"] {
+    expect broken_rule(city, other, state => apply(edit state, other)) == rule
+  }
+
+  for status in [transfer.Status.defeated, :unfunded] {
+    expect broken_rule(city, "cleo", state => decide(edit state, status, "cleo")) == rule
+  }
+
+  var voting = copy city
+  set_vote(edit voting, ["m0"], [])
+  expect broken_rule(voting, "fay", state => decide(edit state, :rejected, "fay")) == rule
 }
 
 test "no record can be backdated" {
@@ -380,13 +442,30 @@ test "spent, committed and restricted money never moves" {
     == "spent, committed and restricted money never moves"
 }
 
+test "one change can't both move money and release it, or hold it" {
+  rule = "spent, committed and restricted money never moves"
+  var city = city_asked_for(50)
+  expect broken_rule(city, "fay", state => {
+    apply(edit state)
+    put_hold(edit state, "law", :restriction, 1000)
+  }) == rule
+
+  put_hold(edit city, "law", :restriction, 1000)
+  expect broken_rule(city, "fay", state => {
+    enter(edit state, :release, "law", 50)
+    adjust(edit state, "law", -50)
+    apply(edit state)
+  }) == rule
+}
+
 test "money moves by exactly the transfers that are applied" {
   (city, rule) = (city_asked_for(5), "money moves by exactly the transfers that are applied")
   expect broken_rule(city, "fay", state => move_money(edit state, 5, 5)) == rule
   expect broken_rule(city, "fay", state => decide(edit state, :applied, "fay")) == rule
+  (taken, given): (values.Total, values.Total) = each((0, 1), (1, 0))
   expect broken_rule(city, "fay", state => {
     apply(edit state)
-    move_money(edit state, 0, 1)
+    move_money(edit state, taken, given)
   }) == rule
 }
 
@@ -448,6 +527,9 @@ test "the clerk records attendance, and members cast their own ballots" {
   expect broken_rule(city, "m2", state => set_vote(edit state, present, ["m1", "m2"])) == rule
   expect broken_rule(city, "cleo", state => set_vote(edit state, present, [])) == rule
   expect broken_rule(city, "cleo", state => state.transfers.put("t", request_for(500))) == rule
+
+  _ = city.people.update("m0", member => member.token_hash = none)
+  expect broken_rule(city, "m0", state => set_vote(edit state, present, ["m0", "m1"])) == rule
 }
 
 test "a vote needs a quorum, and the city's majority decides it" {
@@ -463,6 +545,20 @@ test "a vote needs a quorum, and the city's majority decides it" {
     each(["m0", "m1"], ["m0", "m1", "fay"], ["m0", "m1", "m2", "m3"], ["m1", "m2", "m3"])
   set_vote(edit city, present, ["m0", "m1"])
   expect broken_rule(city, "cleo", state => apply(edit state, "cleo")) == rule
+}
+
+test "exactly two thirds is at least two thirds, and isn't more" {
+  comparison = each(policy.Comparison.all)
+  var city = city_asked_for(500)
+  majority = policy.Majority { comparison, numerator: 2, denominator: 3 }
+  _ = city.years.update(2027, year => year.policy.majority = majority)
+  set_vote(edit city, ["m0", "m1", "m2"], ["m0", "m1"])
+  expect broken_rule(city, "cleo", state => apply(edit state, "cleo"))
+    == if comparison is :at_least {
+      ""
+    } else {
+      "a vote needs a quorum, and the city's majority decides it"
+    }
 }
 
 fn pass_with(edit state: State, present: [Text], in_favor: [Text]) {
@@ -515,8 +611,15 @@ test "a reversal mirrors an applied transfer" {
 
   apply(edit city)
   expect broken_rule(city, "pat", state => state.transfers.put("back", back)) == ""
-  expect broken_rule(city, "pat", state => state.transfers.put("back", Transfer {
-    ..back,
-    amount: 6,
-  })) == rule
+
+  city.accounts.insert((2027, "pools"), account_of("parks", 1000))
+  city.years.put(2028, year_in(:open))
+  askew = each(
+    Transfer { ..back, amount: 6 },
+    Transfer { ..back, from: "pools" },
+    Transfer { ..back, to: "pools" },
+    Transfer { ..back, year: 2028 },
+  )
+
+  expect broken_rule(city, "pat", state => state.transfers.put("back", askew)) == rule
 }
