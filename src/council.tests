@@ -150,3 +150,25 @@ test "a ballot that arrives with the close is either counted or refused" {
     expect ballot is 200 | 409
   })
 }
+
+test "a member who is revoked as the vote closes is either counted or leaves it without a quorum" {
+  with_server(() => {
+    (city, council) = (open_city(), seat_council())
+    id = put_to_vote(city, council, ["yes", "yes", "yes"])
+    (revoked, closed) = simulate(
+      only: [],
+      () => tasks.all(
+        () => admin().delete("/people/m2").status(),
+        () => act(city.clerk, id, "close"),
+      ),
+    )
+
+    expect revoked == 204
+    if closed.status() == 200 {
+      expect closed.json_at("authorized_by.people") == `["m0","m1","m2"]`
+      expect city.clerk.get("/transfers/{id}").body == closed.body
+    } else {
+      expect refusal(closed) == "409 no_quorum" and figure("trails", "appropriation") == "1000.00"
+    }
+  })
+}

@@ -1,5 +1,6 @@
+import tasks
 import server/scenarios
-import ./city { figure, open_city, refusal, with_amount, with_server }
+import ./city { act, ask, figure, open_city, refusal, with_amount, with_server }
 
 with scenarios
 
@@ -49,6 +50,27 @@ test "canceling a contract doesn't free the restricted money that it used" {
 
     expect city.release("training", "900", grant).status() == 201
     expect figure("training", "available") == "1000.00"
+  })
+}
+
+test "restricted money stays put while its contract is paid, canceled and transferred at once" {
+  with_server(() => {
+    city = open_city()
+    id = ask(city.police, "training", "trails", "50")
+    grant = city.restrict("training", "1000").text_at("id")
+    contract = city.commit("training", "1000", grant).text_at("id")
+    (paid, released, approved) = simulate(
+      only: [],
+      () => tasks.all(
+        () => city.spend("training", "600", contract).status(),
+        () => city.release("training", "600", contract).status(),
+        () => act(city.finance, id, "approve").status(),
+      ),
+    )
+
+    expect (paid, released, approved) is (201, 409, 409) | (409, 201, 409)
+    expect figure("training", "restricted") == if released == 201 { "600.00" } else { "0.00" }
+    expect figure("training", "committed") == "400.00" and figure("training", "available") == "0.00"
   })
 }
 
