@@ -19,7 +19,8 @@ Each has the answer that the program gives today.
 
 ## Rules that must always hold
 1. Money that's spent, committed to a contract or restricted by law never moves, even if it was
-   still free when the transfer was requested.
+   still free when the transfer was requested. Only a recorded release frees it, and a canceled
+   contract's restricted money stays restricted.
 2. No transfer takes a department's yearly total past the threshold without the council, however
    small it is and however many arrive together.
 3. The council passes a transfer only with a quorum present and the city's majority in favor, and

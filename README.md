@@ -88,27 +88,50 @@ approved it or the members who voted for it.
 
 ## What's proved, and what's tested
 
-These are proved of every change that any route saves, trusting the store and sign-in. They're also
-checked on each change as the server runs (src/rules.stet).
+These are proved of every change that any route saves. They're also checked on each change as the
+server runs (src/rules.stet).
 
 - Once a year is open, no account's appropriation is lowered below what's recorded as spent,
   committed and restricted in it. Those figures add up the account's expenditures and holds.
+- What remains of a hold changes by exactly the payments, releases and commitments that are recorded
+  against it. Money that's tied up is freed only by a finance officer's recorded release, and a
+  contract that was made from a restriction releases its money back to that restriction.
 - A transfer that's applied without a vote leaves its department's yearly total within the threshold.
-  That total adds up all of the transfers that were applied from the department that year.
+  That total adds up all of the transfers that were applied from the department that year. Finance
+  rejects only routine requests, and the council takes up only the others.
 - A vote is decided only if a quorum of current members is recorded as present, and passes exactly
-  when the city's majority of them voted yes. Only the clerk records attendance, and only a member
-  casts their own ballot. A tie or a minority never reaches a majority.
+  when the city's majority of them voted yes. A tie or a minority never reaches a majority. One that
+  passes is applied, unless its money is no longer free.
+- Only the clerk records attendance, and only a member casts their own ballot. Closing a vote adds
+  nobody to its attendance, and drops just those who have left the council.
 - A transfer is decided once, and its record never changes afterward. An open year's appropriations
   change by exactly the transfers that are applied, so their total stays the same.
 - Only a department's head requests a transfer from its accounts. Only a finance officer, or the
-  clerk closing a vote, applies one, and the saved record names them.
+  clerk closing a vote, applies one, and the saved record names them and the time.
 - A reversal is for an applied transfer's amount, between the same accounts in the other direction.
+  A transfer has at most one that's pending or applied.
+- Only the administrator changes people and years.
 
-These are only checked as the server runs: that only the administrator changes people and years, and
-that a transfer has at most one pending or applied reversal.
+These are proved of the values that replies are made from:
 
-The rest is only tested: that fair requests are accepted, that replies show what's stored (including
-`authorized_by`), that a hold changes by the amount that was sent, that a canceled contract's
-restricted money stays restricted, sign-in, and retries. The tests include callers who act at the
-same time, crashes and disk faults, a plain model of the spec, every route as every role, and the
-built server with 20,000 accounts and 1,000 council members.
+- An applied transfer's `authorized_by` names the officer who approved it, or else each member who
+  was present and voted yes, and nobody else. No other transfer has one. Its accounts, amount, status,
+  `requested` and `decided` are the stored ones.
+- A person's listing says whether they have a token, and nothing else about it.
+
+The proofs stop at the saved data and those values. They trust the store, the HTTP and JSON
+libraries, and sign-in to say who is calling and whether that's the administrator. They can't tell
+whether the clerk's attendance or finance's records are true.
+
+The rest is only tested:
+
+- That fair requests are accepted, and what's recorded is what was sent.
+- That a new restriction doesn't cover money that's spent or already restricted.
+- That a route replies with the transfer that was asked for, and all the other figures and fields.
+- Sign-in, retries, and that no other reply depends on anyone's token.
+
+The tests include callers who act at the same time, crashes and disk faults, every route as every
+role, changes that break each rule on purpose, and the built server with 20,000 accounts and 1,000
+council members. They also compare the server with a plain model (src/model.tests), to the cent, over
+two years with different policies, every kind of hold and decision, members who leave and return,
+and the close of a year.
