@@ -46,6 +46,20 @@ test "a law can restrict committed money, but the same money isn't committed twi
   })
 }
 
+test "a second law can't restrict money that's under a contract made from the first" {
+  with_server(() => {
+    city = open_city()
+    grant = city.restrict("training", "900").text_at("id")
+    contract = city.commit("training", "900", grant).text_at("id")
+    expect city.restrict("training", "100.01").status() == 409
+    expect city.restrict("training", "100").status() == 201
+
+    expect city.release("training", "900", contract).status() == 201
+    expect figure("training", "restricted") == "1000.00"
+    expect city.spend("training", "900", grant).status() == 201
+  })
+}
+
 test "only finance records a hold, and only in an open year" {
   with_server(() => {
     city = drafted_city()
