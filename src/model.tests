@@ -191,6 +191,12 @@ fn Model.clear_of(self, place: Place, kinds: [Kind]) -> Int {
 
 fn Model.free(self, place: Place) -> Int { @clear_of(place, Kind.all) }
 
+// A restriction may cover a contract, unless that was made from another restriction.
+fn Model.restrictable(self, place: Place) -> Int {
+  from_laws = @held.sum(it => if it.place == place and it.source is not none { it.left } else { 0 })
+  max(@clear_of(place, [:restriction]) - from_laws, 0)
+}
+
 // A restriction may cover committed money, which can't be used a second time.
 fn Model.usable(self, held: Held) -> Int {
   if held.kind is :commitment { return held.left }
@@ -340,7 +346,7 @@ fn Model.spend(edit self, city: City, place: Place, sum: Sum) {
 }
 
 fn Model.hold(edit self, city: City, place: Place, kind: Kind, sum: Sum) {
-  limit = if kind is :commitment { @free(place) } else { @clear_of(place, [:restriction]) }
+  limit = if kind is :commitment { @free(place) } else { @restrictable(place) }
   cents = sum.cents(limit)
   reply = match kind {
     :commitment => city.commit(place.name, dollars(cents))

@@ -105,6 +105,12 @@ pub State is saved_state.Stored {
     )
     proved require kept_protected
 
+    kept_laws = tx.keeps_rule(
+      "money isn't restricted once it's spent, or twice",
+      restricts_money_once(before, after),
+    )
+    proved require kept_laws
+
     kept_moves = tx.keeps_rule(
       "money moves by exactly the transfers that are applied",
       transfers_add_up(before, after),
@@ -402,6 +408,24 @@ fn protects_money(before: State, after: State) -> Bool {
   after.accounts.all_changes(before.accounts, (_, was, now) => {
     (some(earlier), some(later)) = (was, now) else return true
     later.appropriation() >= min(earlier.appropriation(), max(tied_up(earlier), tied_up(later)))
+  })
+}
+
+// Money is still under its law while it's committed, since it goes back if the contract is
+// canceled.
+fn restricts_money_once(before: State, after: State) -> Bool {
+  after.accounts.all_changes(before.accounts, (key, _, now) => {
+    account = now else return true
+    added = after.holds.total_change(before.holds, hold => {
+      if hold.account == key and hold.kind is not :commitment(none) {
+        hold.remaining.units
+      } else {
+        0
+      }
+    })
+
+    added <= 0
+      or before.under_law(key).units + added <= account.appropriation().units - account.spent.units
   })
 }
 

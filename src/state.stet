@@ -41,10 +41,15 @@ pub type Phase = draft | open | closed
 
 pub data Year { phase: Phase, policy: Policy }
 
-pub data HoldIndexes { account: store.Index<AccountKey> }
+pub data HoldIndexes { account: store.Index<AccountKey>, under_law: store.Index<AccountKey> }
 
 pub HoldIndexes is store.Indexes<Text, Hold> {
-  fn add_keys(edit self, _id: Text, hold: Hold) { @account.add(hold.account) }
+  fn add_keys(edit self, _id: Text, hold: Hold) {
+    @account.add(hold.account)
+    if hold.kind is :restriction | :commitment(some(_)) and hold.remaining > 0 {
+      @under_law.add_amount(hold.account, hold.remaining.units)
+    }
+  }
 }
 
 pub data EntryIndexes { account: store.Index<AccountKey> }
@@ -103,6 +108,11 @@ pub fn State.role_of(self, id: Str) -> Role? {
 // For a key that a stored row gives, or that this change has already looked up.
 pub fn State.account(self, key: AccountKey) -> Account {
   @accounts.get(key) else panic("an account that's in use is never removed")
+}
+
+// What remains of the account's restrictions, and of the commitments that were made from them.
+pub fn State.under_law(self, key: AccountKey) -> Total {
+  Dollars.units(@holds.sum_by(it => it.under_law, key))
 }
 
 // For a year that a stored row gives.

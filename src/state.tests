@@ -458,6 +458,17 @@ test "one change can't both move money and release it, or hold it" {
   }) == rule
 }
 
+// Of the account's $1,000, $300 is under a law, and a third of that is committed.
+test "money isn't restricted once it's spent, or twice" {
+  var city = city_with_holds()
+  spend(edit city, 50)
+  amount: values.PositiveAmount = each(350, 350.01)
+  expect broken_rule(city, "fay", state => {
+    put_hold(edit state, "new", :restriction, 300)
+    put_hold(edit state, "another", :restriction, amount)
+  }) == if amount == 350 { "" } else { "money isn't restricted once it's spent, or twice" }
+}
+
 test "money moves by exactly the transfers that are applied" {
   (city, rule) = (city_asked_for(5), "money moves by exactly the transfers that are applied")
   expect broken_rule(city, "fay", state => move_money(edit state, 5, 5)) == rule
