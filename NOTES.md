@@ -47,9 +47,9 @@ Each has the answer that the program gives today.
 - A reversal is for the whole amount, and is requested by the department that received it. It's
   decided like any transfer, and counts toward that department's total. No total ever goes down. If a
   reversal fails, it can be requested again.
-- A restriction can cover money that's committed, but not money that's spent or still held by another
-  restriction. If that contract is then paid, the restriction keeps its full amount until finance
-  releases the part that was used.
+- A restriction can cover money that's committed, but not money that's spent, held by another
+  restriction or committed from one. If a contract that it covers is then paid, the restriction keeps
+  its full amount until finance releases the part that was used.
 - Releasing a commitment that was made from a restriction returns its money to that restriction.
 - Holds, spending and transfers need an open year, and several years can be open at once. Closing one
   is final. Its pending requests stay pending, and nothing carries over.

@@ -102,7 +102,7 @@ fn commit(
 data NewRestriction is Json { amount: PositiveAmount, purpose: Description }
 
 // A restriction may cover money that's committed, so that it stays put if the contract falls
-// through.
+// through. A contract that was made from another restriction already has a law to go back to.
 fn restrict(
   caller: SignedIn<Text>,
   request: Request,
@@ -113,7 +113,7 @@ fn restrict(
   database.write(request, caller, (state, tx) => {
     key: AccountKey = (year, code)
     account = account_to_keep(state, tx, key)
-    unrestricted = account.appropriation() - account.spent - account.restricted
+    unrestricted = account.appropriation() - account.spent - state.under_law(key)
     accounts.check_covers(max(unrestricted, 0), new.amount)
     add(edit state, edit tx, key, :restriction, new.purpose, new.amount)
   })
