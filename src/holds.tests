@@ -60,6 +60,23 @@ test "a second law can't restrict money that's under a contract made from the fi
   })
 }
 
+test "a law that covers a contract can't use an earlier law's money" {
+  with_server(() => {
+    city = open_city()
+    grant = city.restrict("training", "400").text_at("id")
+    contract = city.commit("training", "600").text_at("id")
+    law = city.restrict("training", "600").text_at("id")
+    expect city.spend("training", "0.01", law).status() == 409
+    expect city.commit("training", "0.01", law).status() == 409
+
+    // The later law gets just what its contract no longer needs.
+    expect city.release("training", "100", contract).status() == 201
+    expect refusal(city.spend("training", "100.01", law)) == "409 not_enough_money"
+    expect city.spend("training", "100", law).status() == 201
+    expect city.spend("training", "400", grant).status() == 201
+  })
+}
+
 test "only finance records a hold, and only in an open year" {
   with_server(() => {
     city = drafted_city()
