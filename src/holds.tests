@@ -1,5 +1,6 @@
 import server/scenarios
-import ./city { admin, drafted_city, figure, open_city, refusal, with_server }
+import ./city { City, act, admin, ask, drafted_city, figure, open_city, refusal, with_server }
+import ./values { Dollars }
 
 with scenarios
 
@@ -91,5 +92,69 @@ test "only finance records a hold, and only in an open year" {
 
     _ = admin().post("/years/2027/close", "")
     expect refusal(city.restrict("fleet", "1")) == "409 wrong_phase"
+  })
+}
+
+type Hundreds = Int where 1 <= it <= 5
+type Pick = Int where 0 <= it < 6
+
+// Something that happens to the fleet account. The server may refuse it.
+type Step =
+  | restrict(Hundreds)
+  | commit(Hundreds)
+  | spend(Hundreds)
+  | commit_from(Pick, Hundreds)
+  | pay_from(Pick, Hundreds)
+  | release(Pick, Hundreds)
+  | receive
+
+fn read_dollars(text: Str) -> Dollars { Dollars.read(text) else panic("it's an amount") }
+
+// Asks for far too much, since the refusal says "only 400.00 can be used for that".
+fn usable(city: City, restriction: Str) -> Dollars {
+  message = city.spend("fleet", "9999", restriction).text_at("message")
+  read_dollars(message.words().get(1) else panic("it gives an amount"))
+}
+
+// This is about the harm, and doesn't know how the server shares money out between restrictions.
+test "each dollar can be used for one purpose, and no law loses one to another" (
+  steps: [Step; 30],
+) {
+  set_time_limit(120s)
+  with_server(() => {
+    city = open_city()
+    var ids: List<Text> = [city.commit("fleet", "500").text_at("id")]
+    var laws = Map<Text, Dollars>()  // what each could use after the step before
+    for step in steps {
+      named: Text = match step {
+        :commit_from(pick, _) | :pay_from(pick, _) | :release(pick, _) => ids[pick % ids.size]
+        else => ""
+      }
+
+      reply = match step {
+        :restrict(n) => city.restrict("fleet", "{n}00")
+        :commit(n) | :commit_from(_, n) => city.commit("fleet", "{n}00", named)
+        :spend(n) | :pay_from(_, n) => city.spend("fleet", "{n}00", named)
+        :release(_, n) => city.release("fleet", "{n}00", named)
+        :receive => act(city.finance, ask(city.parks, "trails", "fleet", "50"), "approve")
+      }
+
+      expect reply.status() is 200 | 201 | 409 | 422
+      if reply.status() == 201 and step is :restrict(_) | :commit(_) | :commit_from(_, _) {
+        ids.push(reply.text_at("id"))
+        if step is :restrict(_) { laws[reply.text_at("id")] = 0 }
+      }
+
+      var accounted_for =
+        ["spent", "committed", "available"].sum(name => read_dollars(figure("fleet", name)))
+      for id in laws.keys() {
+        now = usable(city, id)
+        if id != named { expect now >= laws[id] }
+        laws[id] = now
+        accounted_for += now
+      }
+
+      expect accounted_for == read_dollars(figure("fleet", "appropriation"))
+    }
   })
 }

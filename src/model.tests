@@ -197,10 +197,17 @@ fn Model.restrictable(self, place: Place) -> Int {
   max(@clear_of(place, [:restriction]) - from_laws, 0)
 }
 
-// A restriction may cover committed money, which can't be used a second time.
+// A restriction may cover committed money, which can't be used a second time. The rest of the
+// account's money is dealt out to its restrictions, oldest first.
 fn Model.usable(self, held: Held) -> Int {
   if held.kind is :commitment { return held.left }
-  min(held.left, @clear_of(held.place, [:commitment]))
+  var pool = @clear_of(held.place, [:commitment])
+  for law in @held {
+    if law.id == held.id { break }
+    if law.place == held.place and law.kind is :restriction { pool -= min(law.left, pool) }
+  }
+
+  min(held.left, pool)
 }
 
 // How much more this account's department can move without the council. It may be negative.

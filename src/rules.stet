@@ -111,6 +111,12 @@ pub State is saved_state.Stored {
     )
     proved require kept_laws
 
+    kept_purposes = tx.keeps_rule(
+      "a restriction never uses an earlier one's money",
+      spares_earlier_restrictions(before, after),
+    )
+    proved require kept_purposes
+
     kept_moves = tx.keeps_rule(
       "money moves by exactly the transfers that are applied",
       transfers_add_up(before, after),
@@ -426,6 +432,19 @@ fn restricts_money_once(before: State, after: State) -> Bool {
 
     added <= 0
       or before.under_law(key).units + added <= account.appropriation().units - account.spent.units
+  })
+}
+
+// A restriction may cover committed money, so some of what remains of it may not be there to use.
+fn spares_earlier_restrictions(before: State, after: State) -> Bool {
+  after.holds.all_changes(before.holds, (id, _, now) => {
+    hold = now else return true
+    if hold.kind is not :restriction { return true }
+    (some(earlier), some(later)) =
+      (before.accounts.get(hold.account), after.accounts.get(hold.account)) else return true
+    used = later.spent + later.committed
+    used <= earlier.spent + earlier.committed
+      or used + before.restricted_ahead_of(hold.account, id) <= later.appropriation()
   })
 }
 

@@ -115,6 +115,17 @@ pub fn State.under_law(self, key: AccountKey) -> Total {
   Dollars.units(@holds.sum_by(it => it.under_law, key))
 }
 
+// What remains of the account's restrictions that were recorded before this hold.
+pub fn State.restricted_ahead_of(self, key: AccountKey, id: Str) -> Total {
+  var total: Total = 0
+  for row in @holds.all_with_key(it => it.under_law, key).before(id) {
+    hold = row.value()
+    if hold.kind is :restriction { total += hold.remaining }
+  }
+
+  total
+}
+
 // For a year that a stored row gives.
 pub fn State.year(self, year: Int) -> Year {
   @years.get(year) else panic("years are never removed")

@@ -469,6 +469,21 @@ test "money isn't restricted once it's spent, or twice" {
   }) == if amount == 350 { "" } else { "money isn't restricted once it's spent, or twice" }
 }
 
+// The account has $1,000. "law" has $200 left and $200 is committed, so "new" has $600 to use.
+test "a restriction never uses an earlier one's money" {
+  var city = city_with_holds()
+  put_hold(edit city, "new", :restriction, 700)
+  (is_spent, amount): (Bool, values.PositiveAmount) = (each(true, false), each(600, 600.01))
+  expect broken_rule(city, "fay", state => {
+    adjust(edit state, "new", -amount)
+    if is_spent {
+      enter(edit state, :expenditure, "new", amount)
+    } else {
+      put_hold(edit state, "order", :commitment("new"), amount)
+    }
+  }) == if amount == 600 { "" } else { "a restriction never uses an earlier one's money" }
+}
+
 test "money moves by exactly the transfers that are applied" {
   (city, rule) = (city_asked_for(5), "money moves by exactly the transfers that are applied")
   expect broken_rule(city, "fay", state => move_money(edit state, 5, 5)) == rule
