@@ -20,7 +20,8 @@ Each has the answer that the program gives today.
 ## Rules that must always hold
 1. Money that's spent, committed to a contract or restricted by law never moves, even if it was
    still free when the transfer was requested. Only a recorded release frees it, and a canceled
-   contract's restricted money stays restricted.
+   contract's restricted money stays restricted. No dollar is under two restrictions, and no
+   restriction uses another's money.
 2. No transfer takes a department's yearly total past the threshold without the council, however
    small it is and however many arrive together.
 3. The council passes a transfer only with a quorum present and the city's majority in favor, and
@@ -50,6 +51,8 @@ Each has the answer that the program gives today.
 - A restriction can cover money that's committed, but not money that's spent, held by another
   restriction or committed from one. If a contract that it covers is then paid, the restriction keeps
   its full amount until finance releases the part that was used.
+- If an account's restrictions add up to more than its uncommitted money, the oldest has first call
+  on that, and on any that's released or received later.
 - Releasing a commitment that was made from a restriction returns its money to that restriction.
 - Holds, spending and transfers need an open year, and several years can be open at once. Closing one
   is final. Its pending requests stay pending, and nothing carries over.

@@ -53,7 +53,9 @@ pub fn draw_restricted(edit state: State, key: AccountKey, id: Str, amount: Posi
     fail error.new(422, "that hold isn't a restriction", code: "unknown_hold")
   }
 
-  accounts.check_covers(min(Dollars(hold.remaining), state.account(key).uncommitted()), amount)
+  // A restriction that covers a contract has only the money that earlier ones leave it.
+  left = state.account(key).uncommitted() - state.restricted_ahead_of(key, id)
+  accounts.check_covers(left.clamp(0, hold.remaining), amount)
   adjust(edit state, key, id, -amount)
 }
 
