@@ -1,3 +1,4 @@
+import tasks
 import server/scenarios
 import ./city { City, act, admin, ask, drafted_city, figure, open_city, refusal, with_server }
 import ./values { Dollars }
@@ -75,6 +76,44 @@ test "a law that covers a contract can't use an earlier law's money" {
     expect refusal(city.spend("training", "100.01", law)) == "409 not_enough_money"
     expect city.spend("training", "100", law).status() == 201
     expect city.spend("training", "400", grant).status() == 201
+  })
+}
+
+test "a third law gets what two that are partly used leave it, to the cent" {
+  with_server(() => {
+    city = open_city()
+    first = city.restrict("fleet", "300").text_at("id")
+    second = city.restrict("fleet", "200").text_at("id")
+    expect city.commit("fleet", "400").status() == 201
+    expect city.spend("fleet", "100", first).status() == 201
+    expect city.commit("fleet", "50", first).status() == 201
+
+    // That leaves $100 that's free and the $400 contract.
+    expect refusal(city.restrict("fleet", "500.01")) == "409 not_enough_money"
+    third = city.restrict("fleet", "500").text_at("id")
+    for (law, amount) in [(third, "100"), (second, "200"), (first, "150")] {
+      expect refusal(city.spend("fleet", "{amount}.01", law)) == "409 not_enough_money"
+      expect city.spend("fleet", amount, law).status() == 201
+    }
+  })
+}
+
+test "two laws that are used at once each keep to their own money" {
+  with_server(() => {
+    city = open_city()
+    grant = city.restrict("fleet", "400").text_at("id")
+    contract = city.commit("fleet", "600").text_at("id")
+    law = city.restrict("fleet", "600").text_at("id")
+    statuses = simulate(
+      only: [],
+      () => tasks.all(
+        () => city.spend("fleet", "400", law).status(),
+        () => city.release("fleet", "399.99", contract).status(),
+        () => city.spend("fleet", "400", grant).status(),
+      ),
+    )
+
+    expect statuses == (409, 201, 201)
   })
 }
 
