@@ -3,6 +3,23 @@
 ## Open questions about the spec
 Each has the answer that the program gives today.
 
+- **Should a ballot count once it's cast, whoever is present at the close?** Today it doesn't. With 2
+  for and 3 against, the clerk can mark two opponents absent and close, and the transfer is applied.
+  The administrator can do the same by revoking them. Their ballots stay in the record, but earlier
+  attendance doesn't. Counting every ballot would stop this, and would count those who really left.
+- **May the clerk close a vote before everyone present has voted?** Yes, so one that's closed at once
+  is defeated. The alternative is to wait for a ballot from each, which lets a silent member stall it.
+- **Should a restriction name the contract that it covers?** Today it doesn't, and takes free money
+  first. So in a $1,000 account, restricting a $600 contract's money also ties up the other $400.
+  Paying the contract doesn't reduce the restriction. Until finance releases that part, money that the
+  account receives is tied up too, and can be spent under the restriction. Naming the contract would
+  settle both, and would need a new field in the request.
+- **Is one finance officer trusted to record and release holds alone?** Yes. So one can release a
+  legal restriction and then approve a transfer of its money. One can also hold money just before a
+  vote closes, which leaves a passed transfer `unfunded` for good. Each step is recorded under their
+  name. The alternative is a second person's approval.
+- **May a year close with contracts unpaid and requests pending?** Yes, and they can then never be
+  paid, released or decided. The alternatives are to refuse the close, or to carry them over.
 - **What counts toward a department's yearly total?** Every transfer that took effect out of its
   accounts, in any fund. That includes moves between its own accounts, those that the council passed,
   and reversals. Money that it receives doesn't count, and nor do pending requests. So one
