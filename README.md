@@ -96,6 +96,9 @@ server runs (src/rules.stet).
 - What remains of a hold changes by exactly the payments, releases and commitments that are recorded
   against it. Money that's tied up is freed only by a finance officer's recorded release, and a
   contract that was made from a restriction releases its money back to that restriction.
+- A new restriction doesn't cover money that's spent or already restricted, even if that's now under
+  a contract. Spending or committing from a restriction leaves enough for the account's earlier ones.
+  Adding up the restricted money for those two checks is only tested.
 - A transfer that's applied without a vote leaves its department's yearly total within the threshold.
   That total adds up all of the transfers that were applied from the department that year. Finance
   rejects only routine requests, and the council takes up only the others.
@@ -121,12 +124,12 @@ These are proved of the values that replies are made from:
 
 The proofs stop at the saved data and those values. They trust the store, the HTTP and JSON
 libraries, and sign-in to say who is calling and whether that's the administrator. They can't tell
-whether the clerk's attendance or finance's records are true.
+whether the clerk's attendance or finance's records are true. Only those who are recorded as present
+at the close are counted, so changing the attendance after the ballots can change a vote's result.
 
 The rest is only tested:
 
 - That fair requests are accepted, and what's recorded is what was sent.
-- That a new restriction doesn't cover money that's spent or already restricted.
 - That a route replies with the transfer that was asked for, and all the other figures and fields.
 - Sign-in, retries, and that no other reply depends on anyone's token.
 

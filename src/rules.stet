@@ -1,7 +1,8 @@
 // The rules that run after every change, whichever route made it. A change that breaks one isn't
 // saved. Those with a `proved require` are also proved for every route.
 //
-// They don't call the routes' helpers on purpose, since a slip in one would then be in both.
+// They don't call the routes' helpers on purpose, since a slip in one would then be in both. They
+// do share State's two sums of restricted money, which holds.tests checks from the outside.
 part of state
 
 pub State is saved_state.Stored {
