@@ -14,25 +14,6 @@ Each has the answer that the program gives today.
   Paying the contract doesn't reduce the restriction. Until finance releases that part, money that the
   account receives is tied up too, and can be spent under the restriction. Naming the contract would
   settle both, and would need a new field in the request.
-- **Is one finance officer trusted to record and release holds alone?** Yes. So one can release a
-  legal restriction and then approve a transfer of its money. One can also hold money just before a
-  vote closes, which leaves a passed transfer `unfunded` for good. Each step is recorded under their
-  name. The alternative is a second person's approval.
-- **May a year close with contracts unpaid and requests pending?** Yes, and they can then never be
-  paid, released or decided. The alternatives are to refuse the close, or to carry them over.
-- **What counts toward a department's yearly total?** Every transfer that took effect out of its
-  accounts, in any fund. That includes moves between its own accounts, those that the council passed,
-  and reversals. Money that it receives doesn't count, and nor do pending requests. So one
-  department can receive more than the threshold from several others without a vote.
-- **A majority of whom?** Of the members who are present when the clerk closes the vote. One who
-  abstains or doesn't vote counts toward the quorum, and has the effect of a no.
-- **Can restricted money move to another account with the same purpose?** No, it can't move at all.
-  A restriction is an amount in one account, so a restricted fund takes one for each of its accounts.
-  Other money may cross from one fund to another.
-- **Can the threshold, the majority or the quorum change during a year?** No. They're fixed when the
-  year opens.
-- **Can spending that was recorded by mistake be taken back?** No, since that would let spent money
-  move. The spec has no refunds or corrections.
 
 ## Rules that must always hold
 1. Money that's spent, committed to a contract or restricted by law never moves, even if it was
@@ -50,6 +31,10 @@ Each has the answer that the program gives today.
 6. Every transfer shows who authorized it, and nobody can rewrite that record.
 
 ## Other rules
+- A department's yearly total counts every transfer that took effect out of its accounts, in any
+  fund. That includes moves between its own accounts, those that the council passed, and reversals.
+  Money that it receives doesn't count, and nor do pending requests.
+- A year's threshold, majority and quorum are fixed when it opens.
 - A total that lands exactly on the threshold is still routine.
 - Whether a request needs the council is settled when it's decided, so a routine one can come to need
   a vote while it waits. Finance can then neither approve nor reject it. The council doesn't vote on
@@ -61,10 +46,18 @@ Each has the answer that the program gives today.
 - Attendance is taken for each vote. Without a quorum the vote can't close, and stays open.
 - A member can change their ballot until the vote closes. If they've left the room or the council by
   then, it stays in the record but isn't counted.
+- The majority is of the members who are present when the clerk closes the vote. One who abstains or
+  doesn't vote counts toward the quorum, and has the effect of a no.
 - A majority has to be a share that a tie doesn't reach and a unanimous vote does.
+- `unfunded` is final, even if the hold that caused it is then released.
 - A reversal is for the whole amount, and is requested by the department that received it. It's
   decided like any transfer, and counts toward that department's total. No total ever goes down. If a
   reversal fails, it can be requested again.
+- One finance officer records or releases a hold alone.
+- Restricted money can't move, even to an account with the same purpose. A restriction is an amount
+  in one account, so a restricted fund takes one for each of its accounts. Other money may cross from
+  one fund to another.
+- Spending is never taken back, even if it was recorded by mistake.
 - A restriction can cover money that's committed, but not money that's spent, held by another
   restriction or committed from one. If a contract that it covers is then paid, the restriction keeps
   its full amount until finance releases the part that was used.
@@ -72,7 +65,8 @@ Each has the answer that the program gives today.
   on that, and on any that's released or received later.
 - Releasing a commitment that was made from a restriction returns its money to that restriction.
 - Holds, spending and transfers need an open year, and several years can be open at once. Closing one
-  is final. Its pending requests stay pending, and nothing carries over.
+  is final, and is allowed with contracts unpaid and requests pending. Those can then never be paid,
+  released or decided, and nothing carries over.
 - A person has one role, for good. Someone who changes jobs gets a new id, and ids are never reused.
   A new token lets a revoked person back in.
 - One amount is at most $100 billion, a year has at most 20,000 accounts, and at most 1,000 members

@@ -11,8 +11,9 @@ vote once a department's transfers add up past the city's threshold. NOTES.md ha
     tmp/main &
 
 It listens on `HOST` and `PORT` (127.0.0.1:8080), and saves its data in the folder `DATA` (data/).
-`ADMIN_TOKEN` is the administrator's token, of at least 16 bytes. The administrator issues everyone
-else's, so has to be trusted as much as all of them together.
+`ADMIN_TOKEN` is the administrator's token, of at least 16 bytes. One that begins or ends with white
+space, such as a newline, can't sign in. The administrator issues everyone else's token, so has to be
+trusted as much as all of them together.
 
 This sets up a small city, and takes one transfer through finance and one through the council:
 
