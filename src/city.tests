@@ -31,10 +31,10 @@ pub fn appoint(id: Str, role: Str) -> TestClient {
 // A refusal's status and code, as in "409 id_taken".
 pub fn refusal(reply: Reply) -> Text { "{reply.status()} {reply.text_at("error")}" }
 
-// A simple majority, with a quorum of three.
-pub fn policy_json(threshold: Str) -> Text {
+// It has a simple majority.
+pub fn policy_json(threshold: Str, quorum: Int = 3) -> Text {
   majority = `{"comparison":"more_than","numerator":1,"denominator":2}`
-  "\{\"threshold\":{threshold},\"majority\":{majority},\"quorum\":3}"
+  "\{\"threshold\":{threshold},\"majority\":{majority},\"quorum\":{quorum}}"
 }
 
 pub fn account_json(fund: Str, department: Str, appropriation: Str) -> Text {
@@ -51,10 +51,10 @@ pub data City {
   year: Int = 2027,
 }
 
-// The year is 2027, its threshold is $100, and each of its four accounts has $1,000.
-pub fn drafted_city() -> City {
+// The year is 2027, and each of its four accounts has the same appropriation.
+pub fn drafted_city(threshold: Str = "100", quorum: Int = 3, appropriation: Str = "1000") -> City {
   finance = appoint("fay", "finance_officer")
-  expect admin().put("/years/2027", policy_json("100")).status() == 201
+  expect admin().put("/years/2027", policy_json(threshold, quorum)).status() == 201
   for path in ["/funds/general", "/funds/grants", "/departments/police", "/departments/parks"] {
     expect finance.put(path, `{"name":"A name"}`).status() == 201
   }
@@ -65,7 +65,7 @@ pub fn drafted_city() -> City {
     ("training", "grants", "police"),
     ("trails", "general", "parks"),
   ] {
-    account = account_json(fund, department, "1000")
+    account = account_json(fund, department, appropriation)
     expect finance.put("/years/2027/accounts/{code}", account).status() == 201
   }
 
@@ -79,6 +79,12 @@ pub fn drafted_city() -> City {
 
 pub fn open_city() -> City {
   city = drafted_city()
+  expect admin().post("/years/2027/open", "").status() == 200
+  city
+}
+
+pub fn open_large_city() -> City {
+  city = drafted_city(threshold: "25000", quorum: 4, appropriation: "100000")
   expect admin().post("/years/2027/open", "").status() == 200
   city
 }
@@ -137,9 +143,11 @@ pub fn transferred(department: Str, year: Int = 2027) -> Text {
   admin().get("/years/{year}/departments/{department}").json_at("transferred")
 }
 
-// Appoints five members, whose ids are m0 to m4.
-pub fn seat_council() -> List<TestClient> {
-  List.filled_by(5, i => appoint("m{i}", "council_member"))
+// The ids of the first few members: m0, m1 and so on.
+pub fn member_ids(count: Size) -> List<Text> { List.filled_by(count, i => "m{i}") }
+
+pub fn seat_council(size: Size = 5) -> List<TestClient> {
+  member_ids(size).map(id => appoint(id, "council_member"))
 }
 
 pub fn City.record_present(self, transfer: Str, members: [Text]) -> Reply {

@@ -1,7 +1,8 @@
+import json
 import tasks
 import server/scenarios { TestClient, kill, start }
 import ./city { City, act, admin, ask, figure, open_city, refusal, seat_council, transferred }
-import ./city { vote, with_server }
+import ./city { member_ids, open_large_city, vote, with_server }
 
 with scenarios
 
@@ -41,10 +42,10 @@ test "only a member who is present votes, and a second ballot replaces their fir
   })
 }
 
-// Asks for $500, and has one member present for each choice. One whose choice is "" doesn't vote.
-fn put_to_vote(city: City, council: [TestClient], choices: [Str]) -> Text {
-  id = ask(city.police, "fleet", "trails", "500")
-  _ = city.record_present(id, List.filled_by(choices.size, i => "m{i}"))
+// Makes a request, and has one member present for each choice. One whose choice is "" doesn't vote.
+fn put_to_vote(city: City, council: [TestClient], choices: [Str], amount: Str = "500") -> Text {
+  id = ask(city.police, "fleet", "trails", amount)
+  _ = city.record_present(id, member_ids(choices.size))
   for i, choice in choices {
     if choice != "" { expect vote(council[i], id, choice).status() == 200 }
   }
@@ -116,6 +117,33 @@ test "a member who has left the council is dropped from the count, and nobody el
     expect closed.json_at("vote.present")
       == if gone == "m3" { `["m0","m1","m2"]` } else { `["m0","m2","m3"]` }
     expect closed.json_at("vote.ballots").contains(gone)
+  })
+}
+
+test "a lost vote can't be passed by marking its opponents absent, or by revoking them" {
+  with_server(() => {
+    (city, council) = (open_large_city(), seat_council(7))
+    id = put_to_vote(city, council, ["yes", "yes", "yes", "no", "no", "no", "no"], "30000")
+    if each(true, false) {
+      expect refusal(city.record_present(id, member_ids(4))) == "409 already_voted"
+    }
+
+    for gone in ["m4", "m5", "m6"] { expect admin().delete("/people/{gone}").status() == 204 }
+    closed = act(city.clerk, id, "close")
+    expect closed.text_at("status") == "defeated"
+    expect closed.json_at("vote.present") == json.encode(member_ids(7))
+  })
+}
+
+test "a member who voted yes and was then revoked still authorizes the transfer" {
+  with_server(() => {
+    (city, council) = (open_large_city(), seat_council(7))
+    id = put_to_vote(city, council, ["yes", "yes", "yes", "yes", "no", "no", "no"], "30000")
+    expect admin().delete("/people/m0").status() == 204
+
+    closed = act(city.clerk, id, "close")
+    expect closed.text_at("status") == "applied"
+    expect closed.json_at("authorized_by.people") == `["m0","m1","m2","m3"]`
   })
 }
 
