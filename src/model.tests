@@ -151,6 +151,11 @@ fn Council.reinstate(edit self, member: Member) {
   _ = @gone.swap_remove(member)
 }
 
+// A member who has left the council can still be present at a vote where they have a ballot.
+fn Asked.admits(self, council: Council, member: Member) -> Bool {
+  not council.gone.has(member) or @ballots.has(member)
+}
+
 fn names(members: [Member]) -> List<Text> { members.map(it => Text(it.name)) }
 
 // `source` is the position of the restriction that a commitment was made from.
@@ -285,36 +290,52 @@ fn Model.withdraw(edit self, city: City, at: Int) {
   if @could_act(at, reply, []) { @asked[at].status = "withdrawn" }
 }
 
+// Returns whether the server accepted this attendance.
+fn Model.call_roll(edit self, city: City, council: Council, at: Int, present: [Member]) -> Bool {
+  asked = @asked[at]
+  is_accepted = @could_act(at, city.record_present(asked.id, names(present)), [
+    ("409 routine", not @needs_vote(asked)),
+    ("422 not_a_member", present.any(it => not asked.admits(council, it))),
+    ("409 already_voted", asked.ballots.any((member, _) => not present.has(member))),
+  ])
+  if is_accepted { @asked[at].present = present }
+  is_accepted
+}
+
+fn Model.cast(edit self, council: Council, at: Int, member: Member, choice: Seat) {
+  reply = vote(council.clients[Int(member)], @asked[at].id, choice.name)
+  if council.gone.has(member) {
+    expect reply.status() == 401
+  } else if @was_accepted(reply, [("409 not_present", not @asked[at].present.has(member))]) {
+    @asked[at].ballots[member] = choice
+  }
+}
+
 // The clerk takes attendance, and then everyone who isn't silent tries to vote, even if absent.
 fn Model.take_ballots(edit self, city: City, council: Council, at: Int, meeting: Meeting) {
-  (id, is_routine) = (@asked[at].id, not @needs_vote(@asked[at]))
-  present = Member.all.filter(it => meeting.seat(it) is not :absent and not council.gone.has(it))
-  reply = city.record_present(id, names(present))
-  if not @could_act(at, reply, [("409 routine", is_routine)]) { return }
-  @asked[at].present = present
+  present =
+    Member.all.filter(it => meeting.seat(it) is not :absent and @asked[at].admits(council, it))
+  if not @call_roll(city, council, at, present) { return }
 
   for member in Member.all {
     seat = meeting.seat(member)
-    if seat is :silent { continue }
-    cast = vote(council.clients[Int(member)], id, if seat is :absent { "yes" } else { seat.name })
-    if council.gone.has(member) {
-      expect cast.status() == 401
-    } else if @was_accepted(cast, [("409 not_present", seat is :absent)]) {
-      @asked[at].ballots[member] = seat
+    if seat is not :silent {
+      @cast(council, at, member, if seat is :absent { :yes } else { seat })
     }
   }
 }
 
 fn Model.close_vote(edit self, city: City, council: Council, at: Int) {
   asked = @asked[at]
-  counted = asked.present.filter(it => not council.gone.has(it))
+  counted = asked.present.filter(it => asked.admits(council, it))
   is_closed = @could_act(at, act(city.clerk, asked.id, "close"), [
     ("409 routine", not @needs_vote(asked)),
     ("409 no_quorum", counted.size < @policy.quorum),
   ])
   if not is_closed { return }
 
-  in_favor = counted.filter(it => asked.ballots.get(it) == :yes)
+  @asked[at].present = counted
+  in_favor = Member.all.filter(it => asked.ballots.get(it) == :yes)
   if in_favor.size < @policy.majority.needed[counted.size] {
     @asked[at].status = "defeated"
   } else if asked.cents > @free(asked.from) {
@@ -501,6 +522,9 @@ fn Model.compare_transfer(self, asked: Asked, shown: json.Node) {
   expect shown.at("amount").json() == dollars(asked.cents)
   expect shown.at("reverses").opt_text() == asked.reverses
   expect shown.at("reversal").opt_text() == @reversal_of(asked.id)
+  if not asked.present.is_empty() {
+    expect shown.at("vote").at("present").json() == json.encode(names(asked.present))
+  }
 
   body = if @needs_vote(asked) { "council" } else { "finance" }
   is_waiting = asked.status == "pending" and not @is_closed
@@ -564,5 +588,51 @@ test "the server agrees with a plain model" (
     expect admin().post("/years/{years[0].year}/close", "").status() == 200
     years[0].is_closed = true
     take_steps(city, edit years, edit council, after_closing)
+  })
+}
+
+// Something that happens while a vote is open.
+type Event =
+  | vote_yes(Member)
+  | vote_no(Member)
+  | abstain(Member)
+  | come_or_go(Member)
+  | revoke(Member)
+  | reinstate(Member)
+
+fn Model.during_vote(edit self, city: City, edit council: Council, at: Int, event: Event) {
+  match event {
+    :vote_yes(member) => @cast(council, at, member, :yes)
+    :vote_no(member) => @cast(council, at, member, :no)
+    :abstain(member) => @cast(council, at, member, :abstain)
+    :come_or_go(member) => {
+      present = Member.all.filter(it => @asked[at].present.has(it) != (it == member))
+      _ = @call_roll(city, council, at, present)
+    }
+    :revoke(member) => council.revoke(member)
+    :reinstate(member) => council.reinstate(member)
+  }
+}
+
+// The steps above seldom do much between a ballot and the close of its vote.
+test "votes agree with the model, whoever comes and goes while they're open" (
+  majority: Majority,
+  quorum: Quorum,
+  votes: [[Event; 8]; 12],
+) {
+  set_time_limit(120s)
+  with_server(() => {
+    city = City { ..drafted_city(), year: 2030 }
+    var council = Council { clients: seat_council() }
+    var model = open_year(city, 2030, Policy { threshold: :zero, majority, quorum })
+    for at, events in votes {
+      for member in council.gone.keys() { council.reinstate(member) }
+      model.ask(city, :fleet, :trails, 1)
+      expect model.call_roll(city, council, at, Member.all)
+      for event in events { model.during_vote(city, edit council, at, event) }
+      model.close_vote(city, council, at)
+    }
+
+    model.compare()
   })
 }

@@ -152,6 +152,10 @@ pub State is saved_state.Stored {
     )
     proved require kept_ballots
 
+    kept_count =
+      tx.keeps_rule("a member who has voted stays present", counts_every_ballot(before, after))
+    proved require kept_count
+
     kept_votes = tx.keeps_rule(
       "a vote needs a quorum, and the city's majority decides it",
       follows_votes(before, after),
@@ -525,6 +529,14 @@ fn keeps_ballots(before: State, after: State, tx: Tx) -> Bool {
       and later.ballots.all((member, choice) => {
         earlier.ballots.get(member) == choice or (may_vote and member == tx.user_id)
       })
+  })
+}
+
+// No ballot is removed, and everyone who is present is counted, so this has every ballot counted.
+fn counts_every_ballot(before: State, after: State) -> Bool {
+  after.transfers.all_changes(before.transfers, (_, _, now) => {
+    vote = now?.vote else return true
+    vote.ballots.all((member, _) => vote.present.has(member))
   })
 }
 

@@ -592,6 +592,18 @@ fn pass_with(edit state: State, present: [Text], in_favor: [Text]) {
   apply(edit state, "cleo")
 }
 
+test "a member who has voted stays present" {
+  rule = "a member who has voted stays present"
+  everyone: List<Text> = ["m0", "m1", "m2", "m3"]
+  var city = city_asked_for(500)
+  set_vote(edit city, everyone, everyone)
+  if each(true, false) {
+    _ = city.people.update("m3", member => member.token_hash = none)
+  }
+
+  expect broken_rule(city, "cleo", state => pass_with(edit state, everyone[..3], everyone)) == rule
+}
+
 test "attendance lists members, and closing a vote drops only those who have left the council" {
   rule = "attendance lists members, and closing a vote drops only those who have left the council"
   var city = city_asked_for(500)
