@@ -3,10 +3,6 @@
 ## Open questions about the spec
 Each has the answer that the program gives today.
 
-- **Should a ballot count once it's cast, whoever is present at the close?** Today it doesn't. With 2
-  for and 3 against, the clerk can mark two opponents absent and close, and the transfer is applied.
-  The administrator can do the same by revoking them. Their ballots stay in the record, but earlier
-  attendance doesn't. Counting every ballot would stop this, and would count those who really left.
 - **May the clerk close a vote before everyone present has voted?** Yes, so one that's closed at once
   is defeated. The alternative is to wait for a ballot from each, which lets a silent member stall it.
 - **Should a restriction name the contract that it covers?** Today it doesn't, and takes free money
@@ -23,7 +19,8 @@ Each has the answer that the program gives today.
 2. No transfer takes a department's yearly total past the threshold without the council, however
    small it is and however many arrive together.
 3. The council passes a transfer only with a quorum present and the city's majority in favor, and
-   each member casts only their own vote, which counts once.
+   each member casts only their own vote, which counts once. Once it's cast, nobody else can keep it
+   from being counted.
 4. A transfer takes effect once, in full, and nothing else changes an adopted appropriation. So the
    budget's total never changes.
 5. Only a department's head asks to move its money, and only a finance officer or the council
@@ -44,8 +41,9 @@ Each has the answer that the program gives today.
 - Any head of the department can withdraw a pending request, even during a vote. A request outlasts
   the head who made it.
 - Attendance is taken for each vote. Without a quorum the vote can't close, and stays open.
-- A member can change their ballot until the vote closes. If they've left the room or the council by
-  then, it stays in the record but isn't counted.
+- A member can change their ballot until the vote closes. Once they have one, they stay present for
+  that vote, even if they're revoked. A revoked member without one can't be listed, and is dropped at
+  the close. An attendance with both faults gets `not_a_member`, and not `already_voted`.
 - The majority is of the members who are present when the clerk closes the vote. One who abstains or
   doesn't vote counts toward the quorum, and has the effect of a no.
 - A majority has to be a share that a tie doesn't reach and a unanimous vote does.
@@ -71,3 +69,7 @@ Each has the answer that the program gives today.
   A new token lets a revoked person back in.
 - One amount is at most $100 billion, a year has at most 20,000 accounts, and at most 1,000 members
   are present at a vote. A name has up to 200 characters, and a description up to 2,000.
+
+### Data that earlier versions saved
+- A decided transfer keeps its result and `authorized_by`, even if a ballot wasn't counted. In a vote
+  that's still open, everyone with a ballot is present.

@@ -3,7 +3,7 @@ import json
 import server/scenarios { Reply, TestClient, as_user }
 import ./main
 
-const admin_token = "a-token-only-for-tests"
+pub const admin_token = "a-token-only-for-tests"
 
 pub fn with_server(scene: fn()) {
   scenarios.run(main.main, settings: ["ADMIN_TOKEN={admin_token}"], scene)
@@ -51,22 +51,11 @@ pub data City {
   year: Int = 2027,
 }
 
-// The year is 2027, and each of its four accounts has the same appropriation.
-pub fn drafted_city(threshold: Str = "100", quorum: Int = 3, appropriation: Str = "1000") -> City {
+// It has funds, departments and people, and no budget yet.
+pub fn staffed_city() -> City {
   finance = appoint("fay", "finance_officer")
-  expect admin().put("/years/2027", policy_json(threshold, quorum)).status() == 201
   for path in ["/funds/general", "/funds/grants", "/departments/police", "/departments/parks"] {
     expect finance.put(path, `{"name":"A name"}`).status() == 201
-  }
-
-  for (code, fund, department) in [
-    ("overtime", "general", "police"),
-    ("fleet", "general", "police"),
-    ("training", "grants", "police"),
-    ("trails", "general", "parks"),
-  ] {
-    account = account_json(fund, department, appropriation)
-    expect finance.put("/years/2027/accounts/{code}", account).status() == 201
   }
 
   City {
@@ -75,6 +64,23 @@ pub fn drafted_city(threshold: Str = "100", quorum: Int = 3, appropriation: Str 
     parks: with_token("pat", add_head("pat", "parks").text_at("token")),
     clerk: appoint("cleo", "clerk"),
   }
+}
+
+// The year is 2027, and each of its four accounts has the same appropriation.
+pub fn drafted_city(threshold: Str = "100", quorum: Int = 3, appropriation: Str = "1000") -> City {
+  city = staffed_city()
+  expect admin().put("/years/2027", policy_json(threshold, quorum)).status() == 201
+  for (code, fund, department) in [
+    ("overtime", "general", "police"),
+    ("fleet", "general", "police"),
+    ("training", "grants", "police"),
+    ("trails", "general", "parks"),
+  ] {
+    account = account_json(fund, department, appropriation)
+    expect city.finance.put("/years/2027/accounts/{code}", account).status() == 201
+  }
+
+  city
 }
 
 pub fn open_city() -> City {

@@ -33,6 +33,11 @@ fn save_vote(edit state: State, id: Str, transfer: Transfer, take vote: Vote) ->
   http.json_of(200, view(state, id))
 }
 
+// Someone who has left the council stays present at a vote where they have a ballot.
+fn may_be_present(state: State, ballots: Map<Text, Choice>, member: Str) -> Bool {
+  ballots.has(member) or state.role_of(member) == :council_member
+}
+
 type Members = List<Code> where it.size <= max_council_size
 data Attendance is Json { present: Members }
 
@@ -46,12 +51,16 @@ fn record_attendance(
   database.write(request, caller, (state, tx) => {
     access.permit(state, tx, :clerk)
     transfer = before_council(state, id)
-    if attendance.present.any(member => state.role_of(member) != :council_member) {
+    var vote = transfer.vote else Vote {}
+    if attendance.present.any(member => not may_be_present(state, vote.ballots, member)) {
       fail error.new(422, "only council members can be present", code: "not_a_member")
     }
 
-    var vote = transfer.vote else Vote {}
     vote.present = Set.of(attendance.present.map(member => Text(member)))
+    if not vote.counts_every_ballot() {
+      fail error.conflict("a member who has voted stays present", code: "already_voted")
+    }
+
     save_vote(edit state, id, transfer, vote)
   })
 }
@@ -82,10 +91,10 @@ fn close_vote(caller: SignedIn<Text>, request: Request, id: Str) -> Response {
 
     // Someone may have left the council since attendance was taken.
     var vote = copy open.vote else Vote {}
-    vote.present.retain(member => state.role_of(member) == :council_member)
+    vote.present.retain(member => may_be_present(state, vote.ballots, member))
 
     // The proof of the rule about votes needs this spelled out.
-    prove vote.present.all(member => state.role_of(member) == :council_member)
+    prove vote.present.all(member => may_be_present(state, vote.ballots, member))
     present = vote.present.size
     if present < policy.quorum {
       fail error.conflict(

@@ -38,7 +38,8 @@ test "only a member who is present votes, and a second ballot replaces their fir
 
     _ = vote(council[0], id, "yes")
     expect vote(council[0], id, "no").json_at("vote.ballots") == `{"m0":"no"}`
-    expect city.record_present(id, ["m1"]).json_at("vote.ballots") == `{"m0":"no"}`
+    expect refusal(city.record_present(id, ["m1"])) == "409 already_voted"
+    expect city.record_present(id, ["m0"]).json_at("vote.ballots") == `{"m0":"no"}`
   })
 }
 
@@ -90,7 +91,7 @@ test "a vote can't close without a quorum, however it was lost" {
     expect refusal(act(city.clerk, ask(city.police, "fleet", "trails", "500"), "close"))
       == "409 no_quorum"
 
-    id = put_to_vote(city, council, ["yes", "yes", "yes"])
+    id = put_to_vote(city, council, ["yes", "yes", ""])
     _ = if each(true, false) {
       city.record_present(id, ["m0", "m1", "m1"])
     } else {
@@ -99,24 +100,36 @@ test "a vote can't close without a quorum, however it was lost" {
 
     expect refusal(act(city.clerk, id, "close")) == "409 no_quorum"
 
-    // m2's ballot no longer counts, so this is two of four.
+    // With a quorum again, this is two of four.
     _ = city.record_present(id, ["m0", "m1", "m3", "m4"])
     expect act(city.clerk, id, "close").text_at("status") == "defeated"
   })
 }
 
-test "a member who has left the council is dropped from the count, and nobody else is" {
+test "a member who has left the council is dropped from the count, unless they had voted" {
   with_server(() => {
     (city, council) = (open_city(), seat_council())
-    id = put_to_vote(city, council, ["yes", "yes", "no", "no"])
-    gone = each("m1", "m3")
-    _ = admin().delete("/people/{gone}")
+    id = put_to_vote(city, council, ["yes", "yes", "no", ""])
+    for gone in [each("m1", "m2"), "m3"] { _ = admin().delete("/people/{gone}") }
 
     closed = act(city.clerk, id, "close")
-    expect closed.text_at("status") == if gone == "m3" { "applied" } else { "defeated" }
-    expect closed.json_at("vote.present")
-      == if gone == "m3" { `["m0","m1","m2"]` } else { `["m0","m2","m3"]` }
-    expect closed.json_at("vote.ballots").contains(gone)
+    expect closed.json_at("authorized_by.people") == `["m0","m1"]`
+    expect closed.json_at("vote.present") == `["m0","m1","m2"]`
+    expect closed.json_at("vote.ballots") == `{"m0":"yes","m1":"yes","m2":"no"}`
+  })
+}
+
+test "attendance lists a revoked member if they have a ballot, and not otherwise" {
+  with_server(() => {
+    (city, council) = (open_city(), seat_council())
+    id = put_to_vote(city, council, ["yes", "abstain", ""])
+    for gone in ["m1", "m2"] { _ = admin().delete("/people/{gone}") }
+    expect refusal(city.record_present(id, ["m0", "m1", "m2"])) == "422 not_a_member"
+    expect refusal(city.record_present(id, ["m0"])) == "409 already_voted"
+    expect city.record_present(id, ["m0", "m1"]).json_at("vote.present") == `["m0","m1"]`
+
+    another = ask(city.police, "fleet", "trails", "500")
+    expect refusal(city.record_present(another, ["m0", "m1"])) == "422 not_a_member"
   })
 }
 
@@ -179,10 +192,29 @@ test "a ballot that arrives with the close is either counted or refused" {
   })
 }
 
-test "a member who is revoked as the vote closes is either counted or leaves it without a quorum" {
+test "a ballot that arrives as its member is marked absent either keeps them present or is refused" {
   with_server(() => {
     (city, council) = (open_city(), seat_council())
-    id = put_to_vote(city, council, ["yes", "yes", "yes"])
+    id = put_to_vote(city, council, ["yes", "yes", "no", ""])
+    statuses = simulate(
+      only: [],
+      () => tasks.all(
+        () => vote(council[3], id, "no").status(),
+        () => city.record_present(id, member_ids(3)).status(),
+      ),
+    )
+
+    expect statuses is (200, 409) | (409, 200)
+    expect act(city.clerk, id, "close").text_at("status")
+      == if statuses.0 == 200 { "defeated" } else { "applied" }
+  })
+}
+
+test "a member who is revoked as the vote closes can cost it its quorum only if they haven't voted" {
+  with_server(() => {
+    (city, council) = (open_city(), seat_council())
+    choice = each("yes", "")
+    id = put_to_vote(city, council, ["yes", "yes", choice])
     (revoked, closed) = simulate(
       only: [],
       () => tasks.all(
@@ -192,8 +224,10 @@ test "a member who is revoked as the vote closes is either counted or leaves it 
     )
 
     expect revoked == 204
-    if closed.status() == 200 {
-      expect closed.json_at("authorized_by.people") == `["m0","m1","m2"]`
+    if choice == "yes" or closed.status() == 200 {
+      expect closed.json_at("vote.present") == `["m0","m1","m2"]`
+      expect closed.json_at("authorized_by.people")
+        == if choice == "yes" { `["m0","m1","m2"]` } else { `["m0","m1"]` }
       expect city.clerk.get("/transfers/{id}").body == closed.body
     } else {
       expect refusal(closed) == "409 no_quorum" and figure("trails", "appropriation") == "1000.00"

@@ -540,6 +540,10 @@ fn counts_every_ballot(before: State, after: State) -> Bool {
   })
 }
 
+fn has_seat(before: State, vote: Vote, member: Str) -> Bool {
+  vote.ballots.has(member) or before.role_of(member) == :council_member
+}
+
 fn follows_votes(before: State, after: State) -> Bool {
   after.transfers.all_changes(before.transfers, (_, _, now) => {
     transfer = now else return true
@@ -549,7 +553,7 @@ fn follows_votes(before: State, after: State) -> Bool {
     in_favor = vote.present.count(member => vote.ballots.get(member) == :yes)
     margin = in_favor * majority.denominator - vote.present.size * majority.numerator
     has_passed = margin > 0 or (margin == 0 and majority.comparison is :at_least)
-    vote.present.all(member => before.role_of(member) == :council_member)
+    vote.present.all(member => has_seat(before, vote, member))
       and vote.present.size >= quorum
       and has_passed == (transfer.status is :applied | :unfunded)
   })

@@ -550,7 +550,8 @@ test "the clerk records attendance, and members cast their own ballots" {
   expect broken_rule(city, "m0", state => set_vote(edit state, present, ["m0", "m1"])) == ""
   expect broken_rule(city, "cleo", state => set_vote(edit state, present, ["m0", "m1"])) == rule
   expect broken_rule(city, "m1", state => set_vote(edit state, present, ["m0", "m1"])) == rule
-  expect broken_rule(city, "m2", state => set_vote(edit state, present, ["m1", "m2"])) == rule
+  expect broken_rule(city, "m2", state => set_vote(edit state, ["m0", "m1", "m2"], ["m1", "m2"]))
+    == rule
   expect broken_rule(city, "cleo", state => set_vote(edit state, present, [])) == rule
   expect broken_rule(city, "cleo", state => state.transfers.put("t", request_for(500))) == rule
 
@@ -569,7 +570,7 @@ test "a vote needs a quorum, and the city's majority decides it" {
 
   present: List<Text> =
     each(["m0", "m1"], ["m0", "m1", "fay"], ["m0", "m1", "m2", "m3"], ["m1", "m2", "m3"])
-  set_vote(edit city, present, ["m0", "m1"])
+  set_vote(edit city, present, present.filter(member => member is "m0" | "m1"))
   expect broken_rule(city, "cleo", state => apply(edit state, "cleo")) == rule
 }
 
@@ -601,7 +602,10 @@ test "a member who has voted stays present" {
     _ = city.people.update("m3", member => member.token_hash = none)
   }
 
-  expect broken_rule(city, "cleo", state => pass_with(edit state, everyone[..3], everyone)) == rule
+  expect broken_rule(city, "cleo", state => {
+    apply(edit state, "cleo")
+    set_vote(edit state, everyone[..3], everyone)
+  }) == rule
 }
 
 test "attendance lists members, and closing a vote drops only those who have left the council" {

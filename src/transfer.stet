@@ -1,4 +1,5 @@
 // A request to move money between two accounts of one year, and what became of it.
+import server/store
 import ./account { AccountKey }
 import ./values { Code, Description, PositiveAmount, Stamp }
 
@@ -8,8 +9,10 @@ pub type Status = pending | applied | rejected | withdrawn | defeated | unfunded
 
 pub type Choice = yes | no | abstain
 
-// The ballot of a member who has left stays in the record, but only counts if they come back.
+// Only the ballots of those who are present count, so a member who has voted stays present.
 pub data Vote { present: Set<Text> = Set(), ballots: Map<Text, Choice> = Map() }
+
+pub fn Vote.counts_every_ballot(self) -> Bool { @ballots.all((member, _) => @present.has(member)) }
 
 pub fn Vote.in_favor(self) -> List<Text> {
   claim result.size == @present.count(member => @ballots.get(member) == :yes)
@@ -32,7 +35,51 @@ pub data Transfer {
   status: Status = :pending,
   decided: Stamp? = none,
   vote: Vote? = none,  // This is none unless the council has taken it up.
-} where from != to
+}
+  where from != to
+    and (status is not :pending or vote is not some(open) or open.counts_every_ballot())
 
 pub fn Transfer.source(self) -> AccountKey { (@year, @from) }
 pub fn Transfer.destination(self) -> AccountKey { (@year, @to) }
+
+// Version 1 let a member be marked absent after they had voted. If the vote is still open, they're
+// present again. A decided one keeps the attendance that decided it.
+pub Transfer is store.Row {
+  version = 2
+  fn upgrade(take old: TransferV1) -> Transfer {
+    var vote = old.vote
+    if old.status is :pending and edit vote is some(open) {
+      open.present.extend(open.ballots.keys())
+    }
+
+    Transfer {
+      year: old.year,
+      department: old.department,
+      from: old.from,
+      to: old.to,
+      amount: old.amount,
+      reason: old.reason,
+      requested: old.requested,
+      reverses: old.reverses,
+      status: old.status,
+      decided: old.decided,
+      vote,
+    }
+  }
+}
+
+pub data TransferV1 {
+  year: Int,
+  department: Code,
+  from: Code,
+  to: Code,
+  amount: PositiveAmount,
+  reason: Description,
+  requested: Stamp,
+  reverses: Text? = none,
+  status: Status = :pending,
+  decided: Stamp? = none,
+  vote: Vote? = none,
+} where from != to
+
+pub TransferV1 is store.Row
