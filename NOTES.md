@@ -25,7 +25,8 @@ Each has the answer that the program gives today.
    budget's total never changes.
 5. Only a department's head asks to move its money, and only a finance officer or the council
    authorizes that.
-6. Every transfer shows who authorized it, and nobody can rewrite that record.
+6. Every transfer shows who authorized it, and nobody can rewrite that record, or a vote's roll
+   calls.
 
 ## Other rules
 - A department's yearly total counts every transfer that took effect out of its accounts, in any
@@ -41,6 +42,7 @@ Each has the answer that the program gives today.
 - Any head of the department can withdraw a pending request, even during a vote. A request outlasts
   the head who made it.
 - Attendance is taken for each vote. Without a quorum the vote can't close, and stays open.
+- Each attendance that's accepted adds a roll call, even if it repeats the last. The close adds none.
 - A member can change their ballot until the vote closes. Once they have one, they stay present for
   that vote, even if they're revoked. A revoked member without one can't be listed, and is dropped at
   the close. An attendance with both faults gets `not_a_member`, and not `already_voted`.
@@ -72,4 +74,4 @@ Each has the answer that the program gives today.
 
 ### Data that earlier versions saved
 - A decided transfer keeps its result and `authorized_by`, even if a ballot wasn't counted. In a vote
-  that's still open, everyone with a ballot is present.
+  that's still open, everyone with a ballot is present. Both begin with no `roll_calls`.

@@ -73,7 +73,7 @@ Send an `Idempotency-Key` header with a write, and a retry within a day won't do
 | Department head | `POST /years/:year/transfers` | `from`, `to`, `amount`, `reason` |
 | | `POST /transfers/:id/withdraw` | Withdraws a pending request |
 | | `POST /transfers/:id/reversal` | `reason`. Requests that the money they received go back |
-| Clerk | `PUT /transfers/:id/attendance` | `present`, the members' ids |
+| Clerk | `PUT /transfers/:id/attendance` | `present`, the members' ids. It has to list everyone who has voted, or gets 409 `already_voted` |
 | | `POST /transfers/:id/close` | Closes the vote, and applies the transfer if it passed |
 | Council member | `PUT /transfers/:id/ballot` | `choice`: `yes`, `no` or `abstain` |
 | Anyone signed in | `GET /years/:year/budget` | Funds, departments and accounts, with their totals |
@@ -85,7 +85,9 @@ Send an `Idempotency-Key` header with a write, and a retry within a day won't do
 A transfer is `pending`, and `awaiting` either `finance` or the `council`, until it's `applied`,
 `rejected` by finance, `withdrawn`, `defeated` in a vote, or `unfunded`, which means that the council
 passed it when its money was no longer free. An applied one has `authorized_by`, with the officer who
-approved it or the members who voted for it.
+approved it or the members who voted for it. Its `vote` has who is `present`, their `ballots`, and
+`roll_calls`, which is every attendance that was accepted, oldest first, each with its sorted
+`present` and who `recorded` it and when.
 
 ## What's proved, and what's tested
 

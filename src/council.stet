@@ -8,7 +8,7 @@ import ./access
 import ./policy { max_council_size }
 import ./state { database, State }
 import ./threshold
-import ./transfer { Choice, Transfer, Vote }
+import ./transfer { Choice, RollCall, Transfer, Vote }
 import ./transfer_views { view }
 import ./transfers
 import ./values { Code }
@@ -61,6 +61,8 @@ fn record_attendance(
       fail error.conflict("a member who has voted stays present", code: "already_voted")
     }
 
+    present = vote.present.keys().sorted()
+    vote.roll_calls.push(RollCall { present, recorded: access.stamp(tx) })
     save_vote(edit state, id, transfer, vote)
   })
 }

@@ -1,6 +1,6 @@
 import json
 import tasks
-import server/scenarios { TestClient, kill, start }
+import server/scenarios { TestClient, kill, start, wait }
 import ./city { City, act, admin, ask, figure, open_city, refusal, seat_council, transferred }
 import ./city { member_ids, open_large_city, vote, with_server }
 
@@ -145,6 +145,7 @@ test "a lost vote can't be passed by marking its opponents absent, or by revokin
     closed = act(city.clerk, id, "close")
     expect closed.text_at("status") == "defeated"
     expect closed.json_at("vote.present") == json.encode(member_ids(7))
+    expect closed.int_at("vote.roll_calls.size") == 1
   })
 }
 
@@ -157,6 +158,27 @@ test "a member who voted yes and was then revoked still authorizes the transfer"
     closed = act(city.clerk, id, "close")
     expect closed.text_at("status") == "applied"
     expect closed.json_at("authorized_by.people") == `["m0","m1","m2","m3"]`
+  })
+}
+
+test "a vote shows every attendance, with who recorded it and when, even after a restart" {
+  with_server(() => {
+    (city, council) = (open_large_city(), seat_council(7))
+    id = put_to_vote(city, council, ["yes", "yes", "yes", "no", "", "", ""], "30000")
+    wait(1m)
+    expect city.record_present(id, ["m3", "m1", "m0", "m2", "m1"]).status() == 200
+
+    closed = act(city.clerk, id, "close")
+    expect closed.text_at("status") == "applied" and closed.int_at("vote.roll_calls.size") == 2
+    for i, (count, when) in [(7, -1m), (4, 0s)] {
+      expect closed.json_at("vote.roll_calls.{i}.present") == json.encode(member_ids(count))
+      expect closed.text_at("vote.roll_calls.{i}.recorded.by") == "cleo"
+      expect closed.is_time_near("vote.roll_calls.{i}.recorded.at", when)
+    }
+
+    kill()
+    start([])
+    expect city.clerk.get("/transfers/{id}").body == closed.body
   })
 }
 

@@ -101,6 +101,10 @@ test "an earlier vote counts every ballot if it's still open, and otherwise keep
 
     expect admin().get("/transfers/open").json_at("vote.present") == `["m0","m1","m2","m3","m4"]`
     expect refusal(city.record_present("open", ["m0", "m1", "m2"])) == "409 already_voted"
+    for id in ["open", "decided"] {
+      expect admin().get("/transfers/{id}").json_at("vote.roll_calls") == "[]"
+    }
+
     expect act(city.clerk, "open", "close").text_at("status") == "defeated"
   })
 }

@@ -133,6 +133,7 @@ data Asked {
   reverses: Text?,
   status: Text = "pending",
   present: List<Member> = [],
+  roll_calls: List<List<Member>> = [],
   ballots: Map<Member, Seat> = Map(),
   authorized_by: Text? = none,  // as JSON
 }
@@ -298,7 +299,11 @@ fn Model.call_roll(edit self, city: City, council: Council, at: Int, present: [M
     ("422 not_a_member", present.any(it => not asked.admits(council, it))),
     ("409 already_voted", asked.ballots.any((member, _) => not present.has(member))),
   ])
-  if is_accepted { @asked[at].present = present }
+  if is_accepted {
+    @asked[at].present = present
+    @asked[at].roll_calls.push(present)
+  }
+
   is_accepted
 }
 
@@ -522,8 +527,10 @@ fn Model.compare_transfer(self, asked: Asked, shown: json.Node) {
   expect shown.at("amount").json() == dollars(asked.cents)
   expect shown.at("reverses").opt_text() == asked.reverses
   expect shown.at("reversal").opt_text() == @reversal_of(asked.id)
-  if not asked.present.is_empty() {
+  if not asked.roll_calls.is_empty() {
     expect shown.at("vote").at("present").json() == json.encode(names(asked.present))
+    expect shown.at("vote").at("roll_calls").items().map(it => Text(it.at("present").json()))
+      == asked.roll_calls.map(it => json.encode(names(it)))
   }
 
   body = if @needs_vote(asked) { "council" } else { "finance" }

@@ -168,6 +168,12 @@ pub State is saved_state.Stored {
     )
     proved require kept_attendance
 
+    kept_roll_calls = tx.keeps_rule(
+      "each attendance adds a true roll call, and none is changed or removed",
+      keeps_roll_calls(before, after, tx),
+    )
+    proved require kept_roll_calls
+
     kept_funded = tx.keeps_rule(
       "a transfer that the council passes is applied if its money is free",
       unfunded_lacks_money(before, after),
@@ -574,6 +580,23 @@ fn keeps_attendance(before: State, after: State) -> Bool {
     later.present.all(member => earlier.present.has(member)) and earlier.present.all(member => {
       later.present.has(member) or before.role_of(member) != :council_member
     })
+  })
+}
+
+fn keeps_roll_calls(before: State, after: State, tx: Tx) -> Bool {
+  after.transfers.all_changes(before.transfers, (_, was, now) => {
+    earlier = was?.vote else Vote {}
+    later = now?.vote else return was?.vote is none
+    if later.roll_calls == earlier.roll_calls {
+      return later.present == earlier.present or now?.status != :pending
+    }
+
+    count = earlier.roll_calls.size
+    later.roll_calls.size == count + 1
+      and later.roll_calls[..count] == earlier.roll_calls
+      and later.roll_calls[count].present == later.present.keys().sorted()
+      and is_true_stamp(later.roll_calls[count].recorded, tx)
+      and before.role_of(tx.user_id) == :clerk
   })
 }
 

@@ -526,6 +526,20 @@ fn set_vote(edit state: State, present: [Text], in_favor: [Text]) {
   _ = state.transfers.update("t", row => row.vote = Vote { present: Set.of(present), ballots })
 }
 
+fn edit_vote(edit state: State, change: fn(edit Vote)) {
+  row = state.transfers.get("t") else panic("it has been requested")
+  var vote = row.vote else Vote {}
+  change(edit vote)
+  state.transfers.put("t", Transfer { ..row, vote })
+}
+
+fn call_roll(edit state: State, present: [Text], by: Str = "cleo") {
+  edit_vote(edit state, vote => {
+    vote.present = Set.of(present)
+    vote.roll_calls.push(transfer.RollCall { present, recorded: stamp(by) })
+  })
+}
+
 test "finance rejects only routine requests, and the council takes up only the others" {
   rule = "finance rejects only routine requests, and the council takes up only the others"
   var city = city_asked_for(5)
@@ -535,13 +549,13 @@ test "finance rejects only routine requests, and the council takes up only the o
 
   city.yearly_totals.put((2027, "police"), 95.01)
   expect broken_rule(city, "fay", state => decide(edit state, :rejected, "fay")) == rule
-  expect broken_rule(city, "cleo", state => set_vote(edit state, ["m0"], [])) == ""
+  expect broken_rule(city, "cleo", state => call_roll(edit state, ["m0"])) == ""
 }
 
 test "the clerk records attendance, and members cast their own ballots" {
   rule = "the clerk records attendance, and members cast their own ballots"
   var city = city_asked_for(500)
-  expect broken_rule(city, "cleo", state => set_vote(edit state, ["m0"], [])) == ""
+  expect broken_rule(city, "cleo", state => call_roll(edit state, ["m0"])) == ""
   expect broken_rule(city, "m0", state => set_vote(edit state, ["m0"], [])) == rule
   expect broken_rule(city, "pol", state => set_vote(edit state, [], [])) == rule
 
@@ -623,6 +637,28 @@ test "attendance lists members, and closing a vote drops only those who have lef
   _ = city.people.update("m3", member => member.token_hash = none)
   expect broken_rule(city, "cleo", state => pass_with(edit state, three, in_favor))
     == if recorded.has("m3") { "" } else { rule }
+}
+
+test "each attendance adds a true roll call, and none is changed or removed" {
+  rule = "each attendance adds a true roll call, and none is changed or removed"
+  var city = city_asked_for(500)
+  call_roll(edit city, ["m0"])
+  expect broken_rule(city, "cleo", state => call_roll(edit state, ["m0", "m1"])) == ""
+  expect broken_rule(city, "m0", state => call_roll(edit state, ["m0"], "m0")) == rule
+
+  fault = each(0..7)
+  expect broken_rule(city, "cleo", state => {
+    call_roll(edit state, ["m0", "m1"])
+    edit_vote(edit state, vote => match fault {
+      0 => vote.roll_calls.truncate(1)
+      1 => vote.roll_calls.remove_range(0, 1)
+      2 => vote.roll_calls[0].present.clear()
+      3 => vote.roll_calls[1].present.truncate(1)
+      4 => vote.roll_calls[1].present.reverse()
+      5 => vote.roll_calls[1].recorded.by = "fay"
+      else => vote.roll_calls[1].recorded.at -= 24h
+    })
+  }) == rule
 }
 
 test "a transfer that the council passes is applied if its money is free" {

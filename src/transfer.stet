@@ -9,8 +9,15 @@ pub type Status = pending | applied | rejected | withdrawn | defeated | unfunded
 
 pub type Choice = yes | no | abstain
 
+// An attendance as the clerk recorded it. Its members are sorted.
+pub data RollCall { present: List<Text>, recorded: Stamp }
+
 // Only the ballots of those who are present count, so a member who has voted stays present.
-pub data Vote { present: Set<Text> = Set(), ballots: Map<Text, Choice> = Map() }
+pub data Vote {
+  present: Set<Text> = Set(),
+  ballots: Map<Text, Choice> = Map(),
+  roll_calls: List<RollCall> = [],  // oldest first
+}
 
 pub fn Vote.counts_every_ballot(self) -> Bool { @ballots.all((member, _) => @present.has(member)) }
 

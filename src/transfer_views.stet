@@ -6,7 +6,7 @@ import server/verbs { Verbs }
 import ./paging { Page, PageSize }
 import ./state { database, State }
 import ./threshold
-import ./transfer { Choice, Status, Transfer }
+import ./transfer { Choice, RollCall, Status, Transfer }
 import ./values { Dollars, FiscalYear, Stamp }
 
 pub fn add_routes(edit router: http.Router<Text>) {
@@ -18,7 +18,7 @@ type Body = finance | council
 
 data Authorization { body: Body, people: List<Text> }
 
-data VoteView { present: List<Text>, ballots: Map<Text, Choice> }
+data VoteView { present: List<Text>, ballots: Map<Text, Choice>, roll_calls: List<RollCall> }
 
 // Its fields are private, so that every reply about a transfer has to come from `view`.
 pub type TransferView {
@@ -82,6 +82,7 @@ pub fn view(state: State, id: Str) -> TransferView {
     vote: transfer.vote.map(vote => VoteView {
       present: vote.present.keys().sorted(),
       ballots: vote.ballots,
+      roll_calls: vote.roll_calls,
     }),
     decided,
     authorized_by: authorization(transfer),
