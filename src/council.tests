@@ -106,6 +106,22 @@ test "a vote can't close without a quorum, however it was lost" {
   })
 }
 
+test "a vote stays open while those who haven't voted could still pass it" {
+  with_server(() => {
+    (city, council) = (open_large_city(), seat_council(7))
+    id = put_to_vote(city, council, ["", "", "", "", "", "", ""], "30000")
+    for i, choice in ["yes", "yes", "yes", "no", "yes"] {
+      expect refusal(act(city.clerk, id, "close")) == "409 ballots_outstanding"
+      expect vote(council[i], id, choice).text_at("status") == "pending"
+    }
+
+    expect act(city.clerk, id, "close").text_at("status") == "applied"
+
+    lost = put_to_vote(city, council, ["no", "no", "no", "abstain", "", "", ""], "30000")
+    expect act(city.clerk, lost, "close").text_at("status") == "defeated"
+  })
+}
+
 test "a member who has left the council is dropped from the count, unless they had voted" {
   with_server(() => {
     (city, council) = (open_city(), seat_council())
