@@ -333,15 +333,18 @@ fn Model.take_ballots(edit self, city: City, council: Council, at: Int, meeting:
 fn Model.close_vote(edit self, city: City, council: Council, at: Int) {
   asked = @asked[at]
   counted = asked.present.filter(it => asked.admits(council, it))
+  in_favor = Member.all.filter(it => asked.ballots.get(it) == :yes)
+  missing = @policy.majority.needed[counted.size] - in_favor.size
+  has_quorum = counted.size >= @policy.quorum
   is_closed = @could_act(at, act(city.clerk, asked.id, "close"), [
     ("409 routine", not @needs_vote(asked)),
-    ("409 no_quorum", counted.size < @policy.quorum),
+    ("409 no_quorum", not has_quorum),
+    ("409 ballots_outstanding", has_quorum and 0 < missing <= counted.size - asked.ballots.size),
   ])
   if not is_closed { return }
 
   @asked[at].present = counted
-  in_favor = Member.all.filter(it => asked.ballots.get(it) == :yes)
-  if in_favor.size < @policy.majority.needed[counted.size] {
+  if missing > 0 {
     @asked[at].status = "defeated"
   } else if asked.cents > @free(asked.from) {
     @asked[at].status = "unfunded"

@@ -162,6 +162,12 @@ pub State is saved_state.Stored {
     )
     proved require kept_votes
 
+    kept_open = tx.keeps_rule(
+      "a transfer isn't defeated while those who haven't voted could pass it",
+      only_ballots_defeat(before, after),
+    )
+    proved require kept_open
+
     kept_attendance = tx.keeps_rule(
       "attendance lists members, and closing a vote drops only those who have left the council",
       keeps_attendance(before, after),
@@ -550,6 +556,11 @@ fn has_seat(before: State, vote: Vote, member: Str) -> Bool {
   vote.ballots.has(member) or before.role_of(member) == :council_member
 }
 
+fn passes(majority: Majority, in_favor: Size, present: Size) -> Bool {
+  margin = in_favor * majority.denominator - present * majority.numerator
+  margin > 0 or (margin == 0 and majority.comparison is :at_least)
+}
+
 fn follows_votes(before: State, after: State) -> Bool {
   after.transfers.all_changes(before.transfers, (_, _, now) => {
     transfer = now else return true
@@ -557,15 +568,25 @@ fn follows_votes(before: State, after: State) -> Bool {
     if transfer.status is :pending | :withdrawn { return true }
     Policy { majority, quorum, .. } = before.years.get(transfer.year)?.policy else return false
     in_favor = vote.present.count(member => vote.ballots.get(member) == :yes)
-    margin = in_favor * majority.denominator - vote.present.size * majority.numerator
-    has_passed = margin > 0 or (margin == 0 and majority.comparison is :at_least)
     vote.present.all(member => has_seat(before, vote, member))
       and vote.present.size >= quorum
-      and has_passed == (transfer.status is :applied | :unfunded)
+      and passes(majority, in_favor, vote.present.size) == (transfer.status is :applied | :unfunded)
   })
 }
 
-// The rule above counts whoever is present once the vote has closed, so that can't be just anyone.
+// A defeat has to stand even if everyone is in favor who hasn't voted no or abstained.
+fn only_ballots_defeat(before: State, after: State) -> Bool {
+  after.transfers.all_changes(before.transfers, (_, _, now) => {
+    transfer = now else return true
+    if transfer.status is not :defeated { return true }
+    vote = transfer.vote else return false
+    year = before.years.get(transfer.year) else return false
+    at_most = vote.present.count(member => vote.ballots.get(member) is not some(:no | :abstain))
+    not passes(year.policy.majority, at_most, vote.present.size)
+  })
+}
+
+// The rules above count whoever is present once the vote has closed, so that can't be just anyone.
 fn keeps_attendance(before: State, after: State) -> Bool {
   after.transfers.all_changes(before.transfers, (_, was, now) => {
     transfer = now else return true

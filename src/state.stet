@@ -6,7 +6,7 @@ import error
 import server/saved_state { Tx }
 import server/store
 import ./account { Account, AccountKey, Entry, Hold }
-import ./policy { Policy }
+import ./policy { Majority, Policy }
 import ./transfer { Transfer, Vote }
 import ./values { Code, Dollars, Name, Stamp, Total }
 

@@ -588,6 +588,18 @@ test "a vote needs a quorum, and the city's majority decides it" {
   expect broken_rule(city, "cleo", state => apply(edit state, "cleo")) == rule
 }
 
+test "a transfer isn't defeated while those who haven't voted could pass it" {
+  var city = city_asked_for(500)
+  set_vote(edit city, ["m0", "m1", "m2", "m3"], ["m0", "m1"])
+  edit_vote(edit city, vote => vote.ballots["m2"] = :no)
+  expect broken_rule(city, "cleo", state => decide(edit state, :defeated, "cleo"))
+    == "a transfer isn't defeated while those who haven't voted could pass it"
+
+  last: transfer.Choice = each(:no, :abstain)
+  edit_vote(edit city, vote => vote.ballots["m3"] = last)
+  expect broken_rule(city, "cleo", state => decide(edit state, :defeated, "cleo")) == ""
+}
+
 test "exactly two thirds is at least two thirds, and isn't more" {
   comparison = each(policy.Comparison.all)
   var city = city_asked_for(500)
