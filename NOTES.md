@@ -3,8 +3,6 @@
 ## Open questions about the spec
 Each has the answer that the program gives today.
 
-- **May the clerk close a vote before everyone present has voted?** Yes, so one that's closed at once
-  is defeated. The alternative is to wait for a ballot from each, which lets a silent member stall it.
 - **Should a restriction name the contract that it covers?** Today it doesn't, and takes free money
   first. So in a $1,000 account, restricting a $600 contract's money also ties up the other $400.
   Paying the contract doesn't reduce the restriction. Until finance releases that part, money that the
@@ -20,7 +18,8 @@ Each has the answer that the program gives today.
    small it is and however many arrive together.
 3. The council passes a transfer only with a quorum present and the city's majority in favor, and
    each member casts only their own vote, which counts once. Once it's cast, nobody else can keep it
-   from being counted.
+   from being counted. A transfer is never defeated while the members present who haven't voted
+   could still pass it.
 4. A transfer takes effect once, in full, and nothing else changes an adopted appropriation. So the
    budget's total never changes.
 5. Only a department's head asks to move its money, and only a finance officer or the council
@@ -46,8 +45,10 @@ Each has the answer that the program gives today.
 - A member can change their ballot until the vote closes. Once they have one, they stay present for
   that vote, even if they're revoked. A revoked member without one can't be listed, and is dropped at
   the close. An attendance with both faults gets `not_a_member`, and not `already_voted`.
-- The majority is of the members who are present when the clerk closes the vote. One who abstains or
-  doesn't vote counts toward the quorum, and has the effect of a no.
+- The majority is of the members who are present when the clerk closes the vote. An abstention is a
+  ballot, which counts toward the quorum and has the effect of a no.
+- A vote can close before everyone has voted, if it has passed or their ballots couldn't pass it. The
+  clerk can take a member who hasn't voted off the attendance.
 - A majority has to be a share that a tie doesn't reach and a unanimous vote does.
 - `unfunded` is final, even if the hold that caused it is then released.
 - A reversal is for the whole amount, and is requested by the department that received it. It's

@@ -74,7 +74,7 @@ Send an `Idempotency-Key` header with a write, and a retry within a day won't do
 | | `POST /transfers/:id/withdraw` | Withdraws a pending request |
 | | `POST /transfers/:id/reversal` | `reason`. Requests that the money they received go back |
 | Clerk | `PUT /transfers/:id/attendance` | `present`, the members' ids. It has to list everyone who has voted, or gets 409 `already_voted` |
-| | `POST /transfers/:id/close` | Closes the vote, and applies the transfer if it passed |
+| | `POST /transfers/:id/close` | Closes the vote, and applies the transfer if it passed. Gets 409 `no_quorum`, or else `ballots_outstanding` if it's failing and those who haven't voted could pass it |
 | Council member | `PUT /transfers/:id/ballot` | `choice`: `yes`, `no` or `abstain` |
 | Anyone signed in | `GET /years/:year/budget` | Funds, departments and accounts, with their totals |
 | | `GET /years/:year/departments/:code` | The department's yearly total, and the threshold |

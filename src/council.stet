@@ -84,7 +84,7 @@ fn cast_ballot(caller: SignedIn<Text>, request: Request, id: Str, ballot: Ballot
   })
 }
 
-// Without a quorum there's no decision, so the vote stays open.
+// The vote stays open if it has no quorum, or if it's only failing for want of ballots.
 fn close_vote(caller: SignedIn<Text>, request: Request, id: Str) -> Response {
   database.write(request, caller, (state, tx) => {
     access.permit(state, tx, :clerk)
@@ -107,6 +107,13 @@ fn close_vote(caller: SignedIn<Text>, request: Request, id: Str) -> Response {
 
     transfer = Transfer { ..open, vote }
     if not policy.majority.is_reached(vote.in_favor().size, present) {
+      if policy.majority.is_reached(vote.most_in_favor(), present) {
+        fail error.conflict(
+          "those who haven't voted could still pass it",
+          code: "ballots_outstanding",
+        )
+      }
+
       transfers.decide(edit state, tx, id, transfer, :defeated)
     } else if transfer.amount > state.account(transfer.source()).available() {
       transfers.decide(edit state, tx, id, transfer, :unfunded)

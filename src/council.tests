@@ -74,10 +74,10 @@ test "a transfer that the council passes takes effect once, and shows who voted 
   })
 }
 
-test "a tie is defeated, and so is a vote where too many abstain or stay silent" {
+test "a tie is defeated, and so is a vote where too many abstain" {
   with_server(() => {
     (city, council) = (open_city(), seat_council())
-    rest = each("no", "abstain", "")
+    rest = each("no", "abstain")
     id = put_to_vote(city, council, ["yes", "yes", rest, rest])
     closed = act(city.clerk, id, "close")
     expect closed.text_at("status") == "defeated" and not closed.contains("authorized_by")
@@ -89,6 +89,8 @@ test "a vote can't close without a quorum, however it was lost" {
   with_server(() => {
     (city, council) = (open_city(), seat_council())
     expect refusal(act(city.clerk, ask(city.police, "fleet", "trails", "500"), "close"))
+      == "409 no_quorum"
+    expect refusal(act(city.clerk, put_to_vote(city, council, ["", ""]), "close"))
       == "409 no_quorum"
 
     id = put_to_vote(city, council, ["yes", "yes", ""])
@@ -102,6 +104,11 @@ test "a vote can't close without a quorum, however it was lost" {
 
     // With a quorum again, this is two of four.
     _ = city.record_present(id, ["m0", "m1", "m3", "m4"])
+    for member in council[3..] {
+      expect refusal(act(city.clerk, id, "close")) == "409 ballots_outstanding"
+      _ = vote(member, id, "no")
+    }
+
     expect act(city.clerk, id, "close").text_at("status") == "defeated"
   })
 }
@@ -213,20 +220,27 @@ test "not even the council moves money that was tied up during the vote" {
   })
 }
 
-test "a ballot that arrives with the close is either counted or refused" {
+test "a ballot that arrives with the close is counted, or refused only if it wasn't needed" {
   with_server(() => {
     (city, council) = (open_city(), seat_council())
-    id = put_to_vote(city, council, ["yes", "no", ""])
+    is_needed = each(true, false)
+    id = put_to_vote(city, council, ["yes", if is_needed { "no" } else { "yes" }, ""])
     (ballot, closed) = simulate(
       only: [],
       () => tasks.all(
         () => vote(council[2], id, "yes").status(),
-        () => act(city.clerk, id, "close").text_at("status"),
+        () => act(city.clerk, id, "close"),
       ),
     )
 
-    expect closed == if ballot == 200 { "applied" } else { "defeated" }
-    expect ballot is 200 | 409
+    expect ballot == 200 or (ballot == 409 and not is_needed)
+    if closed.status() == 200 {
+      expect closed.text_at("status") == "applied"
+      expect closed.json_at("authorized_by.people").contains("m2") == (ballot == 200)
+    } else {
+      expect is_needed and refusal(closed) == "409 ballots_outstanding"
+      expect act(city.clerk, id, "close").text_at("status") == "applied"
+    }
   })
 }
 

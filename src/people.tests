@@ -2,7 +2,7 @@ import tasks
 import server/scenarios { anonymous, count_writes_containing, kill, set_disk_fault, start, wait }
 import server/two_worlds
 import ./city { account_json, act, add_person, admin, appoint, ask, open_city, policy_json }
-import ./city { refusal, with_amount, with_server, with_token }
+import ./city { refusal, vote, with_amount, with_server, with_token }
 
 with scenarios
 
@@ -70,7 +70,9 @@ test "nothing that others are sent depends on someone's token" {
     _ = admin().post("/years/2028/open", "")
     body = with_amount("2", [("from", "fleet"), ("to", "trails"), ("reason", "A reason")])
     large = city.police.post("/years/2028/transfers", body).text_at("id")
-    _ = city.record_present(large, ["max"])
+    voter = appoint("val", "council_member")
+    _ = city.record_present(large, ["max", "val"])
+    _ = vote(voter, large, "no")
     expect act(city.clerk, large, "close").status() == 200
   })
 }

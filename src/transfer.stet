@@ -30,6 +30,11 @@ pub fn Vote.in_favor(self) -> List<Text> {
   @present.keys().filter(member => @ballots.get(member) == :yes)
 }
 
+// How many would be in favor if everyone present without a ballot voted yes.
+pub fn Vote.most_in_favor(self) -> Size {
+  @present.count(member => @ballots.get(member) is none | some(:yes))
+}
+
 pub data Transfer {
   year: Int,
   department: Code,  // The one that owns `from`.
