@@ -115,8 +115,8 @@ pub fn City.commit(self, account: Str, amount: Str, restriction: Str = "") -> Re
   @finance.post("/years/{@year}/accounts/{account}/commitments", body)
 }
 
-pub fn City.restrict(self, account: Str, amount: Str) -> Reply {
-  body = with_amount(amount, [("purpose", "A purpose")])
+pub fn City.restrict(self, account: Str, amount: Str, commitment: Str = "") -> Reply {
+  body = with_amount(amount, [("purpose", "A purpose"), ("commitment", commitment)])
   @finance.post("/years/{@year}/accounts/{account}/restrictions", body)
 }
 

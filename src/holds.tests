@@ -1,6 +1,7 @@
 import tasks
 import server/scenarios
-import ./city { City, act, admin, ask, drafted_city, figure, open_city, refusal, with_server }
+import ./city { City, act, admin, ask, drafted_city, figure, open_city, open_large_city, refusal }
+import ./city { with_server }
 import ./values { Dollars }
 
 with scenarios
@@ -33,6 +34,42 @@ test "a commitment can use restricted money only by naming the account's restric
     expect refusal(city.commit("training", "1", contract)) == "422 unknown_hold"
     expect figure("training", "restricted") == "400.00"
     expect figure("training", "available") == "100.00"
+  })
+}
+
+test "a restriction that names no contract takes only available money" {
+  with_server(() => {
+    city = open_large_city()
+    expect city.commit("fleet", "60000").status() == 201
+    for amount in ["100000", "40000.01"] {
+      expect refusal(city.restrict("fleet", amount)) == "409 not_enough_money"
+    }
+
+    expect city.restrict("fleet", "40000").status() == 201
+  })
+}
+
+fn fleet_figures() -> Text {
+  names = ["spent", "committed", "restricted", "available"]
+  names.map(name => "{name} {figure("fleet", name).trim_suffix(".00")}").join(", ")
+}
+
+test "a restriction that names a contract covers just that, and gets what's released from it" {
+  with_server(() => {
+    city = open_large_city()
+    contract = city.commit("fleet", "60000").text_at("id")
+    expect refusal(city.restrict("fleet", "59999", contract)) == "422 wrong_amount"
+
+    law = city.restrict("fleet", "60000", contract)
+    expect law.json_at("amount") == "60000.00" and law.json_at("remaining") == "0.00"
+    expect fleet_figures() == "spent 0, committed 60000, restricted 0, available 40000"
+    expect admin().get("/years/2027/accounts/fleet/holds").text_at("items.0.restriction")
+      == law.text_at("id")
+    expect refusal(city.restrict("fleet", "60000", contract)) == "409 already_restricted"
+
+    expect city.spend("fleet", "45000", contract).status() == 201
+    expect city.release("fleet", "15000", contract).status() == 201
+    expect fleet_figures() == "spent 45000, committed 0, restricted 15000, available 40000"
   })
 }
 
