@@ -66,6 +66,7 @@ test "nothing that others are sent depends on someone's token" {
     expect act(city.finance, id, "approve").status() == 200
     back = city.police.post("/transfers/{id}/reversal", `{"reason":"A mistake"}`).text_at("id")
     expect act(city.finance, back, "reject").status() == 200
+    expect act(city.police, ask(city.police, "fleet", "trails", "5"), "withdraw").status() == 200
 
     _ = admin().post("/years/2028/open", "")
     body = with_amount("2", [("from", "fleet"), ("to", "trails"), ("reason", "A reason")])
