@@ -197,25 +197,6 @@ fn Model.clear_of(self, place: Place, kinds: [Kind]) -> Int {
 
 fn Model.free(self, place: Place) -> Int { @clear_of(place, Kind.all) }
 
-// A restriction may cover a contract, unless that was made from another restriction.
-fn Model.restrictable(self, place: Place) -> Int {
-  from_laws = @held.sum(it => if it.place == place and it.source is not none { it.left } else { 0 })
-  max(@clear_of(place, [:restriction]) - from_laws, 0)
-}
-
-// A restriction may cover committed money, which can't be used a second time. The rest of the
-// account's money is dealt out to its restrictions, oldest first.
-fn Model.usable(self, held: Held) -> Int {
-  if held.kind is :commitment { return held.left }
-  var pool = @clear_of(held.place, [:commitment])
-  for law in @held {
-    if law.id == held.id { break }
-    if law.place == held.place and law.kind is :restriction { pool -= min(law.left, pool) }
-  }
-
-  min(held.left, pool)
-}
-
 // How much more this account's department can move without the council. It may be negative.
 fn Model.headroom(self, place: Place) -> Int {
   @policy.threshold.cents - @moved(it => it.from.department == place.department)
@@ -382,7 +363,7 @@ fn Model.spend(edit self, city: City, place: Place, sum: Sum) {
 }
 
 fn Model.hold(edit self, city: City, place: Place, kind: Kind, sum: Sum) {
-  limit = if kind is :commitment { @free(place) } else { @restrictable(place) }
+  limit = @free(place)
   cents = sum.cents(limit)
   reply = match kind {
     :commitment => city.commit(place.name, dollars(cents))
@@ -395,11 +376,10 @@ fn Model.hold(edit self, city: City, place: Place, kind: Kind, sum: Sum) {
 }
 
 fn Model.commit_from(edit self, city: City, at: Int, sum: Sum) {
-  Held { id, place, kind, .. } = @held[at]
-  limit = @usable(@held[at])
-  cents = sum.cents(limit)
+  Held { id, place, kind, left, .. } = @held[at]
+  cents = sum.cents(left)
   reply = city.commit(place.name, dollars(cents), id)
-  if @was_accepted(reply, [("422 unknown_hold", kind is :commitment), (too_much, cents > limit)]) {
+  if @was_accepted(reply, [("422 unknown_hold", kind is :commitment), (too_much, cents > left)]) {
     @held[at].left -= cents
     @held.push(Held {
       id: reply.text_at("id"),
@@ -413,10 +393,9 @@ fn Model.commit_from(edit self, city: City, at: Int, sum: Sum) {
 }
 
 fn Model.pay_from(edit self, city: City, at: Int, sum: Sum) {
-  Held { id, place, .. } = @held[at]
-  limit = @usable(@held[at])
-  cents = sum.cents(limit)
-  if @was_accepted(city.spend(place.name, dollars(cents), id), [(too_much, cents > limit)]) {
+  Held { id, place, left, .. } = @held[at]
+  cents = sum.cents(left)
+  if @was_accepted(city.spend(place.name, dollars(cents), id), [(too_much, cents > left)]) {
     @held[at].left -= cents
     @entered.push(Entered { place, kind: "expenditure", cents })
   }
@@ -598,6 +577,38 @@ test "the server agrees with a plain model" (
     expect admin().post("/years/{years[0].year}/close", "").status() == 200
     years[0].is_closed = true
     take_steps(city, edit years, edit council, after_closing)
+  })
+}
+
+// Something that finance does to the fleet account.
+type Bookkeeping =
+  | commit(Sum)
+  | restrict(Sum)
+  | commit_from(Pick, Sum)
+  | pay_from(Pick, Sum)
+  | release(Pick, Sum)
+  | receive
+
+fn Bookkeeping.step(self) -> Step {
+  match self {
+    :commit(sum) => :commit(:fleet, sum)
+    :restrict(sum) => :restrict(:fleet, sum)
+    :commit_from(pick, sum) => :commit_from(pick, sum)
+    :pay_from(pick, sum) => :pay_from(pick, sum)
+    :release(pick, sum) => :release(pick, sum)
+    :receive => :ask_and_settle(:trails, :fleet, :fixed(:whole), :unanimous)
+  }
+}
+
+// The test above spreads its steps over six accounts, so its holds meet less often.
+test "one busy account's books agree with the model" (steps: [Bookkeeping; 60]) {
+  set_time_limit(120s)
+  with_server(() => {
+    city = City { ..drafted_city(), year: 2030 }
+    var council = Council { clients: [] }
+    var model = open_year(city, 2030, Policy { threshold: :high, majority: :simple, quorum: 1 })
+    for step in steps { model.step(city, edit council, step.step()) }
+    model.compare()
   })
 }
 

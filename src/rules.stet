@@ -77,7 +77,7 @@ pub State is saved_state.Stored {
     proved require kept_tied
 
     kept_cover = tx.keeps_rule(
-      "only free money is newly spent or committed",
+      "only free money is newly spent, committed or restricted",
       uses_only_free_money(before, after),
     )
     proved require kept_cover
@@ -379,8 +379,8 @@ fn uses_only_free_money(before: State, after: State) -> Bool {
   after.accounts.all_changes(before.accounts, (_, was, now) => {
     (some(earlier), some(later)) = (was, now) else return true
     used = later.spent + later.committed
-    if used <= earlier.spent + earlier.committed { return true }
-    used <= later.appropriation() and tied_up(later) <= max(tied_up(earlier), later.appropriation())
+    used <= max(earlier.spent + earlier.committed, later.appropriation())
+      and tied_up(later) <= max(tied_up(earlier), later.appropriation())
   })
 }
 

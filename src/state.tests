@@ -180,8 +180,8 @@ test "spending can't be taken back" {
     == "an account's figures add up its records"
 }
 
-test "only free money is newly spent or committed" {
-  rule = "only free money is newly spent or committed"
+test "only free money is newly spent, committed or restricted" {
+  rule = "only free money is newly spent, committed or restricted"
   var city = small_city()
   expect broken_rule(city, "fay", state => commit(edit state, 1000.01)) == rule
 
@@ -189,6 +189,12 @@ test "only free money is newly spent or committed" {
   _ = city.accounts.update(fleet, account => account.restricted = 900)
   expect broken_rule(city, "fay", state => spend(edit state, 100)) == ""
   expect broken_rule(city, "fay", state => spend(edit state, 100.01)) == rule
+
+  // Of this account's $1,000, $200 is committed and $200 is restricted.
+  held = city_with_holds()
+  expect broken_rule(held, "fay", state => put_hold(edit state, "new", :restriction, 600)) == ""
+  expect broken_rule(held, "fay", state => put_hold(edit state, "new", :restriction, 600.01))
+    == rule
 
   // The restriction also covers a commitment, which leaves $400 of it to use.
   put_hold(edit city, "contract", :commitment(none), 600)
@@ -445,10 +451,12 @@ test "spent, committed and restricted money never moves" {
 test "one change can't both move money and release it, or hold it" {
   rule = "spent, committed and restricted money never moves"
   var city = city_asked_for(50)
-  expect broken_rule(city, "fay", state => {
-    apply(edit state)
-    put_hold(edit state, "law", :restriction, 1000)
-  }) == rule
+
+  // An earlier rule refuses this change first, so this one is asked by itself.
+  var after = copy city
+  apply(edit after)
+  put_hold(edit after, "law", :restriction, 1000)
+  expect not protects_money(city, after)
 
   put_hold(edit city, "law", :restriction, 1000)
   expect broken_rule(city, "fay", state => {
@@ -458,15 +466,16 @@ test "one change can't both move money and release it, or hold it" {
   }) == rule
 }
 
-// Of the account's $1,000, $300 is under a law, and a third of that is committed.
+// Of the account's $1,000, $300 is under a law, and a third of that is committed. An earlier rule
+// refuses this change first, so this one is asked by itself.
 test "money isn't restricted once it's spent, or twice" {
   var city = city_with_holds()
   spend(edit city, 50)
   amount: values.PositiveAmount = each(350, 350.01)
-  expect broken_rule(city, "fay", state => {
-    put_hold(edit state, "new", :restriction, 300)
-    put_hold(edit state, "another", :restriction, amount)
-  }) == if amount == 350 { "" } else { "money isn't restricted once it's spent, or twice" }
+  var after = copy city
+  put_hold(edit after, "new", :restriction, 300)
+  put_hold(edit after, "another", :restriction, amount)
+  expect restricts_money_once(city, after) == (amount == 350)
 }
 
 // The account has $1,000. "law" has $200 left and $200 is committed, so "new" has $600 to use.
