@@ -3,17 +3,21 @@
 ## Open questions about the spec
 Each has the answer that the program gives today.
 
-- **Should a restriction name the contract that it covers?** Today it doesn't, and takes free money
-  first. So in a $1,000 account, restricting a $600 contract's money also ties up the other $400.
-  Paying the contract doesn't reduce the restriction. Until finance releases that part, money that the
-  account receives is tied up too, and can be spent under the restriction. Naming the contract would
-  settle both, and would need a new field in the request.
+- **Which contract does an older restriction cover?** Its record doesn't say, so this goes by amount.
+  A new restriction can name any contract whose money the older ones don't need, and otherwise gets
+  409 `not_enough_money`, after its other refusals. Finance can release an older one to make room.
+- **May a head withdraw a request once members have voted on it?** Yes. The ballots stay in the
+  record, but the vote has no result, and the head can ask again. The alternative is to refuse that
+  from the first ballot on.
+- **Should a vote's roll calls have a limit?** They have none, and each reply about the transfer has
+  them all, so a clerk who records very many slows that vote.
 
 ## Rules that must always hold
 1. Money that's spent, committed to a contract or restricted by law never moves, even if it was
    still free when the transfer was requested. Only a recorded release frees it, and a canceled
    contract's restricted money stays restricted. No dollar is under two restrictions, and no
-   restriction uses another's money.
+   restriction uses another's money. A new restriction ties up only the money that it was given, and
+   no more than its amount is ever spent under it, counting its contracts.
 2. No transfer takes a department's yearly total past the threshold without the council, however
    small it is and however many arrive together.
 3. The council passes a transfer only with a quorum present and the city's majority in favor, and
@@ -59,20 +63,20 @@ Each has the answer that the program gives today.
   in one account, so a restricted fund takes one for each of its accounts. Other money may cross from
   one fund to another.
 - Spending is never taken back, even if it was recorded by mistake.
-- A restriction can cover money that's committed, but not money that's spent, held by another
-  restriction or committed from one. If a contract that it covers is then paid, the restriction keeps
-  its full amount until finance releases the part that was used.
-- If an account's restrictions add up to more than its uncommitted money, the oldest has first call
-  on that, and on any that's released or received later.
 - Releasing a commitment that was made from a restriction returns its money to that restriction.
 - Holds, spending and transfers need an open year, and several years can be open at once. Closing one
   is final, and is allowed with contracts unpaid and requests pending. Those can then never be paid,
   released or decided, and nothing carries over.
 - A person has one role, for good. Someone who changes jobs gets a new id, and ids are never reused.
   A new token lets a revoked person back in.
-- One amount is at most $100 billion, a year has at most 20,000 accounts, and at most 1,000 members
-  are present at a vote. A name has up to 200 characters, and a description up to 2,000.
+- One amount is at most $100 billion, a year has at most 20,000 accounts, and an attendance lists at
+  most 1,000 members. A name has up to 200 characters, and a description up to 2,000.
 
 ### Data that earlier versions saved
 - A decided transfer keeps its result and `authorized_by`, even if a ballot wasn't counted. In a vote
   that's still open, everyone with a ballot is present. Both begin with no `roll_calls`.
+- An older restriction, from before they could name a contract, may cover committed money. If a
+  contract that it covers is paid, it keeps its full amount until finance releases the part that was
+  used.
+- If older restrictions add up to more than the account's uncommitted money, the oldest has first call
+  on that, and on any that's released or received later. They have none on a new restriction's money.

@@ -65,7 +65,7 @@ Send an `Idempotency-Key` header with a write, and a retry within a day won't do
 | | `POST /years/:year/open`, `/close` | Adopts the draft's budget, or ends the year |
 | Finance officer | `PUT /funds/:code`, `/departments/:code` | `name` |
 | | `PUT ACCOUNT`, `DELETE ACCOUNT` | `name`, `fund`, `department`, `appropriation`. For a draft, though an open year can get a new account with 0 |
-| | `POST ACCOUNT/restrictions` | `amount`, `purpose`. Makes a hold |
+| | `POST ACCOUNT/restrictions` | `amount`, `purpose`, `commitment`?. Makes a hold, from free money or over that commitment |
 | | `POST ACCOUNT/commitments` | `amount`, `contract`, `restriction`?. Makes a hold, from free money or from that restriction |
 | | `POST ACCOUNT/expenditures` | `amount`, `description`, `hold`?. Spends free money, or that hold's |
 | | `POST ACCOUNT/releases` | `amount`, `description`, `hold`. Releases all or part of a hold |
@@ -88,6 +88,12 @@ passed it when its money was no longer free. An applied one has `authorized_by`,
 approved it or the members who voted for it. Its `vote` has who is `present`, their `ballots`, and
 `roll_calls`, which is every attendance that was accepted, oldest first, each with its sorted
 `present` and who `recorded` it and when.
+
+A restriction that names a `commitment` covers just what remains of it, and the commitment then counts
+as made from that restriction. So the restriction starts with `remaining` 0, the account's figures
+don't change, and whatever is released from the contract goes to the restriction. Its refusals are
+422 `unknown_hold` if that isn't one of the account's commitments, then 409 `already_restricted`, then
+422 `wrong_amount`.
 
 ## What's proved, and what's tested
 

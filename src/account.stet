@@ -25,15 +25,15 @@ pub fn Account.appropriation(self) -> Dollars {
   @adopted + @transferred_in - @transferred_out
 }
 
-// What's free to transfer, commit or spend. A law can restrict money that's already committed, so
-// the claims on an account can add up to more than it has. Then nothing is free.
+// What's free to transfer, commit, restrict or spend. An older restriction may cover money that's
+// also committed, so the claims on an account can add up to more than it has. Then nothing is free.
 pub fn Account.available(self) -> Dollars { max(@uncommitted() - @restricted, 0) }
 
 // What's free, or restricted and not yet used.
 pub fn Account.uncommitted(self) -> Dollars { @appropriation() - @spent - @committed }
 
-// A commitment may be made from a restriction, whose id it keeps. If it's released, its money goes
-// back there, and doesn't become free.
+// A commitment may be made from a restriction, or put under one later, and then has its id. If it's
+// released, its money goes there, and doesn't become free.
 pub type HoldKind = commitment(Text?) | restriction
 
 pub data Hold {
@@ -43,6 +43,10 @@ pub data Hold {
   amount: PositiveAmount,
   remaining: Amount,
   recorded: Stamp,
+
+  // This is true of every new hold. An older restriction, from before they could name a contract,
+  // may cover committed money, so some of what remains of it may not be there to use.
+  has_own_money: Bool = false,
 }
 
 pub type EntryKind = expenditure | release

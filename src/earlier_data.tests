@@ -1,16 +1,18 @@
 // Data that earlier versions could save, and that today's routes and rules refuse to.
+import json
 import system
+import tasks
 import server/rules
 import server/saved_state { Tx }
 import server/scenarios { run_command, start }
 import server/store
-import ./account { Account, AccountKey }
-import ./city { City, act, admin, admin_token, refusal, seat_council, staffed_city }
+import ./account { Account, AccountKey, Hold, HoldKind }
+import ./city { City, act, admin, admin_token, ask, figure, refusal, seat_council, staffed_city }
 import ./main
 import ./policy { Majority, Policy }
 import ./state { Year }
 import ./transfer { Choice, TransferV1, Vote }
-import ./values { Stamp }
+import ./values { Dollars, PositiveAmount, Stamp }
 
 with scenarios
 
@@ -18,6 +20,7 @@ with scenarios
 type EarlierState {
   years: store.Table<Int, Year> = store.Table(),
   accounts: store.Table<AccountKey, Account> = store.Table(),
+  holds: store.Table<Text, Hold> = store.Table(),
   transfers: store.Table<Text, TransferV1> = store.Table(),
 }
 
@@ -40,7 +43,7 @@ fn add_budget(edit state: EarlierState) {
 }
 
 // Starts today's server on a small budget, and whatever `add` saved with it.
-pub fn with_earlier_data(add: pure fn(edit EarlierState), scene: fn(City)) {
+fn with_earlier_data(add: pure fn(edit EarlierState), scene: fn(City)) {
   scenarios.run(
     () => if Env.args().is_empty() {
       main.main()
@@ -106,5 +109,197 @@ test "an earlier vote counts every ballot if it's still open, and otherwise keep
     }
 
     expect act(city.clerk, "open", "close").text_at("status") == "defeated"
+  })
+}
+
+const fleet: AccountKey = (2027, "fleet")
+
+// Holds are in the order of their ids.
+fn add_hold(edit state: EarlierState, id: Str, kind: HoldKind, amount: PositiveAmount) {
+  recorded = stamp("fay")
+  hold = Hold { account: fleet, kind, description: "Why", amount, remaining: amount, recorded }
+  state.holds.insert(id, hold)
+  _ = state.accounts.update(fleet, account => match kind {
+    :commitment(_) => account.committed += amount
+    :restriction => account.restricted += amount
+  })
+}
+
+fn restrict_everything(edit state: EarlierState) {
+  add_hold(edit state, "contract", :commitment(none), 600)
+  add_hold(edit state, "law", :restriction, 1000)
+}
+
+test "an older law may cover committed money, which isn't committed or restricted again" {
+  with_earlier_data(restrict_everything, city => {
+    expect figure("fleet", "available") == "0.00"
+    expect refusal(city.restrict("fleet", "0.01")) == "409 not_enough_money"
+    expect refusal(city.restrict("fleet", "600", "contract")) == "409 not_enough_money"
+    expect refusal(city.commit("fleet", "400.01", "law")) == "409 not_enough_money"
+    expect city.commit("fleet", "400", "law").status() == 201
+  })
+}
+
+test "an older law keeps its amount when its contract is paid, and takes money that's received" {
+  with_earlier_data(restrict_everything, city => {
+    expect city.spend("fleet", "600", "contract").status() == 201
+    expect act(city.finance, ask(city.parks, "trails", "fleet", "50"), "approve").status() == 200
+    expect figure("fleet", "restricted") == "1000.00" and figure("fleet", "available") == "0.00"
+    expect usable(city, "law") == 450
+  })
+}
+
+fn add_two_laws(edit state: EarlierState) {
+  add_hold(edit state, "contract", :commitment(none), 600)
+  add_hold(edit state, "grant", :restriction, 400)
+  add_hold(edit state, "law", :restriction, 600)
+}
+
+test "a law that covers a contract can't use an earlier law's money" {
+  with_earlier_data(add_two_laws, city => {
+    expect city.spend("fleet", "0.01", "law").status() == 409
+    expect city.commit("fleet", "0.01", "law").status() == 409
+
+    // The later law gets just what its contract no longer needs.
+    expect city.release("fleet", "100", "contract").status() == 201
+    expect refusal(city.spend("fleet", "100.01", "law")) == "409 not_enough_money"
+    expect city.spend("fleet", "100", "law").status() == 201
+    expect city.spend("fleet", "400", "grant").status() == 201
+  })
+}
+
+test "two laws that are used at once each keep to their own money" {
+  with_earlier_data(add_two_laws, city => {
+    statuses = simulate(
+      only: [],
+      () => tasks.all(
+        () => city.spend("fleet", "400", "law").status(),
+        () => city.release("fleet", "399.99", "contract").status(),
+        () => city.spend("fleet", "400", "grant").status(),
+      ),
+    )
+
+    expect statuses == (409, 201, 201)
+  })
+}
+
+fn add_three_laws(edit state: EarlierState) {
+  add_hold(edit state, "contract", :commitment(none), 400)
+  add_hold(edit state, "first", :restriction, 300)
+  add_hold(edit state, "second", :restriction, 200)
+  add_hold(edit state, "third", :restriction, 500)
+}
+
+test "a third law gets what two that are partly used leave it, to the cent" {
+  with_earlier_data(add_three_laws, city => {
+    expect city.spend("fleet", "100", "first").status() == 201
+    expect city.commit("fleet", "50", "first").status() == 201
+    for (law, amount) in [("third", "100"), ("second", "200"), ("first", "150")] {
+      expect refusal(city.spend("fleet", "{amount}.01", law)) == "409 not_enough_money"
+      expect city.spend("fleet", amount, law).status() == 201
+    }
+  })
+}
+
+// The two laws cover the $300 that's uncommitted, and $400 of the contracts' $700.
+fn cover_some_contracts(edit state: EarlierState) {
+  add_hold(edit state, "large", :commitment(none), 400)
+  add_hold(edit state, "small", :commitment(none), 300)
+  add_hold(edit state, "first", :restriction, 200)
+  add_hold(edit state, "second", :restriction, 500)
+}
+
+test "a new law can cover a contract that older ones leave room for, and they can't use its money" {
+  with_earlier_data(cover_some_contracts, city => {
+    expect city.commit("fleet", "200", "first").status() == 201
+    expect refusal(city.restrict("fleet", "400", "large")) == "409 not_enough_money"
+    law = city.restrict("fleet", "300", "small").text_at("id")
+    expect city.release("fleet", "250", "small").status() == 201
+    expect usable(city, law) == 250 and usable(city, "second") == 100
+
+    // Finance can give up an older law's cover, to record it again by its contract.
+    expect city.release("fleet", "399.99", "second").status() == 201
+    expect refusal(city.restrict("fleet", "400", "large")) == "409 not_enough_money"
+    expect city.release("fleet", "0.01", "second").status() == 201
+    expect city.restrict("fleet", "400", "large").status() == 201
+  })
+}
+
+type Hundreds = Int where 1 <= it <= 5
+type Pick = Int where 0 <= it < 8
+
+// Something that happens to the fleet account. The server may refuse it.
+type Step =
+  | restrict(Hundreds)
+  | cover(Pick)
+  | commit(Hundreds)
+  | spend(Hundreds)
+  | commit_from(Pick, Hundreds)
+  | pay_from(Pick, Hundreds)
+  | release(Pick, Hundreds)
+  | receive
+
+fn read_dollars(text: Str) -> Dollars { Dollars.read(text) else panic("it's an amount") }
+
+// Asks for far too much, since the refusal says "only 400.00 can be used for that".
+fn usable(city: City, restriction: Str) -> Dollars {
+  message = city.spend("fleet", "9999", restriction).text_at("message")
+  read_dollars(message.words().get(1) else panic("it gives an amount"))
+}
+
+fn remaining(hold: Str) -> Dollars {
+  page = json.parse(admin().get("/years/2027/accounts/fleet/holds").body)
+  for item in page.at("items").items() {
+    if item.at("id").text() == hold { return read_dollars(item.at("remaining").json()) }
+  }
+
+  panic("every hold is listed")
+}
+
+// This is about the harm, and doesn't know how the server shares money out between restrictions.
+test "each dollar can be used for one purpose, and no law loses one to another" (
+  steps: [Step; 30],
+) {
+  set_time_limit(120s)
+  with_earlier_data(cover_some_contracts, city => {
+    var ids: List<Text> = ["large", "small", "first", "second"]
+
+    // What each could use after the step before.
+    var laws = Map.of(ids[2..], id => (id, usable(city, id)))
+    for step in steps {
+      named: Text = match step {
+        :commit_from(pick, _) | :pay_from(pick, _) | :release(pick, _) => ids[pick % ids.size]
+        :cover(pick) => ids[pick % ids.size]
+        else => ""
+      }
+
+      reply = match step {
+        :restrict(n) => city.restrict("fleet", "{n}00")
+        :cover(_) => city.restrict("fleet", "{max(remaining(named), 1)}", named)
+        :commit(n) | :commit_from(_, n) => city.commit("fleet", "{n}00", named)
+        :spend(n) | :pay_from(_, n) => city.spend("fleet", "{n}00", named)
+        :release(_, n) => city.release("fleet", "{n}00", named)
+        :receive => act(city.finance, ask(city.parks, "trails", "fleet", "50"), "approve")
+      }
+
+      expect reply.status() is 200 | 201 | 409 | 422
+      if reply.status() == 201
+          and step is :restrict(_) | :cover(_) | :commit(_) | :commit_from(_, _) {
+        ids.push(reply.text_at("id"))
+        if step is :restrict(_) | :cover(_) { laws[reply.text_at("id")] = 0 }
+      }
+
+      var accounted_for =
+        ["spent", "committed", "available"].sum(name => read_dollars(figure("fleet", name)))
+      for id in laws.keys() {
+        now = usable(city, id)
+        if id != named { expect now >= laws[id] }
+        if id is not "first" | "second" { expect now == remaining(id) }
+        laws[id] = now
+        accounted_for += now
+      }
+
+      expect accounted_for == read_dollars(figure("fleet", "appropriation"))
+    }
   })
 }

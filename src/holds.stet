@@ -53,7 +53,7 @@ pub fn draw_restricted(edit state: State, key: AccountKey, id: Str, amount: Posi
     fail error.new(422, "that hold isn't a restriction", code: "unknown_hold")
   }
 
-  // A restriction that covers a contract has only the money that earlier ones leave it.
+  // An older restriction may cover a contract, so it has only the money that the others leave it.
   left = state.account(key).uncommitted() - state.restricted_ahead_of(key, id)
   accounts.check_covers(left.clamp(0, hold.remaining), amount)
   adjust(edit state, key, id, -amount)
@@ -65,19 +65,24 @@ pub fn return_restricted(edit state: State, key: AccountKey, id: Str, amount: Po
   adjust(edit state, key, id, amount)
 }
 
-fn add(
+// Returns the new hold's id. Nothing remains of it until it's adjusted.
+fn add_empty(
   edit state: State,
   edit tx: Tx,
   account: AccountKey,
   kind: HoldKind,
   description: Description,
   amount: PositiveAmount,
-) -> Response {
+) -> Text {
   id = tx.new_id()
-  hold = Hold { account, kind, description, amount, remaining: 0, recorded: access.stamp(tx) }
+  recorded = access.stamp(tx)
+  hold = Hold { account, kind, description, amount, remaining: 0, recorded, has_own_money: true }
   state.holds.insert(id, hold)
-  adjust(edit state, account, id, amount)
-  http.json_of(201, view(id, Hold { ..hold, remaining: amount }))
+  id
+}
+
+fn created(state: State, id: Str) -> Response {
+  http.json_of(201, view(id, state.holds.get(id) else panic("holds are never removed")))
 }
 
 data NewCommitment is Json { amount: PositiveAmount, contract: Description, restriction: Text? }
@@ -97,14 +102,30 @@ fn commit(
       none => accounts.check_covers(account.available(), new.amount)
     }
 
-    add(edit state, edit tx, key, :commitment(new.restriction), new.contract, new.amount)
+    id = add_empty(edit state, edit tx, key, :commitment(new.restriction), new.contract, new.amount)
+    adjust(edit state, key, id, new.amount)
+    created(state, id)
   })
 }
 
-data NewRestriction is Json { amount: PositiveAmount, purpose: Description }
+// Fails unless a new restriction of this amount can cover that commitment.
+fn check_restrictable(state: State, key: AccountKey, id: Str, amount: PositiveAmount) {
+  hold = named_hold(state, key, id)
+  :commitment(restriction) =
+    hold.kind else fail error.new(422, "that hold isn't a commitment", code: "unknown_hold")
+  if restriction is not none {
+    fail error.conflict("that commitment already has a restriction", code: "already_restricted")
+  }
 
-// A restriction may cover money that's committed, so that it stays put if the contract falls
-// through. A contract that was made from another restriction already has a law to go back to.
+  if amount != hold.remaining {
+    fail error.new(422, "{hold.remaining} remains of that commitment", code: "wrong_amount")
+  }
+}
+
+data NewRestriction is Json { amount: PositiveAmount, purpose: Description, commitment: Text? }
+
+// A restriction takes free money, or else covers what remains of one contract, so that the money
+// stays put if the contract falls through.
 fn restrict(
   caller: SignedIn<Text>,
   request: Request,
@@ -115,9 +136,22 @@ fn restrict(
   database.write(request, caller, (state, tx) => {
     key: AccountKey = (year, code)
     account = account_to_keep(state, tx, key)
+    match new.commitment {
+      some(contract) => check_restrictable(state, key, contract, new.amount)
+      none => accounts.check_covers(account.available(), new.amount)
+    }
+
+    // Older restrictions may cover a contract's money without naming it.
     unrestricted = account.appropriation() - account.spent - state.under_law(key)
     accounts.check_covers(max(unrestricted, 0), new.amount)
-    add(edit state, edit tx, key, :restriction, new.purpose, new.amount)
+
+    id = add_empty(edit state, edit tx, key, :restriction, new.purpose, new.amount)
+    match new.commitment {
+      some(contract) => _ = state.holds.update(contract, hold => hold.kind = :commitment(id))
+      none => adjust(edit state, key, id, new.amount)
+    }
+
+    created(state, id)
   })
 }
 

@@ -39,6 +39,15 @@ fn set_up(name: Str) -> Customer {
     _ = finance.post("{books}/{kind}", with_amount("1", [("description", "Why"), ("hold", hold)]))
   }
 
+  // One contract is left for a generated restriction to name.
+  orders = [0; 2].map(_ => {
+    order = with_amount("1", [("contract", "An order")])
+    finance.post("{year}/accounts/b/commitments", order).text_at("id")
+  })
+
+  cover = with_amount("1", [("purpose", "A law"), ("commitment", orders[0])])
+  expect finance.post("{year}/accounts/b/restrictions", cover).status() == 201
+
   ids = ["1", "1", "1", "1", "3", "3", "3"].map(amount => {
     body = with_amount(amount, [("from", "a"), ("to", "b"), ("reason", "Why")])
     head.post("{year}/transfers", body).text_at("id")

@@ -119,6 +119,7 @@ type Step =
   | spend(Place, Sum)
   | commit(Place, Sum)
   | restrict(Place, Sum)
+  | cover(Pick, Sum?)
   | commit_from(Pick, Sum)
   | pay_from(Pick, Sum)
   | release(Pick, Sum)
@@ -375,6 +376,22 @@ fn Model.hold(edit self, city: City, place: Place, kind: Kind, sum: Sum) {
   }
 }
 
+// Records a restriction that names this hold as its commitment.
+fn Model.cover(edit self, city: City, at: Int, sum: Sum) {
+  Held { id, place, kind, left, source, .. } = @held[at]
+  cents = sum.cents(left)
+  reply = city.restrict(place.name, dollars(cents), id)
+  is_accepted = @was_accepted(reply, [
+    ("422 unknown_hold", kind is :restriction),
+    ("409 already_restricted", source is not none),
+    ("422 wrong_amount", kind is :commitment and source is none and cents != left),
+  ])
+  if is_accepted {
+    @held[at].source = @held.size
+    @held.push(Held { id: reply.text_at("id"), place, kind: :restriction, cents, left: 0 })
+  }
+}
+
 fn Model.commit_from(edit self, city: City, at: Int, sum: Sum) {
   Held { id, place, kind, left, .. } = @held[at]
   cents = sum.cents(left)
@@ -453,6 +470,10 @@ fn Model.step(edit self, city: City, edit council: Council, step: Step) {
     :spend(place, sum) => @spend(city, place, sum)
     :commit(place, sum) => @hold(city, place, :commitment, sum)
     :restrict(place, sum) => @hold(city, place, :restriction, sum)
+    :cover(pick, sum) => {
+      at = pick.among(@held, it => it.kind is :commitment and it.source is none) else return
+      @cover(city, at, sum else :all)
+    }
     :commit_from(pick, sum) => {
       at = pick.among(@held, it => it.kind is :restriction) else return
       @commit_from(city, at, sum)
@@ -584,6 +605,7 @@ test "the server agrees with a plain model" (
 type Bookkeeping =
   | commit(Sum)
   | restrict(Sum)
+  | cover(Pick, Sum?)
   | commit_from(Pick, Sum)
   | pay_from(Pick, Sum)
   | release(Pick, Sum)
@@ -593,6 +615,7 @@ fn Bookkeeping.step(self) -> Step {
   match self {
     :commit(sum) => :commit(:fleet, sum)
     :restrict(sum) => :restrict(:fleet, sum)
+    :cover(pick, sum) => :cover(pick, sum)
     :commit_from(pick, sum) => :commit_from(pick, sum)
     :pay_from(pick, sum) => :pay_from(pick, sum)
     :release(pick, sum) => :release(pick, sum)

@@ -64,6 +64,12 @@ pub State is saved_state.Stored {
     )
     proved require kept_links
 
+    kept_kinds = tx.keeps_rule(
+      "a hold keeps its kind, except that a new restriction may cover an unrestricted contract",
+      keeps_kinds(before, after),
+    )
+    proved require kept_kinds
+
     kept_remains = tx.keeps_rule(
       "what remains of a hold changes by exactly its records",
       holds_add_up(before, after),
@@ -113,8 +119,8 @@ pub State is saved_state.Stored {
     proved require kept_laws
 
     kept_purposes = tx.keeps_rule(
-      "a restriction never uses an earlier one's money",
-      spares_earlier_restrictions(before, after),
+      "a restriction never uses another's money",
+      spares_other_restrictions(before, after),
     )
     proved require kept_purposes
 
@@ -242,8 +248,8 @@ fn keeps_books(before: State, after: State, tx: Tx) -> Bool {
   holds = after.holds.all_changes(before.holds, (_, was, now) => {
     later = now else return false
     is_true_record = match was {
-      some(earlier) => later == Hold { ..earlier, remaining: later.remaining }
-      none => is_true_stamp(later.recorded, tx)
+      some(earlier) => later == Hold { ..earlier, kind: later.kind, remaining: later.remaining }
+      none => is_true_stamp(later.recorded, tx) and later.has_own_money
     }
 
     is_true_record and may_keep_books(before, tx, later.account)
@@ -310,6 +316,19 @@ fn draws_on_own_holds(before: State, after: State) -> Bool {
   commitments and entries
 }
 
+fn keeps_kinds(before: State, after: State) -> Bool {
+  after.holds.all_changes(before.holds, (_, was, now) => {
+    (some(earlier), some(later)) = (was, now) else return true
+    if later.kind == earlier.kind { return true }
+    (:commitment(none), :commitment(some(id))) = (earlier.kind, later.kind) else return false
+    not before.holds.has(id)
+      and after.holds.get(id) is some(law)
+      and law.kind is :restriction
+      and law.account == later.account
+      and law.amount == later.remaining
+  })
+}
+
 // The id of the restriction that this hold was made from, if it's that kind of commitment.
 fn restriction_behind(state: State, hold: Text?) -> Text? {
   :commitment(restriction) = (try state.holds.get(try hold)).kind else return none
@@ -337,23 +356,23 @@ fn cents_gone(state: State, id: Str) -> Int {
   hold.amount.units - hold.remaining.units
 }
 
-// A hold loses what's paid from it, released from it or committed from it. A restriction gets back
-// what's released from its commitments.
+// A hold loses what's paid or released from it. A restriction also loses what its commitments hold
+// or have paid. What remains is never negative, so no more than its amount is ever spent under it.
 fn hold_adds_up(before: State, after: State, id: Str) -> Bool {
   entered = after.entries.total_change(before.entries, entry => {
     if entry.hold == id { entry.amount.units } else { 0 }
   })
 
   committed = after.holds.total_change(before.holds, hold => {
-    if hold.kind is :commitment(some(source)) and source == id { hold.amount.units } else { 0 }
+    if hold.kind is :commitment(some(source)) and source == id { hold.remaining.units } else { 0 }
   })
 
-  returned = after.entries.total_change(before.entries, entry => {
-    is_returned = entry.kind is :release and restriction_behind(after, entry.hold) == id
-    if is_returned { entry.amount.units } else { 0 }
+  paid = after.entries.total_change(before.entries, entry => {
+    is_paid = entry.kind is :expenditure and restriction_behind(after, entry.hold) == id
+    if is_paid { entry.amount.units } else { 0 }
   })
 
-  cents_gone(after, id) - cents_gone(before, id) == entered + committed - returned
+  cents_gone(after, id) - cents_gone(before, id) == entered + committed + paid
 }
 
 fn tied_up(account: Account) -> Dollars { account.spent + account.committed + account.restricted }
@@ -452,8 +471,8 @@ fn restricts_money_once(before: State, after: State) -> Bool {
   })
 }
 
-// A restriction may cover committed money, so some of what remains of it may not be there to use.
-fn spares_earlier_restrictions(before: State, after: State) -> Bool {
+// An older restriction may cover committed money, so not all that remains of it is there to use.
+fn spares_other_restrictions(before: State, after: State) -> Bool {
   after.holds.all_changes(before.holds, (id, _, now) => {
     hold = now else return true
     if hold.kind is not :restriction { return true }

@@ -41,13 +41,20 @@ pub type Phase = draft | open | closed
 
 pub data Year { phase: Phase, policy: Policy }
 
-pub data HoldIndexes { account: store.Index<AccountKey>, under_law: store.Index<AccountKey> }
+pub data HoldIndexes {
+  account: store.Index<AccountKey>,
+  under_law: store.Index<AccountKey>,
+  set_aside: store.Index<AccountKey>,
+}
 
 pub HoldIndexes is store.Indexes<Text, Hold> {
   fn add_keys(edit self, _id: Text, hold: Hold) {
     @account.add(hold.account)
     if hold.kind is :restriction | :commitment(some(_)) and hold.remaining > 0 {
       @under_law.add_amount(hold.account, hold.remaining.units)
+      if hold.kind is :restriction and hold.has_own_money {
+        @set_aside.add_amount(hold.account, hold.remaining.units)
+      }
     }
   }
 }
@@ -115,12 +122,14 @@ pub fn State.under_law(self, key: AccountKey) -> Total {
   Dollars.units(@holds.sum_by(it => it.under_law, key))
 }
 
-// What remains of the account's restrictions that were recorded before this hold.
+// What this restriction has to leave for the account's others. Those that have their own money come
+// first, and the older ones share the rest in the order that they were recorded.
 pub fn State.restricted_ahead_of(self, key: AccountKey, id: Str) -> Total {
-  var total: Total = 0
+  var total: Total = Dollars.units(@holds.sum_by(it => it.set_aside, key))
+  if @holds.get(id) is some(own) and own.has_own_money { return total - own.remaining }
   for row in @holds.all_with_key(it => it.under_law, key).before(id) {
     hold = row.value()
-    if hold.kind is :restriction { total += hold.remaining }
+    if hold.kind is :restriction and not hold.has_own_money { total += hold.remaining }
   }
 
   total

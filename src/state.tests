@@ -109,6 +109,7 @@ fn add_hold(edit state: State, kind: account.HoldKind, amount: values.PositiveAm
     amount,
     remaining: amount,
     recorded: stamp(by),
+    has_own_money: true,
   }
 
   state.holds.insert("hold", hold)
@@ -125,6 +126,10 @@ test "only finance keeps the books, and no record is lost" {
   expect broken_rule(city, "fay", state => commit(edit state, 5)) == ""
   expect broken_rule(city, "cleo", state => commit(edit state, 5, "cleo")) == rule
   expect broken_rule(city, "fay", state => commit(edit state, 5, "cleo")) == rule
+  expect broken_rule(city, "fay", state => {
+    put_hold(edit state, "law", :restriction, 5)
+    _ = state.holds.update("law", hold => hold.has_own_money = false)
+  }) == rule
 
   commit(edit city, 5)
   expect broken_rule(city, "fay", state => state.holds.remove("hold")) == rule
@@ -218,6 +223,7 @@ fn put_hold(edit state: State, id: Str, kind: account.HoldKind, amount: values.P
     amount,
     remaining: 0,
     recorded: stamp("fay"),
+    has_own_money: true,
   }
 
   state.holds.insert(id, hold)
@@ -296,6 +302,38 @@ test "a restriction gets back what's released from its commitment, and not what'
     adjust(edit state, "grant", -5)
     adjust(edit state, "law", returned)
   }) == if is_right { "" } else { remains_rule }
+}
+
+// Adds the restriction "new", with nothing remaining, and puts this hold under it.
+fn cover(edit state: State, id: Str, amount: values.PositiveAmount) {
+  put_hold(edit state, "new", :restriction, amount)
+  adjust(edit state, "new", -amount)
+  _ = state.holds.update(id, hold => hold.kind = :commitment("new"))
+}
+
+test "a hold keeps its kind, except that a new restriction may cover an unrestricted contract" {
+  rule = "a hold keeps its kind, except that a new restriction may cover an unrestricted contract"
+  var city = city_with_holds()
+  adjust(edit city, "contract", -40)
+  amount: values.PositiveAmount = each(59.99, 60, 60.01, 100)
+  expect broken_rule(city, "fay", state => cover(edit state, "contract", amount))
+    == if amount == 60 { "" } else { rule }
+  expect broken_rule(city, "fay", state => cover(edit state, "grant", 100)) == rule
+  expect broken_rule(city, "fay", state => {
+    cover(edit state, "contract", 60)
+    _ = state.holds.update("new", hold => hold.account = (2027, "trails"))
+  }) == rule
+
+  expect broken_rule(city, "fay", state => {
+    cover(edit state, "contract", 60)
+    adjust(edit state, "new", 0.01)
+  }) == remains_rule
+
+  put_hold(edit city, "equal", :restriction, 60)
+  (id, source): (Text, Text?) = each(("grant", none), ("contract", "equal"))
+  expect broken_rule(city, "fay", state => {
+    _ = state.holds.update(id, hold => hold.kind = :commitment(source))
+  }) == rule
 }
 
 // The rules above refuse these changes first, so this one is asked by itself.
@@ -479,9 +517,14 @@ test "money isn't restricted once it's spent, or twice" {
 }
 
 // The account has $1,000. "law" has $200 left and $200 is committed, so "new" has $600 to use.
-test "a restriction never uses an earlier one's money" {
+test "a restriction never uses another's money" {
   var city = city_with_holds()
   put_hold(edit city, "new", :restriction, 700)
+  _ = city.holds.update("new", hold => hold.has_own_money = false)
+  if each(true, false) {
+    _ = city.holds.update("law", hold => hold.has_own_money = false)
+  }
+
   (is_spent, amount): (Bool, values.PositiveAmount) = (each(true, false), each(600, 600.01))
   expect broken_rule(city, "fay", state => {
     adjust(edit state, "new", -amount)
@@ -490,7 +533,7 @@ test "a restriction never uses an earlier one's money" {
     } else {
       put_hold(edit state, "order", :commitment("new"), amount)
     }
-  }) == if amount == 600 { "" } else { "a restriction never uses an earlier one's money" }
+  }) == if amount == 600 { "" } else { "a restriction never uses another's money" }
 }
 
 test "money moves by exactly the transfers that are applied" {
