@@ -125,8 +125,13 @@ pub fn State.under_law(self, key: AccountKey) -> Total {
 // What this restriction has to leave for the account's others. Those that have their own money come
 // first, and the older ones share the rest in the order that they were recorded.
 pub fn State.restricted_ahead_of(self, key: AccountKey, id: Str) -> Total {
-  var total: Total = Dollars.units(@holds.sum_by(it => it.set_aside, key))
-  if @holds.get(id) is some(own) and own.has_own_money { return total - own.remaining }
+  set_aside = Dollars.units(@holds.sum_by(it => it.set_aside, key))
+  if @holds.get(id) is some(own) and own.has_own_money { return set_aside - own.remaining }
+  set_aside + @older_restrictions_before(key, id)
+}
+
+fn State.older_restrictions_before(self, key: AccountKey, id: Str) -> Total {
+  var total: Total = 0
   for row in @holds.all_with_key(it => it.under_law, key).before(id) {
     hold = row.value()
     if hold.kind is :restriction and not hold.has_own_money { total += hold.remaining }
