@@ -103,7 +103,19 @@ def exercise():
     large = ask(100, AMOUNT)
     call(clerk, "PUT", f"{large}/attendance", {"present": members})
     together("ballots", lambda it: call(it, "PUT", f"{large}/ballot", {"choice": "yes"}), tokens)
-    assert call(clerk, "POST", f"{large}/close")["authorized_by"]["people"] == members
+    call(ADMIN, "DELETE", f"/people/{members[0]}")
+    assert send(clerk, "PUT", f"{large}/attendance", {"present": members[1:]})[0] == 409
+    together("roll calls", lambda it: call(clerk, "PUT", f"{large}/attendance", {"present": it}),
+             [members] * 20)
+    closed = call(clerk, "POST", f"{large}/close")
+    assert closed["authorized_by"]["people"] == members
+    assert [it["present"] for it in closed["vote"]["roll_calls"]] == [members] * 21
+    call(ADMIN, "POST", f"/people/{members[0]}/token")
+
+    books = f"{YEAR}/accounts/{code(2)}"
+    order = call(finance, "POST", f"{books}/commitments", {"amount": AMOUNT, "contract": DESCRIPTION})
+    law = {"amount": AMOUNT, "purpose": DESCRIPTION, "commitment": order["id"]}
+    assert call(finance, "POST", f"{books}/restrictions", law)["remaining"] == 0
 
     def take_up(transfer):
         call(clerk, "PUT", f"/transfers/{transfer['id']}/attendance", {"present": members})
