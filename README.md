@@ -15,6 +15,8 @@ It listens on `HOST` and `PORT` (127.0.0.1:8080), and saves its data in the fold
 space, such as a newline, can't sign in. The administrator issues everyone else's token, so has to be
 trusted as much as all of them together.
 
+Back up `DATA` before you upgrade, since an earlier version may refuse what a later one has saved.
+
 This sets up a small city, and takes one transfer through finance and one through the council:
 
 ```sh
@@ -105,17 +107,24 @@ server runs (src/rules.stet).
 - What remains of a hold changes by exactly the payments, releases and commitments that are recorded
   against it. Money that's tied up is freed only by a finance officer's recorded release, and a
   contract that was made from a restriction releases its money back to that restriction.
+- A new restriction takes only free money, or else covers just what remains of one contract that had
+  no restriction. No more than its amount is ever spent under it, counting its contracts.
 - A new restriction doesn't cover money that's spent or already restricted, even if that's now under
-  a contract. Spending or committing from a restriction leaves enough for the account's earlier ones.
-  Adding up the restricted money for those two checks is only tested.
+  a contract. Spending or committing from a restriction leaves enough for the account's others that
+  come first (NOTES.md has the order). Adding up the restricted money for those two checks is only
+  tested.
 - A transfer that's applied without a vote leaves its department's yearly total within the threshold.
   That total adds up all of the transfers that were applied from the department that year. Finance
   rejects only routine requests, and the council takes up only the others.
-- A vote is decided only if a quorum of current members is recorded as present, and passes exactly
-  when the city's majority of them voted yes. A tie or a minority never reaches a majority. One that
-  passes is applied, unless its money is no longer free.
+- A vote is decided only if a quorum is present, each of whom is a current member or has a ballot. It
+  passes exactly when the city's majority of them voted yes. A tie or a minority never reaches a
+  majority. One that passes is applied, unless its money is no longer free.
+- No ballot is removed, and a member who has one stays present, so a vote that closes counts them all.
+- A transfer is never defeated while the members present who haven't voted could still pass it.
 - Only the clerk records attendance, and only a member casts their own ballot. Closing a vote adds
-  nobody to its attendance, and drops just those who have left the council.
+  nobody to its attendance, and drops just those who have left the council without voting.
+- Each change that the clerk makes to an open vote's attendance adds a roll call, with that list, the
+  clerk and the time. No roll call is changed or removed.
 - A transfer is decided once, and its record never changes afterward. An open year's appropriations
   change by exactly the transfers that are applied, so their total stays the same.
 - Only a department's head requests a transfer from its accounts. Only a finance officer, or the
@@ -133,13 +142,14 @@ These are proved of the values that replies are made from:
 
 The proofs stop at the saved data and those values. They trust the store, the HTTP and JSON
 libraries, and sign-in to say who is calling and whether that's the administrator. They can't tell
-whether the clerk's attendance or finance's records are true. Only those who are recorded as present
-at the close are counted, so changing the attendance after the ballots can change a vote's result.
+whether the clerk's attendance or finance's records are true. The majority is of those present, so
+marking absent or revoking a member who hasn't voted can still change a vote's result.
 
 The rest is only tested:
 
 - That fair requests are accepted, and what's recorded is what was sent.
 - That a route replies with the transfer that was asked for, and all the other figures and fields.
+- That the votes and restrictions which earlier versions saved are read as NOTES.md says.
 - Sign-in, retries, and that no other reply depends on anyone's token.
 
 The tests include callers who act at the same time, crashes and disk faults, every route as every
