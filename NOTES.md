@@ -10,7 +10,8 @@ Each has the answer that the program gives today.
   record, but the vote has no result, and the head can ask again. The alternative is to refuse that
   from the first ballot on.
 - **Should a vote's roll calls have a limit?** They have none, and each reply about the transfer has
-  them all, so a clerk who records very many slows that vote.
+  them all, so a clerk who records very many slows that vote, and other writes wait for it. After 100
+  roll calls of 1,000 members, a ballot takes about 0.3 s.
 
 ## Rules that must always hold
 1. Money that's spent, committed to a contract or restricted by law never moves, even if it was
