@@ -59,6 +59,8 @@ pub fn Transfer.destination(self) -> AccountKey { (@year, @to) }
 pub Transfer is store.Row {
   version = 2
   fn upgrade(take old: TransferV1) -> Transfer {
+    claim never panics
+
     var vote = old.vote
     if old.status is :pending and edit vote is some(open) {
       open.present.extend(open.ballots.keys())
