@@ -3,15 +3,8 @@
 ## Open questions about the spec
 Each has the answer that the program gives today.
 
-- **Which contract does an older restriction cover?** Its record doesn't say, so this goes by amount.
-  A new restriction can name any contract whose money the older ones don't need, and otherwise gets
-  409 `not_enough_money`, after its other refusals. Finance can release an older one to make room.
-- **May a head withdraw a request once members have voted on it?** Yes. The ballots stay in the
-  record, but the vote has no result, and the head can ask again. The alternative is to refuse that
-  from the first ballot on.
-- **Should a vote's roll calls have a limit?** They have none, and each reply about the transfer has
-  them all, so a clerk who records very many slows that vote, and other writes wait for it. After 100
-  roll calls of 1,000 members, a ballot takes about 0.3 s.
+- **What ends a vote that has a ballot and can't reach a quorum?** Nothing. It can't be withdrawn or
+  closed, so its year can't close until enough members attend. The administrator can add members.
 
 ## Rules that must always hold
 1. Money that's spent, committed to a contract or restricted by law never moves, even if it was
@@ -25,12 +18,16 @@ Each has the answer that the program gives today.
    each member casts only their own vote, which counts once. Once it's cast, nobody else can keep it
    from being counted. A transfer is never defeated while the members present who haven't voted
    could still pass it.
-4. A transfer takes effect once, in full, and nothing else changes an adopted appropriation. So the
-   budget's total never changes.
+4. A transfer takes effect once, in full, and never changes the budget's total. An open year's total
+   appropriation is always its adopted total, plus `carried_in`, less `lapsed`.
 5. Only a department's head asks to move its money, and only a finance officer or the council
    authorizes that.
 6. Every transfer shows who authorized it, and nobody can rewrite that record, or a vote's roll
    calls.
+7. Closing a year carries every committed or restricted cent exactly once, in the same fund, under
+   the same contract and restriction.
+8. Carried money never becomes available, so it can never be transferred. A release that would free
+   it makes it lapse, even if it has since come under another hold.
 
 ## Other rules
 - A department's yearly total counts every transfer that took effect out of its accounts, in any
@@ -43,10 +40,12 @@ Each has the answer that the program gives today.
   routine requests.
 - A pending request reserves no money. If that's no longer free, finance's approval is refused and
   the request stays pending.
-- Any head of the department can withdraw a pending request, even during a vote. A request outlasts
-  the head who made it.
+- Any head of the department can withdraw a pending request, until it has a ballot. A request
+  outlasts the head who made it.
 - Attendance is taken for each vote. Without a quorum the vote can't close, and stays open.
 - Each attendance that's accepted adds a roll call, even if it repeats the last. The close adds none.
+  They have no limit, so a clerk who records very many slows that vote, and other writes wait for it.
+  After 100 roll calls of 1,000 members, a ballot takes about 0.3 s.
 - A member can change their ballot until the vote closes. Once they have one, they stay present for
   that vote, even if they're revoked. A revoked member without one can't be listed, and is dropped at
   the close. An attendance with both faults gets `not_a_member`, and not `already_voted`.
@@ -66,8 +65,12 @@ Each has the answer that the program gives today.
 - Spending is never taken back, even if it was recorded by mistake.
 - Releasing a commitment that was made from a restriction returns its money to that restriction.
 - Holds, spending and transfers need an open year, and several years can be open at once. Closing one
-  is final, and is allowed with contracts unpaid and requests pending. Those can then never be paid,
-  released or decided, and nothing carries over.
+  is final. A request that expires keeps its attendance and roll calls.
+- Accounts can be copied from the year before in any phase. A copy that's refused adds none.
+- Every code in a close's `accounts` has to be in its year before the close, even if there's nothing
+  to carry. An account with nothing to carry isn't created in the next year, and can't get
+  `wrong_fund`.
+- Carried holds are listed in their old order, except that a restriction's contracts follow it.
 - A person has one role, for good. Someone who changes jobs gets a new id, and ids are never reused.
   A new token lets a revoked person back in.
 - One amount is at most $100 billion, a year has at most 20,000 accounts, and an attendance lists at
@@ -76,8 +79,15 @@ Each has the answer that the program gives today.
 ### Data that earlier versions saved
 - A decided transfer keeps its result and `authorized_by`, even if a ballot wasn't counted. In a vote
   that's still open, everyone with a ballot is present. Both begin with no `roll_calls`.
+- A year that was closed before holds were carried stays as it is. Its holds can never be paid or
+  released, and its pending requests can never be decided.
 - An older restriction, from before they could name a contract, may cover committed money. If a
   contract that it covers is paid, it keeps its full amount until finance releases the part that was
   used.
 - If older restrictions add up to more than the account's uncommitted money, the oldest has first call
   on that, and on any that's released or received later. They have none on a new restriction's money.
+- An older restriction doesn't say which contract it covers, so that goes by amount. A new one can
+  name any contract whose money the older ones don't need, and otherwise gets 409 `not_enough_money`,
+  after its other refusals. Finance can release an older one to make room.
+- Older restrictions have no call on money that's carried into their account, and never cover a
+  carried contract. So only the closing year's accounts can get `over_restricted`.
