@@ -73,7 +73,7 @@ Send an `Idempotency-Key` header with a write, and a retry within a day won't do
 | | `POST ACCOUNT/releases` | `amount`, `description`, `hold`. Releases all or part of a hold |
 | | `POST /transfers/:id/approve`, `/reject` | Decides a routine request |
 | Department head | `POST /years/:year/transfers` | `from`, `to`, `amount`, `reason` |
-| | `POST /transfers/:id/withdraw` | Withdraws a pending request |
+| | `POST /transfers/:id/withdraw` | Withdraws a pending request. One that has a ballot gets 409 `already_voted` |
 | | `POST /transfers/:id/reversal` | `reason`. Requests that the money they received go back |
 | Clerk | `PUT /transfers/:id/attendance` | `present`, the members' ids. It has to list everyone who has voted, or gets 409 `already_voted` |
 | | `POST /transfers/:id/close` | Closes the vote, and applies the transfer if it passed. Gets 409 `no_quorum`, or else `ballots_outstanding` if it's failing and those who haven't voted could pass it |
@@ -120,6 +120,7 @@ server runs (src/rules.stet).
   passes exactly when the city's majority of them voted yes. A tie or a minority never reaches a
   majority. One that passes is applied, unless its money is no longer free.
 - No ballot is removed, and a member who has one stays present, so a vote that closes counts them all.
+  A request that has a ballot ends only by its vote.
 - A transfer is never defeated while the members present who haven't voted could still pass it.
 - Only the clerk records attendance, and only a member casts their own ballot. Closing a vote adds
   nobody to its attendance, and drops just those who have left the council without voting.

@@ -286,3 +286,16 @@ test "a member who is revoked as the vote closes can cost it its quorum only if 
     }
   })
 }
+
+test "a request can be withdrawn during its vote, but only until the first ballot" {
+  with_server(() => {
+    (city, council) = (open_city(), seat_council())
+    silent = put_to_vote(city, council, ["", "", ""])
+    expect act(city.police, silent, "withdraw").text_at("status") == "withdrawn"
+
+    id = put_to_vote(city, council, [each("yes", "no", "abstain"), "", ""])
+    expect refusal(act(city.parks, id, "withdraw")) == "403 wrong_department"
+    expect refusal(act(city.police, id, "withdraw")) == "409 already_voted"
+    expect admin().get("/transfers/{id}").text_at("status") == "pending"
+  })
+}

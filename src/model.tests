@@ -270,7 +270,9 @@ fn Model.reject(edit self, city: City, at: Int) {
 
 fn Model.withdraw(edit self, city: City, at: Int) {
   reply = act(head_of(city, @asked[at].from), @asked[at].id, "withdraw")
-  if @could_act(at, reply, []) { @asked[at].status = "withdrawn" }
+  if @could_act(at, reply, [("409 already_voted", not @asked[at].ballots.is_empty())]) {
+    @asked[at].status = "withdrawn"
+  }
 }
 
 // Returns whether the server accepted this attendance.

@@ -162,6 +162,12 @@ pub State is saved_state.Stored {
       tx.keeps_rule("a member who has voted stays present", counts_every_ballot(before, after))
     proved require kept_count
 
+    kept_result = tx.keeps_rule(
+      "only its vote ends a request that has a ballot",
+      votes_get_results(before, after),
+    )
+    proved require kept_result
+
     kept_votes = tx.keeps_rule(
       "a vote needs a quorum, and the city's majority decides it",
       follows_votes(before, after),
@@ -568,6 +574,14 @@ fn counts_every_ballot(before: State, after: State) -> Bool {
   after.transfers.all_changes(before.transfers, (_, _, now) => {
     vote = now?.vote else return true
     vote.ballots.all((member, _) => vote.present.has(member))
+  })
+}
+
+fn votes_get_results(before: State, after: State) -> Bool {
+  after.transfers.all_changes(before.transfers, (_, _, now) => {
+    transfer = now else return true
+    vote = transfer.vote else return true
+    vote.ballots.is_empty() or transfer.status is :pending | :applied | :defeated | :unfunded
   })
 }
 

@@ -625,6 +625,15 @@ test "the clerk records attendance, and members cast their own ballots" {
   expect broken_rule(city, "m0", state => set_vote(edit state, present, ["m0", "m1"])) == rule
 }
 
+test "only its vote ends a request that has a ballot" {
+  rule = "only its vote ends a request that has a ballot"
+  var city = city_asked_for(500)
+  set_vote(edit city, ["m0"], [])
+  expect broken_rule(city, "pol", state => decide(edit state, :withdrawn, "pol")) == ""
+  set_vote(edit city, ["m0"], ["m0"])
+  expect broken_rule(city, "pol", state => decide(edit state, :withdrawn, "pol")) == rule
+}
+
 test "a vote needs a quorum, and the city's majority decides it" {
   rule = "a vote needs a quorum, and the city's majority decides it"
   var city = city_asked_for(500)

@@ -53,6 +53,7 @@ pub data Transfer {
 
 pub fn Transfer.source(self) -> AccountKey { (@year, @from) }
 pub fn Transfer.destination(self) -> AccountKey { (@year, @to) }
+pub fn Transfer.has_ballot(self) -> Bool { @vote is some(vote) and not vote.ballots.is_empty() }
 
 // Version 1 let a member be marked absent after they had voted. If the vote is still open, they're
 // present again. A decided one keeps the attendance that decided it.

@@ -135,6 +135,10 @@ fn withdraw(caller: SignedIn<Text>, request: Request, id: Str) -> Response {
     access.permit(state, tx, :department_head)
     transfer = pending(state, id)
     access.permit_head_of(state, tx, transfer.department)
+    if transfer.has_ballot() {
+      fail error.conflict("a member has voted on that request", code: "already_voted")
+    }
+
     decide(edit state, tx, id, transfer, :withdrawn)
   })
 }
