@@ -67,6 +67,7 @@ Send an `Idempotency-Key` header with a write, and a retry within a day won't do
 | | `POST /years/:year/open`, `/close` | Adopts the draft's budget, or ends the year |
 | Finance officer | `PUT /funds/:code`, `/departments/:code` | `name` |
 | | `PUT ACCOUNT`, `DELETE ACCOUNT` | `name`, `fund`, `department`, `appropriation`. For a draft, though an open year can get a new account with 0 |
+| | `POST /years/:year/copy-accounts` | Gives a draft each account of the year before that it lacks, as it was adopted, and replies with how many were `added`. Gets 409 `wrong_phase`, 422 `unknown_year` or 409 `too_many` |
 | | `POST ACCOUNT/restrictions` | `amount`, `purpose`, `commitment`?. Makes a hold, from free money or over that commitment |
 | | `POST ACCOUNT/commitments` | `amount`, `contract`, `restriction`?. Makes a hold, from free money or from that restriction |
 | | `POST ACCOUNT/expenditures` | `amount`, `description`, `hold`?. Spends free money, or that hold's |

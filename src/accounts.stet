@@ -5,7 +5,7 @@ import server/http { Request, Response, SignedIn }
 import server/verbs { Verbs }
 import ./access
 import ./account { Account }
-import ./state { database }
+import ./state { database, State }
 import ./values { Amount, Code, Dollars, FiscalYear, Name }
 import ./years
 
@@ -16,11 +16,18 @@ pub fn add_routes(edit router: http.Router<Text>) {
   router.read("GET /years/:year/accounts/:code", show)
   router.write("PUT /years/:year/accounts/:code", put)
   router.write("DELETE /years/:year/accounts/:code", remove)
+  router.write("POST /years/:year/copy-accounts", copy_accounts)
 }
 
 pub fn check_covers(usable: Dollars, amount: Dollars) {
   if amount > usable {
     fail error.conflict("only {usable} can be used for that", code: "not_enough_money")
+  }
+}
+
+pub fn check_room(state: State, year: Int, added: Size) {
+  if state.accounts.count_under(year) + added > max_accounts_per_year {
+    fail error.conflict("a year has at most {max_accounts_per_year} accounts", code: "too_many")
   }
 }
 
@@ -97,10 +104,7 @@ fn put(
       fail error.new(422, "there's no such department", code: "unknown_department")
     }
 
-    if is_new and state.accounts.count_under(year) >= max_accounts_per_year {
-      fail error.conflict("a year has at most {max_accounts_per_year} accounts", code: "too_many")
-    }
-
+    if is_new { check_room(state, year, 1) }
     if state.accounts.get((year, code)) is some(replaced) { check_unused(replaced) }
     NewAccount { name, fund, department, appropriation } = new
     account = Account { name, fund, department, adopted: appropriation }
@@ -116,5 +120,30 @@ fn remove(caller: SignedIn<Text>, request: Request, year: FiscalYear, code: Code
     check_unused(error.found(state.accounts.get((year, code))))
     state.accounts.remove((year, code))
     http.empty(204)
+  })
+}
+
+data Copied is Json { added: Int }
+
+// Gives a draft each account of the year before that it lacks, as that year adopted it.
+fn copy_accounts(caller: SignedIn<Text>, request: Request, year: FiscalYear) -> Response {
+  database.write(request, caller, (state, tx) => {
+    access.permit(state, tx, :finance_officer)
+    _ = years.in_phase(state, year, :draft)
+    if not state.years.has(year - 1) {
+      fail error.new(422, "there's no year {year - 1} to copy", code: "unknown_year")
+    }
+
+    lacking = state.accounts.all()
+      .under(year - 1)
+      .keys()
+      .filter(key => not state.accounts.has((year, key.1)))
+    check_room(state, year, lacking.size)
+    for key in lacking {
+      Account { name, fund, department, adopted, .. } = state.account(key)
+      state.accounts.insert((year, key.1), Account { name, fund, department, adopted })
+    }
+
+    http.json_of(200, Copied { added: lacking.size })
   })
 }

@@ -1,5 +1,6 @@
 import server/scenarios
-import ./city { account_json, admin, drafted_city, open_city, refusal, with_server }
+import ./city { account_json, act, admin, ask, drafted_city, figure, open_city, open_large_city }
+import ./city { refusal, with_server }
 
 with scenarios
 
@@ -44,5 +45,42 @@ test "once a year is open, finance can only add an empty account" {
 
     _ = admin().post("/years/2027/close", "")
     expect refusal(finance.put("/years/2027/accounts/horses", empty)) == "409 wrong_phase"
+  })
+}
+
+test "a draft gets the accounts that it lacks, as the year before adopted them" {
+  with_server(() => {
+    (city, path) = (open_large_city(), "/years/2028/copy-accounts")
+    city.draft_year(2028, [("fleet", "general")])
+    expect act(city.finance, ask(city.police, "overtime", "fleet", "10000"), "approve").status()
+      == 200
+    expect city.commit("training", "5").status() == 201
+
+    expect city.finance.post(path, "").body == `{"added":3}`
+    for name in ["adopted", "appropriation", "available"] {
+      expect figure("overtime", name, 2028) == "100000.00"
+      expect figure("training", name, 2028) == "100000.00"
+      expect figure("fleet", name, 2028) == "80000.00"
+    }
+
+    expect admin().get("/years/2028/accounts/training").text_at("fund") == "grants"
+    expect admin().get("/years/2028/accounts/trails").body
+      == admin().get("/years/2027/accounts/trails").body
+
+    again = city.finance.post(path, "")
+    expect again.status() == 200 and again.int_at("added") == 0
+    _ = admin().post("/years/2028/open", "")
+    expect refusal(city.finance.post(path, "")) == "409 wrong_phase"
+  })
+}
+
+test "only finance copies accounts, and only from the year just before" {
+  with_server(() => {
+    (city, path) = (open_large_city(), "/years/2029/copy-accounts")
+    expect city.finance.post(path, "").status() == 404
+    city.draft_year(2029, [])
+    expect refusal(admin().post(path, "")) == "403 wrong_role"
+    expect refusal(city.finance.post(path, "")) == "422 unknown_year"
+    expect refusal(city.finance.post("/years/2027/copy-accounts", "")) == "409 wrong_phase"
   })
 }

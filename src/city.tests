@@ -95,9 +95,18 @@ pub fn open_large_city() -> City {
   city
 }
 
-// One of an account's figures in 2027, such as "available".
-pub fn figure(account: Str, name: Str) -> Text {
-  admin().get("/years/2027/accounts/{account}").json_at("balance.{name}")
+// Adds a draft year to a large city. Each account is a code and a fund, and is the police's.
+pub fn City.draft_year(self, year: Int, accounts: [(Str, Str)], appropriation: Str = "80000") {
+  expect admin().put("/years/{year}", policy_json("25000", 4)).status() == 201
+  for (code, fund) in accounts {
+    account = account_json(fund, "police", appropriation)
+    expect @finance.put("/years/{year}/accounts/{code}", account).status() == 201
+  }
+}
+
+// One of an account's figures, such as "available".
+pub fn figure(account: Str, name: Str, year: Int = 2027) -> Text {
+  admin().get("/years/{year}/accounts/{account}").json_at("balance.{name}")
 }
 
 // A body with this amount, exactly as it's written, and each of these fields that isn't empty.

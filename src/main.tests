@@ -11,7 +11,8 @@ with scenarios
 // Gives `name` a department, a fiscal year and a person in each role, and takes them through each
 // kind of change. The amounts are small, so that a few generated requests can reach a limit.
 fn set_up(name: Str) -> Customer {
-  year = "/years/{2027 + admin().get("/years").int_at("items.size")}"
+  number = 2027 + admin().get("/years").int_at("items.size")
+  year = "/years/{number}"
   (finance, clerk) = (appoint("{name}-f", "finance_officer"), appoint("{name}-c", "clerk"))
   members = [appoint("{name}-m", "council_member"), appoint("{name}-n", "council_member")]
   for kind in ["funds", "departments"] { _ = finance.put("/{kind}/{name}", `{"name":"A name"}`) }
@@ -27,9 +28,10 @@ fn set_up(name: Str) -> Customer {
   _ = finance.delete("{year}/accounts/c")
   _ = admin().post("{year}/open", "")
 
-  draft = year.replace("/20", "/30")  // This one stays a draft.
+  draft = "/years/{number + 1}"  // This one stays a draft.
   _ = admin().put(draft, policy_json("2"))
   _ = finance.put("{draft}/accounts/c", account_json(name, name, "10"))
+  expect finance.post("{draft}/copy-accounts", "").int_at("added") == 2
 
   books = "{year}/accounts/a"
   law = finance.post("{books}/restrictions", with_amount("3", [("purpose", "A law")])).text_at("id")
@@ -78,7 +80,7 @@ fn set_up(name: Str) -> Customer {
       (admin(), "{writes} except /people/* /years/:year /years/:year/open /years/:year/close"),
       (
         finance,
-        "{writes} except /funds/* /departments/* /years/:year/accounts/* /transfers/:id/approve /transfers/:id/reject",
+        "{writes} except /funds/* /departments/* /years/:year/accounts/* /years/:year/copy-accounts /transfers/:id/approve /transfers/:id/reject",
       ),
       (
         head,

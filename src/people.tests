@@ -62,6 +62,7 @@ test "nothing that others are sent depends on someone's token" {
 
     // The test doesn't find working arguments for these routes by itself.
     expect city.finance.delete("/years/2028/accounts/spare").status() == 204
+    expect city.finance.post("/years/2028/copy-accounts", "").status() == 200
     id = ask(city.police, "fleet", "overtime", "5")
     expect act(city.finance, id, "approve").status() == 200
     back = city.police.post("/transfers/{id}/reversal", `{"reason":"A mistake"}`).text_at("id")
