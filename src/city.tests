@@ -104,6 +104,8 @@ pub fn City.draft_year(self, year: Int, accounts: [(Str, Str)], appropriation: S
   }
 }
 
+pub fn close_year(year: Int, body: Str = "") -> Reply { admin().post("/years/{year}/close", body) }
+
 // One of an account's figures, such as "available".
 pub fn figure(account: Str, name: Str, year: Int = 2027) -> Text {
   admin().get("/years/{year}/accounts/{account}").json_at("balance.{name}")

@@ -125,6 +125,21 @@ fn add_hold(edit state: EarlierState, id: Str, kind: HoldKind, amount: PositiveA
   })
 }
 
+fn close_with_work_left(edit state: EarlierState) {
+  add_votes(edit state)
+  add_hold(edit state, "contract", :commitment(none), 600)
+  _ = state.years.update(2027, year => year.phase = :closed)
+}
+
+test "a year that's already closed stays as it is" {
+  with_earlier_data(close_with_work_left, city => {
+    expect refusal(admin().post("/years/2027/close", "")) == "409 wrong_phase"
+    expect refusal(act(city.finance, "open", "reject")) == "409 wrong_phase"
+    expect admin().get("/transfers/open").text_at("status") == "pending"
+    expect figure("fleet", "committed") == "600.00"
+  })
+}
+
 fn restrict_everything(edit state: EarlierState) {
   add_hold(edit state, "contract", :commitment(none), 600)
   add_hold(edit state, "law", :restriction, 1000)

@@ -12,11 +12,13 @@ import server/http
 import server/saved_state
 import ./accounts
 import ./budget
+import ./closing
 import ./council
 import ./entries
 import ./holds
 import ./organization
 import ./people
+import ./refusals
 import ./state { admin_role, database }
 import ./threshold
 import ./transfer_views
@@ -27,6 +29,7 @@ fn add_routes(edit router: http.Router<Text>) {
   people.add_routes(edit router)
   organization.add_routes(edit router)
   years.add_routes(edit router)
+  closing.add_routes(edit router)
   accounts.add_routes(edit router)
   budget.add_routes(edit router)
   holds.add_routes(edit router)
@@ -77,7 +80,7 @@ fn main() {
         port,
         http_config,
         request => sign_in(admin_token, request),
-        http.coded_errors,
+        refusals.respond,
         add_routes,
         store: database.upkeep(),
       )

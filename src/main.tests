@@ -32,6 +32,7 @@ fn set_up(name: Str) -> Customer {
   _ = admin().put(draft, policy_json("2"))
   _ = finance.put("{draft}/accounts/c", account_json(name, name, "10"))
   expect finance.post("{draft}/copy-accounts", "").int_at("added") == 2
+  _ = finance.delete("{draft}/accounts/a")  // so that there's still something to copy
 
   books = "{year}/accounts/a"
   law = finance.post("{books}/restrictions", with_amount("3", [("purpose", "A law")])).text_at("id")

@@ -4,7 +4,7 @@
 import json
 import server/scenarios { Reply, TestClient, kill, start }
 import ./city { City, account_json, act, admin, drafted_city, refusal, request, seat_council }
-import ./city { transferred, vote, with_server, with_token }
+import ./city { close_year, transferred, vote, with_server, with_token }
 
 with scenarios
 
@@ -572,6 +572,39 @@ fn open_year(city: City, year: Int, policy: Policy) -> Model {
   Model { year, policy }
 }
 
+// Returns whether the server closed this year. `other` is the one just before it, or just after.
+fn Model.close(edit self, other: Model) -> Bool {
+  objections = [
+    ("409 wrong_phase", @is_closed),
+    ("409 earlier_year_open", other.year < @year and not other.is_closed),
+    ("409 vote_open", @asked.any(it => it.status == "pending" and not it.ballots.is_empty())),
+  ]
+
+  reply = close_year(@year)
+  if objections.first_where(it => it.1) is some((expected, _)) {
+    expect refusal(reply) == expected
+    return false
+  }
+
+  expect reply.status() == 200
+  @is_closed = true
+  for edit asked in @asked {
+    if asked.status == "pending" { asked.status = "expired" }
+  }
+
+  true
+}
+
+// The whole council returns, and finishes each vote that has a ballot.
+fn Model.finish_votes(edit self, city: City, edit council: Council) {
+  for member in council.gone.keys() { council.reinstate(member) }
+  for at in 0..@asked.size {
+    if @asked[at].status == "pending" and not @asked[at].ballots.is_empty() {
+      @hold_vote(city, edit council, at, :unanimous, :nothing)
+    }
+  }
+}
+
 // Two years are open at once, with the same account codes. Steps go to the first in the list.
 fn take_steps(city: City, edit years: List<Model>, edit council: Council, steps: [Step]) {
   for step in steps {
@@ -597,8 +630,13 @@ test "the server agrees with a plain model" (
     var years = List.filled_by(2, i => open_year(city, 2030 + i, policies[i]))
     for round in steps.chunks(20) { take_steps(city, edit years, edit council, round) }
 
-    expect admin().post("/years/{years[0].year}/close", "").status() == 200
-    years[0].is_closed = true
+    years.sort_by(it => it.year)
+    expect not years[1].close(years[0])
+    if not years[0].close(years[1]) {
+      years[0].finish_votes(city, edit council)
+      expect years[0].close(years[1])
+    }
+
     take_steps(city, edit years, edit council, after_closing)
   })
 }

@@ -235,6 +235,10 @@ fn keeps_years(before: State, after: State) -> Bool {
   })
 }
 
+fn closes(before: State, after: State, year: Int) -> Bool {
+  before.years.get(year)?.phase == :open and after.years.get(year)?.phase == :closed
+}
+
 fn keeps_adopted_budget(before: State, after: State, is_finance: Bool) -> Bool {
   after.accounts.all_changes(before.accounts, ((year, _), was, now) => {
     match (before.years.get(year)?.phase, was, now) {
@@ -441,6 +445,7 @@ fn right_people_decide(before: State, after: State, tx: Tx) -> Bool {
     transfer = now else return true
     may_decide = match transfer.status {
       :pending => return transfer.decided == was?.decided
+      :expired => tx.role == admin_role and closes(before, after, transfer.year)
       :withdrawn => is_head_of(before, tx.user_id, transfer.department)
       :applied if transfer.vote is none => role == :finance_officer
       :rejected => role == :finance_officer and transfer.vote is none
@@ -598,7 +603,7 @@ fn follows_votes(before: State, after: State) -> Bool {
   after.transfers.all_changes(before.transfers, (_, _, now) => {
     transfer = now else return true
     vote = transfer.vote else return true
-    if transfer.status is :pending | :withdrawn { return true }
+    if transfer.status is :pending | :withdrawn | :expired { return true }
     Policy { majority, quorum, .. } = before.years.get(transfer.year)?.policy else return false
     in_favor = vote.present.count(member => vote.ballots.get(member) == :yes)
     vote.present.all(member => has_seat(before, vote, member))
@@ -678,7 +683,7 @@ fn reversals_mirror(before: State, after: State) -> Bool {
 // The id of the transfer that this one reverses, unless it has failed.
 spec fn live_reversal_target(state: State, id: Text) -> Text? {
   transfer = state.transfers.row(id) else return none
-  if transfer.status is :rejected | :withdrawn | :defeated | :unfunded { return none }
+  if transfer.status is :rejected | :withdrawn | :defeated | :unfunded | :expired { return none }
   transfer.reverses
 }
 

@@ -435,6 +435,20 @@ test "a decision names who made it, and it was theirs to make" {
   expect broken_rule(voting, "fay", state => decide(edit state, :rejected, "fay")) == rule
 }
 
+fn close_with_expiry(edit state: State, year: Int = 2027) {
+  state.years.put(year, year_in(:closed))
+  decide(edit state, :expired, "ADMIN")
+}
+
+test "a request expires only as its own year closes" {
+  rule = "a decision names who made it, and it was theirs to make"
+  var city = city_asked_for(5)
+  city.years.put(2028, year_in(:open))
+  expect broken_rule(city, "ADMIN", state => close_with_expiry(edit state)) == ""
+  expect broken_rule(city, "ADMIN", state => close_with_expiry(edit state, 2028)) == rule
+  expect broken_rule(city, "ADMIN", state => decide(edit state, :expired, "ADMIN")) == rule
+}
+
 test "no record can be backdated" {
   (city, yesterday) = (city_asked_for(5), Moment.epoch() - 24h)
   (by_finance, by_head) = (Stamp { by: "fay", at: yesterday }, Stamp { by: "pol", at: yesterday })
@@ -632,6 +646,7 @@ test "only its vote ends a request that has a ballot" {
   expect broken_rule(city, "pol", state => decide(edit state, :withdrawn, "pol")) == ""
   set_vote(edit city, ["m0"], ["m0"])
   expect broken_rule(city, "pol", state => decide(edit state, :withdrawn, "pol")) == rule
+  expect broken_rule(city, "ADMIN", state => close_with_expiry(edit state)) == rule
 }
 
 test "a vote needs a quorum, and the city's majority decides it" {

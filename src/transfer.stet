@@ -4,8 +4,9 @@ import ./account { AccountKey }
 import ./values { Code, Description, PositiveAmount, Stamp }
 
 // Every status but `pending` is final. Finance rejects, and the council defeats. A transfer is
-// `unfunded` if the council passed it when its money was no longer free.
-pub type Status = pending | applied | rejected | withdrawn | defeated | unfunded
+// `unfunded` if the council passed it when its money was no longer free, and `expired` if its year
+// closed first.
+pub type Status = pending | applied | rejected | withdrawn | defeated | unfunded | expired
 
 pub type Choice = yes | no | abstain
 

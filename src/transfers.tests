@@ -48,7 +48,7 @@ test "a request is withdrawn by its department or rejected by finance, once" {
     expect waiting.int_at("items.size") == 1 and waiting.text_at("items.0.id") == third
 
     _ = admin().post("/years/2027/close", "")
-    expect refusal(act(city.finance, third, "reject")) == "409 wrong_phase"
+    expect refusal(act(city.finance, third, "reject")) == "409 already_decided"
     expect refusal(request(city.police, "fleet", "trails", "1")) == "409 wrong_phase"
   })
 }

@@ -1,5 +1,5 @@
-// The routes for fiscal years. The administrator enters the city's policy, opens the year once its
-// budget is adopted, and closes it at the end.
+// The routes for fiscal years. The administrator enters the city's policy, and opens the year once
+// its budget is adopted. closing.stet ends it.
 import error
 import json { Json }
 import server/http { Request, Response, SignedIn, Staff }
@@ -15,7 +15,6 @@ pub fn add_routes(edit router: http.Router<Text>) {
   router.read("GET /years/:year", show)
   router.write("PUT /years/:year", set_policy)
   router.write("POST /years/:year/open", open)
-  router.write("POST /years/:year/close", close)
 }
 
 // Returns the year's row, and fails unless it's in this phase.
@@ -66,14 +65,7 @@ fn open(admin: Staff<Text>, request: Request, year: FiscalYear) -> Response {
   })
 }
 
-fn close(admin: Staff<Text>, request: Request, year: FiscalYear) -> Response {
-  database.write(request, admin, (state, tx) => {
-    access.permit_admin(tx)
-    advance(edit state, year, :open, :closed)
-  })
-}
-
-fn advance(edit state: State, year: FiscalYear, from: Phase, to: Phase) -> Response {
+pub fn advance(edit state: State, year: FiscalYear, from: Phase, to: Phase) -> Response {
   row = Year { ..in_phase(state, year, from), phase: to }
   state.years.put(year, row)
   http.json_of(200, view(year, row))

@@ -1,0 +1,40 @@
+// The route that ends a fiscal year. Its pending requests expire, in the same change.
+import error
+import server/http { Request, Response, Staff }
+import server/saved_state { Tx }
+import server/verbs { Verbs }
+import ./access
+import ./refusals
+import ./state { database, State }
+import ./values { FiscalYear }
+import ./years
+
+pub fn add_routes(edit router: http.Router<Text>) { router.write("POST /years/:year/close", close) }
+
+fn close(admin: Staff<Text>, request: Request, year: FiscalYear) -> Response {
+  database.write(request, admin, (state, tx) => {
+    access.permit_admin(tx)
+    _ = years.in_phase(state, year, :open)
+    if state.years.get(year - 1)?.phase == :open {
+      fail error.conflict("{year - 1} has to close first", code: "earlier_year_open")
+    }
+
+    expire_requests(edit state, tx, year)
+    years.advance(edit state, year, :open, :closed)
+  })
+}
+
+fn expire_requests(edit state: State, tx: Tx, year: Int) {
+  pending = state.transfers.all_with_key(it => it.status, (year, "pending")).keys()
+  refusals.if_any(
+    pending.filter(id => state.transfers.get(id) is some(transfer) and transfer.has_ballot()),
+    error.conflict("a pending request has a ballot", code: "vote_open"),
+  )
+
+  for id in pending {
+    _ = state.transfers.update(id, transfer => {
+      transfer.status = :expired
+      transfer.decided = access.stamp(tx)
+    })
+  }
+}

@@ -1,0 +1,81 @@
+import tasks
+import server/scenarios { Reply, wait }
+import ./city { City, act, admin, ask, close_year, member_ids, open_large_city, refusal }
+import ./city { request, seat_council, vote, with_server }
+
+with scenarios
+
+fn City.open_year(self, year: Int, accounts: [(Str, Str)]) -> City {
+  @draft_year(year, accounts)
+  expect admin().post("/years/{year}/open", "").status() == 200
+  City { ..self, year }
+}
+
+// Returns 2027, whose accounts each have $100,000, and 2028, which has three of them at $80,000.
+fn two_years() -> (City, City) {
+  city = open_large_city()
+  next =
+    city.open_year(2028, [("fleet", "general"), ("overtime", "general"), ("training", "grants")])
+  (city, next)
+}
+
+// What a refusal's message says is at fault.
+fn named(reply: Reply) -> Text { reply.text_at("message").cut_text(": ").1 else "" }
+
+test "years close in order" {
+  with_server(() => {
+    _ = two_years()
+    expect refusal(close_year(2028)) == "409 earlier_year_open"
+    expect close_year(2027).status() == 200 and close_year(2028).status() == 200
+  })
+}
+
+test "pending requests expire, but a vote that has a ballot has to be closed first" {
+  with_server(() => {
+    ((city, _), council) = (two_years(), seat_council(7))
+    [small, large, silent] = ["5000", "30000", "30000"].map(
+      it => ask(city.police, "fleet", "overtime", it)
+    ) else panic("there are three")
+    later = request(city.police, "fleet", "overtime", "5", 2028).text_at("id")
+    for id in [large, silent] {
+      expect city.record_present(id, member_ids(7)).status() == 200
+    }
+
+    for member in council[..4] { expect vote(member, large, "no").status() == 200 }
+
+    expect refusal(act(city.police, large, "withdraw")) == "409 already_voted"
+    refused = close_year(2027)
+    expect refusal(refused) == "409 vote_open" and named(refused) == large
+    expect admin().get("/years/2027/transfers?status=pending").int_at("items.size") == 3
+
+    expect act(city.clerk, large, "close").text_at("status") == "defeated"
+    wait(24h)
+    expect close_year(2027).text_at("phase") == "closed"
+    expired = admin().get("/years/2027/transfers?status=expired")
+    expect expired.int_at("items.size") == 2 and not expired.contains("authorized_by")
+    for i, id in [small, silent] {
+      expect expired.text_at("items.{i}.id") == id
+      expect expired.text_at("items.{i}.decided.by") == "ADMIN"
+      expect expired.text_at("items.{i}.decided.at").starts_with("2027-03-02T09")
+      expect refusal(act(city.finance, id, "approve")) == "409 already_decided"
+    }
+
+    expect expired.int_at("items.1.vote.roll_calls.size") == 1
+    expect admin().get("/years/2027/transfers?status=pending").int_at("items.size") == 0
+    expect admin().get("/transfers/{later}").text_at("status") == "pending"
+  })
+}
+
+test "a ballot that arrives with the close is either refused or keeps the year open" {
+  with_server(() => {
+    (city, council) = (open_large_city(), seat_council(1))
+    id = ask(city.police, "fleet", "overtime", "30000")
+    _ = city.record_present(id, ["m0"])
+    statuses = simulate(
+      only: [],
+      () => tasks.all(() => vote(council[0], id, "no").status(), () => close_year(2027).status()),
+    )
+
+    expect statuses is (200, 409) | (409, 200)
+  })
+}
