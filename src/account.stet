@@ -4,7 +4,8 @@ import ./values { Amount, Code, Description, Dollars, Name, PositiveAmount, Stam
 // The account's fiscal year and its code.
 pub type AccountKey = (Int, Text)
 
-// `committed` and `restricted` are what remains of the account's holds of each kind.
+// `committed` and `restricted` are what remains of the account's holds of each kind. They stay as
+// they are when its year closes, and `carried_out` is then their sum.
 pub data Account {
   name: Name,
   fund: Code,
@@ -15,14 +16,16 @@ pub data Account {
   spent: Total = 0,
   committed: Total = 0,
   restricted: Total = 0,
+  carried_in: Total = 0,
+  carried_out: Total = 0,
 }
 
 // What the account is allowed to spend.
 pub fn Account.appropriation(self) -> Dollars {
   // The rules and the routes both call this, so only this claim would notice a mistake in it.
-  claim result + @transferred_out == @adopted + @transferred_in
+  claim result + @transferred_out == @adopted + @carried_in + @transferred_in
 
-  @adopted + @transferred_in - @transferred_out
+  @adopted + @carried_in + @transferred_in - @transferred_out
 }
 
 // What's free to transfer, commit, restrict or spend. An older restriction may cover money that's
@@ -31,6 +34,13 @@ pub fn Account.available(self) -> Dollars { max(@uncommitted() - @restricted, 0)
 
 // What's free, or restricted and not yet used.
 pub fn Account.uncommitted(self) -> Dollars { @appropriation() - @spent - @committed }
+
+pub fn Account.adjust_held(edit self, kind: HoldKind, change: Dollars) {
+  match kind {
+    :commitment(_) => @committed += change
+    :restriction => @restricted += change
+  }
+}
 
 // A commitment may be made from a restriction, or put under one later, and then has its id. If it's
 // released, its money goes there, and doesn't become free.
@@ -47,6 +57,8 @@ pub data Hold {
   // This is true of every new hold. An older restriction, from before they could name a contract,
   // may cover committed money, so some of what remains of it may not be there to use.
   has_own_money: Bool = false,
+
+  carried_from: Text? = none,  // The id of the hold that this one continues, in the year before.
 }
 
 pub type EntryKind = expenditure | release

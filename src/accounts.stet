@@ -40,32 +40,38 @@ fn check_unused(account: Account) {
 // The figures of one account, or the sums for several.
 pub data Balance is Json {
   adopted: Dollars,
+  carried_in: Dollars,
   appropriation: Dollars,
   spent: Dollars,
   committed: Dollars,
   restricted: Dollars,
   available: Dollars,
+  carried_out: Dollars,
 }
 
 pub fn Balance.of(account: Account) -> Balance {
   Balance {
     adopted: account.adopted,
+    carried_in: account.carried_in,
     appropriation: account.appropriation(),
     spent: account.spent,
     committed: account.committed,
     restricted: account.restricted,
     available: account.available(),
+    carried_out: account.carried_out,
   }
 }
 
 pub fn Balance.sum(parts: [Balance]) -> Balance {
   Balance {
     adopted: parts.sum(it => it.adopted),
+    carried_in: parts.sum(it => it.carried_in),
     appropriation: parts.sum(it => it.appropriation),
     spent: parts.sum(it => it.spent),
     committed: parts.sum(it => it.committed),
     restricted: parts.sum(it => it.restricted),
     available: parts.sum(it => it.available),
+    carried_out: parts.sum(it => it.carried_out),
   }
 }
 

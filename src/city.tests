@@ -104,11 +104,38 @@ pub fn City.draft_year(self, year: Int, accounts: [(Str, Str)], appropriation: S
   }
 }
 
+pub fn City.open_year(self, year: Int, accounts: [(Str, Str)]) -> City {
+  @draft_year(year, accounts)
+  expect admin().post("/years/{year}/open", "").status() == 200
+  City { ..self, year }
+}
+
+// Returns 2027, whose accounts each have $100,000, and 2028, which has three of them at $80,000.
+pub fn two_years() -> (City, City) {
+  city = open_large_city()
+  next =
+    city.open_year(2028, [("fleet", "general"), ("overtime", "general"), ("training", "grants")])
+  (city, next)
+}
+
+// What a refusal's message says is at fault.
+pub fn named(reply: Reply) -> Text { reply.text_at("message").cut_text(": ").1 else "" }
+
 pub fn close_year(year: Int, body: Str = "") -> Reply { admin().post("/years/{year}/close", body) }
 
 // One of an account's figures, such as "available".
 pub fn figure(account: Str, name: Str, year: Int = 2027) -> Text {
   admin().get("/years/{year}/accounts/{account}").json_at("balance.{name}")
+}
+
+pub fn expect_figures(year: Int, account: Str, expected: [(Str, Int)]) {
+  for (name, dollars) in expected {
+    expect (name, figure(account, name, year)) == (name, "{dollars}.00")
+  }
+}
+
+pub fn holds_of(year: Int, account: Str) -> Reply {
+  admin().get("/years/{year}/accounts/{account}/holds")
 }
 
 // A body with this amount, exactly as it's written, and each of these fields that isn't empty.

@@ -1,9 +1,11 @@
-// The route that ends a fiscal year. Its pending requests expire, in the same change.
+// The route that ends a fiscal year. Its pending requests expire and its holds are carried into the
+// next year, all in one change.
 import error
 import server/http { Request, Response, Staff }
 import server/saved_state { Tx }
 import server/verbs { Verbs }
 import ./access
+import ./carry
 import ./refusals
 import ./state { database, State }
 import ./values { FiscalYear }
@@ -20,6 +22,7 @@ fn close(admin: Staff<Text>, request: Request, year: FiscalYear) -> Response {
     }
 
     expire_requests(edit state, tx, year)
+    carry.into_next_year(edit state, edit tx, year)
     years.advance(edit state, year, :open, :closed)
   })
 }

@@ -1,26 +1,9 @@
 import tasks
 import server/scenarios { Reply, wait }
 import ./city { City, act, admin, ask, close_year, member_ids, open_large_city, refusal }
-import ./city { request, seat_council, vote, with_server }
+import ./city { named, request, seat_council, two_years, vote, with_server }
 
 with scenarios
-
-fn City.open_year(self, year: Int, accounts: [(Str, Str)]) -> City {
-  @draft_year(year, accounts)
-  expect admin().post("/years/{year}/open", "").status() == 200
-  City { ..self, year }
-}
-
-// Returns 2027, whose accounts each have $100,000, and 2028, which has three of them at $80,000.
-fn two_years() -> (City, City) {
-  city = open_large_city()
-  next =
-    city.open_year(2028, [("fleet", "general"), ("overtime", "general"), ("training", "grants")])
-  (city, next)
-}
-
-// What a refusal's message says is at fault.
-fn named(reply: Reply) -> Text { reply.text_at("message").cut_text(": ").1 else "" }
 
 test "years close in order" {
   with_server(() => {

@@ -8,6 +8,7 @@ import server/scenarios { run_command, start }
 import server/store
 import ./account { Account, AccountKey, Hold, HoldKind }
 import ./city { City, act, admin, admin_token, ask, figure, refusal, seat_council, staffed_city }
+import ./city { close_year, expect_figures, holds_of, named }
 import ./main
 import ./policy { Majority, Policy }
 import ./state { Year }
@@ -136,7 +137,7 @@ test "a year that's already closed stays as it is" {
     expect refusal(admin().post("/years/2027/close", "")) == "409 wrong_phase"
     expect refusal(act(city.finance, "open", "reject")) == "409 wrong_phase"
     expect admin().get("/transfers/open").text_at("status") == "pending"
-    expect figure("fleet", "committed") == "600.00"
+    expect figure("fleet", "committed") == "600.00" and figure("fleet", "carried_out") == "0.00"
   })
 }
 
@@ -237,6 +238,45 @@ test "a new law can cover a contract that older ones leave room for, and they ca
     expect refusal(city.restrict("fleet", "400", "large")) == "409 not_enough_money"
     expect city.release("fleet", "0.01", "second").status() == 201
     expect city.restrict("fleet", "400", "large").status() == 201
+  })
+}
+
+fn cover_the_contract(edit state: EarlierState) {
+  add_hold(edit state, "contract", :commitment(none), 600)
+  add_hold(edit state, "law", :restriction, 600)
+}
+
+test "an older law that overlaps a contract has to name it before the year closes" {
+  with_earlier_data(cover_the_contract, city => {
+    expect refusal(close_year(2027)) == "409 next_year_not_open"
+    _ = city.open_year(2028, [("fleet", "general"), ("trails", "grants")])
+    in_wrong_fund = city.commit("trails", "1").text_at("id")
+    refused = close_year(2027)
+    expect refusal(refused) == "409 over_restricted" and named(refused) == "fleet"
+
+    expect city.release("trails", "1", in_wrong_fund).status() == 201
+    expect city.release("fleet", "600", "law").status() == 201
+    expect city.restrict("fleet", "600", "contract").status() == 201
+    expect close_year(2027).status() == 200
+    expect_figures(2028, "fleet", [("carried_in", 600), ("committed", 600), ("restricted", 0)])
+    carried = holds_of(2028, "fleet")
+    expect carried.int_at("items.size") == 2
+    expect carried.json_at("items.0.amount") == "600.00"
+    expect carried.json_at("items.0.remaining") == "0.00"
+    expect carried.text_at("items.1.restriction") == carried.text_at("items.0.id")
+  })
+}
+
+test "an older law that just fits is carried, and then has its own money" {
+  with_earlier_data(cover_the_contract, city => {
+    next = city.open_year(2028, [])
+    expect city.release("fleet", "199.99", "law").status() == 201
+    expect refusal(close_year(2027)) == "409 over_restricted"
+    expect city.release("fleet", "0.01", "law").status() == 201
+    expect close_year(2027).status() == 200
+    carried = holds_of(2028, "fleet")
+    expect next.restrict("fleet", "600", carried.text_at("items.0.id")).status() == 201
+    expect next.spend("fleet", "400", carried.text_at("items.1.id")).status() == 201
   })
 }
 

@@ -27,15 +27,11 @@ pub fn account_to_keep(state: State, tx: Tx, key: AccountKey) -> Account {
 
 // Changes what remains of a hold, and keeps its account's total in step.
 pub fn adjust(edit state: State, key: AccountKey, id: Str, change: Dollars) {
-  var hold = state.holds.get(id) else panic("holds are never removed")
+  var hold = state.hold(id)
   if hold.account != key { panic("a commitment and its restriction are in one account") }
   var account = state.account(key)
   hold.remaining += change
-  match hold.kind {
-    :commitment(_) => account.committed += change
-    :restriction => account.restricted += change
-  }
-
+  account.adjust_held(hold.kind, change)
   state.accounts.put(key, account)
   state.holds.put(id, hold)
 }
@@ -81,9 +77,7 @@ fn add_empty(
   id
 }
 
-fn created(state: State, id: Str) -> Response {
-  http.json_of(201, view(id, state.holds.get(id) else panic("holds are never removed")))
-}
+fn created(state: State, id: Str) -> Response { http.json_of(201, view(id, state.hold(id))) }
 
 data NewCommitment is Json { amount: PositiveAmount, contract: Description, restriction: Text? }
 
@@ -164,17 +158,18 @@ data HoldView is Json {
   amount: Dollars,
   remaining: Dollars,
   restriction: Text?,
+  carried_from: Text?,
   recorded: Stamp,
 }
 
 fn view(id: Str, hold: Hold) -> HoldView {
-  Hold { description, amount, remaining, recorded, .. } = hold
+  Hold { description, amount, remaining, carried_from, recorded, .. } = hold
   (kind, restriction): (Kind, Text?) = match hold.kind {
     :commitment(source) => (:commitment, source)
     :restriction => (:restriction, none)
   }
 
-  HoldView { id, kind, description, amount, remaining, restriction, recorded }
+  HoldView { id, kind, description, amount, remaining, restriction, carried_from, recorded }
 }
 
 fn list(

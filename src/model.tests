@@ -162,7 +162,17 @@ fn names(members: [Member]) -> List<Text> { members.map(it => Text(it.name)) }
 
 // `source` is the position of the restriction that a commitment was made from.
 type Kind = commitment | restriction
-data Held { id: Text, place: Place, kind: Kind, cents: Int, left: Int, source: Int? = none }
+
+data Held {
+  id: Text,
+  place: Place,
+  kind: Kind,
+  cents: Int,
+  left: Int,
+  source: Int? = none,
+  carried_from: Text? = none,
+}
+
 data Entered { place: Place, kind: Text, cents: Int }
 
 // One fiscal year.
@@ -173,6 +183,7 @@ data Model {
   asked: List<Asked> = [],
   held: List<Held> = [],
   entered: List<Entered> = [],
+  carried_in: [Int; 3] = [0; 3],  // by place
 }
 
 fn Model.moved(self, counts: fn(Asked) -> Bool) -> Int {
@@ -180,7 +191,7 @@ fn Model.moved(self, counts: fn(Asked) -> Bool) -> Int {
 }
 
 fn Model.appropriation(self, place: Place) -> Int {
-  100_000 + @moved(it => it.to == place) - @moved(it => it.from == place)
+  100_000 + @carried_in[Int(place)] + @moved(it => it.to == place) - @moved(it => it.from == place)
 }
 
 fn Model.spent(self, place: Place) -> Int {
@@ -502,6 +513,8 @@ fn Model.compare_account(self, place: Place) {
     ("spent", @spent(place)),
     ("committed", @holding(place, :commitment)),
     ("restricted", @holding(place, :restriction)),
+    ("carried_in", @carried_in[Int(place)]),
+    ("carried_out", if @is_closed { Kind.all.sum(kind => @holding(place, kind)) } else { 0 }),
   ] {
     expect shown.json_at("balance.{name}") == dollars(cents)
   }
@@ -512,6 +525,7 @@ fn Model.compare_account(self, place: Place) {
     expect holds.text_at("items.{i}.kind") == hold.kind.name
     expect holds.json_at("items.{i}.amount") == dollars(hold.cents)
     expect holds.json_at("items.{i}.remaining") == dollars(hold.left)
+    expect json.parse(holds.json_at("items.{i}")).at("carried_from").opt_text() == hold.carried_from
     if hold.source is some(law) {
       expect holds.text_at("items.{i}.restriction") == @held[law].id
     }
@@ -558,7 +572,8 @@ fn Model.compare(self) {
   expect listed.int_at("items.size") == @asked.size
   page = json.parse(listed.body)
   for i, asked in @asked { @compare_transfer(asked, page.at("items").item(i)) }
-  expect admin().get("/years/{@year}/budget").json_at("balance.appropriation") == "3000.00"
+  expect admin().get("/years/{@year}/budget").json_at("balance.appropriation")
+    == dollars(300_000 + @carried_in.sum())
 }
 
 fn open_year(city: City, year: Int, policy: Policy) -> Model {
@@ -572,8 +587,27 @@ fn open_year(city: City, year: Int, policy: Policy) -> Model {
   Model { year, policy }
 }
 
+// Takes over the holds of the year before. Only their new ids come from the server.
+fn Model.take_over(edit self, earlier: [Held]) {
+  for at, hold in earlier {
+    if hold.source is not none { continue }
+    contracts = earlier.filter(it => it.source == at)
+    position = @held.size
+    @continue_hold(hold, hold.left + contracts.sum(it => it.left), none)
+    for contract in contracts { @continue_hold(contract, contract.left, position) }
+  }
+}
+
+fn Model.continue_hold(edit self, hold: Held, cents: Int, source: Int?) {
+  if cents == 0 { return }
+  listed = admin().get("/years/{@year}/accounts/{hold.place.name}/holds?limit=200")
+  id = listed.text_at("items.{@held.count(it => it.place == hold.place)}.id")
+  @held.push(Held { ..hold, id, cents, source, carried_from: hold.id })
+  @carried_in[Int(hold.place)] += hold.left
+}
+
 // Returns whether the server closed this year. `other` is the one just before it, or just after.
-fn Model.close(edit self, other: Model) -> Bool {
+fn Model.close(edit self, edit other: Model) -> Bool {
   objections = [
     ("409 wrong_phase", @is_closed),
     ("409 earlier_year_open", other.year < @year and not other.is_closed),
@@ -588,6 +622,7 @@ fn Model.close(edit self, other: Model) -> Bool {
 
   expect reply.status() == 200
   @is_closed = true
+  other.take_over(@held)
   for edit asked in @asked {
     if asked.status == "pending" { asked.status = "expired" }
   }
@@ -631,10 +666,10 @@ test "the server agrees with a plain model" (
     for round in steps.chunks(20) { take_steps(city, edit years, edit council, round) }
 
     years.sort_by(it => it.year)
-    expect not years[1].close(years[0])
-    if not years[0].close(years[1]) {
+    expect not years[1].close(edit years[0])
+    if not years[0].close(edit years[1]) {
       years[0].finish_votes(city, edit council)
-      expect years[0].close(years[1])
+      expect years[0].close(edit years[1])
     }
 
     take_steps(city, edit years, edit council, after_closing)

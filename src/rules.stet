@@ -2,7 +2,8 @@
 // saved. Those with a `proved require` are also proved for every route.
 //
 // They don't call the routes' helpers on purpose, since a slip in one would then be in both. They
-// do share State's two sums of restricted money, which holds.tests checks from the outside.
+// do share State's sums of restricted money, which the scenario tests check from the outside.
+// carry_rules.stet has the functions for the rules about carrying holds into the next year.
 part of state
 
 pub State is saved_state.Stored {
@@ -70,9 +71,26 @@ pub State is saved_state.Stored {
     )
     proved require kept_kinds
 
+    // A close only adds carried holds, which bring their own money. These rules say exactly what
+    // those are, in place of the three below that are about how finance uses an account's money.
+    is_close = closes_a_year(before, after)
+    kept_carried = tx.keeps_rule(
+      "a close changes holds only by carrying them as they are, and nothing else carries one",
+      carries_holds_as_they_are(before, after, is_close),
+    )
+    proved require kept_carried
+
+    kept_carried_sums = tx.keeps_rule(
+      "what's carried in is what was carried out, and all of it is held",
+      carried_money_adds_up(before, after),
+    )
+    proved require kept_carried_sums
+
+    tx.guard_rule("a close leaves nothing behind", leaves_nothing_behind(before, after))
+
     kept_remains = tx.keeps_rule(
       "what remains of a hold changes by exactly its records",
-      holds_add_up(before, after),
+      is_close or holds_add_up(before, after),
     )
     proved require kept_remains
 
@@ -114,13 +132,13 @@ pub State is saved_state.Stored {
 
     kept_laws = tx.keeps_rule(
       "money isn't restricted once it's spent, or twice",
-      restricts_money_once(before, after),
+      is_close or restricts_money_once(before, after),
     )
     proved require kept_laws
 
     kept_purposes = tx.keeps_rule(
       "a restriction never uses another's money",
-      spares_other_restrictions(before, after),
+      is_close or spares_other_restrictions(before, after),
     )
     proved require kept_purposes
 
@@ -243,7 +261,8 @@ fn keeps_adopted_budget(before: State, after: State, is_finance: Bool) -> Bool {
   after.accounts.all_changes(before.accounts, ((year, _), was, now) => {
     match (before.years.get(year)?.phase, was, now) {
       (some(:draft), _, _) => is_finance
-      (some(:open), none, some(added)) => is_finance and added.adopted == 0
+      (some(:open), none, some(added)) =>
+        added.adopted == 0 and (is_finance or closes(before, after, year - 1))
       (some(:open), some(earlier), some(later)) => later.adopted == earlier.adopted
         and later.fund == earlier.fund
         and later.department == earlier.department
@@ -262,7 +281,8 @@ fn keeps_books(before: State, after: State, tx: Tx) -> Bool {
       none => is_true_stamp(later.recorded, tx) and later.has_own_money
     }
 
-    is_true_record and may_keep_books(before, tx, later.account)
+    is_carried = was is none and later.carried_from is not none
+    is_true_record and (is_carried or may_keep_books(before, tx, later.account))
   })
 
   entries = after.entries.all_changes(before.entries, (_, was, now) => {
@@ -403,13 +423,15 @@ fn frees_only_released_money(before: State, after: State) -> Bool {
   })
 }
 
-// Paying a commitment or using a restriction leaves as much tied up as before.
+// Paying a commitment or using a restriction leaves as much tied up as before. Carried money comes
+// already tied up, even to an account whose older restrictions claim more than it has.
 fn uses_only_free_money(before: State, after: State) -> Bool {
   after.accounts.all_changes(before.accounts, (_, was, now) => {
     (some(earlier), some(later)) = (was, now) else return true
     used = later.spent + later.committed
-    used <= max(earlier.spent + earlier.committed, later.appropriation())
-      and tied_up(later) <= max(tied_up(earlier), later.appropriation())
+    carried = later.carried_in - earlier.carried_in
+    used <= max(earlier.spent + earlier.committed + carried, later.appropriation())
+      and tied_up(later) <= max(tied_up(earlier) + carried, later.appropriation())
   })
 }
 

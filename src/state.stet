@@ -1,6 +1,6 @@
 // The stored data. Rows are kept in memory, and each change is synced to disk before its response
 // is sent. rules.stet has the rules that every change has to follow.
-part rules
+part rules, carry_rules
 
 import error
 import server/saved_state { Tx }
@@ -45,6 +45,8 @@ pub data HoldIndexes {
   account: store.Index<AccountKey>,
   under_law: store.Index<AccountKey>,
   set_aside: store.Index<AccountKey>,
+  restriction: store.Index<Text>,
+  carried_from: store.Index<Text>,
 }
 
 pub HoldIndexes is store.Indexes<Text, Hold> {
@@ -56,6 +58,13 @@ pub HoldIndexes is store.Indexes<Text, Hold> {
         @set_aside.add_amount(hold.account, hold.remaining.units)
       }
     }
+
+    if hold.kind is :commitment(some(restriction)) and hold.remaining > 0 {
+      @restriction.add_amount(restriction, hold.remaining.units)
+    }
+
+    // This keeps a hold from being carried twice.
+    if hold.carried_from is some(original) { @carried_from.add_unique(original) }
   }
 }
 
@@ -115,6 +124,13 @@ pub fn State.role_of(self, id: Str) -> Role? {
 // For a key that a stored row gives, or that this change has already looked up.
 pub fn State.account(self, key: AccountKey) -> Account {
   @accounts.get(key) else panic("an account that's in use is never removed")
+}
+
+pub fn State.hold(self, id: Str) -> Hold { @holds.get(id) else panic("holds are never removed") }
+
+// What remains of the commitments that are under this restriction.
+pub fn State.committed_under(self, id: Str) -> Total {
+  Dollars.units(@holds.sum_by(it => it.restriction, id))
 }
 
 // What remains of the account's restrictions, and of the commitments that were made from them.

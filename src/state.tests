@@ -1,5 +1,6 @@
 // These tests break each rule in rules.stet on purpose. The routes never do, so nothing else would
 // notice if a rule were weakened or removed.
+import ./carry
 import ./holds
 
 fn person(role: Role, token: Str) -> Person { Person { name: "Someone", role, token_hash: token } }
@@ -788,4 +789,74 @@ test "a reversal mirrors an applied transfer" {
   )
 
   expect broken_rule(city, "pat", state => state.transfers.put("back", askew)) == rule
+}
+
+fn city_at_year_end() -> State {
+  var city = city_with_holds()
+  city.years.put(2028, year_in(:open))
+  city
+}
+
+fn carry_and_close(edit state: State) {
+  var tx = saved_state.fake_tx("ADMIN", Moment.epoch(), admin_role)
+  carry.into_next_year(edit state, edit tx, 2027) catch _ { panic("nothing stands in the way") }
+  state.years.put(2027, year_in(:closed))
+}
+
+fn carried_id(state: State, original: Str) -> Text {
+  (state.holds.find(it => it.carried_from, original) else panic("it has been carried")).0
+}
+
+test "a close changes holds only by carrying them as they are, and nothing else carries one" {
+  rule = "a close changes holds only by carrying them as they are, and nothing else carries one"
+  var city = city_at_year_end()
+  _ = city.accounts.update((2028, "trails"), account => account.fund = "gas")
+  expect broken_rule(city, "ADMIN", state => carry_and_close(edit state)) == ""
+  expect broken_rule(city, "ADMIN", state => {
+    carry_and_close(edit state)
+    state.years.put(2027, year_in(:open))
+  }) == rule
+
+  // Earlier rules refuse some of these first, so this one is asked by itself.
+  var after = copy city
+  carry_and_close(edit after)
+  (original, fault) = (each("contract", "law", "grant"), each(0..8))
+  _ = after.holds.update(carried_id(after, original), hold => match fault {
+    0 => hold.amount += 0.01
+    1 => hold.remaining -= 0.01
+    2 => hold.description = "Something else"
+    3 => hold.account = (2028, "trails")
+    4 => hold.account = fleet
+    5 => hold.carried_from = none
+    6 => hold.kind = :commitment("law")
+    else => hold.kind = if original == "contract" { :restriction } else { :commitment(none) }
+  })
+
+  expect not carries_holds_as_they_are(city, after, true)
+}
+
+test "what's carried in is what was carried out, and all of it is held" {
+  (city, rule) =
+    (city_at_year_end(), "what's carried in is what was carried out, and all of it is held")
+  (taken, given): (values.Total, values.Total) = each((0, 1), (1, 0), (1, 1))
+  is_close = each(true, false)
+  expect broken_rule(city, "ADMIN", state => {
+    if is_close { carry_and_close(edit state) }
+    _ = state.accounts.update(fleet, account => account.carried_out += taken)
+    _ = state.accounts.update((2028, "fleet"), account => account.carried_in += given)
+  }) == rule
+}
+
+test "a close leaves nothing behind" {
+  rule = "a close leaves nothing behind"
+  expect broken_rule(city_asked_for(5), "ADMIN", state => state.years.put(2027, year_in(:closed)))
+    == rule
+
+  city = city_at_year_end()
+  expect broken_rule(city, "ADMIN", state => state.years.put(2027, year_in(:closed))) == rule
+
+  var after = copy city
+  carry_and_close(edit after)
+  after.holds.remove(carried_id(after, each("contract", "law", "grant")))
+  expect not leaves_nothing_behind(city, after)
 }

@@ -1,0 +1,134 @@
+// Carries a closing year's contracts and restrictions into the next year.
+import error
+import server/saved_state { Tx }
+import ./access
+import ./account { Account, AccountKey, Hold, HoldKind }
+import ./accounts
+import ./refusals
+import ./state { State }
+import ./values { FiscalYear, PositiveAmount }
+
+// An account that has money to carry, and the one in the next year that gets it.
+data Move { from: AccountKey, to: AccountKey }
+
+pub fn into_next_year(edit state: State, edit tx: Tx, year: FiscalYear) {
+  moves = plan(state, year)
+  if moves.is_empty() { return }
+  if state.years.get(year + 1)?.phase != :open {
+    fail error.conflict("{year + 1} has to be open, to take the holds", code: "next_year_not_open")
+  }
+
+  check_moves(state, year, moves)
+
+  // Holds are read from this copy, which doesn't change as they're carried. It shares its rows.
+  closing = copy state
+  for move in moves { carry_account(edit state, edit tx, closing, move) }
+}
+
+fn plan(state: State, year: FiscalYear) -> List<Move> {
+  var moves = List<Move>()
+  for row in state.accounts.all().under(year) {
+    ((_, code), account) = (row.key(), row.value())
+    if account.committed + account.restricted > 0 {
+      moves.push(Move { from: (year, code), to: (year + 1, code) })
+    }
+  }
+
+  moves
+}
+
+fn check_moves(state: State, year: FiscalYear, moves: [Move]) {
+  var over_restricted = List<Text>(), in_wrong_fund = List<Text>()
+  for move in moves {
+    source = state.account(move.from)
+    if source.restricted > source.uncommitted() { over_restricted.push(move.from.1) }
+    if state.accounts.get(move.to) is some(destination) and destination.fund != source.fund {
+      in_wrong_fund.push(move.from.1)
+    }
+  }
+
+  refusals.if_any(
+    over_restricted,
+    error.conflict("older restrictions claim more than an account has", code: "over_restricted"),
+  )
+
+  refusals.if_any(
+    in_wrong_fund,
+    error.conflict("an account's holds would change funds", code: "wrong_fund"),
+  )
+
+  accounts.check_room(state, year + 1, moves.count(move => not state.accounts.has(move.to)))
+}
+
+fn carry_account(edit state: State, edit tx: Tx, closing: State, move: Move) {
+  Account { name, fund, department, .. } = closing.account(move.from)
+  if not state.accounts.has(move.to) {
+    state.accounts.insert(move.to, Account { name, fund, department, adopted: 0 })
+  }
+
+  for id in closing.holds.all_with_key(it => it.account, move.from).keys() {
+    match closing.hold(id).kind {
+      :restriction => carry_restriction(edit state, edit tx, closing, move, id)
+      :commitment(none) => carry_commitment(edit state, edit tx, closing, move, id, none)
+      :commitment(some(_)) => {}  // It goes with its restriction.
+    }
+  }
+}
+
+fn carry_restriction(edit state: State, edit tx: Tx, closing: State, move: Move, id: Str) {
+  amount = closing.hold(id).remaining + closing.committed_under(id)
+  if amount == 0 { return }
+  carried = add_carried(edit state, edit tx, closing, move, id, :restriction, amount)
+  for commitment in closing.holds.all_with_key(it => it.restriction, id).keys() {
+    carry_commitment(edit state, edit tx, closing, move, commitment, carried)
+  }
+}
+
+// `restriction` is the id of the one that it's under in the next year.
+fn carry_commitment(
+  edit state: State,
+  edit tx: Tx,
+  closing: State,
+  move: Move,
+  id: Str,
+  restriction: Text?,
+) {
+  amount = closing.hold(id).remaining
+  if amount == 0 { return }
+  _ = add_carried(edit state, edit tx, closing, move, id, :commitment(restriction), amount)
+}
+
+// Adds the hold that continues this one, along with what remains of its money. Returns the new id.
+fn add_carried(
+  edit state: State,
+  edit tx: Tx,
+  closing: State,
+  move: Move,
+  id: Str,
+  kind: HoldKind,
+  amount: PositiveAmount,
+) -> Text {
+  Hold { account, description, remaining, .. } = closing.hold(id)
+  if account != move.from { panic("a commitment and its restriction are in one account") }
+  new_id = tx.new_id()
+  state.holds.insert(new_id, Hold {
+    account: move.to,
+    kind,
+    description,
+    amount,
+    remaining,
+    recorded: access.stamp(tx),
+    has_own_money: true,
+    carried_from: id,
+  })
+
+  var source = state.account(move.from)
+  source.carried_out += remaining
+  state.accounts.put(move.from, source)
+
+  var destination = state.account(move.to)
+  destination.carried_in += remaining
+  destination.adjust_held(kind, remaining)
+  state.accounts.put(move.to, destination)
+  new_id
+}

@@ -1,0 +1,142 @@
+import tasks
+import server/scenarios { kill, start }
+import ./city { City, admin, close_year, expect_figures, figure, holds_of, named, open_large_city }
+import ./city { refusal, transferred, two_years, with_server }
+
+with scenarios
+
+// The fleet gets a contract, and a restriction with a contract under it. Both are partly paid.
+fn add_holds(city: City) -> [Text; 3] {
+  contract = city.commit("fleet", "60000").text_at("id")
+  law = city.restrict("fleet", "30000").text_at("id")
+  grant = city.commit("fleet", "20000", law).text_at("id")
+  expect city.spend("fleet", "45000", contract).status() == 201
+  expect city.spend("fleet", "5000", grant).status() == 201
+  [contract, law, grant]
+}
+
+fn expect_carried_once() {
+  expect_figures(2027, "fleet", [
+    ("appropriation", 100_000),
+    ("spent", 50_000),
+    ("committed", 30_000),
+    ("restricted", 10_000),
+    ("available", 10_000),
+    ("carried_out", 40_000),
+  ])
+  expect_figures(2028, "fleet", [
+    ("adopted", 80_000),
+    ("carried_in", 40_000),
+    ("appropriation", 120_000),
+    ("spent", 0),
+    ("committed", 30_000),
+    ("restricted", 10_000),
+    ("available", 80_000),
+  ])
+  expect holds_of(2028, "fleet").int_at("items.size") == 3
+}
+
+test "closing a year carries what remains of each hold, once" {
+  with_server(() => {
+    ids = add_holds(two_years().0)
+    originals = holds_of(2027, "fleet")
+    expect close_year(2027).status() == 200
+    expect_carried_once()
+    expect holds_of(2027, "fleet").body == originals.body
+
+    carried = holds_of(2028, "fleet")
+    for i, (amount, remaining) in [(15_000, 15_000), (25_000, 10_000), (15_000, 15_000)] {
+      expect carried.text_at("items.{i}.carried_from") == ids[i]
+      expect carried.json_at("items.{i}.amount") == "{amount}.00"
+      expect carried.json_at("items.{i}.remaining") == "{remaining}.00"
+      expect carried.text_at("items.{i}.recorded.by") == "ADMIN"
+      for field in ["kind", "description"] {
+        expect carried.text_at("items.{i}.{field}") == originals.text_at("items.{i}.{field}")
+      }
+    }
+
+    expect carried.text_at("items.2.restriction") == carried.text_at("items.1.id")
+    expect admin().get("/years/2027/budget").json_at("balance.carried_out") == "40000.00"
+    budget = admin().get("/years/2028/budget")
+    expect budget.json_at("balance.carried_in") == "40000.00"
+    expect budget.json_at("balance.appropriation") == "280000.00"
+    expect transferred("police", 2027) == "0.00" and transferred("police", 2028) == "0.00"
+
+    kill()
+    start([])
+    expect refusal(close_year(2027)) == "409 wrong_phase"
+    expect_carried_once()
+  })
+}
+
+test "a close carries everything or nothing, whatever fails" {
+  with_server(() => {
+    _ = add_holds(two_years().0)
+    _ = simulate(() => close_year(2027))
+    if admin().get("/years/2027").text_at("phase") == "open" {
+      expect holds_of(2028, "fleet").int_at("items.size") == 0
+      expect close_year(2027).status() == 200
+    }
+
+    expect_carried_once()
+  })
+}
+
+test "a payment that arrives with two closes is either refused or left out of what's carried" {
+  with_server(() => {
+    (city, _) = two_years()
+    contract = city.commit("fleet", "100").text_at("id")
+    statuses = simulate(
+      only: [],
+      () => tasks.all(
+        () => close_year(2027).status(),
+        () => close_year(2027).status(),
+        () => city.spend("fleet", "30", contract).status(),
+      ),
+    )
+
+    expect (statuses.0, statuses.1) is (200, 409) | (409, 200)
+    expect (statuses.2, figure("fleet", "carried_in", 2028)) is (201, "70.00") | (409, "100.00")
+  })
+}
+
+test "a missing account is created empty, but only if it has something to take" {
+  with_server(() => {
+    city = open_large_city()
+    _ = city.open_year(2028, [])
+    expect city.restrict("training", "5").status() == 201
+    expect city.spend("fleet", "7", city.restrict("fleet", "7").text_at("id")).status() == 201
+    expect close_year(2027).status() == 200
+
+    expect admin().get("/years/2028/accounts/fleet").status() == 404
+    expect_figures(2028, "training", [("adopted", 0), ("carried_in", 5), ("available", 0)])
+    created = admin().get("/years/2028/accounts/training")
+    expect ["name", "fund", "department"].map(it => created.text_at(it))
+      == ["An account", "grants", "police"]
+  })
+}
+
+test "the next year has to be open only if there's something to carry" {
+  with_server(() => {
+    city = open_large_city()
+    if each(true, false) { city.draft_year(2028, [("fleet", "general")]) }
+    draft = admin().get("/years/2028/budget")
+    contract = city.commit("fleet", "100").text_at("id")
+    expect refusal(close_year(2027)) == "409 next_year_not_open"
+    expect city.release("fleet", "100", contract).status() == 201
+    expect close_year(2027).status() == 200
+    expect admin().get("/years/2028/budget").body == draft.body
+  })
+}
+
+test "a hold never changes funds" {
+  with_server(() => {
+    city = open_large_city()
+    _ = city.open_year(2028, [("fleet", "grants"), ("overtime", "general"), ("trails", "grants")])
+    _ = city.commit("fleet", "10000")
+    _ = city.commit("overtime", "5000")
+    refused = close_year(2027)
+    expect refusal(refused) == "409 wrong_fund" and named(refused) == "fleet"
+    expect admin().get("/years/2027").text_at("phase") == "open"
+  })
+}

@@ -1,0 +1,70 @@
+// The rules about carrying holds into the next year. rules.stet runs them with the others.
+part of state
+
+fn closes_a_year(before: State, after: State) -> Bool {
+  not after.years.all_changes(before.years, (year, _, _) => not closes(before, after, year))
+}
+
+fn carries_holds_as_they_are(before: State, after: State, is_close: Bool) -> Bool {
+  after.holds.all_changes(before.holds, (_, was, now) => {
+    (none, some(added)) = (was, now) else return not is_close
+    id = added.carried_from else return not is_close
+    original = before.holds.get(id) else return false
+    has_same_terms = match (original.kind, added.kind) {
+      (:restriction, :restriction) =>
+        added.amount == original.remaining + before.committed_under(id)
+      (:commitment(none), :commitment(none)) => added.amount == original.remaining
+      (:commitment(some(earlier)), :commitment(some(later))) =>
+        added.amount == original.remaining and after.holds.get(later)?.carried_from == earlier
+      else => false
+    }
+
+    has_same_terms
+      and added.remaining == original.remaining
+      and added.description == original.description
+      and may_carry(before, after, original.account, added.account)
+  })
+}
+
+fn may_carry(before: State, after: State, from: AccountKey, to: AccountKey) -> Bool {
+  closes(before, after, from.0)
+    and to.0 == from.0 + 1
+    and after.years.get(to.0)?.phase == :open
+    and before.accounts.get(from) is some(source)
+    and after.accounts.get(to)?.fund == source.fund
+}
+
+fn cents_held(account: Account?) -> Int {
+  found = account else return 0
+  found.committed.units + found.restricted.units
+}
+
+fn carried_money_adds_up(before: State, after: State) -> Bool {
+  each_account = after.accounts.all_changes(before.accounts, ((year, _), was, now) => {
+    carried_in = (now?.carried_in else 0) - (was?.carried_in else 0)
+    newly_held = cents_held(now) - cents_held(was)
+    carried_in.units == (if closes(before, after, year - 1) { newly_held } else { 0 })
+      and (closes(before, after, year) or (now?.carried_out else 0) == (was?.carried_out else 0))
+  })
+
+  each_account
+    and after.accounts.total_change(before.accounts, account => account.carried_in.units)
+      == after.accounts.total_change(before.accounts, account => account.carried_out.units)
+}
+
+// This reads every account and hold of the closed year, and not just those that the change touched.
+fn leaves_nothing_behind(before: State, after: State) -> Bool {
+  after.years.all_changes(before.years, (year, _, _) => {
+    if not closes(before, after, year) { return true }
+    after.transfers.count_by(it => it.status, (year, "pending")) == 0
+      and after.accounts.all().under(year).keys().all(key => is_all_carried(after, key))
+  })
+}
+
+fn is_all_carried(after: State, key: AccountKey) -> Bool {
+  account = after.account(key)
+  account.carried_out == account.committed + account.restricted
+    and after.holds.all_with_key(it => it.account, key).keys().all(id => {
+      after.hold(id).remaining == 0 or after.holds.count_by(it => it.carried_from, id) == 1
+    })
+}
