@@ -18,14 +18,15 @@ pub data Account {
   restricted: Total = 0,
   carried_in: Total = 0,
   carried_out: Total = 0,
+  lapsed: Total = 0,
 }
 
 // What the account is allowed to spend.
 pub fn Account.appropriation(self) -> Dollars {
   // The rules and the routes both call this, so only this claim would notice a mistake in it.
-  claim result + @transferred_out == @adopted + @carried_in + @transferred_in
+  claim result + @transferred_out + @lapsed == @adopted + @carried_in + @transferred_in
 
-  @adopted + @carried_in + @transferred_in - @transferred_out
+  @adopted + @carried_in + @transferred_in - @transferred_out - @lapsed
 }
 
 // What's free to transfer, commit, restrict or spend. An older restriction may cover money that's
@@ -59,6 +60,10 @@ pub data Hold {
   has_own_money: Bool = false,
 
   carried_from: Text? = none,  // The id of the hold that this one continues, in the year before.
+
+  // This is true of a carried hold, of a commitment made from one, and of a restriction put over
+  // one. A hold has just one source, so either all of its money is carried or none is.
+  has_carried_money: Bool = false,
 }
 
 pub type EntryKind = expenditure | release

@@ -47,6 +47,7 @@ pub data Balance is Json {
   restricted: Dollars,
   available: Dollars,
   carried_out: Dollars,
+  lapsed: Dollars,
 }
 
 pub fn Balance.of(account: Account) -> Balance {
@@ -59,6 +60,7 @@ pub fn Balance.of(account: Account) -> Balance {
     restricted: account.restricted,
     available: account.available(),
     carried_out: account.carried_out,
+    lapsed: account.lapsed,
   }
 }
 
@@ -72,6 +74,7 @@ pub fn Balance.sum(parts: [Balance]) -> Balance {
     restricted: parts.sum(it => it.restricted),
     available: parts.sum(it => it.available),
     carried_out: parts.sum(it => it.carried_out),
+    lapsed: parts.sum(it => it.lapsed),
   }
 }
 

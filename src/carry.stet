@@ -120,6 +120,7 @@ fn add_carried(
     recorded: access.stamp(tx),
     has_own_money: true,
     carried_from: id,
+    has_carried_money: true,
   })
 
   var source = state.account(move.from)

@@ -1,7 +1,7 @@
 import tasks
 import server/scenarios { kill, start }
 import ./city { City, admin, close_year, expect_figures, figure, holds_of, named, open_large_city }
-import ./city { refusal, transferred, two_years, with_server }
+import ./city { refusal, request, transferred, two_years, with_server }
 
 with scenarios
 
@@ -138,5 +138,67 @@ test "a hold never changes funds" {
     refused = close_year(2027)
     expect refusal(refused) == "409 wrong_fund" and named(refused) == "fleet"
     expect admin().get("/years/2027").text_at("phase") == "open"
+  })
+}
+
+test "released carried money lapses, unless it goes to a restriction, and the rest is carried again" {
+  with_server(() => {
+    (city, next) = two_years()
+    _ = add_holds(city)
+    expect close_year(2027).status() == 200
+    [contract, law, grant] = [0, 1, 2].map(i => holds_of(2028, "fleet").text_at("items.{i}.id"))
+      else panic("there are three")
+
+    expect next.spend("fleet", "9000", contract).status() == 201
+    expect next.release("fleet", "6000", contract).status() == 201
+    expect next.release("fleet", "15000", grant).status() == 201
+    expect next.release("fleet", "1000", law).status() == 201
+    expect_figures(2028, "fleet", [
+      ("carried_in", 40_000),
+      ("lapsed", 7_000),
+      ("appropriation", 113_000),
+      ("spent", 9_000),
+      ("committed", 0),
+      ("restricted", 24_000),
+      ("available", 80_000),
+    ])
+    expect admin().get("/years/2028/budget").json_at("balance.lapsed") == "7000.00"
+    expect refusal(request(city.police, "fleet", "overtime", "80000.01", 2028))
+      == "409 not_enough_money"
+
+    last = city.open_year(2029, [])
+    expect close_year(2028).status() == 200
+    expect admin().get("/years/2029/accounts/overtime").status() == 404
+    expect_figures(2029, "fleet", [("adopted", 0), ("carried_in", 24_000), ("available", 0)])
+    again = holds_of(2029, "fleet")
+    expect again.int_at("items.size") == 1 and again.text_at("items.0.carried_from") == law
+    expect last.release("fleet", "24000", again.text_at("items.0.id")).status() == 201
+    expect_figures(2029, "fleet", [("lapsed", 24_000), ("appropriation", 0)])
+  })
+}
+
+test "carried money still lapses once it has come under a new hold, and other money doesn't" {
+  with_server(() => {
+    (city, next) = two_years()
+    _ = city.commit("fleet", "15000")
+    expect close_year(2027).status() == 200
+    contract = holds_of(2028, "fleet").text_at("items.0.id")
+    law = next.restrict("fleet", "15000", contract).text_at("id")
+    expect next.release("fleet", "15000", contract).status() == 201
+    if each(true, false) {
+      expect next.release("fleet", "5", next.commit("fleet", "5", law).text_at("id")).status()
+        == 201
+    }
+
+    expect next.release("fleet", "15000", law).status() == 201
+    figures = [
+      ("carried_in", 15_000),
+      ("lapsed", 15_000),
+      ("appropriation", 80_000),
+      ("available", 80_000),
+    ]
+    expect_figures(2028, "fleet", figures)
+    expect next.release("fleet", "2000", next.commit("fleet", "2000").text_at("id")).status() == 201
+    expect_figures(2028, "fleet", figures)
   })
 }

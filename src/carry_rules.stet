@@ -68,3 +68,49 @@ fn is_all_carried(after: State, key: AccountKey) -> Bool {
       after.hold(id).remaining == 0 or after.holds.count_by(it => it.carried_from, id) == 1
     })
 }
+
+fn marks_carried_money(before: State, after: State) -> Bool {
+  after.holds.all_changes(before.holds, (_, was, now) => {
+    hold = now else return true
+    if was?.kind == hold.kind { return true }  // Another rule keeps a hold's mark from changing.
+    if was is none and hold.carried_from is not none { return hold.has_carried_money }
+    match hold.kind {
+      :commitment(some(id)) => after.holds.get(id)?.has_carried_money == hold.has_carried_money
+      :commitment(none) => not hold.has_carried_money
+      :restriction => not hold.has_carried_money or hold.remaining == 0
+    }
+  })
+}
+
+// What this change releases from an account's carried money, or else from its other money. It
+// leaves out what goes back to a restriction.
+fn cents_let_go(before: State, after: State, key: AccountKey, is_carried: Bool) -> i128 {
+  after.entries.total_change(before.entries, entry => {
+    counts = entry.kind is :release
+      and entry.account == key
+      and entry.hold is some(id)
+      and after.holds.get(id) is some(hold)
+      and hold.kind is :restriction | :commitment(none)
+      and hold.has_carried_money == is_carried
+    if counts { entry.amount.units } else { 0 }
+  })
+}
+
+// This is the harm. Once a year is open, only a transfer or the release of money that wasn't
+// carried leaves an account with more that isn't tied up.
+fn carried_money_stays_unavailable(before: State, after: State) -> Bool {
+  after.accounts.all_changes(before.accounts, (key, was, now) => {
+    later = now else return true
+    earlier = was else return later.appropriation() - tied_up(later) <= later.adopted
+    gained = later.appropriation() - tied_up(later) - (earlier.appropriation() - tied_up(earlier))
+    given = later.adopted + later.transferred_in - (earlier.adopted + earlier.transferred_in)
+    (gained - given).units <= cents_let_go(before, after, key, is_carried: false)
+  })
+}
+
+fn lapses_add_up(before: State, after: State) -> Bool {
+  after.accounts.all_changes(before.accounts, (key, was, now) => {
+    lapsed = (now?.lapsed else 0) - (was?.lapsed else 0)
+    lapsed.units == cents_let_go(before, after, key, is_carried: true)
+  })
+}

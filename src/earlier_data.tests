@@ -280,6 +280,28 @@ test "an older law that just fits is carried, and then has its own money" {
   })
 }
 
+test "an older law that's short neither covers carried money nor gets any" {
+  with_earlier_data(restrict_everything, city => {
+    earlier = city.open_year(2026, [("fleet", "general")])
+    _ = earlier.commit("fleet", "700")
+    _ = earlier.restrict("fleet", "50")
+    expect city.spend("fleet", "100", "contract").status() == 201
+    expect close_year(2026).status() == 200
+
+    // New ids begin with a digit, so they come before the saved ones.
+    listed = holds_of(2027, "fleet")
+    (carried, grant) = (listed.text_at("items.0.id"), listed.text_at("items.1.id"))
+    expect usable(city, "law") == 400 and usable(city, grant) == 50
+    expect refusal(city.restrict("fleet", "500", "contract")) == "409 not_enough_money"
+
+    expect city.release("fleet", "100", carried).status() == 201
+    cover = city.restrict("fleet", "600", carried).text_at("id")
+    expect city.release("fleet", "600", carried).status() == 201
+    expect usable(city, "law") == 400 and usable(city, cover) == 600
+    expect_figures(2027, "fleet", [("lapsed", 100), ("appropriation", 1650), ("available", 0)])
+  })
+}
+
 type Hundreds = Int where 1 <= it <= 5
 type Pick = Int where 0 <= it < 8
 

@@ -68,6 +68,7 @@ fn pay_from_hold(edit state: State, key: AccountKey, id: Str, amount: PositiveAm
 data NewRelease is Json { amount: PositiveAmount, description: Description, hold: Text }
 
 // This is for a contract that's canceled or comes in under its price, or a law that's lifted.
+// Carried money serves only its purpose, so it lapses where other money would become free.
 fn release(
   caller: SignedIn<Text>,
   request: Request,
@@ -84,6 +85,10 @@ fn release(
     holds.adjust(edit state, key, hold, -amount)
     if released.kind is :commitment(some(restriction)) {
       holds.return_restricted(edit state, key, restriction, amount)
+    } else if released.has_carried_money {
+      var account = state.account(key)
+      account.lapsed += amount
+      state.accounts.put(key, account)
     }
 
     recorded = access.stamp(tx)

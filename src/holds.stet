@@ -69,12 +69,28 @@ fn add_empty(
   kind: HoldKind,
   description: Description,
   amount: PositiveAmount,
+  has_carried_money: Bool,
 ) -> Text {
   id = tx.new_id()
   recorded = access.stamp(tx)
-  hold = Hold { account, kind, description, amount, remaining: 0, recorded, has_own_money: true }
+  hold = Hold {
+    account,
+    kind,
+    description,
+    amount,
+    remaining: 0,
+    recorded,
+    has_own_money: true,
+    has_carried_money,
+  }
+
   state.holds.insert(id, hold)
   id
+}
+
+// `source` is the hold that a new one gets its money from, or none for free money.
+fn is_carried_money(state: State, source: Text?) -> Bool {
+  source is some(id) and state.hold(id).has_carried_money
 }
 
 fn created(state: State, id: Str) -> Response { http.json_of(201, view(id, state.hold(id))) }
@@ -96,7 +112,9 @@ fn commit(
       none => accounts.check_covers(account.available(), new.amount)
     }
 
-    id = add_empty(edit state, edit tx, key, :commitment(new.restriction), new.contract, new.amount)
+    is_carried = is_carried_money(state, new.restriction)
+    kind = HoldKind.commitment(new.restriction)
+    id = add_empty(edit state, edit tx, key, kind, new.contract, new.amount, is_carried)
     adjust(edit state, key, id, new.amount)
     created(state, id)
   })
@@ -135,11 +153,14 @@ fn restrict(
       none => accounts.check_covers(account.available(), new.amount)
     }
 
-    // Older restrictions may cover a contract's money without naming it.
-    unrestricted = account.appropriation() - account.spent - state.under_law(key)
-    accounts.check_covers(max(unrestricted, 0), new.amount)
+    // Older restrictions may cover a contract's money without naming it, unless it was carried.
+    is_carried = is_carried_money(state, new.commitment)
+    if not is_carried {
+      unrestricted = account.appropriation() - account.spent - state.earmarked(key)
+      accounts.check_covers(max(unrestricted, 0), new.amount)
+    }
 
-    id = add_empty(edit state, edit tx, key, :restriction, new.purpose, new.amount)
+    id = add_empty(edit state, edit tx, key, :restriction, new.purpose, new.amount, is_carried)
     match new.commitment {
       some(contract) => _ = state.holds.update(contract, hold => hold.kind = :commitment(id))
       none => adjust(edit state, key, id, new.amount)

@@ -11,7 +11,7 @@ with scenarios
 // Gives `name` a department, a fiscal year and a person in each role, and takes them through each
 // kind of change. The amounts are small, so that a few generated requests can reach a limit.
 fn set_up(name: Str) -> Customer {
-  number = 2027 + admin().get("/years").int_at("items.size")
+  number = 2027 + 2 * admin().get("/years").int_at("items.size")
   year = "/years/{number}"
   (finance, clerk) = (appoint("{name}-f", "finance_officer"), appoint("{name}-c", "clerk"))
   members = [appoint("{name}-m", "council_member"), appoint("{name}-n", "council_member")]
@@ -33,6 +33,19 @@ fn set_up(name: Str) -> Customer {
   _ = finance.put("{draft}/accounts/c", account_json(name, name, "10"))
   expect finance.post("{draft}/copy-accounts", "").int_at("added") == 2
   _ = finance.delete("{draft}/accounts/a")  // so that there's still something to copy
+
+  // The year before leaves this one some carried money.
+  earlier = "/years/{number - 1}"
+  _ = admin().put(earlier, policy_json("2"))
+  _ = finance.put("{earlier}/accounts/b", account_json(name, name, "10"))
+  _ = admin().post("{earlier}/open", "")
+  _ = finance.post("{earlier}/accounts/b/commitments", with_amount("1", [("contract", "An order")]))
+  _ = finance.post("{earlier}/accounts/b/restrictions", with_amount("2", [("purpose", "A law")]))
+  expect admin().post("{earlier}/close", "").status() == 200
+
+  // Nothing keeps this one from closing.
+  _ = admin().put("/years/{number + 2}", policy_json("2"))
+  _ = admin().post("/years/{number + 2}/open", "")
 
   books = "{year}/accounts/a"
   law = finance.post("{books}/restrictions", with_amount("3", [("purpose", "A law")])).text_at("id")
@@ -101,6 +114,6 @@ test "each role can make only its own changes" {
 
 // This sends thousands of generated requests, and fails if one breaks a rule or gets a 500.
 test "no sequence of requests breaks a rule" (seed: request_search.Seed) {
-  set_time_limit(120s)
+  set_time_limit(480s)
   request_search.run(with_server, seed, set_up)
 }

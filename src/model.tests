@@ -171,6 +171,7 @@ data Held {
   left: Int,
   source: Int? = none,
   carried_from: Text? = none,
+  is_carried_money: Bool = false,
 }
 
 data Entered { place: Place, kind: Text, cents: Int }
@@ -184,6 +185,7 @@ data Model {
   held: List<Held> = [],
   entered: List<Entered> = [],
   carried_in: [Int; 3] = [0; 3],  // by place
+  lapsed: [Int; 3] = [0; 3],
 }
 
 fn Model.moved(self, counts: fn(Asked) -> Bool) -> Int {
@@ -191,7 +193,8 @@ fn Model.moved(self, counts: fn(Asked) -> Bool) -> Int {
 }
 
 fn Model.appropriation(self, place: Place) -> Int {
-  100_000 + @carried_in[Int(place)] + @moved(it => it.to == place) - @moved(it => it.from == place)
+  carried = @carried_in[Int(place)] - @lapsed[Int(place)]
+  100_000 + carried + @moved(it => it.to == place) - @moved(it => it.from == place)
 }
 
 fn Model.spent(self, place: Place) -> Int {
@@ -391,7 +394,7 @@ fn Model.hold(edit self, city: City, place: Place, kind: Kind, sum: Sum) {
 
 // Records a restriction that names this hold as its commitment.
 fn Model.cover(edit self, city: City, at: Int, sum: Sum) {
-  Held { id, place, kind, left, source, .. } = @held[at]
+  Held { id, place, kind, left, source, is_carried_money, .. } = @held[at]
   cents = sum.cents(left)
   reply = city.restrict(place.name, dollars(cents), id)
   is_accepted = @was_accepted(reply, [
@@ -401,7 +404,14 @@ fn Model.cover(edit self, city: City, at: Int, sum: Sum) {
   ])
   if is_accepted {
     @held[at].source = @held.size
-    @held.push(Held { id: reply.text_at("id"), place, kind: :restriction, cents, left: 0 })
+    @held.push(Held {
+      id: reply.text_at("id"),
+      place,
+      kind: :restriction,
+      cents,
+      left: 0,
+      is_carried_money,
+    })
   }
 }
 
@@ -436,7 +446,11 @@ fn Model.release(edit self, city: City, at: Int, sum: Sum) {
   cents = sum.cents(left)
   if @was_accepted(city.release(place.name, dollars(cents), id), [(too_much, cents > left)]) {
     @held[at].left -= cents
-    if source is some(law) { @held[law].left += cents }
+    match source {
+      some(law) => @held[law].left += cents
+      none => if @held[at].is_carried_money { @lapsed[Int(place)] += cents }
+    }
+
     @entered.push(Entered { place, kind: "release", cents })
   }
 }
@@ -513,6 +527,7 @@ fn Model.compare_account(self, place: Place) {
     ("spent", @spent(place)),
     ("committed", @holding(place, :commitment)),
     ("restricted", @holding(place, :restriction)),
+    ("lapsed", @lapsed[Int(place)]),
     ("carried_in", @carried_in[Int(place)]),
     ("carried_out", if @is_closed { Kind.all.sum(kind => @holding(place, kind)) } else { 0 }),
   ] {
@@ -573,7 +588,7 @@ fn Model.compare(self) {
   page = json.parse(listed.body)
   for i, asked in @asked { @compare_transfer(asked, page.at("items").item(i)) }
   expect admin().get("/years/{@year}/budget").json_at("balance.appropriation")
-    == dollars(300_000 + @carried_in.sum())
+    == dollars(300_000 + @carried_in.sum() - @lapsed.sum())
 }
 
 fn open_year(city: City, year: Int, policy: Policy) -> Model {
@@ -602,7 +617,7 @@ fn Model.continue_hold(edit self, hold: Held, cents: Int, source: Int?) {
   if cents == 0 { return }
   listed = admin().get("/years/{@year}/accounts/{hold.place.name}/holds?limit=200")
   id = listed.text_at("items.{@held.count(it => it.place == hold.place)}.id")
-  @held.push(Held { ..hold, id, cents, source, carried_from: hold.id })
+  @held.push(Held { ..hold, id, cents, source, carried_from: hold.id, is_carried_money: true })
   @carried_in[Int(hold.place)] += hold.left
 }
 
@@ -699,14 +714,28 @@ fn Bookkeeping.step(self) -> Step {
 }
 
 // The test above spreads its steps over six accounts, so its holds meet less often.
-test "one busy account's books agree with the model" (steps: [Bookkeeping; 60]) {
+test "one busy account's books agree with the model" (
+  steps: [Bookkeeping; 60],
+  later_years: [[Bookkeeping; 20]; 2],
+) {
   set_time_limit(120s)
   with_server(() => {
-    city = City { ..drafted_city(), year: 2030 }
+    var city = City { ..drafted_city(), year: 2030 }
     var council = Council { clients: [] }
-    var model = open_year(city, 2030, Policy { threshold: :high, majority: :simple, quorum: 1 })
+    policy = Policy { threshold: :high, majority: :simple, quorum: 1 }
+    var model = open_year(city, 2030, policy)
     for step in steps { model.step(city, edit council, step.step()) }
     model.compare()
+
+    for later_steps in later_years {
+      city.year += 1
+      var next = open_year(city, city.year, policy)
+      expect model.close(edit next)
+      model.compare()
+      model = next
+      for step in later_steps { model.step(city, edit council, step.step()) }
+      model.compare()
+    }
   })
 }
 

@@ -100,6 +100,24 @@ pub State is saved_state.Stored {
     )
     proved require kept_tied
 
+    kept_marks = tx.keeps_rule(
+      "money is marked as carried just if it is, whichever hold it comes under",
+      marks_carried_money(before, after),
+    )
+    proved require kept_marks
+
+    kept_unavailable = tx.keeps_rule(
+      "carried money never becomes available",
+      carried_money_stays_unavailable(before, after),
+    )
+    proved require kept_unavailable
+
+    kept_lapsed = tx.keeps_rule(
+      "what lapses is exactly the carried money that's released",
+      lapses_add_up(before, after),
+    )
+    proved require kept_lapsed
+
     kept_cover = tx.keeps_rule(
       "only free money is newly spent, committed or restricted",
       uses_only_free_money(before, after),
@@ -479,28 +497,28 @@ fn right_people_decide(before: State, after: State, tx: Tx) -> Bool {
 }
 
 // What's tied up counts both as it was and as it is, so a change can't free money and move it too.
+// Money that lapses leaves the appropriation and its hold together, and goes to no other account.
 fn protects_money(before: State, after: State) -> Bool {
   after.accounts.all_changes(before.accounts, (_, was, now) => {
     (some(earlier), some(later)) = (was, now) else return true
-    later.appropriation() >= min(earlier.appropriation(), max(tied_up(earlier), tied_up(later)))
+    lapsed = later.lapsed - earlier.lapsed
+    later.appropriation() + lapsed
+      >= min(earlier.appropriation(), max(tied_up(earlier), tied_up(later) + lapsed))
   })
 }
 
 // Money is still under its law while it's committed, since it goes back if the contract is
-// canceled.
+// canceled. A carried contract counts too, since older restrictions can't be covering it.
 fn restricts_money_once(before: State, after: State) -> Bool {
   after.accounts.all_changes(before.accounts, (key, _, now) => {
     account = now else return true
     added = after.holds.total_change(before.holds, hold => {
-      if hold.account == key and hold.kind is not :commitment(none) {
-        hold.remaining.units
-      } else {
-        0
-      }
+      is_earmarked = hold.kind is not :commitment(none) or hold.has_carried_money
+      if hold.account == key and is_earmarked { hold.remaining.units } else { 0 }
     })
 
     added <= 0
-      or before.under_law(key).units + added <= account.appropriation().units - account.spent.units
+      or before.earmarked(key).units + added <= account.appropriation().units - account.spent.units
   })
 }
 

@@ -43,7 +43,7 @@ pub data Year { phase: Phase, policy: Policy }
 
 pub data HoldIndexes {
   account: store.Index<AccountKey>,
-  under_law: store.Index<AccountKey>,
+  earmarked: store.Index<AccountKey>,
   set_aside: store.Index<AccountKey>,
   restriction: store.Index<Text>,
   carried_from: store.Index<Text>,
@@ -52,8 +52,9 @@ pub data HoldIndexes {
 pub HoldIndexes is store.Indexes<Text, Hold> {
   fn add_keys(edit self, _id: Text, hold: Hold) {
     @account.add(hold.account)
-    if hold.kind is :restriction | :commitment(some(_)) and hold.remaining > 0 {
-      @under_law.add_amount(hold.account, hold.remaining.units)
+    is_earmarked = hold.kind is not :commitment(none) or hold.has_carried_money
+    if is_earmarked and hold.remaining > 0 {
+      @earmarked.add_amount(hold.account, hold.remaining.units)
       if hold.kind is :restriction and hold.has_own_money {
         @set_aside.add_amount(hold.account, hold.remaining.units)
       }
@@ -133,9 +134,10 @@ pub fn State.committed_under(self, id: Str) -> Total {
   Dollars.units(@holds.sum_by(it => it.restriction, id))
 }
 
-// What remains of the account's restrictions, and of the commitments that were made from them.
-pub fn State.under_law(self, key: AccountKey) -> Total {
-  Dollars.units(@holds.sum_by(it => it.under_law, key))
+// What remains of the account's restrictions, of the commitments that were made from them, and of
+// its carried ones. An older restriction can't be covering any of those commitments.
+pub fn State.earmarked(self, key: AccountKey) -> Total {
+  Dollars.units(@holds.sum_by(it => it.earmarked, key))
 }
 
 // What this restriction has to leave for the account's others. Those that have their own money come
@@ -148,7 +150,7 @@ pub fn State.restricted_ahead_of(self, key: AccountKey, id: Str) -> Total {
 
 fn State.older_restrictions_before(self, key: AccountKey, id: Str) -> Total {
   var total: Total = 0
-  for row in @holds.all_with_key(it => it.under_law, key).before(id) {
+  for row in @holds.all_with_key(it => it.earmarked, key).before(id) {
     hold = row.value()
     if hold.kind is :restriction and not hold.has_own_money { total += hold.remaining }
   }

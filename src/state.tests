@@ -860,3 +860,54 @@ test "a close leaves nothing behind" {
   after.holds.remove(carried_id(after, each("contract", "law", "grant")))
   expect not leaves_nothing_behind(city, after)
 }
+
+// The fleet account's three holds have carried money.
+fn city_with_carried_money() -> State {
+  var city = city_with_holds()
+  for id in city.holds.all().keys() { mark(edit city, id) }
+  _ = city.accounts.update(fleet, account => account.carried_in = 400)
+  city
+}
+
+fn mark(edit state: State, id: Str) {
+  _ = state.holds.update(id, hold => hold.has_carried_money = true)
+}
+
+test "money is marked as carried just if it is, whichever hold it comes under" {
+  rule = "money is marked as carried just if it is, whichever hold it comes under"
+  (is_carried, is_marked, source) = (each(true, false), each(true, false), each(0..4))
+  city = if is_carried { city_with_carried_money() } else { city_with_holds() }
+  expect broken_rule(city, "fay", state => {
+    match source {
+      0 => cover(edit state, "contract", 100)
+      1 => {
+        put_hold(edit state, "new", :commitment("law"), 5)
+        adjust(edit state, "law", -5)
+      }
+      2 => put_hold(edit state, "new", :commitment(none), 5)
+      else => put_hold(edit state, "new", :restriction, 5)
+    }
+
+    if is_marked { mark(edit state, "new") }
+  }) == if is_marked == (is_carried and source < 2) { "" } else { rule }
+}
+
+test "carried money never becomes available, and no other money lapses" {
+  (is_carried, id) = (each(true, false), each("contract", "law", "grant"))
+  city = if is_carried { city_with_carried_money() } else { city_with_holds() }
+  lapsed: Dollars = each(0, 4.99, 5, 5.01)
+  due: Dollars = if is_carried and id != "grant" { 5 } else { 0 }
+  expect broken_rule(city, "fay", state => {
+    enter(edit state, :release, id, 5)
+    adjust(edit state, id, -5)
+    if id == "grant" { adjust(edit state, "law", 5) }
+    _ = state.accounts.update(fleet, account => account.lapsed += lapsed)
+  })
+    == if lapsed < due {
+      "carried money never becomes available"
+    } else if lapsed > due {
+      "what lapses is exactly the carried money that's released"
+    } else {
+      ""
+    }
+}
