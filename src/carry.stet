@@ -6,18 +6,21 @@ import ./account { Account, AccountKey, Hold, HoldKind }
 import ./accounts
 import ./refusals
 import ./state { State }
-import ./values { FiscalYear, PositiveAmount }
+import ./values { Code, FiscalYear, PositiveAmount }
+
+// The accounts whose holds go to another code in the next year, by their old codes.
+pub type NewCodes = Map<Code, Code>
 
 // An account that has money to carry, and the one in the next year that gets it.
 data Move { from: AccountKey, to: AccountKey }
 
-pub fn into_next_year(edit state: State, edit tx: Tx, year: FiscalYear) {
-  moves = plan(state, year)
-  if moves.is_empty() { return }
-  if state.years.get(year + 1)?.phase != :open {
+pub fn into_next_year(edit state: State, edit tx: Tx, year: FiscalYear, new_codes: NewCodes) {
+  moves = plan(state, year, new_codes)
+  if not moves.is_empty() and state.years.get(year + 1)?.phase != :open {
     fail error.conflict("{year + 1} has to be open, to take the holds", code: "next_year_not_open")
   }
 
+  check_codes(state, year, new_codes)
   check_moves(state, year, moves)
 
   // Holds are read from this copy, which doesn't change as they're carried. It shares its rows.
@@ -25,16 +28,29 @@ pub fn into_next_year(edit state: State, edit tx: Tx, year: FiscalYear) {
   for move in moves { carry_account(edit state, edit tx, closing, move) }
 }
 
-fn plan(state: State, year: FiscalYear) -> List<Move> {
+fn plan(state: State, year: FiscalYear, new_codes: NewCodes) -> List<Move> {
   var moves = List<Move>()
   for row in state.accounts.all().under(year) {
     ((_, code), account) = (row.key(), row.value())
     if account.committed + account.restricted > 0 {
-      moves.push(Move { from: (year, code), to: (year + 1, code) })
+      moves.push(Move { from: (year, code), to: (year + 1, new_codes.get(code) else code) })
     }
   }
 
   moves
+}
+
+fn check_codes(state: State, year: FiscalYear, new_codes: NewCodes) {
+  var unknown = Set<Text>()
+  for old_code, new_code in new_codes {
+    if not state.accounts.has((year, old_code)) { unknown.add("{old_code} in {year}") }
+    if not state.accounts.has((year + 1, new_code)) { unknown.add("{new_code} in {year + 1}") }
+  }
+
+  refusals.if_any(
+    unknown.keys(),
+    error.new(422, "there's no such account", code: "unknown_account"),
+  )
 }
 
 fn check_moves(state: State, year: FiscalYear, moves: [Move]) {

@@ -138,6 +138,59 @@ test "a hold never changes funds" {
     refused = close_year(2027)
     expect refusal(refused) == "409 wrong_fund" and named(refused) == "fleet"
     expect admin().get("/years/2027").text_at("phase") == "open"
+    expect named(close_year(2027, `{"accounts":{"overtime":"trails"}}`)) == "fleet, overtime"
+
+    unknown = close_year(2027, `{"accounts":{"fleet":"nope"}}`)
+    expect refusal(unknown) == "422 unknown_account" and named(unknown) == "nope in 2028"
+
+    expect close_year(2027, `{"accounts":{"fleet":"overtime"}}`).status() == 200
+    expect holds_of(2028, "overtime").int_at("items.size") == 2
+    expect_figures(2028, "overtime", [("carried_in", 15_000), ("committed", 15_000)])
+    expect_figures(2027, "fleet", [("carried_out", 10_000)])
+  })
+}
+
+test "holds can go to another department, and a new code isn't looked up again" {
+  with_server(() => {
+    (city, _) = two_years()
+    for (code, amount) in [("trails", "1"), ("fleet", "20"), ("overtime", "300")] {
+      expect city.restrict(code, amount).status() == 201
+    }
+
+    body =
+      `{"accounts":{"trails":"fleet","fleet":"overtime","overtime":"fleet","training":"fleet"}}`
+    expect close_year(2027, body).status() == 200
+    expect_figures(2028, "fleet", [("carried_in", 301)])
+    expect_figures(2028, "overtime", [("carried_in", 20)])
+    expect admin().get("/years/2028/accounts/trails").status() == 404
+  })
+}
+
+test "a code has to be in its year before the close, even with nothing to carry" {
+  with_server(() => {
+    (city, body) = (open_large_city(), `{"accounts":{"fleet":"trails","horses":"trails"}}`)
+    expect named(close_year(2027, body)) == "trails in 2028, horses in 2027"
+    _ = city.commit("trails", "1")
+    _ = city.commit("training", "1")
+    expect refusal(close_year(2027, body)) == "409 next_year_not_open"
+    _ = city.open_year(2028, [("training", "general")])
+    pending = request(city.police, "fleet", "trails", "1").text_at("id")
+    expect refusal(close_year(2027, body)) == "422 unknown_account"
+
+    for empty in ["", "\{}", `{"accounts":{}}`, `{"accounts":null}`] {
+      expect refusal(close_year(2027, empty)) == "409 wrong_fund"
+    }
+
+    for malformed in [
+      "no",
+      `{"acounts":{}}`,
+      `{"accounts":{"fleet":1}}`,
+      `{"accounts":{"a":"b","a":"c"}}`,
+    ] {
+      expect close_year(2027, malformed).status() == 400
+    }
+
+    expect admin().get("/transfers/{pending}").text_at("status") == "pending"
   })
 }
 

@@ -1,6 +1,7 @@
 // The route that ends a fiscal year. Its pending requests expire and its holds are carried into the
 // next year, all in one change.
 import error
+import json { Json }
 import server/http { Request, Response, Staff }
 import server/saved_state { Tx }
 import server/verbs { Verbs }
@@ -13,7 +14,16 @@ import ./years
 
 pub fn add_routes(edit router: http.Router<Text>) { router.write("POST /years/:year/close", close) }
 
-fn close(admin: Staff<Text>, request: Request, year: FiscalYear) -> Response {
+data Closing is Json { accounts: carry.NewCodes? }
+
+fn close(
+  admin: Staff<Text>,
+  request: Request,
+  year: FiscalYear,
+  body: http.Body,
+  closing: http.Later<Closing>,
+) -> Response {
+  new_codes = if body.bytes.trim().is_empty() { none } else { closing.read().accounts }
   database.write(request, admin, (state, tx) => {
     access.permit_admin(tx)
     _ = years.in_phase(state, year, :open)
@@ -22,7 +32,7 @@ fn close(admin: Staff<Text>, request: Request, year: FiscalYear) -> Response {
     }
 
     expire_requests(edit state, tx, year)
-    carry.into_next_year(edit state, edit tx, year)
+    carry.into_next_year(edit state, edit tx, year, new_codes else Map())
     years.advance(edit state, year, :open, :closed)
   })
 }

@@ -799,7 +799,10 @@ fn city_at_year_end() -> State {
 
 fn carry_and_close(edit state: State) {
   var tx = saved_state.fake_tx("ADMIN", Moment.epoch(), admin_role)
-  carry.into_next_year(edit state, edit tx, 2027) catch _ { panic("nothing stands in the way") }
+  carry.into_next_year(edit state, edit tx, 2027, Map()) catch _ {
+    panic("nothing stands in the way")
+  }
+
   state.years.put(2027, year_in(:closed))
 }
 
