@@ -16,7 +16,10 @@ pub fn add_routes(edit router: http.Router<Text>) {
   router.read("GET /years/:year/accounts/:code", show)
   router.write("PUT /years/:year/accounts/:code", put)
   router.write("DELETE /years/:year/accounts/:code", remove)
-  router.write("POST /years/:year/copy-accounts", copy_accounts)
+  router.with(
+    http.Options { cpu: 10s },
+    group => group.write("POST /years/:year/copy-accounts", copy_accounts),
+  )
 }
 
 pub fn check_covers(usable: Dollars, amount: Dollars) {

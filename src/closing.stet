@@ -12,7 +12,11 @@ import ./state { database, State }
 import ./values { FiscalYear }
 import ./years
 
-pub fn add_routes(edit router: http.Router<Text>) { router.write("POST /years/:year/close", close) }
+pub fn add_routes(edit router: http.Router<Text>) {
+  // The body may name every account twice, and the change writes every hold again.
+  limits = http.Options { max_body: 4 << 20, cpu: 60s, time_limit: 5m, memory: 4 << 30 }
+  router.with(limits, group => group.write("POST /years/:year/close", close))
+}
 
 data Closing is Json { accounts: carry.NewCodes? }
 

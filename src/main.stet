@@ -25,6 +25,9 @@ import ./transfer_views
 import ./transfers
 import ./years
 
+// Closing a year is one change, which takes about 350 MB for 40,000 of the longest descriptions.
+const max_change_bytes = 1 << 30
+
 fn add_routes(edit router: http.Router<Text>) {
   people.add_routes(edit router)
   organization.add_routes(edit router)
@@ -73,7 +76,7 @@ fn main() {
 
   // Check the settings first, since opening the data may upgrade it, and that can't be undone.
   http_config.validate(host)
-  with saved_state.Store = database.open() {
+  with saved_state.Store = database.open(saved_state.Options { max_change_bytes }) {
     cores.each(config.core_count(port), _ => {
       http.serve(
         host,

@@ -47,8 +47,12 @@ def together(label, work, items):
     return results
 
 
+def timed(token, method, path, body=None):
+    return together(f"{method} {path}", lambda _: call(token, method, path, body), [0])[0]
+
+
 def read(path):
-    return together(f"GET {path}", lambda _: call(ADMIN, "GET", path), [0])[0]
+    return timed(ADMIN, "GET", path)
 
 
 def read_pages(path):
@@ -125,9 +129,38 @@ def exercise():
     assert [len(it["vote"]["present"]) for it in read_pages(pending)] == [MEMBERS] * refused
 
 
+def end_years():
+    """Closes 2027, and then 2028 with two holds in every account."""
+    finance = appoint("fred", "finance_officer")
+    for year in [2028, 2029]:
+        call(ADMIN, "PUT", f"/years/{year}", call(ADMIN, "GET", YEAR)["policy"])
+    extra = {"name": NAME, "fund": code(0), "department": code(0), "appropriation": 0}
+    call(finance, "PUT", "/years/2029/accounts/extra", extra)
+    assert timed(finance, "POST", "/years/2028/copy-accounts") == {"added": ACCOUNTS}
+    assert send(finance, "POST", "/years/2029/copy-accounts")[1]["error"] == "too_many"
+    for year in [2028, 2029]:
+        call(ADMIN, "POST", f"/years/{year}/open")
+    timed(ADMIN, "POST", f"{YEAR}/close")
+
+    def add_holds(number):
+        books = f"/years/2028/accounts/{code(number)}"
+        law = call(finance, "POST", f"{books}/restrictions", {"amount": AMOUNT, "purpose": DESCRIPTION})
+        order = {"amount": 1, "contract": DESCRIPTION, "restriction": law["id"]}
+        call(finance, "POST", f"{books}/commitments", order)
+
+    together("holds", add_holds, range(ACCOUNTS))
+    del connections.open  # It may have been idle for too long.
+    renamed = {code(number): code(number + 1) for number in range(ACCOUNTS)}
+    status, refusal = send(ADMIN, "POST", "/years/2028/close", {"accounts": renamed})
+    assert status == 422 and refusal["message"].count(" in 2029") == ACCOUNTS
+    assert send(ADMIN, "POST", "/years/2028/close")[1]["error"] == "too_many"
+    timed(ADMIN, "POST", "/years/2028/close", {"accounts": {code(0): "extra"}})
+
+
 server = start()
 try:
     exercise()
+    end_years()
     server.kill()
     server.wait()
 
@@ -137,6 +170,10 @@ try:
     parts = [part for fund in budget["funds"] for part in fund["departments"]]
     assert sum(len(part["accounts"]) for part in parts) == ACCOUNTS
     assert read(f"{YEAR}/departments/{code(0)}")["transferred"] == AMOUNT + 100
+
+    carried = read("/years/2029/budget")["balance"]
+    assert carried["carried_in"] == (ACCOUNTS + 1) * AMOUNT and carried["available"] == 0
+    assert carried["committed"] == ACCOUNTS + AMOUNT
 
     server.terminate()
     assert server.wait(30) == 0
