@@ -1,11 +1,13 @@
 // Carries a closing year's contracts and restrictions into the next year.
+part carry_specs
+
 import error
 import server/saved_state { Tx }
 import ./access
 import ./account { Account, AccountKey, Hold, HoldKind }
 import ./accounts
 import ./refusals
-import ./state { State }
+import ./state { carries_balance, follows_holds, State, transfers_balance }
 import ./values { Code, FiscalYear, PositiveAmount }
 
 // The accounts whose holds go to another code in the next year, by their old codes.
@@ -15,6 +17,8 @@ pub type NewCodes = Map<Code, Code>
 data Move { from: AccountKey, to: AccountKey }
 
 pub fn into_next_year(edit state: State, edit tx: Tx, year: FiscalYear, new_codes: NewCodes) {
+  claim if succeeds { only_carries(old state, state, year, tx) }
+
   moves = plan(state, year, new_codes)
   if not moves.is_empty() and state.years.get(year + 1)?.phase != :open {
     fail error.conflict("{year + 1} has to be open, to take the holds", code: "next_year_not_open")
@@ -25,10 +29,16 @@ pub fn into_next_year(edit state: State, edit tx: Tx, year: FiscalYear, new_code
 
   // Holds are read from this copy, which doesn't change as they're carried. It shares its rows.
   closing = copy state
-  for move in moves { carry_account(edit state, edit tx, closing, move) }
+  for move in moves {
+    invariant only_carries(closing, state, year, tx)
+
+    carry_account(edit state, edit tx, closing, move)
+  }
 }
 
 fn plan(state: State, year: FiscalYear, new_codes: NewCodes) -> List<Move> {
+  claim every move in result { move.from.0 == year and move.to.0 == year + 1 }
+
   var moves = List<Move>()
   for row in state.accounts.all().under(year) {
     ((_, code), account) = (row.key(), row.value())
@@ -77,12 +87,19 @@ fn check_moves(state: State, year: FiscalYear, moves: [Move]) {
 }
 
 fn carry_account(edit state: State, edit tx: Tx, closing: State, move: Move) {
+  proved require only_carries(closing, state, move.from.0, tx)
+  proved require move.to.0 == move.from.0 + 1 and closing.years.row(move.to.0)?.phase == :open
+  claim only_carries(closing, state, move.from.0, tx)
+
   Account { name, fund, department, .. } = closing.account(move.from)
   if not state.accounts.has(move.to) {
     state.accounts.insert(move.to, Account { name, fund, department, adopted: 0 })
   }
 
+  if state.account(move.to).fund != fund { panic("the funds have been checked") }
   for id in closing.holds.all_with_key(it => it.account, move.from).keys() {
+    invariant is_carrying(closing, state, move, tx)
+
     match closing.hold(id).kind {
       :restriction => carry_restriction(edit state, edit tx, closing, move, id)
       :commitment(none) => carry_commitment(edit state, edit tx, closing, move, id, none)
@@ -92,10 +109,17 @@ fn carry_account(edit state: State, edit tx: Tx, closing: State, move: Move) {
 }
 
 fn carry_restriction(edit state: State, edit tx: Tx, closing: State, move: Move, id: Str) {
+  proved require closing.holds.row(id)?.kind == :restriction
+  proved require is_carrying(closing, state, move, tx)
+  claim is_carrying(closing, state, move, tx)
+
   amount = closing.hold(id).remaining + closing.committed_under(id)
   if amount == 0 { return }
   carried = add_carried(edit state, edit tx, closing, move, id, :restriction, amount)
   for commitment in closing.holds.all_with_key(it => it.restriction, id).keys() {
+    invariant is_carrying(closing, state, move, tx)
+    invariant is_carried_restriction(state, carried, id, move.to)
+
     carry_commitment(edit state, edit tx, closing, move, commitment, carried)
   }
 }
@@ -109,6 +133,13 @@ fn carry_commitment(
   id: Str,
   restriction: Text?,
 ) {
+  proved require is_carrying(closing, state, move, tx)
+  proved require closing.holds.row(id) is some(original)
+    and stays_under(state, original, move.to, restriction)
+  claim is_carrying(closing, state, move, tx)
+  claim closing.holds.row(id) is some(original)
+    and stays_under(state, original, move.to, restriction)
+
   amount = closing.hold(id).remaining
   if amount == 0 { return }
   _ = add_carried(edit state, edit tx, closing, move, id, :commitment(restriction), amount)
@@ -124,6 +155,12 @@ fn add_carried(
   kind: HoldKind,
   amount: PositiveAmount,
 ) -> Text {
+  proved require is_carrying(closing, state, move, tx)
+  proved require has_same_terms(closing, state, id, move.to, kind, amount)
+  claim is_carrying(closing, state, move, tx)
+  claim has_same_terms(closing, state, id, move.to, kind, amount)
+  claim if kind is :restriction { is_carried_restriction(state, result, id, move.to) }
+
   Hold { account, description, remaining, .. } = closing.hold(id)
   if account != move.from { panic("a commitment and its restriction are in one account") }
   new_id = tx.new_id()
@@ -147,5 +184,9 @@ fn add_carried(
   destination.carried_in += remaining
   destination.adjust_held(kind, remaining)
   state.accounts.put(move.to, destination)
+  prove only_moves_held_money(closing, state, move.from.0)
+  prove only_adds_carried_holds(closing, state, move.from.0, tx.user_id, tx.now)
+  prove every key: AccountKey { follows_holds(closing, state, key) }
+  prove totals_follow(closing, state)
   new_id
 }

@@ -39,17 +39,18 @@ fn cents_held(account: Account?) -> Int {
   found.committed.units + found.restricted.units
 }
 
-fn carried_money_adds_up(before: State, after: State) -> Bool {
-  each_account = after.accounts.all_changes(before.accounts, ((year, _), was, now) => {
+fn carries_only_held_money(before: State, after: State) -> Bool {
+  after.accounts.all_changes(before.accounts, ((year, _), was, now) => {
     carried_in = (now?.carried_in else 0) - (was?.carried_in else 0)
     newly_held = cents_held(now) - cents_held(was)
     carried_in.units == (if closes(before, after, year - 1) { newly_held } else { 0 })
       and (closes(before, after, year) or (now?.carried_out else 0) == (was?.carried_out else 0))
   })
+}
 
-  each_account
-    and after.accounts.total_change(before.accounts, account => account.carried_in.units)
-      == after.accounts.total_change(before.accounts, account => account.carried_out.units)
+fn keeps_carried_total(before: State, after: State) -> Bool {
+  after.accounts.total_change(before.accounts, account => account.carried_in.units)
+    == after.accounts.total_change(before.accounts, account => account.carried_out.units)
 }
 
 // This reads every account and hold of the closed year, and not just those that the change touched.

@@ -8,7 +8,8 @@ import server/verbs { Verbs }
 import ./access
 import ./carry
 import ./refusals
-import ./state { database, State }
+import ./state { cents_counted, cents_given, cents_taken, database, State }
+import ./transfer { Transfer }
 import ./values { FiscalYear }
 import ./years
 
@@ -30,18 +31,23 @@ fn close(
   new_codes = if body.bytes.trim().is_empty() { none } else { closing.read().accounts }
   database.write(request, admin, (state, tx) => {
     access.permit_admin(tx)
-    _ = years.in_phase(state, year, :open)
+    closed = years.advance(edit state, year, :open, :closed)
     if state.years.get(year - 1)?.phase == :open {
       fail error.conflict("{year - 1} has to close first", code: "earlier_year_open")
     }
 
     expire_requests(edit state, tx, year)
     carry.into_next_year(edit state, edit tx, year, new_codes else Map())
-    years.advance(edit state, year, :open, :closed)
+    closed
   })
 }
 
 fn expire_requests(edit state: State, tx: Tx, year: Int) {
+  claim if succeeds {
+    only_expires(old state, state, year, tx) and moves_no_money(old state, state)
+  }
+
+  spec before = state
   pending = state.transfers.all_with_key(it => it.status, (year, "pending")).keys()
   refusals.if_any(
     pending.filter(id => state.transfers.get(id) is some(transfer) and transfer.has_ballot()),
@@ -49,9 +55,34 @@ fn expire_requests(edit state: State, tx: Tx, year: Int) {
   )
 
   for id in pending {
+    invariant only_expires(before, state, year, tx)
+    invariant moves_no_money(before, state)
+
     _ = state.transfers.update(id, transfer => {
       transfer.status = :expired
       transfer.decided = access.stamp(tx)
     })
+  }
+}
+
+spec fn only_expires(before: State, after: State, year: Int, tx: Tx) -> Bool {
+  after.transfers.has_same_origin(before.transfers) and every id: Text {
+    identical(after.transfers.row(id), before.transfers.row(id))
+      or (before.transfers.row(id) is some(earlier)
+        and earlier.year == year
+        and earlier.status is :pending
+        and not earlier.has_ballot()
+        and identical(
+          after.transfers.row(id),
+          some(Transfer { ..earlier, status: :expired, decided: access.stamp(tx) }),
+        ))
+  }
+}
+
+spec fn moves_no_money(before: State, after: State) -> Bool {
+  every key: (Int, Text) {
+    cents_taken(before, after, key) == 0
+      and cents_given(before, after, key) == 0
+      and cents_counted(before, after, key) == 0
   }
 }

@@ -55,9 +55,7 @@ pub State is saved_state.Stored {
     )
     proved require kept_books
 
-    kept_holds =
-      tx.keeps_rule("an account's figures add up its records", books_add_up(before, after))
-    proved require kept_holds
+    tx.guard_rule("an account's figures add up its records", books_add_up(before, after))
 
     kept_links = tx.keeps_rule(
       "a record draws only on a hold in its own account",
@@ -81,11 +79,14 @@ pub State is saved_state.Stored {
     proved require kept_carried
 
     kept_carried_sums = tx.keeps_rule(
-      "what's carried in is what was carried out, and all of it is held",
-      carried_money_adds_up(before, after),
+      "only a close carries money, and all that it carries in is held",
+      carries_only_held_money(before, after),
     )
     proved require kept_carried_sums
 
+    tx.guard_rule("what's carried in is what was carried out", keeps_carried_total(before, after))
+
+    // This one isn't proved, since it depends on rows that the change doesn't touch.
     tx.guard_rule("a close leaves nothing behind", leaves_nothing_behind(before, after))
 
     kept_remains = tx.keeps_rule(
@@ -160,21 +161,17 @@ pub State is saved_state.Stored {
     )
     proved require kept_purposes
 
-    kept_moves = tx.keeps_rule(
+    tx.guard_rule(
       "money moves by exactly the transfers that are applied",
       transfers_add_up(before, after),
     )
-    proved require kept_moves
 
-    kept_total =
-      tx.keeps_rule("transfers leave the budget's total unchanged", keeps_total(before, after))
-    proved require kept_total
+    tx.guard_rule("transfers leave the budget's total unchanged", keeps_total(before, after))
 
-    kept_yearly = tx.keeps_rule(
+    tx.guard_rule(
       "a department's yearly total adds up its transfers",
       yearly_totals_add_up(before, after),
     )
-    proved require kept_yearly
 
     kept_threshold = tx.keeps_rule(
       "only the council takes a department past the threshold",
@@ -237,6 +234,16 @@ pub State is saved_state.Stored {
     kept_reversals =
       tx.keeps_rule("a reversal mirrors an applied transfer", reversals_mirror(before, after))
     proved require kept_reversals
+
+    // These prove the five rules above that are about totals. They're in sum_rules.stet.
+    if not tx.skips_proof {
+      proved require every key: AccountKey { follows_holds(before, after, key) }
+      proved require every key: AccountKey { follows_expenditures(before, after, key) }
+      proved require every key: AccountKey { follows_transfers(before, after, key) }
+      proved require every key: (Int, Text) { yearly_total_follows(before, after, key) }
+      proved require transfers_balance(before, after)
+      proved require carries_balance(before, after)
+    }
 
     // This one is about rows that a change doesn't touch. A unique index checks it at run time.
     if not tx.skips_proof {

@@ -839,15 +839,19 @@ test "a close changes holds only by carrying them as they are, and nothing else 
 }
 
 test "what's carried in is what was carried out, and all of it is held" {
-  (city, rule) =
-    (city_at_year_end(), "what's carried in is what was carried out, and all of it is held")
+  city = city_at_year_end()
   (taken, given): (values.Total, values.Total) = each((0, 1), (1, 0), (1, 1))
   is_close = each(true, false)
   expect broken_rule(city, "ADMIN", state => {
     if is_close { carry_and_close(edit state) }
     _ = state.accounts.update(fleet, account => account.carried_out += taken)
     _ = state.accounts.update((2028, "fleet"), account => account.carried_in += given)
-  }) == rule
+  })
+    == if is_close and given == 0 {
+      "what's carried in is what was carried out"
+    } else {
+      "only a close carries money, and all that it carries in is held"
+    }
 }
 
 test "a close leaves nothing behind" {
