@@ -2,7 +2,8 @@
 
 An HTTP service for a city's budget transfers. It keeps each fiscal year's appropriations by fund,
 department and account, protects money that's spent, committed or restricted, and requires a council
-vote once a department's transfers add up past the city's threshold. NOTES.md has the finer rules.
+vote once a department's transfers add up past the city's threshold. Closing a year carries its
+contracts and restricted money into the next. NOTES.md has the finer rules.
 
 ## Running it
 
@@ -64,7 +65,8 @@ Send an `Idempotency-Key` header with a write, and a retry within a day won't do
 | | `POST /people/:id/token` | Replaces their token |
 | | `DELETE /people/:id` | Revokes it |
 | | `PUT /years/:year` | `threshold`, `quorum` and `majority`, whose `comparison` is `more_than` or `at_least`. The year starts as a draft |
-| | `POST /years/:year/open`, `/close` | Adopts the draft's budget, or ends the year |
+| | `POST /years/:year/open` | Adopts the draft's budget |
+| | `POST /years/:year/close` | `accounts`?, or no body. Ends the year (see below) |
 | Finance officer | `PUT /funds/:code`, `/departments/:code` | `name` |
 | | `PUT ACCOUNT`, `DELETE ACCOUNT` | `name`, `fund`, `department`, `appropriation`. For a draft, though an open year can get a new account with 0 |
 | | `POST /years/:year/copy-accounts` | Gives a draft each account of the year before that it lacks, as it was adopted, and replies with how many were `added`. Gets 409 `wrong_phase`, 422 `unknown_year` or 409 `too_many` |
@@ -86,11 +88,11 @@ Send an `Idempotency-Key` header with a write, and a retry within a day won't do
 | Anyone | `GET /healthz` | Whether it's up |
 
 A transfer is `pending`, and `awaiting` either `finance` or the `council`, until it's `applied`,
-`rejected` by finance, `withdrawn`, `defeated` in a vote, or `unfunded`, which means that the council
-passed it when its money was no longer free. An applied one has `authorized_by`, with the officer who
-approved it or the members who voted for it. Its `vote` has who is `present`, their `ballots`, and
-`roll_calls`, which is every attendance that was accepted, oldest first, each with its sorted
-`present` and who `recorded` it and when.
+`rejected` by finance, `withdrawn`, `defeated` in a vote, `expired` when its year closes, or
+`unfunded`, which means that the council passed it when its money was no longer free. An applied one
+has `authorized_by`, with the officer who approved it or the members who voted for it. Its `vote` has
+who is `present`, their `ballots`, and `roll_calls`, which is every attendance that was accepted,
+oldest first, each with its sorted `present` and who `recorded` it and when.
 
 A restriction that names a `commitment` covers just what remains of it, and the commitment then counts
 as made from that restriction. So the restriction starts with `remaining` 0, the account's figures
@@ -98,19 +100,53 @@ don't change, and whatever is released from the contract goes to the restriction
 422 `unknown_hold` if that isn't one of the account's commitments, then 409 `already_restricted`, then
 422 `wrong_amount`.
 
+## Closing a year
+
+A close is one change. Its pending requests expire, and its holds are carried into the next year:
+
+- Each commitment with money remaining becomes a new one for that amount. A restriction is carried if
+  money remains in it or its commitments, and they stay under it. A new hold has `carried_from`, the
+  old one's id.
+- Holds go to the account with the same code, which is created with `adopted` 0 if it's missing.
+  `{"accounts": {"old-code": "new-code"}}` sends them to another existing account in the same fund.
+- The closed year's balances show `carried_out`, and the next year's `appropriation` rises by
+  `carried_in`. Free money isn't carried.
+- A release that would make carried money free adds it to `lapsed`, and lowers the `appropriation`.
+
+After `wrong_phase`, it has these refusals, in order. Each changes nothing, and its message names the
+accounts or transfers at fault.
+
+| Refusal | When |
+|-|-|
+| 409 `earlier_year_open` | The year just before is open |
+| 409 `vote_open` | A pending request has a ballot |
+| 409 `next_year_not_open` | There's something to carry, and no open year to take it |
+| 422 `unknown_account` | A code in `accounts` isn't in its year |
+| 409 `over_restricted` | Older restrictions make an account's spent, committed and restricted exceed its appropriation |
+| 409 `wrong_fund` | A hold would change funds |
+| 409 `too_many` | The next year would have over 20,000 accounts |
+
+Closing 20,000 accounts with two holds each, all with the longest descriptions, takes about 4 s while
+other writes wait, and takes the server's memory from 0.5 GB to 1.4 GB. A close may write 1 GiB, which
+is a little over 100,000 holds or expiring requests of that size. It may also use 4 GiB of memory and
+60 s of CPU time. Past one of those limits it changes nothing, and gets 413, or 422 for the time. Its
+body can have 4 MiB, which is enough to name every account.
+
 ## What's proved, and what's tested
 
 These are proved of every change that any route saves. They're also checked on each change as the
 server runs (src/rules.stet).
 
 - Once a year is open, no account's appropriation is lowered below what's recorded as spent,
-  committed and restricted in it. Those figures add up the account's expenditures and holds.
+  committed and restricted in it, apart from money that lapses as it's released. Those figures add
+  up the account's expenditures and holds.
 - What remains of a hold changes by exactly the payments, releases and commitments that are recorded
   against it. Money that's tied up is freed only by a finance officer's recorded release, and a
   contract that was made from a restriction releases its money back to that restriction.
-- A new restriction takes only free money, or else covers just what remains of one contract that had
-  no restriction. No more than its amount is ever spent under it, counting its contracts.
-- A new restriction doesn't cover money that's spent or already restricted, even if that's now under
+- A restriction that finance records takes only free money, or else covers just what remains of one
+  contract that had no restriction. No more than its amount is ever spent under it, counting its
+  contracts.
+- Such a restriction doesn't cover money that's spent or already restricted, even if that's now under
   a contract. Spending or committing from a restriction leaves enough for the account's others that
   come first (NOTES.md has the order). Adding up the restricted money for those two checks is only
   tested.
@@ -128,12 +164,24 @@ server runs (src/rules.stet).
 - Each change that the clerk makes to an open vote's attendance adds a roll call, with that list, the
   clerk and the time. No roll call is changed or removed.
 - A transfer is decided once, and its record never changes afterward. An open year's appropriations
-  change by exactly the transfers that are applied, so their total stays the same.
+  change by exactly the transfers that are applied, what's carried in and what lapses. Transfers
+  leave their total the same.
+- A close changes no hold. Each one that it adds continues a hold of the closing year, in the next
+  year and the same fund, with the same description and remaining money, and under the same
+  restriction. What's carried in equals what's carried out, and all of it is held. Adding up a
+  carried restriction's `amount` is only tested.
+- Carried money never becomes available, even after it comes under another hold. What lapses is
+  exactly the carried money that's released and doesn't go back to a restriction.
+- A request expires only as its year closes, and its record names the administrator and the time.
 - Only a department's head requests a transfer from its accounts. Only a finance officer, or the
   clerk closing a vote, applies one, and the saved record names them and the time.
 - A reversal is for an applied transfer's amount, between the same accounts in the other direction.
   A transfer has at most one that's pending or applied.
 - Only the administrator changes people and years.
+
+This is checked on every close, and isn't proved: each hold with money remaining is carried exactly
+once, each account's `carried_out` is all of its committed and restricted money, and no request stays
+pending.
 
 These are proved of the values that replies are made from:
 
@@ -149,13 +197,14 @@ marking absent or revoking a member who hasn't voted can still change a vote's r
 
 The rest is only tested:
 
-- That fair requests are accepted, and what's recorded is what was sent.
+- That fair requests are accepted, and what's recorded is what was sent, or copied from last year.
+- Which refusal a close gets, what it names, and which account each hold goes to.
 - That a route replies with the transfer that was asked for, and all the other figures and fields.
 - That the votes and restrictions which earlier versions saved are read as NOTES.md says.
 - Sign-in, retries, and that no other reply depends on anyone's token.
 
 The tests include callers who act at the same time, crashes and disk faults, every route as every
-role, changes that break each rule on purpose, and the built server with 20,000 accounts and 1,000
-council members. They also compare the server with a plain model (src/model.tests), to the cent, over
-two years with different policies, every kind of hold and decision, members who leave and return,
-and the close of a year.
+role, changes that break each rule on purpose, and the built server with 20,000 accounts, 40,000
+holds and 1,000 council members. They also compare the server with a plain model (src/model.tests), to
+the cent, over two years with different policies, every kind of hold and decision, members who leave
+and return, and holds that are carried twice.
