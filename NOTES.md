@@ -3,15 +3,17 @@
 ## Open questions about the spec
 Each has the answer that the program gives today.
 
-- **What ends a vote that has a ballot and can't reach a quorum?** Nothing. It can't be withdrawn or
-  closed, so its year can't close until enough members attend. The administrator can add members.
+- **Should a refund free money that was paid from a hold?** It doesn't, since that would break rules
+  1 and 8. The money goes back to its contract or restriction, where the department can use it again,
+  and finance can release it if it's no longer needed.
 
 ## Rules that must always hold
 1. Money that's spent, committed to a contract or restricted by law never moves, even if it was
-   still free when the transfer was requested. Only a recorded release frees it, and a canceled
-   contract's restricted money stays restricted. No dollar is under two restrictions, and no
-   restriction uses another's money. A new restriction ties up only the money that it was given, and
-   no more than its amount is ever spent under it, counting its contracts.
+   still free when the transfer was requested. Only a recorded release frees it, or the refund of an
+   expenditure that named no hold. A canceled contract's restricted money stays restricted. No dollar
+   is under two restrictions, and no restriction uses another's money. A new restriction ties up only
+   the money that it was given, and no more than its amount is ever spent under it, counting its
+   contracts and less their refunds.
 2. No transfer takes a department's yearly total past the threshold without the council, however
    small it is and however many arrive together.
 3. The council passes a transfer only with a quorum present and the city's majority in favor, and
@@ -28,6 +30,8 @@ Each has the answer that the program gives today.
    the same contract and restriction.
 8. Carried money never becomes available, so it can never be transferred. A release that would free
    it makes it lapse, even if it has since come under another hold.
+9. An expenditure's refunds never add up to more than its amount, even when they arrive together.
+10. An account's `spent` is always its expenditures less their refunds.
 
 ## Other rules
 - A department's yearly total counts every transfer that took effect out of its accounts, in any
@@ -42,7 +46,8 @@ Each has the answer that the program gives today.
   the request stays pending.
 - Any head of the department can withdraw a pending request, until it has a ballot. A request
   outlasts the head who made it.
-- Attendance is taken for each vote. Without a quorum the vote can't close, and stays open.
+- Attendance is taken for each vote. Without a quorum the vote can't close, and stays open. If it has
+  a ballot, it keeps its year open until enough members attend.
 - Each attendance that's accepted adds a roll call, even if it repeats the last. The close adds none.
   They have no limit, so a clerk who records very many slows that vote, and other writes wait for it.
   After 100 roll calls of 1,000 members, a ballot takes about 0.3 s.
@@ -62,10 +67,12 @@ Each has the answer that the program gives today.
 - Restricted money can't move, even to an account with the same purpose. A restriction is an amount
   in one account, so a restricted fund takes one for each of its accounts. Other money may cross from
   one fund to another.
-- Spending is never taken back, even if it was recorded by mistake.
+- One finance officer records a refund alone, in the expenditure's own account and year. It changes no
+  department's yearly total, and can't be taken back.
+- A refund goes back to its hold even if the rest of that has been paid or released.
 - Releasing a commitment that was made from a restriction returns its money to that restriction.
-- Holds, spending and transfers need an open year, and several years can be open at once. Closing one
-  is final. A request that expires keeps its attendance and roll calls.
+- Holds, spending, refunds and transfers need an open year, and several years can be open at once.
+  Closing one is final. A request that expires keeps its attendance and roll calls.
 - Accounts can be copied from the year before in any phase. A copy that's refused adds none.
 - Every code in a close's `accounts` has to be in its year before the close, even if there's nothing
   to carry. An account with nothing to carry isn't created in the next year, and can't get
@@ -85,7 +92,8 @@ Each has the answer that the program gives today.
   contract that it covers is paid, it keeps its full amount until finance releases the part that was
   used.
 - If older restrictions add up to more than the account's uncommitted money, the oldest has first call
-  on that, and on any that's released or received later. They have none on a new restriction's money.
+  on that, and on any that's released, refunded or received later. They have none on a new
+  restriction's money.
 - An older restriction doesn't say which contract it covers, so that goes by amount. A new one can
   name any contract whose money the older ones don't need, and otherwise gets 409 `not_enough_money`,
   after its other refusals. Finance can release an older one to make room.
