@@ -66,12 +66,13 @@ pub data Hold {
   has_carried_money: Bool = false,
 }
 
-pub type EntryKind = expenditure | release
+// A refund has the id of the expenditure that it takes back.
+pub type EntryKind = expenditure | release | refund(Text)
 
 pub data Entry {
   account: AccountKey,
   kind: EntryKind,
-  hold: Text?,  // The id of the hold that was paid from or released.
+  hold: Text?,  // The id of the hold that was paid from, released or refunded to.
   amount: PositiveAmount,
   description: Description,
   recorded: Stamp,

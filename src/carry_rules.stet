@@ -97,15 +97,16 @@ fn cents_let_go(before: State, after: State, key: AccountKey, is_carried: Bool) 
   })
 }
 
-// This is the harm. Once a year is open, only a transfer or the release of money that wasn't
-// carried leaves an account with more that isn't tied up.
+// This is the harm. Once a year is open, only a transfer, the release of money that wasn't carried
+// or the refund of free money leaves an account with more that isn't tied up.
 fn carried_money_stays_unavailable(before: State, after: State) -> Bool {
   after.accounts.all_changes(before.accounts, (key, was, now) => {
     later = now else return true
     earlier = was else return later.appropriation() - tied_up(later) <= later.adopted
     gained = later.appropriation() - tied_up(later) - (earlier.appropriation() - tied_up(earlier))
     given = later.adopted + later.transferred_in - (earlier.adopted + earlier.transferred_in)
-    (gained - given).units <= cents_let_go(before, after, key, is_carried: false)
+    released = cents_let_go(before, after, key, is_carried: false)
+    (gained - given).units <= released + free_cents_refunded(before, after, key)
   })
 }
 

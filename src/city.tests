@@ -168,6 +168,11 @@ pub fn City.release(self, account: Str, amount: Str, hold: Str) -> Reply {
   @finance.post("/years/{@year}/accounts/{account}/releases", body)
 }
 
+pub fn City.refund(self, account: Str, amount: Str, expenditure: Str) -> Reply {
+  body = with_amount(amount, [("description", "An overcharge"), ("expenditure", expenditure)])
+  @finance.post("/years/{@year}/accounts/{account}/refunds", body)
+}
+
 pub fn request(head: TestClient, from: Str, to: Str, amount: Str, year: Int = 2027) -> Reply {
   body = with_amount(amount, [("from", from), ("to", to), ("reason", "A reason")])
   head.post("/years/{year}/transfers", body)

@@ -17,11 +17,24 @@ import ./values { Dollars, PositiveAmount, Stamp }
 
 with scenarios
 
+// An entry as it was saved before there were refunds.
+type EarlierKind = expenditure | release
+
+data EarlierEntry {
+  account: AccountKey,
+  kind: EarlierKind,
+  hold: Text?,
+  amount: PositiveAmount,
+  description: Text,
+  recorded: Stamp,
+}
+
 // Some of the server's tables, with no rules.
 type EarlierState {
   years: store.Table<Int, Year> = store.Table(),
   accounts: store.Table<AccountKey, Account> = store.Table(),
   holds: store.Table<Text, Hold> = store.Table(),
+  entries: store.Table<Text, EarlierEntry> = store.Table(),
   transfers: store.Table<Text, TransferV1> = store.Table(),
 }
 
@@ -115,6 +128,27 @@ test "an earlier vote counts every ballot if it's still open, and otherwise keep
 
 const fleet: AccountKey = (2027, "fleet")
 
+fn add_expenditure(edit state: EarlierState) {
+  state.entries.insert("paid", EarlierEntry {
+    account: fleet,
+    kind: :expenditure,
+    hold: none,
+    amount: 500,
+    description: "Why",
+    recorded: stamp("fay"),
+  })
+
+  _ = state.accounts.update(fleet, account => account.spent = 500)
+}
+
+test "an earlier expenditure can be refunded" {
+  with_earlier_data(add_expenditure, city => {
+    expect admin().get("/years/2027/accounts/fleet/entries").json_at("items.0.refunded") == "0.00"
+    expect city.refund("fleet", "200", "paid").status() == 201
+    expect_figures(2027, "fleet", [("spent", 300), ("available", 700)])
+  })
+}
+
 // Holds are in the order of their ids.
 fn add_hold(edit state: EarlierState, id: Str, kind: HoldKind, amount: PositiveAmount) {
   recorded = stamp("fay")
@@ -162,6 +196,16 @@ test "an older law keeps its amount when its contract is paid, and takes money t
     expect act(city.finance, ask(city.parks, "trails", "fleet", "50"), "approve").status() == 200
     expect figure("fleet", "restricted") == "1000.00" and figure("fleet", "available") == "0.00"
     expect usable(city, "law") == 450
+  })
+}
+
+test "an older law that claims more than its account has still gets its refund" {
+  with_earlier_data(restrict_everything, city => {
+    expect city.spend("fleet", "600", "contract").status() == 201
+    paid = city.spend("fleet", "100", "law").text_at("id")
+    expect city.refund("fleet", "60", paid).status() == 201
+    expect_figures(2027, "fleet", [("spent", 640), ("restricted", 960), ("available", 0)])
+    expect usable(city, "law") == 360
   })
 }
 

@@ -1,12 +1,12 @@
-// The routes by which finance officers record spending, and release holds. Each adds an entry to
-// the account's history.
+// The routes by which finance officers record spending and refunds, and release holds. Each adds an
+// entry to the account's history.
 import error
 import json { Json }
 import server/http { Request, Response, SignedIn }
 import server/saved_state { Tx }
 import server/verbs { Verbs }
 import ./access
-import ./account { AccountKey, Entry, EntryKind }
+import ./account { AccountKey, Entry }
 import ./accounts
 import ./holds
 import ./paging { Page, Wanted }
@@ -17,6 +17,7 @@ pub fn add_routes(edit router: http.Router<Text>) {
   router.read("GET /years/:year/accounts/:code/entries", list)
   router.write("POST /years/:year/accounts/:code/expenditures", spend)
   router.write("POST /years/:year/accounts/:code/releases", release)
+  router.write("POST /years/:year/accounts/:code/refunds", refund)
 }
 
 // `hold` is the commitment that's being paid, or the restriction whose purpose this serves.
@@ -103,24 +104,80 @@ fn release(
   })
 }
 
+data NewRefund is Json { amount: PositiveAmount, description: Description, expenditure: Text }
+
+// The money goes back where it came from, so a refund frees only what was free when it was spent.
+fn refund(
+  caller: SignedIn<Text>,
+  request: Request,
+  year: FiscalYear,
+  code: Code,
+  new: NewRefund,
+) -> Response {
+  database.write(request, caller, (state, tx) => {
+    NewRefund { amount, description, expenditure } = new
+    key: AccountKey = (year, code)
+    var account = holds.account_to_keep(state, tx, key)
+    paid = named_expenditure(state, key, expenditure)
+    left = paid.amount - state.refunded(expenditure)
+    if amount > left {
+      fail error.conflict("only {left} is left of that expenditure", code: "over_refunded")
+    }
+
+    account.spent -= amount
+    state.accounts.put(key, account)
+
+    hold = paid.hold
+    if hold is some(id) { holds.adjust(edit state, key, id, amount) }
+
+    recorded = access.stamp(tx)
+    add(edit state, edit tx, Entry {
+      account: key,
+      kind: :refund(expenditure),
+      hold,
+      amount,
+      description,
+      recorded,
+    })
+  })
+}
+
+fn named_expenditure(state: State, key: AccountKey, id: Str) -> Entry {
+  if state.entries.get(id) is some(entry) and entry.kind is :expenditure and entry.account == key {
+    return entry
+  }
+
+  fail error.new(422, "this account has no such expenditure", code: "unknown_expenditure")
+}
+
 fn add(edit state: State, edit tx: Tx, entry: Entry) -> Response {
   id = tx.new_id()
   state.entries.insert(id, entry)
-  http.json_of(201, view(id, entry))
+  http.json_of(201, view(state, id, entry))
 }
+
+type Kind = expenditure | release | refund
 
 data EntryView is Json {
   id: Text,
-  kind: EntryKind,
+  kind: Kind,
+  expenditure: Text?,
   hold: Text?,
   amount: Dollars,
+  refunded: Dollars?,
   description: Text,
   recorded: Stamp,
 }
 
-fn view(id: Str, entry: Entry) -> EntryView {
-  Entry { kind, hold, amount, description, recorded, .. } = entry
-  EntryView { id, kind, hold, amount, description, recorded }
+fn view(state: State, id: Str, entry: Entry) -> EntryView {
+  Entry { hold, amount, description, recorded, .. } = entry
+  (kind, expenditure, refunded): (Kind, Text?, Dollars?) = match entry.kind {
+    :expenditure => (:expenditure, none, state.refunded(id))
+    :release => (:release, none, none)
+    :refund(paid) => (:refund, paid, none)
+  }
+
+  EntryView { id, kind, expenditure, hold, amount, refunded, description, recorded }
 }
 
 fn list(
@@ -133,7 +190,7 @@ fn list(
   database.read(request, state => {
     if not state.accounts.has((year, code)) { fail error.not_found() }
     rows = state.entries.all_with_key(it => it.account, (year, code))
-    page = rows.page(wanted.from, wanted.limit, (id, entry) => some(view(id, entry)))
+    page = rows.page(wanted.from, wanted.limit, (id, entry) => some(view(state, id, entry)))
     Page { items: page.items, next: page.next }
   })
 }

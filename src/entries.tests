@@ -1,6 +1,8 @@
 import tasks
-import server/scenarios
+import server/scenarios { kill, start }
 import ./city { act, ask, figure, open_city, refusal, with_amount, with_server }
+import ./city { City, admin, close_year, expect_figures, holds_of, open_large_city, transferred }
+import ./city { two_years }
 
 with scenarios
 
@@ -81,5 +83,144 @@ test "a head can't release a hold or record spending" {
       with_amount("1", [("description", "Mine"), ("hold", city.commit("fleet", "5").text_at("id"))])
     route = each("releases", "expenditures")
     expect refusal(city.police.post("/years/2027/accounts/fleet/{route}", body)) == "403 wrong_role"
+  })
+}
+
+test "refunds take back an expenditure, up to its amount" {
+  with_server(() => {
+    city = open_large_city()
+    spent = city.spend("fleet", "12000")
+    expect spent.json_at("refunded") == "0.00"
+
+    paid = spent.text_at("id")
+    refunded = city.refund("fleet", "10800", paid)
+    expect refunded.status() == 201 and refunded.text_at("kind") == "refund"
+    expect refunded.text_at("expenditure") == paid and refunded.json_at("amount") == "10800.00"
+    expect refunded.text_at("description") == "An overcharge"
+    expect refunded.text_at("recorded.by") == "fay"
+    expect refunded.text_at("recorded.at").starts_with("2027-03-01T09:")
+    if each(true, false) {
+      kill()
+      start([])
+    }
+
+    expect_figures(2027, "fleet", [
+      ("appropriation", 100_000),
+      ("spent", 1200),
+      ("available", 98_800),
+    ])
+    expect admin().get("/years/2027/budget").json_at("balance.spent") == "1200.00"
+    listed = admin().get("/years/2027/accounts/fleet/entries")
+    expect listed.int_at("items.size") == 2 and listed.json_at("items.1") == refunded.body
+    expect listed.json_at("items.0.amount") == "12000.00"
+    expect listed.json_at("items.0.refunded") == "10800.00"
+
+    refused = city.refund("fleet", "1200.01", paid)
+    expect refusal(refused) == "409 over_refunded"
+    expect refused.text_at("message") == "only 1200.00 is left of that expenditure"
+    expect city.refund("fleet", "1200", paid).status() == 201
+    expect_figures(2027, "fleet", [("spent", 0), ("available", 100_000)])
+    expect refusal(city.refund("fleet", "0.01", paid)) == "409 over_refunded"
+  })
+}
+
+test "refunded money can be transferred" {
+  with_server(() => {
+    city = open_large_city()
+    id = ask(city.police, "fleet", "overtime", "20000")
+    paid = city.spend("fleet", "90000").text_at("id")
+    expect refusal(act(city.finance, id, "approve")) == "409 not_enough_money"
+    expect city.refund("fleet", "10000", paid).status() == 201
+    expect act(city.finance, id, "approve").text_at("status") == "applied"
+    expect_figures(2027, "fleet", [("appropriation", 80_000), ("spent", 80_000), ("available", 0)])
+    expect transferred("police") == "20000.00"
+  })
+}
+
+test "only finance records a refund, and only of one of that account's expenditures" {
+  with_server(() => {
+    city = open_city()
+    paid = city.spend("fleet", "500").text_at("id")
+    refunded = city.refund("fleet", "100", paid).text_at("id")
+    released = city.release("fleet", "5", city.commit("fleet", "5").text_at("id")).text_at("id")
+    for id in [refunded, released, "nope", "x".repeat(100_000)] {
+      expect refusal(city.refund("fleet", "1", id)) == "422 unknown_expenditure"
+    }
+
+    expect refusal(city.refund("overtime", "1", paid)) == "422 unknown_expenditure"
+    expect city.refund("missing", "1", paid).status() == 404
+    as_head = City { ..city, finance: city.police }
+    expect refusal(as_head.refund("fleet", "1", paid)) == "403 wrong_role"
+    for amount in ["0", "-1", "0.001"] { expect city.refund("fleet", amount, paid).status() == 400 }
+    expect city.refund("fleet", "1", "").status() == 400
+    expect figure("fleet", "spent") == "400.00"
+  })
+}
+
+test "refunds that arrive together never add up to more than their expenditure" {
+  set_time_limit(120s)
+  with_server(() => {
+    city = open_city()
+    paid = city.spend("fleet", "1000").text_at("id")
+    replies = simulate(only: [], () => tasks.map_index(20, _ => city.refund("fleet", "100", paid)))
+    refused = replies.filter(it => it.status() != 201)
+    expect refused.size == 10 and refused.all(it => refusal(it) == "409 over_refunded")
+    expect figure("fleet", "spent") == "0.00"
+  })
+}
+
+test "a refund that's retried is recorded once" {
+  with_server(() => {
+    city = open_city()
+    paid = city.spend("fleet", "1000").text_at("id")
+    retrying = City { ..city, finance: city.finance.with_header("idempotency-key", "one-refund") }
+    for _ in 0..2 { expect retrying.refund("fleet", "100", paid).status() == 201 }
+    expect figure("fleet", "spent") == "900.00"
+  })
+}
+
+test "a closed year's expenditure can't be refunded, in that year or the next" {
+  with_server(() => {
+    (city, next) = two_years()
+    paid = city.spend("fleet", "500").text_at("id")
+    expect close_year(2027).status() == 200
+    expect refusal(city.refund("fleet", "500", paid)) == "409 wrong_phase"
+    expect refusal(city.refund("fleet", "500", "nope")) == "409 wrong_phase"
+    expect refusal(next.refund("fleet", "500", paid)) == "422 unknown_expenditure"
+  })
+}
+
+test "a refund goes back to the hold that paid, even if the rest of that was released" {
+  with_server(() => {
+    city = open_city()
+    law = city.restrict("fleet", "600").text_at("id")
+    ids = [
+      law,
+      city.commit("fleet", "300", law).text_at("id"),
+      city.commit("fleet", "300").text_at("id"),
+    ]
+    at = each(0..3)
+    paid = city.spend("fleet", "200", ids[at]).text_at("id")
+    expect city.release("fleet", "100", ids[at]).status() == 201
+
+    available = figure("fleet", "available")
+    expect city.refund("fleet", "150", paid).text_at("hold") == ids[at]
+    expect holds_of(2027, "fleet").json_at("items.{at}.remaining") == "150.00"
+    expect figure("fleet", "spent") == "50.00" and figure("fleet", "available") == available
+    expect city.spend("fleet", "150", ids[at]).status() == 201
+  })
+}
+
+test "carried money that's spent and refunded still never becomes available" {
+  with_server(() => {
+    (city, next) = two_years()
+    _ = if each(true, false) { city.commit("fleet", "500") } else { city.restrict("fleet", "500") }
+    expect close_year(2027).status() == 200
+    carried = holds_of(2028, "fleet").text_at("items.0.id")
+    paid = next.spend("fleet", "500", carried).text_at("id")
+    expect next.refund("fleet", "500", paid).status() == 201
+    expect_figures(2028, "fleet", [("spent", 0), ("lapsed", 0), ("available", 80_000)])
+    expect next.release("fleet", "500", carried).status() == 201
+    expect_figures(2028, "fleet", [("lapsed", 500), ("available", 80_000)])
   })
 }

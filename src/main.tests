@@ -55,6 +55,11 @@ fn set_up(name: Str) -> Customer {
     _ = finance.post("{books}/{kind}", with_amount("1", [("description", "Why"), ("hold", hold)]))
   }
 
+  // Half of the payment is left for a generated refund.
+  paid = finance.get("{books}/entries").text_at("items.0.id")
+  refund = with_amount("0.50", [("description", "Why"), ("expenditure", paid)])
+  expect finance.post("{books}/refunds", refund).status() == 201
+
   // One contract is left for a generated restriction to name.
   orders = [0; 2].map(_ => {
     order = with_amount("1", [("contract", "An order")])

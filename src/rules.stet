@@ -2,7 +2,7 @@
 // saved. Those with a `proved require` are also proved for every route.
 //
 // They don't call the routes' helpers on purpose, since a slip in one would then be in both. They
-// do share State's sums of restricted money, which the scenario tests check from the outside.
+// do share State's sums of restricted and refunded money, which the scenario tests check.
 // carry_rules.stet has the functions for the rules about carrying holds into the next year.
 part of state
 
@@ -63,6 +63,16 @@ pub State is saved_state.Stored {
     )
     proved require kept_links
 
+    kept_refunds = tx.keeps_rule(
+      "an expenditure's refunds are in its account, and never add up to more than its amount",
+      refunds_fit(before, after),
+    )
+    proved require kept_refunds
+
+    kept_sources =
+      tx.keeps_rule("a refund goes back where its money came from", refunds_go_back(before, after))
+    proved require kept_sources
+
     kept_kinds = tx.keeps_rule(
       "a hold keeps its kind, except that a new restriction may cover an unrestricted contract",
       keeps_kinds(before, after),
@@ -96,7 +106,7 @@ pub State is saved_state.Stored {
     proved require kept_remains
 
     kept_tied = tx.keeps_rule(
-      "only a release frees money, and a canceled contract's restricted money stays restricted",
+      "only a release frees held money, and a canceled contract's restricted money stays restricted",
       frees_only_released_money(before, after),
     )
     proved require kept_tied
@@ -322,6 +332,14 @@ fn may_keep_books(before: State, tx: Tx, account: AccountKey) -> Bool {
   before.role_of(tx.user_id) == :finance_officer and before.years.get(account.0)?.phase == :open
 }
 
+fn cents_spent(entry: Entry) -> Int {
+  match entry.kind {
+    :expenditure => entry.amount.units
+    :release => 0
+    :refund(_) => -entry.amount.units
+  }
+}
+
 fn books_add_up(before: State, after: State) -> Bool {
   committed = after.holds.totals_match(
     before.holds,
@@ -344,7 +362,7 @@ fn books_add_up(before: State, after: State) -> Bool {
   spent = after.entries.totals_match(
     before.entries,
     key: entry => entry.account,
-    amount: entry => if entry.kind is :expenditure { entry.amount.units } else { 0 },
+    amount: cents_spent,
     totals: after.accounts,
     totals_before: before.accounts,
     total: account => account.spent.units,
@@ -364,11 +382,34 @@ fn draws_on_own_holds(before: State, after: State) -> Bool {
 
   entries = after.entries.all_changes(before.entries, (_, _, now) => {
     entry = now else return true
-    id = entry.hold else return entry.kind is :expenditure
+    id = entry.hold else return entry.kind is not :release
     after.holds.get(id)?.account == entry.account
   })
 
   commitments and entries
+}
+
+fn refunds_fit(before: State, after: State) -> Bool {
+  after.entries.all_changes(before.entries, (_, _, now) => {
+    refund = now else return true
+    :refund(id) = refund.kind else return true
+    added = after.entries.total_change(before.entries, entry => {
+      if entry.kind is :refund(other) and other == id { entry.amount.units } else { 0 }
+    })
+
+    before.entries.get(id) is some(paid)
+      and paid.kind is :expenditure
+      and paid.account == refund.account
+      and before.refunded(id).units + added <= paid.amount.units
+  })
+}
+
+fn refunds_go_back(before: State, after: State) -> Bool {
+  after.entries.all_changes(before.entries, (_, _, now) => {
+    refund = now else return true
+    :refund(id) = refund.kind else return true
+    refund.hold == before.entries.get(id)?.hold
+  })
 }
 
 fn keeps_kinds(before: State, after: State) -> Bool {
@@ -413,9 +454,11 @@ fn cents_gone(state: State, id: Str) -> Int {
 
 // A hold loses what's paid or released from it. A restriction also loses what its commitments hold
 // or have paid. What remains is never negative, so no more than its amount is ever spent under it.
+// A refund counts as a negative payment.
 fn hold_adds_up(before: State, after: State, id: Str) -> Bool {
   entered = after.entries.total_change(before.entries, entry => {
-    if entry.hold == id { entry.amount.units } else { 0 }
+    if entry.hold != id { return 0 }
+    if entry.kind is :release { entry.amount.units } else { cents_spent(entry) }
   })
 
   committed = after.holds.total_change(before.holds, hold => {
@@ -423,14 +466,24 @@ fn hold_adds_up(before: State, after: State, id: Str) -> Bool {
   })
 
   paid = after.entries.total_change(before.entries, entry => {
-    is_paid = entry.kind is :expenditure and restriction_behind(after, entry.hold) == id
-    if is_paid { entry.amount.units } else { 0 }
+    if restriction_behind(after, entry.hold) == id { cents_spent(entry) } else { 0 }
   })
 
   cents_gone(after, id) - cents_gone(before, id) == entered + committed + paid
 }
 
 fn tied_up(account: Account) -> Dollars { account.spent + account.committed + account.restricted }
+
+// What this change refunds of the account's expenditures that named no hold.
+fn free_cents_refunded(before: State, after: State, key: AccountKey) -> i128 {
+  after.entries.total_change(before.entries, entry => {
+    counts = entry.account == key
+      and entry.kind is :refund(id)
+      and before.entries.get(id) is some(paid)
+      and paid.hold is none
+    if counts { entry.amount.units } else { 0 }
+  })
+}
 
 // This is the harm that the rules about holds are there to prevent, seen from the account.
 fn frees_only_released_money(before: State, after: State) -> Bool {
@@ -444,7 +497,7 @@ fn frees_only_released_money(before: State, after: State) -> Bool {
       if is_freeing { entry.amount.units } else { 0 }
     })
 
-    tied_up(earlier).units - tied_up(later).units <= freed
+    tied_up(earlier).units - tied_up(later).units <= freed + free_cents_refunded(before, after, key)
   })
 }
 
@@ -515,16 +568,18 @@ fn protects_money(before: State, after: State) -> Bool {
 }
 
 // Money is still under its law while it's committed, since it goes back if the contract is
-// canceled. A carried contract counts too, since older restrictions can't be covering it.
+// canceled. A carried contract counts too, since older restrictions can't be covering it. A refund
+// may put back what it takes out of `spent`, even if older restrictions already claim too much.
 fn restricts_money_once(before: State, after: State) -> Bool {
-  after.accounts.all_changes(before.accounts, (key, _, now) => {
+  after.accounts.all_changes(before.accounts, (key, was, now) => {
     account = now else return true
     added = after.holds.total_change(before.holds, hold => {
       is_earmarked = hold.kind is not :commitment(none) or hold.has_carried_money
       if hold.account == key and is_earmarked { hold.remaining.units } else { 0 }
     })
 
-    added <= 0
+    refunded = max((was?.spent else 0) - account.spent, 0)
+    added <= refunded.units
       or before.earmarked(key).units + added <= account.appropriation().units - account.spent.units
   })
 }

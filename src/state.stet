@@ -69,10 +69,13 @@ pub HoldIndexes is store.Indexes<Text, Hold> {
   }
 }
 
-pub data EntryIndexes { account: store.Index<AccountKey> }
+pub data EntryIndexes { account: store.Index<AccountKey>, expenditure: store.Index<Text> }
 
 pub EntryIndexes is store.Indexes<Text, Entry> {
-  fn add_keys(edit self, _id: Text, entry: Entry) { @account.add(entry.account) }
+  fn add_keys(edit self, _id: Text, entry: Entry) {
+    @account.add(entry.account)
+    if entry.kind is :refund(id) { @expenditure.add_amount(id, entry.amount.units) }
+  }
 }
 
 pub data TransferIndexes {
@@ -156,6 +159,11 @@ fn State.older_restrictions_before(self, key: AccountKey, id: Str) -> Total {
   }
 
   total
+}
+
+// The sum of this expenditure's refunds.
+pub fn State.refunded(self, id: Str) -> Total {
+  Dollars.units(@entries.sum_by(it => it.expenditure, id))
 }
 
 // For a year that a stored row gives.

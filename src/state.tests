@@ -177,7 +177,7 @@ fn spend(edit state: State, amount: values.PositiveAmount) {
   enter(edit state, :expenditure, none, amount)
 }
 
-test "spending can't be taken back" {
+test "spending can't be taken back without a refund" {
   var city = small_city()
   spend(edit city, 5)
   expect broken_rule(city, "fay", state => state.entries.remove("entry"))
@@ -278,7 +278,7 @@ test "a hold doesn't change without a record, even if its account's figures stil
 }
 
 test "an entry takes just its amount from its hold" {
-  (kind, id) = (each(account.EntryKind.all), each("contract", "law"))
+  (kind, id) = (each(account.EntryKind.expenditure, :release), each("contract", "law"))
   taken: Dollars = each(0, 4.99, 5, 5.01)
   expect broken_rule(city_with_holds(), "fay", state => {
     enter(edit state, kind, id, 5)
@@ -295,7 +295,7 @@ test "a commitment takes just its amount from its restriction" {
 }
 
 test "a restriction gets back what's released from its commitment, and not what's paid" {
-  kind = each(account.EntryKind.all)
+  kind = each(account.EntryKind.expenditure, :release)
   returned: Dollars = each(0, 4.99, 5, 5.01)
   is_right = returned == if kind is :release { 5 } else { 0 }
   expect broken_rule(city_with_holds(), "fay", state => {
@@ -338,7 +338,7 @@ test "a hold keeps its kind, except that a new restriction may cover an unrestri
 }
 
 // The rules above refuse these changes first, so this one is asked by itself.
-test "only a release frees money, and a canceled contract's restricted money stays restricted" {
+test "only a release frees held money, and a canceled contract's restricted money stays restricted" {
   (before, id) = (city_with_holds(), each("contract", "law", "grant"))
   var after = copy before
   adjust(edit after, id, -5)
@@ -917,4 +917,92 @@ test "carried money never becomes available, and no other money lapses" {
     } else {
       ""
     }
+}
+
+// Pays $50 from this hold, or else from free money.
+fn pay(edit state: State, hold: Text?) {
+  enter(edit state, :expenditure, hold, 50)
+  if hold is some(id) { adjust(edit state, id, -50) }
+}
+
+// Refunds the entry that `enter` added, to this hold, without checking anything.
+fn refund(edit state: State, hold: Text?, amount: values.PositiveAmount, id: Str = "refund") {
+  (kind, recorded) = (account.EntryKind.refund("entry"), stamp("fay"))
+  state.entries.insert(id, Entry {
+    account: fleet,
+    kind,
+    hold,
+    amount,
+    description: "Why",
+    recorded,
+  })
+
+  _ = state.accounts.update(fleet, account => account.spent -= amount)
+  if hold is some(refilled) { adjust(edit state, refilled, amount) }
+}
+
+test "an expenditure's refunds are in its account, and never add up to more than its amount" {
+  rule = "an expenditure's refunds are in its account, and never add up to more than its amount"
+  var city = small_city()
+  _ = city.accounts.update(fleet, account => account.spent = 100)
+  pay(edit city, none)
+  refund(edit city, none, 20, "earlier")
+  expect broken_rule(city, "fay", state => refund(edit state, none, 30)) == ""
+  expect broken_rule(city, "fay", state => refund(edit state, none, 30.01)) == rule
+  expect broken_rule(city, "fay", state => {
+    refund(edit state, none, 30)
+    refund(edit state, none, 0.01, "another")
+  }) == rule
+
+  match each(0..3) {
+    0 => city.entries.remove("entry")
+    1 => _ = city.entries.update("entry", entry => entry.kind = :release)
+    else => _ = city.entries.update("entry", entry => entry.account = (2027, "trails"))
+  }
+
+  expect broken_rule(city, "fay", state => refund(edit state, none, 5)) == rule
+}
+
+test "a refund takes just its amount out of what's spent, and gives its hold just that" {
+  var city = city_with_holds()
+  (id, slip): (Text, Dollars) = (each("contract", "law", "grant"), each(-0.01, 0.01))
+  pay(edit city, id)
+  expect broken_rule(city, "fay", state => {
+    refund(edit state, id, 5)
+    _ = state.accounts.update(fleet, account => account.spent += slip)
+  }) == "an account's figures add up its records"
+
+  expect broken_rule(city, "fay", state => {
+    refund(edit state, id, 5)
+    adjust(edit state, id, slip)
+  }) == remains_rule
+}
+
+const source_rule = "a refund goes back where its money came from"
+
+test "a refund goes back where its money came from, and frees none that was held" {
+  var city = city_with_carried_money()
+  sources: [Text?; 4] = [none, "contract", "law", "grant"]
+  (from, to) = (sources[each(0..4)], sources[each(0..4)])
+  pay(edit city, from)
+  expect broken_rule(city, "fay", state => refund(edit state, to, 5))
+    == if to == from { "" } else { source_rule }
+
+  // That rule refuses the change first, so these two are asked by themselves.
+  var after = copy city
+  refund(edit after, to, 5)
+  is_harmless = from is none or to is not none
+  expect frees_only_released_money(city, after) == is_harmless
+  expect carried_money_stays_unavailable(city, after) == is_harmless
+}
+
+test "a refund to an account that's over-restricted restricts no more than it puts back" {
+  var city = city_with_holds()
+  put_hold(edit city, "older", :restriction, 1000)
+  pay(edit city, "law")
+  var after = copy city
+  refund(edit after, "law", 5)
+  expect restricts_money_once(city, after)
+  adjust(edit after, "law", 0.01)
+  expect not restricts_money_once(city, after)
 }

@@ -29,7 +29,7 @@ pub spec fn follows_holds(before: State, after: State, key: AccountKey) -> Bool 
 
 spec fn follows_expenditures(before: State, after: State, key: AccountKey) -> Bool {
   spent = after.entries.sum_change(before.entries, entry => {
-    if entry.account == key and entry.kind is :expenditure { entry.amount.units } else { 0 }
+    if entry.account == key { cents_spent(entry) } else { 0 }
   })
 
   spent == cents_added(before, after, key, it => it.spent)
