@@ -70,6 +70,8 @@ Each has the answer that the program gives today.
 - One finance officer records a refund alone, in the expenditure's own account and year. It changes no
   department's yearly total, and can't be taken back.
 - A refund goes back to its hold even if the rest of that has been paid or released.
+- If a restriction was put over a contract after a payment, it wasn't given that money. So each refund
+  of the payment makes a new commitment, with the contract's description and no restriction.
 - Releasing a commitment that was made from a restriction returns its money to that restriction.
 - Holds, spending, refunds and transfers need an open year, and several years can be open at once.
   Closing one is final. A request that expires keeps its attendance and roll calls.

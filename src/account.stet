@@ -61,8 +61,9 @@ pub data Hold {
 
   carried_from: Text? = none,  // The id of the hold that this one continues, in the year before.
 
-  // This is true of a carried hold, of a commitment made from one, and of a restriction put over
-  // one. A hold has just one source, so either all of its money is carried or none is.
+  // This is true of a carried hold, of a commitment made from one or from its refund, and of a
+  // restriction put over one. A hold has just one source, so all of its money is carried or none
+  // is.
   has_carried_money: Bool = false,
 }
 

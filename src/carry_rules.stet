@@ -71,13 +71,14 @@ fn is_all_carried(after: State, key: AccountKey) -> Bool {
 }
 
 fn marks_carried_money(before: State, after: State) -> Bool {
-  after.holds.all_changes(before.holds, (_, was, now) => {
+  after.holds.all_changes(before.holds, (id, was, now) => {
     hold = now else return true
     if was?.kind == hold.kind { return true }  // Another rule keeps a hold's mark from changing.
     if was is none and hold.carried_from is not none { return hold.has_carried_money }
     match hold.kind {
-      :commitment(some(id)) => after.holds.get(id)?.has_carried_money == hold.has_carried_money
-      :commitment(none) => not hold.has_carried_money
+      :commitment(some(law)) => after.holds.get(law)?.has_carried_money == hold.has_carried_money
+      // `refunds_go_back` checks the mark of one that a refund makes.
+      :commitment(none) => not hold.has_carried_money or cents_refunded_to(before, after, id) > 0
       :restriction => not hold.has_carried_money or hold.remaining == 0
     }
   })

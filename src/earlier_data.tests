@@ -209,6 +209,14 @@ test "an older law that claims more than its account has still gets its refund" 
   })
 }
 
+test "a contract that was made from an older law gets its refund" {
+  with_earlier_data(restrict_everything, city => {
+    order = city.commit("fleet", "400", "law").text_at("id")
+    paid = city.spend("fleet", "400", order).text_at("id")
+    expect city.refund("fleet", "400", paid).text_at("hold") == order
+  })
+}
+
 fn add_two_laws(edit state: EarlierState) {
   add_hold(edit state, "contract", :commitment(none), 600)
   add_hold(edit state, "grant", :restriction, 400)

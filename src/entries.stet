@@ -127,8 +127,10 @@ fn refund(
     account.spent -= amount
     state.accounts.put(key, account)
 
-    hold = paid.hold
-    if hold is some(id) { holds.adjust(edit state, key, id, amount) }
+    hold: Text? = match paid.hold {
+      some(id) => holds.refill(edit state, edit tx, key, id, expenditure, amount)
+      none => none
+    }
 
     recorded = access.stamp(tx)
     add(edit state, edit tx, Entry {

@@ -224,3 +224,30 @@ test "carried money that's spent and refunded still never becomes available" {
     expect_figures(2028, "fleet", [("lapsed", 500), ("available", 80_000)])
   })
 }
+
+test "a restriction over a contract gets no refund of what was paid before it" {
+  with_server(() => {
+    (earlier, city) = two_years()
+    is_carried = each(true, false)
+    _ = if is_carried { earlier.commit("fleet", "1000") } else { city.commit("fleet", "1000") }
+    expect close_year(2027).status() == 200
+    contract = holds_of(2028, "fleet").text_at("items.0.id")
+    paid_before = city.spend("fleet", "400", contract).text_at("id")
+    kill()
+    scenarios.move_clock(-1h)
+    start([])
+    expect city.restrict("fleet", "600", contract).status() == 201
+    paid_after = city.spend("fleet", "500", contract).text_at("id")
+
+    reopened = city.refund("fleet", "400", paid_before).text_at("hold")
+    expect city.refund("fleet", "500", paid_after).text_at("hold") == contract
+    expect holds_of(2028, "fleet").text_at("items.2.description") == "A contract"
+    expect_figures(2028, "fleet", [("spent", 0), ("committed", 1000), ("lapsed", 0)])
+    expect refusal(city.spend("fleet", "600.01", contract)) == "409 not_enough_money"
+
+    expect city.release("fleet", "600", contract).status() == 201
+    expect city.release("fleet", "400", reopened).status() == 201
+    lapsed = if is_carried { 400 } else { 0 }
+    expect_figures(2028, "fleet", [("restricted", 600), ("committed", 0), ("lapsed", lapsed)])
+  })
+}

@@ -61,6 +61,32 @@ pub fn return_restricted(edit state: State, key: AccountKey, id: Str, amount: Po
   adjust(edit state, key, id, amount)
 }
 
+// Gives a hold back what's refunded of one of its expenditures, and returns the id of the hold that
+// has the money. A restriction that was put over a contract after the payment wasn't given that
+// money, so it goes to a new commitment for the same contract, under no restriction.
+pub fn refill(
+  edit state: State,
+  edit tx: Tx,
+  key: AccountKey,
+  id: Str,
+  expenditure: Str,
+  amount: PositiveAmount,
+) -> Text {
+  Hold { kind, description, has_carried_money, .. } = state.hold(id)
+
+  // Ids sort in the order that they were made. No older restriction was put over a contract.
+  is_covered_since =
+    kind is :commitment(some(law)) and state.hold(law).has_own_money and expenditure < law
+  refilled: Text = if is_covered_since {
+    add_empty(edit state, edit tx, key, :commitment(none), description, amount, has_carried_money)
+  } else {
+    id
+  }
+
+  adjust(edit state, key, refilled, amount)
+  refilled
+}
+
 // Returns the new hold's id. Nothing remains of it until it's adjusted.
 fn add_empty(
   edit state: State,

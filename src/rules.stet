@@ -408,7 +408,29 @@ fn refunds_go_back(before: State, after: State) -> Bool {
   after.entries.all_changes(before.entries, (_, _, now) => {
     refund = now else return true
     :refund(id) = refund.kind else return true
-    refund.hold == before.entries.get(id)?.hold
+    source = before.entries.get(id)?.hold else return refund.hold is none
+    refilled = refund.hold else return false
+    if not is_restricted_since(before, source, id) { return refilled == source }
+    not before.holds.has(refilled)
+      and before.holds.get(source) is some(contract)
+      and after.holds.get(refilled) is some(added)
+      and added.kind is :commitment(none)
+      and added.description == contract.description
+      and added.has_carried_money == contract.has_carried_money
+      and added.amount.units == cents_refunded_to(before, after, refilled)
+  })
+}
+
+// Whether this contract came under its restriction after that entry was recorded.
+fn is_restricted_since(state: State, contract: Str, entry: Str) -> Bool {
+  restriction_behind(state, contract) is some(id)
+    and state.holds.get(id)?.has_own_money == true
+    and entry < id
+}
+
+fn cents_refunded_to(before: State, after: State, hold: Str) -> i128 {
+  after.entries.total_change(before.entries, entry => {
+    if entry.kind is :refund(_) and entry.hold == hold { entry.amount.units } else { 0 }
   })
 }
 
@@ -454,10 +476,10 @@ fn cents_gone(state: State, id: Str) -> Int {
 
 // A hold loses what's paid or released from it. A restriction also loses what its commitments hold
 // or have paid. What remains is never negative, so no more than its amount is ever spent under it.
-// A refund counts as a negative payment.
+// A refund counts as a negative payment, unless it's what a new hold starts with.
 fn hold_adds_up(before: State, after: State, id: Str) -> Bool {
   entered = after.entries.total_change(before.entries, entry => {
-    if entry.hold != id { return 0 }
+    if entry.hold != id or (entry.kind is :refund(_) and not before.holds.has(id)) { return 0 }
     if entry.kind is :release { entry.amount.units } else { cents_spent(entry) }
   })
 

@@ -165,9 +165,15 @@ test "an account's figures add up its records" {
 }
 
 // Adds an entry to the fleet account, and doesn't touch its hold.
-fn enter(edit state: State, kind: account.EntryKind, hold: Text?, amount: values.PositiveAmount) {
+fn enter(
+  edit state: State,
+  kind: account.EntryKind,
+  hold: Text?,
+  amount: values.PositiveAmount,
+  id: Str = "entry",
+) {
   entry = Entry { account: fleet, kind, hold, amount, description: "Why", recorded: stamp("fay") }
-  state.entries.insert("entry", entry)
+  state.entries.insert(id, entry)
   if kind is :expenditure {
     _ = state.accounts.update(fleet, account => account.spent += amount)
   }
@@ -919,15 +925,18 @@ test "carried money never becomes available, and no other money lapses" {
     }
 }
 
+// Real ids sort by age. This one comes after "law", and before "new".
+const payment = "ledger"
+
 // Pays $50 from this hold, or else from free money.
 fn pay(edit state: State, hold: Text?) {
-  enter(edit state, :expenditure, hold, 50)
+  enter(edit state, :expenditure, hold, 50, payment)
   if hold is some(id) { adjust(edit state, id, -50) }
 }
 
-// Refunds the entry that `enter` added, to this hold, without checking anything.
+// Refunds that payment to this hold, without checking anything.
 fn refund(edit state: State, hold: Text?, amount: values.PositiveAmount, id: Str = "refund") {
-  (kind, recorded) = (account.EntryKind.refund("entry"), stamp("fay"))
+  (kind, recorded) = (account.EntryKind.refund(payment), stamp("fay"))
   state.entries.insert(id, Entry {
     account: fleet,
     kind,
@@ -955,9 +964,9 @@ test "an expenditure's refunds are in its account, and never add up to more than
   }) == rule
 
   match each(0..3) {
-    0 => city.entries.remove("entry")
-    1 => _ = city.entries.update("entry", entry => entry.kind = :release)
-    else => _ = city.entries.update("entry", entry => entry.account = (2027, "trails"))
+    0 => city.entries.remove(payment)
+    1 => _ = city.entries.update(payment, entry => entry.kind = :release)
+    else => _ = city.entries.update(payment, entry => entry.account = (2027, "trails"))
   }
 
   expect broken_rule(city, "fay", state => refund(edit state, none, 5)) == rule
@@ -1005,4 +1014,26 @@ test "a refund to an account that's over-restricted restricts no more than it pu
   expect restricts_money_once(city, after)
   adjust(edit after, "law", 0.01)
   expect not restricts_money_once(city, after)
+}
+
+test "a refund of what was paid before a contract was restricted goes to a commitment like it" {
+  var city = city_with_carried_money()
+  pay(edit city, "contract")
+  cover(edit city, "contract", 50)
+  expect broken_rule(city, "fay", state => refund(edit state, "contract", 5)) == source_rule
+
+  fault = each(0..5)
+  expect broken_rule(city, "fay", state => {
+    put_hold(edit state, "reopened", :commitment(none), 5)
+    adjust(edit state, "reopened", -5)
+    mark(edit state, "reopened")
+    refund(edit state, "reopened", 5)
+    _ = state.holds.update("reopened", hold => match fault {
+      0 => {}
+      1 => hold.has_carried_money = false
+      2 => hold.kind = :commitment("new")
+      3 => hold.description = "Something else"
+      else => hold.amount += 0.01
+    })
+  }) == if fault == 0 { "" } else { source_rule }
 }
