@@ -366,6 +366,7 @@ type Step =
   | commit_from(Pick, Hundreds)
   | pay_from(Pick, Hundreds)
   | release(Pick, Hundreds)
+  | refund(Pick)
   | receive
 
 fn read_dollars(text: Str) -> Dollars { Dollars.read(text) else panic("it's an amount") }
@@ -392,6 +393,7 @@ test "each dollar can be used for one purpose, and no law loses one to another" 
   set_time_limit(120s)
   with_earlier_data(cover_some_contracts, city => {
     var ids: List<Text> = ["large", "small", "first", "second"]
+    var payments: List<Text> = ["unknown"]
 
     // What each could use after the step before.
     var laws = Map.of(ids[2..], id => (id, usable(city, id)))
@@ -408,6 +410,7 @@ test "each dollar can be used for one purpose, and no law loses one to another" 
         :commit(n) | :commit_from(_, n) => city.commit("fleet", "{n}00", named)
         :spend(n) | :pay_from(_, n) => city.spend("fleet", "{n}00", named)
         :release(_, n) => city.release("fleet", "{n}00", named)
+        :refund(pick) => city.refund("fleet", "100", payments[pick % payments.size])
         :receive => act(city.finance, ask(city.parks, "trails", "fleet", "50"), "approve")
       }
 
@@ -416,6 +419,10 @@ test "each dollar can be used for one purpose, and no law loses one to another" 
           and step is :restrict(_) | :cover(_) | :commit(_) | :commit_from(_, _) {
         ids.push(reply.text_at("id"))
         if step is :restrict(_) | :cover(_) { laws[reply.text_at("id")] = 0 }
+      }
+
+      if reply.status() == 201 and step is :spend(_) | :pay_from(_, _) {
+        payments.push(reply.text_at("id"))
       }
 
       var accounted_for =

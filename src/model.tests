@@ -123,6 +123,7 @@ type Step =
   | commit_from(Pick, Sum)
   | pay_from(Pick, Sum)
   | release(Pick, Sum)
+  | refund(Pick, Sum)
   | switch_year
   | crash
 
@@ -174,7 +175,17 @@ data Held {
   is_carried_money: Bool = false,
 }
 
-data Entered { place: Place, kind: Text, cents: Int }
+// An expenditure's `hold` is the position of the one that paid, and `source` is what that hold's
+// was at the time.
+data Entered {
+  id: Text,
+  place: Place,
+  kind: Text,
+  cents: Int,
+  hold: Int? = none,
+  source: Int? = none,
+  expenditure: Text? = none,
+}
 
 // One fiscal year.
 data Model {
@@ -199,6 +210,11 @@ fn Model.appropriation(self, place: Place) -> Int {
 
 fn Model.spent(self, place: Place) -> Int {
   @entered.sum(it => if it.place == place and it.kind == "expenditure" { it.cents } else { 0 })
+    - @entered.sum(it => if it.place == place and it.kind == "refund" { it.cents } else { 0 })
+}
+
+fn Model.refunded(self, id: Str) -> Int {
+  @entered.sum(it => if it.expenditure == id { it.cents } else { 0 })
 }
 
 fn Model.holding(self, place: Place, kind: Kind) -> Int {
@@ -374,8 +390,9 @@ fn Model.hold_vote(
 
 fn Model.spend(edit self, city: City, place: Place, sum: Sum) {
   cents = sum.cents(@free(place))
-  if @was_accepted(city.spend(place.name, dollars(cents)), [(too_much, cents > @free(place))]) {
-    @entered.push(Entered { place, kind: "expenditure", cents })
+  reply = city.spend(place.name, dollars(cents))
+  if @was_accepted(reply, [(too_much, cents > @free(place))]) {
+    @entered.push(Entered { id: reply.text_at("id"), place, kind: "expenditure", cents })
   }
 }
 
@@ -433,25 +450,62 @@ fn Model.commit_from(edit self, city: City, at: Int, sum: Sum) {
 }
 
 fn Model.pay_from(edit self, city: City, at: Int, sum: Sum) {
-  Held { id, place, left, .. } = @held[at]
+  Held { id, place, left, source, .. } = @held[at]
   cents = sum.cents(left)
-  if @was_accepted(city.spend(place.name, dollars(cents), id), [(too_much, cents > left)]) {
+  reply = city.spend(place.name, dollars(cents), id)
+  if @was_accepted(reply, [(too_much, cents > left)]) {
     @held[at].left -= cents
-    @entered.push(Entered { place, kind: "expenditure", cents })
+    @entered.push(Entered {
+      id: reply.text_at("id"),
+      place,
+      kind: "expenditure",
+      cents,
+      hold: at,
+      source,
+    })
   }
 }
 
 fn Model.release(edit self, city: City, at: Int, sum: Sum) {
   Held { id, place, left, source, .. } = @held[at]
   cents = sum.cents(left)
-  if @was_accepted(city.release(place.name, dollars(cents), id), [(too_much, cents > left)]) {
+  reply = city.release(place.name, dollars(cents), id)
+  if @was_accepted(reply, [(too_much, cents > left)]) {
     @held[at].left -= cents
     match source {
       some(law) => @held[law].left += cents
       none => if @held[at].is_carried_money { @lapsed[Int(place)] += cents }
     }
 
-    @entered.push(Entered { place, kind: "release", cents })
+    @entered.push(Entered { id: reply.text_at("id"), place, kind: "release", cents })
+  }
+}
+
+fn Model.refund(edit self, city: City, at: Int, sum: Sum) {
+  paid = @entered[at]
+  left = paid.cents - @refunded(paid.id)
+  cents = sum.cents(left)
+  reply = city.refund(paid.place.name, dollars(cents), paid.id)
+  is_accepted = @was_accepted(reply, [
+    ("422 unknown_expenditure", paid.kind != "expenditure"),
+    ("409 over_refunded", paid.kind == "expenditure" and cents > left),
+  ])
+  if not is_accepted { return }
+
+  id = reply.text_at("id")
+  @entered.push(Entered { id, place: paid.place, kind: "refund", cents, expenditure: paid.id })
+  hold = paid.hold else return
+  if @held[hold].source == paid.source {
+    @held[hold].left += cents
+  } else {
+    @held.push(Held {
+      id: reply.text_at("hold"),
+      place: paid.place,
+      kind: :commitment,
+      cents,
+      left: cents,
+      is_carried_money: @held[hold].is_carried_money,
+    })
   }
 }
 
@@ -510,6 +564,10 @@ fn Model.step(edit self, city: City, edit council: Council, step: Step) {
       at = pick.among(@held, it => it.source is not none) else return
       @release(city, at, sum)
     }
+    :refund(pick, sum) => {
+      at = pick.among(@entered, it => it.kind == "expenditure") else return
+      @refund(city, at, sum)
+    }
     :switch_year => {}
     :crash => {
       kill()
@@ -552,6 +610,10 @@ fn Model.compare_account(self, place: Place) {
   for i, entry in entered {
     expect entries.text_at("items.{i}.kind") == entry.kind
     expect entries.json_at("items.{i}.amount") == dollars(entry.cents)
+    if entry.expenditure is some(id) { expect entries.text_at("items.{i}.expenditure") == id }
+    if entry.kind == "expenditure" {
+      expect entries.json_at("items.{i}.refunded") == dollars(@refunded(entry.id))
+    }
   }
 }
 
@@ -699,6 +761,7 @@ type Bookkeeping =
   | commit_from(Pick, Sum)
   | pay_from(Pick, Sum)
   | release(Pick, Sum)
+  | refund(Pick, Sum)
   | receive
 
 fn Bookkeeping.step(self) -> Step {
@@ -709,6 +772,7 @@ fn Bookkeeping.step(self) -> Step {
     :commit_from(pick, sum) => :commit_from(pick, sum)
     :pay_from(pick, sum) => :pay_from(pick, sum)
     :release(pick, sum) => :release(pick, sum)
+    :refund(pick, sum) => :refund(pick, sum)
     :receive => :ask_and_settle(:trails, :fleet, :fixed(:whole), :unanimous)
   }
 }
