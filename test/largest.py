@@ -10,7 +10,7 @@ import time
 from concurrent.futures import ThreadPoolExecutor
 
 ADMIN = secrets.token_hex(16)
-ACCOUNTS, MEMBERS, PAGE, AMOUNT = 20_000, 1_000, 200, 100_000_000_000
+ACCOUNTS, MEMBERS, PAGE, REFUNDS, AMOUNT = 20_000, 1_000, 200, 5_000, 100_000_000_000
 NAME, DESCRIPTION = "🏛" * 200, "🏛" * 2_000
 YEAR = "/years/2027"
 connections = threading.local()
@@ -157,10 +157,24 @@ def end_years():
     timed(ADMIN, "POST", "/years/2028/close", {"accounts": {code(0): "extra"}})
 
 
+def refund():
+    """Pays the largest contract, which has been carried twice, and takes that back in many parts."""
+    finance, books = appoint("flo", "finance_officer"), f"/years/2029/accounts/{code(2)}"
+    order = next(it for it in read(f"{books}/holds")["items"] if it["remaining"] == AMOUNT)
+    invoice = {"amount": AMOUNT, "description": DESCRIPTION, "hold": order["id"]}
+    paid = call(finance, "POST", f"{books}/expenditures", invoice)
+    part = {"amount": AMOUNT // REFUNDS, "description": DESCRIPTION, "expenditure": paid["id"]}
+    statuses = together("refunds", lambda _: send(finance, "POST", f"{books}/refunds", part)[0],
+                        range(REFUNDS + 100))
+    assert sorted(statuses) == [201] * REFUNDS + [409] * 100
+    assert read(f"{books}/entries?limit={PAGE}")["items"][0]["refunded"] == AMOUNT
+
+
 server = start()
 try:
     exercise()
     end_years()
+    refund()
     server.kill()
     server.wait()
 
@@ -173,7 +187,7 @@ try:
 
     carried = read("/years/2029/budget")["balance"]
     assert carried["carried_in"] == (ACCOUNTS + 1) * AMOUNT and carried["available"] == 0
-    assert carried["committed"] == ACCOUNTS + AMOUNT
+    assert carried["committed"] == ACCOUNTS + AMOUNT and carried["spent"] == 0
 
     server.terminate()
     assert server.wait(30) == 0
