@@ -74,6 +74,7 @@ Send an `Idempotency-Key` header with a write, and a retry within a day won't do
 | | `POST ACCOUNT/commitments` | `amount`, `contract`, `restriction`?. Makes a hold, from free money or from that restriction |
 | | `POST ACCOUNT/expenditures` | `amount`, `description`, `hold`?. Spends free money, or that hold's |
 | | `POST ACCOUNT/releases` | `amount`, `description`, `hold`. Releases all or part of a hold |
+| | `POST ACCOUNT/refunds` | `amount`, `description`, `expenditure`. Takes back all or part of that expenditure (see below) |
 | | `POST /transfers/:id/approve`, `/reject` | Decides a routine request |
 | Department head | `POST /years/:year/transfers` | `from`, `to`, `amount`, `reason` |
 | | `POST /transfers/:id/withdraw` | Withdraws a pending request. One that has a ballot gets 409 `already_voted` |
@@ -99,6 +100,17 @@ as made from that restriction. So the restriction starts with `remaining` 0, the
 don't change, and whatever is released from the contract goes to the restriction. Its refusals are
 422 `unknown_hold` if that isn't one of the account's commitments, then 409 `already_restricted`, then
 422 `wrong_amount`.
+
+## Refunds
+
+A refund is an entry of its own, and lowers the account's `spent`. Its expenditure keeps its `amount`,
+and shows the sum of its refunds as `refunded`. The caller, year, account and body are checked as for
+an expenditure. Then it gets 422 `unknown_expenditure` unless the id is an expenditure of that account
+in that year, and 409 `over_refunded` if it's for more than is left.
+
+The money goes back where it came from. Free money is free again, and a payment from a contract or a
+restriction returns to it, where finance can spend or release it. The refund's `hold` says which hold
+got it. That's a new commitment if the contract has come under a restriction since the payment.
 
 ## Closing a year
 
@@ -139,13 +151,18 @@ server runs (src/rules.stet).
 
 - Once a year is open, no account's appropriation is lowered below what's recorded as spent,
   committed and restricted in it, apart from money that lapses as it's released. Those figures add
-  up the account's expenditures and holds.
-- What remains of a hold changes by exactly the payments, releases and commitments that are recorded
-  against it. Money that's tied up is freed only by a finance officer's recorded release, and a
-  contract that was made from a restriction releases its money back to that restriction.
+  up the account's holds, and its expenditures less their refunds.
+- What remains of a hold changes by exactly the payments, refunds, releases and commitments that are
+  recorded against it. Money that's tied up is freed only when a finance officer records a release, or
+  refunds an expenditure that named no hold. A contract that was made from a restriction releases its
+  money back to that restriction.
+- A refund is of an expenditure in its own account and open year, and for no more than its earlier
+  refunds leave. Adding those up is only tested. No entry is changed or removed.
+- A refund of a hold's payment goes back to that hold, or to a new commitment with the same
+  description if the contract has been restricted since. Telling which came first is only tested.
 - A restriction that finance records takes only free money, or else covers just what remains of one
   contract that had no restriction. No more than its amount is ever spent under it, counting its
-  contracts.
+  contracts and less their refunds.
 - Such a restriction doesn't cover money that's spent or already restricted, even if that's now under
   a contract. Spending or committing from a restriction leaves enough for the account's others that
   come first (NOTES.md has the order). Adding up the restricted money for those two checks is only
@@ -170,8 +187,8 @@ server runs (src/rules.stet).
   year and the same fund, with the same description and remaining money, and under the same
   restriction. What's carried in equals what's carried out, and all of it is held. Adding up a
   carried restriction's `amount` is only tested.
-- Carried money never becomes available, even after it comes under another hold. What lapses is
-  exactly the carried money that's released and doesn't go back to a restriction.
+- Carried money never becomes available, even after it's refunded or comes under another hold. What
+  lapses is exactly the carried money that's released and doesn't go back to a restriction.
 - A request expires only as its year closes, and its record names the administrator and the time.
 - Only a department's head requests a transfer from its accounts. Only a finance officer, or the
   clerk closing a vote, applies one, and the saved record names them and the time.
@@ -206,5 +223,5 @@ The rest is only tested:
 The tests include callers who act at the same time, crashes and disk faults, every route as every
 role, changes that break each rule on purpose, and the built server with 20,000 accounts, 40,000
 holds and 1,000 council members. They also compare the server with a plain model (src/model.tests), to
-the cent, over two years with different policies, every kind of hold and decision, members who leave
-and return, and holds that are carried twice.
+the cent, over two years with different policies, every kind of hold, refund and decision, members who
+leave and return, and holds that are carried twice.
