@@ -1,0 +1,72 @@
+# Reviews
+
+## 2027-01-07, at 0f33944
+
+I found two bugs, both near the largest sizes that are allowed. I found no lost data, and no money that
+failed to add up.
+
+### Bugs
+
+**1. Enough roll calls keep a vote from closing, and so its year too.**
+- Input: 1,000 council members with 64-character ids, and a request that needs the council. The clerk
+  records them all as present, and 501 vote yes. The clerk then sends the same attendance again and
+  again, which takes about ten minutes.
+- Right answer: the vote closes as `applied`, or the attendances are refused before they do harm.
+  NOTES.md says that roll calls have no limit and only slow the vote, and its rule 3 says that nobody
+  else can keep a ballot from being counted.
+- What it did: on an idle machine, attendances began to get 422 `over_cpu` after 433 roll calls, though
+  retries still added more. At 562, four of five ballots got that too. So did all five tries to close
+  the vote, and five more after a restart. Withdrawing got `already_voted`, and closing the year got
+  `vote_open`, so no route could end the request.
+- It takes a hostile clerk or a looping client, and the counts depend on the machine. With nine members
+  and 3,263 roll calls, a ballot took 0.1 s and the vote closed. I went no further with those.
+
+**2. The largest budgets can't be read reliably.**
+- Input: `GET /years/:year/budget` for 20,000 accounts, each in a fund and a department of its own.
+  Every code has 64 characters, and every name is 200 of `🏛`.
+- Right answer: 200 and the budget. All of that is within NOTES.md's limits, and no other route lists a
+  year's accounts.
+- What it did: with no other caller, four of ten reads got 500 `over_cpu`, "ask for less at a time",
+  which this route has no way to do. With names of 199 U+0001 and an `x`, all ten did.
+- A real city is unlikely to meet this. Every read worked with 200-letter ASCII names, or with 100 funds
+  and 100 departments, even for 32 callers at once.
+
+### For the owner to decide
+README.md or NOTES.md allows each of these. I tried them, and each could hurt someone.
+
+- **The clerk can decide a close vote.** Five are present and the quorum is three. With two yes and one
+  no, closing gets `ballots_outstanding`. Once the clerk marks the other two absent, it's `applied`.
+  With one yes and two no, the same step defeats it. Should leaving need the member's own word?
+- **One finance officer can undo the council or a law.** A commitment made just before the close turned
+  a passed transfer into `unfunded`, which is final, and the officer then released it. An officer can
+  also release a legal restriction alone. Should either need a second person?
+- **A mistaken refund lets spent money move.** I spent all of a $1,000 account, refunded it, and had
+  $250 transferred out. Entering the $1,000 again then got `not_enough_money`. One officer can record
+  the refund and approve the transfer. Should a refund need a second person?
+- **A refund can escape the restriction over its contract.** On a $1,000 contract, $900 was keyed in for
+  a $90 invoice, and a restriction then covered the $100 left. Refunding $810 made a commitment with no
+  restriction, and releasing that made it available. Should finance be warned?
+- **An older restriction over a contract is carried as if it were other money.** A $600 contract under
+  a $600 older restriction, in a $2,000 account, carried $1,200 into the next year with no warning.
+  Finance could release the restriction first, and record it again over the contract.
+- **A refund doesn't restore an older restriction.** I paid such a contract, released the restriction as
+  used, refunded the payment and canceled the contract. The law's $600 became available.
+- **A year can be left with no way to carry its holds.** 2031 closed while 2030 was a draft. 2030 then
+  opened and took a contract, and its close got `next_year_not_open`. 2031 can't reopen, so 2030 can only
+  close once its holds are paid or released. Should a year be allowed to open after the next has closed?
+- **Contracts in a year that an earlier version closed are stranded.** A $600 one stayed committed there,
+  and the next year got nothing.
+
+One ballot without a quorum also keeps a year open, which the owner has already settled.
+
+### What I tried
+All of it was on the built server.
+
+- Odd amounts, text, fields, paths and cursors, paging one row at a time, strangers and wrong roles.
+- Refunds and approvals that arrive together, and repeated `Idempotency-Key`s, also across a `kill -9`.
+- 120 random runs of 700 steps over three years, with holds, payments, refunds, transfers and closes.
+  Half began on data that two earlier builds wrote. After each step I checked the account's figures
+  against its records, and each restriction against its amount. Nothing was off, and nothing got a 500.
+- Closing a year with 60,000 holds in one account and 30,000 pending requests, which took 4 s.
+- A second server on the same data, data behind a link, and each data file cut short. The server either
+  refused to start or still showed every expenditure.
