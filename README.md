@@ -146,33 +146,59 @@ body can have 4 MiB, which is enough to name every account.
 
 ## What's proved, and what's tested
 
-These are proved of every change that any route saves. They're also checked on each change as the
-server runs (src/rules.stet).
+The rules under the next four headings are proved of every change that any route saves. They're also
+checked on each change as the server runs (src/rules.stet). They limit what can be saved, and don't
+promise that a request succeeds, such as that a vote can always be closed.
 
-- Once a year is open, no account's appropriation is lowered below what's recorded as spent,
-  committed and restricted in it, apart from money that lapses as it's released. Those figures add
-  up the account's holds, and its expenditures less their refunds.
+A *hold* is a commitment to a contract, or a restriction. Money is *free* if it's neither spent nor
+held.
+
+### Spending and holds
+
+- An account's `spent` is its expenditures less their refunds. Its `committed` and `restricted` are
+  what remains of its holds. No entry is changed or removed.
+- Once a year is open, nothing lowers an account's appropriation below the sum of those three. If
+  carried money lapses, it leaves its hold and the appropriation together.
 - What remains of a hold changes by exactly the payments, refunds, releases and commitments that are
-  recorded against it. Money that's tied up is freed only when a finance officer records a release, or
-  refunds an expenditure that named no hold. A contract that was made from a restriction releases its
-  money back to that restriction.
-- A refund is of an expenditure in its own account and open year, and for no more than its earlier
-  refunds leave. Adding those up is only tested. No entry is changed or removed.
-- A refund of a hold's payment goes back to that hold, or to a new commitment with the same
-  description if the contract has been restricted since. Telling which came first is only tested.
-- A restriction that finance records takes only free money, or else covers just what remains of one
-  contract that had no restriction. No more than its amount is ever spent under it, counting its
-  contracts and less their refunds.
-- Such a restriction doesn't cover money that's spent or already restricted, even if that's now under
-  a contract. Spending or committing from a restriction leaves enough for the account's others that
-  come first (NOTES.md has the order). Adding up the restricted money for those two checks is only
-  tested.
+  recorded against it.
+- Money becomes free again only when a finance officer releases it, or refunds an expenditure of free
+  money. What's released from a contract under a restriction goes back to that restriction.
+- A refund is of an expenditure in the same account and open year, and for no more than is left of it.
+- A refund of a payment from a hold goes back to that hold. If the contract was restricted after the
+  payment, it goes to a new commitment with the same description and no restriction.
+- A new restriction takes only free money, or else covers just what remains of one unrestricted
+  contract. It never covers money that's spent or already restricted.
+- No more than a restriction's amount is spent under it, counting its contracts and less their refunds.
+- Spending or committing from a restriction leaves enough for the account's other restrictions that
+  come first. NOTES.md has the order.
+
+The rules about refunds and restrictions rely on three things that are only tested: adding up an
+expenditure's earlier refunds, adding up an account's restricted money, and telling whether a payment or
+a restriction came first.
+
+An older restriction, from before they could name a contract, may cover one that it doesn't name. No
+proof counts that contract as being under it.
+
+### Transfers and people
+
+- Only a department's head requests a transfer from its accounts. Only a finance officer, or the
+  clerk closing a vote, applies one, and the saved record names them and the time.
 - A transfer that's applied without a vote leaves its department's yearly total within the threshold.
-  That total adds up all of the transfers that were applied from the department that year. Finance
-  rejects only routine requests, and the council takes up only the others.
+  That total adds up all of the transfers that were applied from the department that year.
+- Finance rejects only requests that would stay within the threshold, and the council takes up only
+  the others.
+- A transfer is decided once, and its record never changes afterward.
+- An open year's appropriations change by exactly the transfers that are applied, what's carried in and
+  what lapses. Transfers leave their total the same.
+- A reversal is for an applied transfer's amount, between the same accounts in the other direction.
+  A transfer has at most one that's pending or applied.
+- Only the administrator changes people and years.
+
+### Votes
+
 - A vote is decided only if a quorum is present, each of whom is a current member or has a ballot. It
-  passes exactly when the city's majority of them voted yes. A tie or a minority never reaches a
-  majority. One that passes is applied, unless its money is no longer free.
+  passes exactly when the city's majority of them voted yes, and never on a tie or a minority.
+- A transfer that passes is applied, unless its money is no longer free.
 - No ballot is removed, and a member who has one stays present, so a vote that closes counts them all.
   A request that has a ballot ends only by its vote.
 - A transfer is never defeated while the members present who haven't voted could still pass it.
@@ -180,37 +206,36 @@ server runs (src/rules.stet).
   nobody to its attendance, and drops just those who have left the council without voting.
 - Each change that the clerk makes to an open vote's attendance adds a roll call, with that list, the
   clerk and the time. No roll call is changed or removed.
-- A transfer is decided once, and its record never changes afterward. An open year's appropriations
-  change by exactly the transfers that are applied, what's carried in and what lapses. Transfers
-  leave their total the same.
-- A close changes no hold. Each one that it adds continues a hold of the closing year, in the next
-  year and the same fund, with the same description and remaining money, and under the same
-  restriction. What's carried in equals what's carried out, and all of it is held. Adding up a
-  carried restriction's `amount` is only tested.
+
+### Carrying money into the next year
+
+- Closing a year changes none of its holds. Each hold that it adds to the next year continues one of
+  them, in the same fund, with the same description and remaining money, and under the same restriction.
+  Adding up a carried restriction's `amount` is only tested.
+- What's carried in equals what's carried out, and all of it is held.
 - Carried money never becomes available, even after it's refunded or comes under another hold. What
   lapses is exactly the carried money that's released and doesn't go back to a restriction.
 - A request expires only as its year closes, and its record names the administrator and the time.
-- Only a department's head requests a transfer from its accounts. Only a finance officer, or the
-  clerk closing a vote, applies one, and the saved record names them and the time.
-- A reversal is for an applied transfer's amount, between the same accounts in the other direction.
-  A transfer has at most one that's pending or applied.
-- Only the administrator changes people and years.
 
-This is checked on every close, and isn't proved: each hold with money remaining is carried exactly
-once, each account's `carried_out` is all of its committed and restricted money, and no request stays
-pending.
+That a year's close leaves nothing behind isn't proved, but is checked on every close: each hold with
+money remaining is carried exactly once, each account's `carried_out` is all of its committed and
+restricted money, and no request stays pending.
+
+### Replies, and where the proofs stop
 
 These are proved of the values that replies are made from:
 
 - An applied transfer's `authorized_by` names the officer who approved it, or else each member who
-  was present and voted yes, and nobody else. No other transfer has one. Its accounts, amount, status,
-  `requested` and `decided` are the stored ones.
-- A person's listing says whether they have a token, and nothing else about it.
+  was present and voted yes, and nobody else. No other transfer has one.
+- A transfer's accounts, amount, status, `requested` and `decided` are the stored ones.
+- A person's listing is the same whatever their token is. That `is_active` rightly says whether they
+  have one is only tested.
 
 The proofs stop at the saved data and those values. They trust the store, the HTTP and JSON
 libraries, and sign-in to say who is calling and whether that's the administrator. They can't tell
-whether the clerk's attendance or finance's records are true. The majority is of those present, so
-marking absent or revoking a member who hasn't voted can still change a vote's result.
+whether the clerk's attendance or finance's records are true, so a mistaken refund or release can free
+money that's then transferred. The majority is of those present, so marking absent or revoking a member
+who hasn't voted can still change a vote's result.
 
 The rest is only tested:
 
