@@ -24,6 +24,11 @@ pub fn add_head(id: Str, department: Str) -> Reply {
   admin().post("/people", person.put("department", department).finish())
 }
 
+pub fn add_successor(id: Str, predecessor: Str, role: Str = "council_member") -> Reply {
+  person = json.object().put("id", id).put("name", id).put("role", role)
+  admin().post("/people", person.put("succeeds", predecessor).finish())
+}
+
 pub fn appoint(id: Str, role: Str) -> TestClient {
   with_token(id, add_person(id, role).text_at("token"))
 }

@@ -2,7 +2,7 @@ import json
 import tasks
 import server/scenarios { TestClient, kill, start, wait }
 import ./city { City, act, admin, ask, figure, open_city, refusal, seat_council, transferred }
-import ./city { member_ids, open_large_city, vote, with_server }
+import ./city { add_successor, member_ids, open_large_city, vote, with_server, with_token }
 
 with scenarios
 
@@ -181,6 +181,33 @@ test "a member who voted yes and was then revoked still authorizes the transfer"
     closed = act(city.clerk, id, "close")
     expect closed.text_at("status") == "applied"
     expect closed.json_at("authorized_by.people") == `["m0","m1","m2","m3"]`
+  })
+}
+
+fn appoint_successor(id: Str, predecessor: Str) -> TestClient {
+  with_token(id, add_successor(id, predecessor).text_at("token"))
+}
+
+test "a seat that has voted can't vote again through a successor" {
+  with_server(() => {
+    (city, council) = (open_large_city(), seat_council(7))
+    id = put_to_vote(city, council, ["yes", "yes", "yes", "", "", "", ""], "30000")
+    for gone in ["m0", "m1"] { expect admin().delete("/people/{gone}").status() == 204 }
+    successors = [appoint_successor("m7", "m0"), appoint_successor("m8", "m1")]
+    kill()
+    start([])
+    expect admin().get("/people").json_at("items.9")
+      == `{"id":"m7","name":"m7","role":"council_member","succeeds":"m0","is_active":true}`
+
+    expect refusal(city.record_present(id, member_ids(9))) == "409 same_seat"
+    expect refusal(city.record_present(id, member_ids(9)[1..])) == "409 already_voted"
+    for member in successors { expect refusal(vote(member, id, "yes")) == "409 not_present" }
+    for member in council[3..] { expect vote(member, id, "no").status() == 200 }
+
+    closed = act(city.clerk, id, "close")
+    expect closed.text_at("status") == "defeated"
+    expect closed.json_at("vote.present") == json.encode(member_ids(7))
+    expect closed.int_at("vote.roll_calls.size") == 1
   })
 }
 
