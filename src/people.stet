@@ -7,7 +7,7 @@ import server/http { Request, Response, SignedIn, Staff }
 import server/verbs { Verbs }
 import ./access
 import ./paging { Page, Wanted }
-import ./state { database, Person, Role }
+import ./state { database, Person, Role, State, Succession }
 import ./values { Code, Name }
 
 pub fn add_routes(edit router: http.Router<Text>) {
@@ -17,7 +17,14 @@ pub fn add_routes(edit router: http.Router<Text>) {
   router.write("DELETE /people/:id", revoke)
 }
 
-data PersonView is Json { id: Text, name: Text, role: Role, department: Text?, is_active: Bool }
+data PersonView is Json {
+  id: Text,
+  name: Text,
+  role: Role,
+  department: Text?,
+  succeeds: Text?,
+  is_active: Bool,
+}
 
 fn view(id: Str, person: Person) -> PersonView {
   PersonView {
@@ -25,6 +32,7 @@ fn view(id: Str, person: Person) -> PersonView {
     name: person.name,
     role: person.role,
     department: person.department,
+    succeeds: person.succession?.predecessor,
     is_active: person.token_hash is not none,
   }
 }
@@ -43,7 +51,16 @@ fn list(_: SignedIn<Text>, request: Request, wanted: Wanted) -> Page<PersonView>
   })
 }
 
-data NewPerson is Json { id: Code, name: Name, role: Role, department: Code? }
+data NewPerson is Json { id: Code, name: Name, role: Role, department: Code?, succeeds: Code? }
+
+// The predecessor may have been revoked, or may already have a successor.
+fn succession_to(state: State, predecessor: Str) -> Succession {
+  if state.people.get(predecessor)?.role != :council_member {
+    fail error.new(422, "only a council member can be succeeded", code: "not_a_member")
+  }
+
+  Succession { predecessor, seat: state.seat_of(predecessor) }
+}
 
 fn add(admin: Staff<Text>, request: Request, new: NewPerson) -> Response {
   error.check(
@@ -51,19 +68,26 @@ fn add(admin: Staff<Text>, request: Request, new: NewPerson) -> Response {
     "a department_head needs a department, and nobody else has one",
   )
 
-  token = auth.new_token()
-  person = Person {
-    name: new.name,
-    role: new.role,
-    department: new.department,
-    token_hash: codec.hex(token.hash),
-  }
+  error.check(
+    new.role is :council_member or new.succeeds is none,
+    "only a council_member succeeds someone",
+  )
 
+  token = auth.new_token()
+  hash = codec.hex(token.hash)
   response = database.write(request, admin, (state, tx) => {
     access.permit_admin(tx)
     if state.people.has(new.id) { fail error.conflict("that id is taken", code: "id_taken") }
     if new.department is some(code) and not state.departments.has(code) {
       fail error.new(422, "there's no such department", code: "unknown_department")
+    }
+
+    person = Person {
+      name: new.name,
+      role: new.role,
+      department: new.department,
+      token_hash: hash,
+      succession: new.succeeds.map(predecessor => succession_to(state, predecessor)),
     }
 
     state.people.insert(new.id, person)

@@ -2,7 +2,7 @@ import tasks
 import server/scenarios { anonymous, count_writes_containing, kill, set_disk_fault, start, wait }
 import server/two_worlds
 import ./city { account_json, act, add_person, admin, appoint, ask, open_city, policy_json }
-import ./city { refusal, vote, with_amount, with_server, with_token }
+import ./city { add_successor, refusal, vote, with_amount, with_server, with_token }
 
 with scenarios
 
@@ -24,6 +24,25 @@ test "an id has one spelling and one owner, even after a crash" {
     start([])
     expect refusal(add_person("cleo", "council_member")) == "409 id_taken"
     expect add_person(each("Cleo", "ADMIN", "", "a/b"), "clerk").status() == 400
+  })
+}
+
+test "only a council member succeeds, or is succeeded" {
+  with_server(() => {
+    _ = add_person("cleo", "clerk")
+    _ = add_person("max", "council_member")
+    for outsider in ["nope", "cleo", "new"] {
+      expect refusal(add_successor("new", outsider)) == "422 not_a_member"
+    }
+
+    expect add_successor("new", "max", "finance_officer").status() == 400
+    expect refusal(add_successor("cleo", "nope")) == "409 id_taken"
+    expect admin().get("/people").int_at("items.size") == 2
+
+    if each(true, false) { _ = admin().delete("/people/max") }
+    expect add_successor("new", "max").text_at("succeeds") == "max"
+    expect add_successor("newer", "new").text_at("succeeds") == "new"
+    expect admin().post("/people/newer/token", "").text_at("succeeds") == "new"
   })
 }
 

@@ -30,6 +30,10 @@ pub State is saved_state.Stored {
       tx.keeps_rule("an id always means the same person and role", keeps_people(before, after))
     proved require kept_people
 
+    kept_successions =
+      tx.keeps_rule("a successor shares their predecessor's seat", inherits_seats(before, after))
+    proved require kept_successions
+
     is_finance = before.role_of(tx.user_id) == :finance_officer
     by_finance = funds.all_changes(before.funds, (_, _, now) => is_finance and now is not none)
       and departments.all_changes(before.departments, (_, _, now) => is_finance and now is not none)
@@ -273,6 +277,16 @@ fn keeps_people(before: State, after: State) -> Bool {
   after.people.all_changes(before.people, (_, was, now) => {
     earlier = was else return true
     now is some(later) and later == Person { ..earlier, token_hash: later.token_hash }
+  })
+}
+
+fn inherits_seats(before: State, after: State) -> Bool {
+  after.people.all_changes(before.people, (id, was, now) => {
+    (none, some(added)) = (was, now) else return true
+    predecessor = added.succession?.predecessor else return after.seat_of(id) == id
+    added.role is :council_member
+      and before.people.get(predecessor)?.role == :council_member
+      and after.seat_of(id) == after.seat_of(predecessor)
   })
 }
 

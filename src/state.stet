@@ -15,11 +15,15 @@ pub const admin_role = 1
 
 pub type Role = department_head | finance_officer | council_member | clerk
 
+// A seat goes by the id of the council member who began it.
+pub data Succession { predecessor: Text, seat: Text }
+
 pub data Person {
   name: Name,
   role: Role,
-  department: Code? = none,  // Only a head has one.
-  token_hash: Text?,         // This is none once they've left.
+  department: Code? = none,        // Only a head has one.
+  token_hash: Text?,               // This is none once they've left.
+  succession: Succession? = none,  // A council member without one began their own seat.
 }
 
 pub data PersonIndexes { token: store.Index<Text> }
@@ -123,6 +127,10 @@ pub fn State.role_of(self, id: Str) -> Role? {
 
   person = try @people.get(id)
   if person.token_hash is none { none } else { person.role }
+}
+
+pub fn State.seat_of(self, member: Str) -> Text {
+  @people.get(member)?.succession?.seat else member
 }
 
 // For a key that a stored row gives, or that this change has already looked up.

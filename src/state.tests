@@ -61,6 +61,28 @@ test "an id always means the same person and role" {
   expect broken_rule(city, "ADMIN", state => state.people.put("fay", person(:clerk, "1"))) == rule
 }
 
+fn successor_of(predecessor: Str, seat: Str, role: Role = :council_member) -> Person {
+  Person { ..person(role, "after {predecessor}"), succession: Succession { predecessor, seat } }
+}
+
+test "a successor shares their predecessor's seat, for good" {
+  var city = small_city()
+  city.people.insert("m4", successor_of("m0", "m0"))
+  expect broken_rule(city, "ADMIN", state => state.people.put("m5", successor_of("m4", "m0"))) == ""
+  expect broken_rule(city, "ADMIN", state => state.people.put("m4", successor_of("m1", "m1")))
+    == "an id always means the same person and role"
+
+  askew = each(
+    successor_of("m4", "m4"),
+    successor_of("m4", "m0", :clerk),
+    successor_of("cleo", "cleo"),
+    successor_of("m5", "m5"),
+  )
+
+  expect broken_rule(city, "ADMIN", state => state.people.put("m5", askew))
+    == "a successor shares their predecessor's seat"
+}
+
 test "only finance names a fund or a department, and none is removed" {
   (city, rule) = (small_city(), "only finance names a fund or a department, and none is removed")
   expect broken_rule(city, "fay", state => state.funds.put("gas", Fund { name: "Gas" })) == ""
