@@ -209,6 +209,8 @@ pub State is saved_state.Stored {
       tx.keeps_rule("a member who has voted stays present", counts_every_ballot(before, after))
     proved require kept_count
 
+    tx.guard_rule("no seat counts twice in a vote", lists_seats_once(before, after))
+
     kept_result = tx.keeps_rule(
       "only its vote ends a request that has a ballot",
       votes_get_results(before, after),
@@ -259,9 +261,11 @@ pub State is saved_state.Stored {
       proved require carries_balance(before, after)
     }
 
-    // This one is about rows that a change doesn't touch. A unique index checks it at run time.
+    // These are about rows that a change doesn't touch. At run time, a unique index checks the
+    // first, and `lists_seats_once` the second.
     if not tx.skips_proof {
       proved require if reversed_at_most_once(before) { reversed_at_most_once(after) }
+      proved require if no_seat_counts_twice(before) { no_seat_counts_twice(after) }
     }
   }
 
@@ -720,6 +724,15 @@ fn counts_every_ballot(before: State, after: State) -> Bool {
   })
 }
 
+// The quorum and the majority both count those who are present. Nobody's seat ever changes.
+fn lists_seats_once(before: State, after: State) -> Bool {
+  after.transfers.all_changes(before.transfers, (_, was, now) => {
+    vote = now?.vote else return true
+    was?.vote?.present == vote.present
+      or Set.of(vote.present.map(member => after.seat_of(member))).size == vote.present.size
+  })
+}
+
 fn votes_get_results(before: State, after: State) -> Bool {
   after.transfers.all_changes(before.transfers, (_, _, now) => {
     transfer = now else return true
@@ -834,3 +847,17 @@ spec fn reversed_at_most_once(state: State) -> Bool {
 }
 
 pub proof fn new_state_has_no_double_reversal() { claim reversed_at_most_once(State {}) }
+
+// Everyone who is present has to be a saved person, or they could be added later as a successor.
+spec fn no_seat_counts_twice(state: State) -> Bool {
+  every id: Text, one: Text, other: Text {
+    if state.transfers.row(id)?.vote is some(vote) and vote.present.has(one) {
+      state.people.row(one) is not none
+        and (one == other
+          or not vote.present.has(other)
+          or state.seat_of(one) != state.seat_of(other))
+    }
+  }
+}
+
+pub proof fn new_state_counts_no_seat_twice() { claim no_seat_counts_twice(State {}) }

@@ -739,6 +739,17 @@ test "a member who has voted stays present" {
   }) == rule
 }
 
+test "no seat counts twice in a vote" {
+  var city = city_asked_for(500)
+  city.people.insert("m4", successor_of("m0", "m0"))
+  city.people.insert("m5", successor_of("m4", "m0"))
+  expect broken_rule(city, "cleo", state => call_roll(edit state, ["m1", "m5"])) == ""
+
+  present: List<Text> = each(["m0", "m4"], ["m0", "m1", "m5"], ["m4", "m5"])
+  expect broken_rule(city, "cleo", state => call_roll(edit state, present))
+    == "no seat counts twice in a vote"
+}
+
 test "attendance lists members, and closing a vote drops only those who have left the council" {
   rule = "attendance lists members, and closing a vote drops only those who have left the council"
   var city = city_asked_for(500)
