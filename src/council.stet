@@ -38,6 +38,19 @@ fn may_be_present(state: State, ballots: Map<Text, Choice>, member: Str) -> Bool
   ballots.has(member) or state.role_of(member) == :council_member
 }
 
+fn has_one_per_seat(state: State, members: Set<Text>) -> Bool {
+  claim if result {
+    every one: Text, other: Text {
+      if members.has(one) and members.has(other) and one != other {
+        state.seat_of(one) != state.seat_of(other)
+      }
+    }
+  }
+
+  by_seat = Map.of(members.keys(), member => (state.seat_of(member), member))
+  members.all(member => by_seat.get(state.seat_of(member)) == member)
+}
+
 type Members = List<Code> where it.size <= max_council_size
 data Attendance is Json { present: Members }
 
@@ -59,6 +72,10 @@ fn record_attendance(
     vote.present = Set.of(attendance.present.map(member => Text(member)))
     if not vote.counts_every_ballot() {
       fail error.conflict("a member who has voted stays present", code: "already_voted")
+    }
+
+    if not has_one_per_seat(state, vote.present) {
+      fail error.conflict("two of those members share a seat", code: "same_seat")
     }
 
     present = vote.present.keys().sorted()

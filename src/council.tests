@@ -211,6 +211,55 @@ test "a seat that has voted can't vote again through a successor" {
   })
 }
 
+test "a successor votes for a seat that hasn't voted" {
+  with_server(() => {
+    (city, council) = (open_large_city(), seat_council(7))
+    id = put_to_vote(city, council, ["", "", "", "", "", "", ""], "30000")
+    expect admin().delete("/people/m0").status() == 204
+    successor = appoint_successor("m7", "m0")
+    expect refusal(city.record_present(id, member_ids(8))) == "422 not_a_member"
+    expect city.record_present(id, member_ids(8)[1..]).status() == 200
+    for member in council[1..4] { expect vote(member, id, "yes").status() == 200 }
+    expect vote(successor, id, "yes").status() == 200
+
+    closed = act(city.clerk, id, "close")
+    expect closed.text_at("status") == "applied"
+    expect closed.json_at("authorized_by.people") == `["m1","m2","m3","m7"]`
+  })
+}
+
+test "a seat is shared by all who succeed to it, even if nobody is revoked" {
+  with_server(() => {
+    (city, _) = (open_large_city(), seat_council(7))
+    for (id, predecessor) in [("m7", "m0"), ("m8", "m7"), ("m9", "m0")] {
+      expect add_successor(id, predecessor).status() == 201
+    }
+
+    id = ask(city.police, "fleet", "trails", "30000")
+    expect refusal(city.record_present(id, ["m0", "m8"])) == "409 same_seat"
+    expect refusal(city.record_present(id, ["m8", "m9"])) == "409 same_seat"
+    expect city.record_present(id, ["m1", "m8", "m8"]).json_at("vote.present") == `["m1","m8"]`
+  })
+}
+
+test "a seat gets one ballot, even if its member votes as their successor takes over" {
+  with_server(() => {
+    (city, council) = (open_city(), seat_council())
+    successor = appoint_successor("m7", "m0")
+    id = put_to_vote(city, council, ["", "", ""])
+    statuses = simulate(
+      only: [],
+      () => tasks.all(
+        () => vote(council[0], id, "yes").status(),
+        () => city.record_present(id, ["m1", "m2", "m7"]).status(),
+        () => vote(successor, id, "yes").status(),
+      ),
+    )
+
+    expect statuses is (200, 409, 409) | (409, 200, 200) | (409, 200, 409)
+  })
+}
+
 test "a vote shows every attendance, with who recorded it and when, even after a restart" {
   with_server(() => {
     (city, council) = (open_large_city(), seat_council(7))
