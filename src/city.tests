@@ -33,6 +33,10 @@ pub fn appoint(id: Str, role: Str) -> TestClient {
   with_token(id, add_person(id, role).text_at("token"))
 }
 
+pub fn appoint_successor(id: Str, predecessor: Str) -> TestClient {
+  with_token(id, add_successor(id, predecessor).text_at("token"))
+}
+
 // A refusal's status and code, as in "409 id_taken".
 pub fn refusal(reply: Reply) -> Text { "{reply.status()} {reply.text_at("error")}" }
 

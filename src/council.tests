@@ -2,7 +2,7 @@ import json
 import tasks
 import server/scenarios { TestClient, kill, start, wait }
 import ./city { City, act, admin, ask, figure, open_city, refusal, seat_council, transferred }
-import ./city { add_successor, member_ids, open_large_city, vote, with_server, with_token }
+import ./city { add_successor, appoint_successor, member_ids, open_large_city, vote, with_server }
 
 with scenarios
 
@@ -182,10 +182,6 @@ test "a member who voted yes and was then revoked still authorizes the transfer"
     expect closed.text_at("status") == "applied"
     expect closed.json_at("authorized_by.people") == `["m0","m1","m2","m3"]`
   })
-}
-
-fn appoint_successor(id: Str, predecessor: Str) -> TestClient {
-  with_token(id, add_successor(id, predecessor).text_at("token"))
 }
 
 test "a seat that has voted can't vote again through a successor" {

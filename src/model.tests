@@ -4,7 +4,7 @@
 import json
 import server/scenarios { Reply, TestClient, kill, start }
 import ./city { City, account_json, act, admin, drafted_city, refusal, request, seat_council }
-import ./city { close_year, transferred, vote, with_server, with_token }
+import ./city { appoint_successor, close_year, transferred, vote, with_server, with_token }
 
 with scenarios
 
@@ -86,13 +86,22 @@ fn Pick.among<T>(self, things: [T], suits: fn(T) -> Bool) -> Int? {
   if found.is_empty() { none } else { found[back % found.size] }
 }
 
-type Member = m0 | m1 | m2 | m3 | m4
+// m5 succeeds m0, and m6 succeeds m5.
+type Member = m0 | m1 | m2 | m3 | m4 | m5 | m6
+
+fn Member.began_seat(self) -> Bool { self is not :m5 | :m6 }
+
+fn Member.shares_seat(self, other: Member) -> Bool {
+  self == other or (self is :m0 | :m5 | :m6 and other is :m0 | :m5 | :m6)
+}
+
 type Seat = absent | silent | yes | no | abstain
 
 // Five seats that are drawn one by one seldom pass anything, so there are two other kinds.
 type Meeting = unanimous | divided([Bool; 5]) | mixed([Seat; 5])
 
 fn Meeting.seat(self, member: Member) -> Seat {
+  if not member.began_seat() { return :absent }
   match self {
     :unanimous => :yes
     :divided(in_favor) => if in_favor[Int(member)] { :yes } else { :no }
@@ -142,6 +151,12 @@ data Asked {
 
 // A revoked member keeps their client, whose token no longer works.
 data Council { clients: List<TestClient>, gone: Set<Member> = Set() }
+
+fn Council.new() -> Council {
+  Council {
+    clients: seat_council() + [appoint_successor("m5", "m0"), appoint_successor("m6", "m5")],
+  }
+}
 
 fn Council.revoke(edit self, member: Member) {
   expect admin().delete("/people/{member.name}").status() == 204
@@ -308,10 +323,14 @@ fn Model.withdraw(edit self, city: City, at: Int) {
 // Returns whether the server accepted this attendance.
 fn Model.call_roll(edit self, city: City, council: Council, at: Int, present: [Member]) -> Bool {
   asked = @asked[at]
+  has_outsider = present.any(it => not asked.admits(council, it))
+  drops_voter = asked.ballots.any((member, _) => not present.has(member))
+  doubles_seat = present.any(one => present.count(other => one.shares_seat(other)) > 1)
   is_accepted = @could_act(at, city.record_present(asked.id, names(present)), [
     ("409 routine", not @needs_vote(asked)),
-    ("422 not_a_member", present.any(it => not asked.admits(council, it))),
-    ("409 already_voted", asked.ballots.any((member, _) => not present.has(member))),
+    ("422 not_a_member", has_outsider),
+    ("409 already_voted", drops_voter),
+    ("409 same_seat", doubles_seat and not has_outsider and not drops_voter),
   ])
   if is_accepted {
     @asked[at].present = present
@@ -738,7 +757,7 @@ test "the server agrees with a plain model" (
   set_time_limit(120s)
   with_server(() => {
     city = drafted_city()
-    var council = Council { clients: seat_council() }
+    var council = Council()
     var years = List.filled_by(2, i => open_year(city, 2030 + i, policies[i]))
     for round in steps.chunks(20) { take_steps(city, edit years, edit council, round) }
 
@@ -809,6 +828,7 @@ type Event =
   | vote_no(Member)
   | abstain(Member)
   | come_or_go(Member)
+  | take_seat(Member)
   | revoke(Member)
   | reinstate(Member)
 
@@ -821,6 +841,10 @@ fn Model.during_vote(edit self, city: City, edit council: Council, at: Int, even
       present = Member.all.filter(it => @asked[at].present.has(it) != (it == member))
       _ = @call_roll(city, council, at, present)
     }
+    :take_seat(member) => {
+      others = @asked[at].present.filter(it => not it.shares_seat(member))
+      _ = @call_roll(city, council, at, Member.all.filter(it => it == member or others.has(it)))
+    }
     :revoke(member) => council.revoke(member)
     :reinstate(member) => council.reinstate(member)
   }
@@ -830,17 +854,17 @@ fn Model.during_vote(edit self, city: City, edit council: Council, at: Int, even
 test "votes agree with the model, whoever comes and goes while they're open" (
   majority: Majority,
   quorum: Quorum,
-  votes: [[Event; 8]; 12],
+  votes: [[Event; 12]; 12],
 ) {
   set_time_limit(120s)
   with_server(() => {
     city = City { ..drafted_city(), year: 2030 }
-    var council = Council { clients: seat_council() }
+    var council = Council()
     var model = open_year(city, 2030, Policy { threshold: :zero, majority, quorum })
     for at, events in votes {
       for member in council.gone.keys() { council.reinstate(member) }
       model.ask(city, :fleet, :trails, 1)
-      expect model.call_roll(city, council, at, Member.all)
+      expect model.call_roll(city, council, at, Member.all.filter(it => it.began_seat()))
       for event in events { model.during_vote(city, edit council, at, event) }
       model.close_vote(city, council, at)
     }
