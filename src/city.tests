@@ -57,11 +57,12 @@ pub data City {
   police: TestClient,
   parks: TestClient,
   clerk: TestClient,
+  council: List<TestClient>,  // m0, m1 and so on
   year: Int = 2027,
 }
 
 // It has funds, departments and people, and no budget yet.
-pub fn staffed_city() -> City {
+pub fn staffed_city(seats: Size = 5) -> City {
   finance = appoint("fay", "finance_officer")
   for path in ["/funds/general", "/funds/grants", "/departments/police", "/departments/parks"] {
     expect finance.put(path, `{"name":"A name"}`).status() == 201
@@ -72,12 +73,18 @@ pub fn staffed_city() -> City {
     police: with_token("pol", add_head("pol", "police").text_at("token")),
     parks: with_token("pat", add_head("pat", "parks").text_at("token")),
     clerk: appoint("cleo", "clerk"),
+    council: member_ids(seats).map(id => appoint(id, "council_member")),
   }
 }
 
 // The year is 2027, and each of its four accounts has the same appropriation.
-pub fn drafted_city(threshold: Str = "100", quorum: Int = 3, appropriation: Str = "1000") -> City {
-  city = staffed_city()
+pub fn drafted_city(
+  threshold: Str = "100",
+  quorum: Int = 3,
+  appropriation: Str = "1000",
+  seats: Size = 5,
+) -> City {
+  city = staffed_city(seats)
   expect admin().put("/years/2027", policy_json(threshold, quorum)).status() == 201
   for (code, fund, department) in [
     ("overtime", "general", "police"),
@@ -99,7 +106,7 @@ pub fn open_city() -> City {
 }
 
 pub fn open_large_city() -> City {
-  city = drafted_city(threshold: "25000", quorum: 4, appropriation: "100000")
+  city = drafted_city(threshold: "25000", quorum: 4, appropriation: "100000", seats: 7)
   expect admin().post("/years/2027/open", "").status() == 200
   city
 }
@@ -203,10 +210,6 @@ pub fn transferred(department: Str, year: Int = 2027) -> Text {
 
 // The ids of the first few members: m0, m1 and so on.
 pub fn member_ids(count: Size) -> List<Text> { List.filled_by(count, i => "m{i}") }
-
-pub fn seat_council(size: Size = 5) -> List<TestClient> {
-  member_ids(size).map(id => appoint(id, "council_member"))
-}
 
 pub fn City.record_present(self, transfer: Str, members: [Text]) -> Reply {
   @clerk.put("/transfers/{transfer}/attendance", json.object().put("present", members).finish())

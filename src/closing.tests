@@ -1,7 +1,7 @@
 import tasks
 import server/scenarios { Reply, wait }
 import ./city { City, act, admin, ask, close_year, member_ids, open_large_city, refusal }
-import ./city { named, request, seat_council, two_years, vote, with_server }
+import ./city { named, request, two_years, vote, with_server }
 
 with scenarios
 
@@ -15,7 +15,7 @@ test "years close in order" {
 
 test "pending requests expire, but a vote that has a ballot has to be closed first" {
   with_server(() => {
-    ((city, _), council) = (two_years(), seat_council(7))
+    (city, _) = two_years()
     [small, large, silent] = ["5000", "30000", "30000"].map(
       it => ask(city.police, "fleet", "overtime", it)
     ) else panic("there are three")
@@ -24,7 +24,7 @@ test "pending requests expire, but a vote that has a ballot has to be closed fir
       expect city.record_present(id, member_ids(7)).status() == 200
     }
 
-    for member in council[..4] { expect vote(member, large, "no").status() == 200 }
+    for member in city.council[..4] { expect vote(member, large, "no").status() == 200 }
 
     expect refusal(act(city.police, large, "withdraw")) == "409 already_voted"
     refused = close_year(2027)
@@ -51,12 +51,15 @@ test "pending requests expire, but a vote that has a ballot has to be closed fir
 
 test "a ballot that arrives with the close is either refused or keeps the year open" {
   with_server(() => {
-    (city, council) = (open_large_city(), seat_council(1))
+    city = open_large_city()
     id = ask(city.police, "fleet", "overtime", "30000")
     _ = city.record_present(id, ["m0"])
     statuses = simulate(
       only: [],
-      () => tasks.all(() => vote(council[0], id, "no").status(), () => close_year(2027).status()),
+      () => tasks.all(
+        () => vote(city.council[0], id, "no").status(),
+        () => close_year(2027).status(),
+      ),
     )
 
     expect statuses is (200, 409) | (409, 200)

@@ -1,19 +1,19 @@
 import json
 import tasks
-import server/scenarios { TestClient, kill, start, wait }
-import ./city { City, act, admin, ask, figure, open_city, refusal, seat_council, transferred }
+import server/scenarios { kill, start, wait }
+import ./city { City, act, admin, ask, figure, open_city, refusal, transferred }
 import ./city { add_successor, appoint_successor, member_ids, open_large_city, vote, with_server }
 
 with scenarios
 
 test "the clerk records which members are present, for a transfer that needs the council" {
   with_server(() => {
-    (city, council) = (open_city(), seat_council())
+    city = open_city()
     routine = ask(city.police, "fleet", "trails", "100")
     expect refusal(city.record_present(routine, ["m0"])) == "409 routine"
 
     id = ask(city.police, "fleet", "trails", "100.01")
-    expect refusal(council[0].put("/transfers/{id}/attendance", `{"present":["m0"]}`))
+    expect refusal(city.council[0].put("/transfers/{id}/attendance", `{"present":["m0"]}`))
       == "403 wrong_role"
 
     _ = admin().delete("/people/m4")
@@ -27,28 +27,28 @@ test "the clerk records which members are present, for a transfer that needs the
 
 test "only a member who is present votes, and a second ballot replaces their first" {
   with_server(() => {
-    (city, council) = (open_city(), seat_council())
+    city = open_city()
     id = ask(city.police, "fleet", "trails", "500")
-    expect refusal(vote(council[0], id, "yes")) == "409 not_present"
+    expect refusal(vote(city.council[0], id, "yes")) == "409 not_present"
 
     _ = city.record_present(id, ["m0", "m1"])
-    expect refusal(vote(council[2], id, "yes")) == "409 not_present"
+    expect refusal(vote(city.council[2], id, "yes")) == "409 not_present"
     expect refusal(vote(city.clerk, id, "yes")) == "403 wrong_role"
-    expect vote(council[0], id, "maybe").status() == 400
+    expect vote(city.council[0], id, "maybe").status() == 400
 
-    _ = vote(council[0], id, "yes")
-    expect vote(council[0], id, "no").json_at("vote.ballots") == `{"m0":"no"}`
+    _ = vote(city.council[0], id, "yes")
+    expect vote(city.council[0], id, "no").json_at("vote.ballots") == `{"m0":"no"}`
     expect refusal(city.record_present(id, ["m1"])) == "409 already_voted"
     expect city.record_present(id, ["m0"]).json_at("vote.ballots") == `{"m0":"no"}`
   })
 }
 
 // Makes a request, and has one member present for each choice. One whose choice is "" doesn't vote.
-fn put_to_vote(city: City, council: [TestClient], choices: [Str], amount: Str = "500") -> Text {
+fn put_to_vote(city: City, choices: [Str], amount: Str = "500") -> Text {
   id = ask(city.police, "fleet", "trails", amount)
   _ = city.record_present(id, member_ids(choices.size))
   for i, choice in choices {
-    if choice != "" { expect vote(council[i], id, choice).status() == 200 }
+    if choice != "" { expect vote(city.council[i], id, choice).status() == 200 }
   }
 
   id
@@ -56,19 +56,19 @@ fn put_to_vote(city: City, council: [TestClient], choices: [Str], amount: Str = 
 
 test "a transfer that the council passes takes effect once, and shows who voted for it" {
   with_server(() => {
-    (city, council) = (open_city(), seat_council())
-    id = put_to_vote(city, council, ["yes", "no", "yes"])
+    city = open_city()
+    id = put_to_vote(city, ["yes", "no", "yes"])
     kill()
     start([])
 
     expect refusal(act(city.finance, id, "approve")) == "409 needs_council"
-    expect refusal(act(council[0], id, "close")) == "403 wrong_role"
+    expect refusal(act(city.council[0], id, "close")) == "403 wrong_role"
     closed = act(city.clerk, id, "close")
     expect closed.json_at("authorized_by") == `{"body":"council","people":["m0","m2"]}`
     expect closed.text_at("decided.by") == "cleo"
 
     expect refusal(act(city.clerk, id, "close")) == "409 already_decided"
-    expect refusal(vote(council[0], id, "no")) == "409 already_decided"
+    expect refusal(vote(city.council[0], id, "no")) == "409 already_decided"
     expect refusal(city.record_present(id, [])) == "409 already_decided"
     expect figure("trails", "appropriation") == "1500.00" and transferred("police") == "500.00"
   })
@@ -76,9 +76,9 @@ test "a transfer that the council passes takes effect once, and shows who voted 
 
 test "a tie is defeated, and so is a vote where too many abstain" {
   with_server(() => {
-    (city, council) = (open_city(), seat_council())
+    city = open_city()
     rest = each("no", "abstain")
-    id = put_to_vote(city, council, ["yes", "yes", rest, rest])
+    id = put_to_vote(city, ["yes", "yes", rest, rest])
     closed = act(city.clerk, id, "close")
     expect closed.text_at("status") == "defeated" and not closed.contains("authorized_by")
     expect figure("trails", "appropriation") == "1000.00" and transferred("police") == "0.00"
@@ -87,13 +87,12 @@ test "a tie is defeated, and so is a vote where too many abstain" {
 
 test "a vote can't close without a quorum, however it was lost" {
   with_server(() => {
-    (city, council) = (open_city(), seat_council())
+    city = open_city()
     expect refusal(act(city.clerk, ask(city.police, "fleet", "trails", "500"), "close"))
       == "409 no_quorum"
-    expect refusal(act(city.clerk, put_to_vote(city, council, ["", ""]), "close"))
-      == "409 no_quorum"
+    expect refusal(act(city.clerk, put_to_vote(city, ["", ""]), "close")) == "409 no_quorum"
 
-    id = put_to_vote(city, council, ["yes", "yes", ""])
+    id = put_to_vote(city, ["yes", "yes", ""])
     _ = if each(true, false) {
       city.record_present(id, ["m0", "m1", "m1"])
     } else {
@@ -104,7 +103,7 @@ test "a vote can't close without a quorum, however it was lost" {
 
     // With a quorum again, this is two of four.
     _ = city.record_present(id, ["m0", "m1", "m3", "m4"])
-    for member in council[3..] {
+    for member in city.council[3..] {
       expect refusal(act(city.clerk, id, "close")) == "409 ballots_outstanding"
       _ = vote(member, id, "no")
     }
@@ -115,24 +114,24 @@ test "a vote can't close without a quorum, however it was lost" {
 
 test "a vote stays open while those who haven't voted could still pass it" {
   with_server(() => {
-    (city, council) = (open_large_city(), seat_council(7))
-    id = put_to_vote(city, council, ["", "", "", "", "", "", ""], "30000")
+    city = open_large_city()
+    id = put_to_vote(city, ["", "", "", "", "", "", ""], "30000")
     for i, choice in ["yes", "yes", "yes", "no", "yes"] {
       expect refusal(act(city.clerk, id, "close")) == "409 ballots_outstanding"
-      expect vote(council[i], id, choice).text_at("status") == "pending"
+      expect vote(city.council[i], id, choice).text_at("status") == "pending"
     }
 
     expect act(city.clerk, id, "close").text_at("status") == "applied"
 
-    lost = put_to_vote(city, council, ["no", "no", "no", "abstain", "", "", ""], "30000")
+    lost = put_to_vote(city, ["no", "no", "no", "abstain", "", "", ""], "30000")
     expect act(city.clerk, lost, "close").text_at("status") == "defeated"
   })
 }
 
 test "a member who has left the council is dropped from the count, unless they had voted" {
   with_server(() => {
-    (city, council) = (open_city(), seat_council())
-    id = put_to_vote(city, council, ["yes", "yes", "no", ""])
+    city = open_city()
+    id = put_to_vote(city, ["yes", "yes", "no", ""])
     for gone in [each("m1", "m2"), "m3"] { _ = admin().delete("/people/{gone}") }
 
     closed = act(city.clerk, id, "close")
@@ -144,8 +143,8 @@ test "a member who has left the council is dropped from the count, unless they h
 
 test "attendance lists a revoked member if they have a ballot, and not otherwise" {
   with_server(() => {
-    (city, council) = (open_city(), seat_council())
-    id = put_to_vote(city, council, ["yes", "abstain", ""])
+    city = open_city()
+    id = put_to_vote(city, ["yes", "abstain", ""])
     for gone in ["m1", "m2"] { _ = admin().delete("/people/{gone}") }
     expect refusal(city.record_present(id, ["m0", "m1", "m2"])) == "422 not_a_member"
     expect refusal(city.record_present(id, ["m0"])) == "409 already_voted"
@@ -158,8 +157,8 @@ test "attendance lists a revoked member if they have a ballot, and not otherwise
 
 test "a lost vote can't be passed by marking its opponents absent, or by revoking them" {
   with_server(() => {
-    (city, council) = (open_large_city(), seat_council(7))
-    id = put_to_vote(city, council, ["yes", "yes", "yes", "no", "no", "no", "no"], "30000")
+    city = open_large_city()
+    id = put_to_vote(city, ["yes", "yes", "yes", "no", "no", "no", "no"], "30000")
     if each(true, false) {
       expect refusal(city.record_present(id, member_ids(4))) == "409 already_voted"
     }
@@ -174,8 +173,8 @@ test "a lost vote can't be passed by marking its opponents absent, or by revokin
 
 test "a member who voted yes and was then revoked still authorizes the transfer" {
   with_server(() => {
-    (city, council) = (open_large_city(), seat_council(7))
-    id = put_to_vote(city, council, ["yes", "yes", "yes", "yes", "no", "no", "no"], "30000")
+    city = open_large_city()
+    id = put_to_vote(city, ["yes", "yes", "yes", "yes", "no", "no", "no"], "30000")
     expect admin().delete("/people/m0").status() == 204
 
     closed = act(city.clerk, id, "close")
@@ -186,8 +185,8 @@ test "a member who voted yes and was then revoked still authorizes the transfer"
 
 test "a seat that has voted can't vote again through a successor" {
   with_server(() => {
-    (city, council) = (open_large_city(), seat_council(7))
-    id = put_to_vote(city, council, ["yes", "yes", "yes", "", "", "", ""], "30000")
+    city = open_large_city()
+    id = put_to_vote(city, ["yes", "yes", "yes", "", "", "", ""], "30000")
     for gone in ["m0", "m1"] { expect admin().delete("/people/{gone}").status() == 204 }
     successors = [appoint_successor("m7", "m0"), appoint_successor("m8", "m1")]
     kill()
@@ -198,7 +197,7 @@ test "a seat that has voted can't vote again through a successor" {
     expect refusal(city.record_present(id, member_ids(9))) == "409 same_seat"
     expect refusal(city.record_present(id, member_ids(9)[1..])) == "409 already_voted"
     for member in successors { expect refusal(vote(member, id, "yes")) == "409 not_present" }
-    for member in council[3..] { expect vote(member, id, "no").status() == 200 }
+    for member in city.council[3..] { expect vote(member, id, "no").status() == 200 }
 
     closed = act(city.clerk, id, "close")
     expect closed.text_at("status") == "defeated"
@@ -209,13 +208,13 @@ test "a seat that has voted can't vote again through a successor" {
 
 test "a successor votes for a seat that hasn't voted" {
   with_server(() => {
-    (city, council) = (open_large_city(), seat_council(7))
-    id = put_to_vote(city, council, ["", "", "", "", "", "", ""], "30000")
+    city = open_large_city()
+    id = put_to_vote(city, ["", "", "", "", "", "", ""], "30000")
     expect admin().delete("/people/m0").status() == 204
     successor = appoint_successor("m7", "m0")
     expect refusal(city.record_present(id, member_ids(8))) == "422 not_a_member"
     expect city.record_present(id, member_ids(8)[1..]).status() == 200
-    for member in council[1..4] { expect vote(member, id, "yes").status() == 200 }
+    for member in city.council[1..4] { expect vote(member, id, "yes").status() == 200 }
     expect vote(successor, id, "yes").status() == 200
 
     closed = act(city.clerk, id, "close")
@@ -226,7 +225,7 @@ test "a successor votes for a seat that hasn't voted" {
 
 test "a seat is shared by all who succeed to it, even if nobody is revoked" {
   with_server(() => {
-    (city, _) = (open_large_city(), seat_council(7))
+    city = open_large_city()
     for (id, predecessor) in [("m7", "m0"), ("m8", "m7"), ("m9", "m0")] {
       expect add_successor(id, predecessor).status() == 201
     }
@@ -240,13 +239,13 @@ test "a seat is shared by all who succeed to it, even if nobody is revoked" {
 
 test "a seat gets one ballot, even if its member votes as their successor takes over" {
   with_server(() => {
-    (city, council) = (open_city(), seat_council())
+    city = open_city()
     successor = appoint_successor("m7", "m0")
-    id = put_to_vote(city, council, ["", "", ""])
+    id = put_to_vote(city, ["", "", ""])
     statuses = simulate(
       only: [],
       () => tasks.all(
-        () => vote(council[0], id, "yes").status(),
+        () => vote(city.council[0], id, "yes").status(),
         () => city.record_present(id, ["m1", "m2", "m7"]).status(),
         () => vote(successor, id, "yes").status(),
       ),
@@ -258,8 +257,8 @@ test "a seat gets one ballot, even if its member votes as their successor takes 
 
 test "a vote shows every attendance, with who recorded it and when, even after a restart" {
   with_server(() => {
-    (city, council) = (open_large_city(), seat_council(7))
-    id = put_to_vote(city, council, ["yes", "yes", "yes", "no", "", "", ""], "30000")
+    city = open_large_city()
+    id = put_to_vote(city, ["yes", "yes", "yes", "no", "", "", ""], "30000")
     wait(1m)
     expect city.record_present(id, ["m3", "m1", "m0", "m2", "m1"]).status() == 200
 
@@ -279,8 +278,8 @@ test "a vote shows every attendance, with who recorded it and when, even after a
 
 test "not even the council moves money that was tied up during the vote" {
   with_server(() => {
-    (city, council) = (open_city(), seat_council())
-    id = put_to_vote(city, council, ["yes", "yes", "yes"])
+    city = open_city()
+    id = put_to_vote(city, ["yes", "yes", "yes"])
     _ = if each(true, false) {
       city.restrict("fleet", "500.01")
     } else {
@@ -294,13 +293,13 @@ test "not even the council moves money that was tied up during the vote" {
 
 test "a ballot that arrives with the close is counted, or refused only if it wasn't needed" {
   with_server(() => {
-    (city, council) = (open_city(), seat_council())
+    city = open_city()
     is_needed = each(true, false)
-    id = put_to_vote(city, council, ["yes", if is_needed { "no" } else { "yes" }, ""])
+    id = put_to_vote(city, ["yes", if is_needed { "no" } else { "yes" }, ""])
     (ballot, closed) = simulate(
       only: [],
       () => tasks.all(
-        () => vote(council[2], id, "yes").status(),
+        () => vote(city.council[2], id, "yes").status(),
         () => act(city.clerk, id, "close"),
       ),
     )
@@ -318,12 +317,12 @@ test "a ballot that arrives with the close is counted, or refused only if it was
 
 test "a ballot that arrives as its member is marked absent either keeps them present or is refused" {
   with_server(() => {
-    (city, council) = (open_city(), seat_council())
-    id = put_to_vote(city, council, ["yes", "yes", "no", ""])
+    city = open_city()
+    id = put_to_vote(city, ["yes", "yes", "no", ""])
     statuses = simulate(
       only: [],
       () => tasks.all(
-        () => vote(council[3], id, "no").status(),
+        () => vote(city.council[3], id, "no").status(),
         () => city.record_present(id, member_ids(3)).status(),
       ),
     )
@@ -336,9 +335,9 @@ test "a ballot that arrives as its member is marked absent either keeps them pre
 
 test "a member who is revoked as the vote closes can cost it its quorum only if they haven't voted" {
   with_server(() => {
-    (city, council) = (open_city(), seat_council())
+    city = open_city()
     choice = each("yes", "")
-    id = put_to_vote(city, council, ["yes", "yes", choice])
+    id = put_to_vote(city, ["yes", "yes", choice])
     (revoked, closed) = simulate(
       only: [],
       () => tasks.all(
@@ -361,11 +360,11 @@ test "a member who is revoked as the vote closes can cost it its quorum only if 
 
 test "a request can be withdrawn during its vote, but only until the first ballot" {
   with_server(() => {
-    (city, council) = (open_city(), seat_council())
-    silent = put_to_vote(city, council, ["", "", ""])
+    city = open_city()
+    silent = put_to_vote(city, ["", "", ""])
     expect act(city.police, silent, "withdraw").text_at("status") == "withdrawn"
 
-    id = put_to_vote(city, council, [each("yes", "no", "abstain"), "", ""])
+    id = put_to_vote(city, [each("yes", "no", "abstain"), "", ""])
     expect refusal(act(city.parks, id, "withdraw")) == "403 wrong_department"
     expect refusal(act(city.police, id, "withdraw")) == "409 already_voted"
     expect admin().get("/transfers/{id}").text_at("status") == "pending"

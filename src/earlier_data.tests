@@ -7,7 +7,7 @@ import server/saved_state { Tx }
 import server/scenarios { run_command, start }
 import server/store
 import ./account { Account, AccountKey, Hold, HoldKind }
-import ./city { City, act, admin, admin_token, ask, figure, refusal, seat_council, staffed_city }
+import ./city { City, act, admin, admin_token, ask, figure, refusal, staffed_city }
 import ./city { close_year, expect_figures, holds_of, named }
 import ./main
 import ./policy { Majority, Policy }
@@ -109,7 +109,6 @@ fn add_votes(edit state: EarlierState) {
 
 test "an earlier vote counts every ballot if it's still open, and otherwise keeps its result" {
   with_earlier_data(add_votes, city => {
-    _ = seat_council()
     expect admin().delete("/people/m4").status() == 204
 
     decided = admin().get("/transfers/decided")

@@ -4,7 +4,7 @@ import server/access_test { Customer }
 import server/request_search
 import server/scenarios
 import ./city { account_json, act, add_head, admin, appoint, policy_json, vote, with_amount }
-import ./city { with_server, with_token }
+import ./city { add_successor, with_server, with_token }
 
 with scenarios
 
@@ -15,12 +15,14 @@ fn set_up(name: Str) -> Customer {
   year = "/years/{number}"
   (finance, clerk) = (appoint("{name}-f", "finance_officer"), appoint("{name}-c", "clerk"))
   members = [appoint("{name}-m", "council_member"), appoint("{name}-n", "council_member")]
+  expect add_successor("{name}-s", "{name}-m").status() == 201
   for kind in ["funds", "departments"] { _ = finance.put("/{kind}/{name}", `{"name":"A name"}`) }
   head = with_token("{name}-h", add_head("{name}-h", name).text_at("token"))
   gone = appoint("{name}-gone", "finance_officer")
   _ = admin().delete("/people/{name}-gone")
 
-  _ = admin().put(year, policy_json("2").replace(`"quorum":3`, `"quorum":2`))
+  policy = policy_json("2", quorum: 2)
+  _ = admin().put(year, policy)
   for code in ["a", "b", "c"] {
     _ = finance.put("{year}/accounts/{code}", account_json(name, name, "10"))
   }
@@ -29,14 +31,14 @@ fn set_up(name: Str) -> Customer {
   _ = admin().post("{year}/open", "")
 
   draft = "/years/{number + 1}"  // This one stays a draft.
-  _ = admin().put(draft, policy_json("2"))
+  _ = admin().put(draft, policy)
   _ = finance.put("{draft}/accounts/c", account_json(name, name, "10"))
   expect finance.post("{draft}/copy-accounts", "").int_at("added") == 2
   _ = finance.delete("{draft}/accounts/a")  // so that there's still something to copy
 
   // The year before leaves this one some carried money.
   earlier = "/years/{number - 1}"
-  _ = admin().put(earlier, policy_json("2"))
+  _ = admin().put(earlier, policy)
   _ = finance.put("{earlier}/accounts/b", account_json(name, name, "10"))
   _ = admin().post("{earlier}/open", "")
   _ = finance.post("{earlier}/accounts/b/commitments", with_amount("1", [("contract", "An order")]))
@@ -44,7 +46,7 @@ fn set_up(name: Str) -> Customer {
   expect admin().post("{earlier}/close", "").status() == 200
 
   // Nothing keeps this one from closing.
-  _ = admin().put("/years/{number + 2}", policy_json("2"))
+  _ = admin().put("/years/{number + 2}", policy)
   _ = admin().post("/years/{number + 2}/open", "")
 
   books = "{year}/accounts/a"

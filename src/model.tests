@@ -3,7 +3,7 @@
 // fair request isn't refused, and that the replies have the right figures.
 import json
 import server/scenarios { Reply, TestClient, kill, start }
-import ./city { City, account_json, act, admin, drafted_city, refusal, request, seat_council }
+import ./city { City, account_json, act, admin, drafted_city, refusal, request }
 import ./city { appoint_successor, close_year, transferred, vote, with_server, with_token }
 
 with scenarios
@@ -152,10 +152,8 @@ data Asked {
 // A revoked member keeps their client, whose token no longer works.
 data Council { clients: List<TestClient>, gone: Set<Member> = Set() }
 
-fn Council.new() -> Council {
-  Council {
-    clients: seat_council() + [appoint_successor("m5", "m0"), appoint_successor("m6", "m5")],
-  }
+fn Council.new(city: City) -> Council {
+  Council { clients: city.council + [appoint_successor("m5", "m0"), appoint_successor("m6", "m5")] }
 }
 
 fn Council.revoke(edit self, member: Member) {
@@ -757,7 +755,7 @@ test "the server agrees with a plain model" (
   set_time_limit(120s)
   with_server(() => {
     city = drafted_city()
-    var council = Council()
+    var council = Council(city)
     var years = List.filled_by(2, i => open_year(city, 2030 + i, policies[i]))
     for round in steps.chunks(20) { take_steps(city, edit years, edit council, round) }
 
@@ -859,7 +857,7 @@ test "votes agree with the model, whoever comes and goes while they're open" (
   set_time_limit(120s)
   with_server(() => {
     city = City { ..drafted_city(), year: 2030 }
-    var council = Council()
+    var council = Council(city)
     var model = open_year(city, 2030, Policy { threshold: :zero, majority, quorum })
     for at, events in votes {
       for member in council.gone.keys() { council.reinstate(member) }

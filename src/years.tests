@@ -1,10 +1,11 @@
 import server/scenarios
-import ./city { admin, appoint, policy_json, refusal, with_server }
+import ./city { admin, appoint, policy_json, refusal, staffed_city, with_server }
 
 with scenarios
 
 test "a year goes from draft to open to closed, and its policy is fixed when it opens" {
   with_server(() => {
+    _ = staffed_city()
     expect admin().put("/years/2027", policy_json("50")).status() == 201
     expect admin().put("/years/2027", policy_json("100")).status() == 200
     expect refusal(admin().post("/years/2027/close", "")) == "409 wrong_phase"

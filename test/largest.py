@@ -87,6 +87,8 @@ def exercise():
 
     assert together("accounts", add_account, range(ACCOUNTS)) == [201] * ACCOUNTS
     assert add_account(ACCOUNTS) == 409
+    members = [code(number) for number in range(MEMBERS)]
+    tokens = together("members", lambda id: appoint(id, "council_member"), members)
     call(ADMIN, "POST", f"{YEAR}/open")
     head = appoint("pol", "department_head", department=code(0))
 
@@ -102,8 +104,6 @@ def exercise():
     refused = 2 * PAGE - 100
     assert sorted(statuses) == [200] * 100 + [409] * refused
 
-    members = [code(number) for number in range(MEMBERS)]
-    tokens = together("members", lambda id: appoint(id, "council_member"), members)
     large = ask(100, AMOUNT)
     call(clerk, "PUT", f"{large}/attendance", {"present": members})
     together("ballots", lambda it: call(it, "PUT", f"{large}/ballot", {"choice": "yes"}), tokens)
