@@ -1,5 +1,5 @@
 import server/scenarios
-import ./city { admin, appoint, policy_json, refusal, staffed_city, with_server }
+import ./city { add_successor, admin, appoint, policy_json, refusal, staffed_city, with_server }
 
 with scenarios
 
@@ -18,6 +18,29 @@ test "a year goes from draft to open to closed, and its policy is fixed when it 
     expect admin().get("/years/2027").json_at("policy.threshold") == "100.00"
     expect admin().get("/years").int_at("items.0.year") == 2027
     expect admin().get("/years/2028").status() == 404
+  })
+}
+
+test "a year doesn't open until enough seats are filled for its quorum" {
+  with_server(() => {
+    _ = staffed_city(seats: 7)
+    expect admin().put("/years/2028", policy_json("25000", quorum: 8)).status() == 201
+    refused = admin().post("/years/2028/open", "")
+    expect refusal(refused) == "409 quorum_too_large"
+    expect refused.text_at("message") == "the quorum is 8, and the number of filled seats is 7"
+    expect admin().get("/years/2028").text_at("phase") == "draft"
+
+    expect admin().put("/years/2028", policy_json("25000", quorum: 7)).status() == 200
+    expect admin().delete("/people/m6").status() == 204
+    expect add_successor("m7", "m0").status() == 201
+    expect refusal(admin().post("/years/2028/open", "")) == "409 quorum_too_large"
+
+    expect add_successor("m8", "m6").status() == 201
+    expect admin().post("/years/2028/open", "").text_at("phase") == "open"
+
+    expect admin().delete("/people/m8").status() == 204
+    expect refusal(admin().post("/years/2028/open", "")) == "409 wrong_phase"
+    expect admin().post("/years/2029/open", "").status() == 404
   })
 }
 
