@@ -870,3 +870,32 @@ test "votes agree with the model, whoever comes and goes while they're open" (
     model.compare()
   })
 }
+
+// This is about the harm, so it asks the server whether everyone who can come makes a quorum.
+test "a year opens just if its council could close a vote" (quorum: Quorum, gone: [Member; 4]) {
+  with_server(() => {
+    city = drafted_city(quorum: quorum)
+    var council = Council(city)
+    for member in gone { council.revoke(member) }
+    var present = List<Member>()
+    for member in Member.all {
+      if not council.gone.has(member) and not present.any(it => it.shares_seat(member)) {
+        present.push(member)
+      }
+    }
+
+    opened = admin().post("/years/2027/open", "")
+    if opened.status() != 200 {
+      expect refusal(opened) == "409 quorum_too_large" and present.size < quorum
+      return
+    }
+
+    id = request(city.police, "fleet", "trails", "500").text_at("id")
+    expect city.record_present(id, names(present)).status() == 200
+    for member in present {
+      expect vote(council.clients[Int(member)], id, "yes").status() == 200
+    }
+
+    expect act(city.clerk, id, "close").text_at("status") == "applied"
+  })
+}

@@ -47,6 +47,12 @@ pub State is saved_state.Stored {
     )
     proved require kept_years
 
+    kept_quorums = tx.keeps_rule(
+      "a year opens only with a quorum that its council can meet",
+      quorums_can_meet(before, after),
+    )
+    proved require kept_quorums
+
     kept_adopted = tx.keeps_rule(
       "only finance enters the budget, and it is fixed once adopted",
       keeps_adopted_budget(before, after, is_finance),
@@ -303,6 +309,13 @@ fn keeps_years(before: State, after: State) -> Bool {
       :open => later.phase is not :draft and later.policy == earlier.policy
       :closed => later == earlier
     }
+  })
+}
+
+fn quorums_can_meet(before: State, after: State) -> Bool {
+  after.years.all_changes(before.years, (_, was, now) => {
+    year = now else return true
+    year.phase is :draft or was?.phase != :draft or year.policy.quorum <= after.filled_seats().size
   })
 }
 

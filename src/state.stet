@@ -133,6 +133,17 @@ pub fn State.seat_of(self, member: Str) -> Text {
   @people.get(member)?.succession?.seat else member
 }
 
+// The seats that have a member who hasn't been revoked.
+pub fn State.filled_seats(self) -> Set<Text> {
+  // The rules and the routes both call this, so only this claim would notice a mistake in it.
+  claim every seat: Text {
+    result.has(seat) == any id: Text { @role_of(id) == :council_member and @seat_of(id) == seat }
+  }
+
+  members = @people.all().keys().filter(id => @role_of(id) == :council_member)
+  Set.of(members.map(id => @seat_of(id)))
+}
+
 // For a key that a stored row gives, or that this change has already looked up.
 pub fn State.account(self, key: AccountKey) -> Account {
   @accounts.get(key) else panic("an account that's in use is never removed")

@@ -100,6 +100,21 @@ test "an adopted year keeps its policy, and never goes back" {
   expect broken_rule(city, "ADMIN", state => state.years.put(2029, year_in(:open))) == rule
 }
 
+test "a year opens only with a quorum that its council can meet" {
+  rule = "a year opens only with a quorum that its council can meet"
+  var city = small_city()
+  _ = city.people.update("m3", member => member.token_hash = none)
+  expect broken_rule(city, "ADMIN", state => state.years.put(2028, year_in(:open))) == ""
+
+  _ = city.people.update("m2", member => member.token_hash = none)
+  city.people.insert("m4", successor_of("m0", "m0"))
+  expect broken_rule(city, "ADMIN", state => state.years.put(2028, year_in(:open))) == rule
+  expect broken_rule(city, "ADMIN", state => state.years.put(2027, year_in(:closed))) == ""
+
+  city.people.insert("m5", successor_of("m2", "m2"))
+  expect broken_rule(city, "ADMIN", state => state.years.put(2028, year_in(:open))) == ""
+}
+
 test "only finance enters the budget, and it is fixed once adopted" {
   (city, rule) = (small_city(), "only finance enters the budget, and it is fixed once adopted")
   (larger, moved) = (account_of("police", 2000), account_of("parks", 1000))
