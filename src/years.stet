@@ -61,6 +61,14 @@ fn set_policy(admin: Staff<Text>, request: Request, year: FiscalYear, policy: Po
 fn open(admin: Staff<Text>, request: Request, year: FiscalYear) -> Response {
   database.write(request, admin, (state, tx) => {
     access.permit_admin(tx)
+    (quorum, seats) = (in_phase(state, year, :draft).policy.quorum, state.filled_seats().size)
+    if quorum > seats {
+      fail error.conflict(
+        "the quorum is {quorum}, and the number of filled seats is {seats}",
+        code: "quorum_too_large",
+      )
+    }
+
     advance(edit state, year, :draft, :open)
   })
 }
