@@ -276,6 +276,29 @@ test "a vote shows every attendance, with who recorded it and when, even after a
   })
 }
 
+test "a vote takes 100 roll calls, and then only one that gives it a quorum" {
+  with_server(() => {
+    city = open_large_city()
+    id = ask(city.police, "fleet", "trails", "30000")
+    for _ in 0..100 {
+      expect city.record_present(id, member_ids(3)).status() == 200
+    }
+
+    expect refusal(city.record_present(id, member_ids(3))) == "409 too_many"
+    expect city.record_present(id, member_ids(4)).status() == 200
+    expect refusal(city.record_present(id, member_ids(5))) == "409 too_many"
+    for member in city.council[..4] { expect vote(member, id, "yes").status() == 200 }
+
+    expect add_successor("m7", "m0").status() == 201
+    expect refusal(city.record_present(id, member_ids(9))) == "422 not_a_member"
+    expect refusal(city.record_present(id, member_ids(3))) == "409 already_voted"
+    expect refusal(city.record_present(id, member_ids(8))) == "409 same_seat"
+
+    closed = act(city.clerk, id, "close")
+    expect closed.text_at("status") == "applied" and closed.int_at("vote.roll_calls.size") == 101
+  })
+}
+
 test "not even the council moves money that was tied up during the vote" {
   with_server(() => {
     city = open_city()

@@ -8,11 +8,11 @@ import server/scenarios { run_command, start }
 import server/store
 import ./account { Account, AccountKey, Hold, HoldKind }
 import ./city { City, act, admin, admin_token, ask, figure, refusal, staffed_city }
-import ./city { close_year, expect_figures, holds_of, named }
+import ./city { close_year, expect_figures, holds_of, member_ids, named, vote }
 import ./main
 import ./policy { Majority, Policy }
-import ./state { Year }
-import ./transfer { Choice, TransferV1, Vote }
+import ./state { Role, Year }
+import ./transfer { Choice, RollCall, TransferV1, Vote }
 import ./values { Dollars, PositiveAmount, Stamp }
 
 with scenarios
@@ -29,8 +29,12 @@ data EarlierEntry {
   recorded: Stamp,
 }
 
+// A person as they were saved before there were seats.
+data EarlierPerson { name: Text, role: Role, department: Text? = none, token_hash: Text? }
+
 // Some of the server's tables, with no rules.
 type EarlierState {
+  people: store.Table<Text, EarlierPerson> = store.Table(),
   years: store.Table<Int, Year> = store.Table(),
   accounts: store.Table<AccountKey, Account> = store.Table(),
   holds: store.Table<Text, Hold> = store.Table(),
@@ -86,13 +90,8 @@ fn save_earlier_data(add: pure fn(edit EarlierState)) -> u8 {
   0
 }
 
-// Saves two transfers, "open" and "decided". In each, two members voted yes and three no, and the
-// clerk marked two of those three absent.
-fn add_votes(edit state: EarlierState) {
-  choices: [Choice; 5] = [:yes, :yes, :no, :no, :no]
-  var vote = Vote { present: Set.of(["m0", "m1", "m2"]) }
-  for i, choice in choices { vote.ballots["m{i}"] = choice }
-  open = TransferV1 {
+fn request_with(take taken_up: Vote) -> TransferV1 {
+  TransferV1 {
     year: 2027,
     department: "police",
     from: "fleet",
@@ -100,9 +99,16 @@ fn add_votes(edit state: EarlierState) {
     amount: 500,
     reason: "A reason",
     requested: stamp("pol"),
-    vote,
+    vote: taken_up,
   }
+}
 
+// Saves two transfers, "open" and "decided". In each, two members voted yes and three no, and the
+// clerk marked two of those three absent.
+fn add_votes(edit state: EarlierState) {
+  choices: [Choice; 5] = [:yes, :yes, :no, :no, :no]
+  ballots = Map.of_pairs(List.filled_by(5, i => ("m{i}", choices[i])))
+  open = request_with(Vote { present: Set.of(member_ids(3)), ballots })
   state.transfers.insert("open", open)
   state.transfers.insert("decided", TransferV1 { ..open, status: :applied, decided: stamp("cleo") })
 }
@@ -122,6 +128,33 @@ test "an earlier vote counts every ballot if it's still open, and otherwise keep
     }
 
     expect act(city.clerk, "open", "close").text_at("status") == "defeated"
+  })
+}
+
+// The scene's city has the other five members.
+fn go_past_the_limits(edit state: EarlierState) {
+  for id in ["m5", "m6"] {
+    state.people.insert(id, EarlierPerson { name: id, role: :council_member, token_hash: id })
+  }
+
+  _ = state.years.update(2027, year => year.policy.quorum = 4)
+  var next = state.years.get(2027) else panic("it has been added")
+  next.policy.quorum = 40
+  state.years.insert(2028, next)
+
+  roll_calls = List.filled(150, RollCall { present: member_ids(7), recorded: stamp("cleo") })
+  state.transfers.insert("long", request_with(Vote { present: Set.of(member_ids(7)), roll_calls }))
+}
+
+test "an earlier year keeps its quorum, a vote its roll calls, and a member a seat of their own" {
+  with_earlier_data(go_past_the_limits, city => {
+    next = admin().get("/years/2028")
+    expect next.text_at("phase") == "open" and next.int_at("policy.quorum") == 40
+
+    expect refusal(city.record_present("long", member_ids(7))) == "409 too_many"
+    for member in city.council[..4] { expect vote(member, "long", "yes").status() == 200 }
+    closed = act(city.clerk, "long", "close")
+    expect closed.text_at("status") == "applied" and closed.int_at("vote.roll_calls.size") == 150
   })
 }
 

@@ -74,7 +74,7 @@ def appoint(id, role, **more):
 
 def exercise():
     finance, clerk = appoint("fay", "finance_officer"), appoint("cleo", "clerk")
-    majority = {"comparison": "at_least", "numerator": 2, "denominator": 3}
+    majority = {"comparison": "more_than", "numerator": 1, "denominator": 2}
     call(ADMIN, "PUT", YEAR, {"threshold": 100, "majority": majority, "quorum": MEMBERS})
     for number in range(100):
         for kind in ["funds", "departments"]:
@@ -114,7 +114,8 @@ def exercise():
     closed = call(clerk, "POST", f"{large}/close")
     assert closed["authorized_by"]["people"] == members
     assert [it["present"] for it in closed["vote"]["roll_calls"]] == [members] * 21
-    call(ADMIN, "POST", f"/people/{members[0]}/token")
+    tokens[0] = call(ADMIN, "POST", f"/people/{members[0]}/token")["token"]
+    outlast_roll_calls(clerk, ask(200, 1), members, tokens)
 
     books = f"{YEAR}/accounts/{code(2)}"
     order = call(finance, "POST", f"{books}/commitments", {"amount": AMOUNT, "contract": DESCRIPTION})
@@ -127,6 +128,24 @@ def exercise():
     pending = f"{YEAR}/transfers?status=pending&limit={PAGE}"
     together("attendance", take_up, read_pages(pending))
     assert [len(it["vote"]["present"]) for it in read_pages(pending)] == [MEMBERS] * refused
+
+
+def outlast_roll_calls(clerk, transfer, members, tokens):
+    """Of 1,000 members, the one whose ballot passes the transfer votes after the last roll call."""
+    def take_attendance(_):
+        status, answer = send(clerk, "PUT", f"{transfer}/attendance", {"present": members})
+        return answer.get("error", status)
+
+    def vote_yes(token):
+        call(token, "PUT", f"{transfer}/ballot", {"choice": "yes"})
+
+    assert take_attendance(0) == 200
+    together("ballots", vote_yes, tokens[:MEMBERS // 2])
+    answers = together("roll calls", take_attendance, range(105))
+    assert (answers.count(200), answers.count("too_many")) == (99, 6), answers
+    together("last ballot", vote_yes, [tokens[MEMBERS // 2]])
+    closed = timed(clerk, "POST", f"{transfer}/close")
+    assert closed["status"] == "applied" and len(closed["vote"]["roll_calls"]) == 100
 
 
 def end_years():
@@ -183,7 +202,7 @@ try:
     assert budget["balance"]["appropriation"] == ACCOUNTS * AMOUNT
     parts = [part for fund in budget["funds"] for part in fund["departments"]]
     assert sum(len(part["accounts"]) for part in parts) == ACCOUNTS
-    assert read(f"{YEAR}/departments/{code(0)}")["transferred"] == AMOUNT + 100
+    assert read(f"{YEAR}/departments/{code(0)}")["transferred"] == AMOUNT + 101
 
     carried = read("/years/2029/budget")["balance"]
     assert carried["carried_in"] == (ACCOUNTS + 1) * AMOUNT and carried["available"] == 0
