@@ -324,11 +324,15 @@ fn Model.call_roll(edit self, city: City, council: Council, at: Int, present: [M
   has_outsider = present.any(it => not asked.admits(council, it))
   drops_voter = asked.ballots.any((member, _) => not present.has(member))
   doubles_seat = present.any(one => present.count(other => one.shares_seat(other)) > 1)
+  is_valid = not has_outsider and not drops_voter and not doubles_seat
+  had_quorum = asked.present.count(it => asked.admits(council, it)) >= @policy.quorum
+  gives_quorum = not had_quorum and present.size >= @policy.quorum
   is_accepted = @could_act(at, city.record_present(asked.id, names(present)), [
     ("409 routine", not @needs_vote(asked)),
     ("422 not_a_member", has_outsider),
     ("409 already_voted", drops_voter),
     ("409 same_seat", doubles_seat and not has_outsider and not drops_voter),
+    ("409 too_many", is_valid and asked.roll_calls.size >= 100 and not gives_quorum),
   ])
   if is_accepted {
     @asked[at].present = present
@@ -867,6 +871,39 @@ test "votes agree with the model, whoever comes and goes while they're open" (
       model.close_vote(city, council, at)
     }
 
+    model.compare()
+  })
+}
+
+test "a vote at its limit of roll calls agrees with the model, and can always get a quorum" (
+  quorum: Quorum,
+  events: [Event; 30],
+) {
+  set_time_limit(120s)
+  with_server(() => {
+    city = City { ..drafted_city(), year: 2030 }
+    var council = Council(city)
+    var model = open_year(city, 2030, Policy { threshold: :zero, majority: :simple, quorum })
+    model.ask(city, :fleet, :trails, 1)
+    for _ in 0..98 {
+      expect model.call_roll(city, council, 0, Member.all[..quorum])
+    }
+
+    for event in events { model.during_vote(city, edit council, 0, event) }
+
+    // Someone comes for every seat. That's refused only if the vote has its quorum already.
+    for member in Member.all.filter(it => it.began_seat() and council.gone.has(it)) {
+      council.reinstate(member)
+    }
+
+    voters = model.asked[0].ballots.keys()
+    _ = model.call_roll(city, council, 0, Member.all.filter(it => {
+      voters.has(it) or (it.began_seat() and not voters.any(voter => voter.shares_seat(it)))
+    }))
+
+    for member in copy model.asked[0].present { model.cast(council, 0, member, :yes) }
+    model.close_vote(city, council, 0)
+    expect model.asked[0].status != "pending"
     model.compare()
   })
 }

@@ -247,6 +247,12 @@ pub State is saved_state.Stored {
     )
     proved require kept_roll_calls
 
+    kept_size = tx.keeps_rule(
+      "a vote goes past 100 roll calls only to gain a quorum",
+      bounds_roll_calls(before, after),
+    )
+    proved require kept_size
+
     kept_funded = tx.keeps_rule(
       "a transfer that the council passes is applied if its money is free",
       unfunded_lacks_money(before, after),
@@ -820,6 +826,18 @@ fn keeps_roll_calls(before: State, after: State, tx: Tx) -> Bool {
       and later.roll_calls[count].present == later.present.keys().sorted()
       and is_true_stamp(later.roll_calls[count].recorded, tx)
       and before.role_of(tx.user_id) == :clerk
+  })
+}
+
+fn bounds_roll_calls(before: State, after: State) -> Bool {
+  after.transfers.all_changes(before.transfers, (_, was, now) => {
+    transfer = now else return true
+    later = transfer.vote else return true
+    if later.roll_calls.size <= max(was?.vote?.roll_calls.size else 0, 100) { return true }
+    earlier = was?.vote else return false
+    year = before.years.get(transfer.year) else return false
+    counted = earlier.present.count(member => has_seat(before, earlier, member))
+    counted < year.policy.quorum <= later.present.size
   })
 }
 

@@ -804,6 +804,20 @@ test "each attendance adds a true roll call, and none is changed or removed" {
   }) == rule
 }
 
+test "a vote goes past 100 roll calls only to gain a quorum" {
+  rule = "a vote goes past 100 roll calls only to gain a quorum"
+  three: List<Text> = ["m0", "m1", "m2"]
+  var city = city_asked_for(500)
+  for _ in 0..99 { call_roll(edit city, three) }
+  expect broken_rule(city, "cleo", state => call_roll(edit state, three)) == ""
+  call_roll(edit city, three)
+  expect broken_rule(city, "cleo", state => call_roll(edit state, three)) == rule
+
+  _ = city.people.update("m2", member => member.token_hash = none)
+  expect broken_rule(city, "cleo", state => call_roll(edit state, ["m0", "m1"])) == rule
+  expect broken_rule(city, "cleo", state => call_roll(edit state, ["m0", "m1", "m3"])) == ""
+}
+
 test "a transfer that the council passes is applied if its money is free" {
   var city = city_asked_for(500)
   set_vote(edit city, ["m0", "m1", "m2"], ["m0", "m1"])
