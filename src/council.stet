@@ -13,6 +13,9 @@ import ./transfer_views { view }
 import ./transfers
 import ./values { Code }
 
+// Each change to a vote saves and shows all of its roll calls.
+const max_roll_calls = 100
+
 pub fn add_routes(edit router: http.Router<Text>) {
   router.write("PUT /transfers/:id/attendance", record_attendance)
   router.write("PUT /transfers/:id/ballot", cast_ballot)
@@ -69,6 +72,7 @@ fn record_attendance(
       fail error.new(422, "only council members can be present", code: "not_a_member")
     }
 
+    counted = vote.present.count(member => may_be_present(state, vote.ballots, member))
     vote.present = Set.of(attendance.present.map(member => Text(member)))
     if not vote.counts_every_ballot() {
       fail error.conflict("a member who has voted stays present", code: "already_voted")
@@ -76,6 +80,14 @@ fn record_attendance(
 
     if not has_one_per_seat(state, vote.present) {
       fail error.conflict("two of those members share a seat", code: "same_seat")
+    }
+
+    gains_quorum = counted < state.year(transfer.year).policy.quorum <= vote.present.size
+    if vote.roll_calls.size >= max_roll_calls and not gains_quorum {
+      fail error.conflict(
+        "after {max_roll_calls} roll calls, an attendance can only give a vote its quorum",
+        code: "too_many",
+      )
     }
 
     present = vote.present.keys().sorted()
