@@ -1,7 +1,7 @@
 import tasks
 import server/scenarios { kill, start }
 import ./city { City, admin, close_year, expect_figures, figure, holds_of, named, open_large_city }
-import ./city { refusal, request, transferred, two_years, with_server }
+import ./city { account_json, refusal, request, transferred, two_years, with_server }
 
 with scenarios
 
@@ -163,6 +163,44 @@ test "holds can go to another department, and a new code isn't looked up again" 
     expect_figures(2028, "fleet", [("carried_in", 301)])
     expect_figures(2028, "overtime", [("carried_in", 20)])
     expect admin().get("/years/2028/accounts/trails").status() == 404
+  })
+}
+
+// Gives 2028 these accounts, each a code, a fund and a department, and opens it.
+fn open_next_year(city: City, accounts: [(Str, Str, Str)]) {
+  city.draft_year(2028, [])
+  for (code, fund, department) in accounts {
+    account = account_json(fund, department, "100000")
+    expect city.finance.put("/years/2028/accounts/{code}", account).status() == 201
+  }
+
+  expect admin().post("/years/2028/open", "").status() == 200
+}
+
+test "a code that's reused by another department gets holds only if the close names it" {
+  with_server(() => {
+    city = open_large_city()
+    expect city.restrict("fleet", "90000").status() == 201
+    open_next_year(city, [("fleet", "general", "parks"), ("overtime", "general", "parks")])
+    budgets = [2027, 2028].map(year => admin().get("/years/{year}/budget").body)
+    for body in ["", `{"accounts":{"overtime":"fleet"}}`] {
+      refused = close_year(2027, body)
+      expect refusal(refused) == "409 wrong_department" and named(refused) == "fleet"
+    }
+
+    expect [2027, 2028].map(year => admin().get("/years/{year}/budget").body) == budgets
+    expect close_year(2027, `{"accounts":{"fleet":"fleet"}}`).status() == 200
+    expect_figures(2028, "fleet", [("carried_in", 90_000), ("restricted", 90_000)])
+  })
+}
+
+test "a change of funds is refused before a change of departments" {
+  with_server(() => {
+    city = open_large_city()
+    for code in ["fleet", "overtime"] { expect city.restrict(code, "90000").status() == 201 }
+    open_next_year(city, [("fleet", "grants", "parks"), ("overtime", "general", "parks")])
+    refused = close_year(2027)
+    expect refusal(refused) == "409 wrong_fund" and named(refused) == "fleet"
   })
 }
 
