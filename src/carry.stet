@@ -18,6 +18,7 @@ data Move { from: AccountKey, to: AccountKey }
 
 pub fn into_next_year(edit state: State, edit tx: Tx, year: FiscalYear, new_codes: NewCodes) {
   claim if succeeds { only_carries(old state, state, year, tx) }
+  claim if succeeds { keeps_departments(old state, state, new_codes) }
 
   moves = plan(state, year, new_codes)
   if not moves.is_empty() and state.years.get(year + 1)?.phase != :open {

@@ -1,3 +1,4 @@
+import json
 import tasks
 import server/scenarios { kill, start }
 import ./city { City, admin, close_year, expect_figures, figure, holds_of, named, open_large_city }
@@ -201,6 +202,53 @@ test "a change of funds is refused before a change of departments" {
     open_next_year(city, [("fleet", "grants", "parks"), ("overtime", "general", "parks")])
     refused = close_year(2027)
     expect refusal(refused) == "409 wrong_fund" and named(refused) == "fleet"
+  })
+}
+
+fn department_of(year: Int, code: Str) -> Text {
+  admin().get("/years/{year}/accounts/{code}").text_at("department")
+}
+
+// Each of two codes is missing from 2028 or belongs to either department, and the close sends it to
+// either code or doesn't name it. This is about the harm, so it looks at where the holds went.
+test "no hold changes departments unless its account is named" {
+  set_time_limit(120s)
+  with_server(() => {
+    (city, codes) = (open_large_city(), ["fleet", "trails"])
+    var next = List<(Str, Str, Str)>(), holds = Map<Text, Text>(), new_codes = Map<Text, Text>()
+    for code in codes {
+      holds[city.commit(code, "5").text_at("id")] = code
+      owner = each("", "police", "parks")
+      if owner != "" { next.push((code, "general", owner)) }
+    }
+
+    for code in codes {
+      choice = each(0..next.size + 1)
+      if next.get(choice) is some((to, _, _)) { new_codes[code] = to }
+    }
+
+    open_next_year(city, next)
+    closed = close_year(2027, "\{\"accounts\":{json.encode(new_codes)}}")
+    if closed.status() != 200 {
+      expect refusal(closed) == "409 wrong_department"
+      at_fault = next.filter(
+        ((code, _, owner)) => not new_codes.has(code) and owner != department_of(2027, code)
+      )
+      expect named(closed) == at_fault.map(it => it.0).join(", ")
+      return
+    }
+
+    for code in codes {
+      listed = holds_of(2028, code)
+      if listed.status() == 404 { continue }
+      for i in 0..listed.int_at("items.size") {
+        original = listed.text_at("items.{i}.carried_from")
+        from = holds.swap_remove(original) else panic("each hold is carried once")
+        expect new_codes.has(from) or department_of(2027, from) == department_of(2028, code)
+      }
+    }
+
+    expect holds.is_empty()
   })
 }
 

@@ -115,3 +115,16 @@ spec fn totals_follow(closing: State, state: State) -> Bool {
     and carries_balance(closing, state)
     and every key: AccountKey { follows_holds(closing, state, key) }
 }
+
+// The rules can't see a request, so this is claimed where the holds are carried.
+spec fn keeps_departments(closing: State, state: State, new_codes: NewCodes) -> Bool {
+  every id: Text {
+    if closing.holds.row(id) is none and state.holds.row(id) is some(added) {
+      added.carried_from is some(earlier)
+        and closing.holds.row(earlier) is some(original)
+        and closing.accounts.row(original.account) is some(source)
+        and state.accounts.row(added.account) is some(destination)
+        and (destination.department == source.department or new_codes.has(original.account.1))
+    }
+  }
+}
