@@ -26,7 +26,7 @@ pub fn into_next_year(edit state: State, edit tx: Tx, year: FiscalYear, new_code
   }
 
   check_codes(state, year, new_codes)
-  check_moves(state, year, moves)
+  check_moves(state, year, new_codes, moves)
 
   // Holds are read from this copy, which doesn't change as they're carried. It shares its rows.
   closing = copy state
@@ -64,13 +64,16 @@ fn check_codes(state: State, year: FiscalYear, new_codes: NewCodes) {
   )
 }
 
-fn check_moves(state: State, year: FiscalYear, moves: [Move]) {
-  var over_restricted = List<Text>(), in_wrong_fund = List<Text>()
+fn check_moves(state: State, year: FiscalYear, new_codes: NewCodes, moves: [Move]) {
+  var over_restricted = List<Text>()
+  var in_wrong_fund = List<Text>(), in_wrong_department = List<Text>()
   for move in moves {
     source = state.account(move.from)
     if source.restricted > source.uncommitted() { over_restricted.push(move.from.1) }
-    if state.accounts.get(move.to) is some(destination) and destination.fund != source.fund {
-      in_wrong_fund.push(move.from.1)
+    destination = state.accounts.get(move.to) else continue
+    if destination.fund != source.fund { in_wrong_fund.push(move.from.1) }
+    if destination.department != source.department and not new_codes.has(move.from.1) {
+      in_wrong_department.push(move.from.1)
     }
   }
 
@@ -82,6 +85,14 @@ fn check_moves(state: State, year: FiscalYear, moves: [Move]) {
   refusals.if_any(
     in_wrong_fund,
     error.conflict("an account's holds would change funds", code: "wrong_fund"),
+  )
+
+  refusals.if_any(
+    in_wrong_department,
+    error.conflict(
+      "an account's holds would change departments, and `accounts` doesn't name it",
+      code: "wrong_department",
+    ),
   )
 
   accounts.check_room(state, year + 1, moves.count(move => not state.accounts.has(move.to)))
