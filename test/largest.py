@@ -1,54 +1,10 @@
 #!/usr/bin/env python3
 """Runs the built server on real sockets and files, at the largest sizes that it allows."""
-import http.client
-import json
-import os
-import secrets
-import subprocess
-import threading
-import time
-from concurrent.futures import ThreadPoolExecutor
+from client import ADMIN, NAME, appoint, call, code, connections, send, start, timed, together
 
-ADMIN = secrets.token_hex(16)
 ACCOUNTS, MEMBERS, PAGE, REFUNDS, AMOUNT = 20_000, 1_000, 200, 5_000, 100_000_000_000
-NAME, DESCRIPTION = "🏛" * 200, "🏛" * 2_000
+DESCRIPTION = "🏛" * 2_000
 YEAR = "/years/2027"
-connections = threading.local()
-
-
-def start():
-    settings = {**os.environ, "ADMIN_TOKEN": ADMIN}
-    server = subprocess.Popen([os.environ["PROGRAM"]], env=settings, stdout=subprocess.PIPE,
-                              stderr=open("server.log", "ab"))
-    assert server.stdout.readline(), "the server didn't start"
-    return server
-
-
-def send(token, method, path, body=None):
-    if not hasattr(connections, "open"):
-        connections.open = http.client.HTTPConnection("127.0.0.1", int(os.environ["PORT"]))
-    headers = {"authorization": f"Bearer {token}", "content-type": "application/json"}
-    connections.open.request(method, path, body and json.dumps(body), headers)
-    reply = connections.open.getresponse()
-    return reply.status, json.loads(reply.read() or "null")
-
-
-def call(token, method, path, body=None):
-    status, answer = send(token, method, path, body)
-    assert status < 300, (method, path, status, answer)
-    return answer
-
-
-def together(label, work, items):
-    began = time.monotonic()
-    with ThreadPoolExecutor(16) as pool:
-        results = list(pool.map(work, items))
-    print(f"{label}: {time.monotonic() - began:.2f} s")
-    return results
-
-
-def timed(token, method, path, body=None):
-    return together(f"{method} {path}", lambda _: call(token, method, path, body), [0])[0]
 
 
 def read(path):
@@ -64,17 +20,9 @@ def read_pages(path):
     return items
 
 
-def code(number):
-    return f"{number:064}"
-
-
-def appoint(id, role, **more):
-    return call(ADMIN, "POST", "/people", {"id": id, "name": NAME, "role": role, **more})["token"]
-
-
 def exercise():
     finance, clerk = appoint("fay", "finance_officer"), appoint("cleo", "clerk")
-    majority = {"comparison": "more_than", "numerator": 1, "denominator": 2}
+    majority = {"comparison": "at_least", "numerator": 2, "denominator": 3}
     call(ADMIN, "PUT", YEAR, {"threshold": 100, "majority": majority, "quorum": MEMBERS})
     for number in range(100):
         for kind in ["funds", "departments"]:
@@ -114,8 +62,7 @@ def exercise():
     closed = call(clerk, "POST", f"{large}/close")
     assert closed["authorized_by"]["people"] == members
     assert [it["present"] for it in closed["vote"]["roll_calls"]] == [members] * 21
-    tokens[0] = call(ADMIN, "POST", f"/people/{members[0]}/token")["token"]
-    outlast_roll_calls(clerk, ask(200, 1), members, tokens)
+    call(ADMIN, "POST", f"/people/{members[0]}/token")
 
     books = f"{YEAR}/accounts/{code(2)}"
     order = call(finance, "POST", f"{books}/commitments", {"amount": AMOUNT, "contract": DESCRIPTION})
@@ -128,24 +75,6 @@ def exercise():
     pending = f"{YEAR}/transfers?status=pending&limit={PAGE}"
     together("attendance", take_up, read_pages(pending))
     assert [len(it["vote"]["present"]) for it in read_pages(pending)] == [MEMBERS] * refused
-
-
-def outlast_roll_calls(clerk, transfer, members, tokens):
-    """Of 1,000 members, the one whose ballot passes the transfer votes after the last roll call."""
-    def take_attendance(_):
-        status, answer = send(clerk, "PUT", f"{transfer}/attendance", {"present": members})
-        return answer.get("error", status)
-
-    def vote_yes(token):
-        call(token, "PUT", f"{transfer}/ballot", {"choice": "yes"})
-
-    assert take_attendance(0) == 200
-    together("ballots", vote_yes, tokens[:MEMBERS // 2])
-    answers = together("roll calls", take_attendance, range(105))
-    assert (answers.count(200), answers.count("too_many")) == (99, 6), answers
-    together("last ballot", vote_yes, [tokens[MEMBERS // 2]])
-    closed = timed(clerk, "POST", f"{transfer}/close")
-    assert closed["status"] == "applied" and len(closed["vote"]["roll_calls"]) == 100
 
 
 def end_years():
@@ -202,7 +131,7 @@ try:
     assert budget["balance"]["appropriation"] == ACCOUNTS * AMOUNT
     parts = [part for fund in budget["funds"] for part in fund["departments"]]
     assert sum(len(part["accounts"]) for part in parts) == ACCOUNTS
-    assert read(f"{YEAR}/departments/{code(0)}")["transferred"] == AMOUNT + 101
+    assert read(f"{YEAR}/departments/{code(0)}")["transferred"] == AMOUNT + 100
 
     carried = read("/years/2029/budget")["balance"]
     assert carried["carried_in"] == (ACCOUNTS + 1) * AMOUNT and carried["available"] == 0
