@@ -158,6 +158,22 @@ test "an earlier year keeps its quorum, a vote its roll calls, and a member a se
   })
 }
 
+// Before roll calls had a limit, this is about where a request ran out of CPU time.
+fn pile_up_roll_calls(edit state: EarlierState) {
+  present = List.filled_by(1_000, i => i.zero_pad(64))
+  roll_calls = List.filled(681, RollCall { present, recorded: stamp("cleo") })
+  state.transfers.insert("long", request_with(Vote { roll_calls }))
+}
+
+test "the largest earlier vote can still get a quorum, take ballots and close" {
+  set_time_limit(5m)
+  with_earlier_data(pile_up_roll_calls, city => {
+    expect city.record_present("long", member_ids(3)).status() == 200
+    for member in city.council[..2] { expect vote(member, "long", "yes").status() == 200 }
+    expect act(city.clerk, "long", "close").text_at("status") == "applied"
+  })
+}
+
 const fleet: AccountKey = (2027, "fleet")
 
 fn add_expenditure(edit state: EarlierState) {
