@@ -17,9 +17,12 @@ import ./values { Code }
 const max_roll_calls = 100
 
 pub fn add_routes(edit router: http.Router<Text>) {
-  router.write("PUT /transfers/:id/attendance", record_attendance)
-  router.write("PUT /transfers/:id/ballot", cast_ballot)
-  router.write("POST /transfers/:id/close", close_vote)
+  // An earlier version may have saved a vote with as many roll calls as the usual limits allowed.
+  router.with(http.Options { cpu: 10s, memory: 1 << 30 }, group => {
+    group.write("PUT /transfers/:id/attendance", record_attendance)
+    group.write("PUT /transfers/:id/ballot", cast_ballot)
+    group.write("POST /transfers/:id/close", close_vote)
+  })
 }
 
 fn before_council(state: State, id: Str) -> Transfer {
