@@ -6,6 +6,7 @@ import server/verbs { Verbs }
 import ./access
 import ./account { Account }
 import ./state { database, State }
+import ./turns
 import ./values { Amount, Code, Dollars, FiscalYear, Name }
 import ./years
 
@@ -103,7 +104,7 @@ fn put(
   code: Code,
   new: NewAccount,
 ) -> Response {
-  database.write(request, caller, (state, tx) => {
+  turns.write(request, caller, (state, tx) => {
     access.permit(state, tx, :finance_officer)
     is_new = not state.accounts.has((year, code))
     is_added_empty = is_new and new.appropriation == 0 and state.years.get(year)?.phase == :open
@@ -126,7 +127,7 @@ fn put(
 }
 
 fn remove(caller: SignedIn<Text>, request: Request, year: FiscalYear, code: Code) -> Response {
-  database.write(request, caller, (state, tx) => {
+  turns.write(request, caller, (state, tx) => {
     access.permit(state, tx, :finance_officer)
     _ = years.in_phase(state, year, :draft)
     check_unused(error.found(state.accounts.get((year, code))))
@@ -139,7 +140,7 @@ data Copied is Json { added: Int }
 
 // Gives a draft each account of the year before that it lacks, as that year adopted it.
 fn copy_accounts(caller: SignedIn<Text>, request: Request, year: FiscalYear) -> Response {
-  database.write(request, caller, (state, tx) => {
+  turns.write(request, caller, (state, tx) => {
     access.permit(state, tx, :finance_officer)
     _ = years.in_phase(state, year, :draft)
     if not state.years.has(year - 1) {

@@ -8,14 +8,21 @@ import server/verbs { Verbs }
 import ./access
 import ./carry
 import ./refusals
-import ./state { cents_counted, cents_given, cents_taken, database, State }
+import ./state { cents_counted, cents_given, cents_taken, State }
 import ./transfer { Transfer }
+import ./turns
 import ./values { FiscalYear }
 import ./years
 
 pub fn add_routes(edit router: http.Router<Text>) {
   // The body may name every account twice, and the change writes every hold again.
-  limits = http.Options { max_body: 4 << 20, cpu: 60s, time_limit: 5m, memory: 4 << 30 }
+  limits = http.Options {
+    max_body: 4 << 20,
+    cpu: 60s,
+    time_limit: turns.time_alone,
+    memory: 4 << 30,
+  }
+
   router.with(limits, group => group.write("POST /years/:year/close", close))
 }
 
@@ -29,7 +36,7 @@ fn close(
   closing: http.Later<Closing>,
 ) -> Response {
   new_codes = if body.bytes.trim().is_empty() { none } else { closing.read().accounts }
-  database.write(request, admin, (state, tx) => {
+  turns.write_alone(request, admin, (state, tx) => {
     access.permit_admin(tx)
     closed = years.advance(edit state, year, :open, :closed)
     if state.years.get(year - 1)?.phase == :open {

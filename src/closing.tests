@@ -1,5 +1,5 @@
 import tasks
-import server/scenarios { Reply, wait }
+import server/scenarios { Reply, set_disk_fault, wait }
 import ./city { City, act, admin, ask, close_year, member_ids, open_large_city, refusal }
 import ./city { named, request, two_years, vote, with_server }
 
@@ -63,5 +63,23 @@ test "a ballot that arrives with the close is either refused or keeps the year o
     )
 
     expect statuses is (200, 409) | (409, 200)
+  })
+}
+
+test "a write waits for a close, even for longer than a request usually may take" {
+  with_server(() => {
+    (city, next) = two_years()
+    expect city.commit("fleet", "100").status() == 201
+    set_disk_fault(:slow(50s))
+    statuses = tasks.all(
+      () => close_year(2027).status(),
+      () => {
+        wait(1s)
+        set_disk_fault(:ok)
+        next.spend("fleet", "1").status()
+      },
+    )
+
+    expect statuses == (200, 201)
   })
 }

@@ -6,11 +6,12 @@ import server/http { Request, Response, SignedIn }
 import server/verbs { Verbs }
 import ./access
 import ./policy { max_council_size }
-import ./state { database, State }
+import ./state { State }
 import ./threshold
 import ./transfer { Choice, RollCall, Transfer, Vote }
 import ./transfer_views { view }
 import ./transfers
+import ./turns
 import ./values { Code }
 
 // Each change to a vote saves and shows all of its roll calls.
@@ -67,7 +68,7 @@ fn record_attendance(
   id: Str,
   attendance: Attendance,
 ) -> Response {
-  database.write(request, caller, (state, tx) => {
+  turns.write(request, caller, (state, tx) => {
     access.permit(state, tx, :clerk)
     transfer = before_council(state, id)
     var vote = transfer.vote else Vote {}
@@ -103,7 +104,7 @@ data Ballot is Json { choice: Choice }
 
 // A member may change their ballot until the vote closes.
 fn cast_ballot(caller: SignedIn<Text>, request: Request, id: Str, ballot: Ballot) -> Response {
-  database.write(request, caller, (state, tx) => {
+  turns.write(request, caller, (state, tx) => {
     access.permit(state, tx, :council_member)
     transfer = before_council(state, id)
     var vote = transfer.vote else Vote {}
@@ -118,7 +119,7 @@ fn cast_ballot(caller: SignedIn<Text>, request: Request, id: Str, ballot: Ballot
 
 // The vote stays open if it has no quorum, or if it's only failing for want of ballots.
 fn close_vote(caller: SignedIn<Text>, request: Request, id: Str) -> Response {
-  database.write(request, caller, (state, tx) => {
+  turns.write(request, caller, (state, tx) => {
     access.permit(state, tx, :clerk)
     open = before_council(state, id)
     policy = state.year(open.year).policy

@@ -11,6 +11,7 @@ import ./accounts
 import ./holds
 import ./paging { Page, Wanted }
 import ./state { database, State }
+import ./turns
 import ./values { Code, Description, Dollars, FiscalYear, PositiveAmount, Stamp }
 
 pub fn add_routes(edit router: http.Router<Text>) {
@@ -30,7 +31,7 @@ fn spend(
   code: Code,
   new: NewExpenditure,
 ) -> Response {
-  database.write(request, caller, (state, tx) => {
+  turns.write(request, caller, (state, tx) => {
     NewExpenditure { amount, description, hold } = new
     key: AccountKey = (year, code)
     available = holds.account_to_keep(state, tx, key).available()
@@ -77,7 +78,7 @@ fn release(
   code: Code,
   new: NewRelease,
 ) -> Response {
-  database.write(request, caller, (state, tx) => {
+  turns.write(request, caller, (state, tx) => {
     NewRelease { amount, description, hold } = new
     key: AccountKey = (year, code)
     _ = holds.account_to_keep(state, tx, key)
@@ -114,7 +115,7 @@ fn refund(
   code: Code,
   new: NewRefund,
 ) -> Response {
-  database.write(request, caller, (state, tx) => {
+  turns.write(request, caller, (state, tx) => {
     NewRefund { amount, description, expenditure } = new
     key: AccountKey = (year, code)
     var account = holds.account_to_keep(state, tx, key)

@@ -9,6 +9,7 @@ import ./account { Account, AccountKey, Hold, HoldKind }
 import ./accounts
 import ./paging { Page, Wanted }
 import ./state { database, State }
+import ./turns
 import ./values { Code, Description, Dollars, FiscalYear, PositiveAmount, Stamp }
 import ./years
 
@@ -130,7 +131,7 @@ fn commit(
   code: Code,
   new: NewCommitment,
 ) -> Response {
-  database.write(request, caller, (state, tx) => {
+  turns.write(request, caller, (state, tx) => {
     key: AccountKey = (year, code)
     account = account_to_keep(state, tx, key)
     match new.restriction {
@@ -171,7 +172,7 @@ fn restrict(
   code: Code,
   new: NewRestriction,
 ) -> Response {
-  database.write(request, caller, (state, tx) => {
+  turns.write(request, caller, (state, tx) => {
     key: AccountKey = (year, code)
     account = account_to_keep(state, tx, key)
     match new.commitment {

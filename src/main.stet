@@ -23,6 +23,7 @@ import ./state { admin_role, database }
 import ./threshold
 import ./transfer_views
 import ./transfers
+import ./turns { Turns, Writers }
 import ./years
 
 // Closing a year is one change, which takes about 350 MB for 40,000 of the longest descriptions.
@@ -76,7 +77,8 @@ fn main() {
 
   // Check the settings first, since opening the data may upgrade it, and that can't be undone.
   http_config.validate(host)
-  with saved_state.Store = database.open(saved_state.Options { max_change_bytes }) {
+  with saved_state.Store = database.open(saved_state.Options { max_change_bytes }),
+      Turns = Writers() {
     cores.each(config.core_count(port), _ => {
       http.serve(
         host,

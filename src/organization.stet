@@ -5,6 +5,7 @@ import server/verbs { Verbs }
 import ./access
 import ./paging { Page, Wanted }
 import ./state { database, Department, Fund }
+import ./turns
 import ./values { Code, Name }
 
 pub fn add_routes(edit router: http.Router<Text>) {
@@ -27,7 +28,7 @@ fn list_funds(_: SignedIn<Text>, request: Request, wanted: Wanted) -> Page<Named
 }
 
 fn put_fund(caller: SignedIn<Text>, request: Request, code: Code, naming: Naming) -> Response {
-  database.write(request, caller, (state, tx) => {
+  turns.write(request, caller, (state, tx) => {
     access.permit(state, tx, :finance_officer)
     status: u16 = if state.funds.has(code) { 200 } else { 201 }
     state.funds.put(code, Fund { name: naming.name })
@@ -51,7 +52,7 @@ fn put_department(
   code: Code,
   naming: Naming,
 ) -> Response {
-  database.write(request, caller, (state, tx) => {
+  turns.write(request, caller, (state, tx) => {
     access.permit(state, tx, :finance_officer)
     status: u16 = if state.departments.has(code) { 200 } else { 201 }
     state.departments.put(code, Department { name: naming.name })

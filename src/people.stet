@@ -8,6 +8,7 @@ import server/verbs { Verbs }
 import ./access
 import ./paging { Page, Wanted }
 import ./state { database, Person, Role, State, Succession }
+import ./turns
 import ./values { Code, Name }
 
 pub fn add_routes(edit router: http.Router<Text>) {
@@ -75,7 +76,7 @@ fn add(admin: Staff<Text>, request: Request, new: NewPerson) -> Response {
 
   token = auth.new_token()
   hash = codec.hex(token.hash)
-  response = database.write(request, admin, (state, tx) => {
+  response = turns.write(request, admin, (state, tx) => {
     access.permit_admin(tx)
     if state.people.has(new.id) { fail error.conflict("that id is taken", code: "id_taken") }
     if new.department is some(code) and not state.departments.has(code) {
@@ -101,7 +102,7 @@ fn add(admin: Staff<Text>, request: Request, new: NewPerson) -> Response {
 fn replace_token(admin: Staff<Text>, request: Request, id: Str) -> Response {
   token = auth.new_token()
   hash = codec.hex(token.hash)
-  response = database.write(request, admin, (state, tx) => {
+  response = turns.write(request, admin, (state, tx) => {
     access.permit_admin(tx)
     var person = error.found(state.people.get(id))
     person.token_hash = hash
@@ -114,7 +115,7 @@ fn replace_token(admin: Staff<Text>, request: Request, id: Str) -> Response {
 
 // The person's row stays, so that their id in old records always means them.
 fn revoke(admin: Staff<Text>, request: Request, id: Str) -> Response {
-  database.write(request, admin, (state, tx) => {
+  turns.write(request, admin, (state, tx) => {
     access.permit_admin(tx)
     if not state.people.update(id, person => person.token_hash = none) { fail error.not_found() }
     tx.allow_when_full()

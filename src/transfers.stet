@@ -6,10 +6,11 @@ import server/saved_state { Tx }
 import server/verbs { Verbs }
 import ./access
 import ./accounts
-import ./state { database, State }
+import ./state { State }
 import ./threshold
 import ./transfer { Status, Transfer }
 import ./transfer_views { view }
+import ./turns
 import ./values { Code, Description, FiscalYear, PositiveAmount }
 import ./years
 
@@ -60,7 +61,7 @@ fn request_transfer(
   year: FiscalYear,
   new: NewTransfer,
 ) -> Response {
-  database.write(request, caller, (state, tx) => add(edit state, edit tx, year, new))
+  turns.write(request, caller, (state, tx) => add(edit state, edit tx, year, new))
 }
 
 data NewReversal is Json { reason: Description }
@@ -73,7 +74,7 @@ fn request_reversal(
   id: Str,
   new: NewReversal,
 ) -> Response {
-  database.write(request, caller, (state, tx) => {
+  turns.write(request, caller, (state, tx) => {
     access.permit(state, tx, :department_head)
     Transfer { year, from, to, amount, status, .. } = error.found(state.transfers.get(id))
     if status is not :applied {
@@ -131,7 +132,7 @@ fn add(
 }
 
 fn withdraw(caller: SignedIn<Text>, request: Request, id: Str) -> Response {
-  database.write(request, caller, (state, tx) => {
+  turns.write(request, caller, (state, tx) => {
     access.permit(state, tx, :department_head)
     transfer = pending(state, id)
     access.permit_head_of(state, tx, transfer.department)
@@ -144,7 +145,7 @@ fn withdraw(caller: SignedIn<Text>, request: Request, id: Str) -> Response {
 }
 
 fn approve(caller: SignedIn<Text>, request: Request, id: Str) -> Response {
-  database.write(request, caller, (state, tx) => {
+  turns.write(request, caller, (state, tx) => {
     access.permit(state, tx, :finance_officer)
     transfer = pending(state, id)
     threshold.check_routine(state, transfer)
@@ -153,7 +154,7 @@ fn approve(caller: SignedIn<Text>, request: Request, id: Str) -> Response {
 }
 
 fn reject(caller: SignedIn<Text>, request: Request, id: Str) -> Response {
-  database.write(request, caller, (state, tx) => {
+  turns.write(request, caller, (state, tx) => {
     access.permit(state, tx, :finance_officer)
     transfer = pending(state, id)
     threshold.check_routine(state, transfer)

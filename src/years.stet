@@ -8,6 +8,7 @@ import ./access
 import ./paging { Page, Wanted }
 import ./policy { Policy }
 import ./state { database, Phase, State, Year }
+import ./turns
 import ./values { FiscalYear }
 
 pub fn add_routes(edit router: http.Router<Text>) {
@@ -48,7 +49,7 @@ fn show(_: SignedIn<Text>, request: Request, year: FiscalYear) -> YearView {
 }
 
 fn set_policy(admin: Staff<Text>, request: Request, year: FiscalYear, policy: Policy) -> Response {
-  database.write(request, admin, (state, tx) => {
+  turns.write(request, admin, (state, tx) => {
     access.permit_admin(tx)
     is_new = not state.years.has(year)
     if not is_new { _ = in_phase(state, year, :draft) }
@@ -59,7 +60,7 @@ fn set_policy(admin: Staff<Text>, request: Request, year: FiscalYear, policy: Po
 }
 
 fn open(admin: Staff<Text>, request: Request, year: FiscalYear) -> Response {
-  database.write(request, admin, (state, tx) => {
+  turns.write(request, admin, (state, tx) => {
     access.permit_admin(tx)
     (quorum, seats) = (in_phase(state, year, :draft).policy.quorum, state.filled_seats().size)
     if quorum > seats {
