@@ -32,6 +32,8 @@ pub fn into_next_year(edit state: State, edit tx: Tx, year: FiscalYear, new_code
   closing = copy state
   for move in moves {
     invariant only_carries(closing, state, year, tx)
+    invariant keeps_departments(closing, state, new_codes)
+    invariant inherits_departments(closing, state)
 
     carry_account(edit state, edit tx, closing, move)
   }
@@ -39,6 +41,7 @@ pub fn into_next_year(edit state: State, edit tx: Tx, year: FiscalYear, new_code
 
 fn plan(state: State, year: FiscalYear, new_codes: NewCodes) -> List<Move> {
   claim every move in result { move.from.0 == year and move.to.0 == year + 1 }
+  claim every move in result { move.to.1 == (new_codes.get(move.from.1) else move.from.1) }
 
   var moves = List<Move>()
   for row in state.accounts.all().under(year) {
@@ -52,8 +55,22 @@ fn plan(state: State, year: FiscalYear, new_codes: NewCodes) -> List<Move> {
 }
 
 fn check_codes(state: State, year: FiscalYear, new_codes: NewCodes) {
+  claim if succeeds {
+    every code: Code {
+      if new_codes.get(code) is some(new_code) {
+        state.accounts.row((year + 1, new_code)) is not none
+      }
+    }
+  }
+
   var unknown = Set<Text>()
   for old_code, new_code in new_codes {
+    invariant not unknown.is_empty() or every code: Code {
+      if new_codes.get(code) is some(to) and not _rest.has(code) {
+        state.accounts.row((year + 1, to)) is not none
+      }
+    }
+
     if not state.accounts.has((year, old_code)) { unknown.add("{old_code} in {year}") }
     if not state.accounts.has((year + 1, new_code)) { unknown.add("{new_code} in {year + 1}") }
   }
@@ -65,6 +82,10 @@ fn check_codes(state: State, year: FiscalYear, new_codes: NewCodes) {
 }
 
 fn check_moves(state: State, year: FiscalYear, new_codes: NewCodes, moves: [Move]) {
+  claim if succeeds {
+    every move in moves { is_intended(state, new_codes, move) }
+  }
+
   var over_restricted = List<Text>()
   var in_wrong_fund = List<Text>(), in_wrong_department = List<Text>()
   for move in moves {
@@ -102,6 +123,15 @@ fn carry_account(edit state: State, edit tx: Tx, closing: State, move: Move) {
   proved require only_carries(closing, state, move.from.0, tx)
   proved require move.to.0 == move.from.0 + 1 and closing.years.row(move.to.0)?.phase == :open
   claim only_carries(closing, state, move.from.0, tx)
+  claim adds_holds_by(move, closing, old state, state)
+  claim every key: AccountKey {
+    department_of(state, key)
+      == if key == move.to {
+        department_of(old state, key) else department_of(closing, move.from)
+      } else {
+        department_of(old state, key)
+      }
+  }
 
   Account { name, fund, department, .. } = closing.account(move.from)
   if not state.accounts.has(move.to) {
@@ -109,8 +139,10 @@ fn carry_account(edit state: State, edit tx: Tx, closing: State, move: Move) {
   }
 
   if state.account(move.to).fund != fund { panic("the funds have been checked") }
+  spec ready = state
   for id in closing.holds.all_with_key(it => it.account, move.from).keys() {
     invariant is_carrying(closing, state, move, tx)
+    invariant only_makes(move, closing, ready, state)
 
     match closing.hold(id).kind {
       :restriction => carry_restriction(edit state, edit tx, closing, move, id)
@@ -124,12 +156,15 @@ fn carry_restriction(edit state: State, edit tx: Tx, closing: State, move: Move,
   proved require closing.holds.row(id)?.kind == :restriction
   proved require is_carrying(closing, state, move, tx)
   claim is_carrying(closing, state, move, tx)
+  claim only_makes(move, closing, old state, state)
 
   amount = closing.hold(id).remaining + closing.committed_under(id)
   if amount == 0 { return }
+  spec before = state
   carried = add_carried(edit state, edit tx, closing, move, id, :restriction, amount)
   for commitment in closing.holds.all_with_key(it => it.restriction, id).keys() {
     invariant is_carrying(closing, state, move, tx)
+    invariant only_makes(move, closing, before, state)
     invariant is_carried_restriction(state, carried, id, move.to)
 
     carry_commitment(edit state, edit tx, closing, move, commitment, carried)
@@ -149,6 +184,7 @@ fn carry_commitment(
   proved require closing.holds.row(id) is some(original)
     and stays_under(state, original, move.to, restriction)
   claim is_carrying(closing, state, move, tx)
+  claim only_makes(move, closing, old state, state)
   claim closing.holds.row(id) is some(original)
     and stays_under(state, original, move.to, restriction)
 
@@ -170,6 +206,7 @@ fn add_carried(
   proved require is_carrying(closing, state, move, tx)
   proved require has_same_terms(closing, state, id, move.to, kind, amount)
   claim is_carrying(closing, state, move, tx)
+  claim only_makes(move, closing, old state, state)
   claim has_same_terms(closing, state, id, move.to, kind, amount)
   claim if kind is :restriction { is_carried_restriction(state, result, id, move.to) }
 

@@ -205,7 +205,7 @@ test "a change of funds is refused before a change of departments" {
   })
 }
 
-fn department_of(year: Int, code: Str) -> Text {
+fn owner_of(year: Int, code: Str) -> Text {
   admin().get("/years/{year}/accounts/{code}").text_at("department")
 }
 
@@ -231,9 +231,8 @@ test "no hold changes departments unless its account is named" {
     closed = close_year(2027, "\{\"accounts\":{json.encode(new_codes)}}")
     if closed.status() != 200 {
       expect refusal(closed) == "409 wrong_department"
-      at_fault = next.filter(
-        ((code, _, owner)) => not new_codes.has(code) and owner != department_of(2027, code)
-      )
+      at_fault =
+        next.filter(((code, _, owner)) => not new_codes.has(code) and owner != owner_of(2027, code))
       expect named(closed) == at_fault.map(it => it.0).join(", ")
       return
     }
@@ -244,7 +243,7 @@ test "no hold changes departments unless its account is named" {
       for i in 0..listed.int_at("items.size") {
         original = listed.text_at("items.{i}.carried_from")
         from = holds.swap_remove(original) else panic("each hold is carried once")
-        expect new_codes.has(from) or department_of(2027, from) == department_of(2028, code)
+        expect new_codes.has(from) or owner_of(2027, from) == owner_of(2028, code)
       }
     }
 

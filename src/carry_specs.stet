@@ -128,3 +128,37 @@ spec fn keeps_departments(closing: State, state: State, new_codes: NewCodes) -> 
     }
   }
 }
+
+spec fn department_of(state: State, key: AccountKey) -> Code? {
+  state.accounts.row(key)?.department
+}
+
+spec fn is_intended(closing: State, new_codes: NewCodes, move: Move) -> Bool {
+  new_codes.has(move.from.1)
+    or closing.accounts.row(move.to) is none
+    or department_of(closing, move.to) == department_of(closing, move.from)
+}
+
+// An account that the close creates is in the department that had its code the year before.
+spec fn inherits_departments(closing: State, state: State) -> Bool {
+  every key: AccountKey {
+    department_of(state, key) == department_of(closing, key)
+      or (closing.accounts.row(key) is none
+        and department_of(state, key) == department_of(closing, (key.0 - 1, key.1)))
+  }
+}
+
+spec fn adds_holds_by(move: Move, closing: State, before: State, after: State) -> Bool {
+  every id: Text {
+    identical(after.holds.row(id), before.holds.row(id))
+      or (after.holds.row(id) is some(added)
+        and added.account == move.to
+        and added.carried_from is some(earlier)
+        and closing.holds.row(earlier)?.account == move.from)
+  }
+}
+
+spec fn only_makes(move: Move, closing: State, before: State, after: State) -> Bool {
+  adds_holds_by(move, closing, before, after)
+    and every key: AccountKey { department_of(after, key) == department_of(before, key) }
+}
