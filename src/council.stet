@@ -6,7 +6,7 @@ import server/http { Request, Response, SignedIn }
 import server/verbs { Verbs }
 import ./access
 import ./policy { max_council_size }
-import ./state { State }
+import ./state { is_one_per_seat, no_seat_counts_twice, State }
 import ./threshold
 import ./transfer { Choice, RollCall, Transfer, Vote }
 import ./transfer_views { view }
@@ -36,6 +36,12 @@ fn before_council(state: State, id: Str) -> Transfer {
 }
 
 fn save_vote(edit state: State, id: Str, transfer: Transfer, take vote: Vote) -> Response {
+  claim state.transfers.differs_only_at(old state.transfers, id)
+  claim identical(state.transfers.row(id), some(Transfer { ..transfer, vote }))
+  claim if no_seat_counts_twice(old state) and is_one_per_seat(old state, vote.present) {
+    no_seat_counts_twice(state)
+  }
+
   state.transfers.put(id, Transfer { ..transfer, vote })
   http.json_of(200, view(state, id))
 }
@@ -94,6 +100,12 @@ fn record_attendance(
       )
     }
 
+    // The proofs of the rules about attendance and seats need these spelled out.
+    prove vote.present.all(member => {
+      (transfer.vote else Vote {}).present.has(member) or state.role_of(member) == :council_member
+    })
+
+    prove if no_seat_counts_twice(state) { is_one_per_seat(state, vote.present) }
     present = vote.present.keys().sorted()
     vote.roll_calls.push(RollCall { present, recorded: access.stamp(tx) })
     save_vote(edit state, id, transfer, vote)

@@ -879,15 +879,21 @@ spec fn reversed_at_most_once(state: State) -> Bool {
 
 pub proof fn new_state_has_no_double_reversal() { claim reversed_at_most_once(State {}) }
 
-// Everyone who is present has to be a saved person, or they could be added later as a successor.
-spec fn no_seat_counts_twice(state: State) -> Bool {
-  every id: Text, one: Text, other: Text {
-    if state.transfers.row(id)?.vote is some(vote) and vote.present.has(one) {
-      state.people.row(one) is not none
-        and (one == other
-          or not vote.present.has(other)
-          or state.seat_of(one) != state.seat_of(other))
+// Everyone has to be a saved person, or they could be added later as a successor.
+pub spec fn is_one_per_seat(state: State, present: Set<Text>) -> Bool {
+  (every member: Text {
+    if present.has(member) { state.people.row(member) is not none }
+  })
+    and every one: Text, other: Text {
+      if one != other and present.has(one) and present.has(other) {
+        state.seat_of(one) != state.seat_of(other)
+      }
     }
+}
+
+pub spec fn no_seat_counts_twice(state: State) -> Bool {
+  every id: Text {
+    if state.transfers.row(id)?.vote is some(vote) { is_one_per_seat(state, vote.present) }
   }
 }
 
