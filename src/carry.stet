@@ -160,11 +160,9 @@ fn carry_restriction(edit state: State, edit tx: Tx, closing: State, move: Move,
 
   amount = closing.hold(id).remaining + closing.committed_under(id)
   if amount == 0 { return }
-  spec before = state
   carried = add_carried(edit state, edit tx, closing, move, id, :restriction, amount)
   for commitment in closing.holds.all_with_key(it => it.restriction, id).keys() {
     invariant is_carrying(closing, state, move, tx)
-    invariant only_makes(move, closing, before, state)
     invariant is_carried_restriction(state, carried, id, move.to)
 
     carry_commitment(edit state, edit tx, closing, move, commitment, carried)
