@@ -3,9 +3,9 @@
 ## Open questions about the spec
 Each has the answer that the program gives today.
 
-- **Should a refund free money that was paid from a hold?** It doesn't, since that would break rules
-  1 and 8. The money goes back to its contract or restriction, where the department can use it again,
-  and finance can release it if it's no longer needed.
+- **After 100 roll calls, should the clerk still be able to mark absent a member who hasn't voted?**
+  Not if the vote has a quorum. So if that member's ballot could pass it, closing gets
+  `ballots_outstanding` until they vote, or the administrator revokes them. Nor can a latecomer join.
 
 ## Rules that must always hold
 1. Money that's spent, committed to a contract or restricted by law never moves, even if it was
@@ -32,12 +32,16 @@ Each has the answer that the program gives today.
    it makes it lapse, even if it has since come under another hold.
 9. An expenditure's refunds never add up to more than its amount, even when they arrive together.
 10. An account's `spent` is always its expenditures less their refunds.
+11. No seat counts twice in a vote, toward either the quorum or the majority.
+12. A year never opens with a quorum that its council can't meet.
+13. A hold changes departments only when the administrator names its account.
 
 ## Other rules
 - A department's yearly total counts every transfer that took effect out of its accounts, in any
   fund. That includes moves between its own accounts, those that the council passed, and reversals.
   Money that it receives doesn't count, and nor do pending requests.
-- A year's threshold, majority and quorum are fixed when it opens.
+- A year's threshold, majority and quorum are fixed when it opens. Members can still be revoked after
+  that, even if it leaves too few seats filled for a quorum.
 - A total that lands exactly on the threshold is still routine.
 - Whether a request needs the council is settled when it's decided, so a routine one can come to need
   a vote while it waits. Finance can then neither approve nor reject it. The council doesn't vote on
@@ -49,15 +53,16 @@ Each has the answer that the program gives today.
 - Attendance is taken for each vote. Without a quorum the vote can't close, and stays open. If it has
   a ballot, it keeps its year open until enough members attend.
 - Each attendance that's accepted adds a roll call, even if it repeats the last. The close adds none.
-  They have no limit, so a clerk who records very many slows that vote, and other writes wait for it.
-  After 100 roll calls of 1,000 members, a ballot takes about 0.3 s.
+  After 100 roll calls of 1,000 members, a ballot takes about 0.3 s, and other writes wait for it.
+- A seat may have several unrevoked members. Any one of them can attend for it, and the clerk can put
+  another in their place until they've voted.
 - A member can change their ballot until the vote closes. Once they have one, they stay present for
   that vote, even if they're revoked. A revoked member without one can't be listed, and is dropped at
   the close. An attendance with both faults gets `not_a_member`, and not `already_voted`.
 - The majority is of the members who are present when the clerk closes the vote. An abstention is a
   ballot, which counts toward the quorum and has the effect of a no.
 - A vote can close before everyone has voted, if it has passed or their ballots couldn't pass it. The
-  clerk can take a member who hasn't voted off the attendance.
+  clerk can take a member who hasn't voted off the attendance, within the limit on roll calls.
 - A majority has to be a share that a tie doesn't reach and a unanimous vote does.
 - `unfunded` is final, even if the hold that caused it is then released.
 - A reversal is for the whole amount, and is requested by the department that received it. It's
@@ -69,7 +74,8 @@ Each has the answer that the program gives today.
   one fund to another.
 - One finance officer records a refund alone, in the expenditure's own account and year. It changes no
   department's yearly total, and can't be taken back.
-- A refund goes back to its hold even if the rest of that has been paid or released.
+- A refund never frees money that was paid from a hold. It goes back to that hold, even if the rest
+  has been paid or released.
 - If a restriction was put over a contract after a payment, it wasn't given that money. So each refund
   of the payment makes a new commitment, with the contract's description and no restriction.
 - Releasing a commitment that was made from a restriction returns its money to that restriction.
@@ -78,7 +84,7 @@ Each has the answer that the program gives today.
 - Accounts can be copied from the year before in any phase. A copy that's refused adds none.
 - Every code in a close's `accounts` has to be in its year before the close, even if there's nothing
   to carry. An account with nothing to carry isn't created in the next year, and can't get
-  `wrong_fund`.
+  `wrong_fund` or `wrong_department`.
 - Carried holds are listed in their old order, except that a restriction's contracts follow it.
 - A person has one role, for good. Someone who changes jobs gets a new id, and ids are never reused.
   A new token lets a revoked person back in.
@@ -88,6 +94,9 @@ Each has the answer that the program gives today.
 ### Data that earlier versions saved
 - A decided transfer keeps its result and `authorized_by`, even if a ballot wasn't counted. In a vote
   that's still open, everyone with a ballot is present. Both begin with no `roll_calls`.
+- Each council member who was saved before there were seats has one of their own.
+- A year that's already open keeps its quorum, even if its council can't meet it.
+- A vote keeps all of its roll calls, even past 100, and can still be closed.
 - A year that was closed before holds were carried stays as it is. Its holds can never be paid or
   released, and its pending requests can never be decided.
 - An older restriction, from before they could name a contract, may cover committed money. If a

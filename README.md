@@ -61,11 +61,11 @@ Send an `Idempotency-Key` header with a write, and a retry within a day won't do
 
 | Who | Route | Body, or what it does |
 |-|-|-|
-| Administrator | `POST /people` | `id`, `name`, `role`, and a head's `department`. The reply has their `token`, which is shown only once |
+| Administrator | `POST /people` | `id`, `name`, `role`, a head's `department`, and a council member's `succeeds`? (see below). The reply has their `token`, which is shown only once |
 | | `POST /people/:id/token` | Replaces their token |
 | | `DELETE /people/:id` | Revokes it |
 | | `PUT /years/:year` | `threshold`, `quorum` and `majority`, whose `comparison` is `more_than` or `at_least`. The year starts as a draft |
-| | `POST /years/:year/open` | Adopts the draft's budget |
+| | `POST /years/:year/open` | Adopts the draft's budget. Gets 409 `quorum_too_large` if the quorum exceeds the seats that have an unrevoked member |
 | | `POST /years/:year/close` | `accounts`?, or no body. Ends the year (see below) |
 | Finance officer | `PUT /funds/:code`, `/departments/:code` | `name` |
 | | `PUT ACCOUNT`, `DELETE ACCOUNT` | `name`, `fund`, `department`, `appropriation`. For a draft, though an open year can get a new account with 0 |
@@ -79,7 +79,7 @@ Send an `Idempotency-Key` header with a write, and a retry within a day won't do
 | Department head | `POST /years/:year/transfers` | `from`, `to`, `amount`, `reason` |
 | | `POST /transfers/:id/withdraw` | Withdraws a pending request. One that has a ballot gets 409 `already_voted` |
 | | `POST /transfers/:id/reversal` | `reason`. Requests that the money they received go back |
-| Clerk | `PUT /transfers/:id/attendance` | `present`, the members' ids. It has to list everyone who has voted, or gets 409 `already_voted` |
+| Clerk | `PUT /transfers/:id/attendance` | `present`, the members' ids. It has to list everyone who has voted, or gets 409 `already_voted`. Then it may get 409 `same_seat` or `too_many` (see below) |
 | | `POST /transfers/:id/close` | Closes the vote, and applies the transfer if it passed. Gets 409 `no_quorum`, or else `ballots_outstanding` if it's failing and those who haven't voted could pass it |
 | Council member | `PUT /transfers/:id/ballot` | `choice`: `yes`, `no` or `abstain` |
 | Anyone signed in | `GET /years/:year/budget` | Funds, departments and accounts, with their totals |
@@ -101,6 +101,20 @@ don't change, and whatever is released from the contract goes to the restriction
 422 `unknown_hold` if that isn't one of the account's commitments, then 409 `already_restricted`, then
 422 `wrong_amount`.
 
+## Seats and roll calls
+
+A new council member begins a seat, unless `succeeds` is the id of another member, revoked or not.
+They then share that member's seat, with everyone else who shares it. Their listing shows `succeeds`,
+which never changes. It gets 400 on any other role, and 422 `not_a_member` if it names no council member.
+
+An attendance that lists two people of one seat gets 409 `same_seat`. Whoever has voted stays present,
+so their ballot stands for their seat. **This relies on the administrator naming whom a member
+succeeds.** A replacement who is added without `succeeds` has a new seat, and a vote of their own. To
+correct that before they vote, revoke them and add them again under a new id.
+
+Once a vote has 100 roll calls, an attendance gets 409 `too_many`, after its other refusals. The
+exception is when closing would get `no_quorum`, and this attendance gives the vote a quorum.
+
 ## Refunds
 
 A refund is an entry of its own, and lowers the account's `spent`. Its expenditure keeps its `amount`,
@@ -121,6 +135,7 @@ A close is one change. Its pending requests expire, and its holds are carried in
   old one's id.
 - Holds go to the account with the same code, which is created with `adopted` 0 if it's missing.
   `{"accounts": {"old-code": "new-code"}}` sends them to another existing account in the same fund.
+  They go to another department only if their old account is named there, even with its own code.
 - The closed year's balances show `carried_out`, and the next year's `appropriation` rises by
   `carried_in`. Free money isn't carried.
 - A release that would make carried money free adds it to `lapsed`, and lowers the `appropriation`.
@@ -136,6 +151,7 @@ accounts or transfers at fault.
 | 422 `unknown_account` | A code in `accounts` isn't in its year |
 | 409 `over_restricted` | Older restrictions make an account's spent, committed and restricted exceed its appropriation |
 | 409 `wrong_fund` | A hold would change funds |
+| 409 `wrong_department` | A hold would change departments, and its old account isn't named in `accounts` |
 | 409 `too_many` | The next year would have over 20,000 accounts |
 
 Closing 20,000 accounts with two holds each, all with the longest descriptions, takes about 4 s while
@@ -143,6 +159,14 @@ other writes wait, and takes the server's memory from 0.5 GB to 1.4 GB. A close 
 is a little over 100,000 holds or expiring requests of that size. It may also use 4 GiB of memory and
 60 s of CPU time. Past one of those limits it changes nothing, and gets 413, or 422 for the time. Its
 body can have 4 MiB, which is enough to name every account.
+
+Other writes wait for a close however long it takes, up to its limit of five minutes. One of 450,000
+short commitments takes 10 to 20 s. Reads go on meanwhile, unless very many writes are waiting.
+
+One thing can still cut in: the store forgets each `Idempotency-Key` a day after its write. If it does
+that during a close that takes over 10 s, the close may get 503 `unavailable`, and changes nothing.
+Send it again. If that keeps happening, close the year at a time of day when nobody sent a key the day
+before.
 
 ## What's proved, and what's tested
 
@@ -193,11 +217,15 @@ proof counts that contract as being under it.
 - A reversal is for an applied transfer's amount, between the same accounts in the other direction.
   A transfer has at most one that's pending or applied.
 - Only the administrator changes people and years.
+- A successor is a council member, and shares the seat of the member they succeed. Nobody's seat changes.
+- A year opens only if at least as many seats as its quorum have an unrevoked member.
 
 ### Votes
 
 - A vote is decided only if a quorum is present, each of whom is a current member or has a ballot. It
   passes exactly when the city's majority of them voted yes, and never on a tie or a minority.
+- No two people who are present at a vote share a seat, so no seat counts twice toward its quorum or
+  its majority.
 - A transfer that passes is applied, unless its money is no longer free.
 - No ballot is removed, and a member who has one stays present, so a vote that closes counts them all.
   A request that has a ballot ends only by its vote.
@@ -206,6 +234,7 @@ proof counts that contract as being under it.
   nobody to its attendance, and drops just those who have left the council without voting.
 - Each change that the clerk makes to an open vote's attendance adds a roll call, with that list, the
   clerk and the time. No roll call is changed or removed.
+- A vote gets a roll call past its hundredth only if it lacked a quorum, and that one gives it one.
 
 ### Carrying money into the next year
 
@@ -221,6 +250,10 @@ That a year's close leaves nothing behind isn't proved, but is checked on every 
 money remaining is carried exactly once, each account's `carried_out` is all of its committed and
 restricted money, and no request stays pending.
 
+It's proved of the code that carries holds, but not checked as the server runs, that a hold changes
+departments only if its account is among the names that the code is given. Reading those from the
+close's body is only tested.
+
 ### Replies, and where the proofs stop
 
 These are proved of the values that replies are made from:
@@ -231,22 +264,23 @@ These are proved of the values that replies are made from:
 - A person's listing is the same whatever their token is. That `is_active` rightly says whether they
   have one is only tested.
 
-The proofs stop at the saved data and those values. They trust the store, the HTTP and JSON
-libraries, and sign-in to say who is calling and whether that's the administrator. They can't tell
-whether the clerk's attendance or finance's records are true, so a mistaken refund or release can free
-money that's then transferred. The majority is of those present, so marking absent or revoking a member
-who hasn't voted can still change a vote's result.
+The proofs stop at the saved data and those values. They trust the store, the HTTP and JSON libraries,
+and sign-in to say who is calling and whether that's the administrator. They can't tell whether the
+clerk's attendance, the administrator's successions or finance's records are true, so a mistaken refund
+or release can free money that's then transferred. The majority is of those present, so marking absent
+or revoking a member who hasn't voted can still change a vote's result.
 
 The rest is only tested:
 
 - That fair requests are accepted, and what's recorded is what was sent, or copied from last year.
 - Which refusal a close gets, what it names, and which account each hold goes to.
 - That a route replies with the transfer that was asked for, and all the other figures and fields.
-- That the votes and restrictions which earlier versions saved are read as NOTES.md says.
+- That the people, years, votes and restrictions which earlier versions saved are read as NOTES.md says.
+- That a vote at its limit of roll calls can close, and that other writes wait for a year's close.
 - Sign-in, retries, and that no other reply depends on anyone's token.
 
-The tests include callers who act at the same time, crashes and disk faults, every route as every
-role, changes that break each rule on purpose, and the built server with 20,000 accounts, 40,000
-holds and 1,000 council members. They also compare the server with a plain model (src/model.tests), to
-the cent, over two years with different policies, every kind of hold, refund and decision, members who
-leave and return, and holds that are carried twice.
+The tests include callers who act at the same time, crashes and disk faults, every route as every role,
+changes that break each rule on purpose, and the built server with 20,000 accounts, 40,000 holds, 1,000
+council members and a close that's held up for over 10 s. They also compare the server with a plain
+model (src/model.tests), to the cent, over two years with different policies, every kind of hold, refund
+and decision, members who leave, return and succeed each other, and holds that are carried twice.
