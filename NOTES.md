@@ -1,12 +1,5 @@
 # Notes
 
-## Open questions about the spec
-Each has the answer that the program gives today.
-
-- **After 100 roll calls, should the clerk still be able to mark absent a member who hasn't voted?**
-  Not if the vote has a quorum. So if that member's ballot could pass it, closing gets
-  `ballots_outstanding` until they vote, or the administrator revokes them. Nor can a latecomer join.
-
 ## Rules that must always hold
 1. Money that's spent, committed to a contract or restricted by law never moves, even if it was
    still free when the transfer was requested. Only a recorded release frees it, or the refund of an
@@ -63,6 +56,9 @@ Each has the answer that the program gives today.
   ballot, which counts toward the quorum and has the effect of a no.
 - A vote can close before everyone has voted, if it has passed or their ballots couldn't pass it. The
   clerk can take a member who hasn't voted off the attendance, within the limit on roll calls.
+- After 100 roll calls, a vote that has a quorum keeps its attendance. Nobody can join it or be marked
+  absent. So if a silent member's ballot could pass it, closing gets `ballots_outstanding` until they
+  vote, or the administrator revokes them.
 - A majority has to be a share that a tie doesn't reach and a unanimous vote does.
 - `unfunded` is final, even if the hold that caused it is then released.
 - A reversal is for the whole amount, and is requested by the department that received it. It's
@@ -85,7 +81,8 @@ Each has the answer that the program gives today.
 - Every code in a close's `accounts` has to be in its year before the close, even if there's nothing
   to carry. An account with nothing to carry isn't created in the next year, and can't get
   `wrong_fund` or `wrong_department`.
-- Carried holds are listed in their old order, except that a restriction's contracts follow it.
+- Holds that are carried into one account from several are grouped by their old codes, in the order of
+  those codes. Each group keeps its old order, except that a restriction's contracts follow it.
 - A person has one role, for good. Someone who changes jobs gets a new id, and ids are never reused.
   A new token lets a revoked person back in.
 - One amount is at most $100 billion, a year has at most 20,000 accounts, and an attendance lists at
