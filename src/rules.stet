@@ -10,10 +10,10 @@ pub State is saved_state.Stored {
   fn rules(before: State, after: State, edit tx: Tx) {
     // A new table won't compile until it's listed here. Give it a rule.
     State {
-      people,
-      funds,
-      departments,
-      years,
+      people: _,
+      funds: _,
+      departments: _,
+      years: _,
       accounts: _,
       holds: _,
       entries: _,
@@ -21,43 +21,8 @@ pub State is saved_state.Stored {
       yearly_totals: _,
     } = after
 
-    by_admin = people.all_changes(before.people, (_, _, _) => tx.role == admin_role)
-      and years.all_changes(before.years, (_, _, _) => tx.role == admin_role)
-    kept_by_admin = tx.keeps_rule("only the administrator changes people and years", by_admin)
-    proved require kept_by_admin
-
-    kept_people =
-      tx.keeps_rule("an id always means the same person and role", keeps_people(before, after))
-    proved require kept_people
-
-    kept_successions =
-      tx.keeps_rule("a successor shares their predecessor's seat", inherits_seats(before, after))
-    proved require kept_successions
-
-    is_finance = before.role_of(tx.user_id) == :finance_officer
-    by_finance = funds.all_changes(before.funds, (_, _, now) => is_finance and now is not none)
-      and departments.all_changes(before.departments, (_, _, now) => is_finance and now is not none)
-    kept_by_finance =
-      tx.keeps_rule("only finance names a fund or a department, and none is removed", by_finance)
-    proved require kept_by_finance
-
-    kept_years = tx.keeps_rule(
-      "an adopted year keeps its policy, and never goes back",
-      keeps_years(before, after),
-    )
-    proved require kept_years
-
-    kept_quorums = tx.keeps_rule(
-      "a year opens only with a quorum that its council can meet",
-      quorums_can_meet(before, after),
-    )
-    proved require kept_quorums
-
-    kept_adopted = tx.keeps_rule(
-      "only finance enters the budget, and it is fixed once adopted",
-      keeps_adopted_budget(before, after, is_finance),
-    )
-    proved require kept_adopted
+    check_people_rules(before, after, edit tx)
+    check_budget_rules(before, after, edit tx)
 
     kept_books = tx.keeps_rule(
       "only finance keeps the books, and no record is lost",
@@ -288,59 +253,8 @@ pub State is saved_state.Stored {
   }
 }
 
-// Records name people by id, so this also keeps anyone from approving their own request.
-fn keeps_people(before: State, after: State) -> Bool {
-  after.people.all_changes(before.people, (_, was, now) => {
-    earlier = was else return true
-    now is some(later) and later == Person { ..earlier, token_hash: later.token_hash }
-  })
-}
-
-fn inherits_seats(before: State, after: State) -> Bool {
-  after.people.all_changes(before.people, (id, was, now) => {
-    (none, some(added)) = (was, now) else return true
-    predecessor = added.succession?.predecessor else return after.seat_of(id) == id
-    added.role is :council_member
-      and before.people.get(predecessor)?.role == :council_member
-      and after.seat_of(id) == after.seat_of(predecessor)
-  })
-}
-
-fn keeps_years(before: State, after: State) -> Bool {
-  after.years.all_changes(before.years, (_, was, now) => {
-    later = now else return false
-    earlier = was else return later.phase is :draft
-    match earlier.phase {
-      :draft => true
-      :open => later.phase is not :draft and later.policy == earlier.policy
-      :closed => later == earlier
-    }
-  })
-}
-
-fn quorums_can_meet(before: State, after: State) -> Bool {
-  after.years.all_changes(before.years, (_, was, now) => {
-    year = now else return true
-    year.phase is :draft or was?.phase != :draft or year.policy.quorum <= after.filled_seats().size
-  })
-}
-
 fn closes(before: State, after: State, year: Int) -> Bool {
   before.years.get(year)?.phase == :open and after.years.get(year)?.phase == :closed
-}
-
-fn keeps_adopted_budget(before: State, after: State, is_finance: Bool) -> Bool {
-  after.accounts.all_changes(before.accounts, ((year, _), was, now) => {
-    match (before.years.get(year)?.phase, was, now) {
-      (some(:draft), _, _) => is_finance
-      (some(:open), none, some(added)) =>
-        added.adopted == 0 and (is_finance or closes(before, after, year - 1))
-      (some(:open), some(earlier), some(later)) => later.adopted == earlier.adopted
-        and later.fund == earlier.fund
-        and later.department == earlier.department
-      else => false
-    }
-  })
 }
 
 fn is_true_stamp(stamp: Stamp, tx: Tx) -> Bool { stamp.by == tx.user_id and stamp.at == tx.now }

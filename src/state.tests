@@ -46,92 +46,8 @@ fn broken_rule(before: State, user_id: Str, make_edit: fn(edit State)) -> Text {
   tx.broken_rule.map(rule => "{rule.text()}") else ""
 }
 
-test "only the administrator changes people and years" {
-  city = small_city()
-  expect broken_rule(city, "ADMIN", state => state.people.put("cleo", person(:clerk, "9"))) == ""
-  expect broken_rule(city, "fay", state => state.people.put("cleo", person(:clerk, "9")))
-    == "only the administrator changes people and years"
-  expect broken_rule(city, "fay", state => state.years.put(2028, year_in(:open)))
-    == "only the administrator changes people and years"
-}
-
-test "an id always means the same person and role" {
-  (city, rule) = (small_city(), "an id always means the same person and role")
-  expect broken_rule(city, "ADMIN", state => state.people.remove("cleo")) == rule
-  expect broken_rule(city, "ADMIN", state => state.people.put("fay", person(:clerk, "1"))) == rule
-}
-
 fn successor_of(predecessor: Str, seat: Str, role: Role = :council_member) -> Person {
   Person { ..person(role, "after {predecessor}"), succession: Succession { predecessor, seat } }
-}
-
-test "a successor shares their predecessor's seat, for good" {
-  var city = small_city()
-  city.people.insert("m4", successor_of("m0", "m0"))
-  expect broken_rule(city, "ADMIN", state => state.people.put("m5", successor_of("m4", "m0"))) == ""
-  expect broken_rule(city, "ADMIN", state => state.people.put("m4", successor_of("m1", "m1")))
-    == "an id always means the same person and role"
-
-  askew = each(
-    successor_of("m4", "m4"),
-    successor_of("m4", "m0", :clerk),
-    successor_of("cleo", "cleo"),
-    successor_of("m5", "m5"),
-  )
-
-  expect broken_rule(city, "ADMIN", state => state.people.put("m5", askew))
-    == "a successor shares their predecessor's seat"
-}
-
-test "only finance names a fund or a department, and none is removed" {
-  (city, rule) = (small_city(), "only finance names a fund or a department, and none is removed")
-  expect broken_rule(city, "fay", state => state.funds.put("gas", Fund { name: "Gas" })) == ""
-  expect broken_rule(city, "cleo", state => state.funds.put("gas", Fund { name: "Gas" })) == rule
-  expect broken_rule(city, "fay", state => state.departments.remove("parks")) == rule
-}
-
-test "an adopted year keeps its policy, and never goes back" {
-  (city, rule) = (small_city(), "an adopted year keeps its policy, and never goes back")
-  expect broken_rule(city, "ADMIN", state => state.years.put(2028, year_in(:draft, 5))) == ""
-  expect broken_rule(city, "ADMIN", state => state.years.put(2027, year_in(:open, 5))) == rule
-  expect broken_rule(city, "ADMIN", state => state.years.put(2027, year_in(:draft))) == rule
-  expect broken_rule(city, "ADMIN", state => state.years.put(2026, year_in(:open))) == rule
-  expect broken_rule(city, "ADMIN", state => state.years.remove(2027)) == rule
-  expect broken_rule(city, "ADMIN", state => state.years.put(2029, year_in(:open))) == rule
-}
-
-test "a year opens only with a quorum that its council can meet" {
-  rule = "a year opens only with a quorum that its council can meet"
-  var city = small_city()
-  _ = city.people.update("m3", member => member.token_hash = none)
-  expect broken_rule(city, "ADMIN", state => state.years.put(2028, year_in(:open))) == ""
-
-  _ = city.people.update("m2", member => member.token_hash = none)
-  city.people.insert("m4", successor_of("m0", "m0"))
-  expect broken_rule(city, "ADMIN", state => state.years.put(2028, year_in(:open))) == rule
-  expect broken_rule(city, "ADMIN", state => state.years.put(2027, year_in(:closed))) == ""
-
-  city.people.insert("m5", successor_of("m2", "m2"))
-  expect broken_rule(city, "ADMIN", state => state.years.put(2028, year_in(:open))) == ""
-}
-
-test "only finance enters the budget, and it is fixed once adopted" {
-  (city, rule) = (small_city(), "only finance enters the budget, and it is fixed once adopted")
-  (larger, moved) = (account_of("police", 2000), account_of("parks", 1000))
-  expect broken_rule(city, "fay", state => state.accounts.put((2028, "fleet"), larger)) == ""
-  expect broken_rule(city, "cleo", state => state.accounts.put((2028, "fleet"), larger)) == rule
-
-  (empty, regrouped) =
-    (account_of("police", 0), Account { ..account_of("police", 1000), fund: "gas" })
-  expect broken_rule(city, "fay", state => state.accounts.put((2027, "new"), empty)) == ""
-  expect broken_rule(city, "cleo", state => state.accounts.put((2027, "new"), empty)) == rule
-
-  year = each(2026, 2027)
-  expect broken_rule(city, "fay", state => state.accounts.put((year, "fleet"), larger)) == rule
-  expect broken_rule(city, "fay", state => state.accounts.put((year, "fleet"), moved)) == rule
-  expect broken_rule(city, "fay", state => state.accounts.put((year, "fleet"), regrouped)) == rule
-  expect broken_rule(city, "fay", state => state.accounts.put((year, "new"), larger)) == rule
-  expect broken_rule(city, "fay", state => state.accounts.remove((year, "fleet"))) == rule
 }
 
 const fleet: AccountKey = (2027, "fleet")
