@@ -21,42 +21,14 @@ pub State is saved_state.Stored {
       yearly_totals: _,
     } = after
 
+    is_close = closes_a_year(before, after)
     check_people_rules(before, after, edit tx)
     check_budget_rules(before, after, edit tx)
+    check_book_rules(before, after, edit tx)
+    check_refund_rules(before, after, edit tx)
+    check_restriction_rules(before, after, edit tx, is_close)
+    check_hold_rules(before, after, edit tx, is_close)
 
-    kept_books = tx.keeps_rule(
-      "only finance keeps the books, and no record is lost",
-      keeps_books(before, after, tx),
-    )
-    proved require kept_books
-
-    tx.guard_rule("an account's figures add up its records", books_add_up(before, after))
-
-    kept_links = tx.keeps_rule(
-      "a record draws only on a hold in its own account",
-      draws_on_own_holds(before, after),
-    )
-    proved require kept_links
-
-    kept_refunds = tx.keeps_rule(
-      "an expenditure's refunds are in its account, and never add up to more than its amount",
-      refunds_fit(before, after),
-    )
-    proved require kept_refunds
-
-    kept_sources =
-      tx.keeps_rule("a refund goes back where its money came from", refunds_go_back(before, after))
-    proved require kept_sources
-
-    kept_kinds = tx.keeps_rule(
-      "a hold keeps its kind, except that a new restriction may cover an unrestricted contract",
-      keeps_kinds(before, after),
-    )
-    proved require kept_kinds
-
-    // A close only adds carried holds, which bring their own money. These rules say exactly what
-    // those are, in place of the three below that are about how finance uses an account's money.
-    is_close = closes_a_year(before, after)
     kept_carried = tx.keeps_rule(
       "a close changes holds only by carrying them as they are, and nothing else carries one",
       carries_holds_as_they_are(before, after, is_close),
@@ -73,18 +45,6 @@ pub State is saved_state.Stored {
 
     // This one isn't proved, since it depends on rows that the change doesn't touch.
     tx.guard_rule("a close leaves nothing behind", leaves_nothing_behind(before, after))
-
-    kept_remains = tx.keeps_rule(
-      "what remains of a hold changes by exactly its records",
-      is_close or holds_add_up(before, after),
-    )
-    proved require kept_remains
-
-    kept_tied = tx.keeps_rule(
-      "only a release frees held money, and a canceled contract's restricted money stays restricted",
-      frees_only_released_money(before, after),
-    )
-    proved require kept_tied
 
     kept_marks = tx.keeps_rule(
       "money is marked as carried just if it is, whichever hold it comes under",
@@ -103,12 +63,6 @@ pub State is saved_state.Stored {
       lapses_add_up(before, after),
     )
     proved require kept_lapsed
-
-    kept_cover = tx.keeps_rule(
-      "only free money is newly spent, committed or restricted",
-      uses_only_free_money(before, after),
-    )
-    proved require kept_cover
 
     kept_requests = tx.keeps_rule(
       "only a department's head asks to move its money",
@@ -133,18 +87,6 @@ pub State is saved_state.Stored {
       protects_money(before, after),
     )
     proved require kept_protected
-
-    kept_laws = tx.keeps_rule(
-      "money isn't restricted once it's spent, or twice",
-      is_close or restricts_money_once(before, after),
-    )
-    proved require kept_laws
-
-    kept_purposes = tx.keeps_rule(
-      "a restriction never uses another's money",
-      is_close or spares_other_restrictions(before, after),
-    )
-    proved require kept_purposes
 
     tx.guard_rule(
       "money moves by exactly the transfers that are applied",
@@ -259,232 +201,7 @@ fn closes(before: State, after: State, year: Int) -> Bool {
 
 fn is_true_stamp(stamp: Stamp, tx: Tx) -> Bool { stamp.by == tx.user_id and stamp.at == tx.now }
 
-fn keeps_books(before: State, after: State, tx: Tx) -> Bool {
-  holds = after.holds.all_changes(before.holds, (_, was, now) => {
-    later = now else return false
-    is_true_record = match was {
-      some(earlier) => later == Hold { ..earlier, kind: later.kind, remaining: later.remaining }
-      none => is_true_stamp(later.recorded, tx) and later.has_own_money
-    }
-
-    is_carried = was is none and later.carried_from is not none
-    is_true_record and (is_carried or may_keep_books(before, tx, later.account))
-  })
-
-  entries = after.entries.all_changes(before.entries, (_, was, now) => {
-    added = now else return false
-    was is none and is_true_stamp(added.recorded, tx) and may_keep_books(before, tx, added.account)
-  })
-
-  holds and entries
-}
-
-fn may_keep_books(before: State, tx: Tx, account: AccountKey) -> Bool {
-  before.role_of(tx.user_id) == :finance_officer and before.years.get(account.0)?.phase == :open
-}
-
-fn cents_spent(entry: Entry) -> Int {
-  match entry.kind {
-    :expenditure => entry.amount.units
-    :release => 0
-    :refund(_) => -entry.amount.units
-  }
-}
-
-fn books_add_up(before: State, after: State) -> Bool {
-  committed = after.holds.totals_match(
-    before.holds,
-    key: hold => hold.account,
-    amount: hold => if hold.kind is :commitment(_) { hold.remaining.units } else { 0 },
-    totals: after.accounts,
-    totals_before: before.accounts,
-    total: account => account.committed.units,
-  )
-
-  restricted = after.holds.totals_match(
-    before.holds,
-    key: hold => hold.account,
-    amount: hold => if hold.kind is :restriction { hold.remaining.units } else { 0 },
-    totals: after.accounts,
-    totals_before: before.accounts,
-    total: account => account.restricted.units,
-  )
-
-  spent = after.entries.totals_match(
-    before.entries,
-    key: entry => entry.account,
-    amount: cents_spent,
-    totals: after.accounts,
-    totals_before: before.accounts,
-    total: account => account.spent.units,
-  )
-
-  committed and restricted and spent
-}
-
-fn draws_on_own_holds(before: State, after: State) -> Bool {
-  commitments = after.holds.all_changes(before.holds, (_, was, now) => {
-    (none, some(added)) = (was, now) else return true
-    :commitment(some(id)) = added.kind else return true
-    after.holds.get(id) is some(source)
-      and source.kind is :restriction
-      and source.account == added.account
-  })
-
-  entries = after.entries.all_changes(before.entries, (_, _, now) => {
-    entry = now else return true
-    id = entry.hold else return entry.kind is not :release
-    after.holds.get(id)?.account == entry.account
-  })
-
-  commitments and entries
-}
-
-fn refunds_fit(before: State, after: State) -> Bool {
-  after.entries.all_changes(before.entries, (_, _, now) => {
-    refund = now else return true
-    :refund(id) = refund.kind else return true
-    added = after.entries.total_change(before.entries, entry => {
-      if entry.kind is :refund(other) and other == id { entry.amount.units } else { 0 }
-    })
-
-    before.entries.get(id) is some(paid)
-      and paid.kind is :expenditure
-      and paid.account == refund.account
-      and before.refunded(id).units + added <= paid.amount.units
-  })
-}
-
-fn refunds_go_back(before: State, after: State) -> Bool {
-  after.entries.all_changes(before.entries, (_, _, now) => {
-    refund = now else return true
-    :refund(id) = refund.kind else return true
-    source = before.entries.get(id)?.hold else return refund.hold is none
-    refilled = refund.hold else return false
-    if not is_restricted_since(before, source, id) { return refilled == source }
-    not before.holds.has(refilled)
-      and before.holds.get(source) is some(contract)
-      and after.holds.get(refilled) is some(added)
-      and added.kind is :commitment(none)
-      and added.description == contract.description
-      and added.has_carried_money == contract.has_carried_money
-      and added.amount.units == cents_refunded_to(before, after, refilled)
-  })
-}
-
-// Whether this contract came under its restriction after that entry was recorded.
-fn is_restricted_since(state: State, contract: Str, entry: Str) -> Bool {
-  restriction_behind(state, contract) is some(id)
-    and state.holds.get(id)?.has_own_money == true
-    and entry < id
-}
-
-fn cents_refunded_to(before: State, after: State, hold: Str) -> i128 {
-  after.entries.total_change(before.entries, entry => {
-    if entry.kind is :refund(_) and entry.hold == hold { entry.amount.units } else { 0 }
-  })
-}
-
-fn keeps_kinds(before: State, after: State) -> Bool {
-  after.holds.all_changes(before.holds, (_, was, now) => {
-    (some(earlier), some(later)) = (was, now) else return true
-    if later.kind == earlier.kind { return true }
-    (:commitment(none), :commitment(some(id))) = (earlier.kind, later.kind) else return false
-    not before.holds.has(id)
-      and after.holds.get(id) is some(law)
-      and law.kind is :restriction
-      and law.account == later.account
-      and law.amount == later.remaining
-  })
-}
-
-// The id of the restriction that this hold was made from, if it's that kind of commitment.
-fn restriction_behind(state: State, hold: Text?) -> Text? {
-  :commitment(restriction) = (try state.holds.get(try hold)).kind else return none
-  restriction
-}
-
-// A new record may name a hold that the change left alone, so those holds are checked too.
-fn holds_add_up(before: State, after: State) -> Bool {
-  holds = after.holds.all_changes(before.holds, (id, _, now) => {
-    if not hold_adds_up(before, after, id) { return false }
-    some(:commitment(some(restriction))) = now?.kind else return true
-    hold_adds_up(before, after, restriction)
-  })
-
-  entries = after.entries.all_changes(before.entries, (_, _, now) => {
-    id = now?.hold else return true
-    hold_adds_up(before, after, id)
-  })
-
-  holds and entries
-}
-
-fn cents_gone(state: State, id: Str) -> Int {
-  hold = state.holds.get(id) else return 0
-  hold.amount.units - hold.remaining.units
-}
-
-// A hold loses what's paid or released from it. A restriction also loses what its commitments hold
-// or have paid. What remains is never negative, so no more than its amount is ever spent under it.
-// A refund counts as a negative payment, unless it's what a new hold starts with.
-fn hold_adds_up(before: State, after: State, id: Str) -> Bool {
-  entered = after.entries.total_change(before.entries, entry => {
-    if entry.hold != id or (entry.kind is :refund(_) and not before.holds.has(id)) { return 0 }
-    if entry.kind is :release { entry.amount.units } else { cents_spent(entry) }
-  })
-
-  committed = after.holds.total_change(before.holds, hold => {
-    if hold.kind is :commitment(some(source)) and source == id { hold.remaining.units } else { 0 }
-  })
-
-  paid = after.entries.total_change(before.entries, entry => {
-    if restriction_behind(after, entry.hold) == id { cents_spent(entry) } else { 0 }
-  })
-
-  cents_gone(after, id) - cents_gone(before, id) == entered + committed + paid
-}
-
 fn tied_up(account: Account) -> Dollars { account.spent + account.committed + account.restricted }
-
-// What this change refunds of the account's expenditures that named no hold.
-fn free_cents_refunded(before: State, after: State, key: AccountKey) -> i128 {
-  after.entries.total_change(before.entries, entry => {
-    counts = entry.account == key
-      and entry.kind is :refund(id)
-      and before.entries.get(id) is some(paid)
-      and paid.hold is none
-    if counts { entry.amount.units } else { 0 }
-  })
-}
-
-// This is the harm that the rules about holds are there to prevent, seen from the account.
-fn frees_only_released_money(before: State, after: State) -> Bool {
-  after.accounts.all_changes(before.accounts, (key, was, now) => {
-    (some(earlier), some(later)) = (was, now) else return true
-    freed = after.entries.total_change(before.entries, entry => {
-      is_freeing = entry.kind is :release
-        and entry.account == key
-        and entry.hold is some(id)
-        and after.holds.get(id)?.kind is some(:restriction | :commitment(none))
-      if is_freeing { entry.amount.units } else { 0 }
-    })
-
-    tied_up(earlier).units - tied_up(later).units <= freed + free_cents_refunded(before, after, key)
-  })
-}
-
-// Paying a commitment or using a restriction leaves as much tied up as before. Carried money comes
-// already tied up, even to an account whose older restrictions claim more than it has.
-fn uses_only_free_money(before: State, after: State) -> Bool {
-  after.accounts.all_changes(before.accounts, (_, was, now) => {
-    (some(earlier), some(later)) = (was, now) else return true
-    used = later.spent + later.committed
-    carried = later.carried_in - earlier.carried_in
-    used <= max(earlier.spent + earlier.committed + carried, later.appropriation())
-      and tied_up(later) <= max(tied_up(earlier) + carried, later.appropriation())
-  })
-}
 
 fn is_head_of(before: State, id: Str, department: Str) -> Bool {
   before.role_of(id) == :department_head and before.people.get(id)?.department == department
@@ -537,36 +254,6 @@ fn protects_money(before: State, after: State) -> Bool {
     lapsed = later.lapsed - earlier.lapsed
     later.appropriation() + lapsed
       >= min(earlier.appropriation(), max(tied_up(earlier), tied_up(later) + lapsed))
-  })
-}
-
-// Money is still under its law while it's committed, since it goes back if the contract is
-// canceled. A carried contract counts too, since older restrictions can't be covering it. A refund
-// may put back what it takes out of `spent`, even if older restrictions already claim too much.
-fn restricts_money_once(before: State, after: State) -> Bool {
-  after.accounts.all_changes(before.accounts, (key, was, now) => {
-    account = now else return true
-    added = after.holds.total_change(before.holds, hold => {
-      is_earmarked = hold.kind is not :commitment(none) or hold.has_carried_money
-      if hold.account == key and is_earmarked { hold.remaining.units } else { 0 }
-    })
-
-    refunded = max((was?.spent else 0) - account.spent, 0)
-    added <= refunded.units
-      or before.earmarked(key).units + added <= account.appropriation().units - account.spent.units
-  })
-}
-
-// An older restriction may cover committed money, so not all that remains of it is there to use.
-fn spares_other_restrictions(before: State, after: State) -> Bool {
-  after.holds.all_changes(before.holds, (id, _, now) => {
-    hold = now else return true
-    if hold.kind is not :restriction { return true }
-    (some(earlier), some(later)) =
-      (before.accounts.get(hold.account), after.accounts.get(hold.account)) else return true
-    used = later.spent + later.committed
-    used <= earlier.spent + earlier.committed
-      or used + before.restricted_ahead_of(hold.account, id) <= later.appropriation()
   })
 }
 

@@ -74,49 +74,6 @@ fn commit(edit state: State, amount: values.PositiveAmount, by: Str = "fay") {
   _ = state.accounts.update(fleet, account => account.committed += amount)
 }
 
-test "only finance keeps the books, and no record is lost" {
-  rule = "only finance keeps the books, and no record is lost"
-  var city = small_city()
-  expect broken_rule(city, "fay", state => commit(edit state, 5)) == ""
-  expect broken_rule(city, "cleo", state => commit(edit state, 5, "cleo")) == rule
-  expect broken_rule(city, "fay", state => commit(edit state, 5, "cleo")) == rule
-  expect broken_rule(city, "fay", state => {
-    put_hold(edit state, "law", :restriction, 5)
-    _ = state.holds.update("law", hold => hold.has_own_money = false)
-  }) == rule
-
-  commit(edit city, 5)
-  expect broken_rule(city, "fay", state => state.holds.remove("hold")) == rule
-  expect broken_rule(city, "fay", state => {
-    _ = state.holds.update("hold", hold => hold.description = "Something else")
-  }) == rule
-
-  expect broken_rule(city, "cleo", state => {
-    spend(edit state, 5)
-    _ = state.entries.update("entry", entry => entry.recorded = stamp("cleo"))
-  }) == rule
-
-  spend(edit city, 5)
-  expect broken_rule(city, "fay", state => {
-    _ = state.entries.update("entry", entry => entry.description = "Something else")
-  }) == rule
-}
-
-test "a closed year gets no new records or decisions" {
-  var city = city_asked_for(5)
-  city.years.put(2027, year_in(:closed))
-  expect broken_rule(city, "fay", state => add_hold(edit state, :restriction, 5, "fay"))
-    == "only finance keeps the books, and no record is lost"
-  expect broken_rule(city, "fay", state => decide(edit state, :rejected, "fay"))
-    == "a transfer's terms are fixed, and it's decided once"
-}
-
-test "an account's figures add up its records" {
-  kind: account.HoldKind = each(:commitment(none), :restriction)
-  expect broken_rule(small_city(), "fay", state => add_hold(edit state, kind, 5, "fay"))
-    == "an account's figures add up its records"
-}
-
 // Adds an entry to the fleet account, and doesn't touch its hold.
 fn enter(
   edit state: State,
@@ -134,40 +91,6 @@ fn enter(
 
 fn spend(edit state: State, amount: values.PositiveAmount) {
   enter(edit state, :expenditure, none, amount)
-}
-
-test "spending can't be taken back without a refund" {
-  var city = small_city()
-  spend(edit city, 5)
-  expect broken_rule(city, "fay", state => state.entries.remove("entry"))
-    == "only finance keeps the books, and no record is lost"
-  expect broken_rule(city, "fay", state => state.accounts.put(fleet, account_of("police", 1000)))
-    == "an account's figures add up its records"
-}
-
-test "only free money is newly spent, committed or restricted" {
-  rule = "only free money is newly spent, committed or restricted"
-  var city = small_city()
-  expect broken_rule(city, "fay", state => commit(edit state, 1000.01)) == rule
-
-  add_hold(edit city, :restriction, 900, "fay")
-  _ = city.accounts.update(fleet, account => account.restricted = 900)
-  expect broken_rule(city, "fay", state => spend(edit state, 100)) == ""
-  expect broken_rule(city, "fay", state => spend(edit state, 100.01)) == rule
-
-  // Of this account's $1,000, $200 is committed and $200 is restricted.
-  held = city_with_holds()
-  expect broken_rule(held, "fay", state => put_hold(edit state, "new", :restriction, 600)) == ""
-  expect broken_rule(held, "fay", state => put_hold(edit state, "new", :restriction, 600.01))
-    == rule
-
-  // The restriction also covers a commitment, which leaves $400 of it to use.
-  put_hold(edit city, "contract", :commitment(none), 600)
-  amount: values.PositiveAmount = each(400, 400.01)
-  expect broken_rule(city, "fay", state => {
-    enter(edit state, :expenditure, "hold", amount)
-    adjust(edit state, "hold", -amount)
-  }) == if amount == 400 { "" } else { rule }
 }
 
 // Changes what remains of a hold on the fleet account, and the account's figure with it.
@@ -200,122 +123,13 @@ fn city_with_holds() -> State {
   city
 }
 
-test "a record draws only on a hold in its own account" {
-  rule = "a record draws only on a hold in its own account"
-  var city = city_with_holds()
-  expect broken_rule(city, "fay", state => enter(edit state, :release, none, 5)) == rule
-
-  law = city.holds.get("law") else panic("it was just added")
-  city.holds.insert("theirs", Hold { ..law, account: (2027, "trails") })
-  for id in ["theirs", "missing"] {
-    expect broken_rule(city, "fay", state => enter(edit state, :expenditure, id, 5)) == rule
-  }
-
-  for id in ["theirs", "missing", "contract"] {
-    expect broken_rule(city, "fay", state => put_hold(edit state, "new", :commitment(id), 5))
-      == rule
-  }
-}
-
 const remains_rule = "what remains of a hold changes by exactly its records"
-
-test "a hold doesn't change without a record, even if its account's figures still add up" {
-  (city, id) = (city_with_holds(), each("contract", "law", "grant"))
-  change: Dollars = each(-0.01, 0.01)
-  expect broken_rule(city, "fay", state => adjust(edit state, id, change)) == remains_rule
-
-  // This leaves the account as it was.
-  expect broken_rule(city, "fay", state => {
-    adjust(edit state, "grant", -5)
-    adjust(edit state, "contract", 5)
-  }) == remains_rule
-
-  expect broken_rule(city, "fay", state => {
-    put_hold(edit state, "new", :restriction, 5)
-    adjust(edit state, "new", change)
-  }) == remains_rule
-}
-
-test "an entry takes just its amount from its hold" {
-  (kind, id) = (each(account.EntryKind.expenditure, :release), each("contract", "law"))
-  taken: Dollars = each(0, 4.99, 5, 5.01)
-  expect broken_rule(city_with_holds(), "fay", state => {
-    enter(edit state, kind, id, 5)
-    adjust(edit state, id, -taken)
-  }) == if taken == 5 { "" } else { remains_rule }
-}
-
-test "a commitment takes just its amount from its restriction" {
-  taken: Dollars = each(0, 4.99, 5, 5.01)
-  expect broken_rule(city_with_holds(), "fay", state => {
-    put_hold(edit state, "new", :commitment("law"), 5)
-    adjust(edit state, "law", -taken)
-  }) == if taken == 5 { "" } else { remains_rule }
-}
-
-test "a restriction gets back what's released from its commitment, and not what's paid" {
-  kind = each(account.EntryKind.expenditure, :release)
-  returned: Dollars = each(0, 4.99, 5, 5.01)
-  is_right = returned == if kind is :release { 5 } else { 0 }
-  expect broken_rule(city_with_holds(), "fay", state => {
-    enter(edit state, kind, "grant", 5)
-    adjust(edit state, "grant", -5)
-    adjust(edit state, "law", returned)
-  }) == if is_right { "" } else { remains_rule }
-}
 
 // Adds the restriction "new", with nothing remaining, and puts this hold under it.
 fn cover(edit state: State, id: Str, amount: values.PositiveAmount) {
   put_hold(edit state, "new", :restriction, amount)
   adjust(edit state, "new", -amount)
   _ = state.holds.update(id, hold => hold.kind = :commitment("new"))
-}
-
-test "a hold keeps its kind, except that a new restriction may cover an unrestricted contract" {
-  rule = "a hold keeps its kind, except that a new restriction may cover an unrestricted contract"
-  var city = city_with_holds()
-  adjust(edit city, "contract", -40)
-  amount: values.PositiveAmount = each(59.99, 60, 60.01, 100)
-  expect broken_rule(city, "fay", state => cover(edit state, "contract", amount))
-    == if amount == 60 { "" } else { rule }
-  expect broken_rule(city, "fay", state => cover(edit state, "grant", 100)) == rule
-  expect broken_rule(city, "fay", state => {
-    cover(edit state, "contract", 60)
-    _ = state.holds.update("new", hold => hold.account = (2027, "trails"))
-  }) == rule
-
-  expect broken_rule(city, "fay", state => {
-    cover(edit state, "contract", 60)
-    adjust(edit state, "new", 0.01)
-  }) == remains_rule
-
-  put_hold(edit city, "equal", :restriction, 60)
-  (id, source): (Text, Text?) = each(("grant", none), ("contract", "equal"))
-  expect broken_rule(city, "fay", state => {
-    _ = state.holds.update(id, hold => hold.kind = :commitment(source))
-  }) == rule
-}
-
-// The rules above refuse these changes first, so this one is asked by itself.
-test "only a release frees held money, and a canceled contract's restricted money stays restricted" {
-  (before, id) = (city_with_holds(), each("contract", "law", "grant"))
-  var after = copy before
-  adjust(edit after, id, -5)
-  expect not frees_only_released_money(before, after)
-
-  enter(edit after, :release, id, 5)
-  expect frees_only_released_money(before, after) == (id != "grant")
-  if id == "grant" {
-    adjust(edit after, "law", 5)
-    expect frees_only_released_money(before, after)
-  }
-
-  var elsewhere = copy after
-  _ = elsewhere.entries.update("entry", entry => entry.account = (2027, "trails"))
-  if id != "grant" { expect not frees_only_released_money(before, elsewhere) }
-
-  adjust(edit after, id, -0.01)
-  expect not frees_only_released_money(before, after)
 }
 
 fn request_for(amount: values.PositiveAmount, by: Str = "pol") -> Transfer {
@@ -409,29 +223,6 @@ test "a request expires only as its own year closes" {
   expect broken_rule(city, "ADMIN", state => decide(edit state, :expired, "ADMIN")) == rule
 }
 
-test "no record can be backdated" {
-  (city, yesterday) = (city_asked_for(5), Moment.epoch() - 24h)
-  (by_finance, by_head) = (Stamp { by: "fay", at: yesterday }, Stamp { by: "pol", at: yesterday })
-  expect broken_rule(city, "pol", state => {
-    state.transfers.put("new", Transfer { ..request_for(5), requested: by_head })
-  }) == "only a department's head asks to move its money"
-
-  expect broken_rule(city, "fay", state => {
-    apply(edit state)
-    _ = state.transfers.update("t", row => row.decided = by_finance)
-  }) == "a decision names who made it, and it was theirs to make"
-
-  expect broken_rule(city, "fay", state => {
-    commit(edit state, 5)
-    _ = state.holds.update("hold", row => row.recorded = by_finance)
-  }) == "only finance keeps the books, and no record is lost"
-
-  expect broken_rule(city, "fay", state => {
-    spend(edit state, 5)
-    _ = state.entries.update("entry", row => row.recorded = by_finance)
-  }) == "only finance keeps the books, and no record is lost"
-}
-
 fn move_money(edit state: State, taken: values.Total, given: values.Total) {
   _ = state.accounts.update(fleet, account => account.transferred_out += taken)
   _ = state.accounts.update((2027, "trails"), account => account.transferred_in += given)
@@ -476,38 +267,6 @@ test "one change can't both move money and release it, or hold it" {
     adjust(edit state, "law", -50)
     apply(edit state)
   }) == rule
-}
-
-// Of the account's $1,000, $300 is under a law, and a third of that is committed. An earlier rule
-// refuses this change first, so this one is asked by itself.
-test "money isn't restricted once it's spent, or twice" {
-  var city = city_with_holds()
-  spend(edit city, 50)
-  amount: values.PositiveAmount = each(350, 350.01)
-  var after = copy city
-  put_hold(edit after, "new", :restriction, 300)
-  put_hold(edit after, "another", :restriction, amount)
-  expect restricts_money_once(city, after) == (amount == 350)
-}
-
-// The account has $1,000. "law" has $200 left and $200 is committed, so "new" has $600 to use.
-test "a restriction never uses another's money" {
-  var city = city_with_holds()
-  put_hold(edit city, "new", :restriction, 700)
-  _ = city.holds.update("new", hold => hold.has_own_money = false)
-  if each(true, false) {
-    _ = city.holds.update("law", hold => hold.has_own_money = false)
-  }
-
-  (is_spent, amount): (Bool, values.PositiveAmount) = (each(true, false), each(600, 600.01))
-  expect broken_rule(city, "fay", state => {
-    adjust(edit state, "new", -amount)
-    if is_spent {
-      enter(edit state, :expenditure, "new", amount)
-    } else {
-      put_hold(edit state, "order", :commitment("new"), amount)
-    }
-  }) == if amount == 600 { "" } else { "a restriction never uses another's money" }
 }
 
 test "money moves by exactly the transfers that are applied" {
@@ -928,90 +687,4 @@ fn refund(edit state: State, hold: Text?, amount: values.PositiveAmount, id: Str
   if hold is some(refilled) { adjust(edit state, refilled, amount) }
 }
 
-test "an expenditure's refunds are in its account, and never add up to more than its amount" {
-  rule = "an expenditure's refunds are in its account, and never add up to more than its amount"
-  var city = small_city()
-  _ = city.accounts.update(fleet, account => account.spent = 100)
-  pay(edit city, none)
-  refund(edit city, none, 20, "earlier")
-  expect broken_rule(city, "fay", state => refund(edit state, none, 30)) == ""
-  expect broken_rule(city, "fay", state => refund(edit state, none, 30.01)) == rule
-  expect broken_rule(city, "fay", state => {
-    refund(edit state, none, 30)
-    refund(edit state, none, 0.01, "another")
-  }) == rule
-
-  match each(0..3) {
-    0 => city.entries.remove(payment)
-    1 => _ = city.entries.update(payment, entry => entry.kind = :release)
-    else => _ = city.entries.update(payment, entry => entry.account = (2027, "trails"))
-  }
-
-  expect broken_rule(city, "fay", state => refund(edit state, none, 5)) == rule
-}
-
-test "a refund takes just its amount out of what's spent, and gives its hold just that" {
-  var city = city_with_holds()
-  (id, slip): (Text, Dollars) = (each("contract", "law", "grant"), each(-0.01, 0.01))
-  pay(edit city, id)
-  expect broken_rule(city, "fay", state => {
-    refund(edit state, id, 5)
-    _ = state.accounts.update(fleet, account => account.spent += slip)
-  }) == "an account's figures add up its records"
-
-  expect broken_rule(city, "fay", state => {
-    refund(edit state, id, 5)
-    adjust(edit state, id, slip)
-  }) == remains_rule
-}
-
 const source_rule = "a refund goes back where its money came from"
-
-test "a refund goes back where its money came from, and frees none that was held" {
-  var city = city_with_carried_money()
-  sources: [Text?; 4] = [none, "contract", "law", "grant"]
-  (from, to) = (sources[each(0..4)], sources[each(0..4)])
-  pay(edit city, from)
-  expect broken_rule(city, "fay", state => refund(edit state, to, 5))
-    == if to == from { "" } else { source_rule }
-
-  // That rule refuses the change first, so these two are asked by themselves.
-  var after = copy city
-  refund(edit after, to, 5)
-  is_harmless = from is none or to is not none
-  expect frees_only_released_money(city, after) == is_harmless
-  expect carried_money_stays_unavailable(city, after) == is_harmless
-}
-
-test "a refund to an account that's over-restricted restricts no more than it puts back" {
-  var city = city_with_holds()
-  put_hold(edit city, "older", :restriction, 1000)
-  pay(edit city, "law")
-  var after = copy city
-  refund(edit after, "law", 5)
-  expect restricts_money_once(city, after)
-  adjust(edit after, "law", 0.01)
-  expect not restricts_money_once(city, after)
-}
-
-test "a refund of what was paid before a contract was restricted goes to a commitment like it" {
-  var city = city_with_carried_money()
-  pay(edit city, "contract")
-  cover(edit city, "contract", 50)
-  expect broken_rule(city, "fay", state => refund(edit state, "contract", 5)) == source_rule
-
-  fault = each(0..5)
-  expect broken_rule(city, "fay", state => {
-    put_hold(edit state, "reopened", :commitment(none), 5)
-    adjust(edit state, "reopened", -5)
-    mark(edit state, "reopened")
-    refund(edit state, "reopened", 5)
-    _ = state.holds.update("reopened", hold => match fault {
-      0 => {}
-      1 => hold.has_carried_money = false
-      2 => hold.kind = :commitment("new")
-      3 => hold.description = "Something else"
-      else => hold.amount += 0.01
-    })
-  }) == if fault == 0 { "" } else { source_rule }
-}
