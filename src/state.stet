@@ -1,7 +1,8 @@
 // The stored data. Rows are kept in memory, and each change is synced to disk before its response
 // is sent. rules.stet has the rules that every change has to follow.
-part rules, carry_rules, sum_rules
+part rules, sum_rules
 part rules/people, rules/budget, rules/books, rules/refunds, rules/restrictions, rules/holds
+part rules/carrying, rules/transfers
 
 import error
 import server/saved_state { Tx }

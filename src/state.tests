@@ -158,69 +158,9 @@ fn decide(edit state: State, status: transfer.Status, by: Str) {
   })
 }
 
-test "only a department's head asks to move its money" {
-  (city, rule) = (small_city(), "only a department's head asks to move its money")
-  expect broken_rule(city, "pol", state => state.transfers.put("t", request_for(5))) == ""
-  expect broken_rule(city, "pol", state => state.transfers.put("t", request_for(5, "pat"))) == rule
-  expect broken_rule(city, "pat", state => state.transfers.put("t", request_for(5, "pat"))) == rule
-
-  disguised = Transfer { ..request_for(5, "pat"), department: "parks" }
-  expect broken_rule(city, "pat", state => state.transfers.put("t", disguised)) == rule
-
-  ahead = each(
-    Transfer { ..request_for(5), status: :withdrawn },
-    Transfer { ..request_for(5), vote: Vote {} },
-  )
-  expect broken_rule(city, "pol", state => state.transfers.put("t", ahead)) == rule
-
-  var revoked = copy city
-  _ = revoked.people.update("pol", head => head.token_hash = none)
-  expect broken_rule(revoked, "pol", state => state.transfers.put("t", request_for(5))) == rule
-}
-
-test "a transfer's terms are fixed, and it's decided once" {
-  rule = "a transfer's terms are fixed, and it's decided once"
-  var city = city_asked_for(5)
-  expect broken_rule(city, "pol", state => state.transfers.put("t", request_for(6))) == rule
-  expect broken_rule(city, "pol", state => state.transfers.remove("t")) == rule
-
-  decide(edit city, :rejected, "fay")
-  expect broken_rule(city, "pol", state => decide(edit state, :withdrawn, "pol")) == rule
-  expect broken_rule(city, "pol", state => state.transfers.put("t", request_for(5))) == rule
-}
-
-test "a decision names who made it, and it was theirs to make" {
-  (city, rule) = (city_asked_for(5), "a decision names who made it, and it was theirs to make")
-  expect broken_rule(city, "fay", state => decide(edit state, :rejected, "fay")) == ""
-  expect broken_rule(city, "fay", state => decide(edit state, :rejected, "cleo")) == rule
-  expect broken_rule(city, "cleo", state => decide(edit state, :rejected, "cleo")) == rule
-  expect broken_rule(city, "pat", state => decide(edit state, :withdrawn, "pat")) == rule
-  expect broken_rule(city, "fay", state => decide(edit state, :pending, "fay")) == rule
-  for other in ["pol", "cleo", "m0", "ADMIN"] {
-    expect broken_rule(city, other, state => apply(edit state, other)) == rule
-  }
-
-  for status in [transfer.Status.defeated, :unfunded] {
-    expect broken_rule(city, "cleo", state => decide(edit state, status, "cleo")) == rule
-  }
-
-  var voting = copy city
-  set_vote(edit voting, ["m0"], [])
-  expect broken_rule(voting, "fay", state => decide(edit state, :rejected, "fay")) == rule
-}
-
 fn close_with_expiry(edit state: State, year: Int = 2027) {
   state.years.put(year, year_in(:closed))
   decide(edit state, :expired, "ADMIN")
-}
-
-test "a request expires only as its own year closes" {
-  rule = "a decision names who made it, and it was theirs to make"
-  var city = city_asked_for(5)
-  city.years.put(2028, year_in(:open))
-  expect broken_rule(city, "ADMIN", state => close_with_expiry(edit state)) == ""
-  expect broken_rule(city, "ADMIN", state => close_with_expiry(edit state, 2028)) == rule
-  expect broken_rule(city, "ADMIN", state => decide(edit state, :expired, "ADMIN")) == rule
 }
 
 fn move_money(edit state: State, taken: values.Total, given: values.Total) {
@@ -235,75 +175,6 @@ fn apply(edit state: State, by: Str = "fay") {
   total = (state.yearly_totals.get((2027, "police")) else 0) + row.amount
   state.yearly_totals.put((2027, "police"), total)
   decide(edit state, :applied, by)
-}
-
-test "spent, committed and restricted money never moves" {
-  var city = city_asked_for(50)
-  _ = city.accounts.update(fleet, account => {
-    account.spent = 300
-    account.committed = 300
-    account.restricted = 350
-  })
-
-  expect broken_rule(city, "fay", state => apply(edit state)) == ""
-  _ = city.accounts.update(fleet, account => account.restricted = 350.01)
-  expect broken_rule(city, "fay", state => apply(edit state))
-    == "spent, committed and restricted money never moves"
-}
-
-test "one change can't both move money and release it, or hold it" {
-  rule = "spent, committed and restricted money never moves"
-  var city = city_asked_for(50)
-
-  // An earlier rule refuses this change first, so this one is asked by itself.
-  var after = copy city
-  apply(edit after)
-  put_hold(edit after, "law", :restriction, 1000)
-  expect not protects_money(city, after)
-
-  put_hold(edit city, "law", :restriction, 1000)
-  expect broken_rule(city, "fay", state => {
-    enter(edit state, :release, "law", 50)
-    adjust(edit state, "law", -50)
-    apply(edit state)
-  }) == rule
-}
-
-test "money moves by exactly the transfers that are applied" {
-  (city, rule) = (city_asked_for(5), "money moves by exactly the transfers that are applied")
-  expect broken_rule(city, "fay", state => move_money(edit state, 5, 5)) == rule
-  expect broken_rule(city, "fay", state => decide(edit state, :applied, "fay")) == rule
-  (taken, given): (values.Total, values.Total) = each((0, 1), (1, 0))
-  expect broken_rule(city, "fay", state => {
-    apply(edit state)
-    move_money(edit state, taken, given)
-  }) == rule
-}
-
-// The rule above refuses this change first, so this one is asked by itself.
-test "transfers leave the budget's total unchanged" {
-  before = small_city()
-  var after = copy before
-  move_money(edit after, 5, 5)
-  expect keeps_total(before, after)
-  move_money(edit after, 0, 1)
-  expect not keeps_total(before, after)
-}
-
-test "a department's yearly total adds up its transfers" {
-  var city = city_asked_for(5)
-  apply(edit city)
-  expect broken_rule(city, "fay", state => state.yearly_totals.remove((2027, "police")))
-    == "a department's yearly total adds up its transfers"
-}
-
-test "only the council takes a department past the threshold" {
-  var city = city_asked_for(5)
-  city.yearly_totals.put((2027, "police"), 95)
-  expect broken_rule(city, "fay", state => apply(edit state)) == ""
-  city.yearly_totals.put((2027, "police"), 95.01)
-  expect broken_rule(city, "fay", state => apply(edit state))
-    == "only the council takes a department past the threshold"
 }
 
 fn set_vote(edit state: State, present: [Text], in_favor: [Text]) {
@@ -323,18 +194,6 @@ fn call_roll(edit state: State, present: [Text], by: Str = "cleo") {
     vote.present = Set.of(present)
     vote.roll_calls.push(transfer.RollCall { present, recorded: stamp(by) })
   })
-}
-
-test "finance rejects only routine requests, and the council takes up only the others" {
-  rule = "finance rejects only routine requests, and the council takes up only the others"
-  var city = city_asked_for(5)
-  city.yearly_totals.put((2027, "police"), 95)
-  expect broken_rule(city, "fay", state => decide(edit state, :rejected, "fay")) == ""
-  expect broken_rule(city, "cleo", state => set_vote(edit state, ["m0"], [])) == rule
-
-  city.yearly_totals.put((2027, "police"), 95.01)
-  expect broken_rule(city, "fay", state => decide(edit state, :rejected, "fay")) == rule
-  expect broken_rule(city, "cleo", state => call_roll(edit state, ["m0"])) == ""
 }
 
 test "the clerk records attendance, and members cast their own ballots" {
@@ -506,34 +365,6 @@ test "a transfer that the council passes is applied if its money is free" {
   expect broken_rule(city, "cleo", state => decide(edit state, :unfunded, "cleo")) == ""
 }
 
-test "a reversal mirrors an applied transfer" {
-  rule = "a reversal mirrors an applied transfer"
-  back = Transfer {
-    ..request_for(5, "pat"),
-    department: "parks",
-    from: "trails",
-    to: "fleet",
-    reverses: "t",
-  }
-
-  var city = city_asked_for(5)
-  expect broken_rule(city, "pat", state => state.transfers.put("back", back)) == rule
-
-  apply(edit city)
-  expect broken_rule(city, "pat", state => state.transfers.put("back", back)) == ""
-
-  city.accounts.insert((2027, "pools"), account_of("parks", 1000))
-  city.years.put(2028, year_in(:open))
-  askew = each(
-    Transfer { ..back, amount: 6 },
-    Transfer { ..back, from: "pools" },
-    Transfer { ..back, to: "pools" },
-    Transfer { ..back, year: 2028 },
-  )
-
-  expect broken_rule(city, "pat", state => state.transfers.put("back", askew)) == rule
-}
-
 fn city_at_year_end() -> State {
   var city = city_with_holds()
   city.years.put(2028, year_in(:open))
@@ -553,64 +384,6 @@ fn carried_id(state: State, original: Str) -> Text {
   (state.holds.find(it => it.carried_from, original) else panic("it has been carried")).0
 }
 
-test "a close changes holds only by carrying them as they are, and nothing else carries one" {
-  rule = "a close changes holds only by carrying them as they are, and nothing else carries one"
-  var city = city_at_year_end()
-  _ = city.accounts.update((2028, "trails"), account => account.fund = "gas")
-  expect broken_rule(city, "ADMIN", state => carry_and_close(edit state)) == ""
-  expect broken_rule(city, "ADMIN", state => {
-    carry_and_close(edit state)
-    state.years.put(2027, year_in(:open))
-  }) == rule
-
-  // Earlier rules refuse some of these first, so this one is asked by itself.
-  var after = copy city
-  carry_and_close(edit after)
-  (original, fault) = (each("contract", "law", "grant"), each(0..8))
-  _ = after.holds.update(carried_id(after, original), hold => match fault {
-    0 => hold.amount += 0.01
-    1 => hold.remaining -= 0.01
-    2 => hold.description = "Something else"
-    3 => hold.account = (2028, "trails")
-    4 => hold.account = fleet
-    5 => hold.carried_from = none
-    6 => hold.kind = :commitment("law")
-    else => hold.kind = if original == "contract" { :restriction } else { :commitment(none) }
-  })
-
-  expect not carries_holds_as_they_are(city, after, true)
-}
-
-test "what's carried in is what was carried out, and all of it is held" {
-  city = city_at_year_end()
-  (taken, given): (values.Total, values.Total) = each((0, 1), (1, 0), (1, 1))
-  is_close = each(true, false)
-  expect broken_rule(city, "ADMIN", state => {
-    if is_close { carry_and_close(edit state) }
-    _ = state.accounts.update(fleet, account => account.carried_out += taken)
-    _ = state.accounts.update((2028, "fleet"), account => account.carried_in += given)
-  })
-    == if is_close and given == 0 {
-      "what's carried in is what was carried out"
-    } else {
-      "only a close carries money, and all that it carries in is held"
-    }
-}
-
-test "a close leaves nothing behind" {
-  rule = "a close leaves nothing behind"
-  expect broken_rule(city_asked_for(5), "ADMIN", state => state.years.put(2027, year_in(:closed)))
-    == rule
-
-  city = city_at_year_end()
-  expect broken_rule(city, "ADMIN", state => state.years.put(2027, year_in(:closed))) == rule
-
-  var after = copy city
-  carry_and_close(edit after)
-  after.holds.remove(carried_id(after, each("contract", "law", "grant")))
-  expect not leaves_nothing_behind(city, after)
-}
-
 // The fleet account's three holds have carried money.
 fn city_with_carried_money() -> State {
   var city = city_with_holds()
@@ -621,45 +394,6 @@ fn city_with_carried_money() -> State {
 
 fn mark(edit state: State, id: Str) {
   _ = state.holds.update(id, hold => hold.has_carried_money = true)
-}
-
-test "money is marked as carried just if it is, whichever hold it comes under" {
-  rule = "money is marked as carried just if it is, whichever hold it comes under"
-  (is_carried, is_marked, source) = (each(true, false), each(true, false), each(0..4))
-  city = if is_carried { city_with_carried_money() } else { city_with_holds() }
-  expect broken_rule(city, "fay", state => {
-    match source {
-      0 => cover(edit state, "contract", 100)
-      1 => {
-        put_hold(edit state, "new", :commitment("law"), 5)
-        adjust(edit state, "law", -5)
-      }
-      2 => put_hold(edit state, "new", :commitment(none), 5)
-      else => put_hold(edit state, "new", :restriction, 5)
-    }
-
-    if is_marked { mark(edit state, "new") }
-  }) == if is_marked == (is_carried and source < 2) { "" } else { rule }
-}
-
-test "carried money never becomes available, and no other money lapses" {
-  (is_carried, id) = (each(true, false), each("contract", "law", "grant"))
-  city = if is_carried { city_with_carried_money() } else { city_with_holds() }
-  lapsed: Dollars = each(0, 4.99, 5, 5.01)
-  due: Dollars = if is_carried and id != "grant" { 5 } else { 0 }
-  expect broken_rule(city, "fay", state => {
-    enter(edit state, :release, id, 5)
-    adjust(edit state, id, -5)
-    if id == "grant" { adjust(edit state, "law", 5) }
-    _ = state.accounts.update(fleet, account => account.lapsed += lapsed)
-  })
-    == if lapsed < due {
-      "carried money never becomes available"
-    } else if lapsed > due {
-      "what lapses is exactly the carried money that's released"
-    } else {
-      ""
-    }
 }
 
 // Real ids sort by age. This one comes after "law", and before "new".

@@ -1,8 +1,41 @@
-// The rules about carrying holds into the next year. rules.stet runs them with the others.
+// The rules about carrying holds into the next year, and about the money that was carried.
 part of state
 
-fn closes_a_year(before: State, after: State) -> Bool {
-  not after.years.all_changes(before.years, (year, _, _) => not closes(before, after, year))
+fn check_carrying_rules(before: State, after: State, edit tx: Tx, is_close: Bool) {
+  kept_carried = tx.keeps_rule(
+    "a close changes holds only by carrying them as they are, and nothing else carries one",
+    carries_holds_as_they_are(before, after, is_close),
+  )
+  proved require kept_carried
+
+  kept_carried_sums = tx.keeps_rule(
+    "only a close carries money, and all that it carries in is held",
+    carries_only_held_money(before, after),
+  )
+  proved require kept_carried_sums
+
+  tx.guard_rule("what's carried in is what was carried out", keeps_carried_total(before, after))
+
+  // This one isn't proved, since it depends on rows that the change doesn't touch.
+  tx.guard_rule("a close leaves nothing behind", leaves_nothing_behind(before, after))
+
+  kept_marks = tx.keeps_rule(
+    "money is marked as carried just if it is, whichever hold it comes under",
+    marks_carried_money(before, after),
+  )
+  proved require kept_marks
+
+  kept_unavailable = tx.keeps_rule(
+    "carried money never becomes available",
+    carried_money_stays_unavailable(before, after),
+  )
+  proved require kept_unavailable
+
+  kept_lapsed = tx.keeps_rule(
+    "what lapses is exactly the carried money that's released",
+    lapses_add_up(before, after),
+  )
+  proved require kept_lapsed
 }
 
 fn carries_holds_as_they_are(before: State, after: State, is_close: Bool) -> Bool {
@@ -73,7 +106,7 @@ fn is_all_carried(after: State, key: AccountKey) -> Bool {
 fn marks_carried_money(before: State, after: State) -> Bool {
   after.holds.all_changes(before.holds, (id, was, now) => {
     hold = now else return true
-    if was?.kind == hold.kind { return true }  // Another rule keeps a hold's mark from changing.
+    if was?.kind == hold.kind { return true }  // `keeps_books` doesn't let its mark change.
     if was is none and hold.carried_from is not none { return hold.has_carried_money }
     match hold.kind {
       :commitment(some(law)) => after.holds.get(law)?.has_carried_money == hold.has_carried_money
