@@ -1,8 +1,8 @@
 // The stored data. Rows are kept in memory, and each change is synced to disk before its response
 // is sent. rules.stet has the rules that every change has to follow.
-part rules, sum_rules
+part rules
 part rules/people, rules/budget, rules/books, rules/refunds, rules/restrictions, rules/holds
-part rules/carrying, rules/transfers
+part rules/carrying, rules/transfers, rules/votes, rules/sums
 
 import error
 import server/saved_state { Tx }

@@ -1,6 +1,6 @@
-// The rules about totals, as they're proved. rules.stet checks the same ones as the server runs, by
-// `totals_match` and `total_change`. A proof can't follow those through a function's claims, as it
-// has to for a year's close.
+// The rules that add up rows, as they're proved. Each names the function that checks the same thing
+// as the server runs, by `totals_match` or `total_change`. A proof can't follow those through a
+// function's claims, as it has to for a year's close.
 part of state
 
 spec fn cents_added(
@@ -14,6 +14,7 @@ spec fn cents_added(
   later - earlier
 }
 
+// With `follows_expenditures`, this is `books_add_up`.
 pub spec fn follows_holds(before: State, after: State, key: AccountKey) -> Bool {
   committed = after.holds.sum_change(before.holds, hold => {
     if hold.account == key and hold.kind is :commitment(_) { hold.remaining.units } else { 0 }
@@ -47,28 +48,32 @@ pub spec fn cents_given(before: State, after: State, key: AccountKey) -> Int? {
   })
 }
 
+// This is `transfers_add_up`.
 spec fn follows_transfers(before: State, after: State, key: AccountKey) -> Bool {
   cents_taken(before, after, key) == cents_added(before, after, key, it => it.transferred_out)
     and cents_given(before, after, key) == cents_added(before, after, key, it => it.transferred_in)
 }
 
-// Here and below, `key` is a year and a department.
+// `key` is a year and a department.
 pub spec fn cents_counted(before: State, after: State, key: (Int, Text)) -> Int? {
   after.transfers.sum_change(before.transfers, transfer => {
     if transfer.year == key.0 and transfer.department == key.1 { cents_moved(transfer) } else { 0 }
   })
 }
 
+// This is `yearly_totals_add_up`.
 spec fn yearly_total_follows(before: State, after: State, key: (Int, Text)) -> Bool {
   cents_counted(before, after, key)
     == (after.yearly_totals.row(key) else 0).units - (before.yearly_totals.row(key) else 0).units
 }
 
+// This is `keeps_total`.
 pub spec fn transfers_balance(before: State, after: State) -> Bool {
   after.accounts.sum_change(before.accounts, it => it.transferred_in.units) is some(cents)
     and after.accounts.sum_change(before.accounts, it => it.transferred_out.units) == cents
 }
 
+// This is `keeps_carried_total`.
 pub spec fn carries_balance(before: State, after: State) -> Bool {
   after.accounts.sum_change(before.accounts, it => it.carried_in.units) is some(cents)
     and after.accounts.sum_change(before.accounts, it => it.carried_out.units) == cents
