@@ -55,8 +55,7 @@ pub data Hold {
   remaining: Amount,
   recorded: Stamp,
 
-  // This is true of every new hold. An older restriction, from before they could name a contract,
-  // may cover committed money, so some of what remains of it may not be there to use.
+  // This is true of every new hold. older_restrictions.stet deals with a restriction that lacks it.
   has_own_money: Bool = false,
 
   carried_from: Text? = none,  // The id of the hold that this one continues, in the year before.

@@ -7,10 +7,11 @@ import server/verbs { Verbs }
 import ./access
 import ./account { Account, AccountKey, Hold, HoldKind }
 import ./accounts
+import ./older_restrictions
 import ./paging { Page, Wanted }
 import ./state { database, State }
 import ./turns
-import ./values { Code, Description, Dollars, FiscalYear, PositiveAmount, Stamp }
+import ./values { Amount, Code, Description, Dollars, FiscalYear, PositiveAmount, Stamp }
 import ./years
 
 pub fn add_routes(edit router: http.Router<Text>) {
@@ -50,9 +51,7 @@ pub fn draw_restricted(edit state: State, key: AccountKey, id: Str, amount: Posi
     fail error.new(422, "that hold isn't a restriction", code: "unknown_hold")
   }
 
-  // An older restriction may cover a contract, so it has only the money that the others leave it.
-  left = state.account(key).uncommitted() - state.restricted_ahead_of(key, id)
-  accounts.check_covers(left.clamp(0, hold.remaining), amount)
+  accounts.check_covers(older_restrictions.usable(state, key, id, hold), amount)
   adjust(edit state, key, id, -amount)
 }
 
@@ -73,45 +72,61 @@ pub fn refill(
   expenditure: Str,
   amount: PositiveAmount,
 ) -> Text {
-  Hold { kind, description, has_carried_money, .. } = state.hold(id)
-
-  // Ids sort in the order that they were made. No older restriction was put over a contract.
-  is_covered_since =
-    kind is :commitment(some(law)) and state.hold(law).has_own_money and expenditure < law
-  refilled: Text = if is_covered_since {
-    add_empty(edit state, edit tx, key, :commitment(none), description, amount, has_carried_money)
-  } else {
-    id
+  hold = state.hold(id)
+  if not is_covered_since(state, hold, expenditure) {
+    adjust(edit state, key, id, amount)
+    return id
   }
 
-  adjust(edit state, key, refilled, amount)
-  refilled
+  add(edit state, edit tx, NewHold {
+    account: key,
+    kind: :commitment(none),
+    description: hold.description,
+    amount,
+    remaining: amount,
+    has_carried_money: hold.has_carried_money,
+  })
 }
 
-// Returns the new hold's id. Nothing remains of it until it's adjusted.
-fn add_empty(
-  edit state: State,
-  edit tx: Tx,
+// Whether a restriction was put over this contract after that expenditure. Ids sort in the order
+// that they were made.
+fn is_covered_since(state: State, contract: Hold, expenditure: Str) -> Bool {
+  :commitment(some(law)) = contract.kind else return false
+  if older_restrictions.is_older(state.hold(law)) { return false }  // It couldn't name a contract.
+  expenditure < law
+}
+
+// The fields of a Hold that differ from one new hold to another.
+data NewHold {
   account: AccountKey,
   kind: HoldKind,
   description: Description,
   amount: PositiveAmount,
+  remaining: Amount,
   has_carried_money: Bool,
-) -> Text {
+}
+
+// Records a hold, and adds what remains of it to its account's total. Returns its id.
+fn add(edit state: State, edit tx: Tx, take new: NewHold) -> Text {
+  NewHold { account: key, kind, description, amount, remaining, has_carried_money } = take new
+  if remaining > 0 {
+    var account = state.account(key)
+    account.adjust_held(kind, remaining)
+    state.accounts.put(key, account)
+  }
+
   id = tx.new_id()
-  recorded = access.stamp(tx)
-  hold = Hold {
-    account,
+  state.holds.insert(id, Hold {
+    account: key,
     kind,
     description,
     amount,
-    remaining: 0,
-    recorded,
+    remaining,
+    recorded: access.stamp(tx),
     has_own_money: true,
     has_carried_money,
-  }
+  })
 
-  state.holds.insert(id, hold)
   id
 }
 
@@ -139,16 +154,22 @@ fn commit(
       none => accounts.check_covers(account.available(), new.amount)
     }
 
-    is_carried = is_carried_money(state, new.restriction)
-    kind = HoldKind.commitment(new.restriction)
-    id = add_empty(edit state, edit tx, key, kind, new.contract, new.amount, is_carried)
-    adjust(edit state, key, id, new.amount)
+    id = add(edit state, edit tx, NewHold {
+      account: key,
+      kind: :commitment(new.restriction),
+      description: new.contract,
+      amount: new.amount,
+      remaining: new.amount,
+      has_carried_money: is_carried_money(state, new.restriction),
+    })
+
     created(state, id)
   })
 }
 
-// Fails unless a new restriction of this amount can cover that commitment.
-fn check_restrictable(state: State, key: AccountKey, id: Str, amount: PositiveAmount) {
+// Returns the commitment that a new restriction names. It has to be under no other, and to have
+// just this amount remaining.
+fn contract_to_cover(state: State, key: AccountKey, id: Str, amount: PositiveAmount) -> Hold {
   hold = named_hold(state, key, id)
   :commitment(restriction) =
     hold.kind else fail error.new(422, "that hold isn't a commitment", code: "unknown_hold")
@@ -159,6 +180,8 @@ fn check_restrictable(state: State, key: AccountKey, id: Str, amount: PositiveAm
   if amount != hold.remaining {
     fail error.new(422, "{hold.remaining} remains of that commitment", code: "wrong_amount")
   }
+
+  hold
 }
 
 data NewRestriction is Json { amount: PositiveAmount, purpose: Description, commitment: Text? }
@@ -175,22 +198,27 @@ fn restrict(
   turns.write(request, caller, (state, tx) => {
     key: AccountKey = (year, code)
     account = account_to_keep(state, tx, key)
-    match new.commitment {
-      some(contract) => check_restrictable(state, key, contract, new.amount)
-      none => accounts.check_covers(account.available(), new.amount)
+    offered: Dollars = match new.commitment {
+      some(contract) => contract_to_cover(state, key, contract, new.amount).remaining
+      none => account.available()
     }
 
-    // Older restrictions may cover a contract's money without naming it, unless it was carried.
     is_carried = is_carried_money(state, new.commitment)
-    if not is_carried {
-      unrestricted = account.appropriation() - account.spent - state.earmarked(key)
-      accounts.check_covers(max(unrestricted, 0), new.amount)
-    }
+    usable = older_restrictions.restrictable(state, key, account, offered, is_carried)
+    accounts.check_covers(usable, new.amount)
 
-    id = add_empty(edit state, edit tx, key, :restriction, new.purpose, new.amount, is_carried)
-    match new.commitment {
-      some(contract) => _ = state.holds.update(contract, hold => hold.kind = :commitment(id))
-      none => adjust(edit state, key, id, new.amount)
+    // A contract keeps its money, so nothing remains in the restriction that covers it.
+    id = add(edit state, edit tx, NewHold {
+      account: key,
+      kind: :restriction,
+      description: new.purpose,
+      amount: new.amount,
+      remaining: if new.commitment is none { new.amount } else { 0 },
+      has_carried_money: is_carried,
+    })
+
+    if new.commitment is some(contract) {
+      _ = state.holds.update(contract, hold => hold.kind = :commitment(id))
     }
 
     created(state, id)

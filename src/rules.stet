@@ -4,7 +4,8 @@
 // logged, and the rules' tests rely on that order.
 //
 // They don't call the routes' helpers on purpose, since a slip in one would then be in both. They
-// do share State's sums of restricted and refunded money, which the scenario tests check.
+// do share the sums of restricted and refunded money in state.stet and older_restrictions.stet,
+// which the scenario tests check.
 part of state
 
 pub State is saved_state.Stored {

@@ -8,6 +8,7 @@ import error
 import server/saved_state { Tx }
 import server/store
 import ./account { Account, AccountKey, Entry, Hold }
+import ./older_restrictions
 import ./policy { Majority, Policy }
 import ./transfer { Transfer, Vote }
 import ./values { Code, Dollars, Name, Stamp, Total }
@@ -49,29 +50,34 @@ pub data Year { phase: Phase, policy: Policy }
 
 pub data HoldIndexes {
   account: store.Index<AccountKey>,
-  earmarked: store.Index<AccountKey>,
-  set_aside: store.Index<AccountKey>,
-  restriction: store.Index<Text>,
-  carried_from: store.Index<Text>,
+  restriction: store.Index<Text>,   // What remains of the commitments that are under each one.
+  carried_from: store.Index<Text>,  // It's unique, which keeps a hold from being carried twice.
+
+  // Only older_restrictions.stet reads the other two. This one adds up what remains of an account's
+  // restrictions, of the commitments that are under them, and of those that have carried money.
+  restricted_or_carried: store.Index<AccountKey>,
+
+  // This one adds up what remains of just its restrictions, and leaves out the older ones.
+  newer_restrictions: store.Index<AccountKey>,
 }
 
 pub HoldIndexes is store.Indexes<Text, Hold> {
   fn add_keys(edit self, _id: Text, hold: Hold) {
     @account.add(hold.account)
-    is_earmarked = hold.kind is not :commitment(none) or hold.has_carried_money
-    if is_earmarked and hold.remaining > 0 {
-      @earmarked.add_amount(hold.account, hold.remaining.units)
-      if hold.kind is :restriction and hold.has_own_money {
-        @set_aside.add_amount(hold.account, hold.remaining.units)
-      }
-    }
-
-    if hold.kind is :commitment(some(restriction)) and hold.remaining > 0 {
-      @restriction.add_amount(restriction, hold.remaining.units)
-    }
-
-    // This keeps a hold from being carried twice.
     if hold.carried_from is some(original) { @carried_from.add_unique(original) }
+
+    cents = hold.remaining.units
+    if cents == 0 { return }
+    if hold.kind is :commitment(some(restriction)) { @restriction.add_amount(restriction, cents) }
+
+    // The rest matters only for older restrictions.
+    if hold.kind is not :commitment(none) or hold.has_carried_money {
+      @restricted_or_carried.add_amount(hold.account, cents)
+    }
+
+    if hold.kind is :restriction and hold.has_own_money {
+      @newer_restrictions.add_amount(hold.account, cents)
+    }
   }
 }
 
@@ -156,30 +162,6 @@ pub fn State.hold(self, id: Str) -> Hold { @holds.get(id) else panic("holds are 
 // What remains of the commitments that are under this restriction.
 pub fn State.committed_under(self, id: Str) -> Total {
   Dollars.units(@holds.sum_by(it => it.restriction, id))
-}
-
-// What remains of the account's restrictions, of the commitments that were made from them, and of
-// its carried ones. An older restriction can't be covering any of those commitments.
-pub fn State.earmarked(self, key: AccountKey) -> Total {
-  Dollars.units(@holds.sum_by(it => it.earmarked, key))
-}
-
-// What this restriction has to leave for the account's others. Those that have their own money come
-// first, and the older ones share the rest in the order that they were recorded.
-pub fn State.restricted_ahead_of(self, key: AccountKey, id: Str) -> Total {
-  set_aside = Dollars.units(@holds.sum_by(it => it.set_aside, key))
-  if @holds.get(id) is some(own) and own.has_own_money { return set_aside - own.remaining }
-  set_aside + @older_restrictions_before(key, id)
-}
-
-fn State.older_restrictions_before(self, key: AccountKey, id: Str) -> Total {
-  var total: Total = 0
-  for row in @holds.all_with_key(it => it.earmarked, key).before(id) {
-    hold = row.value()
-    if hold.kind is :restriction and not hold.has_own_money { total += hold.remaining }
-  }
-
-  total
 }
 
 // The sum of this expenditure's refunds.

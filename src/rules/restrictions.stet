@@ -50,13 +50,14 @@ fn restricts_money_once(before: State, after: State) -> Bool {
   after.accounts.all_changes(before.accounts, (key, was, now) => {
     account = now else return true
     added = after.holds.total_change(before.holds, hold => {
-      is_earmarked = hold.kind is not :commitment(none) or hold.has_carried_money
-      if hold.account == key and is_earmarked { hold.remaining.units } else { 0 }
+      counts = hold.kind is not :commitment(none) or hold.has_carried_money
+      if hold.account == key and counts { hold.remaining.units } else { 0 }
     })
 
     refunded = max((was?.spent else 0) - account.spent, 0)
-    added <= refunded.units
-      or before.earmarked(key).units + added <= account.appropriation().units - account.spent.units
+    if added <= refunded.units { return true }
+    claimed = older_restrictions.restricted_or_carried(before, key)
+    claimed.units + added <= account.appropriation().units - account.spent.units
   })
 }
 
@@ -68,7 +69,7 @@ fn spares_other_restrictions(before: State, after: State) -> Bool {
     (some(earlier), some(later)) =
       (before.accounts.get(hold.account), after.accounts.get(hold.account)) else return true
     used = later.spent + later.committed
-    used <= earlier.spent + earlier.committed
-      or used + before.restricted_ahead_of(hold.account, id) <= later.appropriation()
+    if used <= earlier.spent + earlier.committed { return true }
+    used + older_restrictions.restricted_ahead_of(before, hold.account, id) <= later.appropriation()
   })
 }
