@@ -5,10 +5,10 @@ import json { Json }
 import server/http { Request, Response, SignedIn }
 import server/verbs { Verbs }
 import ./access
-import ./policy { max_council_size }
+import ./policy { Count, max_council_size }
 import ./state { is_one_per_seat, no_seat_counts_twice, State }
 import ./threshold
-import ./transfer { Choice, RollCall, Transfer, Vote }
+import ./transfer { Choice, Transfer, Vote }
 import ./transfer_views { view }
 import ./transfers
 import ./turns
@@ -51,6 +51,19 @@ fn may_be_present(state: State, ballots: Map<Text, Choice>, member: Str) -> Bool
   ballots.has(member) or state.role_of(member) == :council_member
 }
 
+// Those who count toward the vote now, since some may have left the council after its roll call.
+fn still_present(state: State, vote: Vote) -> Set<Text> {
+  claim result.size == vote.present.count(member => may_be_present(state, vote.ballots, member))
+  claim result.all(member => may_be_present(state, vote.ballots, member))
+  claim every member: Text {
+    result.has(member) == (vote.present.has(member) and may_be_present(state, vote.ballots, member))
+  }
+
+  var present = copy vote.present
+  present.retain(member => may_be_present(state, vote.ballots, member))
+  present
+}
+
 fn has_one_per_seat(state: State, members: Set<Text>) -> Bool {
   claim if result {
     every one: Text, other: Text {
@@ -62,6 +75,42 @@ fn has_one_per_seat(state: State, members: Set<Text>) -> Bool {
 
   by_seat = Map.of(members.keys(), member => (state.seat_of(member), member))
   members.all(member => by_seat.get(state.seat_of(member)) == member)
+}
+
+// Fails unless these members may be recorded as present at this vote.
+fn check_attendance(state: State, vote: Vote, present: Set<Text>) {
+  claim if succeeds {
+    present.all(member => may_be_present(state, vote.ballots, member))
+  }
+
+  claim if succeeds { vote.ballots.all((member, _) => present.has(member)) }
+  claim if succeeds and is_one_per_seat(state, vote.present) and vote.counts_every_ballot() {
+    is_one_per_seat(state, present)
+  }
+
+  if not present.all(member => may_be_present(state, vote.ballots, member)) {
+    fail error.new(422, "only council members can be present", code: "not_a_member")
+  }
+
+  if not vote.ballots.all((member, _) => present.has(member)) {
+    fail error.conflict("a member who has voted stays present", code: "already_voted")
+  }
+
+  if not has_one_per_seat(state, present) {
+    fail error.conflict("two of those members share a seat", code: "same_seat")
+  }
+}
+
+// `vote` is as it stands before the new roll call, which lists this many members.
+fn check_roll_call_limit(state: State, vote: Vote, listed: Size, quorum: Count) {
+  if vote.roll_calls.size < max_roll_calls { return }
+  gains_quorum = still_present(state, vote).size < quorum <= listed
+  if not gains_quorum {
+    fail error.conflict(
+      "after {max_roll_calls} roll calls, an attendance can only give a vote its quorum",
+      code: "too_many",
+    )
+  }
 }
 
 type Members = List<Code> where it.size <= max_council_size
@@ -78,36 +127,11 @@ fn record_attendance(
     access.permit(state, tx, :clerk)
     transfer = before_council(state, id)
     var vote = transfer.vote else Vote {}
-    if attendance.present.any(member => not may_be_present(state, vote.ballots, member)) {
-      fail error.new(422, "only council members can be present", code: "not_a_member")
-    }
+    present = Set.of(attendance.present.map(member => Text(member)))
+    check_attendance(state, vote, present)
+    check_roll_call_limit(state, vote, present.size, state.year(transfer.year).policy.quorum)
 
-    counted = vote.present.count(member => may_be_present(state, vote.ballots, member))
-    vote.present = Set.of(attendance.present.map(member => Text(member)))
-    if not vote.counts_every_ballot() {
-      fail error.conflict("a member who has voted stays present", code: "already_voted")
-    }
-
-    if not has_one_per_seat(state, vote.present) {
-      fail error.conflict("two of those members share a seat", code: "same_seat")
-    }
-
-    gains_quorum = counted < state.year(transfer.year).policy.quorum <= vote.present.size
-    if vote.roll_calls.size >= max_roll_calls and not gains_quorum {
-      fail error.conflict(
-        "after {max_roll_calls} roll calls, an attendance can only give a vote its quorum",
-        code: "too_many",
-      )
-    }
-
-    // The proofs of the rules about attendance and seats need these spelled out.
-    prove vote.present.all(member => {
-      (transfer.vote else Vote {}).present.has(member) or state.role_of(member) == :council_member
-    })
-
-    prove if no_seat_counts_twice(state) { is_one_per_seat(state, vote.present) }
-    present = vote.present.keys().sorted()
-    vote.roll_calls.push(RollCall { present, recorded: access.stamp(tx) })
+    vote.call_roll(present, access.stamp(tx))
     save_vote(edit state, id, transfer, vote)
   })
 }
@@ -135,13 +159,8 @@ fn close_vote(caller: SignedIn<Text>, request: Request, id: Str) -> Response {
     access.permit(state, tx, :clerk)
     open = before_council(state, id)
     policy = state.year(open.year).policy
-
-    // Someone may have left the council since attendance was taken.
     var vote = copy open.vote else Vote {}
-    vote.present.retain(member => may_be_present(state, vote.ballots, member))
-
-    // The proof of the rule about votes needs this spelled out.
-    prove vote.present.all(member => may_be_present(state, vote.ballots, member))
+    vote.present = still_present(state, vote)
     present = vote.present.size
     if present < policy.quorum {
       fail error.conflict(

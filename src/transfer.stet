@@ -22,6 +22,12 @@ pub data Vote {
 
 pub fn Vote.counts_every_ballot(self) -> Bool { @ballots.all((member, _) => @present.has(member)) }
 
+// Replaces the attendance, and keeps a record of it.
+pub fn Vote.call_roll(edit self, take present: Set<Text>, take recorded: Stamp) {
+  @roll_calls.push(RollCall { present: present.keys().sorted(), recorded })
+  @present = present
+}
+
 pub fn Vote.in_favor(self) -> List<Text> {
   claim result.size == @present.count(member => @ballots.get(member) == :yes)
   claim every member: Text {
