@@ -17,7 +17,7 @@ pub type NewCodes = Map<Code, Code>
 data Move { from: AccountKey, to: AccountKey }
 
 pub fn into_next_year(edit state: State, edit tx: Tx, year: FiscalYear, new_codes: NewCodes) {
-  claim if succeeds { only_carries(old state, state, year, tx) }
+  claim if succeeds { changes_only_by_carrying(old state, state, year, tx) }
   claim if succeeds { keeps_departments(old state, state, new_codes) }
 
   moves = plan(state, year, new_codes)
@@ -28,14 +28,14 @@ pub fn into_next_year(edit state: State, edit tx: Tx, year: FiscalYear, new_code
   check_codes(state, year, new_codes)
   check_moves(state, year, new_codes, moves)
 
-  // Holds are read from this copy, which doesn't change as they're carried. It shares its rows.
-  closing = copy state
+  // Holds are read from the snapshot, which doesn't change as they're carried. It shares its rows.
+  snapshot = copy state
   for move in moves {
-    invariant only_carries(closing, state, year, tx)
-    invariant keeps_departments(closing, state, new_codes)
-    invariant inherits_departments(closing, state)
+    invariant changes_only_by_carrying(snapshot, state, year, tx)
+    invariant keeps_departments(snapshot, state, new_codes)
+    invariant inherits_departments(snapshot, state)
 
-    carry_account(edit state, edit tx, closing, move)
+    carry_account(edit state, edit tx, snapshot, move)
   }
 }
 
@@ -83,7 +83,7 @@ fn check_codes(state: State, year: FiscalYear, new_codes: NewCodes) {
 
 fn check_moves(state: State, year: FiscalYear, new_codes: NewCodes, moves: [Move]) {
   claim if succeeds {
-    every move in moves { is_intended(state, new_codes, move) }
+    every move in moves { keeps_department_unless_named(state, new_codes, move) }
   }
 
   var over_restricted = List<Text>()
@@ -119,53 +119,53 @@ fn check_moves(state: State, year: FiscalYear, new_codes: NewCodes, moves: [Move
   accounts.check_room(state, year + 1, moves.count(move => not state.accounts.has(move.to)))
 }
 
-fn carry_account(edit state: State, edit tx: Tx, closing: State, move: Move) {
-  proved require only_carries(closing, state, move.from.0, tx)
-  proved require move.to.0 == move.from.0 + 1 and closing.years.row(move.to.0)?.phase == :open
-  claim only_carries(closing, state, move.from.0, tx)
-  claim adds_holds_by(move, closing, old state, state)
+fn carry_account(edit state: State, edit tx: Tx, snapshot: State, move: Move) {
+  proved require changes_only_by_carrying(snapshot, state, move.from.0, tx)
+  proved require move.to.0 == move.from.0 + 1 and snapshot.years.row(move.to.0)?.phase == :open
+  claim changes_only_by_carrying(snapshot, state, move.from.0, tx)
+  claim adds_holds_by(move, snapshot, old state, state)
   claim every key: AccountKey {
     department_of(state, key)
       == if key == move.to {
-        department_of(old state, key) else department_of(closing, move.from)
+        department_of(old state, key) else department_of(snapshot, move.from)
       } else {
         department_of(old state, key)
       }
   }
 
-  Account { name, fund, department, .. } = closing.account(move.from)
+  Account { name, fund, department, .. } = snapshot.account(move.from)
   if not state.accounts.has(move.to) {
     state.accounts.insert(move.to, Account { name, fund, department, adopted: 0 })
   }
 
   if state.account(move.to).fund != fund { panic("the funds have been checked") }
   spec ready = state
-  for id in closing.holds.all_with_key(it => it.account, move.from).keys() {
-    invariant is_carrying(closing, state, move, tx)
-    invariant only_makes(move, closing, ready, state)
+  for id in snapshot.holds.all_with_key(it => it.account, move.from).keys() {
+    invariant can_go_on_carrying(snapshot, state, move, tx)
+    invariant changes_only_by_move(move, snapshot, ready, state)
 
-    match closing.hold(id).kind {
-      :restriction => carry_restriction(edit state, edit tx, closing, move, id)
-      :commitment(none) => carry_commitment(edit state, edit tx, closing, move, id, none)
+    match snapshot.hold(id).kind {
+      :restriction => carry_restriction(edit state, edit tx, snapshot, move, id)
+      :commitment(none) => carry_commitment(edit state, edit tx, snapshot, move, id, none)
       :commitment(some(_)) => {}  // It goes with its restriction.
     }
   }
 }
 
-fn carry_restriction(edit state: State, edit tx: Tx, closing: State, move: Move, id: Str) {
-  proved require closing.holds.row(id)?.kind == :restriction
-  proved require is_carrying(closing, state, move, tx)
-  claim is_carrying(closing, state, move, tx)
-  claim only_makes(move, closing, old state, state)
+fn carry_restriction(edit state: State, edit tx: Tx, snapshot: State, move: Move, id: Str) {
+  proved require snapshot.holds.row(id)?.kind == :restriction
+  proved require can_go_on_carrying(snapshot, state, move, tx)
+  claim can_go_on_carrying(snapshot, state, move, tx)
+  claim changes_only_by_move(move, snapshot, old state, state)
 
-  amount = closing.hold(id).remaining + closing.committed_under(id)
+  amount = snapshot.hold(id).remaining + snapshot.committed_under(id)
   if amount == 0 { return }
-  carried = add_carried(edit state, edit tx, closing, move, id, :restriction, amount)
-  for commitment in closing.holds.all_with_key(it => it.restriction, id).keys() {
-    invariant is_carrying(closing, state, move, tx)
+  carried = add_carried(edit state, edit tx, snapshot, move, id, :restriction, amount)
+  for commitment in snapshot.holds.all_with_key(it => it.restriction, id).keys() {
+    invariant can_go_on_carrying(snapshot, state, move, tx)
     invariant is_carried_restriction(state, carried, id, move.to)
 
-    carry_commitment(edit state, edit tx, closing, move, commitment, carried)
+    carry_commitment(edit state, edit tx, snapshot, move, commitment, carried)
   }
 }
 
@@ -173,42 +173,42 @@ fn carry_restriction(edit state: State, edit tx: Tx, closing: State, move: Move,
 fn carry_commitment(
   edit state: State,
   edit tx: Tx,
-  closing: State,
+  snapshot: State,
   move: Move,
   id: Str,
   restriction: Text?,
 ) {
-  proved require is_carrying(closing, state, move, tx)
-  proved require closing.holds.row(id) is some(original)
+  proved require can_go_on_carrying(snapshot, state, move, tx)
+  proved require snapshot.holds.row(id) is some(original)
     and stays_under(state, original, move.to, restriction)
-  claim is_carrying(closing, state, move, tx)
-  claim only_makes(move, closing, old state, state)
-  claim closing.holds.row(id) is some(original)
+  claim can_go_on_carrying(snapshot, state, move, tx)
+  claim changes_only_by_move(move, snapshot, old state, state)
+  claim snapshot.holds.row(id) is some(original)
     and stays_under(state, original, move.to, restriction)
 
-  amount = closing.hold(id).remaining
+  amount = snapshot.hold(id).remaining
   if amount == 0 { return }
-  _ = add_carried(edit state, edit tx, closing, move, id, :commitment(restriction), amount)
+  _ = add_carried(edit state, edit tx, snapshot, move, id, :commitment(restriction), amount)
 }
 
 // Adds the hold that continues this one, along with what remains of its money. Returns the new id.
 fn add_carried(
   edit state: State,
   edit tx: Tx,
-  closing: State,
+  snapshot: State,
   move: Move,
   id: Str,
   kind: HoldKind,
   amount: PositiveAmount,
 ) -> Text {
-  proved require is_carrying(closing, state, move, tx)
-  proved require has_same_terms(closing, state, id, move.to, kind, amount)
-  claim is_carrying(closing, state, move, tx)
-  claim only_makes(move, closing, old state, state)
-  claim has_same_terms(closing, state, id, move.to, kind, amount)
+  proved require can_go_on_carrying(snapshot, state, move, tx)
+  proved require has_same_terms(snapshot, state, id, move.to, kind, amount)
+  claim can_go_on_carrying(snapshot, state, move, tx)
+  claim changes_only_by_move(move, snapshot, old state, state)
+  claim has_same_terms(snapshot, state, id, move.to, kind, amount)
   claim if kind is :restriction { is_carried_restriction(state, result, id, move.to) }
 
-  Hold { account, description, remaining, .. } = closing.hold(id)
+  Hold { account, description, remaining, .. } = snapshot.hold(id)
   if account != move.from { panic("a commitment and its restriction are in one account") }
   new_id = tx.new_id()
   state.holds.insert(new_id, Hold {
@@ -231,9 +231,9 @@ fn add_carried(
   destination.carried_in += remaining
   destination.adjust_held(kind, remaining)
   state.accounts.put(move.to, destination)
-  prove only_moves_held_money(closing, state, move.from.0)
-  prove only_adds_carried_holds(closing, state, move.from.0, tx.user_id, tx.now)
-  prove every key: AccountKey { follows_holds(closing, state, key) }
-  prove totals_follow(closing, state)
+  prove only_moves_held_money(snapshot, state, move.from.0)
+  prove only_adds_carried_holds(snapshot, state, move.from.0, tx.user_id, tx.now)
+  prove every key: AccountKey { follows_holds(snapshot, state, key) }
+  prove totals_follow(snapshot, state)
   new_id
 }

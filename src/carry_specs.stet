@@ -1,48 +1,50 @@
 // What's true of the state after each hold that's carried. The proofs of the rules use this, in
-// place of following carry.stet's loops.
+// place of following carry.stet's loops. `snapshot` is the state before anything was carried.
 part of carry
 
-spec fn only_carries(closing: State, state: State, year: Int, tx: Tx) -> Bool {
-  only_adds_carried_holds(closing, state, year, tx.user_id, tx.now)
-    and only_moves_held_money(closing, state, year)
-    and totals_follow(closing, state)
+// All that has happened since the snapshot is that some of this year's holds were carried.
+spec fn changes_only_by_carrying(snapshot: State, state: State, year: Int, tx: Tx) -> Bool {
+  only_adds_carried_holds(snapshot, state, year, tx.user_id, tx.now)
+    and only_moves_held_money(snapshot, state, year)
+    and totals_follow(snapshot, state)
 }
 
-spec fn is_carrying(closing: State, state: State, move: Move, tx: Tx) -> Bool {
-  only_carries(closing, state, move.from.0, tx)
-    and can_move(closing, state, move.from.0, move.from, move.to)
+// Only carrying has happened so far, and this move's destination is ready for its holds.
+spec fn can_go_on_carrying(snapshot: State, state: State, move: Move, tx: Tx) -> Bool {
+  changes_only_by_carrying(snapshot, state, move.from.0, tx)
+    and can_move(snapshot, state, move.from.0, move.from, move.to)
 }
 
 spec fn only_adds_carried_holds(
-  closing: State,
+  snapshot: State,
   state: State,
   year: Int,
   by: Text,
   at: Moment,
 ) -> Bool {
-  state.holds.has_same_origin(closing.holds) and every id: Text {
-    identical(state.holds.row(id), closing.holds.row(id))
-      or (closing.holds.row(id) is none
+  state.holds.has_same_origin(snapshot.holds) and every id: Text {
+    identical(state.holds.row(id), snapshot.holds.row(id))
+      or (snapshot.holds.row(id) is none
         and state.holds.row(id) is some(added)
         and added.recorded.by == by
         and added.recorded.at == at
-        and is_continuation(closing, state, year, added))
+        and is_continuation(snapshot, state, year, added))
   }
 }
 
-spec fn is_continuation(closing: State, state: State, year: Int, added: Hold) -> Bool {
+spec fn is_continuation(snapshot: State, state: State, year: Int, added: Hold) -> Bool {
   added.has_own_money
     and added.has_carried_money
     and added.carried_from is some(id)
-    and closing.holds.row(id) is some(original)
+    and snapshot.holds.row(id) is some(original)
     and added.remaining == original.remaining
     and added.description == original.description
-    and can_move(closing, state, year, original.account, added.account)
-    and has_same_terms(closing, state, id, added.account, added.kind, added.amount)
+    and can_move(snapshot, state, year, original.account, added.account)
+    and has_same_terms(snapshot, state, id, added.account, added.kind, added.amount)
 }
 
 spec fn can_move(
-  closing: State,
+  snapshot: State,
   state: State,
   year: Int,
   from: AccountKey,
@@ -50,23 +52,23 @@ spec fn can_move(
 ) -> Bool {
   from.0 == year
     and to.0 == year + 1
-    and closing.years.row(to.0)?.phase == :open
-    and closing.accounts.row(from) is some(source)
+    and snapshot.years.row(to.0)?.phase == :open
+    and snapshot.accounts.row(from) is some(source)
     and state.accounts.row(to)?.fund == source.fund
 }
 
 spec fn has_same_terms(
-  closing: State,
+  snapshot: State,
   state: State,
   id: Text,
   to: AccountKey,
   kind: HoldKind,
   amount: PositiveAmount,
 ) -> Bool {
-  original = closing.holds.row(id) else return false
+  original = snapshot.holds.row(id) else return false
   match kind {
     :restriction =>
-      original.kind is :restriction and amount == original.remaining + closing.committed_under(id)
+      original.kind is :restriction and amount == original.remaining + snapshot.committed_under(id)
     :commitment(restriction) =>
       amount == original.remaining and stays_under(state, original, to, restriction)
   }
@@ -85,17 +87,17 @@ spec fn is_carried_restriction(state: State, id: Text, original: Text, to: Accou
     and law.has_carried_money
 }
 
-spec fn only_moves_held_money(closing: State, state: State, year: Int) -> Bool {
-  state.accounts.has_same_origin(closing.accounts) and every key: AccountKey {
-    identical(state.accounts.row(key), closing.accounts.row(key))
+spec fn only_moves_held_money(snapshot: State, state: State, year: Int) -> Bool {
+  state.accounts.has_same_origin(snapshot.accounts) and every key: AccountKey {
+    identical(state.accounts.row(key), snapshot.accounts.row(key))
       or (state.accounts.row(key) is some(later)
         and if key.0 == year {
-          closing.accounts.row(key) is some(earlier)
+          snapshot.accounts.row(key) is some(earlier)
             and later == Account { ..earlier, carried_out: later.carried_out }
         } else {
           key.0 == year + 1
-            and closing.years.row(key.0)?.phase == :open
-            and only_receives(closing.accounts.row(key), later)
+            and snapshot.years.row(key.0)?.phase == :open
+            and only_receives(snapshot.accounts.row(key), later)
         })
   }
 }
@@ -110,19 +112,19 @@ spec fn only_receives(was: Account?, later: Account) -> Bool {
       == earlier.carried_in - earlier.committed - earlier.restricted
 }
 
-spec fn totals_follow(closing: State, state: State) -> Bool {
-  transfers_balance(closing, state)
-    and carries_balance(closing, state)
-    and every key: AccountKey { follows_holds(closing, state, key) }
+spec fn totals_follow(snapshot: State, state: State) -> Bool {
+  transfers_balance(snapshot, state)
+    and carries_balance(snapshot, state)
+    and every key: AccountKey { follows_holds(snapshot, state, key) }
 }
 
 // The rules can't see a request, so this is claimed where the holds are carried.
-spec fn keeps_departments(closing: State, state: State, new_codes: NewCodes) -> Bool {
+spec fn keeps_departments(snapshot: State, state: State, new_codes: NewCodes) -> Bool {
   every id: Text {
-    if closing.holds.row(id) is none and state.holds.row(id) is some(added) {
+    if snapshot.holds.row(id) is none and state.holds.row(id) is some(added) {
       added.carried_from is some(earlier)
-        and closing.holds.row(earlier) is some(original)
-        and closing.accounts.row(original.account) is some(source)
+        and snapshot.holds.row(earlier) is some(original)
+        and snapshot.accounts.row(original.account) is some(source)
         and state.accounts.row(added.account) is some(destination)
         and (destination.department == source.department or new_codes.has(original.account.1))
     }
@@ -133,32 +135,33 @@ spec fn department_of(state: State, key: AccountKey) -> Code? {
   state.accounts.row(key)?.department
 }
 
-spec fn is_intended(closing: State, new_codes: NewCodes, move: Move) -> Bool {
+spec fn keeps_department_unless_named(snapshot: State, new_codes: NewCodes, move: Move) -> Bool {
   new_codes.has(move.from.1)
-    or closing.accounts.row(move.to) is none
-    or department_of(closing, move.to) == department_of(closing, move.from)
+    or snapshot.accounts.row(move.to) is none
+    or department_of(snapshot, move.to) == department_of(snapshot, move.from)
 }
 
 // An account that the close creates is in the department that had its code the year before.
-spec fn inherits_departments(closing: State, state: State) -> Bool {
+spec fn inherits_departments(snapshot: State, state: State) -> Bool {
   every key: AccountKey {
-    department_of(state, key) == department_of(closing, key)
-      or (closing.accounts.row(key) is none
-        and department_of(state, key) == department_of(closing, (key.0 - 1, key.1)))
+    department_of(state, key) == department_of(snapshot, key)
+      or (snapshot.accounts.row(key) is none
+        and department_of(state, key) == department_of(snapshot, (key.0 - 1, key.1)))
   }
 }
 
-spec fn adds_holds_by(move: Move, closing: State, before: State, after: State) -> Bool {
+spec fn adds_holds_by(move: Move, snapshot: State, before: State, after: State) -> Bool {
   every id: Text {
     identical(after.holds.row(id), before.holds.row(id))
       or (after.holds.row(id) is some(added)
         and added.account == move.to
         and added.carried_from is some(earlier)
-        and closing.holds.row(earlier)?.account == move.from)
+        and snapshot.holds.row(earlier)?.account == move.from)
   }
 }
 
-spec fn only_makes(move: Move, closing: State, before: State, after: State) -> Bool {
-  adds_holds_by(move, closing, before, after)
+// Each new hold was carried by this move, and no account has changed departments.
+spec fn changes_only_by_move(move: Move, snapshot: State, before: State, after: State) -> Bool {
+  adds_holds_by(move, snapshot, before, after)
     and every key: AccountKey { department_of(after, key) == department_of(before, key) }
 }

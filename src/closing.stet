@@ -8,7 +8,7 @@ import server/verbs { Verbs }
 import ./access
 import ./carry
 import ./refusals
-import ./state { cents_counted, cents_given, cents_taken, State }
+import ./state { cents_counted, cents_given, cents_taken, State, Year }
 import ./transfer { Transfer }
 import ./turns
 import ./values { FiscalYear }
@@ -38,14 +38,16 @@ fn close(
   new_codes = if body.bytes.trim().is_empty() { none } else { closing.read().accounts }
   turns.write_alone(request, admin, (state, tx) => {
     access.permit_admin(tx)
-    closed = years.advance(edit state, year, :open, :closed)
+    open = years.in_phase(state, year, :open)
     if state.years.get(year - 1)?.phase == :open {
       fail error.conflict("{year - 1} has to close first", code: "earlier_year_open")
     }
 
+    // Carrying may refuse the close after requests have expired. That's safe, since the store
+    // discards all of a change that fails.
     expire_requests(edit state, tx, year)
     carry.into_next_year(edit state, edit tx, year, new_codes else Map())
-    closed
+    years.save(edit state, year, Year { ..open, phase: :closed })
   })
 }
 

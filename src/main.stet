@@ -1,5 +1,7 @@
 // A service that tracks transfers between a city's appropriations. NOTES.md lists what must always
-// hold, and rules.stet enforces it on every change to the data in state.stet.
+// hold, and rules.stet enforces that on every change to the data in state.stet. The exception is
+// the rule that a hold changes departments only if its account is named. That depends on the
+// request, which those rules can't see, so carry.stet checks it and proves it.
 
 import codec
 import cores

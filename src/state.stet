@@ -42,8 +42,8 @@ pub data Fund { name: Name }
 // A department may have accounts in several funds.
 pub data Department { name: Name }
 
-// A draft's budget is still being entered. In an open year, only transfers change appropriations.
-// In a closed one, nothing changes.
+// A draft's budget is still being entered. In an open year, an appropriation changes by transfers,
+// by what's carried in from the year before, and by what lapses. In a closed one, nothing changes.
 pub type Phase = draft | open | closed
 
 pub data Year { phase: Phase, policy: Policy }

@@ -62,7 +62,8 @@ fn set_policy(admin: Staff<Text>, request: Request, year: FiscalYear, policy: Po
 fn open(admin: Staff<Text>, request: Request, year: FiscalYear) -> Response {
   turns.write(request, admin, (state, tx) => {
     access.permit_admin(tx)
-    (quorum, seats) = (in_phase(state, year, :draft).policy.quorum, state.filled_seats().size)
+    draft = in_phase(state, year, :draft)
+    (quorum, seats) = (draft.policy.quorum, state.filled_seats().size)
     if quorum > seats {
       fail error.conflict(
         "the quorum is {quorum}, and the number of filled seats is {seats}",
@@ -70,12 +71,12 @@ fn open(admin: Staff<Text>, request: Request, year: FiscalYear) -> Response {
       )
     }
 
-    advance(edit state, year, :draft, :open)
+    save(edit state, year, Year { ..draft, phase: :open })
   })
 }
 
-pub fn advance(edit state: State, year: FiscalYear, from: Phase, to: Phase) -> Response {
-  row = Year { ..in_phase(state, year, from), phase: to }
+// Replaces the year's row, and returns the reply that shows it.
+pub fn save(edit state: State, year: FiscalYear, row: Year) -> Response {
   state.years.put(year, row)
   http.json_of(200, view(year, row))
 }
