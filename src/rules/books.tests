@@ -1,15 +1,24 @@
 test "only finance keeps the books, and no record is lost" {
   rule = "only finance keeps the books, and no record is lost"
   var city = small_city()
-  expect broken_rule(city, "fay", state => commit(edit state, 5)) == ""
-  expect broken_rule(city, "cleo", state => commit(edit state, 5, "cleo")) == rule
-  expect broken_rule(city, "fay", state => commit(edit state, 5, "cleo")) == rule
   expect broken_rule(city, "fay", state => {
-    put_hold(edit state, "law", :restriction, 5)
+    add_hold_and_total(edit state, "hold", :commitment(none), 5)
+  }) == ""
+
+  expect broken_rule(city, "cleo", state => {
+    add_hold_and_total(edit state, "hold", :commitment(none), 5, "cleo")
+  }) == rule
+
+  expect broken_rule(city, "fay", state => {
+    add_hold_and_total(edit state, "hold", :commitment(none), 5, "cleo")
+  }) == rule
+
+  expect broken_rule(city, "fay", state => {
+    add_hold_and_total(edit state, "law", :restriction, 5)
     _ = state.holds.update("law", hold => hold.has_own_money = false)
   }) == rule
 
-  commit(edit city, 5)
+  add_hold_and_total(edit city, "hold", :commitment(none), 5)
   expect broken_rule(city, "fay", state => state.holds.remove("hold")) == rule
   expect broken_rule(city, "fay", state => {
     _ = state.holds.update("hold", hold => hold.description = "Something else")
@@ -29,7 +38,7 @@ test "only finance keeps the books, and no record is lost" {
 test "a closed year gets no new records or decisions" {
   var city = city_asked_for(5)
   city.years.put(2027, year_in(:closed))
-  expect broken_rule(city, "fay", state => add_hold(edit state, :restriction, 5, "fay"))
+  expect broken_rule(city, "fay", state => add_hold_alone(edit state, "hold", :restriction, 5))
     == "only finance keeps the books, and no record is lost"
   expect broken_rule(city, "fay", state => decide(edit state, :rejected, "fay"))
     == "a transfer's terms are fixed, and it's decided once"
@@ -48,7 +57,7 @@ test "no record can be backdated" {
   }) == "a decision names who made it, and it was theirs to make"
 
   expect broken_rule(city, "fay", state => {
-    commit(edit state, 5)
+    add_hold_and_total(edit state, "hold", :commitment(none), 5)
     _ = state.holds.update("hold", row => row.recorded = by_finance)
   }) == "only finance keeps the books, and no record is lost"
 
@@ -60,7 +69,7 @@ test "no record can be backdated" {
 
 test "an account's figures add up its records" {
   kind: account.HoldKind = each(:commitment(none), :restriction)
-  expect broken_rule(small_city(), "fay", state => add_hold(edit state, kind, 5, "fay"))
+  expect broken_rule(small_city(), "fay", state => add_hold_alone(edit state, "hold", kind, 5))
     == "an account's figures add up its records"
 }
 
@@ -76,24 +85,27 @@ test "spending can't be taken back without a refund" {
 test "only free money is newly spent, committed or restricted" {
   rule = "only free money is newly spent, committed or restricted"
   var city = small_city()
-  expect broken_rule(city, "fay", state => commit(edit state, 1000.01)) == rule
+  expect broken_rule(city, "fay", state => {
+    add_hold_and_total(edit state, "hold", :commitment(none), 1000.01)
+  }) == rule
 
-  add_hold(edit city, :restriction, 900, "fay")
-  _ = city.accounts.update(fleet, account => account.restricted = 900)
+  add_hold_and_total(edit city, "hold", :restriction, 900)
   expect broken_rule(city, "fay", state => spend(edit state, 100)) == ""
   expect broken_rule(city, "fay", state => spend(edit state, 100.01)) == rule
 
   // Of this account's $1,000, $200 is committed and $200 is restricted.
   held = city_with_holds()
-  expect broken_rule(held, "fay", state => put_hold(edit state, "new", :restriction, 600)) == ""
-  expect broken_rule(held, "fay", state => put_hold(edit state, "new", :restriction, 600.01))
-    == rule
+  expect broken_rule(held, "fay", state => add_hold_and_total(edit state, "new", :restriction, 600))
+    == ""
+  expect broken_rule(held, "fay", state => {
+    add_hold_and_total(edit state, "new", :restriction, 600.01)
+  }) == rule
 
   // The restriction also covers a commitment, which leaves $400 of it to use.
-  put_hold(edit city, "contract", :commitment(none), 600)
+  add_hold_and_total(edit city, "contract", :commitment(none), 600)
   amount: values.PositiveAmount = each(400, 400.01)
   expect broken_rule(city, "fay", state => {
-    enter(edit state, :expenditure, "hold", amount)
+    add_entry(edit state, :expenditure, "hold", amount)
     adjust(edit state, "hold", -amount)
   }) == if amount == 400 { "" } else { rule }
 }

@@ -1,3 +1,24 @@
+import ../carry
+
+fn city_at_year_end() -> State {
+  var city = city_with_holds()
+  city.years.put(2028, year_in(:open))
+  city
+}
+
+fn carry_and_close(edit state: State) {
+  var tx = saved_state.fake_tx("ADMIN", Moment.epoch(), admin_role)
+  carry.into_next_year(edit state, edit tx, 2027, Map()) catch _ {
+    panic("nothing stands in the way")
+  }
+
+  state.years.put(2027, year_in(:closed))
+}
+
+fn carried_id(state: State, original: Str) -> Text {
+  (state.holds.find(it => it.carried_from, original) else panic("it has been carried")).0
+}
+
 test "a close changes holds only by carrying them as they are, and nothing else carries one" {
   rule = "a close changes holds only by carrying them as they are, and nothing else carries one"
   var city = city_at_year_end()
@@ -64,14 +85,14 @@ test "money is marked as carried just if it is, whichever hold it comes under" {
     match source {
       0 => cover(edit state, "contract", 100)
       1 => {
-        put_hold(edit state, "new", :commitment("law"), 5)
+        add_hold_and_total(edit state, "new", :commitment("law"), 5)
         adjust(edit state, "law", -5)
       }
-      2 => put_hold(edit state, "new", :commitment(none), 5)
-      else => put_hold(edit state, "new", :restriction, 5)
+      2 => add_hold_and_total(edit state, "new", :commitment(none), 5)
+      else => add_hold_and_total(edit state, "new", :restriction, 5)
     }
 
-    if is_marked { mark(edit state, "new") }
+    if is_marked { mark_carried(edit state, "new") }
   }) == if is_marked == (is_carried and source < 2) { "" } else { rule }
 }
 
@@ -81,7 +102,7 @@ test "carried money never becomes available, and no other money lapses" {
   lapsed: Dollars = each(0, 4.99, 5, 5.01)
   due: Dollars = if is_carried and id != "grant" { 5 } else { 0 }
   expect broken_rule(city, "fay", state => {
-    enter(edit state, :release, id, 5)
+    add_entry(edit state, :release, id, 5)
     adjust(edit state, id, -5)
     if id == "grant" { adjust(edit state, "law", 5) }
     _ = state.accounts.update(fleet, account => account.lapsed += lapsed)

@@ -1,3 +1,5 @@
+const source_rule = "a refund goes back where its money came from"
+
 test "an expenditure's refunds are in its account, and never add up to more than its amount" {
   rule = "an expenditure's refunds are in its account, and never add up to more than its amount"
   var city = small_city()
@@ -59,9 +61,9 @@ test "a refund of what was paid before a contract was restricted goes to a commi
 
   fault = each(0..5)
   expect broken_rule(city, "fay", state => {
-    put_hold(edit state, "reopened", :commitment(none), 5)
+    add_hold_and_total(edit state, "reopened", :commitment(none), 5)
     adjust(edit state, "reopened", -5)
-    mark(edit state, "reopened")
+    mark_carried(edit state, "reopened")
     refund(edit state, "reopened", 5)
     _ = state.holds.update("reopened", hold => match fault {
       0 => {}

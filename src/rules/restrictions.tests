@@ -16,7 +16,7 @@ test "a hold keeps its kind, except that a new restriction may cover an unrestri
     adjust(edit state, "new", 0.01)
   }) == remains_rule
 
-  put_hold(edit city, "equal", :restriction, 60)
+  add_hold_and_total(edit city, "equal", :restriction, 60)
   (id, source): (Text, Text?) = each(("grant", none), ("contract", "equal"))
   expect broken_rule(city, "fay", state => {
     _ = state.holds.update(id, hold => hold.kind = :commitment(source))
@@ -30,14 +30,14 @@ test "money isn't restricted once it's spent, or twice" {
   spend(edit city, 50)
   amount: values.PositiveAmount = each(350, 350.01)
   var after = copy city
-  put_hold(edit after, "new", :restriction, 300)
-  put_hold(edit after, "another", :restriction, amount)
+  add_hold_and_total(edit after, "new", :restriction, 300)
+  add_hold_and_total(edit after, "another", :restriction, amount)
   expect restricts_money_once(city, after) == (amount == 350)
 }
 
 test "a refund to an account that's over-restricted restricts no more than it puts back" {
   var city = city_with_holds()
-  put_hold(edit city, "older", :restriction, 1000)
+  add_hold_and_total(edit city, "older", :restriction, 1000)
   pay(edit city, "law")
   var after = copy city
   refund(edit after, "law", 5)
@@ -49,7 +49,7 @@ test "a refund to an account that's over-restricted restricts no more than it pu
 // The account has $1,000. "law" has $200 left and $200 is committed, so "new" has $600 to use.
 test "a restriction never uses another's money" {
   var city = city_with_holds()
-  put_hold(edit city, "new", :restriction, 700)
+  add_hold_and_total(edit city, "new", :restriction, 700)
   _ = city.holds.update("new", hold => hold.has_own_money = false)
   if each(true, false) {
     _ = city.holds.update("law", hold => hold.has_own_money = false)
@@ -59,9 +59,9 @@ test "a restriction never uses another's money" {
   expect broken_rule(city, "fay", state => {
     adjust(edit state, "new", -amount)
     if is_spent {
-      enter(edit state, :expenditure, "new", amount)
+      add_entry(edit state, :expenditure, "new", amount)
     } else {
-      put_hold(edit state, "order", :commitment("new"), amount)
+      add_hold_and_total(edit state, "order", :commitment("new"), amount)
     }
   }) == if amount == 600 { "" } else { "a restriction never uses another's money" }
 }

@@ -79,12 +79,12 @@ test "one change can't both move money and release it, or hold it" {
   // `uses_only_free_money` refuses this change first, so this rule is asked by itself.
   var after = copy city
   apply(edit after)
-  put_hold(edit after, "law", :restriction, 1000)
+  add_hold_and_total(edit after, "law", :restriction, 1000)
   expect not protects_money(city, after)
 
-  put_hold(edit city, "law", :restriction, 1000)
+  add_hold_and_total(edit city, "law", :restriction, 1000)
   expect broken_rule(city, "fay", state => {
-    enter(edit state, :release, "law", 50)
+    add_entry(edit state, :release, "law", 50)
     adjust(edit state, "law", -50)
     apply(edit state)
   }) == rule

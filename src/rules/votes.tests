@@ -1,3 +1,8 @@
+fn pass_with(edit state: State, present: [Text], in_favor: [Text]) {
+  set_vote(edit state, present, in_favor)
+  apply(edit state, "cleo")
+}
+
 test "the clerk records attendance, and members cast their own ballots" {
   rule = "the clerk records attendance, and members cast their own ballots"
   var city = city_asked_for(500)
@@ -153,8 +158,8 @@ test "a transfer that the council passes is applied if its money is free" {
   var city = city_asked_for(500)
   set_vote(edit city, ["m0", "m1", "m2"], ["m0", "m1"])
   spend(edit city, 200)
-  commit(edit city, 200)
-  put_hold(edit city, "law", :restriction, 100)
+  add_hold_and_total(edit city, "hold", :commitment(none), 200)
+  add_hold_and_total(edit city, "law", :restriction, 100)
   expect broken_rule(city, "cleo", state => decide(edit state, :unfunded, "cleo"))
     == "a transfer that the council passes is applied if its money is free"
 
