@@ -4,6 +4,8 @@ import ./city { act, admin, ask, figure, open_city, refusal, request, transferre
 
 with scenarios
 
+type TieUp = spent | committed | restricted
+
 test "a head requests a transfer, which moves nothing yet" {
   with_server(() => {
     city = open_city()
@@ -78,10 +80,10 @@ test "money that's tied up while a request is pending doesn't move" {
     city = open_city()
     (larger, smaller) =
       (ask(city.police, "fleet", "trails", "50.01"), ask(city.police, "fleet", "trails", "50"))
-    tied_up = match each(0..3) {
-      0 => city.spend("fleet", "950")
-      1 => city.commit("fleet", "950")
-      else => city.restrict("fleet", "950")
+    tied_up = match each(TieUp.all) {
+      :spent => city.spend("fleet", "950")
+      :committed => city.commit("fleet", "950")
+      :restricted => city.restrict("fleet", "950")
     }
 
     expect tied_up.status() == 201

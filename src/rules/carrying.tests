@@ -1,5 +1,18 @@
 import ../carry
 
+// What can be wrong with a hold that was carried.
+type CarryFault =
+  | larger_amount
+  | less_remaining
+  | other_description
+  | other_fund
+  | same_year
+  | no_original
+  | under_old_restriction
+  | other_kind
+
+type NewHold = law_over_contract | commitment_from_law | free_commitment | free_restriction
+
 fn city_at_year_end() -> State {
   var city = city_with_holds()
   city.years.put(2028, year_in(:open))
@@ -32,16 +45,16 @@ test "a close changes holds only by carrying them as they are, and nothing else 
   // Other rules refuse some of these first, so this rule is asked by itself.
   var after = copy city
   carry_and_close(edit after)
-  (original, fault) = (each("contract", "law", "grant"), each(0..8))
+  (original, fault) = (each("contract", "law", "grant"), each(CarryFault.all))
   _ = after.holds.update(carried_id(after, original), hold => match fault {
-    0 => hold.amount += 0.01
-    1 => hold.remaining -= 0.01
-    2 => hold.description = "Something else"
-    3 => hold.account = (2028, "trails")
-    4 => hold.account = fleet
-    5 => hold.carried_from = none
-    6 => hold.kind = :commitment("law")
-    else => hold.kind = if original == "contract" { :restriction } else { :commitment(none) }
+    :larger_amount => hold.amount += 0.01
+    :less_remaining => hold.remaining -= 0.01
+    :other_description => hold.description = "Something else"
+    :other_fund => hold.account = (2028, "trails")
+    :same_year => hold.account = fleet
+    :no_original => hold.carried_from = none
+    :under_old_restriction => hold.kind = :commitment("law")
+    :other_kind => hold.kind = if original == "contract" { :restriction } else { :commitment(none) }
   })
 
   expect not carries_holds_as_they_are(city, after, true)
@@ -79,21 +92,22 @@ test "a close leaves nothing behind" {
 
 test "money is marked as carried just if it is, whichever hold it comes under" {
   rule = "money is marked as carried just if it is, whichever hold it comes under"
-  (is_carried, is_marked, source) = (each(true, false), each(true, false), each(0..4))
+  (is_carried, is_marked, added) = (each(true, false), each(true, false), each(NewHold.all))
+  has_carried_money = is_carried and added is :law_over_contract | :commitment_from_law
   city = if is_carried { city_with_carried_money() } else { city_with_holds() }
   expect broken_rule(city, "fay", state => {
-    match source {
-      0 => cover(edit state, "contract", 100)
-      1 => {
+    match added {
+      :law_over_contract => cover(edit state, "contract", 100)
+      :commitment_from_law => {
         add_hold_and_total(edit state, "new", :commitment("law"), 5)
         adjust(edit state, "law", -5)
       }
-      2 => add_hold_and_total(edit state, "new", :commitment(none), 5)
-      else => add_hold_and_total(edit state, "new", :restriction, 5)
+      :free_commitment => add_hold_and_total(edit state, "new", :commitment(none), 5)
+      :free_restriction => add_hold_and_total(edit state, "new", :restriction, 5)
     }
 
     if is_marked { mark_carried(edit state, "new") }
-  }) == if is_marked == (is_carried and source < 2) { "" } else { rule }
+  }) == if is_marked == has_carried_money { "" } else { rule }
 }
 
 test "carried money never becomes available, and no other money lapses" {

@@ -1,5 +1,11 @@
 const source_rule = "a refund goes back where its money came from"
 
+// What can be wrong with the expenditure that a refund names.
+type PaymentFault = missing | is_release | other_account
+
+// What can be wrong with the commitment that a refund makes.
+type CommitmentFault = nothing | unmarked | restricted | other_description | larger_amount
+
 test "an expenditure's refunds are in its account, and never add up to more than its amount" {
   rule = "an expenditure's refunds are in its account, and never add up to more than its amount"
   var city = small_city()
@@ -13,10 +19,10 @@ test "an expenditure's refunds are in its account, and never add up to more than
     refund(edit state, none, 0.01, "another")
   }) == rule
 
-  match each(0..3) {
-    0 => city.entries.remove(payment)
-    1 => _ = city.entries.update(payment, entry => entry.kind = :release)
-    else => _ = city.entries.update(payment, entry => entry.account = (2027, "trails"))
+  match each(PaymentFault.all) {
+    :missing => city.entries.remove(payment)
+    :is_release => _ = city.entries.update(payment, entry => entry.kind = :release)
+    :other_account => _ = city.entries.update(payment, entry => entry.account = (2027, "trails"))
   }
 
   expect broken_rule(city, "fay", state => refund(edit state, none, 5)) == rule
@@ -40,7 +46,7 @@ test "a refund takes just its amount out of what's spent, and gives its hold jus
 test "a refund goes back where its money came from, and frees none that was held" {
   var city = city_with_carried_money()
   sources: [Text?; 4] = [none, "contract", "law", "grant"]
-  (from, to) = (sources[each(0..4)], sources[each(0..4)])
+  (from, to) = (each(sources), each(sources))
   pay(edit city, from)
   expect broken_rule(city, "fay", state => refund(edit state, to, 5))
     == if to == from { "" } else { source_rule }
@@ -59,18 +65,18 @@ test "a refund of what was paid before a contract was restricted goes to a commi
   cover(edit city, "contract", 50)
   expect broken_rule(city, "fay", state => refund(edit state, "contract", 5)) == source_rule
 
-  fault = each(0..5)
+  fault = each(CommitmentFault.all)
   expect broken_rule(city, "fay", state => {
     add_hold_and_total(edit state, "reopened", :commitment(none), 5)
     adjust(edit state, "reopened", -5)
     mark_carried(edit state, "reopened")
     refund(edit state, "reopened", 5)
     _ = state.holds.update("reopened", hold => match fault {
-      0 => {}
-      1 => hold.has_carried_money = false
-      2 => hold.kind = :commitment("new")
-      3 => hold.description = "Something else"
-      else => hold.amount += 0.01
+      :nothing => {}
+      :unmarked => hold.has_carried_money = false
+      :restricted => hold.kind = :commitment("new")
+      :other_description => hold.description = "Something else"
+      :larger_amount => hold.amount += 0.01
     })
-  }) == if fault == 0 { "" } else { source_rule }
+  }) == if fault is :nothing { "" } else { source_rule }
 }

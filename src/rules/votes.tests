@@ -1,3 +1,13 @@
+// What can be wrong with a vote's two roll calls, of which the second is new.
+type RollCallFault =
+  | new_one_missing
+  | old_one_removed
+  | old_one_changed
+  | member_left_out
+  | unsorted
+  | wrong_recorder
+  | backdated
+
 fn pass_with(edit state: State, present: [Text], in_favor: [Text]) {
   set_vote(edit state, present, in_favor)
   apply(edit state, "cleo")
@@ -125,17 +135,17 @@ test "each attendance adds a true roll call, and none is changed or removed" {
   expect broken_rule(city, "cleo", state => call_roll(edit state, ["m0", "m1"])) == ""
   expect broken_rule(city, "m0", state => call_roll(edit state, ["m0"], "m0")) == rule
 
-  fault = each(0..7)
+  fault = each(RollCallFault.all)
   expect broken_rule(city, "cleo", state => {
     call_roll(edit state, ["m0", "m1"])
     edit_vote(edit state, vote => match fault {
-      0 => vote.roll_calls.truncate(1)
-      1 => vote.roll_calls.remove_range(0, 1)
-      2 => vote.roll_calls[0].present.clear()
-      3 => vote.roll_calls[1].present.truncate(1)
-      4 => vote.roll_calls[1].present.reverse()
-      5 => vote.roll_calls[1].recorded.by = "fay"
-      else => vote.roll_calls[1].recorded.at -= 24h
+      :new_one_missing => vote.roll_calls.truncate(1)
+      :old_one_removed => vote.roll_calls.remove_range(0, 1)
+      :old_one_changed => vote.roll_calls[0].present.clear()
+      :member_left_out => vote.roll_calls[1].present.truncate(1)
+      :unsorted => vote.roll_calls[1].present.reverse()
+      :wrong_recorder => vote.roll_calls[1].recorded.by = "fay"
+      :backdated => vote.roll_calls[1].recorded.at -= 24h
     })
   }) == rule
 }
