@@ -1,6 +1,6 @@
 import server/scenarios
 import ./city { account_json, act, admin, ask, drafted_city, figure, open_city, open_large_city }
-import ./city { refusal, with_server }
+import ./city { close_year, refusal, with_server }
 
 with scenarios
 
@@ -43,7 +43,7 @@ test "once a year is open, finance can only add an empty account" {
       == "409 wrong_phase"
     expect finance.put(drones, empty).status() == 201
 
-    _ = admin().post("/years/2027/close", "")
+    _ = close_year(2027)
     expect refusal(finance.put("/years/2027/accounts/horses", empty)) == "409 wrong_phase"
   })
 }
@@ -51,7 +51,7 @@ test "once a year is open, finance can only add an empty account" {
 test "a draft gets the accounts that it lacks, as the year before adopted them" {
   with_server(() => {
     (city, path) = (open_large_city(), "/years/2028/copy-accounts")
-    city.draft_year(2028, [("fleet", "general")])
+    next = city.draft_year(2028, [("fleet", "general", "police")])
     expect act(city.finance, ask(city.police, "overtime", "fleet", "10000"), "approve").status()
       == 200
     expect city.commit("training", "5").status() == 201
@@ -69,7 +69,7 @@ test "a draft gets the accounts that it lacks, as the year before adopted them" 
 
     again = city.finance.post(path, "")
     expect again.status() == 200 and again.int_at("added") == 0
-    _ = admin().post("/years/2028/open", "")
+    _ = next.open()
     expect refusal(city.finance.post(path, "")) == "409 wrong_phase"
   })
 }
@@ -78,7 +78,7 @@ test "only finance copies accounts, and only from the year just before" {
   with_server(() => {
     (city, path) = (open_large_city(), "/years/2029/copy-accounts")
     expect city.finance.post(path, "").status() == 404
-    city.draft_year(2029, [])
+    _ = city.draft_year(2029, [])
     expect refusal(admin().post(path, "")) == "403 wrong_role"
     expect refusal(city.finance.post(path, "")) == "422 unknown_year"
     expect refusal(city.finance.post("/years/2027/copy-accounts", "")) == "409 wrong_phase"

@@ -1,12 +1,12 @@
 import server/scenarios
-import ./city { account_json, admin, drafted_city, policy_json, with_server }
+import ./city { account_json, drafted_city, with_server }
 
 with scenarios
 
 test "a budget has one year's accounts by fund and department, with a total at each level" {
   with_server(() => {
     city = drafted_city()
-    _ = admin().put("/years/2028", policy_json("100"))
+    _ = city.draft_year(2028, [])
     expect city.clerk.get("/years/2028/budget").json_at("funds") == "[]"
     _ = city.finance.put("/years/2028/accounts/fleet", account_json("general", "police", "5"))
 

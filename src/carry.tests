@@ -2,7 +2,8 @@ import json
 import tasks
 import server/scenarios { kill, start }
 import ./city { City, admin, close_year, expect_figures, figure, holds_of, named, open_large_city }
-import ./city { account_json, refusal, request, transferred, two_years, with_server }
+import ./city { Placement, fleet, overtime, training }
+import ./city { refusal, request, transferred, two_years, with_server }
 
 with scenarios
 
@@ -104,7 +105,7 @@ test "a payment that arrives with two closes is either refused or left out of wh
 test "a missing account is created empty, but only if it has something to take" {
   with_server(() => {
     city = open_large_city()
-    _ = city.open_year(2028, [])
+    _ = city.draft_year(2028, []).open()
     expect city.restrict("training", "5").status() == 201
     expect city.spend("fleet", "7", city.restrict("fleet", "7").text_at("id")).status() == 201
     expect close_year(2027).status() == 200
@@ -120,7 +121,7 @@ test "a missing account is created empty, but only if it has something to take" 
 test "the next year has to be open only if there's something to carry" {
   with_server(() => {
     city = open_large_city()
-    if each(true, false) { city.draft_year(2028, [("fleet", "general")]) }
+    if each(true, false) { _ = city.draft_year(2028, [fleet]) }
     draft = admin().get("/years/2028/budget")
     contract = city.commit("fleet", "100").text_at("id")
     expect refusal(close_year(2027)) == "409 next_year_not_open"
@@ -133,7 +134,11 @@ test "the next year has to be open only if there's something to carry" {
 test "a hold never changes funds" {
   with_server(() => {
     city = open_large_city()
-    _ = city.open_year(2028, [("fleet", "grants"), ("overtime", "general"), ("trails", "grants")])
+    _ = city.draft_year(2028, [
+      ("fleet", "grants", "police"),
+      overtime,
+      ("trails", "grants", "police"),
+    ]).open()
     _ = city.commit("fleet", "10000")
     _ = city.commit("overtime", "5000")
     refused = close_year(2027)
@@ -167,22 +172,15 @@ test "holds can go to another department, and a new code isn't looked up again" 
   })
 }
 
-// Gives 2028 these accounts, each a code, a fund and a department, and opens it.
-fn open_next_year(city: City, accounts: [(Str, Str, Str)]) {
-  city.draft_year(2028, [])
-  for (code, fund, department) in accounts {
-    account = account_json(fund, department, "100000")
-    expect city.finance.put("/years/2028/accounts/{code}", account).status() == 201
-  }
-
-  expect admin().post("/years/2028/open", "").status() == 200
-}
-
 test "a code that's reused by another department gets holds only if the close names it" {
   with_server(() => {
     city = open_large_city()
     expect city.restrict("fleet", "90000").status() == 201
-    open_next_year(city, [("fleet", "general", "parks"), ("overtime", "general", "parks")])
+    _ = city.draft_year(
+      2028,
+      [("fleet", "general", "parks"), ("overtime", "general", "parks")],
+      "100000",
+    ).open()
     budgets = [2027, 2028].map(year => admin().get("/years/{year}/budget").body)
     for body in ["", `{"accounts":{"overtime":"fleet"}}`] {
       refused = close_year(2027, body)
@@ -199,7 +197,11 @@ test "a change of funds is refused before a change of departments" {
   with_server(() => {
     city = open_large_city()
     for code in ["fleet", "overtime"] { expect city.restrict(code, "90000").status() == 201 }
-    open_next_year(city, [("fleet", "grants", "parks"), ("overtime", "general", "parks")])
+    _ = city.draft_year(
+      2028,
+      [("fleet", "grants", "parks"), ("overtime", "general", "parks")],
+      "100000",
+    ).open()
     refused = close_year(2027)
     expect refusal(refused) == "409 wrong_fund" and named(refused) == "fleet"
   })
@@ -215,7 +217,7 @@ test "no hold changes departments unless its account is named" {
   set_time_limit(120s)
   with_server(() => {
     (city, codes) = (open_large_city(), ["fleet", "trails"])
-    var next = List<(Str, Str, Str)>(), holds = Map<Text, Text>(), new_codes = Map<Text, Text>()
+    var next = List<Placement>(), holds = Map<Text, Text>(), new_codes = Map<Text, Text>()
     for code in codes {
       holds[city.commit(code, "5").text_at("id")] = code
       owner = each("", "police", "parks")
@@ -227,7 +229,7 @@ test "no hold changes departments unless its account is named" {
       if next.get(choice) is some((to, _, _)) { new_codes[code] = to }
     }
 
-    open_next_year(city, next)
+    _ = city.draft_year(2028, next, "100000").open()
     closed = close_year(2027, "\{\"accounts\":{json.encode(new_codes)}}")
     if closed.status() != 200 {
       expect refusal(closed) == "409 wrong_department"
@@ -258,7 +260,7 @@ test "a code has to be in its year before the close, even with nothing to carry"
     _ = city.commit("trails", "1")
     _ = city.commit("training", "1")
     expect refusal(close_year(2027, body)) == "409 next_year_not_open"
-    _ = city.open_year(2028, [("training", "general")])
+    _ = city.draft_year(2028, [("training", "general", "police")]).open()
     pending = request(city.police, "fleet", "trails", "1").text_at("id")
     expect refusal(close_year(2027, body)) == "422 unknown_account"
 
@@ -304,7 +306,7 @@ test "released carried money lapses, unless it goes to a restriction, and the re
     expect refusal(request(city.police, "fleet", "overtime", "80000.01", 2028))
       == "409 not_enough_money"
 
-    last = city.open_year(2029, [])
+    last = city.draft_year(2029, []).open()
     expect close_year(2028).status() == 200
     expect admin().get("/years/2029/accounts/overtime").status() == 404
     expect_figures(2029, "fleet", [("adopted", 0), ("carried_in", 24_000), ("available", 0)])

@@ -77,61 +77,59 @@ pub fn staffed_city(seats: Size = 5) -> City {
   }
 }
 
-// The year is 2027, and each of its four accounts has the same appropriation.
-pub fn drafted_city(
-  threshold: Str = "100",
-  quorum: Int = 3,
-  appropriation: Str = "1000",
-  seats: Size = 5,
+// The same city, keeping another year's books.
+pub fn City.in_year(self, year: Int) -> City { City { ..self, year } }
+
+// An account's code, fund and department.
+pub type Placement = (Str, Str, Str)
+
+const large_policy = policy_json("25000", quorum: 4)
+
+// Adds a draft year, whose accounts all have the same appropriation. Returns the city in that year.
+pub fn City.draft_year(
+  self,
+  year: Int,
+  accounts: [Placement],
+  appropriation: Str = "80000",
+  policy: Str = large_policy,
 ) -> City {
-  city = staffed_city(seats)
-  expect admin().put("/years/2027", policy_json(threshold, quorum)).status() == 201
-  for (code, fund, department) in [
-    ("overtime", "general", "police"),
-    ("fleet", "general", "police"),
-    ("training", "grants", "police"),
-    ("trails", "general", "parks"),
-  ] {
+  expect admin().put("/years/{year}", policy).status() == 201
+  for (code, fund, department) in accounts {
     account = account_json(fund, department, appropriation)
-    expect city.finance.put("/years/2027/accounts/{code}", account).status() == 201
-  }
-
-  city
-}
-
-pub fn open_city() -> City {
-  city = drafted_city()
-  expect admin().post("/years/2027/open", "").status() == 200
-  city
-}
-
-pub fn open_large_city() -> City {
-  city = drafted_city(threshold: "25000", quorum: 4, appropriation: "100000", seats: 7)
-  expect admin().post("/years/2027/open", "").status() == 200
-  city
-}
-
-// Adds a draft year to a large city. Each account is a code and a fund, and is the police's.
-pub fn City.draft_year(self, year: Int, accounts: [(Str, Str)], appropriation: Str = "80000") {
-  expect admin().put("/years/{year}", policy_json("25000", 4)).status() == 201
-  for (code, fund) in accounts {
-    account = account_json(fund, "police", appropriation)
     expect @finance.put("/years/{year}/accounts/{code}", account).status() == 201
   }
+
+  @in_year(year)
 }
 
-pub fn City.open_year(self, year: Int, accounts: [(Str, Str)]) -> City {
-  @draft_year(year, accounts)
-  expect admin().post("/years/{year}/open", "").status() == 200
-  City { ..self, year }
+// Opens the draft, and returns the city in that year.
+pub fn City.open(self) -> City {
+  expect admin().post("/years/{@year}/open", "").status() == 200
+  self
 }
 
-// Returns 2027, whose accounts each have $100,000, and 2028, which has three of them at $80,000.
+pub const fleet: Placement = ("fleet", "general", "police")
+pub const overtime: Placement = ("overtime", "general", "police")
+pub const training: Placement = ("training", "grants", "police")
+pub const trails: Placement = ("trails", "general", "parks")
+
+// The year is 2027, and each of its four accounts has $1,000.
+pub fn drafted_city(quorum: Int = 3) -> City {
+  accounts = [overtime, fleet, training, trails]
+  staffed_city().draft_year(2027, accounts, "1000", policy_json("100", quorum))
+}
+
+pub fn open_city() -> City { drafted_city().open() }
+
+// It has seven members, a quorum of four, a threshold of $25,000 and $100,000 in each account.
+pub fn open_large_city() -> City {
+  staffed_city(seats: 7).draft_year(2027, [overtime, fleet, training, trails], "100000").open()
+}
+
+// Returns a large city in 2027, and in 2028, which has three of its accounts at $80,000.
 pub fn two_years() -> (City, City) {
   city = open_large_city()
-  next =
-    city.open_year(2028, [("fleet", "general"), ("overtime", "general"), ("training", "grants")])
-  (city, next)
+  (city, city.draft_year(2028, [fleet, overtime, training]).open())
 }
 
 // What a refusal's message says is at fault.

@@ -349,7 +349,8 @@ fn cover_the_contract(edit state: EarlierState) {
 test "an older law that overlaps a contract has to name it before the year closes" {
   with_earlier_data(cover_the_contract, city => {
     expect refusal(close_year(2027)) == "409 next_year_not_open"
-    _ = city.open_year(2028, [("fleet", "general"), ("trails", "grants")])
+    _ = city.draft_year(2028, [("fleet", "general", "police"), ("trails", "grants", "police")])
+      .open()
     in_wrong_fund = city.commit("trails", "1").text_at("id")
     refused = close_year(2027)
     expect refusal(refused) == "409 over_restricted" and named(refused) == "fleet"
@@ -369,7 +370,7 @@ test "an older law that overlaps a contract has to name it before the year close
 
 test "an older law that just fits is carried, and then has its own money" {
   with_earlier_data(cover_the_contract, city => {
-    next = city.open_year(2028, [])
+    next = city.draft_year(2028, []).open()
     expect city.release("fleet", "199.99", "law").status() == 201
     expect refusal(close_year(2027)) == "409 over_restricted"
     expect city.release("fleet", "0.01", "law").status() == 201
@@ -382,7 +383,7 @@ test "an older law that just fits is carried, and then has its own money" {
 
 test "an older law that's short neither covers carried money nor gets any" {
   with_earlier_data(restrict_everything, city => {
-    earlier = city.open_year(2026, [("fleet", "general")])
+    earlier = city.draft_year(2026, [("fleet", "general", "police")]).open()
     _ = earlier.commit("fleet", "700")
     _ = earlier.restrict("fleet", "50")
     expect city.spend("fleet", "100", "contract").status() == 201

@@ -1,7 +1,7 @@
 import tasks
 import server/scenarios
 import ./city { act, admin, ask, drafted_city, figure, open_city, open_large_city, refusal }
-import ./city { with_server }
+import ./city { close_year, with_server }
 
 with scenarios
 
@@ -134,7 +134,7 @@ test "only finance records a hold, and only in an open year" {
   with_server(() => {
     city = drafted_city()
     expect refusal(city.commit("fleet", "1")) == "409 wrong_phase"
-    _ = admin().post("/years/2027/open", "")
+    _ = city.open()
     expect city.commit("fleet", "0").status() == 400
     expect city.commit("horses", "1").status() == 404
 
@@ -142,7 +142,7 @@ test "only finance records a hold, and only in an open year" {
     expect refusal(city.police.post("/years/2027/accounts/fleet/restrictions", body))
       == "403 wrong_role"
 
-    _ = admin().post("/years/2027/close", "")
+    _ = close_year(2027)
     expect refusal(city.restrict("fleet", "1")) == "409 wrong_phase"
   })
 }

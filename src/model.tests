@@ -3,7 +3,7 @@
 // fair request isn't refused, and that the replies have the right figures.
 import json
 import server/scenarios { Reply, TestClient, kill, start }
-import ./city { City, account_json, act, admin, drafted_city, refusal, request }
+import ./city { City, act, admin, drafted_city, refusal, request }
 import ./city { appoint_successor, close_year, transferred, vote, with_server, with_token }
 
 with scenarios
@@ -675,13 +675,8 @@ fn Model.compare(self) {
 }
 
 fn open_year(city: City, year: Int, policy: Policy) -> Model {
-  expect admin().put("/years/{year}", policy.body()).status() == 201
-  for place in Place.all {
-    account = account_json(place.fund, place.department, "1000")
-    expect city.finance.put("/years/{year}/accounts/{place.name}", account).status() == 201
-  }
-
-  expect admin().post("/years/{year}/open", "").status() == 200
+  accounts = Place.all.map(place => (place.name, place.fund, place.department))
+  _ = city.draft_year(year, accounts, "1000", policy.body()).open()
   Model { year, policy }
 }
 
@@ -742,8 +737,7 @@ fn Model.finish_votes(edit self, city: City, edit council: Council) {
 fn take_steps(city: City, edit years: List<Model>, edit council: Council, steps: [Step]) {
   for step in steps {
     if step is :switch_year { years.reverse() }
-    in_year = City { ..city, year: years[0].year }
-    years[0].step(in_year, edit council, step)
+    years[0].step(city.in_year(years[0].year), edit council, step)
   }
 
   for model in years { model.compare() }
@@ -805,7 +799,7 @@ test "one busy account's books agree with the model" (
 ) {
   set_time_limit(120s)
   with_server(() => {
-    var city = City { ..drafted_city(), year: 2030 }
+    var city = drafted_city().in_year(2030)
     var council = Council { clients: [] }
     policy = Policy { threshold: :high, majority: :simple, quorum: 1 }
     var model = open_year(city, 2030, policy)
@@ -860,7 +854,7 @@ test "votes agree with the model, whoever comes and goes while they're open" (
 ) {
   set_time_limit(120s)
   with_server(() => {
-    city = City { ..drafted_city(), year: 2030 }
+    city = drafted_city().in_year(2030)
     var council = Council(city)
     var model = open_year(city, 2030, Policy { threshold: :zero, majority, quorum })
     for at, events in votes {
@@ -881,7 +875,7 @@ test "a vote at its limit of roll calls agrees with the model, and can always ge
 ) {
   set_time_limit(120s)
   with_server(() => {
-    city = City { ..drafted_city(), year: 2030 }
+    city = drafted_city().in_year(2030)
     var council = Council(city)
     var model = open_year(city, 2030, Policy { threshold: :zero, majority: :simple, quorum })
     model.ask(city, :fleet, :trails, 1)

@@ -1,8 +1,8 @@
 import tasks
 import server/scenarios { anonymous, count_writes_containing, kill, set_disk_fault, start, wait }
 import server/two_worlds
-import ./city { account_json, act, add_person, admin, appoint, ask, open_city, policy_json }
-import ./city { add_successor, refusal, vote, with_amount, with_server, with_token }
+import ./city { act, add_person, admin, appoint, ask, open_city, policy_json }
+import ./city { add_successor, refusal, request, vote, with_server, with_token }
 
 with scenarios
 
@@ -68,10 +68,8 @@ test "nothing that others are sent depends on someone's token" {
   set_time_limit(120s)
   two_worlds.run(with_server, worlds => {
     (city, member) = (open_city(), appoint("max", "council_member"))
-    _ = admin().put("/years/2028", policy_json("1").replace(`"quorum":3`, `"quorum":1`))
-    for code in ["fleet", "trails", "spare"] {
-      _ = city.finance.put("/years/2028/accounts/{code}", account_json("general", "police", "9"))
-    }
+    accounts = ["fleet", "trails", "spare"].map(code => (code, "general", "police"))
+    next = city.draft_year(2028, accounts, "9", policy_json("1", quorum: 1))
 
     _ = worlds.secretly(
       owner: member,
@@ -88,9 +86,8 @@ test "nothing that others are sent depends on someone's token" {
     expect act(city.finance, back, "reject").status() == 200
     expect act(city.police, ask(city.police, "fleet", "trails", "5"), "withdraw").status() == 200
 
-    _ = admin().post("/years/2028/open", "")
-    body = with_amount("2", [("from", "fleet"), ("to", "trails"), ("reason", "A reason")])
-    large = city.police.post("/years/2028/transfers", body).text_at("id")
+    _ = next.open()
+    large = request(city.police, "fleet", "trails", "2", next.year).text_at("id")
     voter = appoint("val", "council_member")
     _ = city.record_present(large, ["max", "val"])
     _ = vote(voter, large, "no")

@@ -1,7 +1,7 @@
 import tasks
 import server/scenarios
-import ./city { account_json, act, admin, appoint, ask, open_city, policy_json, refusal }
-import ./city { transferred, with_amount, with_server }
+import ./city { act, appoint, ask, fleet, overtime, open_city, policy_json, refusal }
+import ./city { transferred, request, with_server }
 
 with scenarios
 
@@ -43,14 +43,8 @@ test "each year has its own total and its own threshold" {
   with_server(() => {
     city = open_city()
     _ = act(city.finance, ask(city.police, "fleet", "trails", "100"), "approve")
-    _ = admin().put("/years/2028", policy_json("200"))
-    for code in ["a", "b"] {
-      _ = city.finance.put("/years/2028/accounts/{code}", account_json("general", "police", "500"))
-    }
-
-    _ = admin().post("/years/2028/open", "")
-    body = with_amount("200", [("from", "a"), ("to", "b"), ("reason", "A new year")])
-    id = city.police.post("/years/2028/transfers", body).text_at("id")
+    next = city.draft_year(2028, [fleet, overtime], "500", policy_json("200")).open()
+    id = request(city.police, "fleet", "overtime", "200", next.year).text_at("id")
     expect act(city.finance, id, "approve").status() == 200
     expect transferred("police") == "100.00"
   })

@@ -1,6 +1,7 @@
 import tasks
 import server/scenarios { Reply, TestClient }
 import ./city { act, admin, ask, figure, open_city, refusal, request, transferred, with_server }
+import ./city { close_year }
 
 with scenarios
 
@@ -49,7 +50,7 @@ test "a request is withdrawn by its department or rejected by finance, once" {
     waiting = city.clerk.get("/years/2027/transfers?status=pending")
     expect waiting.int_at("items.size") == 1 and waiting.text_at("items.0.id") == third
 
-    _ = admin().post("/years/2027/close", "")
+    _ = close_year(2027)
     expect refusal(act(city.finance, third, "reject")) == "409 already_decided"
     expect refusal(request(city.police, "fleet", "trails", "1")) == "409 wrong_phase"
   })
