@@ -1,6 +1,6 @@
 import server/scenarios
-import ./city { account_json, act, admin, ask, drafted_city, figure, open_city, open_large_city }
-import ./city { close_year, refusal, with_server }
+import ./city { account_json, act, admin, close_year, drafted_city, open_city, open_large_city }
+import ./city { refusal, with_server }
 
 with scenarios
 
@@ -52,15 +52,16 @@ test "a draft gets the accounts that it lacks, as the year before adopted them" 
   with_server(() => {
     (city, path) = (open_large_city(), "/years/2028/copy-accounts")
     next = city.draft_year(2028, [("fleet", "general", "police")])
-    expect act(city.finance, ask(city.police, "overtime", "fleet", "10000"), "approve").status()
+    expect act(city.finance, city.ask(city.police, "overtime", "fleet", "10000"), "approve")
+        .status()
       == 200
     expect city.commit("training", "5").status() == 201
 
     expect city.finance.post(path, "").body == `{"added":3}`
     for name in ["adopted", "appropriation", "available"] {
-      expect figure("overtime", name, 2028) == "100000.00"
-      expect figure("training", name, 2028) == "100000.00"
-      expect figure("fleet", name, 2028) == "80000.00"
+      expect next.figure("overtime", name) == "100000.00"
+      expect next.figure("training", name) == "100000.00"
+      expect next.figure("fleet", name) == "80000.00"
     }
 
     expect admin().get("/years/2028/accounts/training").text_at("fund") == "grants"

@@ -1,9 +1,8 @@
 import json
 import tasks
 import server/scenarios { kill, start }
-import ./city { City, admin, close_year, expect_figures, figure, holds_of, named, open_large_city }
-import ./city { Placement, fleet, overtime, training }
-import ./city { refusal, request, transferred, two_years, with_server }
+import ./city { City, Placement, admin, close_year, fleet, named, open_large_city, overtime }
+import ./city { refusal, two_years, with_server }
 
 with scenarios
 
@@ -17,8 +16,8 @@ fn add_holds(city: City) -> [Text; 3] {
   [contract, law, grant]
 }
 
-fn expect_carried_once() {
-  expect_figures(2027, "fleet", [
+fn expect_carried_once(city: City, next: City) {
+  city.expect_figures("fleet", [
     ("appropriation", 100_000),
     ("spent", 50_000),
     ("committed", 30_000),
@@ -26,7 +25,7 @@ fn expect_carried_once() {
     ("available", 10_000),
     ("carried_out", 40_000),
   ])
-  expect_figures(2028, "fleet", [
+  next.expect_figures("fleet", [
     ("adopted", 80_000),
     ("carried_in", 40_000),
     ("appropriation", 120_000),
@@ -35,18 +34,19 @@ fn expect_carried_once() {
     ("restricted", 10_000),
     ("available", 80_000),
   ])
-  expect holds_of(2028, "fleet").int_at("items.size") == 3
+  expect next.holds_of("fleet").int_at("items.size") == 3
 }
 
 test "closing a year carries what remains of each hold, once" {
   with_server(() => {
-    ids = add_holds(two_years().0)
-    originals = holds_of(2027, "fleet")
+    (city, next) = two_years()
+    ids = add_holds(city)
+    originals = city.holds_of("fleet")
     expect close_year(2027).status() == 200
-    expect_carried_once()
-    expect holds_of(2027, "fleet").body == originals.body
+    expect_carried_once(city, next)
+    expect city.holds_of("fleet").body == originals.body
 
-    carried = holds_of(2028, "fleet")
+    carried = next.holds_of("fleet")
     for i, (amount, remaining) in [(15_000, 15_000), (25_000, 10_000), (15_000, 15_000)] {
       expect carried.text_at("items.{i}.carried_from") == ids[i]
       expect carried.json_at("items.{i}.amount") == "{amount}.00"
@@ -62,31 +62,32 @@ test "closing a year carries what remains of each hold, once" {
     budget = admin().get("/years/2028/budget")
     expect budget.json_at("balance.carried_in") == "40000.00"
     expect budget.json_at("balance.appropriation") == "280000.00"
-    expect transferred("police", 2027) == "0.00" and transferred("police", 2028) == "0.00"
+    expect city.transferred("police") == "0.00" and next.transferred("police") == "0.00"
 
     kill()
     start([])
     expect refusal(close_year(2027)) == "409 wrong_phase"
-    expect_carried_once()
+    expect_carried_once(city, next)
   })
 }
 
 test "a close carries everything or nothing, whatever fails" {
   with_server(() => {
-    _ = add_holds(two_years().0)
+    (city, next) = two_years()
+    _ = add_holds(city)
     _ = simulate(() => close_year(2027))
     if admin().get("/years/2027").text_at("phase") == "open" {
-      expect holds_of(2028, "fleet").int_at("items.size") == 0
+      expect next.holds_of("fleet").int_at("items.size") == 0
       expect close_year(2027).status() == 200
     }
 
-    expect_carried_once()
+    expect_carried_once(city, next)
   })
 }
 
 test "a payment that arrives with two closes is either refused or left out of what's carried" {
   with_server(() => {
-    (city, _) = two_years()
+    (city, next) = two_years()
     contract = city.commit("fleet", "100").text_at("id")
     statuses = simulate(
       only: [],
@@ -98,20 +99,20 @@ test "a payment that arrives with two closes is either refused or left out of wh
     )
 
     expect (statuses.0, statuses.1) is (200, 409) | (409, 200)
-    expect (statuses.2, figure("fleet", "carried_in", 2028)) is (201, "70.00") | (409, "100.00")
+    expect (statuses.2, next.figure("fleet", "carried_in")) is (201, "70.00") | (409, "100.00")
   })
 }
 
 test "a missing account is created empty, but only if it has something to take" {
   with_server(() => {
     city = open_large_city()
-    _ = city.draft_year(2028, []).open()
+    next = city.draft_year(2028, []).open()
     expect city.restrict("training", "5").status() == 201
     expect city.spend("fleet", "7", city.restrict("fleet", "7").text_at("id")).status() == 201
     expect close_year(2027).status() == 200
 
     expect admin().get("/years/2028/accounts/fleet").status() == 404
-    expect_figures(2028, "training", [("adopted", 0), ("carried_in", 5), ("available", 0)])
+    next.expect_figures("training", [("adopted", 0), ("carried_in", 5), ("available", 0)])
     created = admin().get("/years/2028/accounts/training")
     expect ["name", "fund", "department"].map(it => created.text_at(it))
       == ["An account", "grants", "police"]
@@ -134,11 +135,8 @@ test "the next year has to be open only if there's something to carry" {
 test "a hold never changes funds" {
   with_server(() => {
     city = open_large_city()
-    _ = city.draft_year(2028, [
-      ("fleet", "grants", "police"),
-      overtime,
-      ("trails", "grants", "police"),
-    ]).open()
+    accounts = [("fleet", "grants", "police"), overtime, ("trails", "grants", "police")]
+    next = city.draft_year(2028, accounts).open()
     _ = city.commit("fleet", "10000")
     _ = city.commit("overtime", "5000")
     refused = close_year(2027)
@@ -150,15 +148,15 @@ test "a hold never changes funds" {
     expect refusal(unknown) == "422 unknown_account" and named(unknown) == "nope in 2028"
 
     expect close_year(2027, `{"accounts":{"fleet":"overtime"}}`).status() == 200
-    expect holds_of(2028, "overtime").int_at("items.size") == 2
-    expect_figures(2028, "overtime", [("carried_in", 15_000), ("committed", 15_000)])
-    expect_figures(2027, "fleet", [("carried_out", 10_000)])
+    expect next.holds_of("overtime").int_at("items.size") == 2
+    next.expect_figures("overtime", [("carried_in", 15_000), ("committed", 15_000)])
+    city.expect_figures("fleet", [("carried_out", 10_000)])
   })
 }
 
 test "holds can go to another department, and a new code isn't looked up again" {
   with_server(() => {
-    (city, _) = two_years()
+    (city, next) = two_years()
     for (code, amount) in [("trails", "1"), ("fleet", "20"), ("overtime", "300")] {
       expect city.restrict(code, amount).status() == 201
     }
@@ -166,8 +164,8 @@ test "holds can go to another department, and a new code isn't looked up again" 
     body =
       `{"accounts":{"trails":"fleet","fleet":"overtime","overtime":"fleet","training":"fleet"}}`
     expect close_year(2027, body).status() == 200
-    expect_figures(2028, "fleet", [("carried_in", 301)])
-    expect_figures(2028, "overtime", [("carried_in", 20)])
+    next.expect_figures("fleet", [("carried_in", 301)])
+    next.expect_figures("overtime", [("carried_in", 20)])
     expect admin().get("/years/2028/accounts/trails").status() == 404
   })
 }
@@ -176,11 +174,8 @@ test "a code that's reused by another department gets holds only if the close na
   with_server(() => {
     city = open_large_city()
     expect city.restrict("fleet", "90000").status() == 201
-    _ = city.draft_year(
-      2028,
-      [("fleet", "general", "parks"), ("overtime", "general", "parks")],
-      "100000",
-    ).open()
+    accounts = [("fleet", "general", "parks"), ("overtime", "general", "parks")]
+    next = city.draft_year(2028, accounts, "100000").open()
     budgets = [2027, 2028].map(year => admin().get("/years/{year}/budget").body)
     for body in ["", `{"accounts":{"overtime":"fleet"}}`] {
       refused = close_year(2027, body)
@@ -189,7 +184,7 @@ test "a code that's reused by another department gets holds only if the close na
 
     expect [2027, 2028].map(year => admin().get("/years/{year}/budget").body) == budgets
     expect close_year(2027, `{"accounts":{"fleet":"fleet"}}`).status() == 200
-    expect_figures(2028, "fleet", [("carried_in", 90_000), ("restricted", 90_000)])
+    next.expect_figures("fleet", [("carried_in", 90_000), ("restricted", 90_000)])
   })
 }
 
@@ -197,18 +192,15 @@ test "a change of funds is refused before a change of departments" {
   with_server(() => {
     city = open_large_city()
     for code in ["fleet", "overtime"] { expect city.restrict(code, "90000").status() == 201 }
-    _ = city.draft_year(
-      2028,
-      [("fleet", "grants", "parks"), ("overtime", "general", "parks")],
-      "100000",
-    ).open()
+    accounts = [("fleet", "grants", "parks"), ("overtime", "general", "parks")]
+    _ = city.draft_year(2028, accounts, "100000").open()
     refused = close_year(2027)
     expect refusal(refused) == "409 wrong_fund" and named(refused) == "fleet"
   })
 }
 
-fn owner_of(year: Int, code: Str) -> Text {
-  admin().get("/years/{year}/accounts/{code}").text_at("department")
+fn owner_of(city: City, code: Str) -> Text {
+  admin().get("/years/{city.year}/accounts/{code}").text_at("department")
 }
 
 // Each of two codes is missing from 2028 or belongs to either department, and the close sends it to
@@ -217,35 +209,36 @@ test "no hold changes departments unless its account is named" {
   set_time_limit(120s)
   with_server(() => {
     (city, codes) = (open_large_city(), ["fleet", "trails"])
-    var next = List<Placement>(), holds = Map<Text, Text>(), new_codes = Map<Text, Text>()
+    var accounts = List<Placement>(), holds = Map<Text, Text>(), new_codes = Map<Text, Text>()
     for code in codes {
       holds[city.commit(code, "5").text_at("id")] = code
       owner = each("", "police", "parks")
-      if owner != "" { next.push((code, "general", owner)) }
+      if owner != "" { accounts.push((code, "general", owner)) }
     }
 
     for code in codes {
-      choice = each(0..next.size + 1)
-      if next.get(choice) is some((to, _, _)) { new_codes[code] = to }
+      choice = each(0..accounts.size + 1)
+      if accounts.get(choice) is some((to, _, _)) { new_codes[code] = to }
     }
 
-    _ = city.draft_year(2028, next, "100000").open()
+    next = city.draft_year(2028, accounts, "100000").open()
     closed = close_year(2027, "\{\"accounts\":{json.encode(new_codes)}}")
     if closed.status() != 200 {
       expect refusal(closed) == "409 wrong_department"
-      at_fault =
-        next.filter(((code, _, owner)) => not new_codes.has(code) and owner != owner_of(2027, code))
+      at_fault = accounts.filter(
+        ((code, _, owner)) => not new_codes.has(code) and owner != owner_of(city, code)
+      )
       expect named(closed) == at_fault.map(it => it.0).join(", ")
       return
     }
 
     for code in codes {
-      listed = holds_of(2028, code)
+      listed = next.holds_of(code)
       if listed.status() == 404 { continue }
       for i in 0..listed.int_at("items.size") {
         original = listed.text_at("items.{i}.carried_from")
         from = holds.swap_remove(original) else panic("each hold is carried once")
-        expect new_codes.has(from) or owner_of(2027, from) == owner_of(2028, code)
+        expect new_codes.has(from) or owner_of(city, from) == owner_of(next, code)
       }
     }
 
@@ -261,7 +254,7 @@ test "a code has to be in its year before the close, even with nothing to carry"
     _ = city.commit("training", "1")
     expect refusal(close_year(2027, body)) == "409 next_year_not_open"
     _ = city.draft_year(2028, [("training", "general", "police")]).open()
-    pending = request(city.police, "fleet", "trails", "1").text_at("id")
+    pending = city.ask(city.police, "fleet", "trails", "1")
     expect refusal(close_year(2027, body)) == "422 unknown_account"
 
     for empty in ["", "\{}", `{"accounts":{}}`, `{"accounts":null}`] {
@@ -286,14 +279,14 @@ test "released carried money lapses, unless it goes to a restriction, and the re
     (city, next) = two_years()
     _ = add_holds(city)
     expect close_year(2027).status() == 200
-    [contract, law, grant] = [0, 1, 2].map(i => holds_of(2028, "fleet").text_at("items.{i}.id"))
+    [contract, law, grant] = [0, 1, 2].map(i => next.holds_of("fleet").text_at("items.{i}.id"))
       else panic("there are three")
 
     expect next.spend("fleet", "9000", contract).status() == 201
     expect next.release("fleet", "6000", contract).status() == 201
     expect next.release("fleet", "15000", grant).status() == 201
     expect next.release("fleet", "1000", law).status() == 201
-    expect_figures(2028, "fleet", [
+    next.expect_figures("fleet", [
       ("carried_in", 40_000),
       ("lapsed", 7_000),
       ("appropriation", 113_000),
@@ -303,17 +296,17 @@ test "released carried money lapses, unless it goes to a restriction, and the re
       ("available", 80_000),
     ])
     expect admin().get("/years/2028/budget").json_at("balance.lapsed") == "7000.00"
-    expect refusal(request(city.police, "fleet", "overtime", "80000.01", 2028))
+    expect refusal(next.request(city.police, "fleet", "overtime", "80000.01"))
       == "409 not_enough_money"
 
     last = city.draft_year(2029, []).open()
     expect close_year(2028).status() == 200
     expect admin().get("/years/2029/accounts/overtime").status() == 404
-    expect_figures(2029, "fleet", [("adopted", 0), ("carried_in", 24_000), ("available", 0)])
-    again = holds_of(2029, "fleet")
+    last.expect_figures("fleet", [("adopted", 0), ("carried_in", 24_000), ("available", 0)])
+    again = last.holds_of("fleet")
     expect again.int_at("items.size") == 1 and again.text_at("items.0.carried_from") == law
     expect last.release("fleet", "24000", again.text_at("items.0.id")).status() == 201
-    expect_figures(2029, "fleet", [("lapsed", 24_000), ("appropriation", 0)])
+    last.expect_figures("fleet", [("lapsed", 24_000), ("appropriation", 0)])
   })
 }
 
@@ -322,7 +315,7 @@ test "carried money still lapses once it has come under a new hold, and other mo
     (city, next) = two_years()
     _ = city.commit("fleet", "15000")
     expect close_year(2027).status() == 200
-    contract = holds_of(2028, "fleet").text_at("items.0.id")
+    contract = next.holds_of("fleet").text_at("items.0.id")
     law = next.restrict("fleet", "15000", contract).text_at("id")
     expect next.release("fleet", "15000", contract).status() == 201
     if each(true, false) {
@@ -337,8 +330,8 @@ test "carried money still lapses once it has come under a new hold, and other mo
       ("appropriation", 80_000),
       ("available", 80_000),
     ]
-    expect_figures(2028, "fleet", figures)
+    next.expect_figures("fleet", figures)
     expect next.release("fleet", "2000", next.commit("fleet", "2000").text_at("id")).status() == 201
-    expect_figures(2028, "fleet", figures)
+    next.expect_figures("fleet", figures)
   })
 }

@@ -51,7 +51,7 @@ pub fn account_json(fund: Str, department: Str, appropriation: Str) -> Text {
   "\{\"name\":\"An account\",{place},\"appropriation\":{appropriation}}"
 }
 
-// `police` and `parks` are those departments' heads, and `year` is the one whose books are kept.
+// `police` and `parks` are those departments' heads, and every method acts on or reads `year`.
 pub data City {
   finance: TestClient,
   police: TestClient,
@@ -77,7 +77,7 @@ pub fn staffed_city(seats: Size = 5) -> City {
   }
 }
 
-// The same city, keeping another year's books.
+// The same city, in another year.
 pub fn City.in_year(self, year: Int) -> City { City { ..self, year } }
 
 // An account's code, fund and department.
@@ -138,18 +138,23 @@ pub fn named(reply: Reply) -> Text { reply.text_at("message").cut_text(": ").1 e
 pub fn close_year(year: Int, body: Str = "") -> Reply { admin().post("/years/{year}/close", body) }
 
 // One of an account's figures, such as "available".
-pub fn figure(account: Str, name: Str, year: Int = 2027) -> Text {
-  admin().get("/years/{year}/accounts/{account}").json_at("balance.{name}")
+pub fn City.figure(self, account: Str, name: Str) -> Text {
+  admin().get("/years/{@year}/accounts/{account}").json_at("balance.{name}")
 }
 
-pub fn expect_figures(year: Int, account: Str, expected: [(Str, Int)]) {
+pub fn City.expect_figures(self, account: Str, expected: [(Str, Int)]) {
   for (name, dollars) in expected {
-    expect (name, figure(account, name, year)) == (name, "{dollars}.00")
+    expect (name, @figure(account, name)) == (name, "{dollars}.00")
   }
 }
 
-pub fn holds_of(year: Int, account: Str) -> Reply {
-  admin().get("/years/{year}/accounts/{account}/holds")
+pub fn City.holds_of(self, account: Str) -> Reply {
+  admin().get("/years/{@year}/accounts/{account}/holds")
+}
+
+// A department's yearly total.
+pub fn City.transferred(self, department: Str) -> Text {
+  admin().get("/years/{@year}/departments/{department}").json_at("transferred")
 }
 
 // A body with this amount, exactly as it's written, and each of these fields that isn't empty.
@@ -187,23 +192,18 @@ pub fn City.refund(self, account: Str, amount: Str, expenditure: Str) -> Reply {
   @finance.post("/years/{@year}/accounts/{account}/refunds", body)
 }
 
-pub fn request(head: TestClient, from: Str, to: Str, amount: Str, year: Int = 2027) -> Reply {
+pub fn City.request(self, head: TestClient, from: Str, to: Str, amount: Str) -> Reply {
   body = with_amount(amount, [("from", from), ("to", to), ("reason", "A reason")])
-  head.post("/years/{year}/transfers", body)
+  head.post("/years/{@year}/transfers", body)
 }
 
 // Makes a request that has to be accepted, and returns its id.
-pub fn ask(head: TestClient, from: Str, to: Str, amount: Str) -> Text {
-  request(head, from, to, amount).text_at("id")
+pub fn City.ask(self, head: TestClient, from: Str, to: Str, amount: Str) -> Text {
+  @request(head, from, to, amount).text_at("id")
 }
 
 pub fn act(client: TestClient, transfer: Str, action: Str) -> Reply {
   client.post("/transfers/{transfer}/{action}", "")
-}
-
-// A department's yearly total.
-pub fn transferred(department: Str, year: Int = 2027) -> Text {
-  admin().get("/years/{year}/departments/{department}").json_at("transferred")
 }
 
 // The ids of the first few members: m0, m1 and so on.

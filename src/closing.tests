@@ -1,7 +1,7 @@
 import tasks
 import server/scenarios { Reply, set_disk_fault, wait }
-import ./city { City, act, admin, ask, close_year, member_ids, open_large_city, refusal }
-import ./city { named, request, two_years, vote, with_server }
+import ./city { act, admin, close_year, member_ids, named, open_large_city, refusal, two_years }
+import ./city { vote, with_server }
 
 with scenarios
 
@@ -15,11 +15,11 @@ test "years close in order" {
 
 test "pending requests expire, but a vote that has a ballot has to be closed first" {
   with_server(() => {
-    (city, _) = two_years()
+    (city, next) = two_years()
     [small, large, silent] = ["5000", "30000", "30000"].map(
-      it => ask(city.police, "fleet", "overtime", it)
+      it => city.ask(city.police, "fleet", "overtime", it)
     ) else panic("there are three")
-    later = request(city.police, "fleet", "overtime", "5", 2028).text_at("id")
+    later = next.ask(city.police, "fleet", "overtime", "5")
     for id in [large, silent] {
       expect city.record_present(id, member_ids(7)).status() == 200
     }
@@ -52,7 +52,7 @@ test "pending requests expire, but a vote that has a ballot has to be closed fir
 test "a ballot that arrives with the close is either refused or keeps the year open" {
   with_server(() => {
     city = open_large_city()
-    id = ask(city.police, "fleet", "overtime", "30000")
+    id = city.ask(city.police, "fleet", "overtime", "30000")
     _ = city.record_present(id, ["m0"])
     statuses = simulate(
       only: [],

@@ -1,18 +1,18 @@
 import json
 import tasks
 import server/scenarios { kill, start, wait }
-import ./city { City, act, admin, ask, figure, open_city, refusal, transferred }
-import ./city { add_successor, appoint_successor, member_ids, open_large_city, vote, with_server }
+import ./city { City, act, add_successor, admin, appoint_successor, member_ids, open_city }
+import ./city { open_large_city, refusal, vote, with_server }
 
 with scenarios
 
 test "the clerk records which members are present, for a transfer that needs the council" {
   with_server(() => {
     city = open_city()
-    routine = ask(city.police, "fleet", "trails", "100")
+    routine = city.ask(city.police, "fleet", "trails", "100")
     expect refusal(city.record_present(routine, ["m0"])) == "409 routine"
 
-    id = ask(city.police, "fleet", "trails", "100.01")
+    id = city.ask(city.police, "fleet", "trails", "100.01")
     expect refusal(city.council[0].put("/transfers/{id}/attendance", `{"present":["m0"]}`))
       == "403 wrong_role"
 
@@ -28,7 +28,7 @@ test "the clerk records which members are present, for a transfer that needs the
 test "only a member who is present votes, and a second ballot replaces their first" {
   with_server(() => {
     city = open_city()
-    id = ask(city.police, "fleet", "trails", "500")
+    id = city.ask(city.police, "fleet", "trails", "500")
     expect refusal(vote(city.council[0], id, "yes")) == "409 not_present"
 
     _ = city.record_present(id, ["m0", "m1"])
@@ -45,7 +45,7 @@ test "only a member who is present votes, and a second ballot replaces their fir
 
 // Makes a request, and has one member present for each choice. One whose choice is "" doesn't vote.
 fn put_to_vote(city: City, choices: [Str], amount: Str = "500") -> Text {
-  id = ask(city.police, "fleet", "trails", amount)
+  id = city.ask(city.police, "fleet", "trails", amount)
   _ = city.record_present(id, member_ids(choices.size))
   for i, choice in choices {
     if choice != "" { expect vote(city.council[i], id, choice).status() == 200 }
@@ -70,7 +70,8 @@ test "a transfer that the council passes takes effect once, and shows who voted 
     expect refusal(act(city.clerk, id, "close")) == "409 already_decided"
     expect refusal(vote(city.council[0], id, "no")) == "409 already_decided"
     expect refusal(city.record_present(id, [])) == "409 already_decided"
-    expect figure("trails", "appropriation") == "1500.00" and transferred("police") == "500.00"
+    expect city.figure("trails", "appropriation") == "1500.00"
+      and city.transferred("police") == "500.00"
   })
 }
 
@@ -81,14 +82,15 @@ test "a tie is defeated, and so is a vote where too many abstain" {
     id = put_to_vote(city, ["yes", "yes", rest, rest])
     closed = act(city.clerk, id, "close")
     expect closed.text_at("status") == "defeated" and not closed.contains("authorized_by")
-    expect figure("trails", "appropriation") == "1000.00" and transferred("police") == "0.00"
+    expect city.figure("trails", "appropriation") == "1000.00"
+      and city.transferred("police") == "0.00"
   })
 }
 
 test "a vote can't close without a quorum, however it was lost" {
   with_server(() => {
     city = open_city()
-    expect refusal(act(city.clerk, ask(city.police, "fleet", "trails", "500"), "close"))
+    expect refusal(act(city.clerk, city.ask(city.police, "fleet", "trails", "500"), "close"))
       == "409 no_quorum"
     expect refusal(act(city.clerk, put_to_vote(city, ["", ""]), "close")) == "409 no_quorum"
 
@@ -150,7 +152,7 @@ test "attendance lists a revoked member if they have a ballot, and not otherwise
     expect refusal(city.record_present(id, ["m0"])) == "409 already_voted"
     expect city.record_present(id, ["m0", "m1"]).json_at("vote.present") == `["m0","m1"]`
 
-    another = ask(city.police, "fleet", "trails", "500")
+    another = city.ask(city.police, "fleet", "trails", "500")
     expect refusal(city.record_present(another, ["m0", "m1"])) == "422 not_a_member"
   })
 }
@@ -230,7 +232,7 @@ test "a seat is shared by all who succeed to it, even if nobody is revoked" {
       expect add_successor(id, predecessor).status() == 201
     }
 
-    id = ask(city.police, "fleet", "trails", "30000")
+    id = city.ask(city.police, "fleet", "trails", "30000")
     expect refusal(city.record_present(id, ["m0", "m8"])) == "409 same_seat"
     expect refusal(city.record_present(id, ["m8", "m9"])) == "409 same_seat"
     expect city.record_present(id, ["m1", "m8", "m8"]).json_at("vote.present") == `["m1","m8"]`
@@ -279,7 +281,7 @@ test "a vote shows every attendance, with who recorded it and when, even after a
 test "a vote takes 100 roll calls, and then only one that gives it a quorum" {
   with_server(() => {
     city = open_large_city()
-    id = ask(city.police, "fleet", "trails", "30000")
+    id = city.ask(city.police, "fleet", "trails", "30000")
     for _ in 0..100 {
       expect city.record_present(id, member_ids(3)).status() == 200
     }
@@ -310,7 +312,8 @@ test "not even the council moves money that was tied up during the vote" {
     }
 
     expect act(city.clerk, id, "close").text_at("status") == "unfunded"
-    expect figure("fleet", "appropriation") == "1000.00" and transferred("police") == "0.00"
+    expect city.figure("fleet", "appropriation") == "1000.00"
+      and city.transferred("police") == "0.00"
   })
 }
 
@@ -376,7 +379,8 @@ test "a member who is revoked as the vote closes can cost it its quorum only if 
         == if choice == "yes" { `["m0","m1","m2"]` } else { `["m0","m1"]` }
       expect city.clerk.get("/transfers/{id}").body == closed.body
     } else {
-      expect refusal(closed) == "409 no_quorum" and figure("trails", "appropriation") == "1000.00"
+      expect refusal(closed) == "409 no_quorum"
+        and city.figure("trails", "appropriation") == "1000.00"
     }
   })
 }

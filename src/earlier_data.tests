@@ -7,8 +7,8 @@ import server/saved_state { Tx }
 import server/scenarios { run_command, start }
 import server/store
 import ./account { Account, AccountKey, Hold, HoldKind }
-import ./city { City, act, admin, admin_token, ask, figure, refusal, staffed_city }
-import ./city { close_year, expect_figures, holds_of, member_ids, named, vote }
+import ./city { City, act, admin, admin_token, close_year, member_ids, named, refusal }
+import ./city { staffed_city, vote }
 import ./main
 import ./policy { Majority, Policy }
 import ./state { Role, Year }
@@ -193,7 +193,7 @@ test "an earlier expenditure can be refunded" {
   with_earlier_data(add_expenditure, city => {
     expect admin().get("/years/2027/accounts/fleet/entries").json_at("items.0.refunded") == "0.00"
     expect city.refund("fleet", "200", "paid").status() == 201
-    expect_figures(2027, "fleet", [("spent", 300), ("available", 700)])
+    city.expect_figures("fleet", [("spent", 300), ("available", 700)])
   })
 }
 
@@ -219,7 +219,8 @@ test "a year that's already closed stays as it is" {
     expect refusal(admin().post("/years/2027/close", "")) == "409 wrong_phase"
     expect refusal(act(city.finance, "open", "reject")) == "409 wrong_phase"
     expect admin().get("/transfers/open").text_at("status") == "pending"
-    expect figure("fleet", "committed") == "600.00" and figure("fleet", "carried_out") == "0.00"
+    expect city.figure("fleet", "committed") == "600.00"
+      and city.figure("fleet", "carried_out") == "0.00"
   })
 }
 
@@ -230,7 +231,7 @@ fn restrict_everything(edit state: EarlierState) {
 
 test "an older law may cover committed money, which isn't committed or restricted again" {
   with_earlier_data(restrict_everything, city => {
-    expect figure("fleet", "available") == "0.00"
+    expect city.figure("fleet", "available") == "0.00"
     expect refusal(city.restrict("fleet", "0.01")) == "409 not_enough_money"
     expect refusal(city.restrict("fleet", "600", "contract")) == "409 not_enough_money"
     expect refusal(city.commit("fleet", "400.01", "law")) == "409 not_enough_money"
@@ -241,8 +242,10 @@ test "an older law may cover committed money, which isn't committed or restricte
 test "an older law keeps its amount when its contract is paid, and takes money that's received" {
   with_earlier_data(restrict_everything, city => {
     expect city.spend("fleet", "600", "contract").status() == 201
-    expect act(city.finance, ask(city.parks, "trails", "fleet", "50"), "approve").status() == 200
-    expect figure("fleet", "restricted") == "1000.00" and figure("fleet", "available") == "0.00"
+    expect act(city.finance, city.ask(city.parks, "trails", "fleet", "50"), "approve").status()
+      == 200
+    expect city.figure("fleet", "restricted") == "1000.00"
+      and city.figure("fleet", "available") == "0.00"
     expect usable(city, "law") == 450
   })
 }
@@ -252,7 +255,7 @@ test "an older law that claims more than its account has still gets its refund" 
     expect city.spend("fleet", "600", "contract").status() == 201
     paid = city.spend("fleet", "100", "law").text_at("id")
     expect city.refund("fleet", "60", paid).status() == 201
-    expect_figures(2027, "fleet", [("spent", 640), ("restricted", 960), ("available", 0)])
+    city.expect_figures("fleet", [("spent", 640), ("restricted", 960), ("available", 0)])
     expect usable(city, "law") == 360
   })
 }
@@ -349,8 +352,8 @@ fn cover_the_contract(edit state: EarlierState) {
 test "an older law that overlaps a contract has to name it before the year closes" {
   with_earlier_data(cover_the_contract, city => {
     expect refusal(close_year(2027)) == "409 next_year_not_open"
-    _ = city.draft_year(2028, [("fleet", "general", "police"), ("trails", "grants", "police")])
-      .open()
+    accounts = [("fleet", "general", "police"), ("trails", "grants", "police")]
+    next = city.draft_year(2028, accounts).open()
     in_wrong_fund = city.commit("trails", "1").text_at("id")
     refused = close_year(2027)
     expect refusal(refused) == "409 over_restricted" and named(refused) == "fleet"
@@ -359,8 +362,8 @@ test "an older law that overlaps a contract has to name it before the year close
     expect city.release("fleet", "600", "law").status() == 201
     expect city.restrict("fleet", "600", "contract").status() == 201
     expect close_year(2027).status() == 200
-    expect_figures(2028, "fleet", [("carried_in", 600), ("committed", 600), ("restricted", 0)])
-    carried = holds_of(2028, "fleet")
+    next.expect_figures("fleet", [("carried_in", 600), ("committed", 600), ("restricted", 0)])
+    carried = next.holds_of("fleet")
     expect carried.int_at("items.size") == 2
     expect carried.json_at("items.0.amount") == "600.00"
     expect carried.json_at("items.0.remaining") == "0.00"
@@ -375,7 +378,7 @@ test "an older law that just fits is carried, and then has its own money" {
     expect refusal(close_year(2027)) == "409 over_restricted"
     expect city.release("fleet", "0.01", "law").status() == 201
     expect close_year(2027).status() == 200
-    carried = holds_of(2028, "fleet")
+    carried = next.holds_of("fleet")
     expect next.restrict("fleet", "600", carried.text_at("items.0.id")).status() == 201
     expect next.spend("fleet", "400", carried.text_at("items.1.id")).status() == 201
   })
@@ -390,7 +393,7 @@ test "an older law that's short neither covers carried money nor gets any" {
     expect close_year(2026).status() == 200
 
     // New ids begin with a digit, so they come before the saved ones.
-    listed = holds_of(2027, "fleet")
+    listed = city.holds_of("fleet")
     (carried, grant) = (listed.text_at("items.0.id"), listed.text_at("items.1.id"))
     expect usable(city, "law") == 400 and usable(city, grant) == 50
     expect refusal(city.restrict("fleet", "500", "contract")) == "409 not_enough_money"
@@ -399,7 +402,7 @@ test "an older law that's short neither covers carried money nor gets any" {
     cover = city.restrict("fleet", "600", carried).text_at("id")
     expect city.release("fleet", "600", carried).status() == 201
     expect usable(city, "law") == 400 and usable(city, cover) == 600
-    expect_figures(2027, "fleet", [("lapsed", 100), ("appropriation", 1650), ("available", 0)])
+    city.expect_figures("fleet", [("lapsed", 100), ("appropriation", 1650), ("available", 0)])
   })
 }
 
@@ -460,7 +463,7 @@ test "each dollar can be used for one purpose, and no law loses one to another" 
         :spend(n) | :pay_from(_, n) => city.spend("fleet", "{n}00", named)
         :release(_, n) => city.release("fleet", "{n}00", named)
         :refund(pick) => city.refund("fleet", "100", payments[pick % payments.size])
-        :receive => act(city.finance, ask(city.parks, "trails", "fleet", "50"), "approve")
+        :receive => act(city.finance, city.ask(city.parks, "trails", "fleet", "50"), "approve")
       }
 
       expect reply.status() is 200 | 201 | 409 | 422
@@ -475,7 +478,7 @@ test "each dollar can be used for one purpose, and no law loses one to another" 
       }
 
       var accounted_for =
-        ["spent", "committed", "available"].sum(name => read_dollars(figure("fleet", name)))
+        ["spent", "committed", "available"].sum(name => read_dollars(city.figure("fleet", name)))
       for id in laws.keys() {
         now = usable(city, id)
         if id != named { expect now >= laws[id] }
@@ -484,7 +487,7 @@ test "each dollar can be used for one purpose, and no law loses one to another" 
         accounted_for += now
       }
 
-      expect accounted_for == read_dollars(figure("fleet", "appropriation"))
+      expect accounted_for == read_dollars(city.figure("fleet", "appropriation"))
     }
   })
 }

@@ -1,8 +1,7 @@
 import tasks
 import server/scenarios { kill, start }
-import ./city { act, ask, figure, open_city, refusal, with_amount, with_server }
-import ./city { City, admin, close_year, expect_figures, holds_of, open_large_city, transferred }
-import ./city { two_years }
+import ./city { City, act, admin, close_year, open_city, open_large_city, refusal, two_years }
+import ./city { with_amount, with_server }
 
 with scenarios
 
@@ -22,7 +21,8 @@ test "spending can't use money that's tied up, unless it names the hold" {
 
     expect city.spend("fleet", "500", id).status() == 201
     expect city.spend("fleet", "100").status() == 201
-    expect figure("fleet", "spent") == "600.00" and figure("fleet", "available") == "200.00"
+    expect city.figure("fleet", "spent") == "600.00"
+      and city.figure("fleet", "available") == "200.00"
     expect city.clerk.get("/years/2027/accounts/fleet/holds").json_at("items.0.remaining")
       == "200.00"
     expect city.clerk.get("/years/2027/accounts/fleet/entries").text_at("items.0.hold") == id
@@ -38,7 +38,7 @@ test "a release frees only what's left of a hold" {
     expect refusal(city.release("fleet", "200.01", contract)) == "409 not_enough_money"
     expect city.release("fleet", "200", contract).text_at("recorded.by") == "fay"
     expect refusal(city.release("fleet", "200", contract)) == "409 not_enough_money"
-    expect figure("fleet", "available") == "500.00"
+    expect city.figure("fleet", "available") == "500.00"
   })
 }
 
@@ -48,17 +48,17 @@ test "canceling a contract doesn't free the restricted money that it used" {
     grant = city.restrict("training", "900").text_at("id")
     contract = city.commit("training", "900", grant).text_at("id")
     expect city.release("training", "900", contract).status() == 201
-    expect figure("training", "restricted") == "900.00"
+    expect city.figure("training", "restricted") == "900.00"
 
     expect city.release("training", "900", grant).status() == 201
-    expect figure("training", "available") == "1000.00"
+    expect city.figure("training", "available") == "1000.00"
   })
 }
 
 test "restricted money stays put while its contract is paid, canceled and transferred at once" {
   with_server(() => {
     city = open_city()
-    id = ask(city.police, "training", "trails", "50")
+    id = city.ask(city.police, "training", "trails", "50")
     grant = city.restrict("training", "1000").text_at("id")
     contract = city.commit("training", "1000", grant).text_at("id")
     (paid, released, approved) = simulate(
@@ -71,8 +71,9 @@ test "restricted money stays put while its contract is paid, canceled and transf
     )
 
     expect (paid, released, approved) is (201, 409, 409) | (409, 201, 409)
-    expect figure("training", "restricted") == if released == 201 { "600.00" } else { "0.00" }
-    expect figure("training", "committed") == "400.00" and figure("training", "available") == "0.00"
+    expect city.figure("training", "restricted") == if released == 201 { "600.00" } else { "0.00" }
+    expect city.figure("training", "committed") == "400.00"
+      and city.figure("training", "available") == "0.00"
   })
 }
 
@@ -104,7 +105,7 @@ test "refunds take back an expenditure, up to its amount" {
       start([])
     }
 
-    expect_figures(2027, "fleet", [
+    city.expect_figures("fleet", [
       ("appropriation", 100_000),
       ("spent", 1200),
       ("available", 98_800),
@@ -119,7 +120,7 @@ test "refunds take back an expenditure, up to its amount" {
     expect refusal(refused) == "409 over_refunded"
     expect refused.text_at("message") == "only 1200.00 is left of that expenditure"
     expect city.refund("fleet", "1200", paid).status() == 201
-    expect_figures(2027, "fleet", [("spent", 0), ("available", 100_000)])
+    city.expect_figures("fleet", [("spent", 0), ("available", 100_000)])
     expect refusal(city.refund("fleet", "0.01", paid)) == "409 over_refunded"
   })
 }
@@ -127,13 +128,13 @@ test "refunds take back an expenditure, up to its amount" {
 test "refunded money can be transferred" {
   with_server(() => {
     city = open_large_city()
-    id = ask(city.police, "fleet", "overtime", "20000")
+    id = city.ask(city.police, "fleet", "overtime", "20000")
     paid = city.spend("fleet", "90000").text_at("id")
     expect refusal(act(city.finance, id, "approve")) == "409 not_enough_money"
     expect city.refund("fleet", "10000", paid).status() == 201
     expect act(city.finance, id, "approve").text_at("status") == "applied"
-    expect_figures(2027, "fleet", [("appropriation", 80_000), ("spent", 80_000), ("available", 0)])
-    expect transferred("police") == "20000.00"
+    city.expect_figures("fleet", [("appropriation", 80_000), ("spent", 80_000), ("available", 0)])
+    expect city.transferred("police") == "20000.00"
   })
 }
 
@@ -153,7 +154,7 @@ test "only finance records a refund, and only of one of that account's expenditu
     expect refusal(as_head.refund("fleet", "1", paid)) == "403 wrong_role"
     for amount in ["0", "-1", "0.001"] { expect city.refund("fleet", amount, paid).status() == 400 }
     expect city.refund("fleet", "1", "").status() == 400
-    expect figure("fleet", "spent") == "400.00"
+    expect city.figure("fleet", "spent") == "400.00"
   })
 }
 
@@ -165,7 +166,7 @@ test "refunds that arrive together never add up to more than their expenditure" 
     replies = simulate(only: [], () => tasks.map_index(20, _ => city.refund("fleet", "100", paid)))
     refused = replies.filter(it => it.status() != 201)
     expect refused.size == 10 and refused.all(it => refusal(it) == "409 over_refunded")
-    expect figure("fleet", "spent") == "0.00"
+    expect city.figure("fleet", "spent") == "0.00"
   })
 }
 
@@ -175,7 +176,7 @@ test "a refund that's retried is recorded once" {
     paid = city.spend("fleet", "1000").text_at("id")
     retrying = City { ..city, finance: city.finance.with_header("idempotency-key", "one-refund") }
     for _ in 0..2 { expect retrying.refund("fleet", "100", paid).status() == 201 }
-    expect figure("fleet", "spent") == "900.00"
+    expect city.figure("fleet", "spent") == "900.00"
   })
 }
 
@@ -190,6 +191,9 @@ test "a closed year's expenditure can't be refunded, in that year or the next" {
   })
 }
 
+// These are in the order that the test makes them.
+type Payer = law | contract_under_law | other_contract
+
 test "a refund goes back to the hold that paid, even if the rest of that was released" {
   with_server(() => {
     city = open_city()
@@ -199,14 +203,15 @@ test "a refund goes back to the hold that paid, even if the rest of that was rel
       city.commit("fleet", "300", law).text_at("id"),
       city.commit("fleet", "300").text_at("id"),
     ]
-    at = each(0..3)
+    at = Int(each(Payer.all))
     paid = city.spend("fleet", "200", ids[at]).text_at("id")
     expect city.release("fleet", "100", ids[at]).status() == 201
 
-    available = figure("fleet", "available")
+    available = city.figure("fleet", "available")
     expect city.refund("fleet", "150", paid).text_at("hold") == ids[at]
-    expect holds_of(2027, "fleet").json_at("items.{at}.remaining") == "150.00"
-    expect figure("fleet", "spent") == "50.00" and figure("fleet", "available") == available
+    expect city.holds_of("fleet").json_at("items.{at}.remaining") == "150.00"
+    expect city.figure("fleet", "spent") == "50.00"
+      and city.figure("fleet", "available") == available
     expect city.spend("fleet", "150", ids[at]).status() == 201
   })
 }
@@ -216,38 +221,38 @@ test "carried money that's spent and refunded still never becomes available" {
     (city, next) = two_years()
     _ = if each(true, false) { city.commit("fleet", "500") } else { city.restrict("fleet", "500") }
     expect close_year(2027).status() == 200
-    carried = holds_of(2028, "fleet").text_at("items.0.id")
+    carried = next.holds_of("fleet").text_at("items.0.id")
     paid = next.spend("fleet", "500", carried).text_at("id")
     expect next.refund("fleet", "500", paid).status() == 201
-    expect_figures(2028, "fleet", [("spent", 0), ("lapsed", 0), ("available", 80_000)])
+    next.expect_figures("fleet", [("spent", 0), ("lapsed", 0), ("available", 80_000)])
     expect next.release("fleet", "500", carried).status() == 201
-    expect_figures(2028, "fleet", [("lapsed", 500), ("available", 80_000)])
+    next.expect_figures("fleet", [("lapsed", 500), ("available", 80_000)])
   })
 }
 
 test "a restriction over a contract gets no refund of what was paid before it" {
   with_server(() => {
-    (earlier, city) = two_years()
+    (city, next) = two_years()
     is_carried = each(true, false)
-    _ = if is_carried { earlier.commit("fleet", "1000") } else { city.commit("fleet", "1000") }
+    _ = if is_carried { city.commit("fleet", "1000") } else { next.commit("fleet", "1000") }
     expect close_year(2027).status() == 200
-    contract = holds_of(2028, "fleet").text_at("items.0.id")
-    paid_before = city.spend("fleet", "400", contract).text_at("id")
+    contract = next.holds_of("fleet").text_at("items.0.id")
+    paid_before = next.spend("fleet", "400", contract).text_at("id")
     kill()
     scenarios.move_clock(-1h)
     start([])
-    expect city.restrict("fleet", "600", contract).status() == 201
-    paid_after = city.spend("fleet", "500", contract).text_at("id")
+    expect next.restrict("fleet", "600", contract).status() == 201
+    paid_after = next.spend("fleet", "500", contract).text_at("id")
 
-    reopened = city.refund("fleet", "400", paid_before).text_at("hold")
-    expect city.refund("fleet", "500", paid_after).text_at("hold") == contract
-    expect holds_of(2028, "fleet").text_at("items.2.description") == "A contract"
-    expect_figures(2028, "fleet", [("spent", 0), ("committed", 1000), ("lapsed", 0)])
-    expect refusal(city.spend("fleet", "600.01", contract)) == "409 not_enough_money"
+    reopened = next.refund("fleet", "400", paid_before).text_at("hold")
+    expect next.refund("fleet", "500", paid_after).text_at("hold") == contract
+    expect next.holds_of("fleet").text_at("items.2.description") == "A contract"
+    next.expect_figures("fleet", [("spent", 0), ("committed", 1000), ("lapsed", 0)])
+    expect refusal(next.spend("fleet", "600.01", contract)) == "409 not_enough_money"
 
-    expect city.release("fleet", "600", contract).status() == 201
-    expect city.release("fleet", "400", reopened).status() == 201
+    expect next.release("fleet", "600", contract).status() == 201
+    expect next.release("fleet", "400", reopened).status() == 201
     lapsed = if is_carried { 400 } else { 0 }
-    expect_figures(2028, "fleet", [("restricted", 600), ("committed", 0), ("lapsed", lapsed)])
+    next.expect_figures("fleet", [("restricted", 600), ("committed", 0), ("lapsed", lapsed)])
   })
 }

@@ -1,7 +1,7 @@
 import tasks
 import server/scenarios
-import ./city { act, admin, ask, drafted_city, figure, open_city, open_large_city, refusal }
-import ./city { close_year, with_server }
+import ./city { City, act, admin, close_year, drafted_city, open_city, open_large_city, refusal }
+import ./city { with_server }
 
 with scenarios
 
@@ -13,8 +13,9 @@ test "commitments and restrictions tie up money, to the cent" {
     expect refusal(city.commit("fleet", "100.01")) == "409 not_enough_money"
     expect city.commit("fleet", "100").status() == 201
 
-    expect figure("fleet", "committed") == "700.00" and figure("fleet", "restricted") == "300.00"
-    expect figure("fleet", "available") == "0.00"
+    expect city.figure("fleet", "committed") == "700.00"
+      and city.figure("fleet", "restricted") == "300.00"
+    expect city.figure("fleet", "available") == "0.00"
     expect city.clerk.get("/years/2027/accounts/fleet/holds").int_at("items.size") == 3
     expect city.clerk.get("/years/2027/accounts/trails/holds").int_at("items.size") == 0
     expect city.clerk.get("/years/2027/budget").json_at("balance.available") == "3000.00"
@@ -31,8 +32,8 @@ test "a commitment can use restricted money only by naming the account's restric
 
     contract = city.commit("training", "500", grant).text_at("id")
     expect refusal(city.commit("training", "1", contract)) == "422 unknown_hold"
-    expect figure("training", "restricted") == "400.00"
-    expect figure("training", "available") == "100.00"
+    expect city.figure("training", "restricted") == "400.00"
+    expect city.figure("training", "available") == "100.00"
   })
 }
 
@@ -48,9 +49,9 @@ test "a restriction that names no contract takes only available money" {
   })
 }
 
-fn fleet_figures() -> Text {
+fn fleet_figures(city: City) -> Text {
   names = ["spent", "committed", "restricted", "available"]
-  names.map(name => "{name} {figure("fleet", name).trim_suffix(".00")}").join(", ")
+  names.map(name => "{name} {city.figure("fleet", name).trim_suffix(".00")}").join(", ")
 }
 
 test "a restriction that names a contract covers just that, and gets what's released from it" {
@@ -61,14 +62,14 @@ test "a restriction that names a contract covers just that, and gets what's rele
 
     law = city.restrict("fleet", "60000", contract)
     expect law.json_at("amount") == "60000.00" and law.json_at("remaining") == "0.00"
-    expect fleet_figures() == "spent 0, committed 60000, restricted 0, available 40000"
+    expect fleet_figures(city) == "spent 0, committed 60000, restricted 0, available 40000"
     expect admin().get("/years/2027/accounts/fleet/holds").text_at("items.0.restriction")
       == law.text_at("id")
     expect refusal(city.restrict("fleet", "60000", contract)) == "409 already_restricted"
 
     expect city.spend("fleet", "45000", contract).status() == 201
     expect city.release("fleet", "15000", contract).status() == 201
-    expect fleet_figures() == "spent 45000, committed 0, restricted 15000, available 40000"
+    expect fleet_figures(city) == "spent 45000, committed 0, restricted 15000, available 40000"
   })
 }
 
@@ -92,9 +93,10 @@ test "a restriction names an unrestricted commitment of its account, for just wh
     // Once its contract is paid, it has no call on money that's transferred in.
     law = city.restrict("fleet", "350", contract).text_at("id")
     expect city.spend("fleet", "350", contract).status() == 201
-    expect act(city.finance, ask(city.parks, "trails", "fleet", "50"), "approve").status() == 200
+    expect act(city.finance, city.ask(city.parks, "trails", "fleet", "50"), "approve").status()
+      == 200
     expect refusal(city.spend("fleet", "0.01", law)) == "409 not_enough_money"
-    expect fleet_figures() == "spent 600, committed 100, restricted 300, available 50"
+    expect fleet_figures(city) == "spent 600, committed 100, restricted 300, available 50"
   })
 }
 
@@ -112,7 +114,7 @@ test "when two laws and a release reach a contract at once, at most one law gets
     )
 
     expect statuses is (201, 409, 201) | (409, 201, 201) | (422, 422, 201)
-    expect figure("fleet", "restricted") == if statuses.0 == 422 { "0.00" } else { "100.00" }
+    expect city.figure("fleet", "restricted") == if statuses.0 == 422 { "0.00" } else { "100.00" }
   })
 }
 
@@ -125,7 +127,7 @@ test "a second law can't restrict money that's under a contract made from the fi
     expect city.restrict("training", "100").status() == 201
 
     expect city.release("training", "900", contract).status() == 201
-    expect figure("training", "restricted") == "1000.00"
+    expect city.figure("training", "restricted") == "1000.00"
     expect city.spend("training", "900", grant).status() == 201
   })
 }

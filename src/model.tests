@@ -3,8 +3,8 @@
 // fair request isn't refused, and that the replies have the right figures.
 import json
 import server/scenarios { Reply, TestClient, kill, start }
-import ./city { City, act, admin, drafted_city, refusal, request }
-import ./city { appoint_successor, close_year, transferred, vote, with_server, with_token }
+import ./city { City, act, admin, appoint_successor, close_year, drafted_city, refusal, vote }
+import ./city { with_server, with_token }
 
 with scenarios
 
@@ -268,7 +268,7 @@ fn Model.was_accepted(self, reply: Reply, objections: [(Str, Bool)]) -> Bool {
 const too_much = "409 not_enough_money"
 
 fn Model.ask(edit self, city: City, from: Place, to: Place, cents: Int) {
-  reply = request(head_of(city, from), from.name, to.name, dollars(cents), @year)
+  reply = city.request(head_of(city, from), from.name, to.name, dollars(cents))
   if @was_accepted(reply, [("422 same_account", from == to), (too_much, cents > @free(from))]) {
     @asked.push(Asked { id: reply.text_at("id"), from, to, cents, reverses: none })
   }
@@ -659,10 +659,10 @@ fn Model.compare_transfer(self, asked: Asked, shown: json.Node) {
   }
 }
 
-fn Model.compare(self) {
+fn Model.compare(self, city: City) {
   for place in Place.all {
     @compare_account(place)
-    expect transferred(place.department, @year)
+    expect city.in_year(@year).transferred(place.department)
       == dollars(@moved(it => it.from.department == place.department))
   }
 
@@ -740,7 +740,7 @@ fn take_steps(city: City, edit years: List<Model>, edit council: Council, steps:
     years[0].step(city.in_year(years[0].year), edit council, step)
   }
 
-  for model in years { model.compare() }
+  for model in years { model.compare(city) }
 }
 
 // The steps are in arrays, since generated lists are mostly too short to get far.
@@ -804,16 +804,16 @@ test "one busy account's books agree with the model" (
     policy = Policy { threshold: :high, majority: :simple, quorum: 1 }
     var model = open_year(city, 2030, policy)
     for step in steps { model.step(city, edit council, step.step()) }
-    model.compare()
+    model.compare(city)
 
     for later_steps in later_years {
       city.year += 1
       var next = open_year(city, city.year, policy)
       expect model.close(edit next)
-      model.compare()
+      model.compare(city)
       model = next
       for step in later_steps { model.step(city, edit council, step.step()) }
-      model.compare()
+      model.compare(city)
     }
   })
 }
@@ -865,7 +865,7 @@ test "votes agree with the model, whoever comes and goes while they're open" (
       model.close_vote(city, council, at)
     }
 
-    model.compare()
+    model.compare(city)
   })
 }
 
@@ -898,7 +898,7 @@ test "a vote at its limit of roll calls agrees with the model, and can always ge
     for member in copy model.asked[0].present { model.cast(council, 0, member, :yes) }
     model.close_vote(city, council, 0)
     expect model.asked[0].status != "pending"
-    model.compare()
+    model.compare(city)
   })
 }
 
@@ -921,7 +921,7 @@ test "a year opens just if its council could close a vote" (quorum: Quorum, gone
       return
     }
 
-    id = request(city.police, "fleet", "trails", "500").text_at("id")
+    id = city.ask(city.police, "fleet", "trails", "500")
     expect city.record_present(id, names(present)).status() == 200
     for member in present {
       expect vote(council.clients[Int(member)], id, "yes").status() == 200

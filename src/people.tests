@@ -1,8 +1,8 @@
 import tasks
 import server/scenarios { anonymous, count_writes_containing, kill, set_disk_fault, start, wait }
 import server/two_worlds
-import ./city { act, add_person, admin, appoint, ask, open_city, policy_json }
-import ./city { add_successor, refusal, request, vote, with_server, with_token }
+import ./city { act, add_person, add_successor, admin, appoint, open_city, policy_json, refusal }
+import ./city { vote, with_server, with_token }
 
 with scenarios
 
@@ -80,14 +80,15 @@ test "nothing that others are sent depends on someone's token" {
     // The test doesn't find working arguments for these routes by itself.
     expect city.finance.delete("/years/2028/accounts/spare").status() == 204
     expect city.finance.post("/years/2028/copy-accounts", "").status() == 200
-    id = ask(city.police, "fleet", "overtime", "5")
+    id = city.ask(city.police, "fleet", "overtime", "5")
     expect act(city.finance, id, "approve").status() == 200
     back = city.police.post("/transfers/{id}/reversal", `{"reason":"A mistake"}`).text_at("id")
     expect act(city.finance, back, "reject").status() == 200
-    expect act(city.police, ask(city.police, "fleet", "trails", "5"), "withdraw").status() == 200
+    expect act(city.police, city.ask(city.police, "fleet", "trails", "5"), "withdraw").status()
+      == 200
 
     _ = next.open()
-    large = request(city.police, "fleet", "trails", "2", next.year).text_at("id")
+    large = next.ask(city.police, "fleet", "trails", "2")
     voter = appoint("val", "council_member")
     _ = city.record_present(large, ["max", "val"])
     _ = vote(voter, large, "no")

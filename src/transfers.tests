@@ -1,7 +1,6 @@
 import tasks
 import server/scenarios { Reply, TestClient }
-import ./city { act, admin, ask, figure, open_city, refusal, request, transferred, with_server }
-import ./city { close_year }
+import ./city { act, admin, close_year, open_city, refusal, with_server }
 
 with scenarios
 
@@ -10,28 +9,28 @@ type TieUp = spent | committed | restricted
 test "a head requests a transfer, which moves nothing yet" {
   with_server(() => {
     city = open_city()
-    id = ask(city.police, "fleet", "trails", "25.50")
+    id = city.ask(city.police, "fleet", "trails", "25.50")
     shown = city.parks.get("/transfers/{id}")
     expect shown.text_at("status") == "pending" and shown.text_at("requested.by") == "pol"
     expect shown.json_at("amount") == "25.50"
-    expect figure("fleet", "available") == "1000.00"
+    expect city.figure("fleet", "available") == "1000.00"
   })
 }
 
 test "a request has to be for free money in one of the head's own accounts" {
   with_server(() => {
     city = open_city()
-    expect refusal(request(city.parks, "fleet", "trails", "1")) == "403 wrong_department"
-    expect refusal(request(city.finance, "fleet", "trails", "1")) == "403 wrong_role"
-    expect refusal(request(city.police, "fleet", "fleet", "1")) == "422 same_account"
-    expect refusal(request(city.police, "fleet", "horses", "1")) == "422 unknown_account"
-    expect refusal(request(city.police, "horses", "fleet", "1")) == "422 unknown_account"
+    expect refusal(city.request(city.parks, "fleet", "trails", "1")) == "403 wrong_department"
+    expect refusal(city.request(city.finance, "fleet", "trails", "1")) == "403 wrong_role"
+    expect refusal(city.request(city.police, "fleet", "fleet", "1")) == "422 same_account"
+    expect refusal(city.request(city.police, "fleet", "horses", "1")) == "422 unknown_account"
+    expect refusal(city.request(city.police, "horses", "fleet", "1")) == "422 unknown_account"
     for amount in ["0", "-5"] {
-      expect request(city.police, "fleet", "trails", amount).status() == 400
+      expect city.request(city.police, "fleet", "trails", amount).status() == 400
     }
 
     _ = city.commit("fleet", "990")
-    expect refusal(request(city.police, "fleet", "trails", "10.01")) == "409 not_enough_money"
+    expect refusal(city.request(city.police, "fleet", "trails", "10.01")) == "409 not_enough_money"
   })
 }
 
@@ -39,7 +38,7 @@ test "a request is withdrawn by its department or rejected by finance, once" {
   with_server(() => {
     city = open_city()
     [first, second, third] =
-      [0; 3].map(_ => ask(city.police, "fleet", "trails", "5")) else panic("there are three")
+      [0; 3].map(_ => city.ask(city.police, "fleet", "trails", "5")) else panic("there are three")
     expect refusal(act(city.parks, first, "withdraw")) == "403 wrong_department"
     expect refusal(act(city.police, first, "reject")) == "403 wrong_role"
     expect act(city.police, first, "withdraw").text_at("status") == "withdrawn"
@@ -52,14 +51,14 @@ test "a request is withdrawn by its department or rejected by finance, once" {
 
     _ = close_year(2027)
     expect refusal(act(city.finance, third, "reject")) == "409 already_decided"
-    expect refusal(request(city.police, "fleet", "trails", "1")) == "409 wrong_phase"
+    expect refusal(city.request(city.police, "fleet", "trails", "1")) == "409 wrong_phase"
   })
 }
 
 test "an approved transfer moves its money once, and shows who authorized it" {
   with_server(() => {
     city = open_city()
-    id = ask(city.police, "training", "trails", "25.50")
+    id = city.ask(city.police, "training", "trails", "25.50")
     for other in [city.police, city.clerk, admin()] {
       expect refusal(act(other, id, "approve")) == "403 wrong_role"
     }
@@ -70,8 +69,8 @@ test "an approved transfer moves its money once, and shows who authorized it" {
 
     expect city.parks.get("/transfers/{id}").json_at("authorized_by")
       == `{"body":"finance","people":["fay"]}`
-    expect figure("training", "appropriation") == "974.50"
-    expect figure("trails", "appropriation") == "1025.50"
+    expect city.figure("training", "appropriation") == "974.50"
+    expect city.figure("trails", "appropriation") == "1025.50"
     expect city.parks.get("/years/2027/budget").json_at("balance.appropriation") == "4000.00"
   })
 }
@@ -79,8 +78,10 @@ test "an approved transfer moves its money once, and shows who authorized it" {
 test "money that's tied up while a request is pending doesn't move" {
   with_server(() => {
     city = open_city()
-    (larger, smaller) =
-      (ask(city.police, "fleet", "trails", "50.01"), ask(city.police, "fleet", "trails", "50"))
+    (larger, smaller) = (
+      city.ask(city.police, "fleet", "trails", "50.01"),
+      city.ask(city.police, "fleet", "trails", "50"),
+    )
     tied_up = match each(TieUp.all) {
       :spent => city.spend("fleet", "950")
       :committed => city.commit("fleet", "950")
@@ -91,14 +92,14 @@ test "money that's tied up while a request is pending doesn't move" {
     expect refusal(act(city.finance, larger, "approve")) == "409 not_enough_money"
     expect city.police.get("/transfers/{larger}").text_at("status") == "pending"
     expect act(city.finance, smaller, "approve").status() == 200
-    expect figure("fleet", "appropriation") == "950.00"
+    expect city.figure("fleet", "appropriation") == "950.00"
   })
 }
 
 test "when a commitment and an approval want the same money, only one gets it" {
   with_server(() => {
     city = open_city()
-    id = ask(city.police, "fleet", "trails", "50")
+    id = city.ask(city.police, "fleet", "trails", "50")
     (approved, committed) = simulate(
       only: [],
       () => tasks.all(
@@ -114,14 +115,15 @@ test "when a commitment and an approval want the same money, only one gets it" {
 test "when two approvals and a withdrawal arrive together, only one counts" {
   with_server(() => {
     city = open_city()
-    id = ask(city.police, "fleet", "trails", "5")
+    id = city.ask(city.police, "fleet", "trails", "5")
     calls = [(city.finance, "approve"), (city.finance, "approve"), (city.police, "withdraw")]
     statuses = simulate(only: [], () => {
       tasks.map_index(3, i => act(calls[i].0, id, calls[i].1).status())
     })
 
     expect statuses.sorted() == [200, 409, 409]
-    expect figure("fleet", "appropriation") == if statuses[2] == 200 { "1000.00" } else { "995.00" }
+    expect city.figure("fleet", "appropriation")
+      == if statuses[2] == 200 { "1000.00" } else { "995.00" }
   })
 }
 
@@ -131,18 +133,18 @@ test "whatever fails, a retried request and approval move the money once" {
     city = open_city()
     head = city.police.with_header("idempotency-key", "one-request")
     approved = simulate(() => {
-      asked = request(head, "fleet", "trails", "5")
+      asked = city.request(head, "fleet", "trails", "5")
       asked.end is :status(201)
         and act(city.finance, asked.text_at("id"), "approve").end is :status(200)
     })
 
     expect city.clerk.get("/years/2027/budget").json_at("balance.appropriation") == "4000.00"
-    if approved { expect figure("trails", "appropriation") == "1005.00" }
+    if approved { expect city.figure("trails", "appropriation") == "1005.00" }
 
-    _ = act(city.finance, ask(head, "fleet", "trails", "5"), "approve")
+    _ = act(city.finance, city.ask(head, "fleet", "trails", "5"), "approve")
     expect city.clerk.get("/years/2027/transfers").int_at("items.size") == 1
-    expect figure("fleet", "appropriation") == "995.00"
-    expect figure("trails", "appropriation") == "1005.00"
+    expect city.figure("fleet", "appropriation") == "995.00"
+    expect city.figure("trails", "appropriation") == "1005.00"
   })
 }
 
@@ -153,7 +155,7 @@ fn ask_to_reverse(head: TestClient, id: Str) -> Reply {
 test "the department that got the money can give it back, once" {
   with_server(() => {
     city = open_city()
-    id = ask(city.police, "fleet", "trails", "60")
+    id = city.ask(city.police, "fleet", "trails", "60")
     expect refusal(ask_to_reverse(city.parks, id)) == "409 not_applied"
     _ = act(city.finance, id, "approve")
     expect refusal(ask_to_reverse(city.police, id)) == "403 wrong_department"
@@ -166,15 +168,15 @@ test "the department that got the money can give it back, once" {
     expect act(city.finance, reversal, "approve").text_at("reverses") == id
     expect refusal(ask_to_reverse(city.parks, id)) == "409 already_reversed"
     expect city.clerk.get("/transfers/{id}").text_at("reversal") == reversal
-    expect figure("fleet", "appropriation") == "1000.00"
-    expect transferred("police") == "60.00" and transferred("parks") == "60.00"
+    expect city.figure("fleet", "appropriation") == "1000.00"
+    expect city.transferred("police") == "60.00" and city.transferred("parks") == "60.00"
   })
 }
 
 test "of several reversals that are requested together, only one is accepted" {
   with_server(() => {
     city = open_city()
-    id = ask(city.police, "fleet", "trails", "60")
+    id = city.ask(city.police, "fleet", "trails", "60")
     _ = act(city.finance, id, "approve")
     statuses =
       simulate(only: [], () => tasks.map_index(3, _ => ask_to_reverse(city.parks, id).status()))
@@ -186,8 +188,10 @@ test "of several reversals that are requested together, only one is accepted" {
 test "a reversal can't dodge the threshold, or take back money that's been committed" {
   with_server(() => {
     city = open_city()
-    (inside, outside) =
-      (ask(city.police, "fleet", "overtime", "60"), ask(city.police, "fleet", "trails", "10"))
+    (inside, outside) = (
+      city.ask(city.police, "fleet", "overtime", "60"),
+      city.ask(city.police, "fleet", "trails", "10"),
+    )
     for id in [inside, outside] { expect act(city.finance, id, "approve").status() == 200 }
     expect ask_to_reverse(city.police, inside).text_at("awaiting") == "council"
 
