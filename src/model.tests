@@ -95,17 +95,18 @@ fn Member.shares_seat(self, other: Member) -> Bool {
   self == other or (self is :m0 | :m5 | :m6 and other is :m0 | :m5 | :m6)
 }
 
-type Seat = absent | silent | yes | no | abstain
+// What a member does at a meeting.
+type Conduct = absent | silent | yes | no | abstain
 
-// Five seats that are drawn one by one seldom pass anything, so there are two other kinds.
-type Meeting = unanimous | divided([Bool; 5]) | mixed([Seat; 5])
+// Five members who are drawn one by one seldom pass anything, so there are two other kinds.
+type Meeting = unanimous | divided([Bool; 5]) | mixed([Conduct; 5])
 
-fn Meeting.seat(self, member: Member) -> Seat {
+fn Meeting.conduct_of(self, member: Member) -> Conduct {
   if not member.began_seat() { return :absent }
   match self {
     :unanimous => :yes
     :divided(in_favor) => if in_favor[Int(member)] { :yes } else { :no }
-    :mixed(seats) => seats[Int(member)]
+    :mixed(conduct) => conduct[Int(member)]
   }
 }
 
@@ -145,7 +146,7 @@ data Asked {
   status: Text = "pending",
   present: List<Member> = [],
   roll_calls: List<List<Member>> = [],
-  ballots: Map<Member, Seat> = Map(),
+  ballots: Map<Member, Conduct> = Map(),
   authorized_by: Text? = none,  // as JSON
 }
 
@@ -342,7 +343,7 @@ fn Model.call_roll(edit self, city: City, council: Council, at: Int, present: [M
   is_accepted
 }
 
-fn Model.cast(edit self, council: Council, at: Int, member: Member, choice: Seat) {
+fn Model.cast(edit self, council: Council, at: Int, member: Member, choice: Conduct) {
   reply = vote(council.clients[Int(member)], @asked[at].id, choice.name)
   if council.gone.has(member) {
     expect reply.status() == 401
@@ -353,14 +354,15 @@ fn Model.cast(edit self, council: Council, at: Int, member: Member, choice: Seat
 
 // The clerk takes attendance, and then everyone who isn't silent tries to vote, even if absent.
 fn Model.take_ballots(edit self, city: City, council: Council, at: Int, meeting: Meeting) {
-  present =
-    Member.all.filter(it => meeting.seat(it) is not :absent and @asked[at].admits(council, it))
+  present = Member.all.filter(
+    it => meeting.conduct_of(it) is not :absent and @asked[at].admits(council, it)
+  )
   if not @call_roll(city, council, at, present) { return }
 
   for member in Member.all {
-    seat = meeting.seat(member)
-    if seat is not :silent {
-      @cast(council, at, member, if seat is :absent { :yes } else { seat })
+    conduct = meeting.conduct_of(member)
+    if conduct is not :silent {
+      @cast(council, at, member, if conduct is :absent { :yes } else { conduct })
     }
   }
 }
@@ -539,7 +541,7 @@ fn Model.settle_newest(edit self, city: City, edit council: Council, meeting: Me
   at = @pending(:suitable(0)) else return
   if @needs_vote(@asked[at]) {
     @hold_vote(city, edit council, at, meeting, :nothing)
-  } else if meeting.seat(:m0) is :yes {
+  } else if meeting.conduct_of(:m0) is :yes {
     @approve(city, at)
   } else {
     @reject(city, at)
