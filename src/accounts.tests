@@ -52,9 +52,8 @@ test "a draft gets the accounts that it lacks, as the year before adopted them" 
   with_server(() => {
     (city, path) = (open_large_city(), "/years/2028/copy-accounts")
     next = city.draft_year(2028, [("fleet", "general", "police")])
-    expect act(city.finance, city.ask(city.police, "overtime", "fleet", "10000"), "approve")
-        .status()
-      == 200
+    id = city.ask(city.police, "overtime", "fleet", "10000")
+    expect act(city.finance, id, "approve").status() == 200
     expect city.commit("training", "5").status() == 201
 
     expect city.finance.post(path, "").body == `{"added":3}`

@@ -170,6 +170,29 @@ test "holds can go to another department, and a new code isn't looked up again" 
   })
 }
 
+test "holds that come from several accounts are grouped by their old codes" {
+  with_server(() => {
+    (city, next) = two_years()
+    expect city.commit("overtime", "1").status() == 201
+    law = city.restrict("fleet", "50").text_at("id")
+    expect city.commit("fleet", "2").status() == 201
+    expect city.commit("fleet", "30", law).status() == 201
+    expect city.commit("overtime", "4").status() == 201
+    expect close_year(2027, `{"accounts":{"overtime":"fleet"}}`).status() == 200
+
+    next.expect_figures("fleet", [("carried_in", 57)])
+    carried = next.holds_of("fleet")
+    expect carried.int_at("items.size") == 5
+    expect carried.text_at("items.0.kind") == "restriction"
+    expect carried.json_at("items.0.amount") == "50.00"
+    expect carried.json_at("items.0.remaining") == "20.00"
+    for i, amount in [30, 2, 1, 4] {
+      expect carried.text_at("items.{i + 1}.kind") == "commitment"
+      expect carried.json_at("items.{i + 1}.amount") == "{amount}.00"
+    }
+  })
+}
+
 test "a code that's reused by another department gets holds only if the close names it" {
   with_server(() => {
     city = open_large_city()

@@ -301,6 +301,34 @@ test "a vote takes 100 roll calls, and then only one that gives it a quorum" {
   })
 }
 
+test "after 100 roll calls, a silent member keeps a close vote open until they're revoked" {
+  with_server(() => {
+    city = open_large_city()
+    id = put_to_vote(city, ["yes", "yes", "yes", "no", "no", "no", ""], "30000")
+    for _ in 0..99 {
+      expect city.record_present(id, member_ids(7)).status() == 200
+    }
+
+    expect refusal(act(city.clerk, id, "close")) == "409 ballots_outstanding"
+    expect refusal(city.record_present(id, member_ids(6))) == "409 too_many"
+
+    expect admin().delete("/people/m6").status() == 204
+    closed = act(city.clerk, id, "close")
+    expect closed.text_at("status") == "defeated" and closed.int_at("vote.roll_calls.size") == 100
+    expect closed.json_at("vote.present") == json.encode(member_ids(6))
+  })
+}
+
+test "an attendance lists at most 1,000 ids, counting repeats" {
+  with_server(() => {
+    city = open_large_city()
+    id = city.ask(city.police, "fleet", "trails", "30000")
+    expect city.record_present(id, List.filled(1_001, Text("m0"))).status() == 400
+    expect city.record_present(id, List.filled(1_000, Text("m0"))).json_at("vote.present")
+      == `["m0"]`
+  })
+}
+
 test "not even the council moves money that was tied up during the vote" {
   with_server(() => {
     city = open_city()

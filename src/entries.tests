@@ -1,5 +1,5 @@
 import tasks
-import server/scenarios { kill, start }
+import server/scenarios { Reply, kill, start }
 import ./city { City, act, admin, close_year, open_city, open_large_city, refusal, two_years }
 import ./city { with_amount, with_server }
 
@@ -254,5 +254,31 @@ test "a restriction over a contract gets no refund of what was paid before it" {
     expect next.release("fleet", "400", reopened).status() == 201
     lapsed = if is_carried { 400 } else { 0 }
     next.expect_figures("fleet", [("restricted", 600), ("committed", 0), ("lapsed", lapsed)])
+  })
+}
+
+// Asks for too much in each of finance's five ways, and names a record that doesn't exist.
+fn name_nothing(city: City, account: Str) -> List<Reply> {
+  [
+    city.commit(account, "200000", "nope"),
+    city.restrict(account, "200000", "nope"),
+    city.spend(account, "200000", "nope"),
+    city.release(account, "200000", "nope"),
+    city.refund(account, "200000", "nope"),
+  ]
+}
+
+test "the books refuse a role, then a phase, then an account, and then the record that's named" {
+  with_server(() => {
+    city = open_large_city()
+    draft = city.draft_year(2028, [])
+    as_clerk = City { ..draft, finance: city.clerk }
+    for reply in name_nothing(as_clerk, "nope") { expect refusal(reply) == "403 wrong_role" }
+    for reply in name_nothing(draft, "nope") { expect refusal(reply) == "409 wrong_phase" }
+    for reply in name_nothing(city, "nope") { expect reply.status() == 404 }
+
+    replies = name_nothing(city, "fleet")
+    for reply in replies[..4] { expect refusal(reply) == "422 unknown_hold" }
+    expect refusal(replies[4]) == "422 unknown_expenditure"
   })
 }

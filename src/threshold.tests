@@ -1,6 +1,7 @@
 import tasks
 import server/scenarios
-import ./city { act, appoint, fleet, open_city, overtime, policy_json, refusal, with_server }
+import ./city { act, admin, appoint, fleet, open_city, open_large_city, overtime, policy_json }
+import ./city { refusal, with_server }
 
 with scenarios
 
@@ -47,5 +48,17 @@ test "each year has its own total and its own threshold" {
     id = next.ask(city.police, "fleet", "overtime", "200")
     expect act(city.finance, id, "approve").status() == 200
     expect city.transferred("police") == "100.00"
+  })
+}
+
+test "a department's total is shown with the threshold, if it and the year exist" {
+  with_server(() => {
+    city = open_large_city()
+    id = city.ask(city.police, "fleet", "overtime", "5000")
+    expect act(city.finance, id, "approve").status() == 200
+    shown = admin().get("/years/2027/departments/police")
+    expect shown.json_at("transferred") == "5000.00" and shown.json_at("threshold") == "25000.00"
+    expect admin().get("/years/2027/departments/nope").status() == 404
+    expect admin().get("/years/2030/departments/police").status() == 404
   })
 }

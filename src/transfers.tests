@@ -1,6 +1,7 @@
 import tasks
 import server/scenarios { Reply, TestClient }
-import ./city { act, admin, close_year, open_city, refusal, with_server }
+import ./city { act, admin, close_year, open_city, open_large_city, refusal, with_server }
+import ./city { add_head, with_token }
 
 with scenarios
 
@@ -31,6 +32,37 @@ test "a request has to be for free money in one of the head's own accounts" {
 
     _ = city.commit("fleet", "990")
     expect refusal(city.request(city.police, "fleet", "trails", "10.01")) == "409 not_enough_money"
+  })
+}
+
+test "a request is refused for its accounts, then its department, and then its amount" {
+  with_server(() => {
+    city = open_large_city()
+    for (from, to, expected) in [
+      ("nope", "nope", "422 same_account"),
+      ("fleet", "nope", "422 unknown_account"),
+      ("fleet", "trails", "403 wrong_department"),
+      ("trails", "fleet", "409 not_enough_money"),
+    ] {
+      expect refusal(city.request(city.parks, from, to, "200000")) == expected
+    }
+  })
+}
+
+test "a request outlasts the head who made it" {
+  with_server(() => {
+    city = open_large_city()
+    first = city.ask(city.police, "fleet", "overtime", "5000")
+    second = city.ask(city.police, "fleet", "overtime", "6000")
+    expect admin().delete("/people/pol").status() == 204
+
+    approved = act(city.finance, first, "approve")
+    expect approved.text_at("status") == "applied" and approved.text_at("requested.by") == "pol"
+    new_head = with_token("pia", add_head("pia", "police").text_at("token"))
+    withdrawn = act(new_head, second, "withdraw")
+    expect withdrawn.text_at("status") == "withdrawn"
+    expect withdrawn.text_at("requested.by") == "pol" and withdrawn.text_at("decided.by") == "pia"
+    expect city.transferred("police") == "5000.00"
   })
 }
 
@@ -170,6 +202,22 @@ test "the department that got the money can give it back, once" {
     expect city.clerk.get("/transfers/{id}").text_at("reversal") == reversal
     expect city.figure("fleet", "appropriation") == "1000.00"
     expect city.transferred("police") == "60.00" and city.transferred("parks") == "60.00"
+  })
+}
+
+test "a reversal can itself be reversed, and its original still can't be again" {
+  with_server(() => {
+    city = open_large_city()
+    id = city.ask(city.police, "fleet", "trails", "15000")
+    expect act(city.finance, id, "approve").status() == 200
+    reversal = ask_to_reverse(city.parks, id).text_at("id")
+    expect act(city.finance, reversal, "approve").status() == 200
+
+    again = ask_to_reverse(city.police, reversal)
+    expect again.status() == 201 and again.json_at("amount") == "15000.00"
+    expect again.text_at("from") == "fleet" and again.text_at("to") == "trails"
+    expect again.text_at("reverses") == reversal and again.text_at("awaiting") == "council"
+    expect refusal(ask_to_reverse(city.parks, id)) == "409 already_reversed"
   })
 }
 
