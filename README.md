@@ -28,12 +28,12 @@ The first build takes a few minutes.
 ```sh
 stet build
 export ADMIN_TOKEN=$(python3 -c 'import secrets; print(secrets.token_hex(16))')
-tmp/main &
+tmp/main 2> server.log &
 ```
 
-The server prints a line once it's listening on `HOST` and `PORT`, which are 127.0.0.1 and 8080 unless
-you set them. It saves its data in the folder that `DATA` names, or else in data/. Back up that folder
-before you upgrade, since an earlier version may refuse what a later one has saved.
+The server prints `ready 8080` once it's listening. To use another address than 127.0.0.1:8080, set
+`HOST` and `PORT`. It saves its data in the folder that `DATA` names, or else in data/. Back up that
+folder before you upgrade, since an earlier version may refuse what a later one has saved.
 
 `ADMIN_TOKEN` is the administrator's token, and needs at least 16 bytes. One that begins or ends with
 white space, such as a newline, can't sign in. The administrator issues everyone else's token, so they
@@ -76,9 +76,9 @@ call "$clerk" POST /transfers/$second/close | field status
 call "$head" GET /years/2027/departments/parks
 ```
 
-You should see the lines below, among any that the server logs. The first six are the setup. Finance then
-applies the first transfer, but can't approve the second, which would take parks past the threshold.
-That one waits for the council, and is applied when the clerk closes the vote.
+You should see the lines below. The first six are the setup. Finance then applies the first transfer, but
+can't approve the second, which would take parks past the threshold. That one waits for the council, and
+is applied when the clerk closes the vote.
 
 ```text
 General Fund
